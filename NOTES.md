@@ -1,0 +1,19 @@
+# Notes
+
+## Open questions about the spec
+- **Does "finished" include the treasure?** The spec has every item reachable and in the guide, so
+  here it does: however the keys are spent, the player can reach the goal and collect every item.
+  A chest that some order of spending keys shuts off for good is left empty, and a world that has
+  too few other chests is refused.
+- **Are there one-way doors?** The spec names none, so every door works both ways. A one-way door
+  could strand a player who has spent no key at all.
+
+## Rules that must always hold
+1. However I spend my small keys, I can still reach the goal and collect every item.
+2. Every item is in exactly one chest. An item with three copies is in exactly three.
+3. No item is in a chest that's forbidden to it.
+4. If I follow the guide, each wave needs only items from earlier waves, and I never spend a key
+   that I don't have. So no item is locked behind itself.
+5. The same world and seed give my friend the same game.
+
+## Other rules
