@@ -1,0 +1,68 @@
+// Reads the words of one line of a world file.
+
+// A mistake in a world file. Lines count from 1, and a mistake in the file as a whole has none.
+pub data Mistake { line: Int?, message: Text }
+
+// These end a name, so a name may have spaces and needs no quotes.
+const reserved: List<Text> = [
+  "and", "or", "to", "needs", "spends", "forbids", "only", "in", "(", ")", ",",
+]
+
+pub type Line { number: Int, words: List<Text>, at: Size = 0 }
+
+pub fn Line.new(number: Int, text: Str) -> Line {
+  (code, _comment) = text.cut('#')
+  spaced = code.replace("(", " ( ").replace(")", " ) ").replace(",", " , ")
+  var line = Line { number, words: [] }
+  for word in spaced.words() { line.words.push(word) }
+  if line.words.any(word => word.chars.any(c => c.is_unsafe_to_print())) {
+    fail line.mistake("there's a control character in this line")
+  }
+
+  line
+}
+
+pub fn Line.is_at_end(self) -> Bool { @at >= @words.size }
+
+// Moves past the next word if it's the given one.
+pub fn Line.eat(edit self, word: Str) -> Bool {
+  if @is_at_end() or @words[@at] != word { return false }
+  @at += 1
+  true
+}
+
+pub fn Line.expect_word(edit self, word: Str) {
+  if not @eat(word) { fail @expected("'{word}'") }
+}
+
+pub fn Line.expect_end(self) {
+  if not @is_at_end() { fail @expected("the end of the line") }
+}
+
+// Reads the number before an item's name, which is 1 if it's left out.
+pub fn Line.count(edit self) -> Size {
+  if @is_at_end() or not is_number(@words[@at]) { return 1 }
+  word = @words[@at]
+  count = Size.of(word.to_int() else fail @mistake("{word} is too large a count"))
+    else fail @mistake("{word} is too large a count")
+  if count == 0 { fail @mistake("a count has to be at least 1") }
+  @at += 1
+  count
+}
+
+pub fn Line.name(edit self) -> Text {
+  first = @at
+  if not @is_at_end() and is_number(@words[@at]) { fail @expected("a name") }
+  while not @is_at_end() and not reserved.has(@words[@at]) { @at += 1 }
+  if @at == first { fail @expected("a name") }
+  @words[first..@at].join(" ")
+}
+
+pub fn Line.mistake(self, message: Str) -> Mistake { Mistake { line: @number, message } }
+
+pub fn Line.expected(self, what: Str) -> Mistake {
+  word = @words.get(@at) else return @mistake("expected {what} at the end of the line")
+  @mistake("expected {what}, but found '{word}'")
+}
+
+fn is_number(word: Str) -> Bool { word.bytes.all(byte => byte.is_digit()) }

@@ -1,0 +1,82 @@
+const sample = """
+  # Every part of the format.
+  start Old Mill
+  item Fire Rod
+  item 3 Shard only in Cave 2, Sack
+  key 2 Iron Key
+
+  room Old Mill
+    chest Sack forbids Fire Rod, Iron Key
+  room Cave 2  # A name may have a number after its first word.
+    chest Nook needs Fire Rod or Shard and(2 Shard or Fire Rod)
+  door Old Mill to Cave 2 needs Shard spends Iron Key
+  goal Cave 2 needs 3 Shard
+  """
+
+test "every part of the format is read" {
+  inner: Need = :any_of([:carrying(1, 2), :carrying(0, 1)])
+  nook_need: Need = :any_of([:carrying(0, 1), :all_of([:carrying(1, 1), inner])])
+  expect parse(sample) == World {
+    items: [
+      Item { name: "Fire Rod" },
+      Item { name: "Shard", copies: 3, only_in: [1, 0] },
+      Item { name: "Iron Key", copies: 2, is_key: true },
+    ],
+    rooms: ["Old Mill", "Cave 2"],
+    chests: [
+      Chest { name: "Sack", room: 0, forbids: [0, 2] },
+      Chest { name: "Nook", room: 1, need: nook_need },
+    ],
+    doors: [Door { from: 0, to: 1, need: :carrying(1, 1), key: 2 }],
+    start: 0,
+    goal: Goal { room: 1, need: :carrying(1, 3) },
+  }
+}
+
+test "a file from Windows reads the same" {
+  expect parse("\u{feff}" + sample.replace("\n", "\r\n")) == parse(sample)
+}
+
+table BadLine | text: Str                       | message: Str {
+  statement   | "gate A to B"                   | "expected item, key, room, chest, door, start or goal, but found 'gate'"
+  taken       | "room Rod"                      | "the name 'Rod' is already taken"
+  no_name     | "room"                          | "expected a name at the end of the line"
+  number_name | "room 7"                        | "expected a name, but found '7'"
+  reserved    | "room Way to Go"                | "expected the end of the line, but found 'to'"
+  control     | "room \u{1b}[2J"                | "there's a control character in this line"
+  zero        | "item 0 Gem"                    | "a count has to be at least 1"
+  huge        | "item 99999999999999999999 Gem" | "99999999999999999999 is too large a count"
+  no_room     | "door A to Rod"                 | "there's no room called 'Rod'"
+  same_room   | "door A to A"                   | "a door has to join two different rooms"
+  no_item     | "chest C needs Gem"             | "there's no item called 'Gem'"
+  no_place    | "item Gem only in Rod"          | "there's no room or chest called 'Rod'"
+  not_a_key   | "door A to B spends Rod"        | "'Rod' isn't a key"
+  kept_key    | "door A to B needs Key"         | "'Key' is a key, so only a door's 'spends' takes it"
+  too_many    | "chest C needs 2 Rod"           | "this needs 2 of 'Rod', but the world has 1"
+  unclosed    | "chest C needs (Rod"            | "expected ')' at the end of the line"
+  two_starts  | "start B"                       | "there's already a start"
+  two_goals   | "goal A"                        | "there's already a goal"
+}
+
+fn mistake_in(text: Str) -> Mistake? {
+  _ = parse(text) catch mistake { return mistake }
+  none
+}
+
+const preamble = "item Rod\nkey Key\nroom A\nroom B\nstart A\ngoal B\n"
+
+test "a mistake is reported with its line" {
+  bad = each(BadLine.all)
+  expect mistake_in(preamble + bad.text) == Mistake { line: 7, message: bad.message }
+}
+
+test "a world needs a start, a goal and a room for each chest" {
+  expect mistake_in("") == Mistake { line: none, message: "there's no 'start' line" }
+  expect mistake_in("room A\nstart A") == Mistake { line: none, message: "there's no 'goal' line" }
+  expect mistake_in("chest C") == Mistake { line: 1, message: "a chest has to follow its room" }
+}
+
+test "endless parentheses don't overflow the stack" {
+  expect mistake_in(preamble + "chest C needs " + "(".repeat(100_000))
+    == Mistake { line: 7, message: "too many nested parentheses" }
+}

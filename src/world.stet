@@ -1,0 +1,32 @@
+// A world as its designer wrote it, with every name resolved to a position in one of its lists.
+
+pub type ItemId = Size
+pub type RoomId = Size
+pub type ChestId = Size
+pub type DoorId = Size
+
+// What a player must carry to pass a door, open a chest or win. Meeting it uses nothing up.
+pub type Need = carrying(item: ItemId, copies: Size) | all_of(List<Need>) | any_of(List<Need>)
+
+pub data Item {
+  name: Text,
+  copies: Size = 1,
+  is_key: Bool = false,  // A small key is used up by the door that it unlocks.
+  only_in: List<ChestId>? = none,
+}
+
+pub data Chest { name: Text, room: RoomId, need: Need = :all_of([]), forbids: List<ItemId> = [] }
+
+// A door works both ways. If it has a key, it takes one copy of that item, and then stays open.
+pub data Door { from: RoomId, to: RoomId, need: Need = :all_of([]), key: ItemId? = none }
+
+pub data Goal { room: RoomId, need: Need = :all_of([]) }
+
+pub data World {
+  items: List<Item>,
+  rooms: List<Text>,
+  chests: List<Chest>,
+  doors: List<Door>,
+  start: RoomId,
+  goal: Goal,
+}
