@@ -1,0 +1,77 @@
+// Random worlds for tests. They're connected, and have loops, nested needs and several kinds of
+// key.
+import random { Rng }
+import ./world { Chest, Door, Goal, Item, ItemId, Need, World }
+
+// Each number is the most that a world has.
+pub data Shape { tools: Size, key_kinds: Size, rooms: Size, loops: Size, spare_chests: Size }
+
+pub const small = Shape { tools: 3, key_kinds: 3, rooms: 7, loops: 3, spare_chests: 4 }
+
+// Its inventory and its chests each take several words.
+pub const large = Shape { tools: 150, key_kinds: 4, rooms: 90, loops: 30, spare_chests: 20 }
+
+pub fn random_world(edit rng: Rng, shape: Shape) -> World {
+  tools = rng.between(1, shape.tools)
+  key_kinds = rng.between(1, shape.key_kinds)
+  rooms = rng.between(2, shape.rooms)
+  var items = List.filled_by(tools, i => Item { name: "Tool{i}", copies: 1 + rng.below(4) / 3 })
+
+  var doors = List<Door>(), locks_by_kind = List.filled(key_kinds, 0)
+  for i in 1..rooms + rng.between(0, shape.loops) {
+    to = if i < rooms { i } else { rng.between(1, rooms - 1) }
+    var door = Door { from: rng.below(to), to, need: occasional_need(edit rng, items) }
+    if rng.chance(0.6) {
+      kind = rng.below(key_kinds)
+      door.key = tools + kind
+      locks_by_kind[kind] += 1
+    }
+
+    doors.push(door)
+  }
+
+  goal = Goal { room: rng.below(rooms), need: occasional_need(edit rng, items) }
+  for kind, locks in locks_by_kind {
+    copies = max(1, locks + [-1, 0, 0, 0, 1][rng.below(5)])
+    items.push(Item { name: "Key{kind}", copies, is_key: true })
+  }
+
+  chest_count = items.sum(item => item.copies) + rng.between(0, shape.spare_chests)
+  chests = List.filled_by(chest_count, i => Chest {
+    name: "Chest{i}",
+    room: rng.below(1 + rng.below(rooms)),
+    need: occasional_need(edit rng, items[..tools]),
+    forbids: if rng.chance(0.2) { [rng.below(items.size)] } else { [] },
+  })
+
+  for edit item in items {
+    if rng.chance(0.15) {
+      item.only_in = List.filled_by(chest_count, _ => rng.below(chest_count))
+    }
+  }
+
+  World { items, rooms: List.filled_by(rooms, i => "Room{i}"), chests, doors, start: 0, goal }
+}
+
+// Puts every copy of every item in a chest, with no regard for the rules.
+pub fn random_contents(edit rng: Rng, world: World) -> List<ItemId?> {
+  var contents = List<ItemId?>()
+  for id, item in world.items { contents.grow_by(item.copies, id) }
+  contents.grow_to(world.chests.size, none)
+  rng.shuffle(edit contents)
+  contents
+}
+
+fn occasional_need(edit rng: Rng, tools: [Item]) -> Need {
+  if rng.chance(0.3) { random_need(edit rng, tools, 2) } else { :all_of([]) }
+}
+
+fn random_need(edit rng: Rng, tools: [Item], depth: Int) -> Need {
+  if depth == 0 or rng.chance(0.5) {
+    tool = rng.below(tools.size)
+    return :carrying(tool, rng.between(1, tools[tool].copies))
+  }
+
+  parts = List.filled_by(rng.between(2, 3), _ => random_need(edit rng, tools, depth - 1))
+  if rng.chance(0.5) { :all_of(parts) } else { :any_of(parts) }
+}
