@@ -21,6 +21,7 @@ pub data Tally { first_bit: Size, size: Size }
 pub data Lock {
   door: DoorId,
   key: ItemId,
+  kind: Size,  // This numbers just the keys that some lock takes.
   sides: [Node; 2],
   facing: Node,
   opened: Node,
@@ -40,6 +41,7 @@ pub data Logic {
   bit_count: Size,
   tallies: List<Tally>,
   locks: List<Lock>,
+  kind_count: Size,
 }
 
 pub const open_to_all = Mask { bits: 0, word: 0 }
@@ -65,7 +67,7 @@ pub fn compile(world: World) -> Logic {
   goal = graph.add_node()
   graph.connect(room_node(world, world.goal.room), world.goal.need, goal)
 
-  var locks = List<Lock>()
+  var locks = List<Lock>(), kinds = Map<ItemId, Size>()
   for id, door in world.doors {
     sides = [room_node(world, door.from), room_node(world, door.to)]
     if door.key is some(key) {
@@ -77,7 +79,8 @@ pub fn compile(world: World) -> Logic {
         graph.add_edge(opened, open_to_all, side)
       }
 
-      locks.push(Lock { door: id, key, sides, facing, opened, edge: 0 })
+      kind = kinds.get_or_insert(key, kinds.size)
+      locks.push(Lock { door: id, key, kind, sides, facing, opened, edge: 0 })
     } else {
       graph.connect(sides[0], door.need, sides[1])
       graph.connect(sides[1], door.need, sides[0])
@@ -103,6 +106,7 @@ pub fn compile(world: World) -> Logic {
     bit_count: 1 + tallies.sum(tally => tally.size),
     tallies,
     locks,
+    kind_count: kinds.size,
   }
 }
 

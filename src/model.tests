@@ -55,3 +55,37 @@ pub fn wander(
     if progress == before { return progress }
   }
 }
+
+// Returns how far a player gets who has unlocked just these doors.
+pub fn progress_with(world: World, contents: [ItemId?], unlocked: [Int]) -> Progress {
+  wander(world, contents, List.filled(world.items.size, 0), (door, _) => unlocked.has(door))
+}
+
+// Returns the doors that such a player could unlock next.
+pub fn next_doors(world: World, progress: Progress, unlocked: [Int]) -> List<Int> {
+  List.filled_by(world.doors.size, id => id).filter(id => {
+    key = world.doors[id].key else return false
+    spent = unlocked.count(other => world.doors[other].key == key)
+    not unlocked.has(id) and progress.is_facing(world.doors[id]) and progress.found[key] > spent
+  })
+}
+
+pub fn Progress.has_finished(self, world: World) -> Bool {
+  @is_at_goal(world) and @found == world.items.map(item => item.copies)
+}
+
+// Plays every game to its end, unlocking one door at a time.
+pub fn always_finishes(world: World, contents: [ItemId?]) -> Bool {
+  var games: List<List<Int>> = [[]], seen = Set<List<Int>>()
+  while games.pop() is some(unlocked) {
+    progress = progress_with(world, contents, unlocked)
+    doors = next_doors(world, progress, unlocked)
+    if doors.is_empty() and not progress.has_finished(world) { return false }
+    for door in doors {
+      next = (unlocked + [door]).sorted()
+      if seen.add(next) { games.push(next) }
+    }
+  }
+
+  true
+}

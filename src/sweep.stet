@@ -46,6 +46,10 @@ pub fn Sweep.set_price(edit self, id: LockId, keys: Size?) {
   @edges[lock.edge].mask = keys.map(count => @logic.tallies[lock.key].mask(count)) else shut_to_all
 }
 
+pub fn Sweep.set_prices(edit self, prices: [Size]) {
+  for lock, price in prices { @set_price(lock, price) }
+}
+
 // Puts the player at the start, with that many copies of each item in hand.
 pub fn Sweep.restart(edit self, in_hand: [Size]) {
   @runs += 1
@@ -75,7 +79,26 @@ pub fn Sweep.spread(edit self, contents: [ItemId?]) {
   }
 }
 
+pub fn Sweep.run(edit self, in_hand: [Size], contents: [ItemId?]) {
+  @restart(in_hand)
+  @spread(contents)
+}
+
 pub fn Sweep.has_reached_goal(self) -> Bool { @reached.has(@logic.goal) }
+
+pub fn Sweep.is_facing(self, lock: LockId) -> Bool { @reached.has(@logic.locks[lock].facing) }
+
+pub fn Sweep.has_opened(self, lock: LockId) -> Bool { @reached.has(@logic.locks[lock].opened) }
+
+// Returns the locks that the player could open next, given a key.
+pub fn Sweep.shut_locks(self) -> List<LockId> {
+  var shut = List<LockId>()
+  for lock in 0..@logic.locks.size {
+    if @is_facing(lock) and not @has_opened(lock) { shut.push(lock) }
+  }
+
+  shut
+}
 
 inline fn Sweep.reach(edit self, node: Node) {
   if @reached.has(node) { return }

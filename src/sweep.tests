@@ -23,8 +23,7 @@ test "a sweep reaches what the plain player does" (seed: u64, is_large: Bool) {
       sweep.set_price(id, prices.get(lock.door))
     }
 
-    sweep.restart(in_hand)
-    sweep.spread(contents)
+    sweep.run(in_hand, contents)
     expected = model.wander(world, contents, in_hand, (door, found) => {
       prices.get(door) is some(price) and world.doors[door].key is some(key) and found[key] >= price
     })
@@ -39,8 +38,7 @@ test "a sweep reaches what the plain player does" (seed: u64, is_large: Bool) {
 test "a sweep goes on through a lock that's opened by hand" {
   logic = compile(parse("key K\nroom A\nroom B\nstart A\ngoal B\ndoor A to B spends K"))
   var sweep = Sweep(logic)
-  sweep.restart([1])
-  sweep.spread([])
+  sweep.run([1], [])
   expect not sweep.has_reached_goal()
   sweep.unlock(0)
   sweep.spread([])

@@ -30,3 +30,6 @@ pub data World {
   start: RoomId,
   goal: Goal,
 }
+
+// Returns how many copies there are of each item.
+pub fn World.every_item(self) -> List<Size> { @items.map(item => item.copies) }

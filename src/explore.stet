@@ -1,0 +1,102 @@
+// Decides whether any order of spending keys can strand the player, by exploring the sets of doors
+// that can be opened.
+//
+// Doors work both ways and only keys are lost, so the one choice that can hurt is which lock to
+// open next. A lock isn't a choice once the player has found its safe price: it can't take a key
+// that another lock could have had, and every game ends with it open. The sweep opens those by
+// itself.
+import ./logic { LockId, Logic }
+import ./sweep { Sweep }
+import ./world { ItemId }
+
+// Where a player stands after some choices. The `blocking` locks lead to rooms not yet reached.
+pub data Standstill { opened: List<LockId>, blocking: List<LockId>, found: List<Size> }
+
+pub type Verdict =
+  | winnable               // Every game reaches the goal and every item.
+  | stranded(Standstill)   // This game doesn't, and has no key for any lock that it can get to.
+  | undecided(Standstill)  // The sweeps ran out. This is where the first choice had to be made.
+
+// A lock to open after the first `depth` choices of the present game.
+data Branch { depth: Size, lock: LockId }
+
+// Two games that have reached the same rooms, and spent as many keys of each kind, have the same
+// future. They differ only in which locks are left between rooms that they've both seen.
+data Position { places: List<u64>, spent: List<Size> }
+
+pub fn explore(
+  logic: Logic,
+  safe_prices: [Size],
+  contents: [ItemId?],
+  edit sweep: Sweep,
+  max_sweeps: Int,
+) -> Verdict {
+  var game = Game { logic, safe_prices, contents }
+  var seen = Set<Position>(), branches = List<Branch>()
+  last_run = sweep.runs + max_sweeps
+  loop {
+    game.play(edit sweep)
+    if not game.is_won(sweep) {
+      spent = game.keys_spent(sweep)
+      places = sweep.reached.words_below(logic.chest_count + logic.room_count)
+      if seen.add(Position { places, spent }) {
+        moves = sweep.shut_locks().filter(id => {
+          lock = logic.locks[id]
+          sweep.found[lock.key] > spent[lock.kind]
+        })
+
+        if moves.is_empty() { return :stranded(game.standstill(sweep)) }
+        for lock in moves { branches.push(Branch { depth: game.choices.size, lock }) }
+      }
+    }
+
+    branch = branches.pop() else return :winnable
+    if sweep.runs >= last_run {
+      game.choices.clear()
+      game.play(edit sweep)
+      return :undecided(game.standstill(sweep))
+    }
+
+    game.choices.truncate(branch.depth)
+    game.choices.push(branch.lock)
+  }
+}
+
+type Game {
+  logic: read Logic,
+  safe_prices: [Size],
+  contents: [ItemId?],
+  choices: List<LockId> = [],
+}
+
+// Leaves the sweep where a player ends up who makes these choices and no others.
+fn Game.play(self, edit sweep: Sweep) {
+  sweep.set_prices(@safe_prices)
+  sweep.restart(List.filled(@logic.tallies.size, 0))
+  for lock in @choices { sweep.unlock(lock) }
+  sweep.spread(@contents)
+}
+
+fn Game.is_won(self, sweep: Sweep) -> Bool {
+  for chest, item in @contents {
+    if item is not none and not sweep.reached.has(chest) { return false }
+  }
+
+  sweep.has_reached_goal()
+}
+
+fn Game.keys_spent(self, sweep: Sweep) -> List<Size> {
+  var spent = List<Size>.filled(@logic.kind_count, 0)
+  for id, lock in @logic.locks { spent[lock.kind] += Int(sweep.has_opened(id)) }
+  spent
+}
+
+fn Game.standstill(self, sweep: Sweep) -> Standstill {
+  Standstill {
+    opened: List<LockId>.filled_by(@logic.locks.size, id => id).filter(id => sweep.has_opened(id)),
+    blocking: sweep.shut_locks().filter(id => {
+      @logic.locks[id].sides.any(side => not sweep.reached.has(side))
+    }),
+    found: sweep.found,
+  }
+}

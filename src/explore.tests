@@ -1,0 +1,85 @@
+import random
+import ./logic { compile }
+import ./model
+import ./parse { parse }
+import ./prices { safe_prices }
+import ./samples
+import ./world { World }
+
+fn verdict_on(world: World, contents: [ItemId?], max_sweeps: Int = 100_000) -> Verdict {
+  logic = compile(world)
+  var sweep = Sweep(logic)
+  explore(logic, safe_prices(logic, world.every_item()), contents, edit sweep, max_sweeps)
+}
+
+const two_doors = """
+  key 2 Key
+  room Hall
+    chest Near
+    chest Far
+  room Closet
+    chest Shelf
+  room Throne
+    chest Cushion
+  door Hall to Closet spends Key
+  door Hall to Throne spends Key
+  start Hall
+  goal Throne
+  """
+
+test "a key behind one of two doors is lost by opening the other" {
+  world = parse(two_doors)
+  expect verdict_on(world, [0, 0, none, none]) == :winnable
+  expect verdict_on(world, [0, none, 0, none])
+    == :stranded(Standstill { opened: [1], blocking: [0], found: [1] })
+  expect verdict_on(world, [0, none, none, 0])
+    == :stranded(Standstill { opened: [0], blocking: [1], found: [1] })
+}
+
+test "one key is enough for two doors into the same room" {
+  world = parse(two_doors.replace("Hall to Closet", "Hall to Throne"))
+  expect verdict_on(world, [0, none, none, 0]) == :winnable
+}
+
+test "a key can be wasted on a door between two rooms that are both open" {
+  world = parse(two_doors + "\ndoor Hall to Closet")
+  expect verdict_on(world, [0, none, none, 0]) is :stranded(_)
+}
+
+test "a tool that's found too early lets a key be wasted" {
+  text = two_doors.replace("Closet spends", "Closet needs Hook spends") + "\nitem Hook"
+  world = parse(text.replace("2 Key", "Key"))
+  expect verdict_on(world, [0, none, none, 1]) == :winnable
+  expect verdict_on(world, [0, 1, none, none]) is :stranded(_)
+}
+
+test "running out of sweeps isn't taken for an answer" {
+  expect verdict_on(parse(two_doors), [0, none, 0, none], max_sweeps: 1)
+    == :undecided(Standstill { opened: [], blocking: [0, 1], found: [1] })
+}
+
+test "the verdict is that of playing every game" {
+  var rng = random.new(1), winnable_by_choice = 0, stranded_by_choice = 0
+  for _ in 0..3000 {
+    world = samples.random_world(edit rng, samples.small)
+    logic = compile(world)
+    for _ in 0..5 {
+      contents = samples.random_contents(edit rng, world)
+      verdict = verdict_on(world, contents)
+      expect (verdict is :winnable) == model.always_finishes(world, contents)
+      if verdict is :stranded(standstill) {
+        unlocked = standstill.opened.map(lock => logic.locks[lock].door)
+        progress = model.progress_with(world, contents, unlocked)
+        expect not progress.has_finished(world)
+        expect model.next_doors(world, progress, unlocked).is_empty()
+      }
+
+      if verdict_on(world, contents, max_sweeps: 1) is :undecided(_) {
+        if verdict is :winnable { winnable_by_choice += 1 } else { stranded_by_choice += 1 }
+      }
+    }
+  }
+
+  // The worlds have to be ones in which the choices matter.
+  expect winnable_by_choice > 100 and stranded_by_choice > 100
+}

@@ -1,0 +1,24 @@
+import ./logic { compile }
+import ./parse { parse }
+
+const fork = """
+  key 4 Iron
+  key Gold
+  room Hall
+  room Left
+  room Right
+  room Deep
+  room Deeper
+  room Vault
+  door Hall to Left spends Iron
+  door Hall to Right spends Iron
+  door Left to Deep spends Iron
+  door Deep to Deeper spends Iron
+  door Hall to Vault spends Gold
+  start Hall
+  goal Deeper
+  """
+
+test "a safe price allows for every lock of that kind that isn't behind this one" {
+  expect safe_prices(compile(parse(fork)), [4, 1]) == [2, 4, 3, 4, 1]
+}
