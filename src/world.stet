@@ -33,3 +33,10 @@ pub data World {
 
 // Returns how many copies there are of each item.
 pub fn World.every_item(self) -> List<Size> { @items.map(item => item.copies) }
+
+// Both the chest and the item have a say.
+pub fn World.allows(self, item: ItemId, chest: ChestId) -> Bool {
+  if item >= @items.size or chest >= @chests.size { return false }
+  if @items[item].only_in is some(chests) and not chests.has(chest) { return false }
+  not @chests[chest].forbids.has(item)
+}
