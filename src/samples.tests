@@ -1,5 +1,5 @@
-// Random worlds for tests. They're connected, and have loops, nested needs and several kinds of
-// key.
+// Worlds for tests. The random ones are connected, and have loops, nested needs and several kinds
+// of key.
 import random { Rng }
 import ./world { Chest, Door, Goal, Item, ItemId, Need, World }
 
@@ -60,6 +60,17 @@ pub fn random_contents(edit rng: Rng, world: World) -> List<ItemId?> {
   contents.grow_to(world.chests.size, none)
   rng.shuffle(edit contents)
   contents
+}
+
+// Each room has one chest, which has to hold the tool for the next door.
+pub fn corridor(length: Size) -> Text {
+  var text = "start Room0\ngoal Room{length}\n"
+  for i in 0..length {
+    text.add("item Tool{i}\nroom Room{i}\nchest Chest{i}\n")
+    text.add("door Room{i} to Room{i + 1} needs Tool{i}\n")
+  }
+
+  text + "room Room{length}\n"
 }
 
 fn occasional_need(edit rng: Rng, tools: [Item]) -> Need {

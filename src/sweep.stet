@@ -84,6 +84,9 @@ pub fn Sweep.run(edit self, in_hand: [Size], contents: [ItemId?]) {
   @spread(contents)
 }
 
+// An item that nothing asks for makes no difference to where a sweep gets.
+pub fn Sweep.is_affected_by(self, item: ItemId) -> Bool { @logic.tallies[item].size > 0 }
+
 pub fn Sweep.has_reached_goal(self) -> Bool { @reached.has(@logic.goal) }
 
 pub fn Sweep.is_facing(self, lock: LockId) -> Bool { @reached.has(@logic.locks[lock].facing) }

@@ -1,0 +1,68 @@
+import ./logic { compile }
+import ./model
+import ./parse { parse }
+import ./samples
+
+// Fills a world in a random order. Its locks all stay shut, or all open for nothing.
+fn filled(world: World, edit rng: Rng, price: Size? = none) -> List<ItemId?> {
+  logic = compile(world)
+  var sweep = Sweep(logic), placement = Placement(world), order = List<ItemId>()
+  for lock in 0..logic.locks.size { sweep.set_price(lock, price) }
+  for id, item in world.items { order.grow_by(item.copies, id) }
+  rng.shuffle(edit order)
+  fill(edit placement, order, allowed_chests(world), edit sweep, edit rng, 100_000)
+  expect placement.unplaced.all(copies => copies == 0)
+  placement.contents
+}
+
+test "the masks of allowed chests follow the world's rule" (seed: u64) {
+  var rng = random.new(seed)
+  world = samples.random_world(edit rng, samples.large)
+  for item, chests in allowed_chests(world) {
+    for chest in 0..world.chests.size { expect chests.has(chest) == world.allows(item, chest) }
+  }
+}
+
+test "every item that's placed can be collected with empty hands" {
+  var rng = random.new(2), successes = 0
+  for round in 0..300 {
+    world =
+      samples.random_world(edit rng, if round % 10 == 0 { samples.large } else { samples.small })
+    contents = filled(world, edit rng, price: 0) catch DeadEnd(_) { continue }
+    progress = model.wander(world, contents, List.filled(world.items.size, 0), (_, _) => true)
+    expect progress.found == world.every_item()
+    successes += 1
+  }
+
+  expect successes > 200
+}
+
+test "items are moved aside until a corridor has its only solution" {
+  var rng = random.new(each(0..5))
+  expect filled(parse(samples.corridor(30)), edit rng) == List<ItemId?>.filled_by(30, i => i)
+}
+
+test "items are moved aside until each is in a chest that it's allowed" {
+  var text = "room Hall\nstart Hall\ngoal Hall\nitem Gem0 only in Box0\nchest Box0\n"
+  for i in 1..100 {
+    text.add("item Gem{i} only in Box{i - 1}, Box{i}\nchest Box{i}\n")
+  }
+
+  var rng = random.new(each(0..5))
+  expect filled(parse(text), edit rng) == List<ItemId?>.filled_by(100, i => i)
+}
+
+test "three items for the same two chests are a dead end" {
+  world = parse("item 3 Gem only in A, B\nroom R\nchest A\nchest B\nchest C\nstart R\ngoal R")
+  var rng = random.new(0)
+  expect filled(world, edit rng) fails DeadEnd { item: 0 }
+}
+
+test "each chest that an item can use is about as likely" {
+  var text = "item Rod\nroom R\nstart R\ngoal R\nchest Behind needs Rod\n"
+  for i in 0..4 { text.add("chest Box{i}\n") }
+  world = parse(text)
+  var rng = random.new(3), counts = [0; 5]
+  for _ in 0..2000 { counts[try filled(world, edit rng).find(0)] += 1 }
+  expect counts[0] == 0 and counts[1..].all(count => 420 < count < 580)
+}
