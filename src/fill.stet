@@ -39,6 +39,8 @@ pub fn fill(
   edit rng: Rng,
   max_evictions: Int,
 ) {
+  from constants
+
   chest_count = placement.contents.size
   var vacant = Bits(chest_count), usable = Bits(chest_count), choices = Bits(chest_count)
   for chest, held in placement.contents {

@@ -89,3 +89,24 @@ pub fn always_finishes(world: World, contents: [ItemId?]) -> Bool {
 
   true
 }
+
+pub fn may_hold(world: World, chest: Int, item: Int) -> Bool {
+  world.chests[chest].forbids.all(forbidden => forbidden != item)
+    and (world.items[item].only_in?.any(allowed => allowed == chest) else true)
+}
+
+// Tries every way to put the copies that are `left` in the vacant chests.
+pub fn has_good_placement(world: World, edit contents: [ItemId?], left: [ItemId]) -> Bool {
+  item = left.first() else return always_finishes(world, contents)
+
+  // Copies are alike, so each goes after the one before it.
+  first_chest = (contents.find_last_where(held => held == item) else -1) + 1
+  for chest in first_chest..contents.size {
+    if contents[chest] is not none or not may_hold(world, chest, item) { continue }
+    contents[chest] = item
+    if has_good_placement(world, edit contents, left[1..]) { return true }
+    contents[chest] = none
+  }
+
+  false
+}

@@ -1,5 +1,6 @@
 // Ways to price the locks. A lock's price is how many of its keys a player has to have found, spent
 // or not, before a sweep goes through it.
+import random { Rng }
 import ./logic { Logic }
 import ./sweep { Sweep }
 
@@ -19,4 +20,29 @@ pub fn safe_prices(logic: Logic, every_item: [Size]) -> List<Size> {
   }
 
   prices
+}
+
+// Prices the locks as one random player would find them: the first Iron lock that they open costs
+// one Iron key, the second two, and so on. That allows for any placement which that player could
+// finish, but others may be stranded by it. A lock that they never open keeps its safe price.
+pub fn prices_for_one_game(
+  logic: Logic,
+  every_item: [Size],
+  safe: [Size],
+  edit sweep: Sweep,
+  edit rng: Rng,
+) -> List<Size> {
+  var prices = copy safe, spent = List<Size>.filled(logic.kind_count, 0)
+  for lock in 0..logic.locks.size { sweep.set_price(lock, none) }
+  sweep.run(every_item, [])
+  loop {
+    var choices = sweep.shut_locks()
+    choices.retain(id => spent[logic.locks[id].kind] < every_item[logic.locks[id].key])
+    chosen = rng.choice(choices) else return prices
+    kind = logic.locks[chosen].kind
+    spent[kind] += 1
+    prices[chosen] = spent[kind]
+    sweep.unlock(chosen)
+    sweep.spread([])
+  }
 }

@@ -22,3 +22,14 @@ const fork = """
 test "a safe price allows for every lock of that kind that isn't behind this one" {
   expect safe_prices(compile(parse(fork)), [4, 1]) == [2, 4, 3, 4, 1]
 }
+
+test "one game's prices follow an order in which the locks can be opened" {
+  logic = compile(parse(fork))
+  var sweep = Sweep(logic), rng = random.new(0), seen = Set<List<Size>>()
+  for _ in 0..100 {
+    seen.add(prices_for_one_game(logic, [4, 1], [2, 4, 3, 4, 1], edit sweep, edit rng))
+  }
+
+  expect seen.keys().sorted()
+    == [[1, 2, 3, 4, 1], [1, 3, 2, 4, 1], [1, 4, 2, 3, 1], [2, 1, 3, 4, 1]]
+}

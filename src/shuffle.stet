@@ -1,0 +1,184 @@
+// Searches for a placement that can't strand the player.
+//
+// An attempt starts out hopeful, with locks priced for one random game. It fills the chests and has
+// the explorer try every other game. Where one gets stuck, the locks that stopped it were too
+// cheap, so their prices go up, and the items that are now out of reach are placed again. Prices
+// only rise, and at the safe ones nobody gets stuck, so an attempt ends in a good placement or a
+// dead end.
+import random { Rng }
+import ./bits { Bits }
+import ./explore { Standstill, explore }
+import ./fill { DeadEnd, allowed_chests, fill }
+import ./logic { LockId, Logic, compile }
+import ./placement { Placement }
+import ./prices { prices_for_one_game, safe_prices }
+import ./sweep { Sweep }
+import ./world { DoorId, ItemId, World }
+
+// Why no seed could work.
+pub type Flaw = too_few_chests(items: i128, chests: Size) | goal_out_of_reach | no_place_for(ItemId)
+
+// Why an attempt failed.
+pub type Setback =
+  | too_few_keys
+  | no_chest_left(ItemId)
+  | stranded(opened: List<DoorId>, blocking: List<DoorId>)
+  | too_many_games
+
+// The search stopped without an answer. A good placement may still exist.
+pub data GaveUp { sweeps: Int, setback: Setback }
+
+pub data Shuffled { placement: Placement, sweeps: Int }
+
+// All that's worked out once for a world, and shared by every seed.
+pub type Shuffler {
+  world: read World,
+  logic: Logic,
+  safe_prices: List<Size>,
+  allowed: List<Bits>,
+  place_counts: List<Size>,  // Each item has at most this many chests that it could be in.
+}
+
+pub fn Shuffler.new(world: World) -> Shuffler {
+  var items: i128 = 0
+  for item in world.items { items += item.copies }
+  if items > world.chests.size { fail Flaw.too_few_chests(items, world.chests.size) }
+
+  logic = compile(world)
+  allowed = allowed_chests(world)
+  place_counts = count_places(logic, world.every_item(), allowed)
+  safe = safe_prices(logic, world.every_item())
+  Shuffler { world, logic, safe_prices: safe, allowed, place_counts }
+}
+
+// Counts the chests that allow each item and can be reached without it, if keys were never used up.
+fn count_places(logic: Logic, every_item: [Size], allowed: [Bits]) -> List<Size> {
+  var sweep = Sweep(logic), in_hand = copy every_item, places = Bits(logic.chest_count)
+  sweep.set_prices(List.filled(logic.locks.size, 1))
+  sweep.run(in_hand, [])
+  if not sweep.has_reached_goal() { fail Flaw.goal_out_of_reach }
+
+  var counts = List<Size>()
+  for item, copies in every_item {
+    in_hand[item] -= 1
+    sweep.run(in_hand, [])
+    in_hand[item] += 1
+    places.set_to_shared(allowed[item], sweep.reached)
+    if places.count() < copies { fail Flaw.no_place_for(item) }
+    counts.push(places.count())
+  }
+
+  counts
+}
+
+// Once it has made `effort` sweeps, it starts no further attempt or repair.
+pub fn Shuffler.shuffle(self, seed: u64, effort: Int) -> Shuffled {
+  var sweep = Sweep(@logic), rng = random.new(seed), attempt = Attempt { number: 1 }
+  var setback: Setback = :too_few_keys
+  loop {
+    if @try_once(attempt, effort, edit sweep, edit rng, edit setback) is some(placement) {
+      return Shuffled { placement, sweeps: sweep.runs }
+    }
+
+    if sweep.runs >= effort { fail GaveUp { sweeps: sweep.runs, setback } }
+    attempt.number += 1
+  }
+}
+
+type Attempt { number: Int }
+
+// A hasty attempt places items in a random order, and raises a price straight to the safe one,
+// which suits most worlds. Every second attempt is careful, for worlds that have little slack: it
+// starts with the items that have the fewest places, and raises a price no more than it has to.
+fn Attempt.is_careful(self) -> Bool { @number % 2 == 0 }
+
+// How many evictions a fill may make, and how many sweeps the explorer may. It grows, so that one
+// unlucky attempt can't use up the effort, and a world that needs more gets it in the end.
+fn Attempt.patience(self, world: World) -> Int { @number * (256 + world.chests.size) }
+
+fn Shuffler.try_once(
+  self,
+  attempt: Attempt,
+  effort: Int,
+  edit sweep: Sweep,
+  edit rng: Rng,
+  edit setback: Setback,
+) -> Placement? {
+  patience = attempt.patience(@world)
+  var placement = Placement(@world)
+  var prices = prices_for_one_game(@logic, placement.unplaced, @safe_prices, edit sweep, edit rng)
+  loop {
+    sweep.set_prices(prices)
+    lift_unreachable(edit placement, edit sweep)
+    sweep.run(placement.unplaced, placement.contents)
+    if not sweep.has_reached_goal() { return none }
+
+    order = @placing_order(placement, attempt, sweep, edit rng)
+    fill(edit placement, order, @allowed, edit sweep, edit rng, patience) catch DeadEnd(dead_end) {
+      // If a standstill led to this, it tells the designer more.
+      if setback is :too_few_keys { setback = :no_chest_left(dead_end.item) }
+      return none
+    }
+
+    standstill = match explore(@logic, @safe_prices, placement.contents, edit sweep, patience) {
+      :winnable => return placement
+      :stranded(end) => {
+        setback = :stranded(@doors_of(end.opened), @doors_of(end.blocking))
+        end
+      }
+      :undecided(first_choice) => {
+        setback = :too_many_games
+        first_choice
+      }
+    }
+
+    if sweep.runs >= effort { return none }
+    @raise_prices(edit prices, standstill, attempt)
+  }
+}
+
+fn lift_unreachable(edit placement: Placement, edit sweep: Sweep) {
+  from constants
+
+  sweep.run(placement.unplaced, placement.contents)
+  for chest in 0..placement.contents.size {
+    if not sweep.reached.has(chest) { _ = placement.lift(chest) }
+  }
+}
+
+fn Shuffler.placing_order(
+  self,
+  placement: Placement,
+  attempt: Attempt,
+  sweep: Sweep,
+  edit rng: Rng,
+) -> List<ItemId> {
+  var order = List<ItemId>()
+  for item, copies in placement.unplaced { order.grow_by(copies, item) }
+  rng.shuffle(edit order)
+  if attempt.is_careful() {
+    order.sort_by_int(item => @place_counts[item])
+  } else {
+    order.sort_by_int(item => Int(not sweep.is_affected_by(item)))
+  }
+
+  order
+}
+
+fn Shuffler.raise_prices(self, edit prices: [Size], standstill: Standstill, attempt: Attempt) {
+  var has_raised = false
+  for lock in standstill.blocking {
+    keys_found = standstill.found[@logic.locks[lock].key]
+    if prices[lock] > keys_found { continue }
+    prices[lock] = if attempt.is_careful() { keys_found + 1 } else { @safe_prices[lock] }
+    has_raised = true
+  }
+
+  if not has_raised {
+    panic("the fill got past this standstill, so some lock was too cheap")
+  }
+}
+
+fn Shuffler.doors_of(self, locks: [LockId]) -> List<DoorId> {
+  locks.map(lock => @logic.locks[lock].door)
+}

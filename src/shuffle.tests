@@ -1,0 +1,93 @@
+import ./model
+import ./parse { parse }
+import ./samples
+
+fn contents_for(world: World, seed: u64, effort: Int = 3000) -> List<ItemId?> {
+  shuffler = Shuffler(world)
+  shuffler.shuffle(seed, effort).placement.contents
+}
+
+fn expect_good(world: World, contents: [ItemId?]) {
+  for id, item in world.items { expect contents.count(held => held == id) == item.copies }
+  for chest, held in contents {
+    if held is some(item) { expect model.may_hold(world, chest, item) }
+  }
+
+  expect model.always_finishes(world, contents)
+}
+
+test "no game in an accepted world is stranded, and each item is in a chest that allows it" {
+  var rng = random.new(4), accepted = 0
+  for _ in 0..2000 {
+    world = samples.random_world(edit rng, samples.small)
+    contents = contents_for(world, rng.next(), effort: 500) catch _ { continue }
+    expect_good(world, contents)
+    accepted += 1
+  }
+
+  expect accepted > 800
+}
+
+test "a tiny world is refused only if it has no good placement" {
+  tiny = samples.Shape { tools: 2, key_kinds: 2, rooms: 4, loops: 1, spare_chests: 1 }
+  var rng = random.new(5), refused = 0
+  for _ in 0..1000 {
+    world = samples.random_world(edit rng, tiny)
+    if world.chests.size > 7 { continue }
+    _ = contents_for(world, rng.next()) catch _ {
+      var contents = List<ItemId?>.filled(world.chests.size, none), copies = List<ItemId>()
+      for id, item in world.items { copies.grow_by(item.copies, id) }
+      expect not model.has_good_placement(world, edit contents, copies)
+      refused += 1
+      continue
+    }
+  }
+
+  expect refused > 100
+}
+
+const fork = """
+  room Hall
+    chest Near
+  room Closet
+    chest Shelf
+  room Throne
+    chest Cushion
+  door Hall to Closet spends Key
+  door Hall to Throne spends Key
+  start Hall
+  goal Throne
+
+  """
+
+test "a world in which a key can always be wasted is refused, with the game that wastes it" {
+  expect contents_for(parse(fork + "key Key"), 0) fails GaveUp { setback: :stranded([0], [1]), .. }
+}
+
+test "a spare key makes that world safe, in just one way" {
+  world = parse(fork + "key 3 Key")
+  expect contents_for(world, u64(each(0..5))) == [0, 0, 0]
+}
+
+test "chests that a game can miss are left empty" {
+  world = parse(
+    fork.replace("goal Throne", "goal Hall")
+      + "key Key\nitem Gem\nroom Yard\nchest Pot"
+      + "\ndoor Hall to Yard"
+  )
+  expect contents_for(world, u64(each(0..20)))[1..3] == [none, none]
+}
+
+test "a world that can't work is refused before any search" {
+  expect Shuffler(parse(fork + "key 4 Key")) fails :too_few_chests(4, 3)
+  expect Shuffler(parse(fork + "key Key only in Shelf")) fails :no_place_for(0)
+  expect Shuffler(parse("room A\nroom B\nstart A\ngoal B")) fails :goal_out_of_reach
+}
+
+test "a world with nothing in it is already finished" {
+  expect contents_for(parse("room A\nstart A\ngoal A"), 0).is_empty()
+}
+
+test "a long corridor with one solution is solved" {
+  expect contents_for(parse(samples.corridor(300)), 0) == List<ItemId?>.filled_by(300, i => i)
+}
