@@ -66,6 +66,8 @@ pub fn fill(
       }
 
       homeless = placement.lift(chest)
+
+      // allow(slow-guard): this checks the masks against the designer's lists, once for each move.
       placement.put(item, chest)
       vacant.remove(chest)
       if homeless is some(evicted) {

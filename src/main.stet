@@ -1,26 +1,50 @@
-// treasure WORLD
+// treasure WORLD [--seed N] [--effort N]
 import cli
 import io
 import system
-import ./parse
+import ./guide { Atlas, guide }
+import ./parse { parse }
+import ./report
+import ./shuffle { Shuffler }
+import ./world { World }
 
-// Reads an adventure's world, and reports any mistake in it.
-data Options { world: cli.FileOrDash }
+// Shuffles an adventure's items so that it can always be won, and prints a spoiler guide.
+data Options {
+  world: cli.FileOrDash,
+  seed: u64?,                    // the same seed gives the same game (default: a random one)
+  effort: Positive = 1_000_000,  // give up on a seed after about N reachability tests
+}
 
-Options is cli.Cli { world as "WORLD" }
+type Positive = Int where it >= 1
+
+Options is cli.Cli { world as "WORLD", seed as "-s --seed" }
 
 // Each case holds the message for the user.
-type Failure = bad_input(Text)
+type Failure = refused(Text) | bad_input(Text) | write_failed(Text)
 
-fn run(options: Options) {
-  bytes = io.reader_or_stdin(options.world.path()).read_all() catch e {
-    fail Failure.bad_input("{e}")
-  }
+// A seed that's chosen for the user is short enough to read out.
+const random_seeds = 1_000_000_000
 
+fn read_world(file: cli.FileOrDash) -> World {
+  bytes = io.reader_or_stdin(file.path()).read_all() catch e { fail Failure.bad_input("{e}") }
   text = bytes.utf8() else fail Failure.bad_input("the world isn't UTF-8 text")
-  _ = parse.parse(text) catch mistake {
+  parse(text) catch mistake {
     line = mistake.line else fail Failure.bad_input(mistake.message)
     fail Failure.bad_input("line {line}: {mistake.message}")
+  }
+}
+
+fn run(options: Options) {
+  world = read_world(options.world)
+  shuffler = Shuffler(world) catch flaw { fail Failure.refused(report.flaw(world, flaw)) }
+  seed = options.seed else u64(Random.below(random_seeds))
+  shuffled = shuffler.shuffle(seed, options.effort) catch outcome {
+    fail Failure.refused(report.gave_up(world, seed, outcome))
+  }
+
+  output = report.spoiler(seed, guide(Atlas(world), shuffled.placement))
+  io.with_stdout(add => add(output)) catch e {
+    fail Failure.write_failed("the output is incomplete: {e}")
   }
 }
 
@@ -32,7 +56,9 @@ fn main() -> u8 {
   options = cli.read<Options>("treasure") catch e { return cli.report(e) }
   run(options) catch failure {
     return match failure {
+      :refused(message) => report_error(1, message)
       :bad_input(message) => report_error(2, message)
+      :write_failed(message) => report_error(3, message)
     }
   }
 

@@ -1,7 +1,13 @@
 // These tests run the real main on a simulated machine.
 import server/scenarios { CommandResult, run_command }
 
-fn with_tool(scene: fn()) { scenarios.run(main, autostart: false, scene) }
+const crypt: Str = embed "../examples/crypt.world"
+const island: Str = embed "../examples/island.world"
+const crypt_seed_1: Str = embed "../test/crypt-seed-1.txt"
+
+fn with_tool(scene: fn()) {
+  scenarios.run(main, autostart: false, files: [("crypt", crypt), ("island", island)], scene)
+}
 
 fn refusal(exit_code: u8, message: Str) -> CommandResult {
   CommandResult { exit_code, stderr: "treasure: {message}\n" }
@@ -14,5 +20,95 @@ test "input that can't be read exits with 2" with scenarios {
     expect run_command("-", input: "\nstart A") == refusal(2, "line 2: there's no room called 'A'")
     scenarios.write_file("binary", [u8(0xff)])
     expect run_command("binary") == refusal(2, "the world isn't UTF-8 text")
+  })
+}
+
+test "it prints the placement and the guide" with scenarios {
+  with_tool(() => {
+    expect run_command("crypt --seed 1") == CommandResult { stdout: crypt_seed_1 }
+  })
+}
+
+test "the seed that it chooses gives the same game again, and another seed doesn't" with scenarios {
+  with_tool(() => {
+    game = run_command("island").stdout
+    seed = game.lines()[0].trim_prefix("Seed ").to_int() else panic("the seed comes first")
+    expect run_command("island -s {seed}") == CommandResult { stdout: game }
+    expect run_command("island -s {seed + 1}").stdout.lines()[1..] != game.lines()[1..]
+  })
+}
+
+test "the guide names the tools that are in hand, and a spare chest is empty" with scenarios {
+  world = """
+    item 2 Gem only in Hall
+    item Rod only in Niche
+    room Hall
+      chest Urn
+      chest Vase
+    room Crypt
+      chest Niche
+      chest Tomb needs Rod
+    door Crypt to Hall needs Rod or 2 Gem
+    start Hall
+    goal Hall needs Rod and (Rod or Gem) and Gem
+    """
+  expected = """
+    Seed 18446744073709551615
+
+    Placement
+      Hall
+        Urn    Gem
+        Vase   Gem
+      Crypt
+        Niche  Rod
+        Tomb   (empty)
+
+    Spoiler guide
+      Wave 1
+        Take Gem from Urn in Hall
+        Take Gem from Vase in Hall
+      Wave 2
+        Go from Hall to Crypt, using 2 Gem
+        Take Rod from Niche in Crypt
+      Wave 3
+        You can now win in Hall, using Rod and Gem
+
+    """
+  with_tool(() => {
+    expect run_command("- -s 18446744073709551615", input: world)
+      == CommandResult { stdout: expected }
+  })
+}
+
+test "a world that can't work exits with 1, and says why" with scenarios {
+  with_tool(() => {
+    expect run_command("-", input: crypt + "item Boots")
+      == refusal(1, "there are more items (6) than chests (5)")
+    expect run_command("-", input: crypt.replace("door Village", "# "))
+      == refusal(1, "the goal can't be reached, even with every item")
+    expect run_command("-", input: crypt.replace("item Lamp", "item Lamp only in Cellar"))
+      == refusal(1, "too few chests allow 'Lamp' and can be reached without it")
+  })
+}
+
+fn expect_to_give_up(world: Str, reason: Str) {
+  result = run_command("- --seed 3 --effort 100", input: world)
+  expect result.exit_code == 1 and result.stdout == ""
+  expect result.stderr.starts_with("treasure: seed 3: found no safe placement in 10")
+  expect result.stderr.ends_with(" reachability tests. {reason}\n")
+}
+
+test "a search that gives up exits with 1, and says what went wrong" with scenarios {
+  one_key = crypt.replace("key 2", "key")
+  with_tool(() => {
+    expect_to_give_up(one_key, "The keys ran out before the goal")
+    expect_to_give_up(
+      one_key.replace("Ossuary to Throne", "Crypt to Throne"),
+      "In one try, a player who unlocks 'Crypt to Ossuary' has no key for 'Crypt to Throne'",
+    )
+    expect_to_give_up(
+      "key 2 K only in B\nroom A\nroom B\nchest X\nchest Y\ndoor A to B spends K\nstart A\ngoal A",
+      "No reachable chest was left for 'K'",
+    )
   })
 }

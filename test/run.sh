@@ -20,6 +20,11 @@ expect_text() {
 
 printf 'room Hall\nstart Hall\ngoal Hall\n' > hall.world
 expect_exit 0 "$PROGRAM" hall.world
+expect_text out 'You can now win in Hall'
+
+printf 'item Sword\n' >> hall.world
+expect_exit 1 "$PROGRAM" hall.world
+expect_text err 'more items (1) than chests (0)'
 
 expect_exit 2 "$PROGRAM" missing
 expect_text err 'no such file or folder'

@@ -1,0 +1,25 @@
+Seed 1
+
+Placement
+  Village
+    Well    Bone Key
+    Attic   Lamp
+    Cellar  Sword
+  Crypt
+    Urn     Heart
+  Ossuary
+    Coffin  Bone Key
+
+Spoiler guide
+  Wave 1
+    Take Bone Key from Well in Village
+    Take Lamp from Attic in Village
+  Wave 2
+    Go from Village to Crypt, using Lamp
+    Spend Bone Key to go from Crypt to Ossuary
+    Take Sword from Cellar in Village, using Lamp
+    Take Heart from Urn in Crypt
+    Take Bone Key from Coffin in Ossuary
+  Wave 3
+    Spend Bone Key to go from Ossuary to Throne, using Lamp
+    You can now win in Throne, using Sword
