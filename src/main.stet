@@ -1,17 +1,19 @@
-// treasure WORLD [--seed N] [--effort N]
+// treasure WORLD [--seed N] [--survey N] [--effort N]
 import cli
 import io
 import system
 import ./guide { Atlas, guide }
 import ./parse { parse }
 import ./report
-import ./shuffle { Shuffler }
+import ./shuffle { GaveUp, Shuffler }
+import ./survey { survey }
 import ./world { World }
 
 // Shuffles an adventure's items so that it can always be won, and prints a spoiler guide.
 data Options {
   world: cli.FileOrDash,
   seed: u64?,                    // the same seed gives the same game (default: a random one)
+  survey: Positive?,             // shuffle N seeds, from --seed or else 1, and print statistics
   effort: Positive = 1_000_000,  // give up on a seed after about N reachability tests
 }
 
@@ -34,15 +36,26 @@ fn read_world(file: cli.FileOrDash) -> World {
   }
 }
 
-fn run(options: Options) {
-  world = read_world(options.world)
+fn output_for(options: Options, world: World) -> Text {
   shuffler = Shuffler(world) catch flaw { fail Failure.refused(report.flaw(world, flaw)) }
-  seed = options.seed else u64(Random.below(random_seeds))
-  shuffled = shuffler.shuffle(seed, options.effort) catch outcome {
-    fail Failure.refused(report.gave_up(world, seed, outcome))
+  if options.survey is some(seeds) {
+    first = options.seed else 1
+    last = first.checked_add(u64(seeds - 1))
+      else fail Failure.bad_input("the survey runs past the last seed")
+    return report.summary(world, survey(world, shuffler, first, last, options.effort))
   }
 
-  output = report.spoiler(seed, guide(Atlas(world), shuffled.placement))
+  seed = options.seed else u64(Random.below(random_seeds))
+  shuffled = shuffler.shuffle(seed, options.effort)
+  report.spoiler(seed, guide(Atlas(world), shuffled.placement))
+}
+
+fn run(options: Options) {
+  world = read_world(options.world)
+  output = output_for(options, world) catch GaveUp(outcome) {
+    fail Failure.refused(report.gave_up(world, outcome))
+  }
+
   io.with_stdout(add => add(output)) catch e {
     fail Failure.write_failed("the output is incomplete: {e}")
   }

@@ -112,3 +112,44 @@ test "a search that gives up exits with 1, and says what went wrong" with scenar
     )
   })
 }
+
+test "a survey prints how the seeds play" with scenarios {
+  world = """
+    item Rod
+    item 2 Gem
+    room Hall
+      chest Urn
+      chest Vase needs Rod
+      chest Jar needs Gem and Rod
+    start Hall
+    goal Hall needs Gem
+    """
+  expected = """
+    Seeds shuffled: 2,000
+
+    First wave with the goal in reach
+        3  100.0%  {"#".repeat(50)}
+
+    Item  Mean wave  Chests seen in  Likeliest chest
+    Rod         1.0               1  Urn (100.0%)
+    Gem         2.5               2  Vase (100.0%)
+
+    """
+  with_tool(() => {
+    result = run_command("- --survey 2000", input: world)
+    lines = result.stdout.lines()
+    expect lines[1].starts_with("Reachability tests: ")
+    expect lines[..1] + lines[2..] == expected.lines()
+  })
+}
+
+test "a survey stops at the first seed that fails, and can't pass the last seed" with scenarios {
+  with_tool(() => {
+    result = run_command("- --survey 50 -s 9 --effort 10", input: crypt.replace("key 2", "key"))
+    expect result.exit_code == 1 and result.stderr.starts_with("treasure: seed 9: found no")
+    expect run_command("crypt --survey 1 -s 18446744073709551615").exit_code == 0
+    expect run_command("crypt --survey 2 -s 18446744073709551615")
+      == refusal(2, "the survey runs past the last seed")
+    expect run_command("crypt --survey 0").exit_code == 2
+  })
+}

@@ -1,7 +1,9 @@
 // Puts results into words.
+import unicode
 import ./shuffle { Flaw, GaveUp }
+import ./survey { Survey }
 import ./tour { Move, Tour }
-import ./world { DoorId, Need, World }
+import ./world { ChestId, DoorId, Need, World }
 
 // Returns the placement, room by room, and then the guide.
 pub fn spoiler(seed: u64, tour: Tour) -> Text {
@@ -77,6 +79,33 @@ fn tools_for(world: World, need: Need, in_hand: [Size]) -> List<Text>? {
   }
 }
 
+pub fn summary(world: World, survey: Survey) -> Text {
+  var out = "Seeds shuffled: {survey.seeds.with_commas()}\n"
+  out.add(
+    "Reachability tests: {survey.sweeps.with_commas()}\n\nFirst wave with the goal in reach\n"
+  )
+  for wave in survey.wins_by_wave.keys().sorted() {
+    share = F64(survey.wins_by_wave[wave]) / F64(survey.seeds)
+    bar = "#".repeat((share * 50.0).ceil().to_int() else panic("a share is from 0 to 1"))
+    out.add("{"{wave}".pad_start(5)}  {percent(share).pad_start(6)}  {bar}\n")
+  }
+
+  var places = List.filled(world.items.size, List<(ChestId, Int)>())
+  for (item, chest), times in survey.times_in_chest { places[item].push((chest, times)) }
+  var rows: List<List<Text>> = [["Item", "Mean wave", "Chests seen in", "Likeliest chest"]]
+  for id, item in world.items {
+    (chest, times) =
+      places[id].max_by(place => (place.1, -place.0)) else panic("every game has every item")
+    mean_wave = F64(survey.wave_sums[id]) / F64(survey.seeds * item.copies)
+    likeliest = "{world.chests[chest].name} ({percent(F64(times) / F64(survey.seeds))})"
+    rows.push([item.name, mean_wave.to_fixed(1), "{places[id].size}", likeliest])
+  }
+
+  "{out}\n{unicode.format_table(rows, [:left, :right, :right])}"
+}
+
+fn percent(share: F64) -> Text { "{(100.0 * share).to_fixed(1)}%" }
+
 pub fn flaw(world: World, found: Flaw) -> Text {
   match found {
     :too_few_chests(items, chests) => "there are more items ({items}) than chests ({chests})"
@@ -86,7 +115,7 @@ pub fn flaw(world: World, found: Flaw) -> Text {
   }
 }
 
-pub fn gave_up(world: World, seed: u64, outcome: GaveUp) -> Text {
+pub fn gave_up(world: World, outcome: GaveUp) -> Text {
   reason = match outcome.setback {
     :too_few_keys => "The keys ran out before the goal"
     :no_chest_left(item) => "No reachable chest was left for '{world.items[item].name}'"
@@ -98,7 +127,7 @@ pub fn gave_up(world: World, seed: u64, outcome: GaveUp) -> Text {
   }
 
   tests = outcome.sweeps.with_commas()
-  "seed {seed}: found no safe placement in {tests} reachability tests. {reason}"
+  "seed {outcome.seed}: found no safe placement in {tests} reachability tests. {reason}"
 }
 
 fn door_list(world: World, doors: [DoorId]) -> Text {

@@ -26,7 +26,7 @@ pub type Setback =
   | too_many_games
 
 // The search stopped without an answer. A good placement may still exist.
-pub data GaveUp { sweeps: Int, setback: Setback }
+pub data GaveUp { seed: u64, sweeps: Int, setback: Setback }
 
 pub data Shuffled { placement: Placement, sweeps: Int }
 
@@ -80,7 +80,7 @@ pub fn Shuffler.shuffle(self, seed: u64, effort: Int) -> Shuffled {
       return Shuffled { placement, sweeps: sweep.runs }
     }
 
-    if sweep.runs >= effort { fail GaveUp { sweeps: sweep.runs, setback } }
+    if sweep.runs >= effort { fail GaveUp { seed, sweeps: sweep.runs, setback } }
     attempt.number += 1
   }
 }
