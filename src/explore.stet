@@ -46,7 +46,9 @@ pub fn explore(
         })
 
         if moves.is_empty() { return :stranded(game.standstill(sweep)) }
-        for lock in moves { branches.push(Branch { depth: game.choices.size, lock }) }
+        for lock in game.moves_worth_trying(moves, edit sweep) {
+          branches.push(Branch { depth: game.choices.size, lock })
+        }
       }
     }
 
@@ -72,9 +74,42 @@ type Game {
 // Leaves the sweep where a player ends up who makes these choices and no others.
 fn Game.play(self, edit sweep: Sweep) {
   sweep.set_prices(@safe_prices)
+  @sweep_through(@choices, edit sweep)
+}
+
+// Choices in separate dungeons would multiply if every interleaving were tried. But suppose that
+// the player has a key of some kind, and that nothing they do with other keys can bring them to a
+// further lock of that kind. Then every game from here opens one of the locks that they're facing
+// now, and would end the same if it did so first. So just those need trying. This uses up the
+// sweep's state.
+fn Game.moves_worth_trying(self, moves: [LockId], edit sweep: Sweep) -> List<LockId> {
+  kinds = Set.of(moves.map(id => @logic.locks[id].kind))
+  if kinds.size == 1 { return copy moves }
+
+  opened = @opened_locks(sweep)
+  for kind in kinds {
+    for id, lock in @logic.locks {
+      sweep.set_price(id, if lock.kind == kind { none } else { 1 })
+    }
+
+    @sweep_through(opened, edit sweep)
+    facing_now = moves.filter(id => @logic.locks[id].kind == kind)
+    if sweep.shut_locks().count(id => @logic.locks[id].kind == kind) == facing_now.size {
+      return facing_now
+    }
+  }
+
+  copy moves
+}
+
+fn Game.sweep_through(self, locks: [LockId], edit sweep: Sweep) {
   sweep.restart(List.filled(@logic.tallies.size, 0))
-  for lock in @choices { sweep.unlock(lock) }
+  for lock in locks { sweep.unlock(lock) }
   sweep.spread(@contents)
+}
+
+fn Game.opened_locks(self, sweep: Sweep) -> List<LockId> {
+  List<LockId>.filled_by(@logic.locks.size, id => id).filter(id => sweep.has_opened(id))
 }
 
 fn Game.is_won(self, sweep: Sweep) -> Bool {
@@ -93,7 +128,7 @@ fn Game.keys_spent(self, sweep: Sweep) -> List<Size> {
 
 fn Game.standstill(self, sweep: Sweep) -> Standstill {
   Standstill {
-    opened: List<LockId>.filled_by(@logic.locks.size, id => id).filter(id => sweep.has_opened(id)),
+    opened: @opened_locks(sweep),
     blocking: sweep.shut_locks().filter(id => {
       @logic.locks[id].sides.any(side => not sweep.reached.has(side))
     }),

@@ -58,6 +58,35 @@ test "running out of sweeps isn't taken for an answer" {
     == :undecided(Standstill { opened: [], blocking: [0, 1], found: [1] })
 }
 
+test "choices in separate dungeons add up, and don't multiply" {
+  var contents = List<ItemId?>()
+  for i in 0..40 { contents.extend([2 * i, 2 * i, 2 * i, 2 * i + 1]) }
+  expect verdict_on(parse(samples.abbeys(40)), contents, max_sweeps: 200) == :winnable
+}
+
+test "a key can be kept, and wasted on a door that another dungeon opens the way to" {
+  world = parse("""
+    key Iron
+    key 2 Gold
+    item Hook
+    room Hall
+      chest Left
+      chest Right
+    room Throne
+    room Closet
+    room Vault
+      chest Safe
+      chest Shelf
+    door Hall to Throne spends Iron
+    door Hall to Closet needs Hook spends Iron
+    door Hall to Vault spends Gold
+    door Hall to Vault spends Gold
+    start Hall
+    goal Throne
+    """)
+  expect verdict_on(world, [0, 1, 1, 2]) is :stranded(Standstill { blocking: [0], .. })
+}
+
 test "the verdict is that of playing every game" {
   var rng = random.new(1), winnable_by_choice = 0, stranded_by_choice = 0
   for _ in 0..3000 {

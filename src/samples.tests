@@ -73,6 +73,32 @@ pub fn corridor(length: Size) -> Text {
   text + "room Room{length}\n"
 }
 
+// Each dungeon has two doors into its nave, and a belfry beyond that. Its three keys stay inside,
+// so one is in the porch and two are in the nave, and the player always has a choice to make.
+pub fn abbeys(count: Size) -> Text {
+  var text = "room Road\nstart Road\ngoal Road\n"
+  for i in 0..count {
+    text.add("""
+      key 3 Key{i} only in Porch{i}, Nave{i}, Belfry{i}
+      item Relic{i}
+      room Porch{i}
+        chest Font{i}
+      room Nave{i}
+        chest Pew{i}
+        chest Altar{i}
+      room Belfry{i}
+        chest Bell{i}
+      door Road to Porch{i}
+      door Porch{i} to Nave{i} spends Key{i}
+      door Porch{i} to Nave{i} spends Key{i}
+      door Nave{i} to Belfry{i} spends Key{i}
+
+      """)
+  }
+
+  text
+}
+
 fn occasional_need(edit rng: Rng, tools: [Item]) -> Need {
   if rng.chance(0.3) { random_need(edit rng, tools, 2) } else { :all_of([]) }
 }

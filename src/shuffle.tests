@@ -91,3 +91,8 @@ test "a world with nothing in it is already finished" {
 test "a long corridor with one solution is solved" {
   expect contents_for(parse(samples.corridor(300)), 0) == List<ItemId?>.filled_by(300, i => i)
 }
+
+test "forty dungeons that each need a choice are solved together" {
+  contents = contents_for(parse(samples.abbeys(40)), u64(each(0..3)), effort: 100_000)
+  for i in 0..40 { expect contents[4 * i..4 * i + 3].all(held => held == 2 * i) }
+}
