@@ -24,14 +24,17 @@ data Branch { depth: Size, lock: LockId }
 // future. They differ only in which locks are left between rooms that they've both seen.
 data Position { places: List<u64>, spent: List<Size> }
 
+// `hoped_prices` are those that the chests were filled by. They only say which choices to try
+// first, and any prices would give the same verdict in the end.
 pub fn explore(
   logic: Logic,
   safe_prices: [Size],
+  hoped_prices: [Size],
   contents: [ItemId?],
   edit sweep: Sweep,
   max_sweeps: Int,
 ) -> Verdict {
-  var game = Game { logic, safe_prices, contents }
+  var game = Game { logic, safe_prices, hoped_prices, contents }
   var seen = Set<Position>(), branches = List<Branch>()
   last_run = sweep.runs + max_sweeps
   loop {
@@ -67,6 +70,7 @@ pub fn explore(
 type Game {
   logic: read Logic,
   safe_prices: [Size],
+  hoped_prices: [Size],
   contents: [ItemId?],
   choices: List<LockId> = [],
 }
@@ -83,7 +87,9 @@ fn Game.play(self, edit sweep: Sweep) {
 // now, and would end the same if it did so first. So just those need trying. This uses up the
 // sweep's state.
 fn Game.moves_worth_trying(self, moves: [LockId], edit sweep: Sweep) -> List<LockId> {
-  kinds = Set.of(moves.map(id => @logic.locks[id].kind))
+  // Choices that lead nowhere yet would each have to be tried with all those that do.
+  promising_first = moves.sorted_by(id => @hoped_prices[id] > sweep.found[@logic.locks[id].key])
+  kinds = Set.of(promising_first.map(id => @logic.locks[id].kind))
   if kinds.size == 1 { return copy moves }
 
   opened = @opened_locks(sweep)
@@ -121,7 +127,7 @@ fn Game.is_won(self, sweep: Sweep) -> Bool {
 }
 
 fn Game.keys_spent(self, sweep: Sweep) -> List<Size> {
-  var spent = List<Size>.filled(@logic.kind_count, 0)
+  var spent = List<Size>.filled(@logic.keys.size, 0)
   for id, lock in @logic.locks { spent[lock.kind] += Int(sweep.has_opened(id)) }
   spent
 }

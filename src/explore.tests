@@ -9,7 +9,8 @@ import ./world { World }
 fn verdict_on(world: World, contents: [ItemId?], max_sweeps: Int = 100_000) -> Verdict {
   logic = compile(world)
   var sweep = Sweep(logic)
-  explore(logic, safe_prices(logic, world.every_item()), contents, edit sweep, max_sweeps)
+  safe = safe_prices(logic, world.every_item())
+  explore(logic, safe, safe, contents, edit sweep, max_sweeps)
 }
 
 const two_doors = """

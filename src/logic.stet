@@ -21,7 +21,7 @@ pub data Tally { first_bit: Size, size: Size }
 pub data Lock {
   door: DoorId,
   key: ItemId,
-  kind: Size,  // This numbers just the keys that some lock takes.
+  kind: Size,  // This is the key's position in the logic's `keys`.
   sides: [Node; 2],
   facing: Node,
   opened: Node,
@@ -41,7 +41,7 @@ pub data Logic {
   bit_count: Size,
   tallies: List<Tally>,
   locks: List<Lock>,
-  kind_count: Size,
+  keys: List<ItemId>,  // These are the keys that some lock takes.
 }
 
 pub const open_to_all = Mask { bits: 0, word: 0 }
@@ -106,7 +106,7 @@ pub fn compile(world: World) -> Logic {
     bit_count: 1 + tallies.sum(tally => tally.size),
     tallies,
     locks,
-    kind_count: kinds.size,
+    keys: kinds.keys(),
   }
 }
 

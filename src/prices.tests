@@ -1,5 +1,7 @@
+import ./fill { allowed_chests }
 import ./logic { compile }
 import ./parse { parse }
+import ./samples
 
 const fork = """
   key 4 Iron
@@ -32,4 +34,19 @@ test "one game's prices follow an order in which the locks can be opened" {
 
   expect seen.keys().sorted()
     == [[1, 2, 3, 4, 1], [1, 3, 2, 4, 1], [1, 4, 2, 3, 1], [2, 1, 3, 4, 1]]
+}
+
+fn tightness(text: Str) -> List<Bool> {
+  world = parse(text)
+  logic = compile(world)
+  safe = safe_prices(logic, world.every_item())
+  tight_kinds(logic, world.every_item(), safe, allowed_chests(world))
+}
+
+test "a kind of key is tight if it has too few chests or copies for its safe prices" {
+  abbey = samples.abbeys(1)
+  roomy = abbey.replace("chest Font0", "chest Font0\nchest Mat\nchest Pot")
+  expect tightness(abbey) == [true]
+  expect tightness(roomy) == [false]
+  expect tightness(roomy.replace("key 3", "key 2")) == [true]
 }

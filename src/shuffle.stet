@@ -11,9 +11,11 @@ import ./explore { Standstill, explore }
 import ./fill { DeadEnd, allowed_chests, fill }
 import ./logic { LockId, Logic, compile }
 import ./placement { Placement }
-import ./prices { prices_for_one_game, safe_prices }
+import ./prices { prices_for_one_game, safe_prices, tight_kinds }
 import ./sweep { Sweep }
 import ./world { DoorId, ItemId, World }
+
+const hopeful_kinds = 3
 
 // Why no seed could work.
 pub type Flaw = too_few_chests(items: i128, chests: Size) | goal_out_of_reach | no_place_for(ItemId)
@@ -35,6 +37,7 @@ pub type Shuffler {
   world: read World,
   logic: Logic,
   safe_prices: List<Size>,
+  is_tight: List<Bool>,  // This says which kinds of key can't be placed at their safe prices.
   allowed: List<Bits>,
   place_counts: List<Size>,  // Each item has at most this many chests that it could be in.
 }
@@ -48,7 +51,8 @@ pub fn Shuffler.new(world: World) -> Shuffler {
   allowed = allowed_chests(world)
   place_counts = count_places(logic, world.every_item(), allowed)
   safe = safe_prices(logic, world.every_item())
-  Shuffler { world, logic, safe_prices: safe, allowed, place_counts }
+  is_tight = tight_kinds(logic, world.every_item(), safe, allowed)
+  Shuffler { world, logic, safe_prices: safe, is_tight, allowed, place_counts }
 }
 
 // Counts the chests that allow each item and can be reached without it, if keys were never used up.
@@ -106,7 +110,7 @@ fn Shuffler.try_once(
 ) -> Placement? {
   patience = attempt.patience(@world)
   var placement = Placement(@world)
-  var prices = prices_for_one_game(@logic, placement.unplaced, @safe_prices, edit sweep, edit rng)
+  var prices = @first_prices(attempt, edit sweep, edit rng)
   loop {
     sweep.set_prices(prices)
     lift_unreachable(edit placement, edit sweep)
@@ -120,7 +124,14 @@ fn Shuffler.try_once(
       return none
     }
 
-    standstill = match explore(@logic, @safe_prices, placement.contents, edit sweep, patience) {
+    standstill = match explore(
+      @logic,
+      @safe_prices,
+      prices,
+      placement.contents,
+      edit sweep,
+      patience,
+    ) {
       :winnable => return placement
       :stranded(end) => {
         setback = :stranded(@doors_of(end.opened), @doors_of(end.blocking))
@@ -135,6 +146,20 @@ fn Shuffler.try_once(
     if sweep.runs >= effort { return none }
     @raise_prices(edit prices, standstill, attempt)
   }
+}
+
+// Each kind of key that starts below its safe prices brings some repairs. So a hasty attempt is
+// only hopeful about the kinds that have to be, and a few others for variety.
+fn Shuffler.first_prices(self, attempt: Attempt, edit sweep: Sweep, edit rng: Rng) -> List<Size> {
+  var prices = prices_for_one_game(@logic, @world.every_item(), @safe_prices, edit sweep, edit rng)
+  if attempt.is_careful() { return prices }
+
+  hopeful_keys = rng.sample(@logic.keys, min(hopeful_kinds, @logic.keys.size))
+  for id, lock in @logic.locks {
+    if not @is_tight[lock.kind] and not hopeful_keys.has(lock.key) { prices[id] = @safe_prices[id] }
+  }
+
+  prices
 }
 
 fn lift_unreachable(edit placement: Placement, edit sweep: Sweep) {
@@ -159,7 +184,10 @@ fn Shuffler.placing_order(
   if attempt.is_careful() {
     order.sort_by_int(item => @place_counts[item])
   } else {
-    order.sort_by_int(item => Int(not sweep.is_affected_by(item)))
+    // A dungeon's own keys go before the tools, which could otherwise leave them nowhere to go.
+    order.sort_by_int(item => {
+      if not sweep.is_affected_by(item) { 2 } else { Int(@world.items[item].only_in is none) }
+    })
   }
 
   order
@@ -170,7 +198,8 @@ fn Shuffler.raise_prices(self, edit prices: [Size], standstill: Standstill, atte
   for lock in standstill.blocking {
     keys_found = standstill.found[@logic.locks[lock].key]
     if prices[lock] > keys_found { continue }
-    prices[lock] = if attempt.is_careful() { keys_found + 1 } else { @safe_prices[lock] }
+    is_gradual = attempt.is_careful() or @is_tight[@logic.locks[lock].kind]
+    prices[lock] = if is_gradual { keys_found + 1 } else { @safe_prices[lock] }
     has_raised = true
   }
 

@@ -2,8 +2,8 @@ Seed 1
 
 Placement
   Village
-    Well    Bone Key
-    Attic   Lamp
+    Well    Lamp
+    Attic   Bone Key
     Cellar  Sword
   Crypt
     Urn     Heart
@@ -12,8 +12,8 @@ Placement
 
 Spoiler guide
   Wave 1
-    Take Bone Key from Well in Village
-    Take Lamp from Attic in Village
+    Take Lamp from Well in Village
+    Take Bone Key from Attic in Village
   Wave 2
     Go from Village to Crypt, using Lamp
     Spend Bone Key to go from Crypt to Ossuary
