@@ -41,7 +41,7 @@ pub fn explore(
     game.play(edit sweep)
     if not game.is_won(sweep) {
       spent = game.keys_spent(sweep)
-      places = sweep.reached.words_below(logic.chest_count + logic.room_count)
+      places = sweep.reached.words_below(logic.place_count)
       if seen.add(Position { places, spent }) {
         moves = sweep.shut_locks().filter(id => {
           lock = logic.locks[id]

@@ -4,7 +4,8 @@
 // and so on, up to the most that anything asks for. An edge tests one word of that row, so an `and`
 // is usually one edge, and an `or` is several side by side. Anything more is chained through extra
 // nodes, which keeps the graph about as large as the text, however the needs are nested.
-import ./world { ChestId, DoorId, ItemId, Need, RoomId, World }
+import graph { UnionFind }
+import ./world { ChestId, DoorId, ItemId, Need, World }
 
 pub type Node = u32
 pub type LockId = Size
@@ -29,10 +30,11 @@ pub data Lock {
 }
 
 // The first nodes are the chests, in order, so a set of nodes begins with a set of chests. The
-// rooms come next.
+// areas come next. An area is all the rooms that are joined by doors which need nothing.
 pub data Logic {
   chest_count: Size,
-  room_count: Size,
+  place_count: Size,    // This counts the chests and the areas.
+  area_of: List<Node>,  // This has an entry for each room.
   node_count: Size,
   start: Node,
   goal: Node,
@@ -59,17 +61,19 @@ pub fn Tally.mask(self, copies: Size) -> Mask {
 
 pub fn compile(world: World) -> Logic {
   tallies = lay_out_inventory(world)
-  var graph = Graph { tallies, edges_from: List.filled(world.chests.size + world.rooms.size, []) }
+  var graph = Graph { tallies, edges_from: List.filled(world.chests.size, []) }
+  area_of = graph.add_areas(world)
+  place_count = graph.edges_from.size
   for id, chest in world.chests {
-    graph.connect(room_node(world, chest.room), chest.need, chest_node(id))
+    graph.connect(area_of[chest.room], chest.need, chest_node(id))
   }
 
   goal = graph.add_node()
-  graph.connect(room_node(world, world.goal.room), world.goal.need, goal)
+  graph.connect(area_of[world.goal.room], world.goal.need, goal)
 
   var locks = List<Lock>(), kinds = Map<ItemId, Size>()
   for id, door in world.doors {
-    sides = [room_node(world, door.from), room_node(world, door.to)]
+    sides = [area_of[door.from], area_of[door.to]]
     if door.key is some(key) {
       facing = graph.add_node()
       opened = graph.add_node()
@@ -81,7 +85,7 @@ pub fn compile(world: World) -> Logic {
 
       kind = kinds.get_or_insert(key, kinds.size)
       locks.push(Lock { door: id, key, kind, sides, facing, opened, edge: 0 })
-    } else {
+    } else if sides[0] != sides[1] {
       graph.connect(sides[0], door.need, sides[1])
       graph.connect(sides[1], door.need, sides[0])
     }
@@ -97,9 +101,10 @@ pub fn compile(world: World) -> Logic {
 
   Logic {
     chest_count: world.chests.size,
-    room_count: world.rooms.size,
+    start: area_of[world.start],
+    place_count,
+    area_of,
     node_count: graph.edges_from.size,
-    start: room_node(world, world.start),
     goal,
     edges,
     first_edge,
@@ -111,8 +116,6 @@ pub fn compile(world: World) -> Logic {
 }
 
 fn chest_node(chest: ChestId) -> Node { u32(chest) }
-
-fn room_node(world: World, room: RoomId) -> Node { u32(world.chests.size + room) }
 
 fn lay_out_inventory(world: World) -> List<Tally> {
   var tallies = List.filled(world.items.size, Tally { first_bit: 0, size: 0 })
@@ -144,6 +147,20 @@ type Graph { tallies: List<Tally>, edges_from: List<List<Edge>> }
 fn Graph.add_node(edit self) -> Node {
   @edges_from.push([])
   u32(@edges_from.size - 1)
+}
+
+// Adds a node for each area, and returns the one that each room is in.
+fn Graph.add_areas(edit self, world: World) -> List<Node> {
+  var joined = UnionFind()
+  for door in world.doors {
+    if door.key is none and door.need is :all_of([]) { _ = joined.union(door.from, door.to) }
+  }
+
+  var nodes = Map<Size, Node>()
+  List.filled_by(
+    world.rooms.size,
+    room => nodes.get_or_insert_by(joined.find(room), () => @add_node()),
+  )
 }
 
 fn Graph.add_edge(edit self, from: Node, mask: Mask, to: Node) {

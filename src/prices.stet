@@ -29,7 +29,7 @@ pub fn tight_kinds(logic: Logic, every_item: [Size], safe: [Size], allowed: [Bit
   var sweep = Sweep(logic), in_hand = copy every_item, places = Bits(logic.chest_count)
   sweep.set_prices(List.filled(logic.locks.size, 0))
   sweep.run(in_hand, [])
-  everywhere = sweep.reached.words_below(logic.chest_count + logic.room_count)
+  everywhere = sweep.reached.words_below(logic.place_count)
 
   var is_tight = List<Bool>()
   for key in logic.keys {
@@ -47,7 +47,7 @@ pub fn tight_kinds(logic: Logic, every_item: [Size], safe: [Size], allowed: [Bit
 
     in_hand[key] = every_item[key]
     sweep.run(in_hand, [])
-    reached = sweep.reached.words_below(logic.chest_count + logic.room_count)
+    reached = sweep.reached.words_below(logic.place_count)
     is_tight.push(lacks_chests or reached != everywhere)
   }
 

@@ -28,8 +28,8 @@ test "a sweep reaches what the plain player does" (seed: u64, is_large: Bool) {
       prices.get(door) is some(price) and world.doors[door].key is some(key) and found[key] >= price
     })
 
-    reached = List.filled_by(world.chests.size + world.rooms.size, node => sweep.reached.has(node))
-    expect reached == expected.chests + expected.rooms
+    expect List.filled_by(world.chests.size, chest => sweep.reached.has(chest)) == expected.chests
+    expect logic.area_of.map(area => sweep.reached.has(area)) == expected.rooms
     expect sweep.found == expected.found
     expect sweep.has_reached_goal() == expected.is_at_goal(world)
   }
