@@ -40,6 +40,12 @@ pub fn fill(
   max_evictions: Int,
 ) {
   from constants
+  claim identical(placement.world, (old placement).world)
+  claim if succeeds {
+    every item, left in placement.unplaced {
+      left == (old placement).unplaced[item] - order.count(id => id == item)
+    }
+  }
 
   chest_count = placement.contents.size
   var vacant = Bits(chest_count), usable = Bits(chest_count), choices = Bits(chest_count)
@@ -48,9 +54,22 @@ pub fn fill(
   }
 
   var in_hand = copy placement.unplaced, evictions = Evictions(chest_count), is_swept = false
-  for first in order {
+  for at, first in order {
+    invariant identical(placement.world, (old placement).world)
+    invariant every id, left in placement.unplaced {
+      left == (old placement).unplaced[id] - order[..at].count(each => each == id)
+    }
+
     var homeless: ItemId? = first
     while homeless is some(item) {
+      invariant identical(placement.world, (old placement).world)
+      invariant every id, left in placement.unplaced {
+        left
+          == (old placement).unplaced[id]
+            - order[..at + 1].count(each => each == id)
+            + Int(homeless == id)
+      }
+
       in_hand[item] -= 1
       if sweep.is_affected_by(item) or not is_swept { sweep.run(in_hand, placement.contents) }
       is_swept = not sweep.is_affected_by(item)

@@ -10,7 +10,7 @@ import ./bits { Bits }
 import ./explore { Standstill, explore }
 import ./fill { DeadEnd, allowed_chests, fill }
 import ./logic { LockId, Logic, compile }
-import ./placement { Placement }
+import ./placement { Placement, copies_in }
 import ./prices { prices_for_one_game, safe_prices, tight_kinds }
 import ./sweep { Sweep }
 import ./world { DoorId, ItemId, World }
@@ -77,6 +77,12 @@ fn count_places(logic: Logic, every_item: [Size], allowed: [Bits]) -> List<Size>
 
 // Once it has made `effort` sweeps, it starts no further attempt or repair.
 pub fn Shuffler.shuffle(self, seed: u64, effort: Int) -> Shuffled {
+  // Every copy of every item is in a chest, and there are no others.
+  claim if succeeds {
+    identical(result.placement.world, @world)
+      and every id, item in @world.items { copies_in(result.placement.contents, id) == item.copies }
+  }
+
   var sweep = Sweep(@logic), rng = random.new(seed), attempt = Attempt { number: 1 }
   var setback: Setback = :too_few_keys
   loop {
@@ -108,6 +114,10 @@ fn Shuffler.try_once(
   edit rng: Rng,
   edit setback: Setback,
 ) -> Placement? {
+  claim if result is some(placement) {
+    identical(placement.world, @world) and every left in placement.unplaced { left == 0 }
+  }
+
   patience = attempt.patience(@world)
   var placement = Placement(@world)
   var prices = @first_prices(attempt, edit sweep, edit rng)
@@ -178,8 +188,17 @@ fn Shuffler.placing_order(
   sweep: Sweep,
   edit rng: Rng,
 ) -> List<ItemId> {
+  claim every item, left in placement.unplaced { result.count(id => id == item) == left }
+
   var order = List<ItemId>()
-  for item, copies in placement.unplaced { order.grow_by(copies, item) }
+  for item, copies in placement.unplaced {
+    invariant every other, left in placement.unplaced {
+      order.count(id => id == other) == if other < item { left } else { 0 }
+    }
+
+    order.grow_by(copies, item)
+  }
+
   rng.shuffle(edit order)
   if attempt.is_careful() {
     order.sort_by_int(item => @place_counts[item])
