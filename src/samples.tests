@@ -99,6 +99,17 @@ pub fn abbeys(count: Size) -> Text {
   text
 }
 
+// A hall has locked side rooms with a chest in each, and the goal is in the first of them.
+pub fn hub(side_rooms: Size, keys: Size, hall_chests: Size) -> Text {
+  var text = "key {keys} Key\nstart Hall\ngoal Side0\nroom Hall\n"
+  for i in 0..hall_chests { text.add("chest Urn{i}\n") }
+  for i in 0..side_rooms {
+    text.add("room Side{i}\nchest Box{i}\ndoor Hall to Side{i} spends Key\n")
+  }
+
+  text
+}
+
 fn occasional_need(edit rng: Rng, tools: [Item]) -> Need {
   if rng.chance(0.3) { random_need(edit rng, tools, 2) } else { :all_of([]) }
 }

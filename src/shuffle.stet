@@ -15,7 +15,9 @@ import ./prices { prices_for_one_game, safe_prices, tight_kinds }
 import ./sweep { Sweep }
 import ./world { DoorId, ItemId, World }
 
+// A hasty attempt is hopeful about this many kinds of key by choice, for this many repairs.
 const hopeful_kinds = 3
+const hopeful_repairs = 16
 
 // Why no seed could work.
 pub type Flaw = too_few_chests(items: i128, chests: Size) | goal_out_of_reach | no_place_for(ItemId)
@@ -120,7 +122,7 @@ fn Shuffler.try_once(
 
   patience = attempt.patience(@world)
   var placement = Placement(@world)
-  var prices = @first_prices(attempt, edit sweep, edit rng)
+  var prices = @first_prices(attempt, edit sweep, edit rng), repairs = 0
   loop {
     sweep.set_prices(prices)
     lift_unreachable(edit placement, edit sweep)
@@ -155,6 +157,10 @@ fn Shuffler.try_once(
 
     if sweep.runs >= effort { return none }
     @raise_prices(edit prices, standstill, attempt)
+    repairs += 1
+    if repairs == hopeful_repairs and not attempt.is_careful() {
+      @play_safe(edit prices, except: [])
+    }
   }
 }
 
@@ -162,14 +168,17 @@ fn Shuffler.try_once(
 // only hopeful about the kinds that have to be, and a few others for variety.
 fn Shuffler.first_prices(self, attempt: Attempt, edit sweep: Sweep, edit rng: Rng) -> List<Size> {
   var prices = prices_for_one_game(@logic, @world.every_item(), @safe_prices, edit sweep, edit rng)
-  if attempt.is_careful() { return prices }
-
-  hopeful_keys = rng.sample(@logic.keys, min(hopeful_kinds, @logic.keys.size))
-  for id, lock in @logic.locks {
-    if not @is_tight[lock.kind] and not hopeful_keys.has(lock.key) { prices[id] = @safe_prices[id] }
+  if not attempt.is_careful() {
+    @play_safe(edit prices, except: rng.sample(@logic.keys, min(hopeful_kinds, @logic.keys.size)))
   }
 
   prices
+}
+
+fn Shuffler.play_safe(self, edit prices: [Size], except: [ItemId]) {
+  for id, lock in @logic.locks {
+    if not @is_tight[lock.kind] and not except.has(lock.key) { prices[id] = @safe_prices[id] }
+  }
 }
 
 fn lift_unreachable(edit placement: Placement, edit sweep: Sweep) {

@@ -96,3 +96,8 @@ test "forty dungeons that each need a choice are solved together" {
   contents = contents_for(parse(samples.abbeys(40)), u64(each(0..3)), effort: 100_000)
   for i in 0..40 { expect contents[4 * i..4 * i + 3].all(held => held == 2 * i) }
 }
+
+test "hundreds of locks of one kind don't take a repair each" {
+  contents = contents_for(parse(samples.hub(300, keys: 300, hall_chests: 300)), 1, effort: 20_000)
+  expect contents[..300].all(held => held == 0)
+}
