@@ -5,6 +5,7 @@
 // open next. A lock isn't a choice once the player has found its safe price: it can't take a key
 // that another lock could have had, and every game ends with it open. The sweep opens those by
 // itself.
+import ./bits { Bits }
 import ./logic { LockId, Logic }
 import ./sweep { Sweep }
 import ./world { ItemId }
@@ -35,8 +36,8 @@ pub fn explore(
   max_sweeps: Int,
 ) -> Verdict {
   var game = Game { logic, safe_prices, hoped_prices, contents }
-  var seen = Set<Position>(), branches = List<Branch>()
-  last_run = sweep.runs + max_sweeps
+  var seen = Set<Position>(), played = Set<List<u64>>(), branches = List<Branch>()
+  runs_before = sweep.runs
   loop {
     game.play(edit sweep)
     if not game.is_won(sweep) {
@@ -55,15 +56,12 @@ pub fn explore(
       }
     }
 
-    branch = branches.pop() else return :winnable
-    if sweep.runs >= last_run {
+    if not game.take_next_branch(edit branches, edit played) { return :winnable }
+    if sweep.runs - runs_before >= max_sweeps {
       game.choices.clear()
       game.play(edit sweep)
       return :undecided(game.standstill(sweep))
     }
-
-    game.choices.truncate(branch.depth)
-    game.choices.push(branch.lock)
   }
 }
 
@@ -73,6 +71,24 @@ type Game {
   hoped_prices: [Size],
   contents: [ItemId?],
   choices: List<LockId> = [],
+}
+
+// Moves on to a set of choices that hasn't been played in any order, or returns false.
+fn Game.take_next_branch(
+  edit self,
+  edit branches: List<Branch>,
+  edit played: Set<List<u64>>,
+) -> Bool {
+  var chosen = Bits(@logic.locks.size)
+  while branches.pop() is some(branch) {
+    @choices.truncate(branch.depth)
+    @choices.push(branch.lock)
+    chosen.clear()
+    for lock in @choices { chosen.add(lock) }
+    if played.add(chosen.words) { return true }
+  }
+
+  false
 }
 
 // Leaves the sweep where a player ends up who makes these choices and no others.

@@ -77,7 +77,8 @@ fn count_places(logic: Logic, every_item: [Size], allowed: [Bits]) -> List<Size>
   counts
 }
 
-// Once it has made `effort` sweeps, it starts no further attempt or repair.
+// Once it has made `effort` sweeps, it starts no further attempt or repair. More effort can find a
+// placement where less gave up, but never a different one.
 pub fn Shuffler.shuffle(self, seed: u64, effort: Int) -> Shuffled {
   // Every copy of every item is in a chest, and there are no others.
   claim if succeeds {
@@ -85,28 +86,31 @@ pub fn Shuffler.shuffle(self, seed: u64, effort: Int) -> Shuffled {
       and every id, item in @world.items { copies_in(result.placement.contents, id) == item.copies }
   }
 
-  var sweep = Sweep(@logic), rng = random.new(seed), attempt = Attempt { number: 1 }
-  var setback: Setback = :too_few_keys
+  var sweep = Sweep(@logic), rng = random.new(seed), setback: Setback = :too_few_keys
+  least_patience = 256 + @world.chests.size
+  var attempt = Attempt { number: 1, patience: least_patience }
   loop {
     if @try_once(attempt, effort, edit sweep, edit rng, edit setback) is some(placement) {
       return Shuffled { placement, sweeps: sweep.runs }
     }
 
     if sweep.runs >= effort { fail GaveUp { seed, sweeps: sweep.runs, setback } }
+    more = if setback is :too_many_games { attempt.patience } else { least_patience }
+    effort_left = max(least_patience, effort - sweep.runs)
+    attempt.patience += min(more, effort_left - attempt.patience)
     attempt.number += 1
   }
 }
 
-type Attempt { number: Int }
+// `patience` is how many evictions a fill may make, and how many sweeps the explorer may. It grows,
+// so that one unlucky attempt can't use up the effort, and a world that needs more gets it in the
+// end.
+type Attempt { number: Int, patience: Int }
 
 // A hasty attempt places items in a random order, and raises a price straight to the safe one,
 // which suits most worlds. Every second attempt is careful, for worlds that have little slack: it
 // starts with the items that have the fewest places, and raises a price no more than it has to.
 fn Attempt.is_careful(self) -> Bool { @number % 2 == 0 }
-
-// How many evictions a fill may make, and how many sweeps the explorer may. It grows, so that one
-// unlucky attempt can't use up the effort, and a world that needs more gets it in the end.
-fn Attempt.patience(self, world: World) -> Int { @number * (256 + world.chests.size) }
 
 fn Shuffler.try_once(
   self,
@@ -120,7 +124,6 @@ fn Shuffler.try_once(
     identical(placement.world, @world) and every left in placement.unplaced { left == 0 }
   }
 
-  patience = attempt.patience(@world)
   var placement = Placement(@world)
   var prices = @first_prices(attempt, edit sweep, edit rng), repairs = 0
   loop {
@@ -130,20 +133,22 @@ fn Shuffler.try_once(
     if not sweep.has_reached_goal() { return none }
 
     order = @placing_order(placement, attempt, sweep, edit rng)
-    fill(edit placement, order, @allowed, edit sweep, edit rng, patience) catch DeadEnd(dead_end) {
+    fill(
+      edit placement,
+      order,
+      @allowed,
+      edit sweep,
+      edit rng,
+      attempt.patience,
+    ) catch DeadEnd(dead_end) {
       // If a standstill led to this, it tells the designer more.
       if setback is :too_few_keys { setback = :no_chest_left(dead_end.item) }
       return none
     }
 
-    standstill = match explore(
-      @logic,
-      @safe_prices,
-      prices,
-      placement.contents,
-      edit sweep,
-      patience,
-    ) {
+    contents = placement.contents
+    verdict = explore(@logic, @safe_prices, prices, contents, edit sweep, attempt.patience)
+    standstill = match verdict {
       :winnable => return placement
       :stranded(end) => {
         setback = :stranded(@doors_of(end.opened), @doors_of(end.blocking))

@@ -101,3 +101,23 @@ test "hundreds of locks of one kind don't take a repair each" {
   contents = contents_for(parse(samples.hub(300, keys: 300, hall_chests: 300)), 1, effort: 20_000)
   expect contents[..300].all(held => held == 0)
 }
+
+test "a world is accepted after all 4,096 sets of its doors are explored" {
+  world = parse(samples.hub(12, keys: 13, hall_chests: 1))
+  expect contents_for(world, 1, effort: 30_000).all(held => held == 0)
+  expect contents_for(world, 1, effort: 2000) fails GaveUp { setback: :too_many_games, .. }
+}
+
+const island: Str = embed "../examples/island.world"
+
+test "no game on the island is stranded" {
+  world = parse(island)
+  expect_good(world, contents_for(world, u64(each(0..100))))
+}
+
+test "more effort doesn't change a seed's game" (seed: u64) {
+  var rng = random.new(seed)
+  world = samples.random_world(edit rng, samples.small)
+  contents = contents_for(world, seed, effort: rng.between(1, 500)) catch _ { return }
+  expect contents_for(world, seed, effort: Int.max_value()) == contents
+}
