@@ -1,0 +1,32 @@
+#!/bin/sh
+# Runs the built program, $PROGRAM, on large worlds and on many seeds.
+set -eu
+
+generator="$(dirname "$0")/big-world.awk"
+
+# Each of these prints how many copies there are of each item, by a different source.
+declared() {
+  awk '$1 == "item" || $1 == "key" { print ($2 ~ /^[0-9]+$/ ? $3 " " $2 : $2 " 1") }' world | sort
+}
+
+placed() {
+  awk '/^Spoiler/ { exit } /^    / { n[$2]++ } END { for (item in n) print item, n[item] }' out | sort
+}
+
+in_guide() { awk '$1 == "Take" { n[$2]++ } END { for (item in n) print item, n[item] }' out | sort; }
+
+# This has 5,200 rooms, 5,800 chests and 1,200 locks.
+for roaming in 0 1; do
+  awk -v dungeons=200 -v rooms=25 -v roaming=$roaming -f "$generator" > world
+  "$PROGRAM" world --seed 1 > out
+  declared > expected
+  placed | diff expected -
+  in_guide | diff expected -
+  grep -q 'You can now win' out
+done
+
+# This is about the size of a real game, and its seeds take over a million reachability tests.
+awk -v dungeons=12 -v rooms=20 -v roaming=1 -f "$generator" > world
+"$PROGRAM" world --survey 3000 > out
+grep -qx 'Seeds shuffled: 3,000' out
+grep -qx 'Reachability tests: [0-9]*,[0-9]*,[0-9]*' out
