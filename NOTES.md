@@ -17,3 +17,16 @@
 5. The same world and seed give my friend the same game.
 
 ## Other rules
+- Items, rooms and chests share one set of names, which are case-sensitive. A line may use a name
+  that's declared further down.
+- A key can't be part of a need, since a player may have spent it. A need can't ask for more copies
+  than the world has, or nest parentheses 200 deep.
+- Two rooms may have several doors between them, but a door can't lead back to its own room.
+- A player may waste a key on any lock that they can stand at with its need met, even if they've
+  already been on both sides. The guide never does.
+- A guide takes everything that it can in each wave, and goes on past the goal until it has every
+  item.
+- A room that can never be reached isn't a mistake. Its chests are left empty.
+- More effort never changes the game that a seed gives. A new version of the program may.
+- A survey starts at `--seed`, or else 1. If any seed is refused, it reports the lowest such seed and
+  prints no figures.
