@@ -110,6 +110,56 @@ pub fn hub(side_rooms: Size, keys: Size, hall_chests: Size) -> Text {
   text
 }
 
+// A game like those that test/big-world.awk writes. Its dungeons branch and loop, and each has its
+// own kind of key, which stays inside unless `is_roaming`.
+pub fn random_game(edit rng: Rng, dungeons: Size, rooms_each: Size, is_roaming: Bool) -> World {
+  tools = List.filled_by(3 * dungeons, i => Item { name: "Tool{i}" })
+  var items = copy tools, chests = List<Chest>(), doors = List<Door>()
+  for dungeon in 0..dungeons {
+    road = dungeon * (rooms_each + 1)
+    for _ in 0..4 {
+      chests.push(Chest { name: "Chest{chests.size}", room: road })
+    }
+
+    if dungeon > 0 {
+      from = rng.below(dungeon) * (rooms_each + 1)
+      doors.push(Door { from, to: road, need: occasional_need(edit rng, tools) })
+    }
+
+    var key = Item { name: "Key{dungeon}", copies: 0, is_key: true }, inside = List<Size>()
+    for depth in 1..=rooms_each {
+      room = road + depth
+      inside.push(chests.size)
+      chests.push(Chest {
+        name: "Chest{chests.size}",
+        room,
+        need: occasional_need(edit rng, tools),
+      })
+
+      for _ in 0..1 + Int(rng.chance(0.125)) {
+        var door = Door { from: room - rng.between(1, min(depth, 4)), to: room }
+        if rng.chance(0.6) { door.need = occasional_need(edit rng, tools) }
+        if 3 * depth > rooms_each and rng.chance(0.33) {
+          door.key = items.size
+          key.copies += 1
+        }
+
+        doors.push(door)
+      }
+    }
+
+    if not is_roaming { key.only_in = inside }
+    if key.copies > 0 { items.push(key) }
+    items.push(Item { name: "Map{dungeon}", only_in: inside })
+  }
+
+  goal = Goal { room: 0, need: :carrying(items.size, dungeons) }
+  items.push(Item { name: "Crystal", copies: dungeons })
+  items.push(Item { name: "Coin", copies: max(1, chests.size - items.sum(item => item.copies)) })
+  rooms = List.filled_by(dungeons * (rooms_each + 1), i => "Room{i}")
+  World { items, rooms, chests, doors, start: 0, goal }
+}
+
 fn occasional_need(edit rng: Rng, tools: [Item]) -> Need {
   if rng.chance(0.3) { random_need(edit rng, tools, 2) } else { :all_of([]) }
 }

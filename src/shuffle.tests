@@ -1,5 +1,6 @@
 import ./model
 import ./parse { parse }
+import ./plain
 import ./samples
 
 fn contents_for(world: World, seed: u64, effort: Int = 3000) -> List<ItemId?> {
@@ -120,4 +121,55 @@ test "more effort doesn't change a seed's game" (seed: u64) {
   world = samples.random_world(edit rng, samples.small)
   contents = contents_for(world, seed, effort: rng.between(1, 500)) catch _ { return }
   expect contents_for(world, seed, effort: Int.max_value()) == contents
+}
+
+type Ending = refused(Flaw) | gave_up(GaveUp) | shuffled(List<ItemId?>, sweeps: Int)
+
+fn plain_endings(world: World, seeds: [u64], effort: Int) -> List<Ending> {
+  var search = plain.Search(world) catch flaw { return [:refused(flaw)] }
+  seeds.map(seed => {
+    shuffled = search.shuffle(seed, effort) catch outcome { return Ending.gave_up(outcome) }
+    Ending.shuffled(shuffled.contents, shuffled.sweeps)
+  })
+}
+
+fn endings(world: World, seeds: [u64], effort: Int) -> List<Ending> {
+  shuffler = Shuffler(world) catch flaw { return [:refused(flaw)] }
+  seeds.map(seed => {
+    shuffled = shuffler.shuffle(seed, effort) catch outcome { return Ending.gave_up(outcome) }
+    Ending.shuffled(shuffled.placement.contents, shuffled.sweeps)
+  })
+}
+
+fn expect_plain_endings(world: World, seeds: [u64], effort: Int) {
+  expect endings(world, seeds, effort) == plain_endings(world, seeds, effort)
+}
+
+test "small worlds end as they do in the plain search, after as many tests" {
+  var rng = random.new(each(0..4))
+  for _ in 0..250 {
+    world = samples.random_world(edit rng, samples.small)
+    expect_plain_endings(world, [rng.next(), rng.next()], rng.between(1, 300))
+  }
+}
+
+test "large worlds end as they do in the plain search" (seed: u64) {
+  var rng = random.new(seed)
+  expect_plain_endings(samples.random_world(edit rng, samples.large), [seed], 300)
+}
+
+test "games with dungeons end as they do in the plain search" (seed: u64, is_roaming: Bool) {
+  var rng = random.new(seed)
+  world = samples.random_game(edit rng, rng.between(1, 5), rng.between(4, 16), is_roaming)
+  expect_plain_endings(world, [seed], 1000)
+}
+
+test "a full-sized game ends as it does in the plain search" {
+  var rng = random.new(1)
+  expect_plain_endings(samples.random_game(edit rng, 12, 20, each(false, true)), [1, 2], 10_000)
+}
+
+test "the island and the awkward worlds end as they do in the plain search" {
+  text = each(island, samples.corridor(20), samples.abbeys(5), samples.hub(9, 10, 1))
+  expect_plain_endings(parse(text), List.filled_by(10, seed => u64(seed)), 2000)
 }

@@ -1,0 +1,327 @@
+// The search, written as plainly as it can be. It makes the same choices from the same random
+// numbers as the program, but answers each reachability test afresh, with the model's player.
+import random { Rng }
+import ./model { Progress }
+import ./shuffle { Flaw, GaveUp, Setback }
+import ./world { ChestId, DoorId, ItemId, Need, World }
+
+pub data Shuffled { contents: List<ItemId?>, sweeps: Int }
+
+// This has an entry for each door. A lock with no price stays shut.
+type Prices = List<Size?>
+
+data Reach { progress: Progress, opened: List<DoorId>, shut: List<DoorId> }
+type Verdict = winnable | stranded(Reach) | undecided(Reach)
+
+pub type Search {
+  world: read World,
+  locks: List<DoorId>,
+  keys: List<ItemId> = [],
+  safe: Prices = [],
+  tight_keys: List<ItemId> = [],
+  place_counts: List<Size> = [],
+  rng: Rng = random.new(0),
+  sweeps: Int = 0,
+  setback: Setback = :too_few_keys,
+}
+
+pub fn Search.new(world: World) -> Search {
+  items = world.every_item().sum()
+  if items > world.chests.size { fail Flaw.too_few_chests(items, world.chests.size) }
+
+  var search = Search { world, locks: ids(world.doors.size, id => world.doors[id].key is not none) }
+  search.keys = Set.of(search.locks.map(lock => search.key_of(lock))).keys()
+  one_each = search.priced(_ => 1)
+  if not search.equipped(one_each).progress.is_at_goal(world) { fail Flaw.goal_out_of_reach }
+  for item, copies in world.every_item() {
+    places = search.places_for(item, copies - 1, one_each)
+    if places < copies { fail Flaw.no_place_for(item) }
+    search.place_counts.push(places)
+  }
+
+  search.safe = search.priced(lock => {
+    elsewhere = search.equipped(search.priced(other => if other == lock { none } else { 0 }))
+    search.spent(elsewhere.opened, search.key_of(lock)) + 1
+  })
+
+  search.tight_keys = search.keys.filter(key => search.is_tight(key))
+  search
+}
+
+fn Search.is_tight(self, key: ItemId) -> Bool {
+  prices = @priced(lock => if @key_of(lock) == key { @safe[lock] } else { 0 })
+  for copies in 0..@world.items[key].copies {
+    if @places_for(key, copies, prices) <= copies { return true }
+  }
+
+  @equipped(prices).progress != @equipped(@priced(_ => 0)).progress
+}
+
+fn Search.places_for(self, item: ItemId, copies: Size, prices: Prices) -> Size {
+  var in_hand = @world.every_item()
+  in_hand[item] = copies
+  @usable_chests(item, @reach(prices, in_hand, @no_contents())).size
+}
+
+pub fn Search.shuffle(edit self, seed: u64, effort: Int) -> Shuffled {
+  (@rng, @sweeps, @setback) = (random.new(seed), 0, :too_few_keys)
+  least_patience = 256 + @world.chests.size
+  var patience = least_patience, is_careful = false
+  loop {
+    if @try_once(is_careful, patience, effort) is some(contents) {
+      return Shuffled { contents, sweeps: @sweeps }
+    }
+
+    if @sweeps >= effort { fail GaveUp { seed, sweeps: @sweeps, setback: @setback } }
+    more = if @setback is :too_many_games { patience } else { least_patience }
+    patience = min(patience + more, max(least_patience, effort - @sweeps))
+    is_careful = not is_careful
+  }
+}
+
+fn Search.try_once(edit self, is_careful: Bool, patience: Int, effort: Int) -> List<ItemId?>? {
+  var contents = @no_contents(), prices = @prices_for_one_game(), repairs = 0
+  if not is_careful {
+    hopeful = @rng.sample(@keys, min(3, @keys.size))
+    @play_safe(edit prices, hopeful)
+  }
+
+  loop {
+    reach = @sweep(prices, @unplaced(contents), contents)
+    for chest, is_reached in reach.progress.chests {
+      if not is_reached { contents[chest] = none }
+    }
+
+    if not @sweep(prices, @unplaced(contents), contents).progress.is_at_goal(@world) { return none }
+    if @fill(edit contents, prices, is_careful, patience) is some(homeless) {
+      if @setback is :too_few_keys { @setback = :no_chest_left(homeless) }
+      return none
+    }
+
+    verdict = @explore(contents, prices, patience)
+    (:stranded(end) | :undecided(end)) = verdict else return contents
+    blocking = end.shut.filter(lock => {
+      door = @world.doors[lock]
+      not (end.progress.rooms[door.from] and end.progress.rooms[door.to])
+    })
+
+    @setback = if verdict is :stranded(_) {
+      :stranded(end.opened, blocking)
+    } else {
+      :too_many_games
+    }
+
+    if @sweeps >= effort { return none }
+    for lock in blocking {
+      found = end.progress.found[@key_of(lock)]
+      if not is_paid(prices[lock], found) { continue }
+      is_gradual = is_careful or @tight_keys.has(@key_of(lock))
+      prices[lock] = if is_gradual { found + 1 } else { @safe[lock] }
+    }
+
+    repairs += 1
+    if repairs == 16 and not is_careful { @play_safe(edit prices, []) }
+  }
+}
+
+fn Search.prices_for_one_game(edit self) -> Prices {
+  var prices = copy @safe, opened = List<DoorId>()
+  @sweeps += 1
+  loop {
+    reach = @equipped(@priced(lock => if opened.has(lock) { 0 } else { none }))
+    choices = reach.shut.filter(lock => @has_key_for(lock, reach))
+    chosen = @rng.choice(choices) else return prices
+    opened.push(chosen)
+    prices[chosen] = @spent(opened, @key_of(chosen))
+  }
+}
+
+fn Search.play_safe(self, edit prices: Prices, except: [ItemId]) {
+  for lock in @locks {
+    key = @key_of(lock)
+    if not @tight_keys.has(key) and not except.has(key) { prices[lock] = @safe[lock] }
+  }
+}
+
+// Returns the item that no chest could be found for, if there is one.
+fn Search.fill(
+  edit self,
+  edit contents: [ItemId?],
+  prices: Prices,
+  is_careful: Bool,
+  max_evictions: Int,
+) -> ItemId? {
+  var in_hand = @unplaced(contents), order = List<ItemId>()
+  for item, copies in in_hand { order.grow_by(copies, item) }
+  @rng.shuffle(edit order)
+  order.sort_by_int(item => {
+    if is_careful { return @place_counts[item] }
+    if not @is_asked_for(item) { 2 } else { Int(@world.items[item].only_in is none) }
+  })
+
+  var moves_to_free = List.filled(contents.size, 1), evictions = 0, last: Reach? = none
+  for first in order {
+    var homeless: ItemId? = first
+    while homeless is some(item) {
+      in_hand[item] -= 1
+      if @is_asked_for(item) { last = none }
+      reach = last else @sweep(prices, in_hand, contents)
+      usable = @usable_chests(item, reach)
+      chest = @rng.choice(usable.filter(chest => contents[chest] is none)) else {
+        if evictions >= max_evictions { return item }
+        evictions += 1
+        @evict(usable, edit moves_to_free) else return item
+      }
+
+      homeless = replace(edit contents[chest], item)
+      if homeless is some(evicted) { in_hand[evicted] += 1 }
+      last = if @is_asked_for(item) or homeless is not none { none } else { reach }
+    }
+  }
+
+  none
+}
+
+fn Search.evict(edit self, usable: [ChestId], edit moves_to_free: [Int]) -> ChestId? {
+  hopeless = moves_to_free.size + 2
+  var best: ChestId? = none, lowest = hopeless, ties = 0
+  for chest in usable {
+    if moves_to_free[chest] < lowest { (lowest, ties) = (moves_to_free[chest], 0) }
+    if moves_to_free[chest] == lowest {
+      ties += 1
+      if @rng.below(ties) == 0 { best = chest }
+    }
+  }
+
+  if lowest > moves_to_free.count(moves => moves > 1) + 1 { return none }
+  second_lowest = usable.map(chest => moves_to_free[chest]).sorted().get(1) else hopeless
+  chest = try best
+  moves_to_free[chest] = min(second_lowest, hopeless) + 1
+  chest
+}
+
+fn Search.explore(edit self, contents: [ItemId?], hoped: Prices, max_sweeps: Int) -> Verdict {
+  var seen = Set<(List<Bool>, List<Bool>, List<Size>)>(), played = Set<List<DoorId>>()
+  var branches = List<List<DoorId>>(), choices = List<DoorId>()
+  sweeps_before = @sweeps
+  loop {
+    reach = @play(contents, choices)
+    spent = @keys.map(key => @spent(reach.opened, key))
+    if not reach.progress.has_finished(@world)
+        and seen.add((reach.progress.rooms, reach.progress.chests, spent)) {
+      moves = reach.shut.filter(lock => @has_key_for(lock, reach))
+      if moves.is_empty() { return :stranded(reach) }
+      for lock in @moves_worth_trying(moves, reach, contents, hoped) {
+        branches.push((choices + [lock]).sorted())
+      }
+    }
+
+    loop {
+      choices = branches.pop() else return :winnable
+      if played.add(choices) { break }
+    }
+
+    if @sweeps - sweeps_before >= max_sweeps { return :undecided(@play(contents, [])) }
+  }
+}
+
+fn Search.play(edit self, contents: [ItemId?], choices: [DoorId]) -> Reach {
+  @sweep(@priced(lock => if choices.has(lock) { 0 } else { @safe[lock] }), @no_items(), contents)
+}
+
+fn Search.moves_worth_trying(
+  edit self,
+  moves: [DoorId],
+  now: Reach,
+  contents: [ItemId?],
+  hoped: Prices,
+) -> List<DoorId> {
+  promising_first =
+    moves.sorted_by(lock => not is_paid(hoped[lock], now.progress.found[@key_of(lock)]))
+  keys = Set.of(promising_first.map(lock => @key_of(lock)))
+  if keys.size == 1 { return copy moves }
+
+  for key in keys {
+    prices = @priced(lock => {
+      if now.opened.has(lock) { 0 } else if @key_of(lock) == key { none } else { 1 }
+    })
+
+    facing_now = moves.filter(lock => @key_of(lock) == key)
+    facing_later = @sweep(prices, @no_items(), contents).shut.filter(lock => @key_of(lock) == key)
+    if facing_later == facing_now { return facing_now }
+  }
+
+  copy moves
+}
+
+// A reachability test that counts toward the effort.
+fn Search.sweep(edit self, prices: Prices, in_hand: [Size], contents: [ItemId?]) -> Reach {
+  @sweeps += 1
+  @reach(prices, in_hand, contents)
+}
+
+fn Search.equipped(self, prices: Prices) -> Reach {
+  @reach(prices, @world.every_item(), @no_contents())
+}
+
+fn Search.reach(self, prices: Prices, in_hand: [Size], contents: [ItemId?]) -> Reach {
+  progress = model.wander(@world, contents, in_hand, (lock, found) => {
+    is_paid(prices[lock], found[@key_of(lock)])
+  })
+
+  facing = @locks.filter(lock => progress.is_facing(@world.doors[lock]))
+  opened = facing.filter(lock => is_paid(prices[lock], progress.found[@key_of(lock)]))
+  Reach { shut: facing.filter(lock => not opened.has(lock)), opened, progress }
+}
+
+fn is_paid(price: Size?, keys: Size) -> Bool { price is some(count) and keys >= count }
+
+fn Search.priced(self, price_of: fn(DoorId) -> Size?) -> Prices {
+  var prices = List<Size?>.filled(@world.doors.size, none)
+  for lock in @locks { prices[lock] = price_of(lock) }
+  prices
+}
+
+fn Search.usable_chests(self, item: ItemId, reach: Reach) -> List<ChestId> {
+  ids(@world.chests.size, id => reach.progress.chests[id] and model.may_hold(@world, id, item))
+}
+
+fn Search.is_asked_for(self, item: ItemId) -> Bool {
+  mentions(@world.goal.need, item)
+    or @world.chests.any(chest => mentions(chest.need, item))
+    or @world.doors.any(door => door.key == item or mentions(door.need, item))
+}
+
+fn mentions(need: Need, item: ItemId) -> Bool {
+  match need {
+    :carrying(carried, _) => carried == item
+    :all_of(parts) | :any_of(parts) => parts.any(part => mentions(part, item))
+  }
+}
+
+fn Search.key_of(self, lock: DoorId) -> ItemId { @world.doors[lock].key else panic("it's a lock") }
+
+fn Search.spent(self, opened: [DoorId], key: ItemId) -> Size {
+  opened.count(lock => @key_of(lock) == key)
+}
+
+fn Search.has_key_for(self, lock: DoorId, reach: Reach) -> Bool {
+  reach.progress.found[@key_of(lock)] > @spent(reach.opened, @key_of(lock))
+}
+
+fn Search.unplaced(self, contents: [ItemId?]) -> List<Size> {
+  var left = @world.every_item()
+  for held in contents {
+    if held is some(item) { left[item] -= 1 }
+  }
+
+  left
+}
+
+fn Search.no_items(self) -> List<Size> { List.filled(@world.items.size, 0) }
+
+fn Search.no_contents(self) -> List<ItemId?> { List.filled(@world.chests.size, none) }
+
+fn ids(count: Size, keep: fn(Size) -> Bool) -> List<Size> {
+  List<Size>.filled_by(count, id => id).filter(id => keep(id))
+}
