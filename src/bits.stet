@@ -1,45 +1,152 @@
-// A set of small numbers. Unlike the library's BitSet it never grows, and it shows its words, so
-// that a mask can be tested against one directly.
+// Sets of small numbers, which never grow. Code that's written for any Bits is built once for each
+// kind, so it keeps an ordinary world's sets in registers, and still works on a world of any size.
 
-pub type Bits { pub readonly words: List<u64> }
+pub trait Bits: Owned + Copy + Key {
+  // A set that's made ahead of time, to be added to others.
+  type Mask: Owned + Copy
 
-// Returns an empty set with room for the numbers below `size`.
-pub fn Bits.new(size: Size) -> Bits { Bits { words: List.filled(size.ceil_div(64), u64(0)) } }
+  // Returns an empty set with room for the numbers below `size`.
+  empty(size: Size) -> Self
+  word_count(self) -> Size
+  word(self, at: Size) -> u64
+  set_word(edit self, at: Size, word: u64)
 
-pub inline fn Bits.has(self, n: Size) -> Bool { @words[n >> 6] & bit(n) != 0 }
+  empty_mask() -> Self.Mask
+  add_to_mask(edit mask: Self.Mask, n: Size)
+  add_mask(edit self, mask: Self.Mask)
+  count_in(self, mask: Self.Mask) -> Size
+}
 
-pub inline fn Bits.add(edit self, n: Size) { @words[n >> 6] |= bit(n) }
+// This has room for 64 numbers in each of its `n` words.
+pub data Fixed<n> { words: [u64; n] }
 
-pub inline fn Bits.remove(edit self, n: Size) { @words[n >> 6] &= ~bit(n) }
+pub Fixed<n> is Bits {
+  Mask = [u64; n]
 
-pub fn Bits.clear(edit self) { @words.fill(0) }
+  fn empty(size: Size) -> Self {
+    if size > 64 * n { panic("a world is only given sets that have room for it") }
+    Fixed { words: [0; n] }
+  }
 
-pub fn Bits.count(self) -> Size { @words.sum(word => word.count_ones()) }
+  fn word_count(self) -> Size { n }
 
-// Makes this the members that two sets share. Either of them may have more room than this one.
-pub fn Bits.set_to_shared(edit self, left: Bits, right: Bits) {
-  for at in 0..@words.size { @words[at] = left.words[at] & right.words[at] }
+  fn word(self, at: Size) -> u64 { @words[at] }
+
+  fn set_word(edit self, at: Size, word: u64) { @words[at] = word }
+
+  fn empty_mask() -> [u64; n] { [0; n] }
+
+  fn add_to_mask(edit mask: [u64; n], number: Size) { mask[number >> 6] |= bit(number) }
+
+  fn add_mask(edit self, mask: [u64; n]) {
+    for at in 0..n { @words[at] |= mask[at] }
+  }
+
+  fn count_in(self, mask: [u64; n]) -> Size {
+    var count = 0
+    for at in 0..n { count += (@words[at] & mask[at]).count_ones() }
+    count
+  }
+}
+
+// This has room for any number. Its masks leave out their empty words, or a large world's would
+// take memory and time by the square of its size.
+pub data Wide { words: List<u64> }
+pub data MaskWord { at: Size, bits: u64 }
+
+pub Wide is Bits {
+  Mask = List<MaskWord>
+
+  fn empty(size: Size) -> Self { Wide { words: List.filled(size.ceil_div(64), 0) } }
+
+  fn word_count(self) -> Size { @words.size }
+
+  fn word(self, at: Size) -> u64 { @words[at] }
+
+  fn set_word(edit self, at: Size, word: u64) { @words[at] = word }
+
+  fn empty_mask() -> List<MaskWord> { [] }
+
+  fn add_to_mask(edit mask: List<MaskWord>, n: Size) {
+    if mask.find_last_where(word => word.at == n >> 6) is some(place) {
+      mask[place].bits |= bit(n)
+    } else {
+      mask.push(MaskWord { at: n >> 6, bits: bit(n) })
+    }
+  }
+
+  fn add_mask(edit self, mask: List<MaskWord>) {
+    for word in mask { @words[word.at] |= word.bits }
+  }
+
+  fn count_in(self, mask: List<MaskWord>) -> Size {
+    mask.sum(word => (@words[word.at] & word.bits).count_ones())
+  }
+}
+
+pub inline fn Bits.has(self, n: Size) -> Bool { @word(n >> 6) & bit(n) != 0 }
+
+pub inline fn Bits.add(edit self, n: Size) { @set_word(n >> 6, @word(n >> 6) | bit(n)) }
+
+pub inline fn Bits.remove(edit self, n: Size) { @set_word(n >> 6, @word(n >> 6) & ~bit(n)) }
+
+pub inline fn Bits.clear(edit self) {
+  for at in 0..@word_count() { @set_word(at, 0) }
+}
+
+pub inline fn Bits.set_to(edit self, other: Self) {
+  for at in 0..@word_count() { @set_word(at, other.word(at)) }
+}
+
+pub inline fn Bits.add_all(edit self, other: Self) {
+  for at in 0..@word_count() { @set_word(at, @word(at) | other.word(at)) }
+}
+
+// Returns the members that the other set has too.
+pub inline fn Bits.within(take self, other: Self) -> Self {
+  var shared = take self
+  for at in 0..shared.word_count() { shared.set_word(at, shared.word(at) & other.word(at)) }
+  shared
+}
+
+pub inline fn Bits.without(take self, other: Self) -> Self {
+  var rest = take self
+  for at in 0..rest.word_count() { rest.set_word(at, rest.word(at) & ~other.word(at)) }
+  rest
+}
+
+pub inline fn Bits.is_empty(self) -> Bool {
+  var any_word: u64 = 0
+  for at in 0..@word_count() { any_word |= @word(at) }
+  any_word == 0
+}
+
+pub inline fn Bits.count(self) -> Size {
+  var count = 0
+  for at in 0..@word_count() { count += @word(at).count_ones() }
+  count
 }
 
 // Returns the member that has `rank` smaller ones.
-pub fn Bits.member_at(self, rank: Size) -> Size {
+pub inline fn Bits.member_at(self, rank: Size) -> Size {
   var to_skip = rank
-  for at, word in @words {
-    if to_skip < word.count_ones() {
-      var rest = word
+  for at in 0..@word_count() {
+    if to_skip < @word(at).count_ones() {
+      var rest = @word(at)
       for _ in 0..to_skip { rest &= rest - 1 }
       return 64 * at + rest.trailing_zeros()
     }
 
-    to_skip -= word.count_ones()
+    to_skip -= @word(at).count_ones()
   }
 
   panic("the rank is less than the count")
 }
 
+// Visits the members in order.
 pub inline fn Bits.each(self, visit: fn(Size)) {
-  for at, word in @words {
-    var rest = word
+  for at in 0..@word_count() {
+    var rest = @word(at)
     while rest != 0 {
       visit(64 * at + rest.trailing_zeros())
       rest &= rest - 1
@@ -47,8 +154,19 @@ pub inline fn Bits.each(self, visit: fn(Size)) {
   }
 }
 
+pub fn Bits.members(self) -> List<Size> {
+  var members = List<Size>()
+  @each(n => members.push(n))
+  members
+}
+
+// Makes this the members that two sets share. Either of them may have more room than this one.
+pub fn Wide.set_to_shared(edit self, left: Wide, right: Wide) {
+  for at in 0..@words.size { @words[at] = left.words[at] & right.words[at] }
+}
+
 // Returns the words of a set that has only those members that are below `size`.
-pub fn Bits.words_below(self, size: Size) -> List<u64> {
+pub fn Wide.words_below(self, size: Size) -> List<u64> {
   var words = copy @words[..size / 64]
   if size % 64 != 0 { words.push(@words[size / 64] & (bit(size) - 1)) }
   words

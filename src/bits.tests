@@ -1,18 +1,59 @@
-fn bits_of(numbers: [u8]) -> Bits {
-  var bits = Bits(256)
+fn bits_of<B: Bits>(numbers: [Size], size: Size) -> B {
+  var bits = B.empty(size)
   for n in numbers { bits.add(n) }
   bits
 }
 
-test "it agrees with a plain list" (left: List<u8>, right: List<u8>, removed: u8, limit: u8) {
-  var shared = Bits(256), members = List<Size>()
-  shared.set_to_shared(bits_of(left + right), bits_of(left))
-  shared.remove(removed)
-  shared.each(n => members.push(n))
+fn in_order(numbers: [Size]) -> List<Size> { Set.of(numbers).keys().sorted() }
 
-  expected = Set.of(left).keys().filter(n => n != removed).sorted()
-  expect members == expected.map(n => Int(n))
-  expect List.filled_by(shared.count(), rank => shared.member_at(rank)) == members
-  expect shared.words_below(limit)
-    == bits_of(expected.filter(n => n < limit)).words[..Int(limit).ceil_div(64)]
+fn expect_like_lists<B: Bits>(size: Size, some_numbers: [u16], other_numbers: [u16]) {
+  left: List<Size> = some_numbers.map(n => Int(n) * 37 % size)
+  right: List<Size> = other_numbers.map(n => Int(n) * 37 % size)
+  bits = bits_of<B>(left, size)
+  members = in_order(left)
+  expect bits.members() == members and bits.is_empty() == left.is_empty()
+  expect List.filled_by(bits.count(), rank => bits.member_at(rank)) == members
+  expect right.all(n => bits.has(n) == left.has(n))
+  expect bits.within(bits_of<B>(right, size)).members() == members.filter(n => right.has(n))
+
+  var rest = copy bits
+  for n in right { rest.remove(n) }
+  expect rest.members() == members.filter(n => not right.has(n))
+  expect rest == bits.without(bits_of<B>(right, size))
+
+  var mask = B.empty_mask()
+  for n in right { B.add_to_mask(edit mask, n) }
+  expect bits.count_in(mask) == members.count(n => right.has(n))
+  rest.add_mask(mask)
+  expect rest.members() == in_order(left + right)
+
+  rest.set_to(bits)
+  rest.add_all(bits_of<B>(right, size))
+  expect rest.members() == in_order(left + right)
+  rest.clear()
+  expect rest.is_empty()
+}
+
+test "each kind of set agrees with a plain list" (left: List<u16>, right: List<u16>) {
+  expect_like_lists<Fixed<1>>(64, left, right)
+  expect_like_lists<Fixed<2>>(128, left, right)
+  expect_like_lists<Fixed<8>>(512, left, right)
+  expect_like_lists<Wide>(300, left, right)
+}
+
+test "a full set has each number at its own rank" {
+  every_number = List<u16>.filled_by(512, n => u16(n))
+  expect_like_lists<Fixed<1>>(64, every_number, [0, 63])
+  expect_like_lists<Fixed<8>>(512, every_number, [0, 511])
+  expect_like_lists<Wide>(512, every_number, [0, 511])
+}
+
+test "a wide set can be cut short" (left: List<u8>, right: List<u8>, limit: u8) {
+  numbers: List<Size> = left.map(n => Int(n))
+  var shared = Wide.empty(256)
+  shared.set_to_shared(
+    bits_of<Wide>(numbers + right.map(n => Int(n)), 256),
+    bits_of<Wide>(numbers, 256),
+  )
+  expect shared.words_below(limit) == bits_of<Wide>(numbers.filter(n => n < limit), limit).words
 }

@@ -5,7 +5,7 @@
 // open next. A lock isn't a choice once the player has found its safe price: it can't take a key
 // that another lock could have had, and every game ends with it open. The sweep opens those by
 // itself.
-import ./bits { Bits }
+import ./bits { Bits, Wide }
 import ./logic { LockId, Logic }
 import ./sweep { Sweep }
 import ./world { ItemId }
@@ -79,7 +79,7 @@ fn Game.take_next_branch(
   edit branches: List<Branch>,
   edit played: Set<List<u64>>,
 ) -> Bool {
-  var chosen = Bits(@logic.locks.size)
+  var chosen = Wide.empty(@logic.locks.size)
   while branches.pop() is some(branch) {
     @choices.truncate(branch.depth)
     @choices.push(branch.lock)

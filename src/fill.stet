@@ -4,7 +4,7 @@
 // Whatever could be reached with that item in hand can still be reached once it's in such a chest,
 // so when the last one is placed, everything can be reached with empty hands.
 import random { Rng }
-import ./bits { Bits }
+import ./bits { Bits, Wide }
 import ./placement { Placement }
 import ./sweep { Sweep }
 import ./world { ChestId, ItemId, World }
@@ -13,12 +13,12 @@ import ./world { ChestId, ItemId, World }
 pub data DeadEnd { item: ItemId }
 
 // Returns the chests that may hold each item.
-pub fn allowed_chests(world: World) -> List<Bits> {
-  var every_chest = Bits(world.chests.size)
+pub fn allowed_chests(world: World) -> List<Wide> {
+  var every_chest = Wide.empty(world.chests.size)
   for chest in 0..world.chests.size { every_chest.add(chest) }
   var allowed = world.items.map(item => {
     chests = item.only_in else return every_chest
-    var some_chests = Bits(world.chests.size)
+    var some_chests = Wide.empty(world.chests.size)
     for chest in chests { some_chests.add(chest) }
     some_chests
   })
@@ -34,7 +34,7 @@ pub fn allowed_chests(world: World) -> List<Bits> {
 pub fn fill(
   edit placement: Placement,
   order: [ItemId],
-  allowed: [Bits],
+  allowed: [Wide],
   edit sweep: Sweep,
   edit rng: Rng,
   max_evictions: Int,
@@ -48,7 +48,9 @@ pub fn fill(
   }
 
   chest_count = placement.contents.size
-  var vacant = Bits(chest_count), usable = Bits(chest_count), choices = Bits(chest_count)
+  var vacant = Wide.empty(chest_count)
+  var usable = Wide.empty(chest_count)
+  var choices = Wide.empty(chest_count)
   for chest, held in placement.contents {
     if held is none { vacant.add(chest) }
   }
@@ -107,7 +109,7 @@ fn Evictions.new(chest_count: Size) -> Evictions {
 }
 
 // Returns none if no series of moves can free any of these chests.
-fn Evictions.choose(edit self, usable: Bits, edit rng: Rng) -> ChestId? {
+fn Evictions.choose(edit self, usable: Wide, edit rng: Rng) -> ChestId? {
   hopeless = @moves_to_free.size + 2
   var best: ChestId? = none, lowest = hopeless, second_lowest = hopeless, ties = 0
   usable.each(chest => {

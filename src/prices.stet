@@ -1,7 +1,7 @@
 // Ways to price the locks. A lock's price is how many of its keys a player has to have found, spent
 // or not, before a sweep goes through it.
 import random { Rng }
-import ./bits { Bits }
+import ./bits { Bits, Wide }
 import ./logic { Logic }
 import ./sweep { Sweep }
 
@@ -25,8 +25,8 @@ pub fn safe_prices(logic: Logic, every_item: [Size]) -> List<Size> {
 
 // Says of each kind of key whether its safe prices ask too much, even with every other item in
 // hand. They do if they shut off a room for good, or leave too few chests for the keys themselves.
-pub fn tight_kinds(logic: Logic, every_item: [Size], safe: [Size], allowed: [Bits]) -> List<Bool> {
-  var sweep = Sweep(logic), in_hand = copy every_item, places = Bits(logic.chest_count)
+pub fn tight_kinds(logic: Logic, every_item: [Size], safe: [Size], allowed: [Wide]) -> List<Bool> {
+  var sweep = Sweep(logic), in_hand = copy every_item, places = Wide.empty(logic.chest_count)
   sweep.set_prices(List.filled(logic.locks.size, 0))
   sweep.run(in_hand, [])
   everywhere = sweep.reached.words_below(logic.place_count)

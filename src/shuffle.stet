@@ -6,7 +6,7 @@
 // only rise, and at the safe ones nobody gets stuck, so an attempt ends in a good placement or a
 // dead end.
 import random { Rng }
-import ./bits { Bits }
+import ./bits { Bits, Wide }
 import ./explore { Standstill, explore }
 import ./fill { DeadEnd, allowed_chests, fill }
 import ./logic { LockId, Logic, compile }
@@ -40,7 +40,7 @@ pub type Shuffler {
   logic: Logic,
   safe_prices: List<Size>,
   is_tight: List<Bool>,  // This says which kinds of key can't be placed at their safe prices.
-  allowed: List<Bits>,
+  allowed: List<Wide>,
   place_counts: List<Size>,  // Each item has at most this many chests that it could be in.
 }
 
@@ -58,8 +58,8 @@ pub fn Shuffler.new(world: World) -> Shuffler {
 }
 
 // Counts the chests that allow each item and can be reached without it, if keys were never used up.
-fn count_places(logic: Logic, every_item: [Size], allowed: [Bits]) -> List<Size> {
-  var sweep = Sweep(logic), in_hand = copy every_item, places = Bits(logic.chest_count)
+fn count_places(logic: Logic, every_item: [Size], allowed: [Wide]) -> List<Size> {
+  var sweep = Sweep(logic), in_hand = copy every_item, places = Wide.empty(logic.chest_count)
   sweep.set_prices(List.filled(logic.locks.size, 1))
   sweep.run(in_hand, [])
   if not sweep.has_reached_goal() { fail Flaw.goal_out_of_reach }

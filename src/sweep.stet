@@ -4,7 +4,7 @@
 // many of its keys in all. An edge that can't be passed yet waits on one of the bits that it lacks,
 // and isn't looked at again until that bit is set. So a sweep takes linear time, however often the
 // player has to double back.
-import ./bits { Bits }
+import ./bits { Bits, Wide }
 import ./logic { Edge, LockId, Logic, Node, shut_to_all }
 import ./world { ItemId }
 
@@ -17,9 +17,9 @@ const no_edge = u32.max_value()
 pub type Sweep {
   logic: read Logic,
   edges: List<Edge>,  // These are the logic's, apart from the locks' prices.
-  inventory: Bits,
+  inventory: Wide,
   pub readonly found: List<Size>,  // This counts the copies of each item.
-  pub readonly reached: Bits,
+  pub readonly reached: Wide,
   unvisited: List<Node>,
   first_waiting: List<u32>,  // Each bit of the inventory has a linked list of edges.
   next_waiting: List<u32>,
@@ -31,9 +31,9 @@ pub fn Sweep.new(logic: Logic) -> Sweep {
   Sweep {
     logic,
     edges: logic.edges,
-    inventory: Bits(logic.bit_count),
+    inventory: Wide.empty(logic.bit_count),
     found: List.filled(logic.tallies.size, 0),
-    reached: Bits(logic.node_count),
+    reached: Wide.empty(logic.node_count),
     unvisited: [],
     first_waiting: List.filled(logic.bit_count, no_edge),
     next_waiting: List.filled(logic.edges.size, no_edge),
