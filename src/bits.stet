@@ -14,6 +14,7 @@ pub trait Bits: Owned + Copy + Key {
   empty_mask() -> Self.Mask
   add_to_mask(edit mask: Self.Mask, n: Size)
   add_mask(edit self, mask: Self.Mask)
+  remove_mask(edit self, mask: Self.Mask)
   count_in(self, mask: Self.Mask) -> Size
 }
 
@@ -40,6 +41,10 @@ pub Fixed<n> is Bits {
 
   fn add_mask(edit self, mask: [u64; n]) {
     for at in 0..n { @words[at] |= mask[at] }
+  }
+
+  fn remove_mask(edit self, mask: [u64; n]) {
+    for at in 0..n { @words[at] &= ~mask[at] }
   }
 
   fn count_in(self, mask: [u64; n]) -> Size {
@@ -77,6 +82,10 @@ pub Wide is Bits {
 
   fn add_mask(edit self, mask: List<MaskWord>) {
     for word in mask { @words[word.at] |= word.bits }
+  }
+
+  fn remove_mask(edit self, mask: List<MaskWord>) {
+    for word in mask { @words[word.at] &= ~word.bits }
   }
 
   fn count_in(self, mask: List<MaskWord>) -> Size {

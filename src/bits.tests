@@ -26,6 +26,8 @@ fn expect_like_lists<B: Bits>(size: Size, some_numbers: [u16], other_numbers: [u
   expect bits.count_in(mask) == members.count(n => right.has(n))
   rest.add_mask(mask)
   expect rest.members() == in_order(left + right)
+  rest.remove_mask(mask)
+  expect rest.members() == members.filter(n => not right.has(n))
 
   rest.set_to(bits)
   rest.add_all(bits_of<B>(right, size))

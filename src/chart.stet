@@ -1,0 +1,106 @@
+// A layout as bitmasks. D is the kind of set for gates and for areas, and C for spots.
+//
+// Each mask says what one event does to all the gates or spots at once. Entering an area puts the
+// player near some of them, and reaching a level meets the first or the second clause of some.
+import ./bits { Bits }
+import ./layout { Condition, Layout, Level, LockId }
+import ./world { ItemId }
+
+pub data Vicinity<D: Bits, C: Bits> { gates: D.Mask, area: D.Mask, spots: C.Mask }
+
+// Each has a mask for the first clauses, and one for the second.
+pub data Gain<D: Bits, C: Bits> { gates: [D.Mask; 2], spots: [C.Mask; 2] }
+
+pub data Chart<D: Bits, C: Bits> {
+  layout: Layout,
+  vicinities: List<Vicinity<D, C>>,  // This has an entry for each area.
+  gains: List<Gain<D, C>>,           // This has an entry for each level.
+  free: Gain<D, C>,                  // These clauses ask for nothing.
+  locks: D,
+  locks_by_kind: List<D.Mask>,
+}
+
+pub fn Chart.new<D: Bits, C: Bits>(take layout: Layout) -> Chart<D, C> {
+  nowhere = Vicinity<D, C> { gates: D.empty_mask(), area: D.empty_mask(), spots: C.empty_mask() }
+  var vicinities = List.filled(layout.area_count, nowhere)
+  for id, edit vicinity in vicinities { D.add_to_mask(edit vicinity.area, id) }
+
+  var free = Gain<D, C> {
+    gates: [D.empty_mask(), D.empty_mask()],
+    spots: [C.empty_mask(), C.empty_mask()],
+  }
+
+  var gains = List.filled(layout.first_level[layout.first_level.size - 1], free)
+  for id, gate in layout.gates {
+    for side in gate.sides { D.add_to_mask(edit vicinities[side].gates, id) }
+    for at in gate.condition.size..2 { D.add_to_mask(edit free.gates[at], id) }
+    each_level(gate.condition, (at, level) => D.add_to_mask(edit gains[level].gates[at], id))
+  }
+
+  for id, spot in layout.spots {
+    C.add_to_mask(edit vicinities[spot.area].spots, id)
+    for at in spot.condition.size..2 { C.add_to_mask(edit free.spots[at], id) }
+    each_level(spot.condition, (at, level) => C.add_to_mask(edit gains[level].spots[at], id))
+  }
+
+  var locks = D.empty(gate_room(layout))
+  var locks_by_kind = List.filled(layout.keys.size, D.empty_mask())
+  for id, lock in layout.locks {
+    locks.add(id)
+    D.add_to_mask(edit locks_by_kind[lock.kind], id)
+  }
+
+  Chart { layout, vicinities, gains, free, locks, locks_by_kind }
+}
+
+fn each_level(condition: Condition, visit: fn(Size, Level)) {
+  for at, clause in condition {
+    for level in clause { visit(at, level) }
+  }
+}
+
+// Says how many numbers a D needs room for.
+pub fn gate_room(layout: Layout) -> Size { max(layout.gates.size, layout.area_count) }
+
+pub fn Chart.no_gates(self) -> D { D.empty(gate_room(@layout)) }
+
+pub fn Chart.no_spots(self) -> C { C.empty(@layout.spots.size) }
+
+// The locks that open at each level. A lock's price is how many of its keys a player has to have
+// found, spent or not, to go through it.
+pub type Tolls<D: Bits> { pub readonly paid_at: List<D.Mask> }
+
+// `prices` has an entry for each lock, of at least 1.
+pub fn Tolls.new<D: Bits>(layout: Layout, prices: [Size]) -> Tolls<D> {
+  level_count = layout.first_level[layout.first_level.size - 1]
+  var tolls = Tolls<D> { paid_at: List.filled(level_count, D.empty_mask()) }
+  for id, price in prices {
+    key = layout.locks[id].key
+    if price <= layout.copies(key) {
+      D.add_to_mask(edit tolls.paid_at[layout.first_level[key] + price - 1], id)
+    }
+  }
+
+  tolls
+}
+
+// The items that a player picks up, and where they are. The helpers' items are always there.
+pub type Loot<C: Bits> { pub readonly spots: C, pub readonly item_at: List<u32> }
+
+pub fn Loot.new<C: Bits>(layout: Layout) -> Loot<C> {
+  var loot = Loot<C> {
+    spots: C.empty(layout.spots.size),
+    item_at: List.filled(layout.spots.size, 0),
+  }
+
+  for helper in 0..layout.helper_count() {
+    loot.put(layout.roles.size + helper, layout.goal + 1 + helper)
+  }
+
+  loot
+}
+
+pub inline fn Loot.put(edit self, item: ItemId, spot: Size) {
+  @spots.add(spot)
+  @item_at[spot] = u32(item)
+}

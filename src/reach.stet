@@ -1,0 +1,124 @@
+// The reachability test: finds all that a player can get to, picking up items on the way.
+//
+// It spends no keys. Instead a lock opens for a player who has found as many as its price. A Reach
+// only grows, so a test that has more items or more open locks than an earlier one can start from a
+// copy of that, and only pays for what's new.
+import ./bits { Bits }
+import ./chart { Chart, Gain, Loot, Tolls }
+import ./layout { AreaId, GateId }
+import ./world { ItemId }
+
+pub type Reach<D: Bits, C: Bits> {
+  pub readonly areas: D,
+  near_gates: D,
+  gates_met: [D; 2],  // These have their first or their second clause met.
+  unpaid: D,
+  pub readonly opened: D,
+  pub readonly near_spots: C,
+  spots_met: [C; 2],
+  pub readonly looted: C,
+  next_level: List<u32>,  // For each item, this is the level that another copy would bring.
+}
+
+// Puts the player at the start, with nothing in hand.
+pub fn Reach.new<D: Bits, C: Bits>(chart: Chart<D, C>) -> Reach<D, C> {
+  (gates, spots) = (chart.no_gates(), chart.no_spots())
+  var reach = Reach<D, C> {
+    areas: gates,
+    near_gates: gates,
+    gates_met: [gates, gates],
+    unpaid: chart.locks,
+    opened: gates,
+    near_spots: spots,
+    spots_met: [spots, spots],
+    looted: spots,
+    next_level: chart.layout.first_level.map(level => u32(level)),
+  }
+
+  reach.gain(chart.free)
+  reach.enter(chart, chart.layout.start)
+  reach
+}
+
+// This allocates nothing, as an assignment would.
+pub inline fn Reach.set_to(edit self, other: Reach<D, C>) {
+  @areas.set_to(other.areas)
+  @near_gates.set_to(other.near_gates)
+  @unpaid.set_to(other.unpaid)
+  @opened.set_to(other.opened)
+  @near_spots.set_to(other.near_spots)
+  @looted.set_to(other.looted)
+  for at in 0..2 {
+    @gates_met[at].set_to(other.gates_met[at])
+    @spots_met[at].set_to(other.spots_met[at])
+  }
+
+  @next_level.copy_from(other.next_level)
+}
+
+// These three change what the player may do, for the next `spread` or `roam` to act on.
+pub inline fn Reach.give(edit self, chart: Chart<D, C>, tolls: Tolls<D>, item: ItemId) {
+  level = @next_level[item]
+  @next_level[item] = level + 1
+  @gain(chart.gains[level])
+  @unpaid.remove_mask(tolls.paid_at[level])
+}
+
+pub inline fn Reach.pay_for(edit self, locks: D) { @unpaid = @unpaid.without(locks) }
+
+pub inline fn Reach.open(edit self, chart: Chart<D, C>, gate: GateId) {
+  @opened.add(gate)
+  for side in chart.layout.gates[gate].sides {
+    if not @areas.has(side) { @enter(chart, side) }
+  }
+}
+
+// From now on these locks count as opened, but the player can't go through those that weren't.
+pub inline fn Reach.seal(edit self, locks: D) { @opened.add_all(locks) }
+
+// Goes everywhere that it can without picking anything up.
+pub inline fn Reach.roam(edit self, chart: Chart<D, C>) {
+  loop {
+    passable = @facing().without(@unpaid)
+    if passable.is_empty() { return }
+    passable.each(gate => @open(chart, gate))
+  }
+}
+
+// Goes everywhere that it can.
+pub simd fn Reach.spread(edit self, chart: Chart<D, C>, tolls: Tolls<D>, loot: Loot<C>) {
+  loop {
+    @roam(chart)
+    fresh = @spots().within(loot.spots).without(@looted)
+    if fresh.is_empty() { return }
+    @looted.add_all(fresh)
+    fresh.each(spot => @give(chart, tolls, loot.item_at[spot]))
+  }
+}
+
+// Returns the spots that the player is near, and meets the condition of.
+pub inline fn Reach.spots(self) -> C { @near_spots.within(@spots_met[0]).within(@spots_met[1]) }
+
+// Returns the same for the gates that aren't opened. After a spread, they're all locks.
+pub inline fn Reach.facing(self) -> D {
+  @near_gates.within(@gates_met[0]).within(@gates_met[1]).without(@opened)
+}
+
+// Counts the copies that were given or picked up.
+pub inline fn Reach.found(self, chart: Chart<D, C>, item: ItemId) -> Int {
+  Int(@next_level[item]) - chart.layout.first_level[item]
+}
+
+inline fn Reach.enter(edit self, chart: Chart<D, C>, area: AreaId) {
+  vicinity = chart.vicinities[area]
+  @areas.add_mask(vicinity.area)
+  @near_gates.add_mask(vicinity.gates)
+  @near_spots.add_mask(vicinity.spots)
+}
+
+inline fn Reach.gain(edit self, gain: Gain<D, C>) {
+  for at in 0..2 {
+    @gates_met[at].add_mask(gain.gates[at])
+    @spots_met[at].add_mask(gain.spots[at])
+  }
+}

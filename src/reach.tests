@@ -1,0 +1,92 @@
+import random { Rng }
+import ./bits { Fixed, Wide }
+import ./layout { Layout }
+import ./model
+import ./parse { parse }
+import ./samples
+import ./world { World }
+
+fn expect_like_the_model<D: Bits, C: Bits>(world: World, edit rng: Rng) {
+  chart = Chart<D, C>(Layout(world))
+  layout = chart.layout
+  var reach = Reach(chart)
+
+  // Reusing the Reach shows that one test leaves nothing behind for the next.
+  for _ in 0..3 {
+    reach.set_to(Reach(chart))
+    contents = samples.random_contents(edit rng, world)
+    var loot = Loot<C>(layout)
+    for chest, held in contents {
+      if held is some(item) and rng.chance(0.5) { loot.put(item, chest) }
+    }
+
+    // The model prices a free lock at 0, and a sealed one not at all.
+    prices: List<Size> = layout.locks.map(lock => rng.between(1, layout.copies(lock.key) + 1))
+    tolls = Tolls<D>(layout, prices)
+    var by_door = Map<Int, Size>(), free = chart.no_gates(), sealed = chart.no_gates()
+    for lock, price in prices {
+      if rng.chance(0.2) { free.add(lock) }
+      if rng.chance(0.2) { sealed.add(lock) }
+      if sealed.has(lock) { continue }
+      by_door[layout.gates[lock].door] = if free.has(lock) { 0 } else { price }
+    }
+
+    reach.pay_for(free)
+    reach.seal(sealed)
+
+    // Some of the other items are handed over, between one spread and the next.
+    var in_hand = List<Size>.filled(world.items.size, 0), left = copy contents
+    for chest, held in contents {
+      if held is some(item) and not loot.spots.has(chest) {
+        left[chest] = none
+        if rng.chance(0.3) { continue }
+        reach.give(chart, tolls, item)
+        in_hand[item] += 1
+        if rng.chance(0.3) { reach.spread(chart, tolls, loot) }
+      }
+    }
+
+    reach.spread(chart, tolls, loot)
+    expected = model.wander(world, left, in_hand, (door, found) => {
+      by_door.get(door) is some(price)
+        and world.doors[door].key is some(key)
+        and found[key] >= price
+    })
+
+    expect List.filled_by(world.chests.size, chest => reach.spots().has(chest)) == expected.chests
+    expect layout.area_of.map(area => reach.areas.has(area)) == expected.rooms
+    expect List.filled_by(world.items.size, item => reach.found(chart, item)) == expected.found
+    expect reach.spots().has(layout.goal) == expected.is_at_goal(world)
+  }
+}
+
+test "a spread reaches what the plain player does, with each kind of set" (seed: u64) {
+  var rng = random.new(seed)
+  small = samples.random_world(edit rng, samples.small)
+  expect_like_the_model<Fixed<1>, Fixed<2>>(small, edit rng)
+  expect_like_the_model<Wide, Wide>(small, edit rng)
+  large = samples.random_world(edit rng, samples.large)
+  expect_like_the_model<Fixed<2>, Fixed<8>>(large, edit rng)
+  expect_like_the_model<Wide, Wide>(large, edit rng)
+}
+
+test "a player goes on through a lock that's opened by hand" {
+  world = parse("""
+    key K
+    room A
+    room B
+    room C
+    door A to B spends K
+    door B to C spends K
+    start A
+    goal C
+    """)
+  chart = Chart<Wide, Wide>(Layout(world))
+  var reach = Reach(chart)
+  reach.roam(chart)
+  expect reach.facing().members() == [0]
+  reach.open(chart, 0)
+  expect reach.facing().members() == [1] and not reach.spots().has(chart.layout.goal)
+  reach.open(chart, 1)
+  expect reach.spots().has(chart.layout.goal)
+}
