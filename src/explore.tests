@@ -1,6 +1,10 @@
 import random
+import ./bits { Wide }
+import ./chart { Chart }
+import ./layout { Layout }
 import ./logic { compile }
 import ./model
+import ./outfit { equipped }
 import ./parse { parse }
 import ./prices { safe_prices }
 import ./samples
@@ -9,7 +13,8 @@ import ./world { World }
 fn verdict_on(world: World, contents: [ItemId?], max_sweeps: Int = 100_000) -> Verdict {
   logic = compile(world)
   var sweep = Sweep(logic)
-  safe = safe_prices(logic, world.every_item())
+  chart = Chart<Wide, Wide>(Layout(world))
+  safe = safe_prices(chart, equipped(chart))
   explore(logic, safe, safe, contents, edit sweep, max_sweeps)
 }
 

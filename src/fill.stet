@@ -13,12 +13,12 @@ import ./world { ChestId, ItemId, World }
 pub data DeadEnd { item: ItemId }
 
 // Returns the chests that may hold each item.
-pub fn allowed_chests(world: World) -> List<Wide> {
-  var every_chest = Wide.empty(world.chests.size)
+pub fn allowed_chests<C: Bits>(world: World, no_spots: C) -> List<C> {
+  var every_chest = copy no_spots
   for chest in 0..world.chests.size { every_chest.add(chest) }
   var allowed = world.items.map(item => {
     chests = item.only_in else return every_chest
-    var some_chests = Wide.empty(world.chests.size)
+    var some_chests = copy no_spots
     for chest in chests { some_chests.add(chest) }
     some_chests
   })

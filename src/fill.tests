@@ -10,7 +10,14 @@ fn filled(world: World, edit rng: Rng, price: Size? = none) -> List<ItemId?> {
   for lock in 0..logic.locks.size { sweep.set_price(lock, price) }
   for id, item in world.items { order.grow_by(item.copies, id) }
   rng.shuffle(edit order)
-  fill(edit placement, order, allowed_chests(world), edit sweep, edit rng, 100_000)
+  fill(
+    edit placement,
+    order,
+    allowed_chests(world, Wide.empty(world.chests.size)),
+    edit sweep,
+    edit rng,
+    100_000,
+  )
   expect placement.unplaced.all(copies => copies == 0)
   placement.contents
 }
@@ -18,7 +25,7 @@ fn filled(world: World, edit rng: Rng, price: Size? = none) -> List<ItemId?> {
 test "the masks of allowed chests follow the world's rule" (seed: u64) {
   var rng = random.new(seed)
   world = samples.random_world(edit rng, samples.large)
-  for item, chests in allowed_chests(world) {
+  for item, chests in allowed_chests(world, Wide.empty(world.chests.size)) {
     for chest in 0..world.chests.size { expect chests.has(chest) == world.allows(item, chest) }
   }
 }

@@ -1,5 +1,7 @@
+import ./bits { Wide }
 import ./fill { allowed_chests }
-import ./logic { compile }
+import ./layout { Layout }
+import ./outfit { equipped }
 import ./parse { parse }
 import ./samples
 
@@ -22,14 +24,15 @@ const fork = """
   """
 
 test "a safe price allows for every lock of that kind that isn't behind this one" {
-  expect safe_prices(compile(parse(fork)), [4, 1]) == [2, 4, 3, 4, 1]
+  chart = Chart<Wide, Wide>(Layout(parse(fork)))
+  expect safe_prices(chart, equipped(chart)) == [2, 4, 3, 4, 1]
 }
 
 test "one game's prices follow an order in which the locks can be opened" {
-  logic = compile(parse(fork))
-  var sweep = Sweep(logic), rng = random.new(0), seen = Set<List<Size>>()
+  chart = Chart<Wide, Wide>(Layout(parse(fork)))
+  var rng = random.new(0), seen = Set<List<Size>>()
   for _ in 0..100 {
-    seen.add(prices_for_one_game(logic, [4, 1], [2, 4, 3, 4, 1], edit sweep, edit rng))
+    seen.add(prices_for_one_game(chart, equipped(chart), [2, 4, 3, 4, 1], edit rng))
   }
 
   expect seen.keys().sorted()
@@ -38,9 +41,8 @@ test "one game's prices follow an order in which the locks can be opened" {
 
 fn tightness(text: Str) -> List<Bool> {
   world = parse(text)
-  logic = compile(world)
-  safe = safe_prices(logic, world.every_item())
-  tight_kinds(logic, world.every_item(), safe, allowed_chests(world))
+  chart = Chart<Wide, Wide>(Layout(world))
+  tight_kinds(chart, safe_prices(chart, equipped(chart)), allowed_chests(world, chart.no_spots()))
 }
 
 test "a kind of key is tight if it has too few chests or copies for its safe prices" {

@@ -7,11 +7,15 @@
 // dead end.
 import random { Rng }
 import ./bits { Bits, Wide }
+import ./chart { Chart }
 import ./explore { Standstill, explore }
 import ./fill { DeadEnd, allowed_chests, fill }
+import ./layout { Layout }
 import ./logic { LockId, Logic, compile }
+import ./outfit { Outfitter, equipped }
 import ./placement { Placement, copies_in }
 import ./prices { prices_for_one_game, safe_prices, tight_kinds }
+import ./reach { Reach }
 import ./sweep { Sweep }
 import ./world { DoorId, ItemId, World }
 
@@ -38,6 +42,8 @@ pub data Shuffled { placement: Placement, sweeps: Int }
 pub type Shuffler {
   world: read World,
   logic: Logic,
+  chart: Chart<Wide, Wide>,
+  equipped: Reach<Wide, Wide>,
   safe_prices: List<Size>,
   is_tight: List<Bool>,  // This says which kinds of key can't be placed at their safe prices.
   allowed: List<Wide>,
@@ -49,29 +55,38 @@ pub fn Shuffler.new(world: World) -> Shuffler {
   for item in world.items { items += item.copies }
   if items > world.chests.size { fail Flaw.too_few_chests(items, world.chests.size) }
 
-  logic = compile(world)
-  allowed = allowed_chests(world)
-  place_counts = count_places(logic, world.every_item(), allowed)
-  safe = safe_prices(logic, world.every_item())
-  is_tight = tight_kinds(logic, world.every_item(), safe, allowed)
-  Shuffler { world, logic, safe_prices: safe, is_tight, allowed, place_counts }
+  chart = Chart<Wide, Wide>(Layout(world))
+  allowed = allowed_chests(world, chart.no_spots())
+  place_counts = count_places(chart, allowed)
+  with_every_item = equipped(chart)
+  safe = safe_prices(chart, with_every_item)
+  is_tight = tight_kinds(chart, safe, allowed)
+  Shuffler {
+    world,
+    logic: compile(world),
+    chart,
+    equipped: with_every_item,
+    safe_prices: safe,
+    is_tight,
+    allowed,
+    place_counts,
+  }
 }
 
 // Counts the chests that allow each item and can be reached without it, if keys were never used up.
-fn count_places(logic: Logic, every_item: [Size], allowed: [Wide]) -> List<Size> {
-  var sweep = Sweep(logic), in_hand = copy every_item, places = Wide.empty(logic.chest_count)
-  sweep.set_prices(List.filled(logic.locks.size, 1))
-  sweep.run(in_hand, [])
-  if not sweep.has_reached_goal() { fail Flaw.goal_out_of_reach }
+fn count_places<D: Bits, C: Bits>(chart: Chart<D, C>, allowed: [C]) -> List<Size> {
+  layout = chart.layout
+  outfitter = Outfitter(chart, List.filled(layout.locks.size, 1))
+  if not outfitter.with_every_item().spots().has(layout.goal) { fail Flaw.goal_out_of_reach }
 
   var counts = List<Size>()
-  for item, copies in every_item {
-    in_hand[item] -= 1
-    sweep.run(in_hand, [])
-    in_hand[item] += 1
-    places.set_to_shared(allowed[item], sweep.reached)
-    if places.count() < copies { fail Flaw.no_place_for(item) }
-    counts.push(places.count())
+  outfitter.each_lacking(outfitter.items(), (item, edit reach) => {
+    outfitter.give(edit reach, item, layout.copies(item) - 1)
+    counts.push(reach.spots().within(allowed[item]).count())
+  })
+
+  for item, places in counts {
+    if places < layout.copies(item) { fail Flaw.no_place_for(item) }
   }
 
   counts
@@ -172,7 +187,8 @@ fn Shuffler.try_once(
 // Each kind of key that starts below its safe prices brings some repairs. So a hasty attempt is
 // only hopeful about the kinds that have to be, and a few others for variety.
 fn Shuffler.first_prices(self, attempt: Attempt, edit sweep: Sweep, edit rng: Rng) -> List<Size> {
-  var prices = prices_for_one_game(@logic, @world.every_item(), @safe_prices, edit sweep, edit rng)
+  var prices = prices_for_one_game(@chart, @equipped, @safe_prices, edit rng)
+  sweep.count_run()
   if not attempt.is_careful() {
     @play_safe(edit prices, except: rng.sample(@logic.keys, min(hopeful_kinds, @logic.keys.size)))
   }
