@@ -152,6 +152,27 @@ pub inline fn Bits.member_at(self, rank: Size) -> Size {
   panic("the rank is less than the count")
 }
 
+pub inline fn Bits.first_where(self, is_wanted: fn(Size) -> Bool) -> Size? {
+  for at in 0..@word_count() {
+    var rest = @word(at)
+    while rest != 0 {
+      n = 64 * at + rest.trailing_zeros()
+      if is_wanted(n) { return n }
+      rest &= rest - 1
+    }
+  }
+
+  none
+}
+
+pub inline fn Bits.last(self) -> Size? {
+  for at in reverse 0..@word_count() {
+    if @word(at) != 0 { return 64 * at + @word(at).bit_width() - 1 }
+  }
+
+  none
+}
+
 // Visits the members in order.
 pub inline fn Bits.each(self, visit: fn(Size)) {
   for at in 0..@word_count() {
@@ -172,13 +193,6 @@ pub fn Bits.members(self) -> List<Size> {
 // Makes this the members that two sets share. Either of them may have more room than this one.
 pub fn Wide.set_to_shared(edit self, left: Wide, right: Wide) {
   for at in 0..@words.size { @words[at] = left.words[at] & right.words[at] }
-}
-
-// Returns the words of a set that has only those members that are below `size`.
-pub fn Wide.words_below(self, size: Size) -> List<u64> {
-  var words = copy @words[..size / 64]
-  if size % 64 != 0 { words.push(@words[size / 64] & (bit(size) - 1)) }
-  words
 }
 
 inline fn bit(n: Size) -> u64 { u64(1) << (n & 63) }

@@ -13,6 +13,9 @@ fn expect_like_lists<B: Bits>(size: Size, some_numbers: [u16], other_numbers: [u
   members = in_order(left)
   expect bits.members() == members and bits.is_empty() == left.is_empty()
   expect List.filled_by(bits.count(), rank => bits.member_at(rank)) == members
+  expect bits.last() == members.last()
+  expect bits.first_where(n => n % 3 == 0)
+    == members.find_where(n => n % 3 == 0).map(at => members[at])
   expect right.all(n => bits.has(n) == left.has(n))
   expect bits.within(bits_of<B>(right, size)).members() == members.filter(n => right.has(n))
 
@@ -48,14 +51,4 @@ test "a full set has each number at its own rank" {
   expect_like_lists<Fixed<1>>(64, every_number, [0, 63])
   expect_like_lists<Fixed<8>>(512, every_number, [0, 511])
   expect_like_lists<Wide>(512, every_number, [0, 511])
-}
-
-test "a wide set can be cut short" (left: List<u8>, right: List<u8>, limit: u8) {
-  numbers: List<Size> = left.map(n => Int(n))
-  var shared = Wide.empty(256)
-  shared.set_to_shared(
-    bits_of<Wide>(numbers + right.map(n => Int(n)), 256),
-    bits_of<Wide>(numbers, 256),
-  )
-  expect shared.words_below(limit) == bits_of<Wide>(numbers.filter(n => n < limit), limit).words
 }

@@ -3,157 +3,209 @@
 //
 // Doors work both ways and only keys are lost, so the one choice that can hurt is which lock to
 // open next. A lock isn't a choice once the player has found its safe price: it can't take a key
-// that another lock could have had, and every game ends with it open. The sweep opens those by
+// that another lock could have had, and every game ends with it open. A spread opens those by
 // itself.
-import ./bits { Bits, Wide }
-import ./logic { LockId, Logic }
-import ./sweep { Sweep }
+import ./bits { Bits }
+import ./chart { Chart, Loot, Tolls }
+import ./layout { LockId }
+import ./reach { Reach }
 import ./world { ItemId }
 
-// Where a player stands after some choices. The `blocking` locks lead to rooms not yet reached.
-pub data Standstill { opened: List<LockId>, blocking: List<LockId>, found: List<Size> }
-
 pub type Verdict =
-  | winnable               // Every game reaches the goal and every item.
-  | stranded(Standstill)   // This game doesn't, and has no key for any lock that it can get to.
-  | undecided(Standstill)  // The sweeps ran out. This is where the first choice had to be made.
+  | winnable   // Every game reaches the goal and every item.
+  | stranded   // One game doesn't, and has no key for any lock that it can get to.
+  | undecided  // The tests ran out.
 
-// A lock to open after the first `depth` choices of the present game.
-data Branch { depth: Size, lock: LockId }
+// Where a player stands after some choices. The `blocking` locks lead to rooms not yet reached.
+pub data Standstill<D: Bits> { opened: D, blocking: D }
+
+// One placement, as the explorer sees it.
+pub data Game<C: Bits> {
+  loot: read Loot<C>,
+  filled: read C,  // These are the chests that aren't empty. Between them they hold every item.
+
+  // These are the prices that the chests were filled by. They only say which choices to try first,
+  // and any prices would give the same verdict in the end.
+  hoped_prices: [Size],
+}
+
+// The present game after some of its choices, and the locks that are still to be tried from there.
+type Turn<D: Bits, C: Bits> { reach: Reach<D, C>, chosen: D, untried: D }
 
 // Two games that have reached the same rooms, and spent as many keys of each kind, have the same
 // future. They differ only in which locks are left between rooms that they've both seen.
-data Position { places: List<u64>, spent: List<Size> }
+data Position<D: Bits> { areas: D, spent: D }
 
-// `hoped_prices` are those that the chests were filled by. They only say which choices to try
-// first, and any prices would give the same verdict in the end.
-pub fn explore(
-  logic: Logic,
-  safe_prices: [Size],
-  hoped_prices: [Size],
-  contents: [ItemId?],
-  edit sweep: Sweep,
-  max_sweeps: Int,
-) -> Verdict {
-  var game = Game { logic, safe_prices, hoped_prices, contents }
-  var seen = Set<Position>(), played = Set<List<u64>>(), branches = List<Branch>()
-  runs_before = sweep.runs
+// `spent_marks` has a mask for each number of these keys that could be spent. No two masks overlap,
+// even in different kinds, so a Position can tell them all apart in one set.
+type Kind<D: Bits> { key: ItemId, locks: D.Mask, spent_marks: List<D.Mask> }
+
+// Its lists are reused from one placement to the next.
+pub type Explorer<D: Bits, C: Bits> {
+  chart: read Chart<D, C>,
+  start: Reach<D, C>,
+  kinds: List<Kind<D>>,
+  safe_tolls: Tolls<D>,
+  one_key_tolls: Tolls<D>,
+  turns: List<Turn<D, C>>,
+  depth: Size = 0,  // This is the present turn. Those above it are spare.
+  lookahead: Reach<D, C>,
+  seen: Set<Position<D>> = Set(),
+  played: Set<D> = Set(),
+  pub readonly tests: Int = 0,  // This counts the reachability tests for the latest verdict.
+}
+
+pub fn Explorer.new<D: Bits, C: Bits>(chart: Chart<D, C>, safe_prices: [Size]) -> Explorer<D, C> {
+  layout = chart.layout
+  var kinds = List<Kind<D>>()
+  for kind, key in layout.keys {
+    kinds.push(Kind<D> { key, locks: chart.locks_by_kind[kind], spent_marks: [D.empty_mask()] })
+  }
+
+  for id, lock in layout.locks {
+    var mark = D.empty_mask()
+    D.add_to_mask(edit mark, id)
+    kinds[lock.kind].spent_marks.push(mark)
+  }
+
+  start = Reach(chart)
+  Explorer {
+    chart,
+    kinds,
+    safe_tolls: Tolls<D>(layout, safe_prices),
+    one_key_tolls: Tolls<D>(layout, List.filled(layout.locks.size, 1)),
+    turns: [Turn { reach: start, chosen: chart.no_gates(), untried: chart.no_gates() }],
+    lookahead: start,
+    start,
+  }
+}
+
+// Unless it's winnable, this leaves the explorer at a standstill: where the stranded game ended, or
+// where the first choice had to be made.
+pub simd fn Explorer.explore(edit self, game: Game<C>, max_tests: Int) -> Verdict {
+  @seen.clear()
+  @played.clear()
+  (@depth, @tests) = (0, 1)
+  @turns[0].reach.set_to(@start)
+  @turns[0].reach.spread(@chart, @safe_tolls, game.loot)
   loop {
-    game.play(edit sweep)
-    if not game.is_won(sweep) {
-      spent = game.keys_spent(sweep)
-      places = sweep.reached.words_below(logic.place_count)
-      if seen.add(Position { places, spent }) {
-        moves = sweep.shut_locks().filter(id => {
-          lock = logic.locks[id]
-          sweep.found[lock.key] > spent[lock.kind]
-        })
-
-        if moves.is_empty() { return :stranded(game.standstill(sweep)) }
-        for lock in game.moves_worth_trying(moves, edit sweep) {
-          branches.push(Branch { depth: game.choices.size, lock })
-        }
-      }
+    @turns[@depth].untried.clear()
+    if not @is_won(game) and @new_moves() is some(moves) {
+      if moves.is_empty() { return :stranded }
+      worth_trying = @moves_worth_trying(moves, game)
+      @turns[@depth].untried = worth_trying
     }
 
-    if not game.take_next_branch(edit branches, edit played) { return :winnable }
-    if sweep.runs - runs_before >= max_sweeps {
-      game.choices.clear()
-      game.play(edit sweep)
-      return :undecided(game.standstill(sweep))
+    lock = @next_branch() else return :winnable
+    if @tests >= max_tests {
+      // Going back to the first choice counts as a test.
+      (@depth, @tests) = (0, @tests + 1)
+      return :undecided
+    }
+
+    @take_turn(lock, game)
+  }
+}
+
+pub fn Explorer.standstill(self) -> Standstill<D> {
+  reach = @turns[@depth].reach
+  var blocking = @chart.no_gates()
+  reach.facing().each(lock => {
+    sides = @chart.layout.gates[lock].sides
+    if not (reach.areas.has(sides[0]) and reach.areas.has(sides[1])) { blocking.add(lock) }
+  })
+
+  Standstill { opened: reach.opened.within(@chart.locks), blocking }
+}
+
+// Says how many keys for this lock the player has found, by the present turn.
+pub inline fn Explorer.keys_found(self, lock: LockId) -> Int {
+  @turns[@depth].reach.found(@chart, @chart.layout.locks[lock].key)
+}
+
+// A player who has every item meets the goal's need.
+inline fn Explorer.is_won(self, game: Game<C>) -> Bool {
+  reach = @turns[@depth].reach
+  reach.near_spots.has(@chart.layout.goal) and game.filled.without(reach.spots()).is_empty()
+}
+
+// Returns the locks that the player is facing with a key, unless this position was seen before.
+inline fn Explorer.new_moves(edit self) -> D? {
+  reach = @turns[@depth].reach
+  var spent = @chart.no_gates(), with_key = @chart.no_gates()
+  for kind in @kinds {
+    count = reach.opened.count_in(kind.locks)
+    spent.add_mask(kind.spent_marks[count])
+    if reach.found(@chart, kind.key) > count { with_key.add_mask(kind.locks) }
+  }
+
+  if not @seen.add(Position { areas: reach.areas, spent }) { return none }
+  reach.facing().within(with_key)
+}
+
+// Backs up to a turn with a lock whose set of choices hasn't been played in any order.
+inline fn Explorer.next_branch(edit self) -> LockId? {
+  loop {
+    edit turn = @turns[@depth]
+    if turn.untried.last() is some(lock) {
+      turn.untried.remove(lock)
+      var chosen = copy turn.chosen
+      chosen.add(lock)
+      if @played.add(chosen) { return lock }
+    } else {
+      @depth = try Size.of(@depth - 1)
     }
   }
 }
 
-type Game {
-  logic: read Logic,
-  safe_prices: [Size],
-  hoped_prices: [Size],
-  contents: [ItemId?],
-  choices: List<LockId> = [],
+inline fn Explorer.take_turn(edit self, lock: LockId, game: Game<C>) {
+  @tests += 1
+  @depth += 1
+  if @depth == @turns.size { @turns.push(@turns[0]) }
+  @turns[@depth].follow(@turns[@depth - 1], lock)
+  @turns[@depth].reach.open(@chart, lock)
+  @turns[@depth].reach.spread(@chart, @safe_tolls, game.loot)
 }
 
-// Moves on to a set of choices that hasn't been played in any order, or returns false.
-fn Game.take_next_branch(
-  edit self,
-  edit branches: List<Branch>,
-  edit played: Set<List<u64>>,
-) -> Bool {
-  var chosen = Wide.empty(@logic.locks.size)
-  while branches.pop() is some(branch) {
-    @choices.truncate(branch.depth)
-    @choices.push(branch.lock)
-    chosen.clear()
-    for lock in @choices { chosen.add(lock) }
-    if played.add(chosen.words) { return true }
-  }
-
-  false
-}
-
-// Leaves the sweep where a player ends up who makes these choices and no others.
-fn Game.play(self, edit sweep: Sweep) {
-  sweep.set_prices(@safe_prices)
-  @sweep_through(@choices, edit sweep)
+inline fn Turn.follow(edit self, before: Turn<D, C>, lock: LockId) {
+  @reach.set_to(before.reach)
+  @chosen.set_to(before.chosen)
+  @chosen.add(lock)
 }
 
 // Choices in separate dungeons would multiply if every interleaving were tried. But suppose that
 // the player has a key of some kind, and that nothing they do with other keys can bring them to a
 // further lock of that kind. Then every game from here opens one of the locks that they're facing
-// now, and would end the same if it did so first. So just those need trying. This uses up the
-// sweep's state.
-fn Game.moves_worth_trying(self, moves: [LockId], edit sweep: Sweep) -> List<LockId> {
-  // Choices that lead nowhere yet would each have to be tried with all those that do.
-  promising_first = moves.sorted_by(id => @hoped_prices[id] > sweep.found[@logic.locks[id].key])
-  kinds = Set.of(promising_first.map(id => @logic.locks[id].kind))
-  if kinds.size == 1 { return copy moves }
+// now, and would end the same if it did so first. So just those need trying.
+inline fn Explorer.moves_worth_trying(edit self, moves: D, game: Game<C>) -> D {
+  var candidates = copy moves
+  loop {
+    // Choices that lead nowhere yet would each have to be tried with all those that do.
+    promising = candidates.first_where(lock => game.hoped_prices[lock] <= @keys_found(lock))
+    lock = promising else (candidates.first_where(_ => true) else return copy moves)
 
-  opened = @opened_locks(sweep)
-  for kind in kinds {
-    for id, lock in @logic.locks {
-      sweep.set_price(id, if lock.kind == kind { none } else { 1 })
-    }
+    var locks = @chart.no_gates()
+    locks.add_mask(@kinds[@chart.layout.locks[lock].kind].locks)
+    if moves.without(locks).is_empty() { return copy moves }
+    if not @could_face_more(locks, game) { return moves.within(locks) }
+    candidates = candidates.without(locks)
+  }
+}
 
-    @sweep_through(opened, edit sweep)
-    facing_now = moves.filter(id => @logic.locks[id].kind == kind)
-    if sweep.shut_locks().count(id => @logic.locks[id].kind == kind) == facing_now.size {
-      return facing_now
-    }
+// Says whether other keys, if they were never used up, would lead to any more of these locks.
+inline fn Explorer.could_face_more(edit self, locks: D, game: Game<C>) -> Bool {
+  @tests += 1
+  now = @turns[@depth].reach
+  further = locks.without(now.opened).without(now.facing())
+
+  var others = @chart.no_gates()
+  for kind in @kinds {
+    if now.found(@chart, kind.key) > 0 { others.add_mask(kind.locks) }
   }
 
-  copy moves
-}
-
-fn Game.sweep_through(self, locks: [LockId], edit sweep: Sweep) {
-  sweep.restart(List.filled(@logic.tallies.size, 0))
-  for lock in locks { sweep.unlock(lock) }
-  sweep.spread(@contents)
-}
-
-fn Game.opened_locks(self, sweep: Sweep) -> List<LockId> {
-  List<LockId>.filled_by(@logic.locks.size, id => id).filter(id => sweep.has_opened(id))
-}
-
-fn Game.is_won(self, sweep: Sweep) -> Bool {
-  for chest, item in @contents {
-    if item is not none and not sweep.reached.has(chest) { return false }
-  }
-
-  sweep.has_reached_goal()
-}
-
-fn Game.keys_spent(self, sweep: Sweep) -> List<Size> {
-  var spent = List<Size>.filled(@logic.keys.size, 0)
-  for id, lock in @logic.locks { spent[lock.kind] += Int(sweep.has_opened(id)) }
-  spent
-}
-
-fn Game.standstill(self, sweep: Sweep) -> Standstill {
-  Standstill {
-    opened: @opened_locks(sweep),
-    blocking: sweep.shut_locks().filter(id => {
-      @logic.locks[id].sides.any(side => not sweep.reached.has(side))
-    }),
-    found: sweep.found,
-  }
+  @lookahead.set_to(now)
+  @lookahead.pay_for(others)
+  @lookahead.seal(locks)
+  @lookahead.spread(@chart, @one_key_tolls, game.loot)
+  not @lookahead.gates().within(further).is_empty()
 }

@@ -1,8 +1,6 @@
 import random
-import ./bits { Wide }
-import ./chart { Chart }
+import ./bits { Fixed, Wide }
 import ./layout { Layout }
-import ./logic { compile }
 import ./model
 import ./outfit { equipped }
 import ./parse { parse }
@@ -10,12 +8,32 @@ import ./prices { safe_prices }
 import ./samples
 import ./world { World }
 
-fn verdict_on(world: World, contents: [ItemId?], max_sweeps: Int = 100_000) -> Verdict {
-  logic = compile(world)
-  var sweep = Sweep(logic)
-  chart = Chart<Wide, Wide>(Layout(world))
+// A verdict, with its standstill and how many keys were found by then for the first lock.
+type Finding = winnable | stranded(Stop) | undecided(Stop)
+data Stop { opened: List<LockId>, blocking: List<LockId>, found: Int }
+
+fn finding<D: Bits, C: Bits>(world: World, contents: [ItemId?], max_tests: Int) -> Finding {
+  chart = Chart<D, C>(Layout(world))
   safe = safe_prices(chart, equipped(chart))
-  explore(logic, safe, safe, contents, edit sweep, max_sweeps)
+  var explorer = Explorer(chart, safe), loot = Loot<C>(chart.layout), filled = chart.no_spots()
+  for chest, held in contents {
+    item = held else continue
+    filled.add(chest)
+    if chart.layout.roles[item] is :opens_ways { loot.put(item, chest) }
+  }
+
+  verdict = explorer.explore(Game { loot, filled, hoped_prices: safe }, max_tests)
+  if verdict is :winnable { return :winnable }
+  Standstill { opened, blocking } = explorer.standstill()
+  found = if safe.is_empty() { 0 } else { explorer.keys_found(0) }
+  stop = Stop { opened: opened.members(), blocking: blocking.members(), found }
+  if verdict is :stranded { :stranded(stop) } else { :undecided(stop) }
+}
+
+fn verdict_on(world: World, contents: [ItemId?], max_sweeps: Int = 100_000) -> Finding {
+  result = finding<Wide, Wide>(world, contents, max_sweeps)
+  expect finding<Fixed<2>, Fixed<8>>(world, contents, max_sweeps) == result
+  result
 }
 
 const two_doors = """
@@ -37,9 +55,9 @@ test "a key behind one of two doors is lost by opening the other" {
   world = parse(two_doors)
   expect verdict_on(world, [0, 0, none, none]) == :winnable
   expect verdict_on(world, [0, none, 0, none])
-    == :stranded(Standstill { opened: [1], blocking: [0], found: [1] })
+    == :stranded(Stop { opened: [1], blocking: [0], found: 1 })
   expect verdict_on(world, [0, none, none, 0])
-    == :stranded(Standstill { opened: [0], blocking: [1], found: [1] })
+    == :stranded(Stop { opened: [0], blocking: [1], found: 1 })
 }
 
 test "one key is enough for two doors into the same room" {
@@ -61,7 +79,7 @@ test "a tool that's found too early lets a key be wasted" {
 
 test "running out of sweeps isn't taken for an answer" {
   expect verdict_on(parse(two_doors), [0, none, 0, none], max_sweeps: 1)
-    == :undecided(Standstill { opened: [], blocking: [0, 1], found: [1] })
+    == :undecided(Stop { opened: [], blocking: [0, 1], found: 1 })
 }
 
 test "choices in separate dungeons add up, and don't multiply" {
@@ -90,20 +108,20 @@ test "a key can be kept, and wasted on a door that another dungeon opens the way
     start Hall
     goal Throne
     """)
-  expect verdict_on(world, [0, 1, 1, 2]) is :stranded(Standstill { blocking: [0], .. })
+  expect verdict_on(world, [0, 1, 1, 2]) is :stranded(Stop { blocking: [0], .. })
 }
 
 test "the verdict is that of playing every game" {
   var rng = random.new(1), winnable_by_choice = 0, stranded_by_choice = 0
   for _ in 0..3000 {
     world = samples.random_world(edit rng, samples.small)
-    logic = compile(world)
+    layout = Layout(world)
     for _ in 0..5 {
       contents = samples.random_contents(edit rng, world)
       verdict = verdict_on(world, contents)
       expect (verdict is :winnable) == model.always_finishes(world, contents)
       if verdict is :stranded(standstill) {
-        unlocked = standstill.opened.map(lock => logic.locks[lock].door)
+        unlocked = standstill.opened.map(lock => layout.gates[lock].door)
         progress = model.progress_with(world, contents, unlocked)
         expect not progress.has_finished(world)
         expect model.next_doors(world, progress, unlocked).is_empty()

@@ -99,10 +99,11 @@ pub simd fn Reach.spread(edit self, chart: Chart<D, C>, tolls: Tolls<D>, loot: L
 // Returns the spots that the player is near, and meets the condition of.
 pub inline fn Reach.spots(self) -> C { @near_spots.within(@spots_met[0]).within(@spots_met[1]) }
 
-// Returns the same for the gates that aren't opened. After a spread, they're all locks.
-pub inline fn Reach.facing(self) -> D {
-  @near_gates.within(@gates_met[0]).within(@gates_met[1]).without(@opened)
-}
+// Returns the same for the gates.
+pub inline fn Reach.gates(self) -> D { @near_gates.within(@gates_met[0]).within(@gates_met[1]) }
+
+// After a spread, these are the locks that the player could open next, given a key.
+pub inline fn Reach.facing(self) -> D { @gates().without(@opened) }
 
 // Counts the copies that were given or picked up.
 pub inline fn Reach.found(self, chart: Chart<D, C>, item: ItemId) -> Int {

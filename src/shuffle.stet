@@ -7,11 +7,11 @@
 // dead end.
 import random { Rng }
 import ./bits { Bits, Wide }
-import ./chart { Chart }
-import ./explore { Standstill, explore }
+import ./chart { Chart, Loot }
+import ./explore { Explorer, Game }
 import ./fill { DeadEnd, allowed_chests, fill }
 import ./layout { Layout }
-import ./logic { LockId, Logic, compile }
+import ./logic { Logic, compile }
 import ./outfit { Outfitter, equipped }
 import ./placement { Placement, copies_in }
 import ./prices { prices_for_one_game, safe_prices, tight_kinds }
@@ -139,7 +139,7 @@ fn Shuffler.try_once(
     identical(placement.world, @world) and every left in placement.unplaced { left == 0 }
   }
 
-  var placement = Placement(@world)
+  var placement = Placement(@world), explorer = Explorer(@chart, @safe_prices)
   var prices = @first_prices(attempt, edit sweep, edit rng), repairs = 0
   loop {
     sweep.set_prices(prices)
@@ -161,22 +161,25 @@ fn Shuffler.try_once(
       return none
     }
 
-    contents = placement.contents
-    verdict = explore(@logic, @safe_prices, prices, contents, edit sweep, attempt.patience)
-    standstill = match verdict {
-      :winnable => return placement
-      :stranded(end) => {
-        setback = :stranded(@doors_of(end.opened), @doors_of(end.blocking))
-        end
-      }
-      :undecided(first_choice) => {
-        setback = :too_many_games
-        first_choice
-      }
+    var loot = Loot<Wide>(@chart.layout), filled = @chart.no_spots()
+    for chest, held in placement.contents {
+      item = held else continue
+      filled.add(chest)
+      if @chart.layout.roles[item] is :opens_ways { loot.put(item, chest) }
+    }
+
+    verdict = explorer.explore(Game { loot, filled, hoped_prices: prices }, attempt.patience)
+    sweep.count_runs(explorer.tests)
+    if verdict is :winnable { return placement }
+    standstill = explorer.standstill()
+    setback = if verdict is :stranded {
+      :stranded(@doors_of(standstill.opened), @doors_of(standstill.blocking))
+    } else {
+      :too_many_games
     }
 
     if sweep.runs >= effort { return none }
-    @raise_prices(edit prices, standstill, attempt)
+    @raise_prices(edit prices, standstill.blocking, explorer, attempt)
     repairs += 1
     if repairs == hopeful_repairs and not attempt.is_careful() {
       @play_safe(edit prices, except: [])
@@ -188,7 +191,7 @@ fn Shuffler.try_once(
 // only hopeful about the kinds that have to be, and a few others for variety.
 fn Shuffler.first_prices(self, attempt: Attempt, edit sweep: Sweep, edit rng: Rng) -> List<Size> {
   var prices = prices_for_one_game(@chart, @equipped, @safe_prices, edit rng)
-  sweep.count_run()
+  sweep.count_runs(1)
   if not attempt.is_careful() {
     @play_safe(edit prices, except: rng.sample(@logic.keys, min(hopeful_kinds, @logic.keys.size)))
   }
@@ -242,10 +245,16 @@ fn Shuffler.placing_order(
   order
 }
 
-fn Shuffler.raise_prices(self, edit prices: [Size], standstill: Standstill, attempt: Attempt) {
+fn Shuffler.raise_prices(
+  self,
+  edit prices: [Size],
+  blocking: Wide,
+  explorer: Explorer<Wide, Wide>,
+  attempt: Attempt,
+) {
   var has_raised = false
-  for lock in standstill.blocking {
-    keys_found = standstill.found[@logic.locks[lock].key]
+  for lock in blocking.members() {
+    keys_found = explorer.keys_found(lock)
     if prices[lock] > keys_found { continue }
     is_gradual = attempt.is_careful() or @is_tight[@logic.locks[lock].kind]
     prices[lock] = if is_gradual { keys_found + 1 } else { @safe_prices[lock] }
@@ -257,6 +266,6 @@ fn Shuffler.raise_prices(self, edit prices: [Size], standstill: Standstill, atte
   }
 }
 
-fn Shuffler.doors_of(self, locks: [LockId]) -> List<DoorId> {
-  locks.map(lock => @logic.locks[lock].door)
+fn Shuffler.doors_of(self, locks: Wide) -> List<DoorId> {
+  locks.members().map(lock => @logic.locks[lock].door)
 }

@@ -84,8 +84,8 @@ pub fn Sweep.run(edit self, in_hand: [Size], contents: [ItemId?]) {
   @spread(contents)
 }
 
-// Counts a test that was made without this sweep.
-pub fn Sweep.count_run(edit self) { @runs += 1 }
+// Counts tests that were made without this sweep.
+pub fn Sweep.count_runs(edit self, count: Int) { @runs += count }
 
 // An item that nothing asks for makes no difference to where a sweep gets.
 pub fn Sweep.is_affected_by(self, item: ItemId) -> Bool { @logic.tallies[item].size > 0 }
