@@ -190,9 +190,4 @@ pub fn Bits.members(self) -> List<Size> {
   members
 }
 
-// Makes this the members that two sets share. Either of them may have more room than this one.
-pub fn Wide.set_to_shared(edit self, left: Wide, right: Wide) {
-  for at in 0..@words.size { @words[at] = left.words[at] & right.words[at] }
-}
-
 inline fn bit(n: Size) -> u64 { u64(1) << (n & 63) }

@@ -68,20 +68,36 @@ pub fn Chart.no_spots(self) -> C { C.empty(@layout.spots.size) }
 
 // The locks that open at each level. A lock's price is how many of its keys a player has to have
 // found, spent or not, to go through it.
-pub type Tolls<D: Bits> { pub readonly paid_at: List<D.Mask> }
+pub type Tolls<D: Bits> {
+  pub readonly paid_at: List<D.Mask>,
+  pub readonly affordable: D,  // The world has enough keys for these.
+}
 
-// `prices` has an entry for each lock, of at least 1.
+// `prices` has an entry of at least 1 for each lock, or is empty to keep them all shut.
 pub fn Tolls.new<D: Bits>(layout: Layout, prices: [Size]) -> Tolls<D> {
   level_count = layout.first_level[layout.first_level.size - 1]
-  var tolls = Tolls<D> { paid_at: List.filled(level_count, D.empty_mask()) }
+  var tolls = Tolls<D> {
+    paid_at: List.filled(level_count, D.empty_mask()),
+    affordable: D.empty(gate_room(layout)),
+  }
+
+  tolls.set(layout, prices)
+  tolls
+}
+
+pub inline fn Tolls.set(edit self, layout: Layout, prices: [Size]) {
+  @affordable.clear()
+  for key in layout.keys {
+    @paid_at[layout.first_level[key]..layout.first_level[key + 1]].fill(D.empty_mask())
+  }
+
   for id, price in prices {
     key = layout.locks[id].key
     if price <= layout.copies(key) {
-      D.add_to_mask(edit tolls.paid_at[layout.first_level[key] + price - 1], id)
+      D.add_to_mask(edit @paid_at[layout.first_level[key] + price - 1], id)
+      @affordable.add(id)
     }
   }
-
-  tolls
 }
 
 // The items that a player picks up, and where they are. The helpers' items are always there.
@@ -104,3 +120,7 @@ pub inline fn Loot.put(edit self, item: ItemId, spot: Size) {
   @spots.add(spot)
   @item_at[spot] = u32(item)
 }
+
+pub inline fn Loot.remove(edit self, spot: Size) { @spots.remove(spot) }
+
+pub inline fn Loot.remove_all(edit self, spots: C) { @spots = @spots.without(spots) }

@@ -4,9 +4,11 @@
 // Whatever could be reached with that item in hand can still be reached once it's in such a chest,
 // so when the last one is placed, everything can be reached with empty hands.
 import random { Rng }
-import ./bits { Bits, Wide }
+import ./bits { Bits }
+import ./chart { Chart, Loot, Tolls }
+import ./ladder { Ladder }
 import ./placement { Placement }
-import ./sweep { Sweep }
+import ./reach { Reach }
 import ./world { ChestId, ItemId, World }
 
 // No chest could be found for this item.
@@ -30,32 +32,87 @@ pub fn allowed_chests<C: Bits>(world: World, no_spots: C) -> List<C> {
   allowed
 }
 
-// `order` has an entry for each copy that's unplaced. Locks open at the sweep's prices.
-pub fn fill(
+// It works on one placement at a time, and keeps masks of what's in that.
+pub type Filler<D: Bits, C: Bits> {
+  chart: read Chart<D, C>,
+  equipped: read Reach<D, C>,
+  allowed: [C],
+  pub readonly filled: C,
+  pub readonly loot: Loot<C>,  // This has only the items that open ways.
+  tolls: Tolls<D>,
+  ladder: Ladder<D, C>,
+  furthest: Reach<D, C>,        // This is how far a player gets with every item.
+  pub readonly tests: Int = 0,  // This counts the reachability tests of the latest fill.
+}
+
+pub fn Filler.new<D: Bits, C: Bits>(
+  chart: Chart<D, C>,
+  equipped: Reach<D, C>,
+  allowed: [C],
+) -> Filler<D, C> {
+  Filler {
+    chart,
+    equipped,
+    allowed,
+    filled: chart.no_spots(),
+    loot: Loot<C>(chart.layout),
+    tolls: Tolls<D>(chart.layout, []),
+    ladder: Ladder(chart),
+    furthest: copy equipped,
+  }
+}
+
+// Moves on to a new placement, whose chests are empty.
+pub inline fn Filler.clear(edit self) {
+  @loot.remove_all(@filled)
+  @filled.clear()
+}
+
+// Returns whether a player with every item can reach the goal at these prices.
+pub simd fn Filler.set_prices(edit self, prices: [Size]) -> Bool {
+  @tolls.set(@chart.layout, prices)
+  @ladder.clear()
+  @furthest.set_to(@equipped)
+  @furthest.pay_for(@tolls.affordable)
+  @furthest.roam(@chart)
+  @furthest.spots().has(@chart.layout.goal)
+}
+
+// Takes out the items that can't be collected with empty hands.
+pub simd fn Filler.lift_unreachable(edit self, edit placement: Placement) {
+  from constants
+
+  reached = @ladder.spots(@tolls, @loot)
+  unreachable = @filled.without(reached)
+  unreachable.each(chest => { _ = placement.lift(chest) })
+  @loot.remove_all(unreachable)
+  @filled = @filled.without(unreachable)
+}
+
+// `order` has an entry for each copy that's unplaced. The rest have to be within reach.
+pub simd fn Filler.fill(
+  edit self,
   edit placement: Placement,
   order: [ItemId],
-  allowed: [Wide],
-  edit sweep: Sweep,
   edit rng: Rng,
   max_evictions: Int,
 ) {
   from constants
-  claim identical(placement.world, (old placement).world)
-  claim if succeeds {
+  tested claim identical(placement.world, (old placement).world)
+  tested claim if succeeds {
     every item, left in placement.unplaced {
       left == (old placement).unplaced[item] - order.count(id => id == item)
     }
   }
 
-  chest_count = placement.contents.size
-  var vacant = Wide.empty(chest_count)
-  var usable = Wide.empty(chest_count)
-  var choices = Wide.empty(chest_count)
-  for chest, held in placement.contents {
-    if held is none { vacant.add(chest) }
+  roles = @chart.layout.roles
+  for item in reverse order {
+    if roles[item] is :opens_ways { @ladder.push(item) }
   }
 
-  var in_hand = copy placement.unplaced, evictions = Evictions(chest_count), is_swept = false
+  // A run of treasures all go by the same test.
+  var evictions = Evictions(placement.contents.size), is_tested = false
+  @tests = 0
   for at, first in order {
     invariant identical(placement.world, (old placement).world)
     invariant every id, left in placement.unplaced {
@@ -72,31 +129,55 @@ pub fn fill(
             + Int(homeless == id)
       }
 
-      in_hand[item] -= 1
-      if sweep.is_affected_by(item) or not is_swept { sweep.run(in_hand, placement.contents) }
-      is_swept = not sweep.is_affected_by(item)
+      @tests += Int(not (is_tested and roles[item] is :treasure))
+      is_tested = roles[item] is :treasure
 
-      usable.set_to_shared(allowed[item], sweep.reached)
-      choices.set_to_shared(usable, vacant)
+      usable = @reached_without(item).within(@allowed[item])
+      choices = usable.without(@filled)
       choice_count = choices.count()
-      chest = if choice_count > 0 {
-        choices.member_at(rng.below(choice_count))
+      if choice_count > 0 {
+        homeless = none
+        @put(edit placement, item, choices.member_at(rng.below(choice_count)))
       } else {
         if evictions.count >= max_evictions { fail DeadEnd { item } }
-        evictions.choose(usable, edit rng) else fail DeadEnd { item }
-      }
-
-      homeless = placement.lift(chest)
-
-      // allow(slow-guard): this checks the masks against the designer's lists, once for each move.
-      placement.put(item, chest)
-      vacant.remove(chest)
-      if homeless is some(evicted) {
-        in_hand[evicted] += 1
-        is_swept = false
+        chest = evictions.choose(usable, edit rng) else fail DeadEnd { item }
+        homeless = @evict(edit placement, chest)
+        @put(edit placement, item, chest)
+        is_tested = false
       }
     }
   }
+}
+
+// Takes the next copy out of the player's hand. Every other can still be collected, so one that
+// opens no way makes no difference.
+inline fn Filler.reached_without(edit self, item: ItemId) -> C {
+  if @chart.layout.roles[item] is not :opens_ways { return @furthest.spots() }
+  @ladder.pop()
+  @ladder.spots(@tolls, @loot)
+}
+
+inline fn Filler.put(edit self, edit placement: Placement, item: ItemId, chest: ChestId) {
+  from constants
+
+  // allow(slow-guard): this checks the masks against the designer's lists, once for each move.
+  placement.put(item, chest)
+  @filled.add(chest)
+  if @chart.layout.roles[item] is :opens_ways { @loot.put(item, chest) }
+}
+
+// Puts a chest's item back in the player's hand, as the next to be placed.
+inline fn Filler.evict(edit self, edit placement: Placement, chest: ChestId) -> ItemId? {
+  from constants
+
+  item = try placement.lift(chest)
+  if @chart.layout.roles[item] is :opens_ways {
+    @loot.remove(chest)
+    @ladder.forget(chest)
+    @ladder.push(item)
+  }
+
+  item
 }
 
 // When every chest that an item could use is full, it takes one, and the item there has to move. As
@@ -109,7 +190,7 @@ fn Evictions.new(chest_count: Size) -> Evictions {
 }
 
 // Returns none if no series of moves can free any of these chests.
-fn Evictions.choose(edit self, usable: Wide, edit rng: Rng) -> ChestId? {
+fn Evictions.choose(edit self, usable: any Bits, edit rng: Rng) -> ChestId? {
   hopeless = @moves_to_free.size + 2
   var best: ChestId? = none, lowest = hopeless, second_lowest = hopeless, ties = 0
   usable.each(chest => {

@@ -1,23 +1,20 @@
-import ./logic { compile }
+import ./bits { Wide }
+import ./layout { Layout }
 import ./model
+import ./outfit { equipped }
 import ./parse { parse }
 import ./samples
 
-// Fills a world in a random order. Its locks all stay shut, or all open for nothing.
-fn filled(world: World, edit rng: Rng, price: Size? = none) -> List<ItemId?> {
-  logic = compile(world)
-  var sweep = Sweep(logic), placement = Placement(world), order = List<ItemId>()
-  for lock in 0..logic.locks.size { sweep.set_price(lock, price) }
+// Fills a world in a random order. Each of its locks opens for a player who has found one key.
+fn filled(world: World, edit rng: Rng) -> List<ItemId?> {
+  chart = Chart<Wide, Wide>(Layout(world))
+  (with_every_item, allowed) = (equipped(chart), allowed_chests(world, chart.no_spots()))
+  var filler = Filler(chart, with_every_item, allowed)
+  var placement = Placement(world), order = List<ItemId>()
+  _ = filler.set_prices(List.filled(chart.layout.locks.size, 1))
   for id, item in world.items { order.grow_by(item.copies, id) }
   rng.shuffle(edit order)
-  fill(
-    edit placement,
-    order,
-    allowed_chests(world, Wide.empty(world.chests.size)),
-    edit sweep,
-    edit rng,
-    100_000,
-  )
+  filler.fill(edit placement, order, edit rng, 100_000)
   expect placement.unplaced.all(copies => copies == 0)
   placement.contents
 }
@@ -35,8 +32,11 @@ test "every item that's placed can be collected with empty hands" {
   for round in 0..300 {
     world =
       samples.random_world(edit rng, if round % 10 == 0 { samples.large } else { samples.small })
-    contents = filled(world, edit rng, price: 0) catch DeadEnd(_) { continue }
-    progress = model.wander(world, contents, List.filled(world.items.size, 0), (_, _) => true)
+    contents = filled(world, edit rng) catch DeadEnd(_) { continue }
+    progress = model.wander(world, contents, List.filled(world.items.size, 0), (door, found) => {
+      world.doors[door].key is some(key) and found[key] >= 1
+    })
+
     expect progress.found == world.every_item()
     successes += 1
   }

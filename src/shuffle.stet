@@ -7,16 +7,14 @@
 // dead end.
 import random { Rng }
 import ./bits { Bits, Wide }
-import ./chart { Chart, Loot }
+import ./chart { Chart }
 import ./explore { Explorer, Game }
-import ./fill { DeadEnd, allowed_chests, fill }
+import ./fill { DeadEnd, Filler, allowed_chests }
 import ./layout { Layout }
-import ./logic { Logic, compile }
 import ./outfit { Outfitter, equipped }
 import ./placement { Placement, copies_in }
 import ./prices { prices_for_one_game, safe_prices, tight_kinds }
 import ./reach { Reach }
-import ./sweep { Sweep }
 import ./world { DoorId, ItemId, World }
 
 // A hasty attempt is hopeful about this many kinds of key by choice, for this many repairs.
@@ -41,7 +39,6 @@ pub data Shuffled { placement: Placement, sweeps: Int }
 // All that's worked out once for a world, and shared by every seed.
 pub type Shuffler {
   world: read World,
-  logic: Logic,
   chart: Chart<Wide, Wide>,
   equipped: Reach<Wide, Wide>,
   safe_prices: List<Size>,
@@ -63,7 +60,6 @@ pub fn Shuffler.new(world: World) -> Shuffler {
   is_tight = tight_kinds(chart, safe, allowed)
   Shuffler {
     world,
-    logic: compile(world),
     chart,
     equipped: with_every_item,
     safe_prices: safe,
@@ -96,25 +92,42 @@ fn count_places<D: Bits, C: Bits>(chart: Chart<D, C>, allowed: [C]) -> List<Size
 // placement where less gave up, but never a different one.
 pub fn Shuffler.shuffle(self, seed: u64, effort: Int) -> Shuffled {
   // Every copy of every item is in a chest, and there are no others.
-  claim if succeeds {
+  tested claim if succeeds {
     identical(result.placement.world, @world)
       and every id, item in @world.items { copies_in(result.placement.contents, id) == item.copies }
   }
 
-  var sweep = Sweep(@logic), rng = random.new(seed), setback: Setback = :too_few_keys
+  var search = Search {
+    filler: Filler(@chart, @equipped, @allowed),
+    explorer: Explorer(@chart, @safe_prices),
+    rng: random.new(seed),
+  }
+
   least_patience = 256 + @world.chests.size
   var attempt = Attempt { number: 1, patience: least_patience }
   loop {
-    if @try_once(attempt, effort, edit sweep, edit rng, edit setback) is some(placement) {
-      return Shuffled { placement, sweeps: sweep.runs }
+    if @try_once(attempt, effort, edit search) is some(placement) {
+      return Shuffled { placement, sweeps: search.tests }
     }
 
-    if sweep.runs >= effort { fail GaveUp { seed, sweeps: sweep.runs, setback } }
-    more = if setback is :too_many_games { attempt.patience } else { least_patience }
-    effort_left = max(least_patience, effort - sweep.runs)
+    if search.tests >= effort {
+      fail GaveUp { seed, sweeps: search.tests, setback: search.setback }
+    }
+
+    more = if search.setback is :too_many_games { attempt.patience } else { least_patience }
+    effort_left = max(least_patience, effort - search.tests)
     attempt.patience += min(more, effort_left - attempt.patience)
     attempt.number += 1
   }
+}
+
+// What one seed's attempts share.
+type Search {
+  filler: Filler<Wide, Wide>,
+  explorer: Explorer<Wide, Wide>,
+  rng: Rng,
+  tests: Int = 0,
+  setback: Setback = :too_few_keys,
 }
 
 // `patience` is how many evictions a fill may make, and how many sweeps the explorer may. It grows,
@@ -127,58 +140,41 @@ type Attempt { number: Int, patience: Int }
 // starts with the items that have the fewest places, and raises a price no more than it has to.
 fn Attempt.is_careful(self) -> Bool { @number % 2 == 0 }
 
-fn Shuffler.try_once(
-  self,
-  attempt: Attempt,
-  effort: Int,
-  edit sweep: Sweep,
-  edit rng: Rng,
-  edit setback: Setback,
-) -> Placement? {
-  claim if result is some(placement) {
+fn Shuffler.try_once(self, attempt: Attempt, effort: Int, edit search: Search) -> Placement? {
+  tested claim if result is some(placement) {
     identical(placement.world, @world) and every left in placement.unplaced { left == 0 }
   }
 
-  var placement = Placement(@world), explorer = Explorer(@chart, @safe_prices)
-  var prices = @first_prices(attempt, edit sweep, edit rng), repairs = 0
+  edit filler = search.filler
+  edit explorer = search.explorer
+  var placement = Placement(@world), prices = @first_prices(attempt, edit search.rng), repairs = 0
+  filler.clear()
+  search.tests += 1
   loop {
-    sweep.set_prices(prices)
-    lift_unreachable(edit placement, edit sweep)
-    sweep.run(placement.unplaced, placement.contents)
-    if not sweep.has_reached_goal() { return none }
+    search.tests += 2
+    if not filler.set_prices(prices) { return none }
+    filler.lift_unreachable(edit placement)
 
-    order = @placing_order(placement, attempt, sweep, edit rng)
-    fill(
-      edit placement,
-      order,
-      @allowed,
-      edit sweep,
-      edit rng,
-      attempt.patience,
-    ) catch DeadEnd(dead_end) {
+    order = @placing_order(placement, attempt, edit search.rng)
+    filler.fill(edit placement, order, edit search.rng, attempt.patience) catch DeadEnd(dead_end) {
       // If a standstill led to this, it tells the designer more.
-      if setback is :too_few_keys { setback = :no_chest_left(dead_end.item) }
+      if search.setback is :too_few_keys { search.setback = :no_chest_left(dead_end.item) }
+      search.tests += filler.tests
       return none
     }
 
-    var loot = Loot<Wide>(@chart.layout), filled = @chart.no_spots()
-    for chest, held in placement.contents {
-      item = held else continue
-      filled.add(chest)
-      if @chart.layout.roles[item] is :opens_ways { loot.put(item, chest) }
-    }
-
-    verdict = explorer.explore(Game { loot, filled, hoped_prices: prices }, attempt.patience)
-    sweep.count_runs(explorer.tests)
+    game = Game { loot: filler.loot, filled: filler.filled, hoped_prices: prices }
+    verdict = explorer.explore(game, attempt.patience)
+    search.tests += filler.tests + explorer.tests
     if verdict is :winnable { return placement }
     standstill = explorer.standstill()
-    setback = if verdict is :stranded {
+    search.setback = if verdict is :stranded {
       :stranded(@doors_of(standstill.opened), @doors_of(standstill.blocking))
     } else {
       :too_many_games
     }
 
-    if sweep.runs >= effort { return none }
+    if search.tests >= effort { return none }
     @raise_prices(edit prices, standstill.blocking, explorer, attempt)
     repairs += 1
     if repairs == hopeful_repairs and not attempt.is_careful() {
@@ -189,28 +185,21 @@ fn Shuffler.try_once(
 
 // Each kind of key that starts below its safe prices brings some repairs. So a hasty attempt is
 // only hopeful about the kinds that have to be, and a few others for variety.
-fn Shuffler.first_prices(self, attempt: Attempt, edit sweep: Sweep, edit rng: Rng) -> List<Size> {
+fn Shuffler.first_prices(self, attempt: Attempt, edit rng: Rng) -> List<Size> {
   var prices = prices_for_one_game(@chart, @equipped, @safe_prices, edit rng)
-  sweep.count_runs(1)
   if not attempt.is_careful() {
-    @play_safe(edit prices, except: rng.sample(@logic.keys, min(hopeful_kinds, @logic.keys.size)))
+    @play_safe(
+      edit prices,
+      except: rng.sample(@chart.layout.keys, min(hopeful_kinds, @chart.layout.keys.size)),
+    )
   }
 
   prices
 }
 
 fn Shuffler.play_safe(self, edit prices: [Size], except: [ItemId]) {
-  for id, lock in @logic.locks {
+  for id, lock in @chart.layout.locks {
     if not @is_tight[lock.kind] and not except.has(lock.key) { prices[id] = @safe_prices[id] }
-  }
-}
-
-fn lift_unreachable(edit placement: Placement, edit sweep: Sweep) {
-  from constants
-
-  sweep.run(placement.unplaced, placement.contents)
-  for chest in 0..placement.contents.size {
-    if not sweep.reached.has(chest) { _ = placement.lift(chest) }
   }
 }
 
@@ -218,7 +207,6 @@ fn Shuffler.placing_order(
   self,
   placement: Placement,
   attempt: Attempt,
-  sweep: Sweep,
   edit rng: Rng,
 ) -> List<ItemId> {
   claim every item, left in placement.unplaced { result.count(id => id == item) == left }
@@ -238,7 +226,11 @@ fn Shuffler.placing_order(
   } else {
     // A dungeon's own keys go before the tools, which could otherwise leave them nowhere to go.
     order.sort_by_int(item => {
-      if not sweep.is_affected_by(item) { 2 } else { Int(@world.items[item].only_in is none) }
+      if @chart.layout.roles[item] is :treasure {
+        2
+      } else {
+        Int(@world.items[item].only_in is none)
+      }
     })
   }
 
@@ -256,7 +248,7 @@ fn Shuffler.raise_prices(
   for lock in blocking.members() {
     keys_found = explorer.keys_found(lock)
     if prices[lock] > keys_found { continue }
-    is_gradual = attempt.is_careful() or @is_tight[@logic.locks[lock].kind]
+    is_gradual = attempt.is_careful() or @is_tight[@chart.layout.locks[lock].kind]
     prices[lock] = if is_gradual { keys_found + 1 } else { @safe_prices[lock] }
     has_raised = true
   }
@@ -267,5 +259,5 @@ fn Shuffler.raise_prices(
 }
 
 fn Shuffler.doors_of(self, locks: Wide) -> List<DoorId> {
-  locks.members().map(lock => @logic.locks[lock].door)
+  locks.members().map(lock => @chart.layout.gates[lock].door)
 }
