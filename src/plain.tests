@@ -2,7 +2,8 @@
 // numbers as the program, but answers each reachability test afresh, with the model's player.
 import random { Rng }
 import ./model { Progress }
-import ./shuffle { Flaw, GaveUp, Setback }
+import ./plan { Flaw }
+import ./shuffle { GaveUp, Setback }
 import ./world { ChestId, DoorId, ItemId, Need, World }
 
 pub data Shuffled { contents: List<ItemId?>, sweeps: Int }

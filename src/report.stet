@@ -1,6 +1,7 @@
 // Puts results into words.
 import unicode
-import ./shuffle { Flaw, GaveUp }
+import ./plan { Flaw }
+import ./shuffle { GaveUp }
 import ./survey { Survey }
 import ./tour { Move, Tour }
 import ./world { ChestId, DoorId, Need, World }

@@ -6,23 +6,19 @@
 // only rise, and at the safe ones nobody gets stuck, so an attempt ends in a good placement or a
 // dead end.
 import random { Rng }
-import ./bits { Bits, Wide }
-import ./chart { Chart }
+import ./bits { Bits, Fixed, Wide }
+import ./chart { gate_room }
 import ./explore { Explorer, Game }
-import ./fill { DeadEnd, Filler, allowed_chests }
+import ./fill { DeadEnd, Filler }
 import ./layout { Layout }
-import ./outfit { Outfitter, equipped }
 import ./placement { Placement, copies_in }
-import ./prices { prices_for_one_game, safe_prices, tight_kinds }
-import ./reach { Reach }
+import ./plan { Flaw, Plan }
+import ./prices { prices_for_one_game }
 import ./world { DoorId, ItemId, World }
 
 // A hasty attempt is hopeful about this many kinds of key by choice, for this many repairs.
 const hopeful_kinds = 3
 const hopeful_repairs = 16
-
-// Why no seed could work.
-pub type Flaw = too_few_chests(items: i128, chests: Size) | goal_out_of_reach | no_place_for(ItemId)
 
 // Why an attempt failed.
 pub type Setback =
@@ -36,98 +32,84 @@ pub data GaveUp { seed: u64, sweeps: Int, setback: Setback }
 
 pub data Shuffled { placement: Placement, sweeps: Int }
 
-// All that's worked out once for a world, and shared by every seed.
-pub type Shuffler {
-  world: read World,
-  chart: Chart<Wide, Wide>,
-  equipped: Reach<Wide, Wide>,
-  safe_prices: List<Size>,
-  is_tight: List<Bool>,  // This says which kinds of key can't be placed at their safe prices.
-  allowed: List<Wide>,
-  place_counts: List<Size>,  // Each item has at most this many chests that it could be in.
-}
+// A world's plan, in the narrowest sets that have room for it.
+pub type Shuffler =
+  | small(Plan<Fixed<1>, Fixed<1>>)
+  | medium(Plan<Fixed<2>, Fixed<8>>)
+  | large(Plan<Fixed<8>, Fixed<24>>)
+  | huge(Plan<Wide, Wide>)
 
 pub fn Shuffler.new(world: World) -> Shuffler {
   var items: i128 = 0
   for item in world.items { items += item.copies }
   if items > world.chests.size { fail Flaw.too_few_chests(items, world.chests.size) }
 
-  chart = Chart<Wide, Wide>(Layout(world))
-  allowed = allowed_chests(world, chart.no_spots())
-  place_counts = count_places(chart, allowed)
-  with_every_item = equipped(chart)
-  safe = safe_prices(chart, with_every_item)
-  is_tight = tight_kinds(chart, safe, allowed)
-  Shuffler {
-    world,
-    chart,
-    equipped: with_every_item,
-    safe_prices: safe,
-    is_tight,
-    allowed,
-    place_counts,
+  layout = Layout(world)
+  match (gate_room(layout).ceil_div(64), layout.spots.size.ceil_div(64)) {
+    (0..=1, 0..=1) => :small(Plan<Fixed<1>, Fixed<1>>(world, layout))
+    (0..=2, 0..=8) => :medium(Plan<Fixed<2>, Fixed<8>>(world, layout))
+    (0..=8, 0..=24) => :large(Plan<Fixed<8>, Fixed<24>>(world, layout))
+    else => :huge(Plan<Wide, Wide>(world, layout))
   }
 }
 
-// Counts the chests that allow each item and can be reached without it, if keys were never used up.
-fn count_places<D: Bits, C: Bits>(chart: Chart<D, C>, allowed: [C]) -> List<Size> {
-  layout = chart.layout
-  outfitter = Outfitter(chart, List.filled(layout.locks.size, 1))
-  if not outfitter.with_every_item().spots().has(layout.goal) { fail Flaw.goal_out_of_reach }
-
-  var counts = List<Size>()
-  outfitter.each_lacking(outfitter.items(), (item, edit reach) => {
-    outfitter.give(edit reach, item, layout.copies(item) - 1)
-    counts.push(reach.spots().within(allowed[item]).count())
-  })
-
-  for item, places in counts {
-    if places < layout.copies(item) { fail Flaw.no_place_for(item) }
+pub fn Shuffler.shuffle(self, seed: u64, effort: Int) -> Shuffled {
+  match self {
+    :small(plan) => shuffle_once(plan, seed, effort)
+    :medium(plan) => shuffle_once(plan, seed, effort)
+    :large(plan) => shuffle_once(plan, seed, effort)
+    :huge(plan) => shuffle_once(plan, seed, effort)
   }
+}
 
-  counts
+fn shuffle_once<D: Bits, C: Bits>(plan: Plan<D, C>, seed: u64, effort: Int) -> Shuffled {
+  var search = Search(plan)
+  search.shuffle(seed, effort)
+}
+
+// It can be used for one seed after another, which saves making its lists again.
+pub type Search<D: Bits, C: Bits> {
+  plan: read Plan<D, C>,
+  filler: Filler<D, C>,
+  explorer: Explorer<D, C>,
+  rng: Rng = random.new(0),
+  tests: Int = 0,
+  setback: Setback = :too_few_keys,
+}
+
+pub fn Search.new<D: Bits, C: Bits>(plan: Plan<D, C>) -> Search<D, C> {
+  Search {
+    plan,
+    filler: Filler(plan.chart, plan.equipped, plan.allowed),
+    explorer: Explorer(plan.chart, plan.safe_prices),
+  }
 }
 
 // Once it has made `effort` sweeps, it starts no further attempt or repair. More effort can find a
 // placement where less gave up, but never a different one.
-pub fn Shuffler.shuffle(self, seed: u64, effort: Int) -> Shuffled {
+pub fn Search.shuffle(edit self, seed: u64, effort: Int) -> Shuffled {
   // Every copy of every item is in a chest, and there are no others.
   tested claim if succeeds {
-    identical(result.placement.world, @world)
-      and every id, item in @world.items { copies_in(result.placement.contents, id) == item.copies }
+    identical(result.placement.world, @plan.world) and every id, item in @plan.world.items {
+      copies_in(result.placement.contents, id) == item.copies
+    }
   }
 
-  var search = Search {
-    filler: Filler(@chart, @equipped, @allowed),
-    explorer: Explorer(@chart, @safe_prices),
-    rng: random.new(seed),
-  }
-
-  least_patience = 256 + @world.chests.size
+  (@rng, @tests, @setback) = (random.new(seed), 0, :too_few_keys)
+  least_patience = 256 + @plan.world.chests.size
   var attempt = Attempt { number: 1, patience: least_patience }
   loop {
-    if @try_once(attempt, effort, edit search) is some(placement) {
-      return Shuffled { placement, sweeps: search.tests }
+    if @try_once(attempt, effort) is some(placement) {
+      return Shuffled { placement, sweeps: @tests }
     }
 
-    if search.tests >= effort {
-      fail GaveUp { seed, sweeps: search.tests, setback: search.setback }
-    }
+    if @tests >= effort { fail GaveUp { seed, sweeps: @tests, setback: @setback } }
 
-    more = if search.setback is :too_many_games { attempt.patience } else { least_patience }
-    effort_left = max(least_patience, effort - search.tests)
+    more = if @setback is :too_many_games { attempt.patience } else { least_patience }
+    effort_left = max(least_patience, effort - @tests)
     attempt.patience += min(more, effort_left - attempt.patience)
     attempt.number += 1
   }
-}
-
-// What one seed's attempts share.
-type Search {
-  filler: Filler<Wide, Wide>,
-  explorer: Explorer<Wide, Wide>,
-  rng: Rng,
-  tests: Int = 0,
-  setback: Setback = :too_few_keys,
 }
 
 // `patience` is how many evictions a fill may make, and how many sweeps the explorer may. It grows,
@@ -140,42 +122,40 @@ type Attempt { number: Int, patience: Int }
 // starts with the items that have the fewest places, and raises a price no more than it has to.
 fn Attempt.is_careful(self) -> Bool { @number % 2 == 0 }
 
-fn Shuffler.try_once(self, attempt: Attempt, effort: Int, edit search: Search) -> Placement? {
+fn Search.try_once(edit self, attempt: Attempt, effort: Int) -> Placement? {
   tested claim if result is some(placement) {
-    identical(placement.world, @world) and every left in placement.unplaced { left == 0 }
+    identical(placement.world, @plan.world) and every left in placement.unplaced { left == 0 }
   }
 
-  edit filler = search.filler
-  edit explorer = search.explorer
-  var placement = Placement(@world), prices = @first_prices(attempt, edit search.rng), repairs = 0
-  filler.clear()
-  search.tests += 1
+  var placement = Placement(@plan.world), prices = @first_prices(attempt), repairs = 0
+  @filler.clear()
+  @tests += 1
   loop {
-    search.tests += 2
-    if not filler.set_prices(prices) { return none }
-    filler.lift_unreachable(edit placement)
+    @tests += 2
+    if not @filler.set_prices(prices) { return none }
+    @filler.lift_unreachable(edit placement)
 
-    order = @placing_order(placement, attempt, edit search.rng)
-    filler.fill(edit placement, order, edit search.rng, attempt.patience) catch DeadEnd(dead_end) {
+    order = @placing_order(placement, attempt)
+    @filler.fill(edit placement, order, edit @rng, attempt.patience) catch DeadEnd(dead_end) {
       // If a standstill led to this, it tells the designer more.
-      if search.setback is :too_few_keys { search.setback = :no_chest_left(dead_end.item) }
-      search.tests += filler.tests
+      if @setback is :too_few_keys { @setback = :no_chest_left(dead_end.item) }
+      @tests += @filler.tests
       return none
     }
 
-    game = Game { loot: filler.loot, filled: filler.filled, hoped_prices: prices }
-    verdict = explorer.explore(game, attempt.patience)
-    search.tests += filler.tests + explorer.tests
+    game = Game { loot: @filler.loot, filled: @filler.filled, hoped_prices: prices }
+    verdict = @explorer.explore(game, attempt.patience)
+    @tests += @filler.tests + @explorer.tests
     if verdict is :winnable { return placement }
-    standstill = explorer.standstill()
-    search.setback = if verdict is :stranded {
+    standstill = @explorer.standstill()
+    @setback = if verdict is :stranded {
       :stranded(@doors_of(standstill.opened), @doors_of(standstill.blocking))
     } else {
       :too_many_games
     }
 
-    if search.tests >= effort { return none }
-    @raise_prices(edit prices, standstill.blocking, explorer, attempt)
+    if @tests >= effort { return none }
+    @raise_prices(edit prices, standstill.blocking, attempt)
     repairs += 1
     if repairs == hopeful_repairs and not attempt.is_careful() {
       @play_safe(edit prices, except: [])
@@ -185,30 +165,30 @@ fn Shuffler.try_once(self, attempt: Attempt, effort: Int, edit search: Search) -
 
 // Each kind of key that starts below its safe prices brings some repairs. So a hasty attempt is
 // only hopeful about the kinds that have to be, and a few others for variety.
-fn Shuffler.first_prices(self, attempt: Attempt, edit rng: Rng) -> List<Size> {
-  var prices = prices_for_one_game(@chart, @equipped, @safe_prices, edit rng)
+fn Search.first_prices(edit self, attempt: Attempt) -> List<Size> {
+  var prices = prices_for_one_game(@plan.chart, @plan.equipped, @plan.safe_prices, edit @rng)
   if not attempt.is_careful() {
     @play_safe(
       edit prices,
-      except: rng.sample(@chart.layout.keys, min(hopeful_kinds, @chart.layout.keys.size)),
+      except: @rng.sample(
+        @plan.chart.layout.keys,
+        min(hopeful_kinds, @plan.chart.layout.keys.size),
+      ),
     )
   }
 
   prices
 }
 
-fn Shuffler.play_safe(self, edit prices: [Size], except: [ItemId]) {
-  for id, lock in @chart.layout.locks {
-    if not @is_tight[lock.kind] and not except.has(lock.key) { prices[id] = @safe_prices[id] }
+fn Search.play_safe(self, edit prices: [Size], except: [ItemId]) {
+  for id, lock in @plan.chart.layout.locks {
+    if not @plan.is_tight[lock.kind] and not except.has(lock.key) {
+      prices[id] = @plan.safe_prices[id]
+    }
   }
 }
 
-fn Shuffler.placing_order(
-  self,
-  placement: Placement,
-  attempt: Attempt,
-  edit rng: Rng,
-) -> List<ItemId> {
+fn Search.placing_order(edit self, placement: Placement, attempt: Attempt) -> List<ItemId> {
   claim every item, left in placement.unplaced { result.count(id => id == item) == left }
 
   var order = List<ItemId>()
@@ -220,16 +200,16 @@ fn Shuffler.placing_order(
     order.grow_by(copies, item)
   }
 
-  rng.shuffle(edit order)
+  @rng.shuffle(edit order)
   if attempt.is_careful() {
-    order.sort_by_int(item => @place_counts[item])
+    order.sort_by_int(item => @plan.place_counts[item])
   } else {
     // A dungeon's own keys go before the tools, which could otherwise leave them nowhere to go.
     order.sort_by_int(item => {
-      if @chart.layout.roles[item] is :treasure {
+      if @plan.chart.layout.roles[item] is :treasure {
         2
       } else {
-        Int(@world.items[item].only_in is none)
+        Int(@plan.world.items[item].only_in is none)
       }
     })
   }
@@ -237,19 +217,13 @@ fn Shuffler.placing_order(
   order
 }
 
-fn Shuffler.raise_prices(
-  self,
-  edit prices: [Size],
-  blocking: Wide,
-  explorer: Explorer<Wide, Wide>,
-  attempt: Attempt,
-) {
+fn Search.raise_prices(self, edit prices: [Size], blocking: D, attempt: Attempt) {
   var has_raised = false
   for lock in blocking.members() {
-    keys_found = explorer.keys_found(lock)
+    keys_found = @explorer.keys_found(lock)
     if prices[lock] > keys_found { continue }
-    is_gradual = attempt.is_careful() or @is_tight[@chart.layout.locks[lock].kind]
-    prices[lock] = if is_gradual { keys_found + 1 } else { @safe_prices[lock] }
+    is_gradual = attempt.is_careful() or @plan.is_tight[@plan.chart.layout.locks[lock].kind]
+    prices[lock] = if is_gradual { keys_found + 1 } else { @plan.safe_prices[lock] }
     has_raised = true
   }
 
@@ -258,6 +232,6 @@ fn Shuffler.raise_prices(
   }
 }
 
-fn Shuffler.doors_of(self, locks: Wide) -> List<DoorId> {
-  locks.members().map(lock => @chart.layout.gates[lock].door)
+fn Search.doors_of(self, locks: D) -> List<DoorId> {
+  locks.members().map(lock => @plan.chart.layout.gates[lock].door)
 }

@@ -133,16 +133,34 @@ fn plain_endings(world: World, seeds: [u64], effort: Int) -> List<Ending> {
   })
 }
 
-fn endings(world: World, seeds: [u64], effort: Int) -> List<Ending> {
-  shuffler = Shuffler(world) catch flaw { return [:refused(flaw)] }
+// One search does all the seeds, as in a survey.
+fn endings<D: Bits, C: Bits>(world: World, seeds: [u64], effort: Int) -> List<Ending> {
+  _ = Shuffler(world) catch flaw { return [:refused(flaw)] }
+  plan = Plan<D, C>(world, Layout(world))
+  var search = Search(plan)
   seeds.map(seed => {
-    shuffled = shuffler.shuffle(seed, effort) catch outcome { return Ending.gave_up(outcome) }
+    shuffled = search.shuffle(seed, effort) catch outcome { return Ending.gave_up(outcome) }
     Ending.shuffled(shuffled.placement.contents, shuffled.sweeps)
   })
 }
 
+// Tries each kind of set that has room for the world.
 fn expect_plain_endings(world: World, seeds: [u64], effort: Int) {
-  expect endings(world, seeds, effort) == plain_endings(world, seeds, effort)
+  expected = plain_endings(world, seeds, effort)
+  expect endings<Wide, Wide>(world, seeds, effort) == expected
+  shuffler = Shuffler(world) catch _ { return }
+  if shuffler is :huge(_) { return }
+  expect endings<Fixed<8>, Fixed<24>>(world, seeds, effort) == expected
+  if shuffler is :large(_) { return }
+  expect endings<Fixed<2>, Fixed<8>>(world, seeds, effort) == expected
+  if shuffler is :medium(_) { return }
+  expect endings<Fixed<1>, Fixed<1>>(world, seeds, effort) == expected
+}
+
+test "a world that just fills a kind of set is solved, and so is one a room longer" {
+  length = each(63, 64, 127, 128, 511, 512)
+  expected = List<ItemId?>.filled_by(length, i => i)
+  expect contents_for(parse(samples.corridor(length)), 0, effort: 10_000) == expected
 }
 
 test "small worlds end as they do in the plain search, after as many tests" {
