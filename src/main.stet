@@ -42,7 +42,7 @@ fn output_for(options: Options, world: World) -> Text {
     first = options.seed else 1
     last = first.checked_add(u64(seeds - 1))
       else fail Failure.bad_input("the survey runs past the last seed")
-    return report.summary(world, survey(world, shuffler, first, last, options.effort))
+    return report.summary(world, survey(shuffler, first, last, options.effort))
   }
 
   seed = options.seed else u64(Random.below(random_seeds))

@@ -11,11 +11,11 @@ import ./world { ItemId }
 pub type Reach<D: Bits, C: Bits> {
   pub readonly areas: D,
   near_gates: D,
-  gates_met: [D; 2],  // These have their first or their second clause met.
+  gate_clauses: [D; 2],  // These have their first or their second clause met.
   unpaid: D,
   pub readonly opened: D,
   pub readonly near_spots: C,
-  spots_met: [C; 2],
+  spot_clauses: [C; 2],
   pub readonly looted: C,
   next_level: List<u32>,  // For each item, this is the level that another copy would bring.
 }
@@ -26,11 +26,11 @@ pub fn Reach.new<D: Bits, C: Bits>(chart: Chart<D, C>) -> Reach<D, C> {
   var reach = Reach<D, C> {
     areas: gates,
     near_gates: gates,
-    gates_met: [gates, gates],
+    gate_clauses: [gates, gates],
     unpaid: chart.locks,
     opened: gates,
     near_spots: spots,
-    spots_met: [spots, spots],
+    spot_clauses: [spots, spots],
     looted: spots,
     next_level: chart.layout.first_level.map(level => u32(level)),
   }
@@ -49,8 +49,8 @@ pub inline fn Reach.set_to(edit self, other: Reach<D, C>) {
   @near_spots.set_to(other.near_spots)
   @looted.set_to(other.looted)
   for at in 0..2 {
-    @gates_met[at].set_to(other.gates_met[at])
-    @spots_met[at].set_to(other.spots_met[at])
+    @gate_clauses[at].set_to(other.gate_clauses[at])
+    @spot_clauses[at].set_to(other.spot_clauses[at])
   }
 
   @next_level.copy_from(other.next_level)
@@ -97,10 +97,14 @@ pub simd fn Reach.spread(edit self, chart: Chart<D, C>, tolls: Tolls<D>, loot: L
 }
 
 // Returns the spots that the player is near, and meets the condition of.
-pub inline fn Reach.spots(self) -> C { @near_spots.within(@spots_met[0]).within(@spots_met[1]) }
+pub inline fn Reach.spots(self) -> C {
+  @near_spots.within(@spot_clauses[0]).within(@spot_clauses[1])
+}
 
 // Returns the same for the gates.
-pub inline fn Reach.gates(self) -> D { @near_gates.within(@gates_met[0]).within(@gates_met[1]) }
+pub inline fn Reach.gates(self) -> D { @gates_met().within(@near_gates) }
+
+pub inline fn Reach.gates_met(self) -> D { @gate_clauses[0].within(@gate_clauses[1]) }
 
 // After a spread, these are the locks that the player could open next, given a key.
 pub inline fn Reach.facing(self) -> D { @gates().without(@opened) }
@@ -119,7 +123,7 @@ inline fn Reach.enter(edit self, chart: Chart<D, C>, area: AreaId) {
 
 inline fn Reach.gain(edit self, gain: Gain<D, C>) {
   for at in 0..2 {
-    @gates_met[at].add_mask(gain.gates[at])
-    @spots_met[at].add_mask(gain.spots[at])
+    @gate_clauses[at].add_mask(gain.gates[at])
+    @spot_clauses[at].add_mask(gain.spots[at])
   }
 }

@@ -1,11 +1,13 @@
 // Shuffles many seeds on all cores, to show a designer how a world tends to play.
 import parallel
-import ./guide { Atlas, guide }
-import ./shuffle { Shuffler }
-import ./tour { Tour }
-import ./world { ChestId, ItemId, World }
+import ./bits { Bits }
+import ./plan { Plan }
+import ./shuffle { Search, Shuffler }
+import ./waves { Waves }
+import ./world { ChestId, ItemId }
 
 const parts = 16
+const batch_size = 100
 
 // Totals over some seeds.
 pub data Survey {
@@ -17,34 +19,49 @@ pub data Survey {
 }
 
 // Fails as the lowest seed does that can't be shuffled.
-pub fn survey(world: World, shuffler: Shuffler, first: u64, last: u64, effort: Int) -> Survey {
+pub fn survey(shuffler: Shuffler, first: u64, last: u64, effort: Int) -> Survey {
   require first <= last
 
-  atlas = Atlas(world)
+  match shuffler {
+    :small(plan) => survey_by(plan, first, last, effort)
+    :medium(plan) => survey_by(plan, first, last, effort)
+    :large(plan) => survey_by(plan, first, last, effort)
+    :huge(plan) => survey_by(plan, first, last, effort)
+  }
+}
+
+fn survey_by<D: Bits, C: Bits>(plan: Plan<D, C>, first: u64, last: u64, effort: Int) -> Survey {
+  seeds = Int(last - first) + 1
+  size = min(batch_size, seeds.ceil_div(parts))
   parallel.fold(
-    Int(last - first) + 1,
+    seeds.ceil_div(size),
     parts,
-    Survey { wave_sums: List.filled(world.items.size, 0) },
+    Survey { wave_sums: List.filled(plan.world.items.size, 0) },
     (edit totals, i) => {
-      shuffled = shuffler.shuffle(first + u64(i), effort)
-      totals.add_game(guide(atlas, shuffled.placement), shuffled.sweeps)
+      totals.add_games(plan, first + u64(i * size), min(size, seeds - i * size), effort)
     },
     (edit totals, take later) => totals.merge(later),
   )
 }
 
-fn Survey.add_game(edit self, tour: Tour, sweeps: Int) {
-  @seeds += 1
-  @sweeps += sweeps
-  for step in tour.steps {
-    match step.move {
-      :cross(_, _, _) => {}
-      :loot(chest, item) => {
-        @wave_sums[item] += step.wave
-        @times_in_chest.increment((item, chest))
-      }
-      :win => @wins_by_wave.increment(step.wave)
-    }
+simd fn Survey.add_games<D: Bits, C: Bits>(
+  edit self,
+  plan: Plan<D, C>,
+  first: u64,
+  count: Int,
+  effort: Int,
+) {
+  var search = Search(plan), waves = Waves(plan.world, plan.chart)
+  for i in 0..count {
+    shuffled = search.shuffle(first + u64(i), effort)
+    winning_wave = waves.play(shuffled.placement.contents, (item, chest, wave) => {
+      @wave_sums[item] += wave
+      @times_in_chest.increment((item, chest))
+    })
+
+    @seeds += 1
+    @sweeps += shuffled.sweeps
+    @wins_by_wave.increment(winning_wave)
   }
 }
 

@@ -1,0 +1,63 @@
+import random
+import ./bits { Fixed, Wide }
+import ./guide { Atlas, guide }
+import ./layout { Layout }
+import ./parse { parse }
+import ./samples
+import ./shuffle { Shuffler }
+
+// Returns how many of the seeds gave a game.
+fn expect_like_the_guide<D: Bits, C: Bits>(world: World, seeds: [u64]) -> Int {
+  shuffler = Shuffler(world) catch _ { return 0 }
+  chart = Chart<D, C>(Layout(world))
+  var waves = Waves(world, chart), games = 0
+  for seed in seeds {
+    shuffled = shuffler.shuffle(seed, 1000) catch _ { continue }
+    var taken = List<(ItemId, ChestId, Int)>(), expected = List<(ItemId, ChestId, Int)>()
+    winning_wave = waves.play(
+      shuffled.placement.contents,
+      (item, chest, wave) => taken.push((item, chest, wave)),
+    )
+
+    for step in guide(Atlas(world), shuffled.placement).steps {
+      if step.move is :loot(chest, item) { expected.push((item, chest, step.wave)) }
+      if step.move is :win { expect winning_wave == step.wave }
+    }
+
+    expect taken.sorted() == expected.sorted()
+    games += 1
+  }
+
+  games
+}
+
+test "small worlds have the guide's waves" {
+  var rng = random.new(7), games = 0
+  for _ in 0..1000 {
+    world = samples.random_world(edit rng, samples.small)
+    games += expect_like_the_guide<Fixed<1>, Fixed<2>>(world, [rng.next(), rng.next()])
+  }
+
+  expect games > 800
+}
+
+test "larger worlds have the guide's waves" (seed: u64, is_roaming: Bool) {
+  var rng = random.new(seed)
+  _ = expect_like_the_guide<Wide, Wide>(samples.random_world(edit rng, samples.large), [seed])
+  game = samples.random_game(edit rng, rng.between(1, 12), rng.between(4, 20), is_roaming)
+  _ = expect_like_the_guide<Wide, Wide>(game, [1, 2, 3])
+}
+
+const island: Str = embed "../examples/island.world"
+
+test "the island and a full-sized game have the guide's waves" {
+  seeds = List.filled_by(20, seed => u64(seed))
+  expect expect_like_the_guide<Fixed<1>, Fixed<1>>(parse(island), seeds) == 20
+  var rng = random.new(1)
+  game = samples.random_game(edit rng, 12, 20, each(false, true))
+  expect expect_like_the_guide<Fixed<2>, Fixed<8>>(game, seeds) > 10
+}
+
+test "a world with nothing in it is won in the first wave" {
+  expect expect_like_the_guide<Wide, Wide>(parse("room A\nstart A\ngoal A"), [0]) == 1
+}
