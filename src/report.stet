@@ -4,7 +4,7 @@ import ./plan { Flaw }
 import ./shuffle { GaveUp }
 import ./survey { Survey }
 import ./tour { Move, Tour }
-import ./world { ChestId, DoorId, Need, World }
+import ./world { DoorId, Need, World }
 
 // Returns the placement, room by room, and then the guide.
 pub fn spoiler(seed: u64, tour: Tour) -> Text {
@@ -91,15 +91,14 @@ pub fn summary(world: World, survey: Survey) -> Text {
     out.add("{"{wave}".pad_start(5)}  {percent(share).pad_start(6)}  {bar}\n")
   }
 
-  var places = List.filled(world.items.size, List<(ChestId, Int)>())
-  for (item, chest), times in survey.times_in_chest { places[item].push((chest, times)) }
   var rows: List<List<Text>> = [["Item", "Mean wave", "Chests seen in", "Likeliest chest"]]
   for id, item in world.items {
+    places = survey.sightings.of(id)
     (chest, times) =
-      places[id].max_by(place => (place.1, -place.0)) else panic("every game has every item")
+      places.max_by(place => (place.1, -place.0)) else panic("every game has every item")
     mean_wave = F64(survey.wave_sums[id]) / F64(survey.seeds * item.copies)
     likeliest = "{world.chests[chest].name} ({percent(F64(times) / F64(survey.seeds))})"
-    rows.push([item.name, mean_wave.to_fixed(1), "{places[id].size}", likeliest])
+    rows.push([item.name, mean_wave.to_fixed(1), "{places.size}", likeliest])
   }
 
   "{out}\n{unicode.format_table(rows, [:left, :right, :right])}"

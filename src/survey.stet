@@ -1,13 +1,19 @@
 // Shuffles many seeds on all cores, to show a designer how a world tends to play.
+import cores
 import parallel
 import ./bits { Bits }
 import ./plan { Plan }
-import ./shuffle { Search, Shuffler }
+import ./shuffle { GaveUp, Search, Shuffler }
+import ./sightings { Sightings }
 import ./waves { Waves }
-import ./world { ChestId, ItemId }
+import ./world { World }
 
-const parts = 16
-const batch_size = 100
+// A batch takes this share of each core's part of what's left, so that they all finish together.
+const batches_per_part = 4
+
+// A smaller limit would spend more time on starting batches, and a larger would be slow to notice
+// that a seed was refused.
+const largest_batch = 2000
 
 // Totals over some seeds.
 pub data Survey {
@@ -15,7 +21,14 @@ pub data Survey {
   sweeps: Int = 0,
   wins_by_wave: Map<Int, Int> = Map(),  // This counts the seeds that can first be won in each wave.
   wave_sums: List<Int>,  // For each item, this adds up the waves in which its copies were found.
-  times_in_chest: Map<(ItemId, ChestId), Int> = Map(),
+  sightings: Sightings,
+}
+
+fn Survey.new(world: World) -> Survey {
+  Survey {
+    wave_sums: List.filled(world.items.size, 0),
+    sightings: Sightings(world.items.size, world.chests.size),
+  }
 }
 
 // Fails as the lowest seed does that can't be shuffled.
@@ -32,43 +45,75 @@ pub fn survey(shuffler: Shuffler, first: u64, last: u64, effort: Int) -> Survey 
 
 fn survey_by<D: Bits, C: Bits>(plan: Plan<D, C>, first: u64, last: u64, effort: Int) -> Survey {
   seeds = Int(last - first) + 1
-  size = min(batch_size, seeds.ceil_div(parts))
-  parallel.fold(
-    seeds.ceil_div(size),
-    parts,
-    Survey { wave_sums: List.filled(plan.world.items.size, 0) },
-    (edit totals, i) => {
-      totals.add_games(plan, first + u64(i * size), min(size, seeds - i * size), effort)
-    },
-    (edit totals, take later) => totals.merge(later),
+  workers = min(seeds, cores.count())
+  var agenda = parallel.work_through(
+    Agenda { last, seeds_left: seeds, workers, idle: List.filled(workers, Survey(plan.world)) },
+    at_once: workers,
+    next: (edit waiting) => waiting.next_batch(),
+    run: (take batch) => run(batch, plan, effort),
+    finish: (edit waiting, take batch) => waiting.finish(batch),
   )
+
+  if agenda.refusal is some(refusal) { fail refusal }
+  var totals = agenda.idle.remove(0)
+  for part in agenda.idle { totals.merge(part) }
+  totals
 }
 
-simd fn Survey.add_games<D: Bits, C: Bits>(
-  edit self,
-  plan: Plan<D, C>,
-  first: u64,
-  count: Int,
-  effort: Int,
-) {
-  var search = Search(plan), waves = Waves(plan.world, plan.chart)
-  for i in 0..count {
-    shuffled = search.shuffle(first + u64(i), effort)
+// There's one Survey for each worker, which a batch borrows from `idle` and adds its seeds to.
+type Agenda {
+  last: u64,
+  seeds_left: Int,
+  workers: Int,
+  idle: List<Survey>,
+  refusal: GaveUp? = none,
+}
+
+type Batch { first: u64, seeds: Int, totals: Survey, refusal: GaveUp? = none }
+
+// Batches start in order, so after a refusal any lower one is in a batch that has started.
+fn Agenda.next_batch(edit self) -> Batch? {
+  if @seeds_left == 0 or @refusal is not none { return none }
+  totals = try @idle.pop()
+  first = @last - u64(@seeds_left - 1)
+  seeds = min(largest_batch, @seeds_left.ceil_div(batches_per_part * @workers))
+  @seeds_left -= seeds
+  Batch { first, seeds, totals }
+}
+
+fn Agenda.finish(edit self, take batch: Batch) {
+  @idle.push(take batch.totals)
+  refusal = batch.refusal else return
+  if @refusal is some(earlier) and earlier.seed < refusal.seed { return }
+  @refusal = refusal
+}
+
+simd fn run<D: Bits, C: Bits>(take batch: Batch, plan: Plan<D, C>, effort: Int) -> Batch {
+  var search = Search(plan), waves = Waves(plan.world, plan.chart), totals = take batch.totals
+  for i in 0..batch.seeds {
+    shuffled = search.shuffle(batch.first + u64(i), effort) catch refusal {
+      return Batch { first: batch.first, seeds: i, totals, refusal }
+    }
+
     winning_wave = waves.play(shuffled.placement.contents, (item, chest, wave) => {
-      @wave_sums[item] += wave
-      @times_in_chest.increment((item, chest))
+      totals.wave_sums[item] += wave
+      totals.sightings.add(item, chest)
     })
 
-    @seeds += 1
-    @sweeps += shuffled.sweeps
-    @wins_by_wave.increment(winning_wave)
+    totals.seeds += 1
+    totals.sweeps += shuffled.sweeps
+    totals.wins_by_wave.increment(winning_wave)
   }
+
+  Batch { first: batch.first, seeds: batch.seeds, totals }
 }
 
 fn Survey.merge(edit self, other: Survey) {
   @seeds += other.seeds
   @sweeps += other.sweeps
   for wave, wins in other.wins_by_wave { @wins_by_wave.get_or_insert(wave, 0) += wins }
-  for item, sum in other.wave_sums { @wave_sums[item] += sum }
-  for place, times in other.times_in_chest { @times_in_chest.get_or_insert(place, 0) += times }
+  for item, sum in other.wave_sums {
+    @wave_sums[item] += sum
+    for (chest, times) in other.sightings.of(item) { @sightings.add(item, chest, times) }
+  }
 }

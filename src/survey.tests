@@ -1,3 +1,4 @@
+import random
 import ./guide { Atlas, guide }
 import ./parse { parse }
 import ./tour { Tour }
@@ -12,23 +13,59 @@ fn Survey.add_game(edit self, tour: Tour, sweeps: Int) {
       :cross(_, _, _) => {}
       :loot(chest, item) => {
         @wave_sums[item] += step.wave
-        @times_in_chest.increment((item, chest))
+        @sightings.add(item, chest)
       }
       :win => @wins_by_wave.increment(step.wave)
     }
   }
 }
 
+fn Survey.places(self) -> List<List<(Size, Int)>> {
+  List.filled_by(@wave_sums.size, item => @sightings.of(item))
+}
+
+fn Survey.figures(self) -> (Int, Int, Map<Int, Int>, List<Int>, List<List<(Size, Int)>>) {
+  (@seeds, @sweeps, @wins_by_wave, @wave_sums, @places())
+}
+
 test "a survey on all cores adds up the games that its seeds give one at a time" {
   world = parse(island)
   shuffler = Shuffler(world)
-  var expected = Survey { wave_sums: List.filled(world.items.size, 0) }
+  var expected = Survey(world)
   for seed in 50..=150 {
     shuffled = shuffler.shuffle(u64(seed), 10_000)
     expected.add_game(guide(Atlas(world), shuffled.placement), shuffled.sweeps)
   }
 
-  expect survey(shuffler, 50, 150, 10_000) == expected
+  expect survey(shuffler, 50, 150, 10_000).figures() == expected.figures()
   expect expected.wins_by_wave.values().sum() == 101
-  expect expected.times_in_chest.values().sum() == 101 * world.every_item().sum()
+  expect expected.places().flatten().sum(place => place.1) == 101 * world.every_item().sum()
+}
+
+test "the lowest refused seed is reported, in whatever order the batches finish" (seed: u64) {
+  world = parse(island)
+  shuffler = Shuffler(world)
+  :small(plan) = shuffler else panic("the island is small")
+  var agenda = Agenda {
+    last: 200,
+    seeds_left: 200,
+    workers: 4,
+    idle: List.filled(4, Survey(world)),
+  }
+
+  var running = List<Batch>(), rng = random.new(seed), effort = rng.between(100, 200)
+  loop {
+    while agenda.next_batch() is some(batch) { running.push(batch) }
+    if running.is_empty() { break }
+    agenda.finish(run(running.remove(rng.below(running.size)), plan, effort))
+  }
+
+  for game in 1..=200 {
+    _ = shuffler.shuffle(u64(game), effort) catch refusal {
+      expect agenda.refusal == refusal
+      return
+    }
+  }
+
+  expect agenda.refusal is none and agenda.idle.sum(part => part.seeds) == 200
 }
