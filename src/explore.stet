@@ -43,6 +43,7 @@ type Kind<D: Bits> { key: ItemId, locks: D.Mask, spent_marks: List<D.Mask> }
 // Its lists are reused from one placement to the next.
 pub type Explorer<D: Bits, C: Bits> {
   chart: read Chart<D, C>,
+  locks_behind: [D.Mask],
   start: Reach<D, C>,
   kinds: List<Kind<D>>,
   safe_tolls: Tolls<D>,
@@ -55,7 +56,11 @@ pub type Explorer<D: Bits, C: Bits> {
   pub readonly tests: Int = 0,  // This counts the reachability tests for the latest verdict.
 }
 
-pub fn Explorer.new<D: Bits, C: Bits>(chart: Chart<D, C>, safe_prices: [Size]) -> Explorer<D, C> {
+pub fn Explorer.new<D: Bits, C: Bits>(
+  chart: Chart<D, C>,
+  locks_behind: [D.Mask],
+  safe_prices: [Size],
+) -> Explorer<D, C> {
   layout = chart.layout
   var kinds = List<Kind<D>>()
   for kind, key in layout.keys {
@@ -71,6 +76,7 @@ pub fn Explorer.new<D: Bits, C: Bits>(chart: Chart<D, C>, safe_prices: [Size]) -
   start = Reach(chart)
   Explorer {
     chart,
+    locks_behind,
     kinds,
     safe_tolls: Tolls<D>(layout, safe_prices),
     one_key_tolls: Tolls<D>(layout, List.filled(layout.locks.size, 1)),
@@ -164,7 +170,7 @@ inline fn Explorer.take_turn(edit self, lock: LockId, game: Game<C>) {
   if @depth == @turns.size { @turns.push(@turns[0]) }
   @turns[@depth].follow(@turns[@depth - 1], lock)
   @turns[@depth].reach.open(@chart, lock)
-  @turns[@depth].reach.spread(@chart, @safe_tolls, game.loot)
+  _ = @turns[@depth].reach.spread_until(@chart, @safe_tolls, game.loot, _ => false)
 }
 
 inline fn Turn.follow(edit self, before: Turn<D, C>, lock: LockId) {
@@ -196,8 +202,13 @@ inline fn Explorer.moves_worth_trying(edit self, moves: D, game: Game<C>) -> D {
 inline fn Explorer.could_face_more(edit self, locks: D, game: Game<C>) -> Bool {
   @tests += 1
   now = @turns[@depth].reach
-  further = locks.without(now.opened).without(now.facing())
+  var further = locks.without(now.gates())
+  now.facing().within(locks).each(lock => further.remove_mask(@locks_behind[lock]))
+  not further.is_empty() and @looks_ahead_to(further, locks, game)
+}
 
+simd fn Explorer.looks_ahead_to(edit self, further: D, locks: D, game: Game<C>) -> Bool {
+  now = @turns[@depth].reach
   var others = @chart.no_gates()
   for kind in @kinds {
     if now.found(@chart, kind.key) > 0 { others.add_mask(kind.locks) }
@@ -206,6 +217,7 @@ inline fn Explorer.could_face_more(edit self, locks: D, game: Game<C>) -> Bool {
   @lookahead.set_to(now)
   @lookahead.pay_for(others)
   @lookahead.seal(locks)
-  @lookahead.spread(@chart, @one_key_tolls, game.loot)
-  not @lookahead.gates().within(further).is_empty()
+  @lookahead.spread_until(@chart, @one_key_tolls, game.loot, reach => {
+    not reach.gates().within(further).is_empty()
+  })
 }

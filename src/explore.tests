@@ -4,7 +4,7 @@ import ./layout { Layout }
 import ./model
 import ./outfit { equipped }
 import ./parse { parse }
-import ./prices { safe_prices }
+import ./prices { locks_behind, safe_prices }
 import ./samples
 import ./world { World }
 
@@ -14,8 +14,11 @@ data Stop { opened: List<LockId>, blocking: List<LockId>, found: Int }
 
 fn finding<D: Bits, C: Bits>(world: World, contents: [ItemId?], max_tests: Int) -> Finding {
   chart = Chart<D, C>(Layout(world))
-  safe = safe_prices(chart, equipped(chart))
-  var explorer = Explorer(chart, safe), loot = Loot<C>(chart.layout), filled = chart.no_spots()
+  behind = locks_behind(chart, equipped(chart))
+  safe = safe_prices(chart, behind)
+  var explorer = Explorer(chart, behind, safe)
+  var loot = Loot<C>(chart.layout)
+  var filled = chart.no_spots()
   for chest, held in contents {
     item = held else continue
     filled.add(chest)

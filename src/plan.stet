@@ -4,7 +4,7 @@ import ./chart { Chart }
 import ./fill { allowed_chests }
 import ./layout { Layout }
 import ./outfit { Outfitter, equipped }
-import ./prices { safe_prices, tight_kinds }
+import ./prices { locks_behind, safe_prices, tight_kinds }
 import ./reach { Reach }
 import ./world { ItemId, World }
 
@@ -15,6 +15,7 @@ pub data Plan<D: Bits, C: Bits> {
   world: read World,
   chart: Chart<D, C>,
   equipped: Reach<D, C>,
+  locks_behind: List<D.Mask>,
   safe_prices: List<Size>,
   is_tight: List<Bool>,  // This says which kinds of key can't be placed at their safe prices.
   allowed: List<C>,
@@ -26,12 +27,14 @@ pub fn Plan.new<D: Bits, C: Bits>(world: World, take layout: Layout) -> Plan<D, 
   allowed = allowed_chests(world, chart.no_spots())
   place_counts = count_places(chart, allowed)
   with_every_item = equipped(chart)
-  safe = safe_prices(chart, with_every_item)
+  behind = locks_behind(chart, with_every_item)
+  safe = safe_prices(chart, behind)
   is_tight = tight_kinds(chart, safe, allowed)
   Plan {
     world,
     chart,
     equipped: with_every_item,
+    locks_behind: behind,
     safe_prices: safe,
     is_tight,
     allowed,

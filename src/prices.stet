@@ -6,15 +6,27 @@ import ./chart { Chart }
 import ./outfit { Outfitter }
 import ./reach { Reach }
 
+// Returns for each lock the others of its kind that can't be got to while it stays shut.
+pub fn locks_behind<D: Bits, C: Bits>(chart: Chart<D, C>, equipped: Reach<D, C>) -> List<D.Mask> {
+  List.filled_by(chart.layout.locks.size, id => {
+    var reach = copy equipped, others = copy chart.locks, kin = chart.no_gates()
+    others.remove(id)
+    reach.pay_for(others)
+    reach.roam(chart)
+    kin.add_mask(chart.locks_by_kind[chart.layout.locks[id].kind])
+
+    var behind = D.empty_mask()
+    kin.within(others).without(reach.opened).each(lock => D.add_to_mask(edit behind, lock))
+    behind
+  })
+}
+
 // A lock's safe price is one more than the number of keys that could be spent anywhere else while
 // it stays shut. A player who has found that many has one left for it, whatever they've done.
-pub fn safe_prices<D: Bits, C: Bits>(chart: Chart<D, C>, equipped: Reach<D, C>) -> List<Size> {
+pub fn safe_prices<D: Bits, C: Bits>(chart: Chart<D, C>, behind: [D.Mask]) -> List<Size> {
   List.filled_by(chart.layout.locks.size, id => {
-    var reach = copy equipped, shut = chart.no_gates()
-    shut.add(id)
-    reach.pay_for(chart.locks.without(shut))
-    reach.roam(chart)
-    reach.opened.count_in(chart.locks_by_kind[chart.layout.locks[id].kind]) + 1
+    kin = chart.locks_by_kind[chart.layout.locks[id].kind]
+    chart.locks.count_in(kin) - chart.locks.count_in(behind[id])
   })
 }
 

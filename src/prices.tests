@@ -25,7 +25,7 @@ const fork = """
 
 test "a safe price allows for every lock of that kind that isn't behind this one" {
   chart = Chart<Wide, Wide>(Layout(parse(fork)))
-  expect safe_prices(chart, equipped(chart)) == [2, 4, 3, 4, 1]
+  expect safe_prices(chart, locks_behind(chart, equipped(chart))) == [2, 4, 3, 4, 1]
 }
 
 test "one game's prices follow an order in which the locks can be opened" {
@@ -42,7 +42,11 @@ test "one game's prices follow an order in which the locks can be opened" {
 fn tightness(text: Str) -> List<Bool> {
   world = parse(text)
   chart = Chart<Wide, Wide>(Layout(world))
-  tight_kinds(chart, safe_prices(chart, equipped(chart)), allowed_chests(world, chart.no_spots()))
+  tight_kinds(
+    chart,
+    safe_prices(chart, locks_behind(chart, equipped(chart))),
+    allowed_chests(world, chart.no_spots()),
+  )
 }
 
 test "a kind of key is tight if it has too few chests or copies for its safe prices" {

@@ -87,10 +87,22 @@ pub inline fn Reach.roam(edit self, chart: Chart<D, C>) {
 
 // Goes everywhere that it can.
 pub simd fn Reach.spread(edit self, chart: Chart<D, C>, tolls: Tolls<D>, loot: Loot<C>) {
+  _ = @spread_until(chart, tolls, loot, _ => false)
+}
+
+// Returns true if it stopped early, because it had got far enough.
+pub inline fn Reach.spread_until(
+  edit self,
+  chart: Chart<D, C>,
+  tolls: Tolls<D>,
+  loot: Loot<C>,
+  is_far_enough: fn(Reach<D, C>) -> Bool,
+) -> Bool {
   loop {
     @roam(chart)
+    if is_far_enough(self) { return true }
     fresh = @spots().within(loot.spots).without(@looted)
-    if fresh.is_empty() { return }
+    if fresh.is_empty() { return false }
     @looted.add_all(fresh)
     fresh.each(spot => @give(chart, tolls, loot.item_at[spot]))
   }

@@ -81,7 +81,7 @@ pub fn Search.new<D: Bits, C: Bits>(plan: Plan<D, C>) -> Search<D, C> {
   Search {
     plan,
     filler: Filler(plan.chart, plan.equipped, plan.allowed),
-    explorer: Explorer(plan.chart, plan.safe_prices),
+    explorer: Explorer(plan.chart, plan.locks_behind, plan.safe_prices),
   }
 }
 

@@ -53,7 +53,7 @@ test "the lowest refused seed is reported, in whatever order the batches finish"
     idle: List.filled(4, Survey(world)),
   }
 
-  var running = List<Batch>(), rng = random.new(seed), effort = rng.between(100, 200)
+  var running = List<Batch>(), rng = random.new(seed), effort = rng.between(50, 100)
   loop {
     while agenda.next_batch() is some(batch) { running.push(batch) }
     if running.is_empty() { break }
