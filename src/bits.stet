@@ -5,6 +5,9 @@ pub trait Bits: Owned + Copy + Key {
   // A set that's made ahead of time, to be added to others.
   type Mask: Owned + Copy
 
+  // A fixed set is small enough that going through all of its words is cheaper than a branch.
+  const is_fixed: Bool
+
   // Returns an empty set with room for the numbers below `size`.
   empty(size: Size) -> Self
   word_count(self) -> Size
@@ -13,6 +16,7 @@ pub trait Bits: Owned + Copy + Key {
 
   empty_mask() -> Self.Mask
   add_to_mask(edit mask: Self.Mask, n: Size)
+  join_masks(edit mask: Self.Mask, other: Self.Mask)
   add_mask(edit self, mask: Self.Mask)
   remove_mask(edit self, mask: Self.Mask)
   count_in(self, mask: Self.Mask) -> Size
@@ -23,6 +27,7 @@ pub data Fixed<n> { words: [u64; n] }
 
 pub Fixed<n> is Bits {
   Mask = [u64; n]
+  is_fixed = true
 
   fn empty(size: Size) -> Self {
     if size > 64 * n { panic("a world is only given sets that have room for it") }
@@ -38,6 +43,10 @@ pub Fixed<n> is Bits {
   fn empty_mask() -> [u64; n] { [0; n] }
 
   fn add_to_mask(edit mask: [u64; n], number: Size) { mask[number >> 6] |= bit(number) }
+
+  fn join_masks(edit mask: [u64; n], other: [u64; n]) {
+    for at in 0..n { mask[at] |= other[at] }
+  }
 
   fn add_mask(edit self, mask: [u64; n]) {
     for at in 0..n { @words[at] |= mask[at] }
@@ -61,6 +70,7 @@ pub data MaskWord { at: Size, bits: u64 }
 
 pub Wide is Bits {
   Mask = List<MaskWord>
+  is_fixed = false
 
   fn empty(size: Size) -> Self { Wide { words: List.filled(size.ceil_div(64), 0) } }
 
@@ -79,6 +89,8 @@ pub Wide is Bits {
       mask.push(MaskWord { at: n >> 6, bits: bit(n) })
     }
   }
+
+  fn join_masks(edit mask: List<MaskWord>, other: List<MaskWord>) { mask.extend(other) }
 
   fn add_mask(edit self, mask: List<MaskWord>) {
     for word in mask { @words[word.at] |= word.bits }
@@ -173,8 +185,27 @@ pub inline fn Bits.last(self) -> Size? {
   none
 }
 
-// Visits the members in order.
+// Visits the members in order. For a fixed set that's one loop, as a loop for each word would end
+// where the processor can't predict.
 pub inline fn Bits.each(self, visit: fn(Size)) {
+  if not Self.is_fixed or @word_count() == 1 { return @each_by_word(visit) }
+
+  var rest = copy self, words_left: u64 = 0
+  for at in 0..@word_count() {
+    words_left |= if @word(at) != 0 { bit(at) } else { 0 }
+  }
+
+  while words_left != 0 {
+    at = words_left.trailing_zeros()
+    word = rest.word(at)
+    later = word & (word -% 1)
+    rest.set_word(at, later)
+    words_left = if later == 0 { words_left & (words_left - 1) } else { words_left }
+    visit(64 * at + word.trailing_zeros())
+  }
+}
+
+inline fn Bits.each_by_word(self, visit: fn(Size)) {
   for at in 0..@word_count() {
     var rest = @word(at)
     while rest != 0 {

@@ -3,8 +3,10 @@
 // Each mask says what one event does to all the gates or spots at once. Entering an area puts the
 // player near some of them, and reaching a level meets the first or the second clause of some.
 import ./bits { Bits }
-import ./layout { Condition, Layout, Level, LockId }
+import ./layout { Condition, GateId, Layout, Level }
 import ./world { ItemId }
+
+pub const crossings_per_word = 65
 
 pub data Vicinity<D: Bits, C: Bits> { gates: D.Mask, area: D.Mask, spots: C.Mask }
 
@@ -18,6 +20,10 @@ pub data Chart<D: Bits, C: Bits> {
   free: Gain<D, C>,                  // These clauses ask for nothing.
   locks: D,
   locks_by_kind: List<D.Mask>,
+
+  // This joins the vicinities of each gate's two sides. Only fixed sets have it, since wide masks
+  // would repeat a large area for every gate. The gates of each word are followed by an empty one.
+  crossings: List<Vicinity<D, C>>,
 }
 
 pub fn Chart.new<D: Bits, C: Bits>(take layout: Layout) -> Chart<D, C> {
@@ -50,8 +56,29 @@ pub fn Chart.new<D: Bits, C: Bits>(take layout: Layout) -> Chart<D, C> {
     D.add_to_mask(edit locks_by_kind[lock.kind], id)
   }
 
-  Chart { layout, vicinities, gains, free, locks, locks_by_kind }
+  crossings = if D.is_fixed { join_sides(layout, vicinities, nowhere) } else { [] }
+  Chart { layout, crossings, vicinities, gains, free, locks, locks_by_kind }
 }
+
+fn join_sides<D: Bits, C: Bits>(
+  layout: Layout,
+  vicinities: [Vicinity<D, C>],
+  nowhere: Vicinity<D, C>,
+) -> List<Vicinity<D, C>> {
+  var crossings = List.filled(crossings_per_word * D.empty(0).word_count(), nowhere)
+  for id, gate in layout.gates {
+    edit crossing = crossings[crossing_of(id)]
+    for side in gate.sides {
+      D.join_masks(edit crossing.gates, vicinities[side].gates)
+      D.join_masks(edit crossing.area, vicinities[side].area)
+      C.join_masks(edit crossing.spots, vicinities[side].spots)
+    }
+  }
+
+  crossings
+}
+
+pub inline fn crossing_of(gate: GateId) -> Size { gate + gate / 64 }
 
 fn each_level(condition: Condition, visit: fn(Size, Level)) {
   for at, clause in condition {

@@ -4,8 +4,8 @@
 // only grows, so a test that has more items or more open locks than an earlier one can start from a
 // copy of that, and only pays for what's new.
 import ./bits { Bits }
-import ./chart { Chart, Gain, Loot, Tolls }
-import ./layout { AreaId, GateId }
+import ./chart { Chart, Gain, Loot, Tolls, Vicinity, crossing_of, crossings_per_word }
+import ./layout { GateId }
 import ./world { ItemId }
 
 pub type Reach<D: Bits, C: Bits> {
@@ -36,7 +36,7 @@ pub fn Reach.new<D: Bits, C: Bits>(chart: Chart<D, C>) -> Reach<D, C> {
   }
 
   reach.gain(chart.free)
-  reach.enter(chart, chart.layout.start)
+  reach.approach(chart.vicinities[chart.layout.start])
   reach
 }
 
@@ -68,8 +68,9 @@ pub inline fn Reach.pay_for(edit self, locks: D) { @unpaid = @unpaid.without(loc
 
 pub inline fn Reach.open(edit self, chart: Chart<D, C>, gate: GateId) {
   @opened.add(gate)
+  if D.is_fixed { return @approach(chart.crossings[crossing_of(gate)]) }
   for side in chart.layout.gates[gate].sides {
-    if not @areas.has(side) { @enter(chart, side) }
+    if not @areas.has(side) { @approach(chart.vicinities[side]) }
   }
 }
 
@@ -78,11 +79,31 @@ pub inline fn Reach.seal(edit self, locks: D) { @opened.add_all(locks) }
 
 // Goes everywhere that it can without picking anything up.
 pub inline fn Reach.roam(edit self, chart: Chart<D, C>) {
+  if D.is_fixed { return @roam_by_words(chart) }
   loop {
     passable = @facing().without(@unpaid)
     if passable.is_empty() { return }
     passable.each(gate => @open(chart, gate))
   }
+}
+
+// Each pass crosses the first gate that's ready in each word. That takes no branch, as a word with
+// none has 64 trailing zeros, and so picks the empty crossing.
+inline fn Reach.roam_by_words(edit self, chart: Chart<D, C>) {
+  crossings = chart.crossings[..crossings_per_word * @opened.word_count()]
+  passable = @gates_met().without(@unpaid)
+  var ahead = passable.without(@opened)
+  loop {
+    ready = ahead.within(@near_gates)
+    if ready.is_empty() { break }
+    for at in 0..ready.word_count() {
+      word = ready.word(at)
+      ahead.set_word(at, ahead.word(at) ^ (word & (0 -% word)))
+      @approach(crossings[crossings_per_word * at + word.trailing_zeros()])
+    }
+  }
+
+  @opened.add_all(passable.without(ahead))
 }
 
 // Goes everywhere that it can.
@@ -126,8 +147,7 @@ pub inline fn Reach.found(self, chart: Chart<D, C>, item: ItemId) -> Int {
   Int(@next_level[item]) - chart.layout.first_level[item]
 }
 
-inline fn Reach.enter(edit self, chart: Chart<D, C>, area: AreaId) {
-  vicinity = chart.vicinities[area]
+inline fn Reach.approach(edit self, vicinity: Vicinity<D, C>) {
   @areas.add_mask(vicinity.area)
   @near_gates.add_mask(vicinity.gates)
   @near_spots.add_mask(vicinity.spots)
