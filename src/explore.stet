@@ -8,8 +8,12 @@
 import ./bits { Bits }
 import ./chart { Chart, Loot, Tolls }
 import ./layout { LockId }
+import ./outlook { Outlook }
 import ./reach { Reach }
 import ./world { ItemId }
+
+// Trying more would cost more than it saves.
+const most_shortcuts = 16
 
 pub type Verdict =
   | winnable   // Every game reaches the goal and every item.
@@ -30,7 +34,12 @@ pub data Game<C: Bits> {
 }
 
 // The present game after some of its choices, and the locks that are still to be tried from there.
-type Turn<D: Bits, C: Bits> { reach: Reach<D, C>, chosen: D, untried: D }
+type Turn<D: Bits, C: Bits> {
+  reach: Reach<D, C>,
+  chosen: D,
+  entered: D,  // These are the areas that the chosen locks led straight into.
+  untried: D,
+}
 
 // Two games that have reached the same rooms, and spent as many keys of each kind, have the same
 // future. They differ only in which locks are left between rooms that they've both seen.
@@ -47,12 +56,14 @@ pub type Explorer<D: Bits, C: Bits> {
   start: Reach<D, C>,
   kinds: List<Kind<D>>,
   safe_tolls: Tolls<D>,
-  one_key_tolls: Tolls<D>,
   turns: List<Turn<D, C>>,
   depth: Size = 0,  // This is the present turn. Those above it are spare.
-  lookahead: Reach<D, C>,
+  outlook: Outlook<D, C>,
   seen: Set<Position<D>> = Set(),
   played: Set<D> = Set(),
+
+  // Each is what a won game `entered`. Any game that gets into all those areas can do the same.
+  shortcuts: List<D> = [],
   pub readonly tests: Int = 0,  // This counts the reachability tests for the latest verdict.
 }
 
@@ -73,15 +84,14 @@ pub fn Explorer.new<D: Bits, C: Bits>(
     kinds[lock.kind].spent_marks.push(mark)
   }
 
-  start = Reach(chart)
+  (start, nothing) = (Reach(chart), chart.no_gates())
   Explorer {
     chart,
     locks_behind,
     kinds,
     safe_tolls: Tolls<D>(layout, safe_prices),
-    one_key_tolls: Tolls<D>(layout, List.filled(layout.locks.size, 1)),
-    turns: [Turn { reach: start, chosen: chart.no_gates(), untried: chart.no_gates() }],
-    lookahead: start,
+    turns: [Turn { reach: start, chosen: nothing, entered: nothing, untried: nothing }],
+    outlook: Outlook(chart),
     start,
   }
 }
@@ -91,12 +101,15 @@ pub fn Explorer.new<D: Bits, C: Bits>(
 pub simd fn Explorer.explore(edit self, game: Game<C>, max_tests: Int) -> Verdict {
   @seen.clear()
   @played.clear()
+  @outlook.clear()
+  @shortcuts.clear()
   (@depth, @tests) = (0, 1)
   @turns[0].reach.set_to(@start)
   @turns[0].reach.spread(@chart, @safe_tolls, game.loot)
+  var is_won = @is_won(game)
   loop {
     @turns[@depth].untried.clear()
-    if not @is_won(game) and @new_moves() is some(moves) {
+    if not is_won and @new_moves() is some(moves) {
       if moves.is_empty() { return :stranded }
       worth_trying = @moves_worth_trying(moves, game)
       @turns[@depth].untried = worth_trying
@@ -109,7 +122,7 @@ pub simd fn Explorer.explore(edit self, game: Game<C>, max_tests: Int) -> Verdic
       return :undecided
     }
 
-    @take_turn(lock, game)
+    is_won = @take_turn(lock, game)
   }
 }
 
@@ -164,19 +177,32 @@ inline fn Explorer.next_branch(edit self) -> LockId? {
   }
 }
 
-inline fn Explorer.take_turn(edit self, lock: LockId, game: Game<C>) {
+// Returns whether that wins the game, in which case the turn may be left unfinished.
+inline fn Explorer.take_turn(edit self, lock: LockId, game: Game<C>) -> Bool {
   @tests += 1
   @depth += 1
   if @depth == @turns.size { @turns.push(@turns[0]) }
-  @turns[@depth].follow(@turns[@depth - 1], lock)
-  @turns[@depth].reach.open(@chart, lock)
-  _ = @turns[@depth].reach.spread_until(@chart, @safe_tolls, game.loot, _ => false)
+  @turns[@depth].follow(@turns[@depth - 1], @chart, lock)
+  has_shortcut = @turns[@depth].reach.spread_until(@chart, @safe_tolls, game.loot, reach => {
+    var matches = 0
+    for areas in @shortcuts { matches += Int(areas.without(reach.areas).is_empty()) }
+    matches > 0
+  })
+
+  if has_shortcut { return true }
+  if not @is_won(game) { return false }
+  if @shortcuts.size == most_shortcuts { @shortcuts.remove(0) }
+  @shortcuts.push(@turns[@depth].entered)
+  true
 }
 
-inline fn Turn.follow(edit self, before: Turn<D, C>, lock: LockId) {
+inline fn Turn.follow(edit self, before: Turn<D, C>, chart: Chart<D, C>, lock: LockId) {
   @reach.set_to(before.reach)
+  @reach.open(chart, lock)
   @chosen.set_to(before.chosen)
   @chosen.add(lock)
+  @entered.set_to(before.entered)
+  @entered.add_all(@reach.areas.without(before.reach.areas))
 }
 
 // Choices in separate dungeons would multiply if every interleaving were tried. But suppose that
@@ -204,20 +230,6 @@ inline fn Explorer.could_face_more(edit self, locks: D, game: Game<C>) -> Bool {
   now = @turns[@depth].reach
   var further = locks.without(now.gates())
   now.facing().within(locks).each(lock => further.remove_mask(@locks_behind[lock]))
-  not further.is_empty() and @looks_ahead_to(further, locks, game)
-}
-
-simd fn Explorer.looks_ahead_to(edit self, further: D, locks: D, game: Game<C>) -> Bool {
-  now = @turns[@depth].reach
-  var others = @chart.no_gates()
-  for kind in @kinds {
-    if now.found(@chart, kind.key) > 0 { others.add_mask(kind.locks) }
-  }
-
-  @lookahead.set_to(now)
-  @lookahead.pay_for(others)
-  @lookahead.seal(locks)
-  @lookahead.spread_until(@chart, @one_key_tolls, game.loot, reach => {
-    not reach.gates().within(further).is_empty()
-  })
+  if further.is_empty() { return false }
+  not @outlook.faced(locks.without(now.opened), now, game.loot).within(further).is_empty()
 }
