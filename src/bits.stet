@@ -16,52 +16,86 @@ pub trait Bits: Owned + Copy + Key {
 
   empty_mask() -> Self.Mask
   add_to_mask(edit mask: Self.Mask, n: Size)
-  join_masks(edit mask: Self.Mask, other: Self.Mask)
   add_mask(edit self, mask: Self.Mask)
   remove_mask(edit self, mask: Self.Mask)
   count_in(self, mask: Self.Mask) -> Size
 }
 
-// This has room for 64 numbers in each of its `n` words.
-pub data Fixed<n> { words: [u64; n] }
+// What a fixed set is kept in. The compiler puts a u64 or a Pair in ordinary registers, which are
+// quicker to search for a bit, and a Row in vectors.
+pub trait Words: Plain + Key {
+  const size: Size
+  zeros() -> Self
+  at(self, index: Size) -> u64
+  put(edit self, index: Size, word: u64)
+}
 
-pub Fixed<n> is Bits {
-  Mask = [u64; n]
+pub data Pair { low: u64, high: u64 }
+pub data Row<n> { words: [u64; n] }
+
+pub u64 is Words {
+  size = 1
+  fn zeros() -> u64 { 0 }
+  fn at(self, _index: Size) -> u64 { self }
+  fn put(edit self, _index: Size, word: u64) { self = word }
+}
+
+pub Pair is Words {
+  size = 2
+  fn zeros() -> Pair { Pair { low: 0, high: 0 } }
+
+  fn at(self, index: Size) -> u64 {
+    if index == 0 { @low } else { @high }
+  }
+
+  fn put(edit self, index: Size, word: u64) {
+    @low = if index == 0 { word } else { @low }
+    @high = if index == 0 { @high } else { word }
+  }
+}
+
+pub Row<n> is Words {
+  size = n
+  fn zeros() -> Self { Row { words: [0; n] } }
+  fn at(self, index: Size) -> u64 { @words[index] }
+  fn put(edit self, index: Size, word: u64) { @words[index] = word }
+}
+
+// This has room for 64 numbers in each of its words.
+pub data Fixed<W: Words> { words: W }
+
+pub Fixed<W> is Bits {
+  Mask = Fixed<W>
   is_fixed = true
 
   fn empty(size: Size) -> Self {
-    if size > 64 * n { panic("a world is only given sets that have room for it") }
-    Fixed { words: [0; n] }
+    if size > 64 * W.size { panic("a world is only given sets that have room for it") }
+    Fixed { words: W.zeros() }
   }
 
-  fn word_count(self) -> Size { n }
+  fn word_count(self) -> Size { W.size }
 
-  fn word(self, at: Size) -> u64 { @words[at] }
+  fn word(self, at: Size) -> u64 { @words.at(at) }
 
-  fn set_word(edit self, at: Size, word: u64) { @words[at] = word }
+  fn set_word(edit self, at: Size, word: u64) { @words.put(at, word) }
 
-  fn empty_mask() -> [u64; n] { [0; n] }
+  fn empty_mask() -> Self { Fixed { words: W.zeros() } }
 
-  fn add_to_mask(edit mask: [u64; n], number: Size) { mask[number >> 6] |= bit(number) }
+  fn add_to_mask(edit mask: Self, n: Size) { mask.add(n) }
 
-  fn join_masks(edit mask: [u64; n], other: [u64; n]) {
-    for at in 0..n { mask[at] |= other[at] }
+  fn add_mask(edit self, mask: Self) { @add_all(mask) }
+
+  fn remove_mask(edit self, mask: Self) {
+    for at in 0..W.size { @set_word(at, @word(at) & ~mask.word(at)) }
   }
 
-  fn add_mask(edit self, mask: [u64; n]) {
-    for at in 0..n { @words[at] |= mask[at] }
-  }
-
-  fn remove_mask(edit self, mask: [u64; n]) {
-    for at in 0..n { @words[at] &= ~mask[at] }
-  }
-
-  fn count_in(self, mask: [u64; n]) -> Size {
-    var count = 0
-    for at in 0..n { count += (@words[at] & mask[at]).count_ones() }
-    count
-  }
+  fn count_in(self, mask: Self) -> Size { @within(mask).count() }
 }
+
+pub type Bits64 = Fixed<u64>
+pub type Bits128 = Fixed<Pair>
+pub type Bits512 = Fixed<Row<8>>
+pub type Bits1536 = Fixed<Row<24>>
 
 // This has room for any number. Its masks leave out their empty words, or a large world's would
 // take memory and time by the square of its size.
@@ -89,8 +123,6 @@ pub Wide is Bits {
       mask.push(MaskWord { at: n >> 6, bits: bit(n) })
     }
   }
-
-  fn join_masks(edit mask: List<MaskWord>, other: List<MaskWord>) { mask.extend(other) }
 
   fn add_mask(edit self, mask: List<MaskWord>) {
     for word in mask { @words[word.at] |= word.bits }
@@ -188,7 +220,12 @@ pub inline fn Bits.last(self) -> Size? {
 // Visits the members in order. For a fixed set that's one loop, as a loop for each word would end
 // where the processor can't predict.
 pub inline fn Bits.each(self, visit: fn(Size)) {
-  if not Self.is_fixed or @word_count() == 1 { return @each_by_word(visit) }
+  if not Self.is_fixed {
+    for at in 0..@word_count() { each_bit(@word(at), n => visit(64 * at + n)) }
+    return
+  }
+
+  if @word_count() == 1 { return each_bit(@word(0), visit) }
 
   var rest = copy self, words_left: u64 = 0
   for at in 0..@word_count() {
@@ -205,13 +242,11 @@ pub inline fn Bits.each(self, visit: fn(Size)) {
   }
 }
 
-inline fn Bits.each_by_word(self, visit: fn(Size)) {
-  for at in 0..@word_count() {
-    var rest = @word(at)
-    while rest != 0 {
-      visit(64 * at + rest.trailing_zeros())
-      rest &= rest - 1
-    }
+inline fn each_bit(word: u64, visit: fn(Size)) {
+  var rest = word
+  while rest != 0 {
+    visit(rest.trailing_zeros())
+    rest &= rest - 1
   }
 }
 

@@ -40,15 +40,15 @@ fn expect_like_lists<B: Bits>(size: Size, some_numbers: [u16], other_numbers: [u
 }
 
 test "each kind of set agrees with a plain list" (left: List<u16>, right: List<u16>) {
-  expect_like_lists<Fixed<1>>(64, left, right)
-  expect_like_lists<Fixed<2>>(128, left, right)
-  expect_like_lists<Fixed<8>>(512, left, right)
+  expect_like_lists<Bits64>(64, left, right)
+  expect_like_lists<Bits128>(128, left, right)
+  expect_like_lists<Bits512>(512, left, right)
   expect_like_lists<Wide>(300, left, right)
 }
 
 test "a full set has each number at its own rank" {
   every_number = List<u16>.filled_by(512, n => u16(n))
-  expect_like_lists<Fixed<1>>(64, every_number, [0, 63])
-  expect_like_lists<Fixed<8>>(512, every_number, [0, 511])
+  expect_like_lists<Bits64>(64, every_number, [0, 63])
+  expect_like_lists<Bits512>(512, every_number, [0, 511])
   expect_like_lists<Wide>(512, every_number, [0, 511])
 }

@@ -10,6 +10,8 @@ pub const crossings_per_word = 65
 
 pub data Vicinity<D: Bits, C: Bits> { gates: D.Mask, area: D.Mask, spots: C.Mask }
 
+pub data Crossing<D: Bits, C: Bits> { gates: D, areas: D, spots: C }
+
 // Each has a mask for the first clauses, and one for the second.
 pub data Gain<D: Bits, C: Bits> { gates: [D.Mask; 2], spots: [C.Mask; 2] }
 
@@ -23,7 +25,7 @@ pub data Chart<D: Bits, C: Bits> {
 
   // This joins the vicinities of each gate's two sides. Only fixed sets have it, since wide masks
   // would repeat a large area for every gate. The gates of each word are followed by an empty one.
-  crossings: List<Vicinity<D, C>>,
+  crossings: List<Crossing<D, C>>,
 }
 
 pub fn Chart.new<D: Bits, C: Bits>(take layout: Layout) -> Chart<D, C> {
@@ -56,22 +58,22 @@ pub fn Chart.new<D: Bits, C: Bits>(take layout: Layout) -> Chart<D, C> {
     D.add_to_mask(edit locks_by_kind[lock.kind], id)
   }
 
-  crossings = if D.is_fixed { join_sides(layout, vicinities, nowhere) } else { [] }
+  crossings = if D.is_fixed { join_sides(layout, vicinities) } else { [] }
   Chart { layout, crossings, vicinities, gains, free, locks, locks_by_kind }
 }
 
 fn join_sides<D: Bits, C: Bits>(
   layout: Layout,
   vicinities: [Vicinity<D, C>],
-  nowhere: Vicinity<D, C>,
-) -> List<Vicinity<D, C>> {
-  var crossings = List.filled(crossings_per_word * D.empty(0).word_count(), nowhere)
+) -> List<Crossing<D, C>> {
+  nowhere = Crossing { gates: D.empty(0), areas: D.empty(0), spots: C.empty(0) }
+  var crossings = List.filled(crossings_per_word * nowhere.gates.word_count(), nowhere)
   for id, gate in layout.gates {
     edit crossing = crossings[crossing_of(id)]
     for side in gate.sides {
-      D.join_masks(edit crossing.gates, vicinities[side].gates)
-      D.join_masks(edit crossing.area, vicinities[side].area)
-      C.join_masks(edit crossing.spots, vicinities[side].spots)
+      crossing.gates.add_mask(vicinities[side].gates)
+      crossing.areas.add_mask(vicinities[side].area)
+      crossing.spots.add_mask(vicinities[side].spots)
     }
   }
 

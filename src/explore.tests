@@ -1,5 +1,5 @@
 import random
-import ./bits { Fixed, Wide }
+import ./bits { Bits128, Bits512, Wide }
 import ./layout { Layout }
 import ./model
 import ./outfit { equipped }
@@ -35,7 +35,7 @@ fn finding<D: Bits, C: Bits>(world: World, contents: [ItemId?], max_tests: Int) 
 
 fn verdict_on(world: World, contents: [ItemId?], max_sweeps: Int = 100_000) -> Finding {
   result = finding<Wide, Wide>(world, contents, max_sweeps)
-  expect finding<Fixed<2>, Fixed<8>>(world, contents, max_sweeps) == result
+  expect finding<Bits128, Bits512>(world, contents, max_sweeps) == result
   result
 }
 

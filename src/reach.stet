@@ -4,7 +4,7 @@
 // only grows, so a test that has more items or more open locks than an earlier one can start from a
 // copy of that, and only pays for what's new.
 import ./bits { Bits }
-import ./chart { Chart, Gain, Loot, Tolls, Vicinity, crossing_of, crossings_per_word }
+import ./chart { Chart, Crossing, Gain, Loot, Tolls, Vicinity, crossing_of, crossings_per_word }
 import ./layout { GateId }
 import ./world { ItemId }
 
@@ -68,7 +68,7 @@ pub inline fn Reach.pay_for(edit self, locks: D) { @unpaid = @unpaid.without(loc
 
 pub inline fn Reach.open(edit self, chart: Chart<D, C>, gate: GateId) {
   @opened.add(gate)
-  if D.is_fixed { return @approach(chart.crossings[crossing_of(gate)]) }
+  if D.is_fixed { return @cross(chart.crossings[crossing_of(gate)]) }
   for side in chart.layout.gates[gate].sides {
     if not @areas.has(side) { @approach(chart.vicinities[side]) }
   }
@@ -99,7 +99,7 @@ inline fn Reach.roam_by_words(edit self, chart: Chart<D, C>) {
     for at in 0..ready.word_count() {
       word = ready.word(at)
       ahead.set_word(at, ahead.word(at) ^ (word & (0 -% word)))
-      @approach(crossings[crossings_per_word * at + word.trailing_zeros()])
+      @cross(crossings[crossings_per_word * at + word.trailing_zeros()])
     }
   }
 
@@ -151,6 +151,12 @@ inline fn Reach.approach(edit self, vicinity: Vicinity<D, C>) {
   @areas.add_mask(vicinity.area)
   @near_gates.add_mask(vicinity.gates)
   @near_spots.add_mask(vicinity.spots)
+}
+
+inline fn Reach.cross(edit self, crossing: Crossing<D, C>) {
+  @areas.add_all(crossing.areas)
+  @near_gates.add_all(crossing.gates)
+  @near_spots.add_all(crossing.spots)
 }
 
 inline fn Reach.gain(edit self, gain: Gain<D, C>) {

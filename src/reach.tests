@@ -1,5 +1,5 @@
 import random { Rng }
-import ./bits { Fixed, Wide }
+import ./bits { Bits64, Bits128, Bits512, Wide }
 import ./layout { Layout }
 import ./model
 import ./parse { parse }
@@ -63,10 +63,10 @@ fn expect_like_the_model<D: Bits, C: Bits>(world: World, edit rng: Rng) {
 test "a spread reaches what the plain player does, with each kind of set" (seed: u64) {
   var rng = random.new(seed)
   small = samples.random_world(edit rng, samples.small)
-  expect_like_the_model<Fixed<1>, Fixed<2>>(small, edit rng)
+  expect_like_the_model<Bits64, Bits128>(small, edit rng)
   expect_like_the_model<Wide, Wide>(small, edit rng)
   large = samples.random_world(edit rng, samples.large)
-  expect_like_the_model<Fixed<2>, Fixed<8>>(large, edit rng)
+  expect_like_the_model<Bits128, Bits512>(large, edit rng)
   expect_like_the_model<Wide, Wide>(large, edit rng)
 }
 

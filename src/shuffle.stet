@@ -6,7 +6,7 @@
 // only rise, and at the safe ones nobody gets stuck, so an attempt ends in a good placement or a
 // dead end.
 import random { Rng }
-import ./bits { Bits, Fixed, Wide }
+import ./bits { Bits, Bits64, Bits128, Bits512, Bits1536, Wide }
 import ./chart { gate_room }
 import ./explore { Explorer, Game }
 import ./fill { DeadEnd, Filler }
@@ -34,9 +34,9 @@ pub data Shuffled { placement: Placement, sweeps: Int }
 
 // A world's plan, in the narrowest sets that have room for it.
 pub type Shuffler =
-  | small(Plan<Fixed<1>, Fixed<1>>)
-  | medium(Plan<Fixed<2>, Fixed<8>>)
-  | large(Plan<Fixed<8>, Fixed<24>>)
+  | small(Plan<Bits64, Bits64>)
+  | medium(Plan<Bits128, Bits512>)
+  | large(Plan<Bits512, Bits1536>)
   | huge(Plan<Wide, Wide>)
 
 pub fn Shuffler.new(world: World) -> Shuffler {
@@ -46,9 +46,9 @@ pub fn Shuffler.new(world: World) -> Shuffler {
 
   layout = Layout(world)
   match (gate_room(layout).ceil_div(64), layout.spots.size.ceil_div(64)) {
-    (0..=1, 0..=1) => :small(Plan<Fixed<1>, Fixed<1>>(world, layout))
-    (0..=2, 0..=8) => :medium(Plan<Fixed<2>, Fixed<8>>(world, layout))
-    (0..=8, 0..=24) => :large(Plan<Fixed<8>, Fixed<24>>(world, layout))
+    (0..=1, 0..=1) => :small(Plan<Bits64, Bits64>(world, layout))
+    (0..=2, 0..=8) => :medium(Plan<Bits128, Bits512>(world, layout))
+    (0..=8, 0..=24) => :large(Plan<Bits512, Bits1536>(world, layout))
     else => :huge(Plan<Wide, Wide>(world, layout))
   }
 }

@@ -150,11 +150,11 @@ fn expect_plain_endings(world: World, seeds: [u64], effort: Int) {
   expect endings<Wide, Wide>(world, seeds, effort) == expected
   shuffler = Shuffler(world) catch _ { return }
   if shuffler is :huge(_) { return }
-  expect endings<Fixed<8>, Fixed<24>>(world, seeds, effort) == expected
+  expect endings<Bits512, Bits1536>(world, seeds, effort) == expected
   if shuffler is :large(_) { return }
-  expect endings<Fixed<2>, Fixed<8>>(world, seeds, effort) == expected
+  expect endings<Bits128, Bits512>(world, seeds, effort) == expected
   if shuffler is :medium(_) { return }
-  expect endings<Fixed<1>, Fixed<1>>(world, seeds, effort) == expected
+  expect endings<Bits64, Bits64>(world, seeds, effort) == expected
 }
 
 test "a world that just fills a kind of set is solved, and so is one a room longer" {

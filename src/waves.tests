@@ -1,5 +1,5 @@
 import random
-import ./bits { Fixed, Wide }
+import ./bits { Bits64, Bits128, Bits512, Wide }
 import ./guide { Atlas, guide }
 import ./layout { Layout }
 import ./parse { parse }
@@ -35,7 +35,7 @@ test "small worlds have the guide's waves" {
   var rng = random.new(7), games = 0
   for _ in 0..1000 {
     world = samples.random_world(edit rng, samples.small)
-    games += expect_like_the_guide<Fixed<1>, Fixed<2>>(world, [rng.next(), rng.next()])
+    games += expect_like_the_guide<Bits64, Bits128>(world, [rng.next(), rng.next()])
   }
 
   expect games > 800
@@ -52,10 +52,10 @@ const island: Str = embed "../examples/island.world"
 
 test "the island and a full-sized game have the guide's waves" {
   seeds = List.filled_by(20, seed => u64(seed))
-  expect expect_like_the_guide<Fixed<1>, Fixed<1>>(parse(island), seeds) == 20
+  expect expect_like_the_guide<Bits64, Bits64>(parse(island), seeds) == 20
   var rng = random.new(1)
   game = samples.random_game(edit rng, 12, 20, each(false, true))
-  expect expect_like_the_guide<Fixed<2>, Fixed<8>>(game, seeds) > 10
+  expect expect_like_the_guide<Bits128, Bits512>(game, seeds) > 10
 }
 
 test "a world with nothing in it is won in the first wave" {
