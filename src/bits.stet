@@ -1,5 +1,6 @@
 // Sets of small numbers, which never grow. Code that's written for any Bits is built once for each
 // kind, so it keeps an ordinary world's sets in registers, and still works on a world of any size.
+import arrays
 
 pub trait Bits: Owned + Copy + Key {
   // A set that's made ahead of time, to be added to others.
@@ -16,6 +17,7 @@ pub trait Bits: Owned + Copy + Key {
 
   empty_mask() -> Self.Mask
   add_to_mask(edit mask: Self.Mask, n: Size)
+  remove_from_mask(edit mask: Self.Mask, n: Size)
   add_mask(edit self, mask: Self.Mask)
   remove_mask(edit self, mask: Self.Mask)
   count_in(self, mask: Self.Mask) -> Size
@@ -83,6 +85,8 @@ pub Fixed<W> is Bits {
 
   fn add_to_mask(edit mask: Self, n: Size) { mask.add(n) }
 
+  fn remove_from_mask(edit mask: Self, n: Size) { mask.remove(n) }
+
   fn add_mask(edit self, mask: Self) { @add_all(mask) }
 
   fn remove_mask(edit self, mask: Self) {
@@ -124,6 +128,12 @@ pub Wide is Bits {
     }
   }
 
+  fn remove_from_mask(edit mask: List<MaskWord>, n: Size) {
+    for edit word in mask {
+      if word.at == n >> 6 { word.bits &= ~bit(n) }
+    }
+  }
+
   fn add_mask(edit self, mask: List<MaskWord>) {
     for word in mask { @words[word.at] |= word.bits }
   }
@@ -139,7 +149,14 @@ pub Wide is Bits {
 
 pub inline fn Bits.has(self, n: Size) -> Bool { @word(n >> 6) & bit(n) != 0 }
 
-pub inline fn Bits.add(edit self, n: Size) { @set_word(n >> 6, @word(n >> 6) | bit(n)) }
+pub inline fn Bits.add(edit self, n: Size) {
+  if not Self.is_fixed { return @set_word(n >> 6, @word(n >> 6) | bit(n)) }
+
+  // Storing just one word would hold up the next load of them all.
+  for at in 0..@word_count() {
+    @set_word(at, @word(at) | if at == n >> 6 { bit(n) } else { 0 })
+  }
+}
 
 pub inline fn Bits.remove(edit self, n: Size) { @set_word(n >> 6, @word(n >> 6) & ~bit(n)) }
 
@@ -180,21 +197,42 @@ pub inline fn Bits.count(self) -> Size {
   count
 }
 
-// Returns the member that has `rank` smaller ones.
+// Returns the member that has `rank` smaller ones. The rank is random, so this doesn't branch on
+// it.
 pub inline fn Bits.member_at(self, rank: Size) -> Size {
-  var to_skip = rank
-  for at in 0..@word_count() {
-    if to_skip < @word(at).count_ones() {
-      var rest = @word(at)
-      for _ in 0..to_skip { rest &= rest - 1 }
-      return 64 * at + rest.trailing_zeros()
-    }
-
-    to_skip -= @word(at).count_ones()
+  var word = 0, before = 0, so_far = 0
+  for at in 0..@word_count() - 1 {
+    so_far += @word(at).count_ones()
+    word += Int(so_far <= rank)
+    before = if so_far <= rank { so_far } else { before }
   }
 
-  panic("the rank is less than the count")
+  64 * word + bit_at(@word(word), rank - before)
 }
+
+inline fn bit_at(word: u64, rank: Int) -> Size {
+  var start = 0, to_skip = rank
+  for step in 0..3 {
+    width = 32 >> step
+    in_lower = ((word >> start) & (bit(width) - 1)).count_ones()
+    is_in_upper = in_lower <= to_skip
+    start += if is_in_upper { width } else { 0 }
+    to_skip -= if is_in_upper { in_lower } else { 0 }
+  }
+
+  start + bits_by_rank[u8.wrap(word >> start)][to_skip]
+}
+
+// This has the positions of the bits in each byte.
+const bits_by_rank: [[u8; 8]; 256] = arrays.filled_by(byte => {
+  var positions = [u8(0); 8], count = 0
+  each_bit(u64(byte), n => {
+    positions[count] = u8(n)
+    count += 1
+  })
+
+  positions
+})
 
 pub inline fn Bits.first_where(self, is_wanted: fn(Size) -> Bool) -> Size? {
   for at in 0..@word_count() {

@@ -32,6 +32,10 @@ fn expect_like_lists<B: Bits>(size: Size, some_numbers: [u16], other_numbers: [u
   rest.remove_mask(mask)
   expect rest.members() == members.filter(n => not right.has(n))
 
+  for n in left { B.remove_from_mask(edit mask, n) }
+  expect bits.count_in(mask) == 0
+    and bits_of<B>(right, size).count_in(mask) == in_order(right).count(n => not left.has(n))
+
   rest.set_to(bits)
   rest.add_all(bits_of<B>(right, size))
   expect rest.members() == in_order(left + right)

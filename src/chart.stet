@@ -38,7 +38,7 @@ pub fn Chart.new<D: Bits, C: Bits>(take layout: Layout) -> Chart<D, C> {
     spots: [C.empty_mask(), C.empty_mask()],
   }
 
-  var gains = List.filled(layout.first_level[layout.first_level.size - 1], free)
+  var gains = List.filled(layout.level_count(), free)
   for id, gate in layout.gates {
     for side in gate.sides { D.add_to_mask(edit vicinities[side].gates, id) }
     for at in gate.condition.size..2 { D.add_to_mask(edit free.gates[at], id) }
@@ -98,34 +98,35 @@ pub fn Chart.no_spots(self) -> C { C.empty(@layout.spots.size) }
 // The locks that open at each level. A lock's price is how many of its keys a player has to have
 // found, spent or not, to go through it.
 pub type Tolls<D: Bits> {
+  pub readonly prices: List<Size>,
   pub readonly paid_at: List<D.Mask>,
   pub readonly affordable: D,  // The world has enough keys for these.
 }
 
-// `prices` has an entry of at least 1 for each lock, or is empty to keep them all shut.
-pub fn Tolls.new<D: Bits>(layout: Layout, prices: [Size]) -> Tolls<D> {
-  level_count = layout.first_level[layout.first_level.size - 1]
-  var tolls = Tolls<D> {
-    paid_at: List.filled(level_count, D.empty_mask()),
+// At first each lock costs a key more than there are.
+pub fn Tolls.shut<D: Bits>(layout: Layout) -> Tolls<D> {
+  Tolls<D> {
+    prices: layout.locks.map(lock => layout.copies(lock.key) + 1),
+    paid_at: List.filled(layout.level_count() + 1, D.empty_mask()),
     affordable: D.empty(gate_room(layout)),
   }
+}
 
+pub fn Tolls.new<D: Bits>(layout: Layout, prices: [Size]) -> Tolls<D> {
+  var tolls = Tolls.shut<D>(layout)
   tolls.set(layout, prices)
   tolls
 }
 
+// `prices` has an entry of at least 1 for each lock.
 pub inline fn Tolls.set(edit self, layout: Layout, prices: [Size]) {
-  @affordable.clear()
-  for key in layout.keys {
-    @paid_at[layout.first_level[key]..layout.first_level[key + 1]].fill(D.empty_mask())
-  }
-
   for id, price in prices {
+    if price == @prices[id] { continue }
     key = layout.locks[id].key
-    if price <= layout.copies(key) {
-      D.add_to_mask(edit @paid_at[layout.first_level[key] + price - 1], id)
-      @affordable.add(id)
-    }
+    D.remove_from_mask(edit @paid_at[layout.level(key, @prices[id])], id)
+    D.add_to_mask(edit @paid_at[layout.level(key, price)], id)
+    @prices[id] = price
+    if price <= layout.copies(key) { @affordable.add(id) } else { @affordable.remove(id) }
   }
 }
 

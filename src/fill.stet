@@ -41,7 +41,7 @@ pub type Filler<D: Bits, C: Bits> {
   pub readonly loot: Loot<C>,  // This has only the items that open ways.
   tolls: Tolls<D>,
   ladder: Ladder<D, C>,
-  furthest: Reach<D, C>,        // This is how far a player gets with every item.
+  furthest: C,                  // A player with every item gets to these spots.
   pub readonly tests: Int = 0,  // This counts the reachability tests of the latest fill.
 }
 
@@ -56,9 +56,9 @@ pub fn Filler.new<D: Bits, C: Bits>(
     allowed,
     filled: chart.no_spots(),
     loot: Loot<C>(chart.layout),
-    tolls: Tolls<D>(chart.layout, []),
+    tolls: Tolls.shut<D>(chart.layout),
     ladder: Ladder(chart),
-    furthest: copy equipped,
+    furthest: equipped.spots(),
   }
 }
 
@@ -70,12 +70,17 @@ pub inline fn Filler.clear(edit self) {
 
 // Returns whether a player with every item can reach the goal at these prices.
 pub simd fn Filler.set_prices(edit self, prices: [Size]) -> Bool {
+  affordable = copy @tolls.affordable
   @tolls.set(@chart.layout, prices)
   @ladder.clear()
-  @furthest.set_to(@equipped)
-  @furthest.pay_for(@tolls.affordable)
-  @furthest.roam(@chart)
-  @furthest.spots().has(@chart.layout.goal)
+  if @tolls.affordable != affordable {
+    var reach = copy @equipped
+    reach.pay_for(@tolls.affordable)
+    reach.roam(@chart)
+    @furthest = reach.spots()
+  }
+
+  @furthest.has(@chart.layout.goal)
 }
 
 // Takes out the items that can't be collected with empty hands.
@@ -152,7 +157,7 @@ pub simd fn Filler.fill(
 // Takes the next copy out of the player's hand. Every other can still be collected, so one that
 // opens no way makes no difference.
 inline fn Filler.reached_without(edit self, item: ItemId) -> C {
-  if @chart.layout.roles[item] is not :opens_ways { return @furthest.spots() }
+  if @chart.layout.roles[item] is not :opens_ways { return copy @furthest }
   @ladder.pop()
   @ladder.spots(@tolls, @loot)
 }

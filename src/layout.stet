@@ -96,6 +96,13 @@ pub fn Layout.new(world: World) -> Layout {
 
 pub fn Layout.copies(self, item: ItemId) -> Size { @first_level[item + 1] - @first_level[item] }
 
+// Returns the level for having this many copies. If there are fewer, it's one that's never reached.
+pub inline fn Layout.level(self, item: ItemId, copies: Int) -> Level {
+  if copies <= @copies(item) { @first_level[item] + copies - 1 } else { @level_count() }
+}
+
+pub fn Layout.level_count(self) -> Size { @first_level[@first_level.size - 1] }
+
 pub fn Layout.helper_count(self) -> Size { @spots.size - @goal - 1 }
 
 // Returns the area that each room is in, and how many there are.

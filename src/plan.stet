@@ -11,6 +11,10 @@ import ./world { ItemId, World }
 // Why no seed could work.
 pub type Flaw = too_few_chests(items: i128, chests: Size) | goal_out_of_reach | no_place_for(ItemId)
 
+// When a hasty attempt places an item. A dungeon's own keys go before the tools, which could
+// otherwise leave them nowhere to go, and treasure goes last.
+pub type Haste = first | second | last
+
 pub data Plan<D: Bits, C: Bits> {
   world: read World,
   chart: Chart<D, C>,
@@ -19,6 +23,7 @@ pub data Plan<D: Bits, C: Bits> {
   safe_prices: List<Size>,
   is_tight: List<Bool>,  // This says which kinds of key can't be placed at their safe prices.
   allowed: List<C>,
+  hastes: List<Haste>,
   place_counts: List<Size>,  // Each item has at most this many chests that it could be in.
 }
 
@@ -30,6 +35,11 @@ pub fn Plan.new<D: Bits, C: Bits>(world: World, take layout: Layout) -> Plan<D, 
   behind = locks_behind(chart, with_every_item)
   safe = safe_prices(chart, behind)
   is_tight = tight_kinds(chart, safe, allowed)
+  hastes: List<Haste> = List.filled_by(world.items.size, id => {
+    if chart.layout.roles[id] is :treasure { return :last }
+    if world.items[id].only_in is none { :second } else { :first }
+  })
+
   Plan {
     world,
     chart,
@@ -38,6 +48,7 @@ pub fn Plan.new<D: Bits, C: Bits>(world: World, take layout: Layout) -> Plan<D, 
     safe_prices: safe,
     is_tight,
     allowed,
+    hastes,
     place_counts,
   }
 }

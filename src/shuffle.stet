@@ -12,7 +12,7 @@ import ./explore { Explorer, Game }
 import ./fill { DeadEnd, Filler }
 import ./layout { Layout }
 import ./placement { Placement, copies_in }
-import ./plan { Flaw, Plan }
+import ./plan { Flaw, Haste, Plan }
 import ./prices { prices_for_one_game }
 import ./world { DoorId, ItemId, World }
 
@@ -189,7 +189,7 @@ fn Search.play_safe(self, edit prices: [Size], except: [ItemId]) {
 }
 
 fn Search.placing_order(edit self, placement: Placement, attempt: Attempt) -> List<ItemId> {
-  claim every item, left in placement.unplaced { result.count(id => id == item) == left }
+  tested claim every item, left in placement.unplaced { result.count(id => id == item) == left }
 
   var order = List<ItemId>()
   for item, copies in placement.unplaced {
@@ -203,18 +203,31 @@ fn Search.placing_order(edit self, placement: Placement, attempt: Attempt) -> Li
   @rng.shuffle(edit order)
   if attempt.is_careful() {
     order.sort_by_int(item => @plan.place_counts[item])
-  } else {
-    // A dungeon's own keys go before the tools, which could otherwise leave them nowhere to go.
-    order.sort_by_int(item => {
-      if @plan.chart.layout.roles[item] is :treasure {
-        2
-      } else {
-        Int(@plan.world.items[item].only_in is none)
-      }
-    })
+    return order
   }
 
-  order
+  by_haste(order, @plan.hastes)
+}
+
+// Does what `sorted_by` would, in one pass.
+fn by_haste(items: [ItemId], hastes: [Haste]) -> List<ItemId> {
+  tested claim every item: ItemId {
+    result.count(id => id == item) == items.count(id => id == item)
+  }
+
+  var first_count = 0, early_count = 0
+  for item in items {
+    first_count += Int(hastes[item] is :first)
+    early_count += Int(hastes[item] is not :last)
+  }
+
+  var sorted = List<ItemId>.filled(items.size, 0), next = [0, first_count, early_count]
+  for item in items {
+    sorted[next[Int(hastes[item])]] = item
+    next[Int(hastes[item])] += 1
+  }
+
+  sorted
 }
 
 fn Search.raise_prices(self, edit prices: [Size], blocking: D, attempt: Attempt) {

@@ -55,7 +55,7 @@ pub fn Waves.new<D: Bits, C: Bits>(world: World, chart: Chart<D, C>) -> Waves<D,
     chart,
     rooms,
     first_room: world.start,
-    no_tolls: Tolls<D>(layout, []),
+    no_tolls: Tolls.shut<D>(layout),
     helpers: Loot<C>(layout),
     reach: start,
     start,
