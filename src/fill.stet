@@ -14,19 +14,20 @@ import ./world { ChestId, ItemId, World }
 // No chest could be found for this item.
 pub data DeadEnd { item: ItemId }
 
-// Returns the chests that may hold each item.
-pub fn allowed_chests<C: Bits>(world: World, no_spots: C) -> List<C> {
+// Returns the chests that may hold each item. The items that may be anywhere share one set.
+pub fn allowed_chests<C: Bits>(world: World, no_spots: C) -> List<Frozen<C>> {
   var every_chest = copy no_spots
   for chest in 0..world.chests.size { every_chest.add(chest) }
+  anywhere = Frozen.of(every_chest)
   var allowed = world.items.map(item => {
-    chests = item.only_in else return every_chest
+    chests = item.only_in else return anywhere
     var some_chests = copy no_spots
     for chest in chests { some_chests.add(chest) }
-    some_chests
+    Frozen.of(some_chests)
   })
 
   for id, chest in world.chests {
-    for item in chest.forbids { allowed[item].remove(id) }
+    for item in chest.forbids { allowed[item].edit_value(chests => chests.remove(id)) }
   }
 
   allowed
@@ -36,7 +37,7 @@ pub fn allowed_chests<C: Bits>(world: World, no_spots: C) -> List<C> {
 pub type Filler<D: Bits, C: Bits> {
   chart: read Chart<D, C>,
   equipped: read Reach<D, C>,
-  allowed: [C],
+  allowed: [Frozen<C>],
   pub readonly filled: C,
   pub readonly loot: Loot<C>,  // This has only the items that open ways.
   tolls: Tolls<D>,
@@ -48,7 +49,7 @@ pub type Filler<D: Bits, C: Bits> {
 pub fn Filler.new<D: Bits, C: Bits>(
   chart: Chart<D, C>,
   equipped: Reach<D, C>,
-  allowed: [C],
+  allowed: [Frozen<C>],
 ) -> Filler<D, C> {
   Filler {
     chart,
@@ -116,7 +117,7 @@ pub simd fn Filler.fill(
   }
 
   // A run of treasures all go by the same test.
-  var evictions = Evictions(placement.contents.size), is_tested = false
+  var evictions = Evictions { chest_count: placement.contents.size }, is_tested = false
   @tests = 0
   for at, first in order {
     invariant identical(placement.world, (old placement).world)
@@ -137,19 +138,22 @@ pub simd fn Filler.fill(
       @tests += Int(not (is_tested and roles[item] is :treasure))
       is_tested = roles[item] is :treasure
 
-      usable = @reached_without(item).within(@allowed[item])
-      choices = usable.without(@filled)
+      reached = @reached_without(item)
+      choices = reached.within(@allowed[item]).without(@filled)
       choice_count = choices.count()
+      var chest: ChestId = 0
       if choice_count > 0 {
+        chest = choices.member_at(rng.below(choice_count))
         homeless = none
-        @put(edit placement, item, choices.member_at(rng.below(choice_count)))
       } else {
         if evictions.count >= max_evictions { fail DeadEnd { item } }
-        chest = evictions.choose(usable, edit rng) else fail DeadEnd { item }
+        chest = evictions.choose(reached.within(@allowed[item]), edit rng)
+          else fail DeadEnd { item }
         homeless = @evict(edit placement, chest)
-        @put(edit placement, item, chest)
         is_tested = false
       }
+
+      @put(edit placement, item, chest)
     }
   }
 }
@@ -188,15 +192,17 @@ inline fn Filler.evict(edit self, edit placement: Placement, chest: ChestId) -> 
 // When every chest that an item could use is full, it takes one, and the item there has to move. As
 // in push-relabel matching, each full chest has an estimate of how many moves it takes to free it.
 // Taking the lowest and then raising it steers the moves toward a vacant chest, and not in circles.
-type Evictions { moves_to_free: List<Int>, count: Int = 0, chests_disturbed: Int = 0 }
-
-fn Evictions.new(chest_count: Size) -> Evictions {
-  Evictions { moves_to_free: List.filled(chest_count, 1) }
+type Evictions {
+  chest_count: Size,
+  moves_to_free: List<Int> = [],  // Most fills evict nothing, so this waits for the first.
+  count: Int = 0,
+  chests_disturbed: Int = 0,
 }
 
 // Returns none if no series of moves can free any of these chests.
 fn Evictions.choose(edit self, usable: any Bits, edit rng: Rng) -> ChestId? {
-  hopeless = @moves_to_free.size + 2
+  @moves_to_free.grow_to(@chest_count, 1)
+  hopeless = @chest_count + 2
   var best: ChestId? = none, lowest = hopeless, second_lowest = hopeless, ties = 0
   usable.each(chest => {
     moves = @moves_to_free[chest]

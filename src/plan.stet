@@ -22,7 +22,7 @@ pub data Plan<D: Bits, C: Bits> {
   locks_behind: List<D.Mask>,
   safe_prices: List<Size>,
   is_tight: List<Bool>,  // This says which kinds of key can't be placed at their safe prices.
-  allowed: List<C>,
+  allowed: List<Frozen<C>>,
   hastes: List<Haste>,
   place_counts: List<Size>,  // Each item has at most this many chests that it could be in.
 }
@@ -54,7 +54,7 @@ pub fn Plan.new<D: Bits, C: Bits>(world: World, take layout: Layout) -> Plan<D, 
 }
 
 // Counts the chests that allow each item and can be reached without it, if keys were never used up.
-fn count_places<D: Bits, C: Bits>(chart: Chart<D, C>, allowed: [C]) -> List<Size> {
+fn count_places<D: Bits, C: Bits>(chart: Chart<D, C>, allowed: [Frozen<C>]) -> List<Size> {
   layout = chart.layout
   outfitter = Outfitter(chart, List.filled(layout.locks.size, 1))
   if not outfitter.with_every_item().spots().has(layout.goal) { fail Flaw.goal_out_of_reach }

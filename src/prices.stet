@@ -32,7 +32,11 @@ pub fn safe_prices<D: Bits, C: Bits>(chart: Chart<D, C>, behind: [D.Mask]) -> Li
 
 // Says of each kind of key whether its safe prices ask too much, even with every other item in
 // hand. They do if they shut off a room for good, or leave too few chests for the keys themselves.
-pub fn tight_kinds<D: Bits, C: Bits>(chart: Chart<D, C>, safe: [Size], allowed: [C]) -> List<Bool> {
+pub fn tight_kinds<D: Bits, C: Bits>(
+  chart: Chart<D, C>,
+  safe: [Size],
+  allowed: [Frozen<C>],
+) -> List<Bool> {
   layout = chart.layout
   outfitter = Outfitter(chart, safe)
   var everywhere = outfitter.with_every_item(), is_tight = List<Bool>()

@@ -21,10 +21,10 @@ const hopeful_kinds = 3
 const hopeful_repairs = 16
 
 // Why an attempt failed.
-pub type Setback =
+pub type Setback<Doors = List<DoorId>> =
   | too_few_keys
   | no_chest_left(ItemId)
-  | stranded(opened: List<DoorId>, blocking: List<DoorId>)
+  | stranded(opened: Doors, blocking: Doors)
   | too_many_games
 
 // The search stopped without an answer. A good placement may still exist.
@@ -74,7 +74,7 @@ pub type Search<D: Bits, C: Bits> {
   explorer: Explorer<D, C>,
   rng: Rng = random.new(0),
   tests: Int = 0,
-  setback: Setback = :too_few_keys,
+  setback: Setback<D> = :too_few_keys,
 }
 
 pub fn Search.new<D: Bits, C: Bits>(plan: Plan<D, C>) -> Search<D, C> {
@@ -103,7 +103,9 @@ pub fn Search.shuffle(edit self, seed: u64, effort: Int) -> Shuffled {
       return Shuffled { placement, sweeps: @tests }
     }
 
-    if @tests >= effort { fail GaveUp { seed, sweeps: @tests, setback: @setback } }
+    if @tests >= effort {
+      fail GaveUp { seed, sweeps: @tests, setback: @setback_by_doors() }
+    }
 
     more = if @setback is :too_many_games { attempt.patience } else { least_patience }
     effort_left = max(least_patience, effort - @tests)
@@ -149,7 +151,7 @@ fn Search.try_once(edit self, attempt: Attempt, effort: Int) -> Placement? {
     if verdict is :winnable { return placement }
     standstill = @explorer.standstill()
     @setback = if verdict is :stranded {
-      :stranded(@doors_of(standstill.opened), @doors_of(standstill.blocking))
+      :stranded(standstill.opened, standstill.blocking)
     } else {
       :too_many_games
     }
@@ -192,6 +194,7 @@ fn Search.placing_order(edit self, placement: Placement, attempt: Attempt) -> Li
   tested claim every item, left in placement.unplaced { result.count(id => id == item) == left }
 
   var order = List<ItemId>()
+  order.reserve(placement.contents.size)
   for item, copies in placement.unplaced {
     invariant every other, left in placement.unplaced {
       order.count(id => id == other) == if other < item { left } else { 0 }
@@ -232,16 +235,25 @@ fn by_haste(items: [ItemId], hastes: [Haste]) -> List<ItemId> {
 
 fn Search.raise_prices(self, edit prices: [Size], blocking: D, attempt: Attempt) {
   var has_raised = false
-  for lock in blocking.members() {
+  blocking.each(lock => {
     keys_found = @explorer.keys_found(lock)
-    if prices[lock] > keys_found { continue }
+    if prices[lock] > keys_found { return }
     is_gradual = attempt.is_careful() or @plan.is_tight[@plan.chart.layout.locks[lock].kind]
     prices[lock] = if is_gradual { keys_found + 1 } else { @plan.safe_prices[lock] }
     has_raised = true
-  }
+  })
 
   if not has_raised {
     panic("the fill got past this standstill, so some lock was too cheap")
+  }
+}
+
+fn Search.setback_by_doors(self) -> Setback {
+  match @setback {
+    :too_few_keys => :too_few_keys
+    :no_chest_left(item) => :no_chest_left(item)
+    :stranded(opened, blocking) => :stranded(@doors_of(opened), @doors_of(blocking))
+    :too_many_games => :too_many_games
   }
 }
 

@@ -25,7 +25,8 @@ pub type Waves<D: Bits, C: Bits> {
   helpers: Loot<C>,
   reach: Reach<D, C>,
   is_visited: List<Bool>,
-  spent: List<Size>,  // This counts the keys of each kind.
+  spent: List<Size>,    // This counts the keys of each kind.
+  taken: List<ItemId>,  // This has room for the items of one wave.
 
   // These are the exits that the player has seen, and hasn't been able to take.
   doors: List<Exit> = [],
@@ -61,6 +62,7 @@ pub fn Waves.new<D: Bits, C: Bits>(world: World, chart: Chart<D, C>) -> Waves<D,
     start,
     is_visited: List.filled(world.rooms.size, false),
     spent: List.filled(layout.keys.size, 0),
+    taken: List.filled(world.chests.size, 0),
   }
 }
 
@@ -80,13 +82,19 @@ pub inline fn Waves.play(edit self, contents: [ItemId?], note: fn(ItemId, ChestI
     if fresh.is_empty() { panic("an accepted placement can be finished") }
     emptied.add_all(fresh)
     if fresh.has(layout.goal) { winning_wave = wave }
+
+    // Only some items are worth handing over, and a branch for those would be hard to predict.
+    var useful = 0
     fresh.each(chest => {
       if chest < contents.size and contents[chest] is some(item) {
         note(item, chest, wave)
-        @reach.give(@chart, @no_tolls, item)
         left -= 1
+        @taken[useful] = item
+        useful += Int(layout.roles[item] is not :treasure)
       }
     })
+
+    for item in @taken[..useful] { @reach.give(@chart, @no_tolls, item) }
   }
 
   winning_wave
