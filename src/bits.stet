@@ -288,6 +288,16 @@ inline fn each_bit(word: u64, visit: fn(Size)) {
   }
 }
 
+// Mixes this set into a hash, whose top bits are the best.
+pub inline fn Bits.hash(self, start: u64 = 0) -> u64 {
+  var hash = start
+  for at in 0..@word_count() {
+    hash = (hash.rotate_left(29) ^ @word(at)) *% 0x9e37_79b9_7f4a_7c15
+  }
+
+  hash
+}
+
 pub fn Bits.members(self) -> List<Size> {
   var members = List<Size>()
   @each(n => members.push(n))

@@ -93,6 +93,12 @@ pub fn gate_room(layout: Layout) -> Size { max(layout.gates.size, layout.area_co
 
 pub fn Chart.no_gates(self) -> D { D.empty(gate_room(@layout)) }
 
+pub inline fn Chart.locks_of(self, kind: Size) -> D {
+  var locks = @no_gates()
+  locks.add_mask(@locks_by_kind[kind])
+  locks
+}
+
 pub fn Chart.no_spots(self) -> C { C.empty(@layout.spots.size) }
 
 // The locks that open at each level. A lock's price is how many of its keys a player has to have

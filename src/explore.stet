@@ -10,7 +10,7 @@ import ./chart { Chart, Loot, Tolls }
 import ./layout { LockId }
 import ./outlook { Outlook }
 import ./reach { Reach }
-import ./world { ItemId }
+import ./seen { Seen }
 
 // Trying more would cost more than it saves.
 const most_shortcuts = 16
@@ -45,9 +45,9 @@ type Turn<D: Bits, C: Bits> {
 // future. They differ only in which locks are left between rooms that they've both seen.
 data Position<D: Bits> { areas: D, spent: D }
 
-// `spent_marks` has a mask for each number of these keys that could be spent. No two masks overlap,
-// even in different kinds, so a Position can tell them all apart in one set.
-type Kind<D: Bits> { key: ItemId, locks: D.Mask, spent_marks: List<D.Mask> }
+// A kind of key has a run of `spent_marks`, with one for each number of them that could be spent.
+// No two marks overlap, so a Position can tell them all apart in one set.
+type Kind<D: Bits> { locks: D.Mask, key: u32, first_level: u32, first_mark: u32 }
 
 // Its lists are reused from one placement to the next.
 pub type Explorer<D: Bits, C: Bits> {
@@ -55,12 +55,13 @@ pub type Explorer<D: Bits, C: Bits> {
   locks_behind: [D.Mask],
   start: Reach<D, C>,
   kinds: List<Kind<D>>,
+  spent_marks: List<D.Mask>,
   safe_tolls: Tolls<D>,
   turns: List<Turn<D, C>>,
   depth: Size = 0,  // This is the present turn. Those above it are spare.
   outlook: Outlook<D, C>,
-  seen: Set<Position<D>> = Set(),
-  played: Set<D> = Set(),
+  seen: Seen<Position<D>> = Seen(),
+  played: Seen<D> = Seen(),
 
   // Each is what a won game `entered`. Any game that gets into all those areas can do the same.
   shortcuts: List<D> = [],
@@ -73,15 +74,21 @@ pub fn Explorer.new<D: Bits, C: Bits>(
   safe_prices: [Size],
 ) -> Explorer<D, C> {
   layout = chart.layout
-  var kinds = List<Kind<D>>()
+  var kinds = List<Kind<D>>(), spent_marks = List<D.Mask>()
   for kind, key in layout.keys {
-    kinds.push(Kind<D> { key, locks: chart.locks_by_kind[kind], spent_marks: [D.empty_mask()] })
-  }
+    kinds.push(Kind<D> {
+      locks: chart.locks_by_kind[kind],
+      key: u32(key),
+      first_level: u32(layout.first_level[key]),
+      first_mark: u32(spent_marks.size),
+    })
 
-  for id, lock in layout.locks {
-    var mark = D.empty_mask()
-    D.add_to_mask(edit mark, id)
-    kinds[lock.kind].spent_marks.push(mark)
+    spent_marks.push(D.empty_mask())
+    chart.locks_of(kind).each(lock => {
+      var mark = D.empty_mask()
+      D.add_to_mask(edit mark, lock)
+      spent_marks.push(mark)
+    })
   }
 
   (start, nothing) = (Reach(chart), chart.no_gates())
@@ -89,6 +96,7 @@ pub fn Explorer.new<D: Bits, C: Bits>(
     chart,
     locks_behind,
     kinds,
+    spent_marks,
     safe_tolls: Tolls<D>(layout, safe_prices),
     turns: [Turn { reach: start, chosen: nothing, entered: nothing, untried: nothing }],
     outlook: Outlook(chart),
@@ -154,11 +162,14 @@ inline fn Explorer.new_moves(edit self) -> D? {
   var spent = @chart.no_gates(), with_key = @chart.no_gates()
   for kind in @kinds {
     count = reach.opened.count_in(kind.locks)
-    spent.add_mask(kind.spent_marks[count])
-    if reach.found(@chart, kind.key) > count { with_key.add_mask(kind.locks) }
+    spent.add_mask(@spent_marks[Int(kind.first_mark) + count])
+    if reach.next_level(kind.key) > Int(kind.first_level) + count { with_key.add_mask(kind.locks) }
   }
 
-  if not @seen.add(Position { areas: reach.areas, spent }) { return none }
+  if not @seen.add(Position { areas: reach.areas, spent }, spent.hash(reach.areas.hash())) {
+    return none
+  }
+
   reach.facing().within(with_key)
 }
 
@@ -170,7 +181,7 @@ inline fn Explorer.next_branch(edit self) -> LockId? {
       turn.untried.remove(lock)
       var chosen = copy turn.chosen
       chosen.add(lock)
-      if @played.add(chosen) { return lock }
+      if @played.add(chosen, chosen.hash()) { return lock }
     } else {
       @depth = try Size.of(@depth - 1)
     }
@@ -216,8 +227,7 @@ inline fn Explorer.moves_worth_trying(edit self, moves: D, game: Game<C>) -> D {
     promising = candidates.first_where(lock => game.hoped_prices[lock] <= @keys_found(lock))
     lock = promising else (candidates.first_where(_ => true) else return copy moves)
 
-    var locks = @chart.no_gates()
-    locks.add_mask(@kinds[@chart.layout.locks[lock].kind].locks)
+    locks = @chart.locks_of(@chart.layout.locks[lock].kind)
     if moves.without(locks).is_empty() { return copy moves }
     if not @could_face_more(locks, game) { return moves.within(locks) }
     candidates = candidates.without(locks)

@@ -6,7 +6,7 @@ import ./outfit { equipped }
 import ./parse { parse }
 import ./prices { locks_behind, safe_prices }
 import ./samples
-import ./world { World }
+import ./world { ItemId, World }
 
 // A verdict, with its standstill and how many keys were found by then for the first lock.
 type Finding = winnable | stranded(Stop) | undecided(Stop)

@@ -9,13 +9,13 @@ import ./reach { Reach }
 // Returns for each lock the others of its kind that can't be got to while it stays shut.
 pub fn locks_behind<D: Bits, C: Bits>(chart: Chart<D, C>, equipped: Reach<D, C>) -> List<D.Mask> {
   List.filled_by(chart.layout.locks.size, id => {
-    var reach = copy equipped, others = copy chart.locks, kin = chart.no_gates()
+    var reach = copy equipped, others = copy chart.locks
     others.remove(id)
     reach.pay_for(others)
     reach.roam(chart)
-    kin.add_mask(chart.locks_by_kind[chart.layout.locks[id].kind])
 
     var behind = D.empty_mask()
+    kin = chart.locks_of(chart.layout.locks[id].kind)
     kin.within(others).without(reach.opened).each(lock => D.add_to_mask(edit behind, lock))
     behind
   })

@@ -5,7 +5,7 @@
 // copy of that, and only pays for what's new.
 import ./bits { Bits }
 import ./chart { Chart, Crossing, Gain, Loot, Tolls, Vicinity, crossing_of, crossings_per_word }
-import ./layout { GateId }
+import ./layout { GateId, Level }
 import ./world { ItemId }
 
 pub type Reach<D: Bits, C: Bits> {
@@ -17,7 +17,7 @@ pub type Reach<D: Bits, C: Bits> {
   pub readonly near_spots: C,
   spot_clauses: [C; 2],
   pub readonly looted: C,
-  next_level: List<u32>,  // For each item, this is the level that another copy would bring.
+  next_levels: List<u32>,  // For each item, this is the level that another copy would bring.
 }
 
 // Puts the player at the start, with nothing in hand.
@@ -32,7 +32,7 @@ pub fn Reach.new<D: Bits, C: Bits>(chart: Chart<D, C>) -> Reach<D, C> {
     near_spots: spots,
     spot_clauses: [spots, spots],
     looted: spots,
-    next_level: chart.layout.first_level.map(level => u32(level)),
+    next_levels: chart.layout.first_level.map(level => u32(level)),
   }
 
   reach.gain(chart.free)
@@ -53,13 +53,13 @@ pub inline fn Reach.set_to(edit self, other: Reach<D, C>) {
     @spot_clauses[at].set_to(other.spot_clauses[at])
   }
 
-  @next_level.copy_from(other.next_level)
+  @next_levels.copy_from(other.next_levels)
 }
 
 // These three change what the player may do, for the next `spread` or `roam` to act on.
 pub inline fn Reach.give(edit self, chart: Chart<D, C>, tolls: Tolls<D>, item: ItemId) {
-  level = @next_level[item]
-  @next_level[item] = level + 1
+  level = @next_levels[item]
+  @next_levels[item] = level + 1
   @gain(chart.gains[level])
   @unpaid.remove_mask(tolls.paid_at[level])
 }
@@ -142,9 +142,11 @@ pub inline fn Reach.gates_met(self) -> D { @gate_clauses[0].within(@gate_clauses
 // After a spread, these are the locks that the player could open next, given a key.
 pub inline fn Reach.facing(self) -> D { @gates().without(@opened) }
 
+pub inline fn Reach.next_level(self, item: ItemId) -> Level { @next_levels[item] }
+
 // Counts the copies that were given or picked up.
 pub inline fn Reach.found(self, chart: Chart<D, C>, item: ItemId) -> Int {
-  Int(@next_level[item]) - chart.layout.first_level[item]
+  Int(@next_levels[item]) - chart.layout.first_level[item]
 }
 
 inline fn Reach.approach(edit self, vicinity: Vicinity<D, C>) {
