@@ -5,7 +5,7 @@ import ./bits { Bits }
 import ./plan { Plan }
 import ./shuffle { GaveUp, Search, Shuffler }
 import ./sightings { Sightings }
-import ./waves { Waves }
+import ./waves { Floorplan, Waves }
 import ./world { World }
 
 // A batch takes this share of each core's part of what's left, so that they all finish together.
@@ -45,12 +45,13 @@ pub fn survey(shuffler: Shuffler, first: u64, last: u64, effort: Int) -> Survey 
 
 fn survey_by<D: Bits, C: Bits>(plan: Plan<D, C>, first: u64, last: u64, effort: Int) -> Survey {
   seeds = Int(last - first) + 1
+  floorplan = Floorplan(plan.world, plan.chart.layout)
   workers = min(seeds, cores.count())
   var agenda = parallel.work_through(
     Agenda { last, seeds_left: seeds, workers, idle: List.filled(workers, Survey(plan.world)) },
     at_once: workers,
     next: (edit waiting) => waiting.next_batch(),
-    run: (take batch) => run(batch, plan, effort),
+    run: (take batch) => run(batch, plan, floorplan, effort),
     finish: (edit waiting, take batch) => waiting.finish(batch),
   )
 
@@ -88,8 +89,13 @@ fn Agenda.finish(edit self, take batch: Batch) {
   @refusal = refusal
 }
 
-simd fn run<D: Bits, C: Bits>(take batch: Batch, plan: Plan<D, C>, effort: Int) -> Batch {
-  var search = Search(plan), waves = Waves(plan.world, plan.chart), totals = take batch.totals
+simd fn run<D: Bits, C: Bits>(
+  take batch: Batch,
+  plan: Plan<D, C>,
+  floorplan: Floorplan,
+  effort: Int,
+) -> Batch {
+  var search = Search(plan), waves = Waves(floorplan, plan.chart), totals = take batch.totals
   for i in 0..batch.seeds {
     shuffled = search.shuffle(batch.first + u64(i), effort) catch refusal {
       return Batch { first: batch.first, seeds: i, totals, refusal }

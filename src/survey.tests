@@ -46,6 +46,7 @@ test "the lowest refused seed is reported, in whatever order the batches finish"
   world = parse(island)
   shuffler = Shuffler(world)
   :small(plan) = shuffler else panic("the island is small")
+  floorplan = Floorplan(world, plan.chart.layout)
   var agenda = Agenda {
     last: 200,
     seeds_left: 200,
@@ -57,7 +58,7 @@ test "the lowest refused seed is reported, in whatever order the batches finish"
   loop {
     while agenda.next_batch() is some(batch) { running.push(batch) }
     if running.is_empty() { break }
-    agenda.finish(run(running.remove(rng.below(running.size)), plan, effort))
+    agenda.finish(run(running.remove(rng.below(running.size)), plan, floorplan, effort))
   }
 
   for game in 1..=200 {

@@ -5,8 +5,9 @@
 // room in the guide's own order.
 import ./bits { Bits }
 import ./chart { Chart, Loot, Tolls }
+import ./layout { Layout }
 import ./reach { Reach }
-import ./world { ChestId, ItemId, World }
+import ./world { ChestId, ItemId, RoomId, World }
 
 const no_gate = u32.max_value()
 
@@ -15,11 +16,28 @@ data Exit { to: u32, gate: u32 }
 
 data Room { doors: List<Exit> = [], locks: List<Exit> = [] }
 
+// The ways out of each room, in the order of the world's doors.
+pub type Floorplan { rooms: List<Room>, start: RoomId }
+
+pub fn Floorplan.new(world: World, layout: Layout) -> Floorplan {
+  var gate_of = List.filled(world.doors.size, no_gate)
+  for id, gate in layout.gates { gate_of[gate.door] = u32(id) }
+
+  var rooms = List.filled(world.rooms.size, Room {})
+  for id, door in world.doors {
+    for (from, to) in [(door.from, door.to), (door.to, door.from)] {
+      edit exits = if door.key is none { rooms[from].doors } else { rooms[from].locks }
+      exits.push(Exit { to: u32(to), gate: gate_of[id] })
+    }
+  }
+
+  Floorplan { rooms, start: world.start }
+}
+
 // Its lists are reused from one game to the next.
 pub type Waves<D: Bits, C: Bits> {
   chart: read Chart<D, C>,
-  rooms: List<Room>,
-  first_room: Size,
+  floorplan: read Floorplan,
   start: Reach<D, C>,
   no_tolls: Tolls<D>,
   helpers: Loot<C>,
@@ -33,36 +51,24 @@ pub type Waves<D: Bits, C: Bits> {
   locks: List<Exit> = [],
 }
 
-pub fn Waves.new<D: Bits, C: Bits>(world: World, chart: Chart<D, C>) -> Waves<D, C> {
+pub fn Waves.new<D: Bits, C: Bits>(floorplan: Floorplan, chart: Chart<D, C>) -> Waves<D, C> {
   layout = chart.layout
-  var gate_of = List.filled(world.doors.size, no_gate), gates = chart.no_gates()
-  for id, gate in layout.gates {
-    gate_of[gate.door] = u32(id)
-    gates.add(id)
-  }
-
-  var rooms = List.filled(world.rooms.size, Room {})
-  for id, door in world.doors {
-    for (from, to) in [(door.from, door.to), (door.to, door.from)] {
-      edit exits = if door.key is none { rooms[from].doors } else { rooms[from].locks }
-      exits.push(Exit { to: u32(to), gate: gate_of[id] })
-    }
-  }
+  var gates = chart.no_gates()
+  for gate in 0..layout.gates.size { gates.add(gate) }
 
   // With the gates sealed, a spread only brings the helpers up to date.
   var start = Reach(chart)
   start.seal(gates)
   Waves {
     chart,
-    rooms,
-    first_room: world.start,
+    floorplan,
     no_tolls: Tolls.shut<D>(layout),
     helpers: Loot<C>(layout),
     reach: start,
     start,
-    is_visited: List.filled(world.rooms.size, false),
+    is_visited: List.filled(floorplan.rooms.size, false),
     spent: List.filled(layout.keys.size, 0),
-    taken: List.filled(world.chests.size, 0),
+    taken: List.filled(layout.goal, 0),
   }
 }
 
@@ -106,7 +112,7 @@ inline fn Waves.restart(edit self) {
   @spent.fill(0)
   @doors.clear()
   @locks.clear()
-  @visit(@first_room)
+  @visit(@floorplan.start)
 }
 
 // As in the guide, a lock is only tried after all the other doors.
@@ -152,6 +158,6 @@ inline fn Waves.go_through(edit self, exit: Exit) {
 
 inline fn Waves.visit(edit self, room: Size) {
   @is_visited[room] = true
-  @doors.extend(@rooms[room].doors)
-  @locks.extend(@rooms[room].locks)
+  @doors.extend(@floorplan.rooms[room].doors)
+  @locks.extend(@floorplan.rooms[room].locks)
 }

@@ -10,7 +10,8 @@ import ./shuffle { Shuffler }
 fn expect_like_the_guide<D: Bits, C: Bits>(world: World, seeds: [u64]) -> Int {
   shuffler = Shuffler(world) catch _ { return 0 }
   chart = Chart<D, C>(Layout(world))
-  var waves = Waves(world, chart), games = 0
+  floorplan = Floorplan(world, chart.layout)
+  var waves = Waves(floorplan, chart), games = 0
   for seed in seeds {
     shuffled = shuffler.shuffle(seed, 1000) catch _ { continue }
     var taken = List<(ItemId, ChestId, Int)>(), expected = List<(ItemId, ChestId, Int)>()
