@@ -104,8 +104,8 @@ pub simd fn Filler.fill(
   max_evictions: Int,
 ) {
   from constants
-  tested claim identical(placement.world, (old placement).world)
-  tested claim if succeeds {
+  claim identical(placement.world, (old placement).world)
+  claim if succeeds {
     every item, left in placement.unplaced {
       left == (old placement).unplaced[item] - order.count(id => id == item)
     }

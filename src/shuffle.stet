@@ -54,6 +54,8 @@ pub fn Shuffler.new(world: World) -> Shuffler {
 }
 
 pub fn Shuffler.shuffle(self, seed: u64, effort: Int) -> Shuffled {
+  claim if succeeds { is_complete(result.placement, @world()) }
+
   match self {
     :small(plan) => shuffle_once(plan, seed, effort)
     :medium(plan) => shuffle_once(plan, seed, effort)
@@ -62,7 +64,24 @@ pub fn Shuffler.shuffle(self, seed: u64, effort: Int) -> Shuffled {
   }
 }
 
+spec fn Shuffler.world(self) -> World {
+  match self {
+    :small(plan) => plan.world
+    :medium(plan) => plan.world
+    :large(plan) => plan.world
+    :huge(plan) => plan.world
+  }
+}
+
+// Every copy of every item is in a chest, and there are no others.
+spec fn is_complete(placement: Placement, world: World) -> Bool {
+  identical(placement.world, world)
+    and every id, item in world.items { copies_in(placement.contents, id) == item.copies }
+}
+
 fn shuffle_once<D: Bits, C: Bits>(plan: Plan<D, C>, seed: u64, effort: Int) -> Shuffled {
+  claim if succeeds { is_complete(result.placement, plan.world) }
+
   var search = Search(plan)
   search.shuffle(seed, effort)
 }
@@ -88,17 +107,14 @@ pub fn Search.new<D: Bits, C: Bits>(plan: Plan<D, C>) -> Search<D, C> {
 // Once it has made `effort` sweeps, it starts no further attempt or repair. More effort can find a
 // placement where less gave up, but never a different one.
 pub fn Search.shuffle(edit self, seed: u64, effort: Int) -> Shuffled {
-  // Every copy of every item is in a chest, and there are no others.
-  tested claim if succeeds {
-    identical(result.placement.world, @plan.world) and every id, item in @plan.world.items {
-      copies_in(result.placement.contents, id) == item.copies
-    }
-  }
+  claim if succeeds { is_complete(result.placement, old @plan.world) }
 
   (@rng, @tests, @setback) = (random.new(seed), 0, :too_few_keys)
   least_patience = 256 + @plan.world.chests.size
   var attempt = Attempt { number: 1, patience: least_patience }
   loop {
+    invariant identical(@plan.world, (old self).plan.world)
+
     if @try_once(attempt, effort) is some(placement) {
       return Shuffled { placement, sweeps: @tests }
     }
@@ -125,7 +141,8 @@ type Attempt { number: Int, patience: Int }
 fn Attempt.is_careful(self) -> Bool { @number % 2 == 0 }
 
 fn Search.try_once(edit self, attempt: Attempt, effort: Int) -> Placement? {
-  tested claim if result is some(placement) {
+  claim identical(@plan.world, (old self).plan.world)
+  claim if result is some(placement) {
     identical(placement.world, @plan.world) and every left in placement.unplaced { left == 0 }
   }
 
@@ -191,7 +208,7 @@ fn Search.play_safe(self, edit prices: [Size], except: [ItemId]) {
 }
 
 fn Search.placing_order(edit self, placement: Placement, attempt: Attempt) -> List<ItemId> {
-  tested claim every item, left in placement.unplaced { result.count(id => id == item) == left }
+  claim every item, left in placement.unplaced { result.count(id => id == item) == left }
 
   var order = List<ItemId>()
   order.reserve(placement.contents.size)
@@ -212,24 +229,46 @@ fn Search.placing_order(edit self, placement: Placement, attempt: Attempt) -> Li
   by_haste(order, @plan.hastes)
 }
 
-// Does what `sorted_by` would, in one pass.
+// Does what `sorted_by` would, without a branch that depends on the shuffled order.
 fn by_haste(items: [ItemId], hastes: [Haste]) -> List<ItemId> {
-  tested claim every item: ItemId {
+  claim every item: ItemId {
     result.count(id => id == item) == items.count(id => id == item)
   }
 
-  var first_count = 0, early_count = 0
-  for item in items {
-    first_count += Int(hastes[item] is :first)
-    early_count += Int(hastes[item] is not :last)
+  // An item whose turn it isn't is written too, and then written over.
+  var sorted = List<ItemId>.filled(items.size + 1, 0), end: Size = 0
+  for turn in 0..3 {
+    invariant every item: ItemId {
+      sorted[..end].count(id => id == item)
+        == if item < hastes.size and Int(hastes[item]) < turn {
+          items.count(id => id == item)
+        } else {
+          0
+        }
+    }
+
+    invariant turn == 0 or every item in items { item < hastes.size }
+
+    for at, next in items {
+      invariant every item: ItemId {
+        sorted[..end].count(id => id == item)
+          == if item >= hastes.size or Int(hastes[item]) > turn {
+            0
+          } else if Int(hastes[item]) == turn {
+            items[..at].count(id => id == item)
+          } else {
+            items.count(id => id == item)
+          }
+      }
+
+      invariant every item in items[..at] { item < hastes.size }
+
+      sorted[end] = next
+      end += Int(Int(hastes[next]) == turn)
+    }
   }
 
-  var sorted = List<ItemId>.filled(items.size, 0), next = [0, first_count, early_count]
-  for item in items {
-    sorted[next[Int(hastes[item])]] = item
-    next[Int(hastes[item])] += 1
-  }
-
+  sorted.truncate(end)
   sorted
 }
 
