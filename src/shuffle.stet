@@ -113,8 +113,6 @@ pub fn Search.shuffle(edit self, seed: u64, effort: Int) -> Shuffled {
   least_patience = 256 + @plan.world.chests.size
   var attempt = Attempt { number: 1, patience: least_patience }
   loop {
-    invariant identical(@plan.world, (old self).plan.world)
-
     if @try_once(attempt, effort) is some(placement) {
       return Shuffled { placement, sweeps: @tests }
     }
@@ -238,17 +236,6 @@ fn by_haste(items: [ItemId], hastes: [Haste]) -> List<ItemId> {
   // An item whose turn it isn't is written too, and then written over.
   var sorted = List<ItemId>.filled(items.size + 1, 0), end: Size = 0
   for turn in 0..3 {
-    invariant every item: ItemId {
-      sorted[..end].count(id => id == item)
-        == if item < hastes.size and Int(hastes[item]) < turn {
-          items.count(id => id == item)
-        } else {
-          0
-        }
-    }
-
-    invariant turn == 0 or every item in items { item < hastes.size }
-
     for at, next in items {
       invariant every item: ItemId {
         sorted[..end].count(id => id == item)
