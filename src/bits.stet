@@ -1,6 +1,5 @@
 // Sets of small numbers, which never grow. Code that's written for any Bits is built once for each
 // kind, so it keeps an ordinary world's sets in registers, and still works on a world of any size.
-import arrays
 
 pub trait Bits: Owned + Copy + Key {
   // A set that's made ahead of time, to be added to others.
@@ -224,15 +223,20 @@ inline fn bit_at(word: u64, rank: Int) -> Size {
 }
 
 // This has the positions of the bits in each byte.
-const bits_by_rank: [[u8; 8]; 256] = arrays.filled_by(byte => {
-  var positions = [u8(0); 8], count = 0
-  each_bit(u64(byte), n => {
-    positions[count] = u8(n)
-    count += 1
-  })
+const bits_by_rank: [[u8; 8]; 256] = rank_bytes()
 
-  positions
-})
+fn rank_bytes() -> [[u8; 8]; 256] {
+  var table = [[u8(0); 8]; 256]
+  for byte in 0..256 {
+    var count = 0
+    each_bit(u64(byte), n => {
+      table[byte][count] = u8(n)
+      count += 1
+    })
+  }
+
+  table
+}
 
 pub inline fn Bits.first_where(self, is_wanted: fn(Size) -> Bool) -> Size? {
   for at in 0..@word_count() {

@@ -5,7 +5,6 @@
 // for the half of the hand that will be placed last, another for the last three quarters, and so
 // on. Each stays true as other items are put in chests. A test starts from the highest rung that
 // holds nothing it shouldn't, and so has only a few items to add.
-import hint
 import ./bits { Bits }
 import ./chart { Chart, Loot, Tolls }
 import ./reach { Reach }
@@ -43,8 +42,6 @@ pub inline fn Ladder.pop(edit self) {
 
 // Drops the rungs that relied on an item which has left this chest.
 pub fn Ladder.forget(edit self, chest: ChestId) {
-  hint.no_inline()
-
   while @top > 0 and @rungs[@top].reach.looted.has(chest) { @top -= 1 }
   if @rungs[@top].reach.looted.has(chest) { @rungs[0].reach.set_to(@start) }
 }

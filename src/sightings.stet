@@ -2,7 +2,6 @@
 //
 // The counts are kept in blocks, for 64 chests each, that are only made when they're needed. So a
 // count is quick to find, and a huge world doesn't need one for every pairing.
-import hint
 import ./world { ChestId, ItemId }
 
 const block_size = 64
@@ -33,15 +32,11 @@ pub inline fn Sightings.add(edit self, item: ItemId, chest: ChestId, times: Size
 }
 
 fn Sightings.make_block(edit self, place: Size) {
-  hint.no_inline()
-
   @blocks.push([0; block_size])
   @block_ends[place] = u32(@blocks.size)
 }
 
 fn Sightings.carry(edit self, item: ItemId, chest: ChestId, times: Int) {
-  hint.no_inline()
-
   @carried.get_or_insert((item, chest), 0) += times
 }
 
