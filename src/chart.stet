@@ -6,13 +6,16 @@ import ./bits { Bits }
 import ./layout { Condition, GateId, Layout, Level }
 import ./world { ItemId }
 
+// The 64 crossings of each word of gates are followed by an empty one.
 pub const crossings_per_word = 65
 
+// What a player is near, once they've entered an area.
 pub data Vicinity<D: Bits, C: Bits> { gates: D.Mask, area: D.Mask, spots: C.Mask }
 
+// The vicinities of both sides of a gate, so it doesn't matter which side the player came from.
 pub data Crossing<D: Bits, C: Bits> { gates: D, areas: D, spots: C }
 
-// Each has a mask for the first clauses, and one for the second.
+// The clauses that a level meets, with a mask for the first clauses and one for the second.
 pub data Gain<D: Bits, C: Bits> { gates: [D.Mask; 2], spots: [C.Mask; 2] }
 
 pub data Chart<D: Bits, C: Bits> {
@@ -23,8 +26,7 @@ pub data Chart<D: Bits, C: Bits> {
   locks: D,
   locks_by_kind: List<D.Mask>,
 
-  // This joins the vicinities of each gate's two sides. Only fixed sets have it, since wide masks
-  // would repeat a large area for every gate. The gates of each word are followed by an empty one.
+  // Only fixed sets have these, since wide masks would repeat a large area for every gate.
   crossings: List<Crossing<D, C>>,
 }
 

@@ -40,7 +40,7 @@ pub fn Reach.new<D: Bits, C: Bits>(chart: Chart<D, C>) -> Reach<D, C> {
   reach
 }
 
-// This allocates nothing, as an assignment would.
+// Unlike an assignment, this allocates nothing.
 pub inline fn Reach.set_to(edit self, other: Reach<D, C>) {
   @areas.set_to(other.areas)
   @near_gates.set_to(other.near_gates)

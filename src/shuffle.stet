@@ -87,6 +87,9 @@ fn shuffle_once<D: Bits, C: Bits>(plan: Plan<D, C>, seed: u64, effort: Int) -> S
 }
 
 // It can be used for one seed after another, which saves making its lists again.
+//
+// `tests` counts the reachability tests, or sweeps, that the method asks for. One that's answered
+// from an earlier one counts too, so a shortcut never changes which game a seed gives.
 pub type Search<D: Bits, C: Bits> {
   plan: read Plan<D, C>,
   filler: Filler<D, C>,
@@ -146,9 +149,9 @@ fn Search.try_once(edit self, attempt: Attempt, effort: Int) -> Placement? {
 
   var placement = Placement(@plan.world), prices = @first_prices(attempt), repairs = 0
   @filler.clear()
-  @tests += 1
+  @tests += 1  // This is for the first prices.
   loop {
-    @tests += 2
+    @tests += 2  // These are for the goal, and for the items that are out of reach.
     if not @filler.set_prices(prices) { return none }
     @filler.lift_unreachable(edit placement)
 
