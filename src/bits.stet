@@ -190,6 +190,13 @@ pub inline fn Bits.is_empty(self) -> Bool {
   any_word == 0
 }
 
+// This is `==`, in a form that the compiler can build for every processor.
+pub inline fn Bits.has_same_members(self, other: Self) -> Bool {
+  var differences: u64 = 0
+  for at in 0..@word_count() { differences |= @word(at) ^ other.word(at) }
+  differences == 0
+}
+
 pub inline fn Bits.count(self) -> Size {
   var count = 0
   for at in 0..@word_count() { count += @word(at).count_ones() }

@@ -23,6 +23,7 @@ fn expect_like_lists<B: Bits>(size: Size, some_numbers: [u16], other_numbers: [u
   for n in right { rest.remove(n) }
   expect rest.members() == members.filter(n => not right.has(n))
   expect rest == bits.without(bits_of<B>(right, size))
+  expect rest.has_same_members(bits) == (rest.members() == members)
 
   var mask = B.empty_mask()
   for n in right { B.add_to_mask(edit mask, n) }

@@ -74,7 +74,7 @@ pub simd fn Filler.set_prices(edit self, prices: [Size]) -> Bool {
   affordable = copy @tolls.affordable
   @tolls.set(@chart.layout, prices)
   @ladder.clear()
-  if @tolls.affordable != affordable {
+  if not @tolls.affordable.has_same_members(affordable) {
     var reach = copy @equipped
     reach.pay_for(@tolls.affordable)
     reach.roam(@chart)
