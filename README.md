@@ -75,16 +75,31 @@ With seed 1, that world's guide is:
 | In src/ | |
 |-|-|
 | parse, line, world | Read the designer's file. |
-| logic, sweep, bits | Compile the needs into bitmasks, and test reachability in linear time. |
-| fill, placement | Put each item in a chest that can be reached without it. |
-| explore, prices | Look through the sets of opened doors for one that strands the player. |
+| layout, chart, bits | Merge the rooms that have open doors between them, and compile the needs into bitmasks. |
+| reach | Test reachability, on all the doors and chests at once. |
+| plan, outfit, prices | Work out what's the same for every seed, such as how many keys make a lock safe to open. |
+| fill, ladder, placement | Put each item in a chest that can be reached without it. |
+| explore, outlook, seen | Look through the sets of opened doors for one that strands the player. |
 | shuffle | Fill, explore, and repair the placement until nobody is stranded. |
 | guide, tour | Play one game in waves. |
-| survey, report, main | Run many seeds, and print the results. |
+| survey, waves, sightings | Run many seeds, and count each item's waves and chests without writing the guides. |
+| report, main | Read the options, and print the results. |
 
-On four cores, the island takes 2 seconds for 100,000 seeds, which is over 5 million reachability
-tests. One seed takes about 5 ms for a world of 250 rooms and 60 locks, and a second or two for one
-of 5,000 rooms and 1,200 locks.
+The search is built four times, for sets of four widths, and a world gets the narrowest that it
+fits. The widest has no limit. Few reachability tests start from nothing: most go on from an earlier
+one, or already have their answer. They all count alike, toward `--effort` and in a survey's total.
+
+| On four cores | Seeds | Tests | Time | Memory |
+|-|-|-|-|-|
+| The island | 500,000 | 26 million | 1.3 s | 3 MB |
+| 250 rooms and 60 locks, with the keys kept in their dungeons | 20,000 | 7 million | 0.7 s | 4 MB |
+| The same, with the keys anywhere | 20,000 | 11 million | 0.9 s | 4.5 MB |
+| 5,200 rooms and 1,200 locks | 1 | | 0.1 to 0.2 s | 14 MB |
+
+This times the second row, and `roaming=1` gives the third:
+
+    awk -v dungeons=12 -v rooms=20 -v roaming=0 -f test/big-world.awk > tmp/big.world
+    time tmp/treasure tmp/big.world --survey 20000
 
 The sets of doors can double with each lock, when many locks take the same key and there's no room
 for those keys ahead of them. Past about 18 such locks, the default effort runs out. A placement that
@@ -103,8 +118,15 @@ effort may still find one.
 **Checked on every run:**
 - No order of spending keys strands the player. The explorer that decides this isn't proved. It's
   tested on thousands of small random worlds, against a plain player who tries every order.
-- The guide reaches the goal and every item.
+- The guide reaches the goal and every item, and so does each game in a survey.
 
-**Only tested:** reading the file, the wording of the output, the survey's figures, that the masks
-agree with the needs, that a seed repeats, and that a world with a good placement gets one. That last
-is compared with trying every placement, on tiny worlds.
+**Only tested:**
+- Reading the file, the wording of the output, and that the masks agree with the needs.
+- That a world with a good placement gets one. That's compared with trying every placement, on tiny
+  worlds.
+- That the shortcuts change nothing. src/plain.tests has a plain search, which makes each test afresh
+  and without masks. For sets of each width, the program has to give the same placement or refusal,
+  after as many tests.
+- The survey's figures. A survey writes no guides, so what's proved of a guide doesn't cover its
+  waves. They're compared with the guide's.
+- That a seed repeats. test/answers.sh has checksums of a game and some surveys.
