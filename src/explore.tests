@@ -39,23 +39,8 @@ fn verdict_on(world: World, contents: [ItemId?], max_sweeps: Int = 100_000) -> F
   result
 }
 
-const two_doors = """
-  key 2 Key
-  room Hall
-    chest Near
-    chest Far
-  room Closet
-    chest Shelf
-  room Throne
-    chest Cushion
-  door Hall to Closet spends Key
-  door Hall to Throne spends Key
-  start Hall
-  goal Throne
-  """
-
 test "a key behind one of two doors is lost by opening the other" {
-  world = parse(two_doors)
+  world = parse(samples.two_doors)
   expect verdict_on(world, [0, 0, none, none]) == :winnable
   expect verdict_on(world, [0, none, 0, none])
     == :stranded(Stop { opened: [1], blocking: [0], found: 1 })
@@ -64,24 +49,24 @@ test "a key behind one of two doors is lost by opening the other" {
 }
 
 test "one key is enough for two doors into the same room" {
-  world = parse(two_doors.replace("Hall to Closet", "Hall to Throne"))
+  world = parse(samples.two_doors.replace("Hall to Closet", "Hall to Throne"))
   expect verdict_on(world, [0, none, none, 0]) == :winnable
 }
 
 test "a key can be wasted on a door between two rooms that are both open" {
-  world = parse(two_doors + "\ndoor Hall to Closet")
+  world = parse(samples.two_doors + "\ndoor Hall to Closet")
   expect verdict_on(world, [0, none, none, 0]) is :stranded(_)
 }
 
 test "a tool that's found too early lets a key be wasted" {
-  text = two_doors.replace("Closet spends", "Closet needs Hook spends") + "\nitem Hook"
+  text = samples.two_doors.replace("Closet spends", "Closet needs Hook spends") + "\nitem Hook"
   world = parse(text.replace("2 Key", "Key"))
   expect verdict_on(world, [0, none, none, 1]) == :winnable
   expect verdict_on(world, [0, 1, none, none]) is :stranded(_)
 }
 
 test "running out of sweeps isn't taken for an answer" {
-  expect verdict_on(parse(two_doors), [0, none, 0, none], max_sweeps: 1)
+  expect verdict_on(parse(samples.two_doors), [0, none, 0, none], max_sweeps: 1)
     == :undecided(Stop { opened: [], blocking: [0, 1], found: 1 })
 }
 

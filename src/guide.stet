@@ -1,25 +1,8 @@
 // Writes the spoiler guide, by playing one game that takes all it can in each wave.
+import ./atlas { Atlas }
 import ./placement { Placement }
 import ./tour { Tour }
 import ./world { ChestId, DoorId, RoomId, World }
-
-// What each room has in it.
-pub type Atlas { doors: List<List<DoorId>>, chests: List<List<ChestId>> }
-
-pub fn Atlas.new(world: World) -> Atlas {
-  var atlas = Atlas {
-    doors: List.filled(world.rooms.size, []),
-    chests: List.filled(world.rooms.size, []),
-  }
-
-  for id, door in world.doors {
-    atlas.doors[door.from].push(id)
-    atlas.doors[door.to].push(id)
-  }
-
-  for id, chest in world.chests { atlas.chests[chest.room].push(id) }
-  atlas
-}
 
 // The placement has to be one that the explorer accepted, so that any way of spending keys will do.
 pub fn guide(atlas: Atlas, placement: Placement) -> Tour {

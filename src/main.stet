@@ -2,7 +2,8 @@
 import cli
 import io
 import system
-import ./guide { Atlas, guide }
+import ./atlas { Atlas }
+import ./guide { guide }
 import ./parse { parse }
 import ./report
 import ./shuffle { GaveUp, Shuffler }

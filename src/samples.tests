@@ -62,6 +62,22 @@ pub fn random_contents(edit rng: Rng, world: World) -> List<ItemId?> {
   contents
 }
 
+// The smallest world with a choice in it.
+pub const two_doors = """
+  key 2 Key
+  room Hall
+    chest Near
+    chest Far
+  room Closet
+    chest Shelf
+  room Throne
+    chest Cushion
+  door Hall to Closet spends Key
+  door Hall to Throne spends Key
+  start Hall
+  goal Throne
+  """
+
 // Each room has one chest, which has to hold the tool for the next door.
 pub fn corridor(length: Size) -> Text {
   var text = "start Room0\ngoal Room{length}\n"

@@ -1,5 +1,6 @@
 import random
-import ./guide { Atlas, guide }
+import ./atlas { Atlas }
+import ./guide { guide }
 import ./parse { parse }
 import ./tour { Tour }
 

@@ -1,6 +1,7 @@
 import random
+import ./atlas { Atlas }
 import ./bits { Bits64, Bits128, Bits512, Wide }
-import ./guide { Atlas, guide }
+import ./guide { guide }
 import ./layout { Layout }
 import ./parse { parse }
 import ./samples

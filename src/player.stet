@@ -1,0 +1,215 @@
+// The referee's player, who stands for many games at once. It's proved that if one of those games
+// is stranded, then so is one of those that it stands for after each move.
+//
+// It never wastes a key on a lock between two rooms that it has entered. A real player gains
+// nothing by that, so may as well leave it to the end, which is where the referee allows for it.
+part proofs/player
+
+import ./atlas { Atlas }
+import ./marks { Marks }
+import ./rules { Opening }
+import ./world { Chest, ChestId, Door, DoorId, ItemId, Need, RoomId, World }
+
+// The placement that's being judged.
+pub data Case { world: read World, contents: [ItemId?], atlas: read Atlas }
+
+// `spent` counts the copies of each key that went on the way to these rooms.
+pub data Position { rooms: Marks, chests: Marks, spent: List<u32> }
+
+// `leads` has what's still shut in those rooms. It saves searching, and no proof relies on it.
+pub data Player { position: Position, found: List<Size>, leads: List<Opening> }
+
+pub fn Player.new(case: Case) -> Player {
+  claim result.is_valid(case)
+  claim if not rules.is_always_winnable(case.world, case.contents) {
+    result.position.is_at_risk(case)
+  }
+
+  world = case.world
+  position = Position {
+    rooms: Marks(world.rooms.size),
+    chests: Marks(world.chests.size),
+    spent: List.filled(world.items.size, 0),
+  }
+
+  var player = Player { position, found: List.filled(world.items.size, 0), leads: [] }
+  player.enter(case, world.start)
+  proof start_is_at_risk(case, player.position)
+  player
+}
+
+// Opens all that can be opened without a key.
+pub fn Player.settle(edit self, case: Case) {
+  proved require @is_valid(case)
+  claim @is_valid(case)
+  claim if (old self).position.is_at_risk(case) { @position.is_at_risk(case) }
+
+  var at: Size = 0, has_moved = false
+  while at < @leads.size or has_moved {
+    invariant @is_valid(case)
+    invariant if (old self).position.is_at_risk(case) { @position.is_at_risk(case) }
+
+    if at >= @leads.size {
+      (at, has_moved) = (0, false)
+      continue
+    }
+
+    is_open = match @leads[at] {
+      :door(id) => @try_door(case, id)
+      :chest(id) => @try_chest(case, id)
+    }
+
+    if is_open {
+      _ = @leads.swap_remove(at)
+      has_moved = true
+    } else {
+      at += 1
+    }
+  }
+}
+
+fn Player.try_door(edit self, case: Case, id: DoorId) -> Bool {
+  proved require @is_valid(case)
+  claim @is_valid(case)
+  claim if (old self).position.is_at_risk(case) { @position.is_at_risk(case) }
+
+  door = case.world.doors[id]
+  if @is_past(door) { return true }
+  if door.key is not none or not @is_facing(door) { return false }
+  @cross(case, door)
+  proof free_door_keeps_risk(case, old self, @position, id)
+  true
+}
+
+fn Player.try_chest(edit self, case: Case, id: ChestId) -> Bool {
+  proved require @is_valid(case)
+  claim @is_valid(case)
+  claim if (old self).position.is_at_risk(case) { @position.is_at_risk(case) }
+
+  if @position.chests.has(id) { return true }
+  if not @can_reach(case.world.chests[id]) { return false }
+  @position.chests.add(id)
+  if case.contents[id] is some(item) { @found[item] += 1 }
+  proof loot_is_counted(case, (old self).position, @position, id)
+  proof chest_keeps_risk(case, old self, @position, id)
+  true
+}
+
+pub fn Player.unlock(edit self, case: Case, id: DoorId) {
+  proved require @is_valid(case)
+  claim @is_valid(case)
+  claim if (old self).position.is_at_risk_by(case, id) { @position.is_at_risk(case) }
+
+  door = case.world.doors[id]
+  key = door.key else panic("only a lock is unlocked")
+  @cross(case, door)
+  @position.spent[key] += 1
+  proof lock_keeps_risk(case, (old self).position, @position, id, key)
+}
+
+fn Player.cross(edit self, case: Case, door: Door) {
+  claim @position.is_through((old self).position, door)
+  claim @found == old @found, @position.spent == old @position.spent
+
+  @enter(case, door.from)
+  @enter(case, door.to)
+}
+
+fn Player.enter(edit self, case: Case, room: RoomId) {
+  claim every other: Int {
+    @position.rooms.holds(other) == (other == room or (old self).position.rooms.holds(other))
+  }
+
+  claim @found == old @found, @position.spent == old @position.spent
+  claim @position.chests == old @position.chests
+
+  if @position.rooms.has(room) { return }
+  @position.rooms.add(room)
+  for door in case.atlas.doors[room] { @leads.push(:door(door)) }
+  for chest in case.atlas.chests[room] { @leads.push(:chest(chest)) }
+}
+
+pub fn Player.has_won(self, case: Case) -> Bool {
+  proved require @is_valid(case)
+  claim if result { not @position.is_at_risk(case) }
+
+  goal = case.world.goal
+  if not @position.rooms.has(goal.room) or not @meets(goal.need) { return false }
+  for chest, held in case.contents {
+    if held is not none and not @position.chests.has(chest) { return false }
+  }
+
+  proof winner_is_safe(case, self)
+  true
+}
+
+// Returns the locks that a game could go on by, or none if it could end here.
+pub fn Player.choices(self, case: Case) -> List<DoorId>? {
+  proved require @is_valid(case)
+  claim if result is some(locks) and @position.is_at_risk(case) {
+    any id in locks { @position.is_at_risk_by(case, id) }
+  }
+
+  world = case.world
+  for id, chest in world.chests {
+    if not @position.chests.has(id) and @can_reach(chest) { return none }
+  }
+
+  var locks = List<DoorId>()
+  for id, door in world.doors {
+    invariant every earlier in 0..id { @is_listed(world, locks, earlier) }
+
+    if @is_past(door) or not @is_facing(door) { continue }
+    key = try door.key
+    if @position.spent[key] < @found[key] { locks.push(id) }
+  }
+
+  sure = try locks.first_where(id => @must_open(world, id))
+  proof some_choice_is_at_risk(case, self, locks, sure)
+  locks
+}
+
+// Says whether there's a key for this lock, however many are wasted in the rooms behind the player.
+fn Player.must_open(self, world: World, lock: DoorId) -> Bool {
+  claim if result { @is_sure_of(world, lock) }
+
+  door = world.doors[lock]
+  key = door.key else return false
+  if @is_past(door) or not @is_facing(door) { return false }
+  var wasted = 0
+  for id, other in world.doors {
+    invariant wasted == range_list(0, id).count(earlier => @could_waste(world, earlier, key))
+
+    if other.key == key and @is_past(other) and @is_facing(other) { wasted += 1 }
+  }
+
+  wasted < @found[key]
+}
+
+inline fn Player.is_past(self, door: Door) -> Bool {
+  claim result == @position.surrounds(door)
+
+  @position.rooms.has(door.from) and @position.rooms.has(door.to)
+}
+
+inline fn Player.is_facing(self, door: Door) -> Bool {
+  claim result == @faces(door)
+
+  (@position.rooms.has(door.from) or @position.rooms.has(door.to)) and @meets(door.need)
+}
+
+inline fn Player.can_reach(self, chest: Chest) -> Bool {
+  claim result == @reaches(chest)
+
+  @position.rooms.has(chest.room) and @meets(chest.need)
+}
+
+fn Player.meets(self, need: Need) -> Bool {
+  claim result == rules.is_met(need, @found)
+
+  match need {
+    :carrying(item, copies) => @found[item] >= copies
+    :all_of(parts) => parts.all(part => @meets(part))
+    :any_of(parts) => parts.any(part => @meets(part))
+  }
+}

@@ -1,0 +1,476 @@
+// Why the player's moves never lose sight of a stranded game.
+//
+// Each lemma takes one stranded game, and leaves it as it is. The player stays inside what that
+// game opens in the end, though it may go in another order.
+part of player
+
+pub spec fn Player.is_valid(self, case: Case) -> Bool {
+  @position.rooms.holds(case.world.start)
+    and @found.size == case.world.items.size
+    and every item, copies in @found { copies == found_in(case.contents, @position.chests, item) }
+}
+
+// Some stranded game could go on from here.
+pub spec fn Position.is_at_risk(self, case: Case) -> Bool {
+  opaque
+
+  any game: List<Opening> { @trails(case, game) }
+}
+
+// Some stranded game could go on from here by opening this lock.
+pub spec fn Position.is_at_risk_by(self, case: Case, lock: Int) -> Bool {
+  opaque
+
+  any game: List<Opening> { @trails(case, game) and @may_open_early(case, game, lock) }
+}
+
+// The stranded game opens all that the player has, and the player's spending leaves it a key for
+// each further lock.
+spec fn Position.trails(self, case: Case, game: [Opening]) -> Bool {
+  rules.is_stranded(case.world, case.contents, game)
+    and (every room: Int {
+      if @rooms.holds(room) { rules.has_entered(case.world, game, room) }
+    })
+    and (every id: Int {
+      if @chests.holds(id) { rules.has_opened_chest(game, id) }
+    })
+    and every turn in 0..game.size { @leaves_a_key(case, game, turn) }
+}
+
+spec fn Position.leaves_a_key(self, case: Case, game: [Opening], turn: Int) -> Bool {
+  opaque
+
+  key = @further_key(case.world, game, turn) else return true
+  keys = max(found_in(case.contents, @chests, key), rules.found(case.contents, game[..turn], key))
+  @spent_of(key) + @spent_further(case.world, game[..turn], key) < keys
+}
+
+// The game opens this lock, and the player has keys for all the others of its kind that come first.
+spec fn Position.may_open_early(self, case: Case, game: [Opening], lock: Int) -> Bool {
+  case.world.doors.get(lock) is some(door)
+    and door.key is some(key)
+    and not @surrounds(door)
+    and rules.has_opened_door(game, lock)
+    and every turn in 0..game.size {
+      if @further_key(case.world, game, turn) == key
+          and not rules.has_opened_door(game[..turn + 1], lock) {
+        @spent_of(key) + @spent_further(case.world, game[..turn], key) + 1
+          < found_in(case.contents, @chests, key)
+      }
+    }
+}
+
+// Returns the key that the game spends on this turn, if it's on a lock that the player isn't past.
+spec fn Position.further_key(self, world: World, game: [Opening], turn: Int) -> ItemId? {
+  :door(id) = try game.get(turn) else return none
+  door = try world.doors.get(id)
+  if @surrounds(door) { none } else { door.key }
+}
+
+spec fn Position.spent_further(self, world: World, game: [Opening], key: Int) -> Int {
+  range_list(0, world.doors.size)
+    .count(id => rules.has_opened_door(game, id) and @is_further(world, id, key))
+}
+
+spec fn Position.is_further(self, world: World, id: Int, key: Int) -> Bool {
+  rules.spends(world, id, key) and not @surrounds(world.doors[id])
+}
+
+spec fn Position.spent_of(self, key: Int) -> Int { @spent.get(key) else 0 }
+
+spec fn found_in(contents: [ItemId?], chests: Marks, item: Int) -> Int {
+  range_list(0, contents.size).count(id => chests.holds(id) and rules.holds(contents, id, item))
+}
+
+spec fn Position.surrounds(self, door: Door) -> Bool {
+  @rooms.holds(door.from) and @rooms.holds(door.to)
+}
+
+spec fn Position.is_through(self, before: Position, door: Door) -> Bool {
+  @chests == before.chests and every room: Int {
+    @rooms.holds(room) == (before.rooms.holds(room) or room == door.from or room == door.to)
+  }
+}
+
+spec fn Position.includes(self, other: Position) -> Bool {
+  (every room: Int {
+    if other.rooms.holds(room) { @rooms.holds(room) }
+  })
+    and every id: Int {
+      if other.chests.holds(id) { @chests.holds(id) }
+    }
+}
+
+spec fn Player.faces(self, door: Door) -> Bool {
+  (@position.rooms.holds(door.from) or @position.rooms.holds(door.to))
+    and rules.is_met(door.need, @found)
+}
+
+spec fn Player.reaches(self, chest: Chest) -> Bool {
+  @position.rooms.holds(chest.room) and rules.is_met(chest.need, @found)
+}
+
+// If this door is a way on, then it's a lock, and it's in the list unless there's no key for it.
+spec fn Player.is_listed(self, world: World, locks: [DoorId], id: Int) -> Bool {
+  door = world.doors.get(id) else return true
+  if @position.surrounds(door) or not @faces(door) { return true }
+  door.key is some(key)
+    and key < @found.size
+    and (@position.spent_of(key) >= @found[key] or any lock in locks { lock == id })
+}
+
+spec fn Player.could_waste(self, world: World, id: Int, key: Int) -> Bool {
+  rules.spends(world, id, key) and @position.surrounds(world.doors[id]) and @faces(world.doors[id])
+}
+
+spec fn Player.is_sure_of(self, world: World, lock: Int) -> Bool {
+  world.doors.get(lock) is some(door)
+    and door.key is some(key)
+    and @faces(door)
+    and not @position.surrounds(door)
+    and key < @found.size
+    and range_list(0, world.doors.size).count(id => @could_waste(world, id, key)) < @found[key]
+}
+
+proof fn more_meets_more(need: Need, less: [Int], more: [Int]) {
+  require less.size == more.size, every item in 0..less.size { less[item] <= more[item] }
+  claim if rules.is_met(need, less) { rules.is_met(need, more) }
+
+  match need {
+    :carrying(_, _) => {}
+    :all_of(parts) | :any_of(parts) => prove every part in parts {
+      if rules.is_met(part, less) { rules.is_met(part, more) }
+    } by {
+      more_meets_more(part, less, more)
+    }
+  }
+}
+
+// Whatever need the player meets, the game does in the end.
+proof fn game_has_more(case: Case, player: Player, game: [Opening], need: Need) {
+  require player.is_valid(case), player.position.trails(case, game)
+  claim every item, copies in player.found { copies <= rules.found(case.contents, game, item) }
+  claim if rules.is_met(need, player.found) {
+    rules.is_met(need, rules.bag(case.world, case.contents, game))
+  }
+
+  prove every item, copies in player.found { copies <= rules.found(case.contents, game, item) }
+
+  more_meets_more(need, player.found, rules.bag(case.world, case.contents, game))
+}
+
+proof fn start_is_at_risk(case: Case, start: Position) {
+  require every room: Int { start.rooms.holds(room) == (room == case.world.start) }
+  require every id: Int { not start.chests.holds(id) }
+  require every count in start.spent { count == 0 }
+  claim if not rules.is_always_winnable(case.world, case.contents) { start.is_at_risk(case) }
+
+  prove every game: List<Opening> {
+    if rules.is_stranded(case.world, case.contents, game) { start.trails(case, game) }
+  } by {
+    prove every turn in 0..game.size { start.leaves_a_key(case, game, turn) } by {
+      if start.further_key(case.world, game, turn) is some(key) {
+        prove start.spent_further(case.world, game[..turn], key)
+          <= rules.spent(case.world, game[..turn], key)
+        prove rules.spent(case.world, game[..turn], key)
+          < rules.found(case.contents, game[..turn], key)
+      }
+    }
+  }
+}
+
+// Going further for nothing leaves a key wherever there was one.
+proof fn growing_leaves_keys(case: Case, before: Position, after: Position, game: [Opening]) {
+  require before.trails(case, game), after.includes(before)
+  require every key: Int { after.spent_of(key) <= before.spent_of(key) }
+  claim every turn in 0..game.size { after.leaves_a_key(case, game, turn) } by {
+    if after.further_key(case.world, game, turn) is some(key) {
+      prove before.leaves_a_key(case, game, turn)
+      prove before.further_key(case.world, game, turn) == key
+      prove after.spent_further(case.world, game[..turn], key)
+        <= before.spent_further(case.world, game[..turn], key)
+      prove found_in(case.contents, before.chests, key)
+        <= found_in(case.contents, after.chests, key)
+    }
+  }
+}
+
+proof fn free_door_keeps_risk(case: Case, before: Player, after: Position, id: DoorId) {
+  require before.is_valid(case), id < case.world.doors.size
+  require case.world.doors[id].key is none, before.faces(case.world.doors[id])
+  require after.is_through(before.position, case.world.doors[id]),
+    after.spent == before.position.spent
+  claim if before.position.is_at_risk(case) { after.is_at_risk(case) }
+
+  prove every game: List<Opening> {
+    if before.position.trails(case, game) { after.trails(case, game) }
+  } by {
+    game_has_more(case, before, game, case.world.doors[id].need)
+    prove not rules.can_open_door(case.world, case.contents, game, id)
+    prove rules.has_opened_door(game, id)
+    growing_leaves_keys(case, before.position, after, game)
+  }
+}
+
+proof fn loot_is_counted(case: Case, before: Position, after: Position, id: ChestId) {
+  require id < case.contents.size, not before.chests.holds(id)
+  require every other: Int {
+    after.chests.holds(other) == (other == id or before.chests.holds(other))
+  }
+
+  claim every item: Int {
+    found_in(case.contents, after.chests, item)
+      == found_in(case.contents, before.chests, item) + Int(rules.holds(case.contents, id, item))
+  } by {
+    count_differs_at(
+      range_list(0, case.contents.size),
+      id,
+      each => after.chests.holds(each) and rules.holds(case.contents, each, item),
+      each => before.chests.holds(each) and rules.holds(case.contents, each, item),
+    )
+  }
+}
+
+proof fn chest_keeps_risk(case: Case, before: Player, after: Position, id: ChestId) {
+  require before.is_valid(case), id < case.world.chests.size, before.reaches(case.world.chests[id])
+  require every other: Int {
+    after.chests.holds(other) == (other == id or before.position.chests.holds(other))
+  }
+
+  require after.rooms == before.position.rooms, after.spent == before.position.spent
+  claim if before.position.is_at_risk(case) { after.is_at_risk(case) }
+
+  prove every game: List<Opening> {
+    if before.position.trails(case, game) { after.trails(case, game) }
+  } by {
+    game_has_more(case, before, game, case.world.chests[id].need)
+    prove not rules.can_open_chest(case.world, case.contents, game, id)
+    prove rules.has_opened_chest(game, id)
+    growing_leaves_keys(case, before.position, after, game)
+  }
+}
+
+proof fn lock_keeps_risk(case: Case, before: Position, after: Position, lock: DoorId, key: ItemId) {
+  require rules.spends(case.world, lock, key), after.is_through(before, case.world.doors[lock])
+  require every other: Int {
+    after.spent_of(other) <= before.spent_of(other) + Int(other == key)
+  }
+
+  claim if before.is_at_risk_by(case, lock) { after.is_at_risk(case) }
+
+  prove every game: List<Opening> {
+    if before.trails(case, game) and before.may_open_early(case, game, lock) {
+      after.trails(case, game)
+    }
+  } by {
+    prove every turn in 0..game.size { after.leaves_a_key(case, game, turn) } by {
+      lock_leaves_a_key(case, before, after, lock, key, game, turn)
+    }
+  }
+}
+
+// Once the game has opened the lock too, they've spent the same key on it.
+proof fn lock_leaves_a_key(
+  case: Case,
+  before: Position,
+  after: Position,
+  lock: DoorId,
+  key: ItemId,
+  game: [Opening],
+  turn: Int,
+) {
+  require rules.spends(case.world, lock, key), after.is_through(before, case.world.doors[lock])
+  require every other: Int {
+    after.spent_of(other) <= before.spent_of(other) + Int(other == key)
+  }
+
+  require 0 <= turn < game.size,
+    before.leaves_a_key(case, game, turn),
+    before.may_open_early(case, game, lock)
+  claim after.leaves_a_key(case, game, turn)
+
+  (world, so_far) = (case.world, game[..turn])
+  if after.further_key(world, game, turn) is some(next) {
+    prove before.further_key(world, game, turn) == next
+    prove after.spent_further(world, so_far, next) <= before.spent_further(world, so_far, next)
+    if next == key and rules.has_opened_door(so_far, lock) {
+      fewer_count(
+        world.doors.size,
+        lock,
+        id => rules.has_opened_door(so_far, id) and after.is_further(world, id, key),
+        id => rules.has_opened_door(so_far, id) and before.is_further(world, id, key),
+      )
+    } else if next == key {
+      prove not rules.has_opened_door(game[..turn + 1], lock)
+    }
+  }
+}
+
+proof fn fewer_count(size: Int, at: Int, f: fn(Int) -> Bool, g: fn(Int) -> Bool) {
+  require every n in 0..size {
+    if f(n) { g(n) }
+  }
+
+  require 0 <= at < size, g(at), not f(at)
+  claim range_list(0, size).count(f) < range_list(0, size).count(g)
+
+  count_differs_at(range_list(0, size), at, n => f(n) or n == at, f)
+  prove range_list(0, size).count(n => f(n) or n == at) <= range_list(0, size).count(g)
+}
+
+proof fn winner_is_safe(case: Case, player: Player) {
+  require player.is_valid(case)
+  require player.position.rooms.holds(case.world.goal.room),
+    rules.is_met(case.world.goal.need, player.found)
+  require every chest, held in case.contents { held is none or player.position.chests.holds(chest) }
+  claim not player.position.is_at_risk(case)
+
+  prove every game: List<Opening> { not player.position.trails(case, game) } by {
+    game_has_more(case, player, game, case.world.goal.need)
+  }
+}
+
+// The player has all that the game has opened.
+spec fn Player.covers(self, world: World, game: [Opening]) -> Bool {
+  (every id: Int {
+    if rules.has_opened_chest(game, id) { @position.chests.holds(id) }
+  })
+    and every id, door in world.doors {
+      if rules.has_opened_door(game, id) { @position.surrounds(door) and @faces(door) }
+    }
+}
+
+proof fn player_has_more(case: Case, player: Player, game: [Opening], need: Need) {
+  require player.is_valid(case), player.covers(case.world, game)
+  claim every item, copies in player.found { rules.found(case.contents, game, item) <= copies }
+  claim if rules.is_met(need, rules.bag(case.world, case.contents, game)) {
+    rules.is_met(need, player.found)
+  }
+
+  claim every room: Int {
+    if rules.has_entered(case.world, game, room) { player.position.rooms.holds(room) }
+  }
+
+  prove every item, copies in player.found { rules.found(case.contents, game, item) <= copies }
+
+  more_meets_more(need, rules.bag(case.world, case.contents, game), player.found)
+}
+
+// The player has opened all that needs no key, and `locks` has the ways on.
+spec fn Player.is_bounded_by(self, world: World, locks: [DoorId]) -> Bool {
+  (every id, chest in world.chests {
+    if @reaches(chest) { @position.chests.holds(id) }
+  }) and every id in 0..world.doors.size { @is_listed(world, locks, id) }
+}
+
+// A game stays behind the player until it opens a further lock.
+proof fn stays_behind(case: Case, player: Player, locks: [DoorId], game: [Opening], turns: Int) {
+  require player.is_valid(case), player.is_bounded_by(case.world, locks)
+  require rules.is_legal(case.world, case.contents, game), 0 <= turns <= game.size
+  require every turn in 0..turns { player.position.further_key(case.world, game, turn) is none }
+  decreases turns
+  claim player.covers(case.world, game[..turns])
+
+  if turns == 0 { return }
+  (world, last) = (case.world, turns - 1)
+  stays_behind(case, player, locks, game, last)
+  one_more_turn(game, last)
+  if game[last] is :door(id) {
+    prove rules.can_open_door(world, case.contents, game[..last], id)
+    player_has_more(case, player, game[..last], world.doors[id].need)
+    prove player.is_listed(world, locks, id)
+    prove player.position.further_key(world, game, last) is none
+  }
+
+  if game[last] is :chest(id) {
+    prove rules.can_open_chest(world, case.contents, game[..last], id)
+    player_has_more(case, player, game[..last], world.chests[id].need)
+  }
+}
+
+proof fn one_more_turn(game: [Opening], turn: Int) {
+  require 0 <= turn < game.size
+  claim every id: Int {
+    rules.has_opened_door(game[..turn + 1], id)
+      == (rules.has_opened_door(game[..turn], id) or game[turn] is :door(opened) and opened == id)
+  }
+
+  claim every id: Int {
+    rules.has_opened_chest(game[..turn + 1], id)
+      == (rules.has_opened_chest(game[..turn], id) or game[turn] is :chest(opened) and opened == id)
+  }
+}
+
+proof fn some_choice_is_at_risk(case: Case, player: Player, locks: [DoorId], sure: DoorId) {
+  require player.is_valid(case),
+    player.is_bounded_by(case.world, locks),
+    player.is_sure_of(case.world, sure)
+  claim if player.position.is_at_risk(case) {
+    any id in locks { player.position.is_at_risk_by(case, id) }
+  }
+
+  prove every game: List<Opening> {
+    if player.position.trails(case, game) {
+      any id in locks { player.position.is_at_risk_by(case, id) }
+    }
+  } by {
+    first = range_list(0, game.size)
+      .find_where(turn => player.position.further_key(case.world, game, turn) is not none)
+    if first is some(turn) {
+      prove every earlier in 0..turn { range_list(0, game.size)[earlier] == earlier }
+      first_lock_is_a_choice(case, player, locks, game, turn)
+    } else {
+      prove every turn in 0..game.size { range_list(0, game.size)[turn] == turn }
+      stays_behind(case, player, locks, game, game.size)
+      prove game[..game.size] == game
+      sure_lock_is_opened(case, player, game, sure)
+    }
+  }
+}
+
+proof fn first_lock_is_a_choice(
+  case: Case,
+  player: Player,
+  locks: [DoorId],
+  game: [Opening],
+  turn: Int,
+) {
+  require player.is_valid(case),
+    player.is_bounded_by(case.world, locks),
+    player.position.trails(case, game)
+  require player.position.further_key(case.world, game, turn) is not none
+  require every earlier in 0..turn {
+    player.position.further_key(case.world, game, earlier) is none
+  }
+
+  claim game[turn] is :door(id) and locks.has(id) and player.position.may_open_early(case, game, id)
+
+  world = case.world
+  if game[turn] is :door(id) and world.doors[id].key is some(key) {
+    stays_behind(case, player, locks, game, turn)
+    prove rules.can_open_door(world, case.contents, game[..turn], id)
+    player_has_more(case, player, game[..turn], world.doors[id].need)
+    prove player.is_listed(world, locks, id)
+    prove player.position.leaves_a_key(case, game, turn)
+    prove player.position.spent_of(key) < player.found[key]
+    prove every later in turn..game.size { rules.has_opened_door(game[..later + 1], id) } by {
+      prove game[..later + 1][turn] == game[turn]
+    }
+  }
+}
+
+// A game that got no further than the player would still have a key for this lock.
+proof fn sure_lock_is_opened(case: Case, player: Player, game: [Opening], lock: DoorId) {
+  require player.is_valid(case),
+    player.is_sure_of(case.world, lock),
+    player.position.trails(case, game)
+  claim not player.covers(case.world, game)
+
+  world = case.world
+  if player.covers(world, game) and world.doors[lock].key is some(key) {
+    game_has_more(case, player, game, world.doors[lock].need)
+    prove rules.spent(world, game, key)
+      <= range_list(0, world.doors.size).count(id => player.could_waste(world, id, key))
+    prove rules.can_open_door(world, case.contents, game, lock)
+  }
+}

@@ -1,0 +1,31 @@
+// The proof only says that what the referee approves is safe. These show that it approves all that
+// is.
+import random
+import ./model
+import ./parse { parse }
+import ./samples
+
+test "a key can be spent on the wrong door, or wasted on one between two open rooms" {
+  world = parse(samples.two_doors)
+  expect approves(world, [0, 0, none, none])
+  expect not approves(world, [0, none, 0, none])
+
+  with_way_round = parse(samples.two_doors + "\ndoor Hall to Closet")
+  expect approves(with_way_round, [0, none, 0, none])
+  expect not approves(with_way_round, [0, none, none, 0])
+}
+
+test "it approves just the placements in which the plain player finishes every game" {
+  var rng = random.new(8), approved = 0
+  for _ in 0..3000 {
+    world = samples.random_world(edit rng, samples.small)
+    for _ in 0..5 {
+      contents = samples.random_contents(edit rng, world)
+      is_approved = approves(world, contents)
+      expect is_approved == model.always_finishes(world, contents)
+      approved += Int(is_approved)
+    }
+  }
+
+  expect 1000 < approved < 14_000
+}
