@@ -3,15 +3,16 @@
 //
 // It never wastes a key on a lock between two rooms that it has entered. A real player gains
 // nothing by that, so may as well leave it to the end, which is where the referee allows for it.
-part proofs/player
+part proofs/player, proofs/safe_locks
 
 import ./atlas { Atlas }
+import ./fences { Fences }
 import ./marks { Marks }
 import ./rules { Opening }
 import ./world { Chest, ChestId, Door, DoorId, ItemId, Need, RoomId, World }
 
 // The placement that's being judged.
-pub data Case { world: read World, contents: [ItemId?], atlas: read Atlas }
+pub data Case { world: read World, contents: [ItemId?], atlas: read Atlas, fences: read Fences }
 
 // `spent` counts the copies of each key that went on the way to these rooms.
 pub data Position { rooms: Marks, chests: Marks, spent: List<u32> }
@@ -20,6 +21,7 @@ pub data Position { rooms: Marks, chests: Marks, spent: List<u32> }
 pub data Player { position: Position, found: List<Size>, leads: List<Opening> }
 
 pub fn Player.new(case: Case) -> Player {
+  proved require case.fences.fits(case.world)
   claim result.is_valid(case)
   claim if not rules.is_always_winnable(case.world, case.contents) {
     result.position.is_at_risk(case)
@@ -34,11 +36,12 @@ pub fn Player.new(case: Case) -> Player {
 
   var player = Player { position, found: List.filled(world.items.size, 0), leads: [] }
   player.enter(case, world.start)
+  proof start_is_fenced(case, player.position)
   proof start_is_at_risk(case, player.position)
   player
 }
 
-// Opens all that can be opened without a key.
+// Opens all that needs no key, and each lock whose safe price has been found.
 pub fn Player.settle(edit self, case: Case) {
   proved require @is_valid(case)
   claim @is_valid(case)
@@ -66,6 +69,26 @@ pub fn Player.settle(edit self, case: Case) {
       at += 1
     }
   }
+
+  @forget_spending(case)
+}
+
+// Once every lock of a kind is safe, it no longer matters how many of its keys were spent. Without
+// that count, more games come to the same position.
+fn Player.forget_spending(edit self, case: Case) {
+  proved require @is_valid(case)
+  claim @is_valid(case)
+  claim if (old self).position.is_at_risk(case) { @position.is_at_risk(case) }
+
+  for key, price in case.fences.dearest {
+    invariant every other: Int {
+      @position.spent_of(other) <= (old self).position.spent_of(other)
+    }
+
+    if @found[key] >= price { @position.spent[key] = 0 }
+  }
+
+  proof less_spending_keeps_risk(case, (old self).position, @position)
 }
 
 fn Player.try_door(edit self, case: Case, id: DoorId) -> Bool {
@@ -75,9 +98,16 @@ fn Player.try_door(edit self, case: Case, id: DoorId) -> Bool {
 
   door = case.world.doors[id]
   if @is_past(door) { return true }
-  if door.key is not none or not @is_facing(door) { return false }
-  @cross(case, door)
-  proof free_door_keeps_risk(case, old self, @position, id)
+  if door.key is some(key) and @found[key] < case.fences.prices[id] { return false }
+  if not @is_facing(door) { return false }
+  if door.key is some(key) {
+    proof safe_lock_is_opened(case, self, id, key)
+    @unlock(case, id)
+  } else {
+    @cross(case, id)
+    proof free_door_keeps_risk(case, old self, @position, id)
+  }
+
   true
 }
 
@@ -102,17 +132,22 @@ pub fn Player.unlock(edit self, case: Case, id: DoorId) {
 
   door = case.world.doors[id]
   key = door.key else panic("only a lock is unlocked")
-  @cross(case, door)
+  if @is_past(door) or not @is_facing(door) { panic("only a way on is unlocked") }
+  @cross(case, id)
   @position.spent[key] += 1
+  proof spending_is_fenced(case, (old self).position, @position, id, key)
   proof lock_keeps_risk(case, (old self).position, @position, id, key)
 }
 
-fn Player.cross(edit self, case: Case, door: Door) {
-  claim @position.is_through((old self).position, door)
+fn Player.cross(edit self, case: Case, id: DoorId) {
+  proved require @is_valid(case), id < case.world.doors.size, @faces(case.world.doors[id])
+  claim @is_valid(case), @position.is_through((old self).position, case.world.doors[id])
   claim @found == old @found, @position.spent == old @position.spent
 
+  door = case.world.doors[id]
   @enter(case, door.from)
   @enter(case, door.to)
+  proof crossing_is_fenced(case, (old self).position, @position, id)
 }
 
 fn Player.enter(edit self, case: Case, room: RoomId) {

@@ -1,6 +1,7 @@
 // Confirms that no order of spending keys can strand the player. The explorer decides the same much
 // sooner, but this is proved, and works from the designer's own words and not the masks.
 import ./atlas { Atlas }
+import ./fences { Fences }
 import ./player { Case, Player, Position }
 import ./rules { is_always_winnable }
 import ./world { ItemId, World }
@@ -9,7 +10,8 @@ pub fn approves(world: World, contents: [ItemId?]) -> Bool {
   claim if result { is_always_winnable(world, contents) }
 
   atlas = Atlas(world)
-  case = Case { world, contents, atlas }
+  fences = Fences(world, atlas)
+  case = Case { world, contents, atlas, fences }
   var cleared = Set<Position>()
   clears(case, Player(case), edit cleared)
 }

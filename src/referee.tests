@@ -15,6 +15,12 @@ test "a key can be spent on the wrong door, or wasted on one between two open ro
   expect not approves(with_way_round, [0, none, none, 0])
 }
 
+test "locks aren't a choice once there are keys for all that they could lose a key to" {
+  world =
+    parse(samples.hub(60, keys: 61, hall_chests: 60) + "room End\ndoor Side0 to End spends Key")
+  expect approves(world, List<ItemId?>.filled_by(120, chest => if chest < 61 { 0 } else { none }))
+}
+
 test "it approves just the placements in which the plain player finishes every game" {
   var rng = random.new(8), approved = 0
   for _ in 0..3000 {

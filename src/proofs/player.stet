@@ -6,6 +6,9 @@ part of player
 
 pub spec fn Player.is_valid(self, case: Case) -> Bool {
   @position.rooms.holds(case.world.start)
+    and case.fences.fits(case.world)
+    and is_fenced(case, @position.rooms)
+    and has_paid(case.world, @position.rooms, @position.spent)
     and @found.size == case.world.items.size
     and every item, copies in @found { copies == found_in(case.contents, @position.chests, item) }
 }
@@ -192,6 +195,21 @@ proof fn growing_leaves_keys(case: Case, before: Position, after: Position, game
       prove found_in(case.contents, before.chests, key)
         <= found_in(case.contents, after.chests, key)
     }
+  }
+}
+
+proof fn less_spending_keeps_risk(case: Case, before: Position, after: Position) {
+  require after.rooms == before.rooms, after.chests == before.chests
+  require every key: Int { after.spent_of(key) <= before.spent_of(key) }
+  claim if before.is_at_risk(case) { after.is_at_risk(case) }
+  claim if has_paid(case.world, before.rooms, before.spent) {
+    has_paid(case.world, after.rooms, after.spent)
+  }
+
+  prove every game: List<Opening> {
+    if before.trails(case, game) { after.trails(case, game) }
+  } by {
+    growing_leaves_keys(case, before, after, game)
   }
 }
 

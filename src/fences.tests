@@ -1,0 +1,25 @@
+import random
+import ./bits { Bits, Wide }
+import ./chart { Chart }
+import ./layout { Layout }
+import ./outfit { equipped }
+import ./parse { parse }
+import ./prices { locks_behind, safe_prices }
+import ./samples
+
+// The fences are proved to be safe, so this vouches for the search's prices too. And a referee with
+// higher ones could take far longer than the explorer did.
+test "the fences' prices are the search's safe prices" (seed: u64) {
+  var rng = random.new(seed)
+  var world = samples.random_world(edit rng, each(samples.small, samples.large))
+  world.start = rng.below(world.rooms.size)
+  chart = Chart<Wide, Wide>(Layout(world))
+  fences = Fences(world, Atlas(world))
+  expect chart.locks.members().map(lock => fences.prices[chart.layout.gates[lock].door])
+    == safe_prices(chart, locks_behind(chart, equipped(chart)))
+}
+
+test "a lock that can never be reached adds nothing to a price" {
+  world = parse(samples.two_doors + "\nroom Isle\nroom Cave\ndoor Isle to Cave spends Key")
+  expect Fences(world, Atlas(world)).prices[..2] == [2, 2]
+}
