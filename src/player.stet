@@ -3,7 +3,7 @@
 //
 // It never wastes a key on a lock between two rooms that it has entered. A real player gains
 // nothing by that, so may as well leave it to the end, which is where the referee allows for it.
-part proofs/player, proofs/safe_locks
+part proofs/player, proofs/safe_locks, proofs/choices
 
 import ./atlas { Atlas }
 import ./fences { Fences }
@@ -11,14 +11,27 @@ import ./marks { Marks }
 import ./rules { Opening }
 import ./world { Chest, ChestId, Door, DoorId, ItemId, Need, RoomId, World }
 
-// The placement that's being judged.
-pub data Case { world: read World, contents: [ItemId?], atlas: read Atlas, fences: read Fences }
+// The placement that's being judged. `hoped_prices` has an entry for each door.
+pub data Case {
+  world: read World,
+  contents: [ItemId?],
+  atlas: read Atlas,
+  fences: read Fences,
+  hoped_prices: [Size],
+}
 
 // `spent` counts the copies of each key that went on the way to these rooms.
 pub data Position { rooms: Marks, chests: Marks, spent: List<u32> }
 
 // `leads` has what's still shut in those rooms. It saves searching, and no proof relies on it.
 pub data Player { position: Position, found: List<Size>, leads: List<Opening> }
+
+// How far a game could get before it opens a further lock that takes the `only` key. With no such
+// key, it's about all the locks.
+data Preview { player: read Player, only: ItemId? }
+
+// A player who's looking ahead spends nothing, and opens any lock that it has found a key for.
+type Pace = playing | looking_ahead(shut: ItemId)
 
 pub fn Player.new(case: Case) -> Player {
   proved require case.fences.fits(case.world)
@@ -47,10 +60,21 @@ pub fn Player.settle(edit self, case: Case) {
   claim @is_valid(case)
   claim if (old self).position.is_at_risk(case) { @position.is_at_risk(case) }
 
+  @follow_leads(case, :playing)
+  @forget_spending(case)
+}
+
+fn Player.follow_leads(edit self, case: Case, pace: Pace) {
+  proved require @is_valid(case)
+  claim @is_valid(case), @position.includes((old self).position)
+  claim if pace is :playing and (old self).position.is_at_risk(case) { @position.is_at_risk(case) }
+
   var at: Size = 0, has_moved = false
   while at < @leads.size or has_moved {
-    invariant @is_valid(case)
-    invariant if (old self).position.is_at_risk(case) { @position.is_at_risk(case) }
+    invariant @is_valid(case), @position.includes((old self).position)
+    invariant if pace is :playing and (old self).position.is_at_risk(case) {
+      @position.is_at_risk(case)
+    }
 
     if at >= @leads.size {
       (at, has_moved) = (0, false)
@@ -58,7 +82,7 @@ pub fn Player.settle(edit self, case: Case) {
     }
 
     is_open = match @leads[at] {
-      :door(id) => @try_door(case, id)
+      :door(id) => @try_door(case, id, pace)
       :chest(id) => @try_chest(case, id)
     }
 
@@ -69,8 +93,6 @@ pub fn Player.settle(edit self, case: Case) {
       at += 1
     }
   }
-
-  @forget_spending(case)
 }
 
 // Once every lock of a kind is safe, it no longer matters how many of its keys were spent. Without
@@ -91,21 +113,27 @@ fn Player.forget_spending(edit self, case: Case) {
   proof less_spending_keeps_risk(case, (old self).position, @position)
 }
 
-fn Player.try_door(edit self, case: Case, id: DoorId) -> Bool {
+fn Player.try_door(edit self, case: Case, id: DoorId, pace: Pace) -> Bool {
   proved require @is_valid(case)
-  claim @is_valid(case)
-  claim if (old self).position.is_at_risk(case) { @position.is_at_risk(case) }
+  claim @is_valid(case), @position.includes((old self).position)
+  claim if pace is :playing and (old self).position.is_at_risk(case) { @position.is_at_risk(case) }
 
   door = case.world.doors[id]
   if @is_past(door) { return true }
-  if door.key is some(key) and @found[key] < case.fences.prices[id] { return false }
   if not @is_facing(door) { return false }
-  if door.key is some(key) {
-    proof safe_lock_is_opened(case, self, id, key)
-    @unlock(case, id)
-  } else {
+  key = door.key else {
     @cross(case, id)
     proof free_door_keeps_risk(case, old self, @position, id)
+    return true
+  }
+
+  if pace is :looking_ahead(shut) {
+    if key == shut or @found[key] == 0 { return false }
+    @cross(case, id)
+  } else {
+    if @found[key] < case.fences.prices[id] { return false }
+    proof safe_lock_is_opened(case, self, id, key)
+    @unlock(case, id)
   }
 
   true
@@ -113,7 +141,7 @@ fn Player.try_door(edit self, case: Case, id: DoorId) -> Bool {
 
 fn Player.try_chest(edit self, case: Case, id: ChestId) -> Bool {
   proved require @is_valid(case)
-  claim @is_valid(case)
+  claim @is_valid(case), @position.includes((old self).position)
   claim if (old self).position.is_at_risk(case) { @position.is_at_risk(case) }
 
   if @position.chests.has(id) { return true }
@@ -127,7 +155,7 @@ fn Player.try_chest(edit self, case: Case, id: ChestId) -> Bool {
 
 pub fn Player.unlock(edit self, case: Case, id: DoorId) {
   proved require @is_valid(case)
-  claim @is_valid(case)
+  claim @is_valid(case), @position.includes((old self).position)
   claim if (old self).position.is_at_risk_by(case, id) { @position.is_at_risk(case) }
 
   door = case.world.doors[id]
@@ -181,45 +209,71 @@ pub fn Player.has_won(self, case: Case) -> Bool {
 // Returns the locks that a game could go on by, or none if it could end here.
 pub fn Player.choices(self, case: Case) -> List<DoorId>? {
   proved require @is_valid(case)
-  claim if result is some(locks) and @position.is_at_risk(case) {
-    any id in locks { @position.is_at_risk_by(case, id) }
-  }
+  claim if result is some(locks) { @has_risk_in(case, locks) }
 
-  world = case.world
+  @choices_by(case, Preview { player: self, only: none })
+}
+
+// Returns the locks of one kind that a game could go on by, if those are all that need trying. They
+// aren't if other keys could lead to more of them.
+pub fn Player.choices_for(self, case: Case, key: ItemId) -> List<DoorId>? {
+  proved require @is_valid(case)
+  claim if result is some(locks) { @has_risk_in(case, locks) }
+
+  var ahead = copy self
+  ahead.follow_leads(case, :looking_ahead(key))
+  @choices_by(case, Preview { player: ahead, only: key })
+}
+
+// This confirms that the preview has gone as far as it can, since the leads aren't proved.
+fn Player.choices_by(self, case: Case, preview: Preview) -> List<DoorId>? {
+  proved require @is_valid(case),
+    preview.player.is_valid(case),
+    preview.player.position.includes(@position)
+  claim if result is some(locks) { @has_risk_in(case, locks) }
+
+  (world, ahead) = (case.world, preview.player)
   for id, chest in world.chests {
-    if not @position.chests.has(id) and @can_reach(chest) { return none }
+    if not ahead.position.chests.has(id) and ahead.can_reach(chest) { return none }
   }
 
   var locks = List<DoorId>()
   for id, door in world.doors {
-    invariant every earlier in 0..id { @is_listed(world, locks, earlier) }
+    invariant every earlier in 0..id { preview.accounts_for(world, @position, locks, earlier) }
 
-    if @is_past(door) or not @is_facing(door) { continue }
-    key = try door.key
-    if @position.spent[key] < @found[key] { locks.push(id) }
+    if @is_past(door) or not ahead.is_facing(door) { continue }
+    if door.key is some(key) and preview.asks_about(key) {
+      if not @is_facing(door) { return none }
+      if @position.spent[key] < ahead.found[key] { locks.push(id) }
+    } else if not ahead.is_past(door) and ahead.found[try door.key] > 0 {
+      return none
+    }
   }
 
-  sure = try locks.first_where(id => @must_open(world, id))
-  proof some_choice_is_at_risk(case, self, locks, sure)
+  sure = try locks.first_where(id => @must_open(world, preview, id))
+  proof some_choice_is_at_risk(case, self, preview, locks, sure)
   locks
 }
 
 // Says whether there's a key for this lock, however many are wasted in the rooms behind the player.
-fn Player.must_open(self, world: World, lock: DoorId) -> Bool {
-  claim if result { @is_sure_of(world, lock) }
+fn Player.must_open(self, world: World, preview: Preview, lock: DoorId) -> Bool {
+  claim if result { @is_sure_of(world, preview, lock) }
 
   door = world.doors[lock]
   key = door.key else return false
-  if @is_past(door) or not @is_facing(door) { return false }
+  if not preview.asks_about(key) or @is_past(door) or not @is_facing(door) { return false }
   var wasted = 0
   for id, other in world.doors {
-    invariant wasted == range_list(0, id).count(earlier => @could_waste(world, earlier, key))
+    invariant wasted
+      == range_list(0, id).count(earlier => preview.could_waste(world, @position, earlier, key))
 
-    if other.key == key and @is_past(other) and @is_facing(other) { wasted += 1 }
+    if other.key == key and @is_past(other) and preview.player.is_facing(other) { wasted += 1 }
   }
 
   wasted < @found[key]
 }
+
+fn Preview.asks_about(self, key: ItemId) -> Bool { @only is none or @only == key }
 
 inline fn Player.is_past(self, door: Door) -> Bool {
   claim result == @position.surrounds(door)

@@ -4,14 +4,17 @@ import ./atlas { Atlas }
 import ./fences { Fences }
 import ./player { Case, Player, Position }
 import ./rules { is_always_winnable }
-import ./world { ItemId, World }
+import ./world { DoorId, ItemId, World }
 
-pub fn approves(world: World, contents: [ItemId?]) -> Bool {
+// `hoped_prices` has the price that each lock was filled by, in the order of the doors. They only
+// say which choices to try first.
+pub fn approves(world: World, contents: [ItemId?], hoped_prices: [Size]) -> Bool {
   claim if result { is_always_winnable(world, contents) }
 
   atlas = Atlas(world)
   fences = Fences(world, atlas)
-  case = Case { world, contents, atlas, fences }
+  by_door = price_each_door(world, hoped_prices)
+  case = Case { world, contents, atlas, fences, hoped_prices: by_door }
   var cleared = Set<Position>()
   clears(case, Player(case), edit cleared)
 }
@@ -25,7 +28,7 @@ fn clears(case: Case, take from: Player, edit cleared: Set<Position>) -> Bool {
   var player = take from
   player.settle(case)
   if cleared.has(player.position) or player.has_won(case) { return true }
-  locks = player.choices(case) else return false
+  locks = locks_worth_trying(case, player) else return false
   for at, lock in locks {
     invariant every position in cleared { not position.is_at_risk(case) }
     invariant every earlier in locks[..at] { not player.position.is_at_risk_by(case, earlier) }
@@ -37,4 +40,34 @@ fn clears(case: Case, take from: Player, edit cleared: Set<Position>) -> Bool {
 
   cleared.add(take player.position)
   true
+}
+
+// This takes the kinds of key in the explorer's order, so that it has about as few games to play.
+fn locks_worth_trying(case: Case, player: Player) -> List<DoorId>? {
+  proved require player.is_valid(case)
+  claim if result is some(locks) { player.has_risk_in(case, locks) }
+
+  choices = try player.choices(case)
+  promising_first =
+    choices.sorted_by(lock => case.hoped_prices[lock] > player.found[key_of(case, lock)])
+  keys = Set.of(promising_first.map(lock => key_of(case, lock)))
+  if keys.size == 1 { return choices }
+  for key in keys {
+    if player.choices_for(case, key) is some(locks) { return locks }
+  }
+
+  choices
+}
+
+fn key_of(case: Case, lock: DoorId) -> ItemId {
+  case.world.doors[lock].key else panic("only a lock is a choice")
+}
+
+fn price_each_door(world: World, lock_prices: [Size]) -> List<Size> {
+  var locks = 0
+  world.doors.map(door => {
+    if door.key is none { return 0 }
+    locks += 1
+    lock_prices[locks - 1]
+  })
 }

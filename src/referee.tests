@@ -5,20 +5,39 @@ import ./model
 import ./parse { parse }
 import ./samples
 
+fn is_approved(world: World, contents: [ItemId?]) -> Bool {
+  approves(world, contents, List.filled(world.doors.count(door => door.key is not none), 1))
+}
+
 test "a key can be spent on the wrong door, or wasted on one between two open rooms" {
   world = parse(samples.two_doors)
-  expect approves(world, [0, 0, none, none])
-  expect not approves(world, [0, none, 0, none])
+  expect is_approved(world, [0, 0, none, none])
+  expect not is_approved(world, [0, none, 0, none])
 
   with_way_round = parse(samples.two_doors + "\ndoor Hall to Closet")
-  expect approves(with_way_round, [0, none, 0, none])
-  expect not approves(with_way_round, [0, none, none, 0])
+  expect is_approved(with_way_round, [0, none, 0, none])
+  expect not is_approved(with_way_round, [0, none, none, 0])
 }
 
 test "locks aren't a choice once there are keys for all that they could lose a key to" {
   world =
     parse(samples.hub(60, keys: 61, hall_chests: 60) + "room End\ndoor Side0 to End spends Key")
-  expect approves(world, List<ItemId?>.filled_by(120, chest => if chest < 61 { 0 } else { none }))
+  expect is_approved(world, List<ItemId?>.filled_by(120, chest => if chest < 61 {
+    0
+  } else {
+    none
+  }))
+}
+
+test "choices in separate dungeons add up, and don't multiply" {
+  world = parse(samples.abbeys(40))
+  var contents = List<ItemId?>()
+  for i in 0..40 { contents.extend([2 * i, 2 * i, 2 * i, 2 * i + 1]) }
+  expect is_approved(world, contents)
+
+  // The last belfry now holds its own key.
+  contents.swap(158, 159)
+  expect not is_approved(world, contents)
 }
 
 test "it approves just the placements in which the plain player finishes every game" {
@@ -27,9 +46,9 @@ test "it approves just the placements in which the plain player finishes every g
     world = samples.random_world(edit rng, samples.small)
     for _ in 0..5 {
       contents = samples.random_contents(edit rng, world)
-      is_approved = approves(world, contents)
-      expect is_approved == model.always_finishes(world, contents)
-      approved += Int(is_approved)
+      verdict = approves(world, contents, samples.random_prices(edit rng, world))
+      expect verdict == model.always_finishes(world, contents)
+      approved += Int(verdict)
     }
   }
 

@@ -62,6 +62,11 @@ pub fn random_contents(edit rng: Rng, world: World) -> List<ItemId?> {
   contents
 }
 
+// Gives each lock a price, from one key to more than there are.
+pub fn random_prices(edit rng: Rng, world: World) -> List<Size> {
+  world.doors.filter_map(door => rng.between(1, world.items[try door.key].copies + 1))
+}
+
 // The smallest world with a choice in it.
 pub const two_doors = """
   key 2 Key

@@ -27,6 +27,11 @@ pub spec fn Position.is_at_risk_by(self, case: Case, lock: Int) -> Bool {
   any game: List<Opening> { @trails(case, game) and @may_open_early(case, game, lock) }
 }
 
+// If a stranded game could go on from here, then one could by one of these locks.
+pub spec fn Player.has_risk_in(self, case: Case, locks: [DoorId]) -> Bool {
+  not @position.is_at_risk(case) or any id in locks { @position.is_at_risk_by(case, id) }
+}
+
 // The stranded game opens all that the player has, and the player's spending leaves it a key for
 // each further lock.
 spec fn Position.trails(self, case: Case, game: [Opening]) -> Bool {
@@ -111,28 +116,6 @@ spec fn Player.faces(self, door: Door) -> Bool {
 
 spec fn Player.reaches(self, chest: Chest) -> Bool {
   @position.rooms.holds(chest.room) and rules.is_met(chest.need, @found)
-}
-
-// If this door is a way on, then it's a lock, and it's in the list unless there's no key for it.
-spec fn Player.is_listed(self, world: World, locks: [DoorId], id: Int) -> Bool {
-  door = world.doors.get(id) else return true
-  if @position.surrounds(door) or not @faces(door) { return true }
-  door.key is some(key)
-    and key < @found.size
-    and (@position.spent_of(key) >= @found[key] or any lock in locks { lock == id })
-}
-
-spec fn Player.could_waste(self, world: World, id: Int, key: Int) -> Bool {
-  rules.spends(world, id, key) and @position.surrounds(world.doors[id]) and @faces(world.doors[id])
-}
-
-spec fn Player.is_sure_of(self, world: World, lock: Int) -> Bool {
-  world.doors.get(lock) is some(door)
-    and door.key is some(key)
-    and @faces(door)
-    and not @position.surrounds(door)
-    and key < @found.size
-    and range_list(0, world.doors.size).count(id => @could_waste(world, id, key)) < @found[key]
 }
 
 proof fn more_meets_more(need: Need, less: [Int], more: [Int]) {
@@ -348,64 +331,6 @@ proof fn winner_is_safe(case: Case, player: Player) {
   }
 }
 
-// The player has all that the game has opened.
-spec fn Player.covers(self, world: World, game: [Opening]) -> Bool {
-  (every id: Int {
-    if rules.has_opened_chest(game, id) { @position.chests.holds(id) }
-  })
-    and every id, door in world.doors {
-      if rules.has_opened_door(game, id) { @position.surrounds(door) and @faces(door) }
-    }
-}
-
-proof fn player_has_more(case: Case, player: Player, game: [Opening], need: Need) {
-  require player.is_valid(case), player.covers(case.world, game)
-  claim every item, copies in player.found { rules.found(case.contents, game, item) <= copies }
-  claim if rules.is_met(need, rules.bag(case.world, case.contents, game)) {
-    rules.is_met(need, player.found)
-  }
-
-  claim every room: Int {
-    if rules.has_entered(case.world, game, room) { player.position.rooms.holds(room) }
-  }
-
-  prove every item, copies in player.found { rules.found(case.contents, game, item) <= copies }
-
-  more_meets_more(need, rules.bag(case.world, case.contents, game), player.found)
-}
-
-// The player has opened all that needs no key, and `locks` has the ways on.
-spec fn Player.is_bounded_by(self, world: World, locks: [DoorId]) -> Bool {
-  (every id, chest in world.chests {
-    if @reaches(chest) { @position.chests.holds(id) }
-  }) and every id in 0..world.doors.size { @is_listed(world, locks, id) }
-}
-
-// A game stays behind the player until it opens a further lock.
-proof fn stays_behind(case: Case, player: Player, locks: [DoorId], game: [Opening], turns: Int) {
-  require player.is_valid(case), player.is_bounded_by(case.world, locks)
-  require rules.is_legal(case.world, case.contents, game), 0 <= turns <= game.size
-  require every turn in 0..turns { player.position.further_key(case.world, game, turn) is none }
-  decreases turns
-  claim player.covers(case.world, game[..turns])
-
-  if turns == 0 { return }
-  (world, last) = (case.world, turns - 1)
-  stays_behind(case, player, locks, game, last)
-  one_more_turn(game, last)
-  if game[last] is :door(id) {
-    prove rules.can_open_door(world, case.contents, game[..last], id)
-    player_has_more(case, player, game[..last], world.doors[id].need)
-    prove player.is_listed(world, locks, id)
-    prove player.position.further_key(world, game, last) is none
-  }
-
-  if game[last] is :chest(id) {
-    prove rules.can_open_chest(world, case.contents, game[..last], id)
-    player_has_more(case, player, game[..last], world.chests[id].need)
-  }
-}
-
 proof fn one_more_turn(game: [Opening], turn: Int) {
   require 0 <= turn < game.size
   claim every id: Int {
@@ -416,79 +341,5 @@ proof fn one_more_turn(game: [Opening], turn: Int) {
   claim every id: Int {
     rules.has_opened_chest(game[..turn + 1], id)
       == (rules.has_opened_chest(game[..turn], id) or game[turn] is :chest(opened) and opened == id)
-  }
-}
-
-proof fn some_choice_is_at_risk(case: Case, player: Player, locks: [DoorId], sure: DoorId) {
-  require player.is_valid(case),
-    player.is_bounded_by(case.world, locks),
-    player.is_sure_of(case.world, sure)
-  claim if player.position.is_at_risk(case) {
-    any id in locks { player.position.is_at_risk_by(case, id) }
-  }
-
-  prove every game: List<Opening> {
-    if player.position.trails(case, game) {
-      any id in locks { player.position.is_at_risk_by(case, id) }
-    }
-  } by {
-    first = range_list(0, game.size)
-      .find_where(turn => player.position.further_key(case.world, game, turn) is not none)
-    if first is some(turn) {
-      prove every earlier in 0..turn { range_list(0, game.size)[earlier] == earlier }
-      first_lock_is_a_choice(case, player, locks, game, turn)
-    } else {
-      prove every turn in 0..game.size { range_list(0, game.size)[turn] == turn }
-      stays_behind(case, player, locks, game, game.size)
-      prove game[..game.size] == game
-      sure_lock_is_opened(case, player, game, sure)
-    }
-  }
-}
-
-proof fn first_lock_is_a_choice(
-  case: Case,
-  player: Player,
-  locks: [DoorId],
-  game: [Opening],
-  turn: Int,
-) {
-  require player.is_valid(case),
-    player.is_bounded_by(case.world, locks),
-    player.position.trails(case, game)
-  require player.position.further_key(case.world, game, turn) is not none
-  require every earlier in 0..turn {
-    player.position.further_key(case.world, game, earlier) is none
-  }
-
-  claim game[turn] is :door(id) and locks.has(id) and player.position.may_open_early(case, game, id)
-
-  world = case.world
-  if game[turn] is :door(id) and world.doors[id].key is some(key) {
-    stays_behind(case, player, locks, game, turn)
-    prove rules.can_open_door(world, case.contents, game[..turn], id)
-    player_has_more(case, player, game[..turn], world.doors[id].need)
-    prove player.is_listed(world, locks, id)
-    prove player.position.leaves_a_key(case, game, turn)
-    prove player.position.spent_of(key) < player.found[key]
-    prove every later in turn..game.size { rules.has_opened_door(game[..later + 1], id) } by {
-      prove game[..later + 1][turn] == game[turn]
-    }
-  }
-}
-
-// A game that got no further than the player would still have a key for this lock.
-proof fn sure_lock_is_opened(case: Case, player: Player, game: [Opening], lock: DoorId) {
-  require player.is_valid(case),
-    player.is_sure_of(case.world, lock),
-    player.position.trails(case, game)
-  claim not player.covers(case.world, game)
-
-  world = case.world
-  if player.covers(world, game) and world.doors[lock].key is some(key) {
-    game_has_more(case, player, game, world.doors[lock].need)
-    prove rules.spent(world, game, key)
-      <= range_list(0, world.doors.size).count(id => player.could_waste(world, id, key))
-    prove rules.can_open_door(world, case.contents, game, lock)
   }
 }
