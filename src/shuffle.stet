@@ -14,6 +14,8 @@ import ./layout { Layout }
 import ./placement { Placement, copies_in }
 import ./plan { Flaw, Haste, Plan }
 import ./prices { prices_for_one_game }
+import ./referee
+import ./rules { is_always_winnable }
 import ./world { DoorId, ItemId, World }
 
 // A hasty attempt is hopeful about this many kinds of key by choice, for this many repairs.
@@ -30,7 +32,8 @@ pub type Setback<Doors = List<DoorId>> =
 // The search stopped without an answer. A good placement may still exist.
 pub data GaveUp { seed: u64, sweeps: Int, setback: Setback }
 
-pub data Shuffled { placement: Placement, sweeps: Int }
+// `prices` has the price of each lock that the chests were filled by.
+pub data Shuffled { placement: Placement, prices: List<Size>, sweeps: Int }
 
 // A world's plan, in the narrowest sets that have room for it.
 pub type Shuffler =
@@ -40,6 +43,8 @@ pub type Shuffler =
   | huge(Plan<Wide, Wide>)
 
 pub fn Shuffler.new(world: World) -> Shuffler {
+  claim if succeeds { identical(result.world(), world) }
+
   var items: i128 = 0
   for item in world.items { items += item.copies }
   if items > world.chests.size { fail Flaw.too_few_chests(items, world.chests.size) }
@@ -53,18 +58,26 @@ pub fn Shuffler.new(world: World) -> Shuffler {
   }
 }
 
+// The referee has the last word on the game, so no slip in the search can strand a player.
 pub fn Shuffler.shuffle(self, seed: u64, effort: Int) -> Shuffled {
   claim if succeeds { is_complete(result.placement, @world()) }
+  claim if succeeds { is_always_winnable(@world(), result.placement.contents) }
 
-  match self {
+  shuffled = match self {
     :small(plan) => shuffle_once(plan, seed, effort)
     :medium(plan) => shuffle_once(plan, seed, effort)
     :large(plan) => shuffle_once(plan, seed, effort)
     :huge(plan) => shuffle_once(plan, seed, effort)
   }
+
+  if not referee.approves(shuffled.placement.world, shuffled.placement.contents, shuffled.prices) {
+    panic("the explorer only accepts a placement that can't strand the player")
+  }
+
+  shuffled
 }
 
-spec fn Shuffler.world(self) -> World {
+pub spec fn Shuffler.world(self) -> World {
   match self {
     :small(plan) => plan.world
     :medium(plan) => plan.world
@@ -116,9 +129,7 @@ pub fn Search.shuffle(edit self, seed: u64, effort: Int) -> Shuffled {
   least_patience = 256 + @plan.world.chests.size
   var attempt = Attempt { number: 1, patience: least_patience }
   loop {
-    if @try_once(attempt, effort) is some(placement) {
-      return Shuffled { placement, sweeps: @tests }
-    }
+    if @try_once(attempt, effort) is some(shuffled) { return shuffled }
 
     if @tests >= effort {
       fail GaveUp { seed, sweeps: @tests, setback: @setback_by_doors() }
@@ -141,10 +152,11 @@ type Attempt { number: Int, patience: Int }
 // starts with the items that have the fewest places, and raises a price no more than it has to.
 fn Attempt.is_careful(self) -> Bool { @number % 2 == 0 }
 
-fn Search.try_once(edit self, attempt: Attempt, effort: Int) -> Placement? {
+fn Search.try_once(edit self, attempt: Attempt, effort: Int) -> Shuffled? {
   claim identical(@plan.world, (old self).plan.world)
-  claim if result is some(placement) {
-    identical(placement.world, @plan.world) and every left in placement.unplaced { left == 0 }
+  claim if result is some(shuffled) {
+    identical(shuffled.placement.world, @plan.world)
+      and every left in shuffled.placement.unplaced { left == 0 }
   }
 
   var placement = Placement(@plan.world), prices = @first_prices(attempt), repairs = 0
@@ -166,7 +178,7 @@ fn Search.try_once(edit self, attempt: Attempt, effort: Int) -> Placement? {
     game = Game { loot: @filler.loot, filled: @filler.filled, hoped_prices: prices }
     verdict = @explorer.explore(game, attempt.patience)
     @tests += @filler.tests + @explorer.tests
-    if verdict is :winnable { return placement }
+    if verdict is :winnable { return Shuffled { placement, prices, sweeps: @tests } }
     standstill = @explorer.standstill()
     @setback = if verdict is :stranded {
       :stranded(standstill.opened, standstill.blocking)
