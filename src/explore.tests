@@ -1,11 +1,13 @@
-import random
-import ./bits { Bits128, Bits512, Wide }
+import random { Rng }
+import ./bits { Bits64, Bits128, Bits512, Bits1536, Wide }
 import ./layout { Layout }
 import ./model
 import ./outfit { equipped }
 import ./parse { parse }
 import ./prices { locks_behind, safe_prices }
+import ./referee
 import ./samples
+import ./shuffle { Shuffler }
 import ./world { ItemId, World }
 
 // A verdict, with its standstill and how many keys were found by then for the first lock.
@@ -17,18 +19,27 @@ fn finding<D: Bits, C: Bits>(world: World, contents: [ItemId?], max_tests: Int) 
   behind = locks_behind(chart, equipped(chart))
   safe = safe_prices(chart, behind)
   var explorer = Explorer(chart, behind, safe)
-  var loot = Loot<C>(chart.layout)
-  var filled = chart.no_spots()
+  explorer.finding(contents, safe, max_tests)
+}
+
+fn Explorer.finding(
+  edit self,
+  contents: [ItemId?],
+  hoped_prices: [Size],
+  max_tests: Int,
+) -> Finding {
+  var loot = Loot<C>(@chart.layout)
+  var filled = @chart.no_spots()
   for chest, held in contents {
     item = held else continue
     filled.add(chest)
-    if chart.layout.roles[item] is :opens_ways { loot.put(item, chest) }
+    if @chart.layout.roles[item] is :opens_ways { loot.put(item, chest) }
   }
 
-  verdict = explorer.explore(Game { loot, filled, hoped_prices: safe }, max_tests)
+  verdict = @explore(Game { loot, filled, hoped_prices }, max_tests)
   if verdict is :winnable { return :winnable }
-  Standstill { opened, blocking } = explorer.standstill()
-  found = if safe.is_empty() { 0 } else { explorer.keys_found(0) }
+  Standstill { opened, blocking } = @standstill()
+  found = if hoped_prices.is_empty() { 0 } else { @keys_found(0) }
   stop = Stop { opened: opened.members(), blocking: blocking.members(), found }
   if verdict is :stranded { :stranded(stop) } else { :undecided(stop) }
 }
@@ -123,4 +134,107 @@ test "the verdict is that of playing every game" {
 
   // The worlds have to be ones in which the choices matter.
   expect winnable_by_choice > 100 and stranded_by_choice > 100
+}
+
+// Counts the placements whose verdict depended on the player's choices.
+data Tally { winnable: Int = 0, stranded: Int = 0, undecided: Int = 0 }
+
+// Uses one explorer as a search does: for one placement after another, with any prices, and after
+// it has run out of tests partway. Each placement is a small change to the last one that was safe,
+// since a random one is nearly always hopeless.
+fn expect_right_verdicts<D: Bits, C: Bits>(
+  world: World,
+  edit rng: Rng,
+  edit tally: Tally,
+  is_safe: fn([ItemId?], [Size]) -> Bool,
+) {
+  shuffler = Shuffler(world) catch _ { return }
+  shuffled = shuffler.shuffle(rng.next(), 2000) catch _ { return }
+  chart = Chart<D, C>(Layout(world))
+  behind = locks_behind(chart, equipped(chart))
+  var explorer = Explorer(chart, behind, safe_prices(chart, behind))
+  var last_safe = copy shuffled.placement.contents
+  for _ in 0..12 {
+    contents = with_items_moved(world, last_safe, edit rng)
+    prices = if rng.chance(0.5) {
+      copy shuffled.prices
+    } else {
+      samples.random_prices(edit rng, world)
+    }
+
+    verdict = explorer.finding(contents, prices, 2000)
+    if verdict is :undecided(_) {
+      tally.undecided += 1
+      continue
+    }
+
+    expect (verdict is :winnable) == is_safe(contents, prices)
+    if explorer.tests > 1 {
+      if verdict is :winnable { tally.winnable += 1 } else { tally.stranded += 1 }
+    }
+
+    hurried = explorer.finding(contents, prices, rng.between(1, explorer.tests))
+    expect hurried == verdict or hurried is :undecided(_)
+    if verdict is :winnable { last_safe = contents }
+  }
+}
+
+// Swaps a key, and perhaps another item, with whatever is in a chest nearby.
+fn with_items_moved(world: World, contents: [ItemId?], edit rng: Rng) -> List<ItemId?> {
+  var moved = copy contents
+  chests = List.filled_by(contents.size, chest => chest)
+  with_keys = chests.filter(chest => contents[chest] is some(item) and world.items[item].is_key)
+  for from in [rng.choice(with_keys), if rng.chance(0.3) { rng.choice(chests) } else { none }] {
+    if from is some(chest) {
+      moved.swap(chest, (chest + rng.between(-5, 10)).floor_mod(moved.size))
+    }
+  }
+
+  moved
+}
+
+test "an explorer that's reused, with any prices, gives the verdict of playing every game" {
+  var rng = random.new(each(0..2)), tally = Tally {}
+  for round in 0..600 {
+    world = if round % 4 == 0 {
+      samples.random_game(edit rng, 2, rng.between(4, 10), rng.chance(0.5))
+    } else {
+      samples.random_world(edit rng, samples.small)
+    }
+
+    expect_right_verdicts<Bits64, Bits128>(world, edit rng, edit tally, (contents, _) => {
+      model.always_finishes(world, contents)
+    })
+  }
+
+  expect tally.winnable > 200 and tally.stranded > 100 and tally.undecided == 0
+}
+
+fn expect_the_referees_verdicts(world: World, edit rng: Rng, edit tally: Tally) {
+  if rng.chance(0.5) {
+    expect_right_verdicts<Bits512, Bits1536>(world, edit rng, edit tally, (contents, prices) => {
+      referee.approves(world, contents, prices)
+    })
+  } else {
+    expect_right_verdicts<Wide, Wide>(world, edit rng, edit tally, (contents, prices) => {
+      referee.approves(world, contents, prices)
+    })
+  }
+}
+
+// These have too many games to play them all, but the referee's shortcuts are proved.
+test "on larger worlds it gives the referee's verdict" {
+  set_time_limit(120s)
+  var rng = random.new(each(0..2)), tally = Tally {}
+  for _ in 0..60 {
+    expect_the_referees_verdicts(
+      samples.random_world(edit rng, samples.middling),
+      edit rng,
+      edit tally,
+    )
+    game = samples.random_game(edit rng, rng.between(2, 12), rng.between(6, 20), rng.chance(0.5))
+    expect_the_referees_verdicts(game, edit rng, edit tally)
+  }
+
+  expect tally.winnable > 200 and tally.stranded > 100 and tally.undecided < 20
 }

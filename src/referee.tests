@@ -4,6 +4,7 @@ import random
 import ./model
 import ./parse { parse }
 import ./samples
+import ./shuffle { Shuffler }
 
 fn is_approved(world: World, contents: [ItemId?]) -> Bool {
   approves(world, contents, List.filled(world.doors.count(door => door.key is not none), 1))
@@ -53,4 +54,34 @@ test "it approves just the placements in which the plain player finishes every g
   }
 
   expect 1000 < approved < 14_000
+}
+
+// Counts the positions in which the referee has a choice to make.
+fn positions_tried(world: World, contents: [ItemId?], prices: [Size]) -> Int {
+  atlas = Atlas(world)
+  (fences, hoped_prices) = (Fences(world, atlas), price_each_door(world, prices))
+  case = Case { world, contents, atlas, fences, hoped_prices }
+  var cleared = Set<Position>()
+  expect clears(case, Player(case), edit cleared)
+  cleared.size
+}
+
+// The referee has no limit of its own, so this is what keeps `--effort` meaningful.
+test "it has no more positions to try than the search had tests" {
+  var rng = random.new(9), with_choices = 0
+  for round in 0..200 {
+    world = if round % 2 == 0 {
+      samples.random_world(edit rng, samples.middling)
+    } else {
+      samples.random_game(edit rng, rng.between(2, 12), rng.between(6, 20), rng.chance(0.5))
+    }
+
+    shuffler = Shuffler(world) catch _ { continue }
+    shuffled = shuffler.shuffle(rng.next(), 5000) catch _ { continue }
+    positions = positions_tried(world, shuffled.placement.contents, shuffled.prices)
+    expect positions <= shuffled.sweeps
+    with_choices += Int(positions > 0)
+  }
+
+  expect with_choices > 50
 }

@@ -8,6 +8,9 @@ pub data Shape { tools: Size, key_kinds: Size, rooms: Size, loops: Size, spare_c
 
 pub const small = Shape { tools: 3, key_kinds: 3, rooms: 7, loops: 3, spare_chests: 4 }
 
+// Its keys have too many orders to try them all.
+pub const middling = Shape { tools: 6, key_kinds: 6, rooms: 30, loops: 8, spare_chests: 12 }
+
 // Its inventory and its chests each take several words.
 pub const large = Shape { tools: 150, key_kinds: 4, rooms: 90, loops: 30, spare_chests: 20 }
 
