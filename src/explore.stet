@@ -7,10 +7,11 @@
 // itself.
 import ./bits { Bits }
 import ./chart { Chart, Loot, Tolls }
-import ./layout { LockId }
+import ./layout { LockId, Role }
 import ./outlook { Outlook }
 import ./reach { Reach }
 import ./seen { Seen }
+import ./world { ItemId }
 
 // Trying more would cost more than it saves.
 const most_shortcuts = 16
@@ -31,6 +32,22 @@ pub data Game<C: Bits> {
   // These are the prices that the chests were filled by. They only say which choices to try first,
   // and any prices would give the same verdict in the end.
   hoped_prices: [Size],
+}
+
+// Says whether these masks stand for the chests' contents. Only the items that open ways are loot.
+pub fn Game.shows(self, contents: [ItemId?], roles: [Role]) -> Bool {
+  var items = 0
+  for chest, held in contents {
+    is_loot = held is some(item) and roles[item] is :opens_ways
+    if @filled.has(chest) != (held is not none) or @loot.spots.has(chest) != is_loot {
+      return false
+    }
+
+    if is_loot and held != Size(@loot.item_at[chest]) { return false }
+    items += Int(held is not none)
+  }
+
+  @filled.count() == items
 }
 
 // The present game after some of its choices, and the locks that are still to be tried from there.

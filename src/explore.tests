@@ -238,3 +238,24 @@ test "on larger worlds it gives the referee's verdict" {
 
   expect tally.winnable > 200 and tally.stranded > 100 and tally.undecided < 20
 }
+
+test "a game's masks show only the placement that they were made from" {
+  layout =
+    Layout(parse(samples.two_doors + "\nitem Gem\nitem Hook\ndoor Hall to Closet needs Hook"))
+  var loot = Loot<Bits64>(layout)
+  var filled = Bits64.empty(layout.spots.size)
+  loot.put(0, 0)
+  for chest in [0, 1] { filled.add(chest) }
+
+  game = Game { loot, filled, hoped_prices: [] }
+  expect game.shows([0, 1, none, none], layout.roles)
+  wrong: List<List<ItemId?>> = [
+    [2, 1, none, none],
+    [1, 1, none, none],
+    [0, 0, none, none],
+    [0, none, none, none],
+    [0, 1, 1, none],
+    [0],
+  ]
+  for contents in wrong { expect not game.shows(contents, layout.roles) }
+}

@@ -125,6 +125,12 @@ pub fn Search.new<D: Bits, C: Bits>(plan: Plan<D, C>) -> Search<D, C> {
 pub fn Search.shuffle(edit self, seed: u64, effort: Int) -> Shuffled {
   claim if succeeds { is_complete(result.placement, old @plan.world) }
 
+  // The placement is the one that the explorer accepted.
+  claim if succeeds {
+    last Explorer<D, C>.explore(_, game, _) returned :winnable
+      and game.shows(result.placement.contents, @plan.chart.layout.roles)
+  }
+
   (@rng, @tests, @setback) = (random.new(seed), 0, :too_few_keys)
   least_patience = 256 + @plan.world.chests.size
   var attempt = Attempt { number: 1, patience: least_patience }
@@ -159,6 +165,11 @@ fn Search.try_once(edit self, attempt: Attempt, effort: Int) -> Shuffled? {
       and every left in shuffled.placement.unplaced { left == 0 }
   }
 
+  claim if result is some(shuffled) {
+    last Explorer<D, C>.explore(_, game, _) returned :winnable
+      and game.shows(shuffled.placement.contents, @plan.chart.layout.roles)
+  }
+
   var placement = Placement(@plan.world), prices = @first_prices(attempt), repairs = 0
   @filler.clear()
   @tests += 1  // This is for the first prices.
@@ -178,7 +189,14 @@ fn Search.try_once(edit self, attempt: Attempt, effort: Int) -> Shuffled? {
     game = Game { loot: @filler.loot, filled: @filler.filled, hoped_prices: prices }
     verdict = @explorer.explore(game, attempt.patience)
     @tests += @filler.tests + @explorer.tests
-    if verdict is :winnable { return Shuffled { placement, prices, sweeps: @tests } }
+    if verdict is :winnable {
+      if not game.shows(placement.contents, @plan.chart.layout.roles) {
+        panic("the filler's masks follow its placement")
+      }
+
+      return Shuffled { placement, prices, sweeps: @tests }
+    }
+
     standstill = @explorer.standstill()
     @setback = if verdict is :stranded {
       :stranded(standstill.opened, standstill.blocking)
