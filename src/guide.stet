@@ -7,17 +7,20 @@ import ./world { ChestId, DoorId, RoomId, World }
 // The placement has to be one that the explorer accepted, so that any way of spending keys will do.
 pub fn guide(atlas: Atlas, placement: Placement) -> Tour {
   from placement
+  claim result.plays(placement.world, placement.contents), result.is_finished()
 
   world = placement.world
-  every_item = world.every_item()
   var tour = Tour(world, placement.contents), leads = Leads {}, has_won = false
   leads.add_room(atlas, world, world.start)
   loop {
+    invariant tour.plays(placement.world, placement.contents)
+    invariant if has_won { tour.has_won() }
+
     steps_before = tour.steps.size
     leads.follow_doors(atlas, edit tour)
     leads.chests.retain(chest => not tour.try_loot(chest))
     has_won = has_won or tour.try_win()
-    if has_won and tour.found == every_item { return tour }
+    if has_won and tour.has_every_item() { return tour }
     if tour.steps.size == steps_before { panic("an accepted placement can be finished") }
     tour.start_next_wave()
   }
@@ -36,6 +39,8 @@ fn Leads.add_room(edit self, atlas: Atlas, world: World, room: RoomId) {
 // A lock is only tried after all the other doors, so no key goes on a room that's open anyway.
 fn Leads.follow_doors(edit self, atlas: Atlas, edit tour: Tour) {
   from constants
+  claim tour.plays((old tour).world, (old tour).contents)
+  claim if (old tour).has_won() { tour.has_won() }
 
   var next_door = 0, next_lock = 0
   while next_door < @doors.size or next_lock < @locks.size {

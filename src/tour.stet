@@ -16,7 +16,7 @@ pub type Tour {
   wave: Int = 1,
   pub readonly is_visited: List<Bool>,
   is_looted: List<Bool>,
-  pub readonly found: List<Size>,  // These three count the copies of each item.
+  found: List<Size>,  // These three count the copies of each item.
   usable: List<Size>,
   spent: List<Size>,
 }
@@ -30,6 +30,19 @@ pub type Tour {
   claim every item, n in @found { n == found_before(@steps, @wave + 1, item) }
   claim every item, n in @usable { n == found_before(@steps, @wave, item) }
   claim every key, n in @spent { n == times_spent(@steps, key) }
+
+// The tour reaches the goal, and takes every copy of every item.
+pub spec fn Tour.is_finished(self) -> Bool {
+  @has_won() and every id, item in @world.items { times_taken(@steps, id) == item.copies }
+}
+
+pub spec fn Tour.has_won(self) -> Bool {
+  any step in @steps { step.move is :win }
+}
+
+pub spec fn Tour.plays(self, world: World, contents: [ItemId?]) -> Bool {
+  identical(@world, world) and @contents == contents
+}
 
 pub fn Tour.new(world: World, contents: [ItemId?]) -> Tour {
   Tour {
@@ -72,6 +85,14 @@ pub fn Tour.try_win(edit self) -> Bool {
   if not @is_visited[@world.goal.room] or not @meets(@world.goal.need) { return false }
   @steps.push(Step { wave: @wave, move: :win })
   true
+}
+
+pub fn Tour.has_every_item(self) -> Bool {
+  claim if result {
+    every id, item in @world.items { times_taken(@steps, id) == item.copies }
+  }
+
+  @found == @world.every_item()
 }
 
 pub fn Tour.start_next_wave(edit self) {
@@ -124,6 +145,10 @@ spec fn is_met(need: Need, steps: [Step], wave: Int) -> Bool {
 
 spec fn found_before(steps: [Step], wave: Int, item: Int) -> Int {
   steps.count(step => step.wave < wave and step.move is :loot(_, taken) and taken == item)
+}
+
+spec fn times_taken(steps: [Step], item: Int) -> Int {
+  steps.count(step => step.move is :loot(_, taken) and taken == item)
 }
 
 spec fn times_spent(steps: [Step], key: Int) -> Int {
