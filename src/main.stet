@@ -5,9 +5,13 @@ import system
 import ./atlas { Atlas }
 import ./guide { guide }
 import ./parse { parse }
+import ./placement { copies_in, is_forbidden }
 import ./report
+import ./rules { is_always_winnable }
 import ./shuffle { GaveUp, Shuffler }
+import ./spoiler { spoiler, tells }
 import ./survey { survey }
+import ./tour { Tour }
 import ./world { World }
 
 // Shuffles an adventure's items so that it can always be won, and prints a spoiler guide.
@@ -37,7 +41,29 @@ fn read_world(file: cli.FileOrDash) -> World {
   }
 }
 
+// All of the spec's rules, for the game that this tour plays. Any Tour's steps are legal.
+spec fn is_good_game(tour: Tour, world: World) -> Bool {
+  identical(tour.world, world)
+    and is_always_winnable(world, tour.contents)
+    and tour.contents.size == world.chests.size
+    and (every id, item in world.items { copies_in(tour.contents, id) == item.copies })
+    and (every chest, held in tour.contents {
+      if held is some(item) {
+        item < world.items.size and not is_forbidden(world, item, chest)
+      }
+    })
+    and tour.is_finished()
+}
+
 fn output_for(options: Options, world: World) -> Text {
+  claim if succeeds and options.survey is none {
+    any spoiler(number, tour) returned _ {
+      Shuffler.shuffle(_, number, _) returned _
+        and tells(result, number, tour)
+        and is_good_game(tour, world)
+    }
+  }
+
   shuffler = Shuffler(world) catch flaw { fail Failure.refused(report.flaw(world, flaw)) }
   if options.survey is some(seeds) {
     first = options.seed else 1
@@ -48,10 +74,22 @@ fn output_for(options: Options, world: World) -> Text {
 
   seed = options.seed else u64(Random.below(random_seeds))
   shuffled = shuffler.shuffle(seed, options.effort)
-  report.spoiler(seed, guide(Atlas(world), shuffled.placement))
+  spoiler(seed, guide(Atlas(world), shuffled.placement))
 }
 
 fn run(options: Options) {
+  // What's printed is a good game of the world that was read, under the seed that it came from.
+  claim if succeeds and options.survey is none {
+    any read_world(_) returned designed {
+      any spoiler(number, tour) returned _ {
+        Shuffler.shuffle(_, number, _) returned _
+          and io.printed() is some(text)
+          and tells(text, number, tour)
+          and is_good_game(tour, designed)
+      }
+    }
+  }
+
   world = read_world(options.world)
   output = output_for(options, world) catch GaveUp(outcome) {
     fail Failure.refused(report.gave_up(world, outcome))

@@ -19,7 +19,7 @@ pub spec fn copies_in(contents: [ItemId?], item: Int) -> Int {
   contents.count(held => held is some(id) and id == item)
 }
 
-spec fn is_forbidden(world: World, item: Int, chest: Int) -> Bool {
+pub spec fn is_forbidden(world: World, item: Int, chest: Int) -> Bool {
   (world.chests.get(chest) is some(box) and any id in box.forbids { id == item })
     or (world.items.get(item) is some(thing)
       and thing.only_in is some(chests)
