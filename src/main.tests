@@ -1,5 +1,9 @@
 // These tests run the real main on a simulated machine.
+import random
 import server/scenarios { CommandResult, run_command }
+import ./model
+import ./reader
+import ./samples
 
 const crypt: Str = embed "../examples/crypt.world"
 const island: Str = embed "../examples/island.world"
@@ -77,6 +81,34 @@ test "the guide names the tools that are in hand, and a spare chest is empty" wi
   with_tool(() => {
     expect run_command("- -s 18446744073709551615", input: world)
       == CommandResult { stdout: expected }
+  })
+}
+
+test "a player who reads the printed page finds that it keeps every rule" with scenarios {
+  var rng = random.new(10), games = 0
+  with_tool(
+    () => for _ in 0..200 {
+      var world = samples.random_world(edit rng, samples.small)
+      world.chests.sort_by(chest => chest.room)
+      result = run_command("- --effort 500 -s {rng.next()}", input: samples.text_of(world))
+      if result.exit_code == 1 and result.stdout == "" { continue }
+      expect result.exit_code == 0
+
+      contents = reader.placement_on(result.stdout, world)
+      model.expect_good(world, contents)
+      reader.expect_to_finish_by(result.stdout, world)
+      games += 1
+    }
+  )
+
+  expect games > 80
+}
+
+test "a full-sized game can be finished by its printed guide" with scenarios {
+  var rng = random.new(1)
+  world = samples.random_game(edit rng, 12, 20, each(false, true))
+  with_tool(() => {
+    reader.expect_to_finish_by(run_command("- -s 1", input: samples.text_of(world)).stdout, world)
   })
 }
 

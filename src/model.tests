@@ -95,6 +95,15 @@ pub fn may_hold(world: World, chest: Int, item: Int) -> Bool {
     and (world.items[item].only_in?.any(allowed => allowed == chest) else true)
 }
 
+pub fn expect_good(world: World, contents: [ItemId?]) {
+  for id, item in world.items { expect contents.count(held => held == id) == item.copies }
+  for chest, held in contents {
+    if held is some(item) { expect may_hold(world, chest, item) }
+  }
+
+  expect always_finishes(world, contents)
+}
+
 // Tries every way to put the copies that are `left` in the vacant chests.
 pub fn has_good_placement(world: World, edit contents: [ItemId?], left: [ItemId]) -> Bool {
   item = left.first() else return always_finishes(world, contents)

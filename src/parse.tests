@@ -1,3 +1,6 @@
+import random
+import ./samples
+
 const sample = """
   # Every part of the format.
   start Old Mill
@@ -79,4 +82,12 @@ test "a world needs a start, a goal and a room for each chest" {
 test "endless parentheses don't overflow the stack" {
   expect mistake_in(preamble + "chest C needs " + "(".repeat(100_000))
     == Mistake { line: 7, message: "too many nested parentheses" }
+}
+
+test "a world that's written out is read back the same" (seed: u64) {
+  var rng = random.new(seed)
+  var world = samples.random_world(edit rng, each(samples.small, samples.middling))
+  world.chests.sort_by(chest => chest.room)
+  world.start = rng.below(world.rooms.size)
+  expect parse(samples.text_of(world)) == world
 }

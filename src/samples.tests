@@ -197,3 +197,53 @@ fn random_need(edit rng: Rng, tools: [Item], depth: Int) -> Need {
   parts = List.filled_by(rng.between(2, 3), _ => random_need(edit rng, tools, depth - 1))
   if rng.chance(0.5) { :all_of(parts) } else { :any_of(parts) }
 }
+
+// Writes a world as its designer would. Its chests have to be in the order of their rooms.
+pub fn text_of(world: World) -> Text {
+  var text = "start {world.rooms[world.start]}\n"
+  text.add("goal {world.rooms[world.goal.room]}{needs(world, world.goal.need)}\n")
+  for door in world.doors {
+    spends = door.key.map(key => " spends {world.items[key].name}") else ""
+    text.add(
+      "door {world.rooms[door.from]} to {world.rooms[door.to]}{needs(world, door.need)}{spends}\n"
+    )
+  }
+
+  for item in world.items {
+    places = listed("only in", (item.only_in else []).map(chest => world.chests[chest].name))
+    text.add("{if item.is_key { "key" } else { "item" }} {item.copies} {item.name}{places}\n")
+  }
+
+  for id, room in world.rooms {
+    text.add("room {room}\n")
+    for chest in world.chests.filter(each => each.room == id) {
+      forbids = listed("forbids", chest.forbids.map(item => world.items[item].name))
+      text.add("chest {chest.name}{needs(world, chest.need)}{forbids}\n")
+    }
+  }
+
+  text
+}
+
+fn listed(word: Str, names: [Text]) -> Text {
+  if names.is_empty() { "" } else { " {word} {names.join(", ")}" }
+}
+
+fn needs(world: World, need: Need) -> Text {
+  if need is :all_of([]) { "" } else { " needs {need_text(world, need)}" }
+}
+
+// This has no parentheses round an `and` that's inside an `or`, since it binds more tightly.
+fn need_text(world: World, need: Need) -> Text {
+  match need {
+    :carrying(item, copies) => "{copies} {world.items[item].name}"
+    :all_of(parts) => parts.map(part => "({need_text(world, part)})").join(" and ")
+    :any_of(choices) => choices
+      .map(choice => if choice is :any_of(_) {
+        "({need_text(world, choice)})"
+      } else {
+        need_text(world, choice)
+      })
+      .join(" or ")
+  }
+}

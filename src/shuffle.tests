@@ -8,21 +8,12 @@ fn contents_for(world: World, seed: u64, effort: Int = 3000) -> List<ItemId?> {
   shuffler.shuffle(seed, effort).placement.contents
 }
 
-fn expect_good(world: World, contents: [ItemId?]) {
-  for id, item in world.items { expect contents.count(held => held == id) == item.copies }
-  for chest, held in contents {
-    if held is some(item) { expect model.may_hold(world, chest, item) }
-  }
-
-  expect model.always_finishes(world, contents)
-}
-
 test "no game in an accepted world is stranded, and each item is in a chest that allows it" {
   var rng = random.new(4), accepted = 0
   for _ in 0..2000 {
     world = samples.random_world(edit rng, samples.small)
     contents = contents_for(world, rng.next(), effort: 500) catch _ { continue }
-    expect_good(world, contents)
+    model.expect_good(world, contents)
     accepted += 1
   }
 
@@ -113,7 +104,7 @@ const island: Str = embed "../examples/island.world"
 
 test "no game on the island is stranded" {
   world = parse(island)
-  expect_good(world, contents_for(world, u64(each(0..100))))
+  model.expect_good(world, contents_for(world, u64(each(0..100))))
 }
 
 test "more effort doesn't change a seed's game" (seed: u64) {
