@@ -2,6 +2,7 @@ import random
 import ./atlas { Atlas }
 import ./guide { guide }
 import ./parse { parse }
+import ./samples
 import ./tour { Tour }
 
 const island: Str = embed "../examples/island.world"
@@ -41,6 +42,29 @@ test "a survey on all cores adds up the games that its seeds give one at a time"
   expect survey(shuffler, 50, 150, 10_000).figures() == expected.figures()
   expect expected.wins_by_wave.values().sum() == 101
   expect expected.places().flatten().sum(place => place.1) == 101 * world.every_item().sum()
+}
+
+// Each of these games is approved by the referee, and has a proved guide.
+test "so does a survey of a larger game, in each of the other kinds of set" {
+  set_time_limit(120s)
+  (dungeons, width) = each((8, 1), (20, 2), (64, 3))
+  var rng = random.new(1)
+  world = samples.random_game(edit rng, dungeons, 20, each(false, true))
+  shuffler = Shuffler(world)
+  expect width == match shuffler {
+    :small(_) => 0
+    :medium(_) => 1
+    :large(_) => 2
+    :huge(_) => 3
+  }
+
+  var expected = Survey(world)
+  for seed in 1..=6 {
+    shuffled = shuffler.shuffle(u64(seed), 100_000)
+    expected.add_game(guide(Atlas(world), shuffled.placement), shuffled.sweeps)
+  }
+
+  expect survey(shuffler, 1, 6, 100_000).figures() == expected.figures()
 }
 
 test "the lowest refused seed is reported, in whatever order the batches finish" (seed: u64) {

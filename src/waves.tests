@@ -1,4 +1,4 @@
-import random
+import random { Rng }
 import ./atlas { Atlas }
 import ./bits { Bits64, Bits128, Bits512, Wide }
 import ./guide { guide }
@@ -43,11 +43,35 @@ test "small worlds have the guide's waves" {
   expect games > 800
 }
 
-test "larger worlds have the guide's waves" (seed: u64, is_roaming: Bool) {
+// Most of the large random worlds are refused, so this draws until one gives a game to compare.
+fn expect_a_game_like_the_guide<D: Bits, C: Bits>(edit rng: Rng, draw: fn(edit Rng) -> World) {
+  var games = 0
+  for _ in 0..200 {
+    games = expect_like_the_guide<D, C>(draw(edit rng), [rng.next(), rng.next()])
+    if games > 0 { break }
+  }
+
+  expect games > 0
+}
+
+test "larger worlds have the guide's waves" (seed: u64) {
+  set_time_limit(120s)
   var rng = random.new(seed)
-  _ = expect_like_the_guide<Wide, Wide>(samples.random_world(edit rng, samples.large), [seed])
-  game = samples.random_game(edit rng, rng.between(1, 12), rng.between(4, 20), is_roaming)
-  _ = expect_like_the_guide<Wide, Wide>(game, [1, 2, 3])
+  expect_a_game_like_the_guide<Wide, Wide>(
+    edit rng,
+    (edit r) => samples.random_world(edit r, samples.large),
+  )
+  expect_a_game_like_the_guide<Bits128, Bits512>(
+    edit rng,
+    (edit r) => samples.random_world(edit r, samples.middling),
+  )
+}
+
+test "games with dungeons have the guide's waves" (seed: u64, is_roaming: Bool) {
+  var rng = random.new(seed)
+  expect_a_game_like_the_guide<Wide, Wide>(edit rng, (edit r) => {
+    samples.random_game(edit r, r.between(1, 12), r.between(4, 20), is_roaming)
+  })
 }
 
 const island: Str = embed "../examples/island.world"
