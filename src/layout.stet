@@ -6,7 +6,10 @@
 // `A and (B or C)`. A longer need is split up, by giving a part of it to a helper: a hidden spot at
 // the start, with a hidden item in it. So a layout is about as large as the text, however the needs
 // are nested.
+part proofs/layout
+
 import graph { UnionFind }
+import ./rules { is_met }
 import ./world { DoorId, ItemId, Need, World }
 
 // An area is all the rooms that are joined by doors which need nothing.
@@ -48,13 +51,24 @@ pub data Layout {
 }
 
 pub fn Layout.new(world: World) -> Layout {
+  claim every hand: Hand {
+    if hand.fits(result.first_level, result.spots[result.goal + 1..]) {
+      result.asks_as(world, hand)
+    }
+  }
+
   (area_of, area_count) = find_areas(world)
   start = area_of[world.start]
   var compiler = Compiler { start, first_level: [0] }
   for item in world.items { compiler.add_item(item.copies) }
 
   var spots = List<Spot>()
-  for chest in world.chests {
+  for id, chest in world.chests {
+    invariant spots.size == id
+    invariant every earlier, spot in spots {
+      compiler.translates(world.chests[earlier].need, spot.condition)
+    }
+
     spots.push(Spot { area: area_of[chest.room], condition: compiler.condition(chest.need) })
   }
 
@@ -69,6 +83,15 @@ pub fn Layout.new(world: World) -> Layout {
   var locks = List<Lock>()
   var kinds = Map<ItemId, Size>()
   for id, door in world.doors {
+    invariant compiler.translates(world.goal.need, spots[goal].condition)
+    invariant every chest in 0..goal {
+      compiler.translates(world.chests[chest].need, spots[chest].condition)
+    }
+
+    invariant every gate in locked + others {
+      gate.door < id and compiler.translates(world.doors[gate.door].need, gate.condition)
+    }
+
     if door.key is none and door.need is :all_of([]) { continue }
     sides = [area_of[door.from], area_of[door.to]]
     gate = Gate { door: id, sides, condition: compiler.condition(door.need) }
@@ -138,6 +161,7 @@ fn give_role(need: Need, role: Role, edit roles: [Role]) {
 }
 
 type Compiler { start: AreaId, first_level: List<Level>, helpers: List<Spot> = [] }
+  claim @helpers.size < @first_level.size
 
 // Returns the item's first level.
 fn Compiler.add_item(edit self, copies: Size) -> ignorable Level {
@@ -148,25 +172,62 @@ fn Compiler.add_item(edit self, copies: Size) -> ignorable Level {
 
 // Returns a clause that's met just when the condition is.
 fn Compiler.add_helper(edit self, take condition: Condition) -> Clause {
+  claim @extends(old self)
+  claim every hand: Hand {
+    if @fits(hand) { hand.has_any(result) == hand.meets(old condition) }
+  }
+
+  level = @add_item(1)
   @helpers.push(Spot { area: @start, condition })
-  [@add_item(1)]
+  [level]
 }
 
 fn Compiler.condition(edit self, need: Need) -> Condition {
+  claim @extends(old self), @translates(need, result), result.size <= 2
+
   match need {
-    :carrying(item, copies) => [[@first_level[item] + copies - 1]]
+    :carrying(item, copies) => [[@level(item, copies)]]
     :all_of(parts) => @all_of(parts)
     :any_of(choices) => @any_of(choices)
   }
 }
 
+fn Compiler.level(self, item: ItemId, copies: Size) -> Level {
+  require item + 1 < @first_level.size - @helpers.size
+  require 1 <= copies <= @first_level[item + 1] - @first_level[item]
+  claim every hand: Hand {
+    if @fits(hand) {
+      hand.has(result) == is_met(:carrying(item, copies), hand.carried)
+    }
+  }
+
+  @first_level[item] + copies - 1
+}
+
 fn Compiler.all_of(edit self, parts: [Need]) -> Condition {
+  claim @extends(old self), result.size <= 2
+  claim every hand: Hand {
+    if @fits(hand) { hand.meets(result) == hand.meets_all(parts) }
+  }
+
   var clauses = List<Clause>()
-  for part in parts { clauses.append(@condition(part)) }
+  for at, part in parts {
+    invariant @extends(old self)
+    invariant every hand: Hand {
+      if @fits(hand) { hand.meets(clauses) == hand.meets_all(parts[..at]) }
+    }
+
+    clauses.append(@condition(part))
+  }
 
   // Pairing them off from the front makes a shallow tree of helpers, and not a long chain.
   var first = 0
   while clauses.size - first > 2 {
+    invariant @extends(old self), 0 <= first <= clauses.size
+    invariant every hand: Hand {
+      if @fits(hand) { hand.meets(clauses[first..]) == hand.meets_all(parts) }
+    }
+
     clauses.push(@add_helper(copy clauses[first..first + 2]))
     first += 2
   }
@@ -176,8 +237,20 @@ fn Compiler.all_of(edit self, parts: [Need]) -> Condition {
 
 // `A and B or C` is `(A or C) and (B or C)`.
 fn Compiler.any_of(edit self, choices: [Need]) -> Condition {
+  claim @extends(old self), result.size <= 2
+  claim every hand: Hand {
+    if @fits(hand) { hand.meets(result) == hand.meets_any(choices) }
+  }
+
   var pair: Condition = [[]], either = List<Level>()
-  for choice in choices {
+  for at, choice in choices {
+    invariant @extends(old self), pair.size == 2 or (pair.size == 1 and pair[0].size == 0)
+    invariant every hand: Hand {
+      if @fits(hand) {
+        (hand.meets(pair) or hand.has_any(either)) == hand.meets_any(choices[..at])
+      }
+    }
+
     condition = @condition(choice)
     match condition {
       [] => return []

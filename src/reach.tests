@@ -4,7 +4,7 @@ import ./layout { Layout }
 import ./model
 import ./parse { parse }
 import ./samples
-import ./world { World }
+import ./world { Chest, Door, Goal, Item, World }
 
 fn expect_like_the_model<D: Bits, C: Bits>(world: World, edit rng: Rng) {
   chart = Chart<D, C>(Layout(world))
@@ -68,6 +68,41 @@ test "a spread reaches what the plain player does, with each kind of set" (seed:
   large = samples.random_world(edit rng, samples.large)
   expect_like_the_model<Bits128, Bits512>(large, edit rng)
   expect_like_the_model<Wide, Wide>(large, edit rng)
+}
+
+// One need guards a door, a chest and the goal, and is tried with every number of copies of each
+// item.
+fn expect_masks_to_agree<D: Bits, C: Bits>(edit rng: Rng) {
+  items = List.filled_by(4, i => Item { name: "Tool{i}", copies: 2 })
+  need = samples.random_need(edit rng, items, 4)
+  chart = Chart<D, C>(Layout(World {
+    items,
+    rooms: ["Hall", "Vault"],
+    chests: [Chest { name: "Urn", room: 0, need }],
+    doors: [Door { from: 0, to: 1, need }],
+    start: 0,
+    goal: Goal { room: 0, need },
+  }))
+
+  (tolls, helpers) = (Tolls.shut<D>(chart.layout), Loot<C>(chart.layout))
+  for digits in 0..81 {
+    in_hand = List<Size>.filled_by(4, item => digits / 3.pow(item) % 3)
+    var reach = Reach(chart)
+    for item, copies in in_hand {
+      for _ in 0..copies { reach.give(chart, tolls, item) }
+    }
+
+    reach.spread(chart, tolls, helpers)
+    is_met = model.meets(need, in_hand)
+    expect reach.areas.has(chart.layout.area_of[1]) == is_met
+    expect reach.spots().has(0) == is_met and reach.spots().has(chart.layout.goal) == is_met
+  }
+}
+
+test "the masks agree with a deeply nested need, whatever is in hand" (seed: u64) {
+  var rng = random.new(seed)
+  expect_masks_to_agree<Bits128, Bits512>(edit rng)
+  expect_masks_to_agree<Wide, Wide>(edit rng)
 }
 
 test "a player goes on through a lock that's opened by hand" {

@@ -188,7 +188,7 @@ fn occasional_need(edit rng: Rng, tools: [Item]) -> Need {
   if rng.chance(0.3) { random_need(edit rng, tools, 2) } else { :all_of([]) }
 }
 
-fn random_need(edit rng: Rng, tools: [Item], depth: Int) -> Need {
+pub fn random_need(edit rng: Rng, tools: [Item], depth: Int) -> Need {
   if depth == 0 or rng.chance(0.5) {
     tool = rng.below(tools.size)
     return :carrying(tool, rng.between(1, tools[tool].copies))
