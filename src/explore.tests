@@ -87,27 +87,50 @@ test "choices in separate dungeons add up, and don't multiply" {
   expect verdict_on(parse(samples.abbeys(40)), contents, max_sweeps: 200) == :winnable
 }
 
+const iron_and_gold = """
+  key Iron
+  key 2 Gold
+  item Hook
+  room Hall
+    chest Left
+    chest Right
+  room Throne
+  room Closet
+  room Vault
+    chest Safe
+    chest Shelf
+  door Hall to Throne spends Iron
+  door Hall to Closet needs Hook spends Iron
+  door Hall to Vault spends Gold
+  door Hall to Vault spends Gold
+  start Hall
+  goal Throne
+  """
+
 test "a key can be kept, and wasted on a door that another dungeon opens the way to" {
-  world = parse("""
-    key Iron
-    key 2 Gold
-    item Hook
-    room Hall
-      chest Left
-      chest Right
-    room Throne
-    room Closet
-    room Vault
-      chest Safe
-      chest Shelf
-    door Hall to Throne spends Iron
-    door Hall to Closet needs Hook spends Iron
-    door Hall to Vault spends Gold
-    door Hall to Vault spends Gold
-    start Hall
-    goal Throne
-    """)
-  expect verdict_on(world, [0, 1, 1, 2]) is :stranded(Stop { blocking: [0], .. })
+  expect verdict_on(parse(iron_and_gold), [0, 1, 1, 2]) is :stranded(Stop { blocking: [0], .. })
+}
+
+test "what an explorer saw ahead in one placement isn't taken for the next" {
+  chart = Chart<Bits64, Bits64>(
+    Layout(parse(iron_and_gold + "\nroom Dais\nchest Seat\ndoor Throne to Dais"))
+  )
+  behind = locks_behind(chart, equipped(chart))
+  var explorer = Explorer(chart, behind, safe_prices(chart, behind))
+  expect explorer.finding([0, 1, 1, none, 2], [1, 1, 1, 1], 100) == :winnable
+  expect explorer.finding([0, 1, 1, 2, none], [1, 1, 1, 1], 100) is :stranded(_)
+}
+
+test "the same key can be wasted after many choices in other dungeons" {
+  world =
+    parse(samples.abbeys(6).replace("start Road\ngoal Road", "door Road to Hall") + iron_and_gold)
+  var contents = List<ItemId?>()
+  for i in 0..6 { contents.extend([2 * i, 2 * i, 2 * i, 2 * i + 1]) }
+  contents.extend([12, 13, 13, 14])
+  chart = Chart<Bits64, Bits64>(Layout(world))
+  behind = locks_behind(chart, equipped(chart))
+  var explorer = Explorer(chart, behind, safe_prices(chart, behind))
+  expect explorer.finding(contents, List.filled(22, 1), 1000) is :stranded(_)
 }
 
 test "the verdict is that of playing every game" {
