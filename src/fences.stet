@@ -77,7 +77,6 @@ fn price_for(world: World, ranks: [Rank], links: [Link], behind: Span, lock: Doo
     return none
   }
 
-  proof only_one_crosses(links, behind, lock)
   proof rivals_are_counted(world, ranks, links, behind, lock)
   links.count(link => link.key == own.key and behind.is_touched_by(link))
 }
@@ -150,13 +149,6 @@ pub proof fn Fences.describe(self, world: World, lock: Int, key: Int) {
     == range_list(0, world.doors.size).count(id => @has_rival(world, lock, id, key))
 
   prove is_fence(world, @ranks, @behind[lock], lock, @prices[lock])
-  prove every id in 0..world.doors.size {
-    id == lock or not crosses(world, @ranks, @behind[lock], id)
-  }
-
-  prove every id in 0..world.doors.size {
-    @has_rival(world, lock, id, key) == is_rival(world, @ranks, @behind[lock], id, key)
-  }
 }
 
 spec fn Link.stands_for(self, door: Door, ranks: [Rank]) -> Bool {
@@ -185,17 +177,6 @@ spec fn is_rival(world: World, ranks: [Rank], behind: Span, id: Int, key: Int) -
 
 spec fn is_near(ranks: [Rank], behind: Span, room: Int) -> Bool {
   0 <= room < ranks.size and behind.leaves_near(ranks[room])
-}
-
-proof fn only_one_crosses(links: [Link], behind: Span, lock: DoorId) {
-  require lock < links.size
-  require links.count(link => behind.is_crossed_by(link)) == Int(behind.is_crossed_by(links[lock]))
-  claim every id, link in links { id == lock or not behind.is_crossed_by(link) }
-
-  prove links.without(lock).count(link => behind.is_crossed_by(link)) == 0
-  prove every id, link in links {
-    id == lock or links.without(lock)[id - Int(id > lock)] == link
-  }
 }
 
 proof fn rivals_are_counted(

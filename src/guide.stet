@@ -13,7 +13,6 @@ pub fn guide(atlas: Atlas, placement: Placement) -> Tour {
   var tour = Tour(world, placement.contents), leads = Leads {}, has_won = false
   leads.add_room(atlas, world, world.start)
   loop {
-    invariant tour.plays(placement.world, placement.contents)
     invariant if has_won { tour.has_won() }
 
     steps_before = tour.steps.size

@@ -211,19 +211,12 @@ fn Compiler.all_of(edit self, parts: [Need]) -> Condition {
   }
 
   var clauses = List<Clause>()
-  for at, part in parts {
-    invariant @extends(old self)
-    invariant every hand: Hand {
-      if @fits(hand) { hand.meets(clauses) == hand.meets_all(parts[..at]) }
-    }
-
-    clauses.append(@condition(part))
-  }
+  for part in parts { clauses.append(@condition(part)) }
 
   // Pairing them off from the front makes a shallow tree of helpers, and not a long chain.
   var first = 0
   while clauses.size - first > 2 {
-    invariant @extends(old self), 0 <= first <= clauses.size
+    // The clauses that haven't been given to a helper still say all that the parts do.
     invariant every hand: Hand {
       if @fits(hand) { hand.meets(clauses[first..]) == hand.meets_all(parts) }
     }

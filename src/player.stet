@@ -49,7 +49,6 @@ pub fn Player.new(case: Case) -> Player {
 
   var player = Player { position, found: List.filled(world.items.size, 0), leads: [] }
   player.enter(case, world.start)
-  proof start_is_fenced(case, player.position)
   proof start_is_at_risk(case, player.position)
   player
 }
@@ -71,11 +70,6 @@ fn Player.follow_leads(edit self, case: Case, pace: Pace) {
 
   var at: Size = 0, has_moved = false
   while at < @leads.size or has_moved {
-    invariant @is_valid(case), @position.includes((old self).position)
-    invariant if pace is :playing and (old self).position.is_at_risk(case) {
-      @position.is_at_risk(case)
-    }
-
     if at >= @leads.size {
       (at, has_moved) = (0, false)
       continue
@@ -103,10 +97,6 @@ fn Player.forget_spending(edit self, case: Case) {
   claim if (old self).position.is_at_risk(case) { @position.is_at_risk(case) }
 
   for key, price in case.fences.dearest {
-    invariant every other: Int {
-      @position.spent_of(other) <= (old self).position.spent_of(other)
-    }
-
     if @found[key] >= price { @position.spent[key] = 0 }
   }
 

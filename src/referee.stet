@@ -30,7 +30,6 @@ fn clears(case: Case, take from: Player, edit cleared: Set<Position>) -> Bool {
   if cleared.has(player.position) or player.has_won(case) { return true }
   locks = locks_worth_trying(case, player) else return false
   for at, lock in locks {
-    invariant every position in cleared { not position.is_at_risk(case) }
     invariant every earlier in locks[..at] { not player.position.is_at_risk_by(case, earlier) }
 
     var next = copy player

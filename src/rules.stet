@@ -118,8 +118,5 @@ pub proof fn a_wasted_key_strands(world: World, contents: [ItemId?]) {
   claim not is_always_winnable(world, contents)
 
   game: List<Opening> = [:chest(0), :door(0)]
-  prove found(contents, game[..1], 0) == 1 and spent(world, game[..1], 0) == 0
-  prove found(contents, game, 0) == 1 and spent(world, game, 0) == 1
   prove is_legal(world, contents, game)
-  prove is_stranded(world, contents, game)
 }

@@ -10,10 +10,7 @@ pub fn spoiler(seed: u64, tour: Tour) -> Text {
   names = padded_chest_names(world)
   tools = tools_by_step(world, tour.steps)
   placement = placement_text(world, tour.contents, names)
-  text =
-    "Seed {seed}\n\nPlacement\n{placement}\nSpoiler guide\n{guide_text(world, tour.steps, tools)}"
-  prove text == game_text(seed, tour, names, tools)
-  text
+  "Seed {seed}\n\nPlacement\n{placement}\nSpoiler guide\n{guide_text(world, tour.steps, tools)}"
 }
 
 fn padded_chest_names(world: World) -> List<Text> {

@@ -65,10 +65,6 @@ proof fn player_has_more(case: Case, player: Player, game: [Opening], need: Need
   claim every room: Int {
     if rules.has_entered(case.world, game, room) { player.position.rooms.holds(room) }
   }
-
-  prove every item, copies in player.found { rules.found(case.contents, game, item) <= copies }
-
-  more_meets_more(need, rules.bag(case.world, case.contents, game), player.found)
 }
 
 proof fn stays_inside(
@@ -95,16 +91,11 @@ proof fn stays_inside(
   if turns == 0 { return }
   (world, last) = (case.world, turns - 1)
   stays_inside(case, from, preview, locks, game, last)
-  one_more_turn(game, last)
   if game[last] is :door(id) {
-    prove rules.can_open_door(world, case.contents, game[..last], id)
     player_has_more(case, preview.player, game[..last], world.doors[id].need)
-    prove preview.accounts_for(world, from, locks, id)
-    prove not preview.is_left_at(world, from, game, last)
   }
 
   if game[last] is :chest(id) {
-    prove rules.can_open_chest(world, case.contents, game[..last], id)
     player_has_more(case, preview.player, game[..last], world.chests[id].need)
   }
 }
@@ -131,10 +122,8 @@ proof fn some_choice_is_at_risk(
     first =
       range_list(0, game.size).find_where(turn => preview.is_left_at(case.world, from, game, turn))
     if first is some(turn) {
-      prove every earlier in 0..turn { range_list(0, game.size)[earlier] == earlier }
       first_lock_is_a_choice(case, from, preview, locks, game, turn)
     } else {
-      prove every turn in 0..game.size { range_list(0, game.size)[turn] == turn }
       sure_lock_is_opened(case, player, preview, locks, game, sure)
     }
   }
@@ -156,16 +145,10 @@ proof fn first_lock_is_a_choice(
   world = case.world
   if game[turn] is :door(id) and world.doors[id].key is some(key) {
     stays_inside(case, from, preview, locks, game, turn)
-    prove rules.can_open_door(world, case.contents, game[..turn], id)
     player_has_more(case, preview.player, game[..turn], world.doors[id].need)
-    prove preview.accounts_for(world, from, locks, id)
     prove from.leaves_a_key(case, game, turn)
     prove found_in(case.contents, from.chests, key)
       <= found_in(case.contents, preview.player.position.chests, key)
-    prove from.spent_of(key) < preview.player.found[key]
-    prove every later in turn..game.size { rules.has_opened_door(game[..later + 1], id) } by {
-      prove game[..later + 1][turn] == game[turn]
-    }
   }
 }
 
@@ -189,10 +172,11 @@ proof fn sure_lock_is_opened(
   (world, from) = (case.world, player.position)
   if from.trails(case, game) and world.doors[lock].key is some(key) {
     stays_inside(case, from, preview, locks, game, game.size)
-    prove game[..game.size] == game
     game_has_more(case, player, game, world.doors[lock].need)
     prove rules.spent(world, game, key)
       <= range_list(0, world.doors.size).count(id => preview.could_waste(world, from, id, key))
+
+    // So the game isn't over.
     prove rules.can_open_door(world, case.contents, game, lock)
   }
 }

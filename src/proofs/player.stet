@@ -118,20 +118,6 @@ spec fn Player.reaches(self, chest: Chest) -> Bool {
   @position.rooms.holds(chest.room) and rules.is_met(chest.need, @found)
 }
 
-proof fn more_meets_more(need: Need, less: [Int], more: [Int]) {
-  require less.size == more.size, every item in 0..less.size { less[item] <= more[item] }
-  claim if rules.is_met(need, less) { rules.is_met(need, more) }
-
-  match need {
-    :carrying(_, _) => {}
-    :all_of(parts) | :any_of(parts) => prove every part in parts {
-      if rules.is_met(part, less) { rules.is_met(part, more) }
-    } by {
-      more_meets_more(part, less, more)
-    }
-  }
-}
-
 // Whatever need the player meets, the game does in the end.
 proof fn game_has_more(case: Case, player: Player, game: [Opening], need: Need) {
   require player.is_valid(case), player.position.trails(case, game)
@@ -139,10 +125,6 @@ proof fn game_has_more(case: Case, player: Player, game: [Opening], need: Need) 
   claim if rules.is_met(need, player.found) {
     rules.is_met(need, rules.bag(case.world, case.contents, game))
   }
-
-  prove every item, copies in player.found { copies <= rules.found(case.contents, game, item) }
-
-  more_meets_more(need, player.found, rules.bag(case.world, case.contents, game))
 }
 
 proof fn start_is_at_risk(case: Case, start: Position) {
@@ -158,8 +140,6 @@ proof fn start_is_at_risk(case: Case, start: Position) {
       if start.further_key(case.world, game, turn) is some(key) {
         prove start.spent_further(case.world, game[..turn], key)
           <= rules.spent(case.world, game[..turn], key)
-        prove rules.spent(case.world, game[..turn], key)
-          < rules.found(case.contents, game[..turn], key)
       }
     }
   }
@@ -173,8 +153,6 @@ proof fn growing_leaves_keys(case: Case, before: Position, after: Position, game
     if after.further_key(case.world, game, turn) is some(key) {
       prove before.leaves_a_key(case, game, turn)
       prove before.further_key(case.world, game, turn) == key
-      prove after.spent_further(case.world, game[..turn], key)
-        <= before.spent_further(case.world, game[..turn], key)
       prove found_in(case.contents, before.chests, key)
         <= found_in(case.contents, after.chests, key)
     }
@@ -191,8 +169,6 @@ proof fn less_spending_keeps_risk(case: Case, before: Position, after: Position)
 
   prove every game: List<Opening> {
     if before.trails(case, game) { after.trails(case, game) }
-  } by {
-    growing_leaves_keys(case, before, after, game)
   }
 }
 
@@ -207,8 +183,6 @@ proof fn free_door_keeps_risk(case: Case, before: Player, after: Position, id: D
     if before.position.trails(case, game) { after.trails(case, game) }
   } by {
     game_has_more(case, before, game, case.world.doors[id].need)
-    prove not rules.can_open_door(case.world, case.contents, game, id)
-    prove rules.has_opened_door(game, id)
     growing_leaves_keys(case, before.position, after, game)
   }
 }
@@ -245,9 +219,6 @@ proof fn chest_keeps_risk(case: Case, before: Player, after: Position, id: Chest
     if before.position.trails(case, game) { after.trails(case, game) }
   } by {
     game_has_more(case, before, game, case.world.chests[id].need)
-    prove not rules.can_open_chest(case.world, case.contents, game, id)
-    prove rules.has_opened_chest(game, id)
-    growing_leaves_keys(case, before.position, after, game)
   }
 }
 
@@ -292,7 +263,6 @@ proof fn lock_leaves_a_key(
 
   (world, so_far) = (case.world, game[..turn])
   if after.further_key(world, game, turn) is some(next) {
-    prove before.further_key(world, game, turn) == next
     prove after.spent_further(world, so_far, next) <= before.spent_further(world, so_far, next)
     if next == key and rules.has_opened_door(so_far, lock) {
       fewer_count(
@@ -301,8 +271,6 @@ proof fn lock_leaves_a_key(
         id => rules.has_opened_door(so_far, id) and after.is_further(world, id, key),
         id => rules.has_opened_door(so_far, id) and before.is_further(world, id, key),
       )
-    } else if next == key {
-      prove not rules.has_opened_door(game[..turn + 1], lock)
     }
   }
 }
@@ -316,7 +284,6 @@ proof fn fewer_count(size: Int, at: Int, f: fn(Int) -> Bool, g: fn(Int) -> Bool)
   claim range_list(0, size).count(f) < range_list(0, size).count(g)
 
   count_differs_at(range_list(0, size), at, n => f(n) or n == at, f)
-  prove range_list(0, size).count(n => f(n) or n == at) <= range_list(0, size).count(g)
 }
 
 proof fn winner_is_safe(case: Case, player: Player) {

@@ -32,18 +32,6 @@ spec fn has_passed(world: World, rooms: Marks, id: Int, key: Int) -> Bool {
     and rooms.holds(world.doors[id].to)
 }
 
-proof fn start_is_fenced(case: Case, start: Position) {
-  require case.fences.fits(case.world), every count in start.spent { count == 0 }
-  require every room: Int { start.rooms.holds(room) == (room == case.world.start) }
-  claim is_fenced(case, start.rooms), has_paid(case.world, start.rooms, start.spent)
-
-  prove every lock, door in case.world.doors {
-    door.key is none or case.fences.has(lock, case.world.start)
-  } by {
-    if door.key is some(key) { case.fences.describe(case.world, lock, key) }
-  }
-}
-
 proof fn crossing_is_fenced(case: Case, before: Position, after: Position, id: DoorId) {
   require case.fences.fits(case.world),
     is_fenced(case, before.rooms),
@@ -58,12 +46,6 @@ proof fn crossing_is_fenced(case: Case, before: Position, after: Position, id: D
     if door.key is not none and not after.surrounds(door) {
       case.fences.has(lock, crossed.from) and case.fences.has(lock, crossed.to)
     }
-  } by {
-    if door.key is some(key) { case.fences.describe(world, lock, key) }
-  }
-
-  prove every key: Int {
-    locks_passed(world, before.rooms, key) <= locks_passed(world, after.rooms, key)
   }
 }
 
@@ -84,17 +66,10 @@ proof fn spending_is_fenced(
   claim has_paid(case.world, after.rooms, after.spent)
 
   world = case.world
-  fewer_count(
-    world.doors.size,
-    lock,
-    id => has_passed(world, before.rooms, id, key),
-    id => has_passed(world, after.rooms, id, key),
-  )
   prove every other: Int {
     after.spent_of(other) <= locks_passed(world, after.rooms, other)
   } by {
     prove before.spent_of(other) <= locks_passed(world, before.rooms, other)
-    prove locks_passed(world, before.rooms, other) <= locks_passed(world, after.rooms, other)
   }
 }
 
@@ -111,13 +86,7 @@ proof fn stays_fenced(case: Case, game: [Opening], lock: DoorId, key: ItemId, tu
 
   if turns == 0 { return }
   (world, last) = (case.world, turns - 1)
-  one_more_turn(game, last)
   stays_fenced(case, game, lock, key, last)
-  case.fences.describe(world, lock, key)
-  if game[last] is :door(id) {
-    prove rules.can_open_door(world, case.contents, game[..last], id)
-    prove case.fences.has(lock, world.doors[id].from) or case.fences.has(lock, world.doors[id].to)
-  }
 }
 
 // The player is at this lock, isn't past it, and has found its price.
@@ -160,11 +129,9 @@ proof fn a_key_is_left(case: Case, player: Player, game: [Opening], lock: DoorId
 
   world = case.world
   if rules.has_opened_door(game, lock) { return }
-  prove game[..game.size] == game
   stays_fenced(case, game, lock, key, game.size)
   case.fences.describe(world, lock, key)
   game_has_more(case, player, game, world.doors[lock].need)
-  prove case.fences.has_rival(world, lock, lock, key)
   fewer_count(
     world.doors.size,
     lock,
