@@ -81,9 +81,11 @@ With seed 1, that world's guide is:
 | fill, ladder, placement | Put each item in a chest that can be reached without it. |
 | explore, outlook, seen | Look through the sets of opened doors for one that strands the player. |
 | shuffle | Fill, explore, and repair the placement until nobody is stranded. |
-| guide, tour | Play one game in waves. |
+| rules | Say what it means that nobody is stranded. |
+| referee, player, fences, marks | Confirm that for a game that's to be printed, without the masks. Its lemmas are in src/proofs/. |
+| guide, tour, atlas | Play one game in waves. |
 | survey, waves, sightings | Run many seeds, and count each item's waves and chests without writing the guides. |
-| report, main | Read the options, and print the results. |
+| spoiler, report, main | Read the options, and print the results. |
 
 The search is built four times, for sets of four widths, and a world gets the narrowest that it
 fits. The widest has no limit. Few reachability tests start from nothing: most go on from an earlier
@@ -106,27 +108,61 @@ for those keys ahead of them. Past about 18 such locks, the default effort runs 
 hasn't been explored in full is never accepted, so "found no safe placement" means just that: more
 effort may still find one.
 
+The referee's work doesn't count toward `--effort`. It adds about a tenth to the time for one seed,
+but more where there are very many sets of doors: with 18 such locks, 0.3 s becomes 1.3 s or more.
+
 ## What's proved, checked and tested
 
-**Proved,** of the world as it was read:
-- A shuffle has every copy of every item in exactly one chest, and none in a chest that's forbidden
-  to it.
-- Each step of a guide starts from a room that the player has entered, and needs only items from
-  earlier waves. It never spends a key that wasn't found in an earlier wave or is already spent, and
-  never takes from a chest twice, or takes anything but what's in it.
+### A printed game
+The claim on `run`, in src/main.stet, ties these to the text that's printed. They're about the world
+as it was read.
 
-**Checked on every run:**
-- No order of spending keys strands the player. The explorer that decides this isn't proved. It's
-  tested on thousands of small random worlds, against a plain player who tries every order.
-- The guide reaches the goal and every item, and so does each game in a survey.
+**Proved:**
+- Every copy of every item is in exactly one chest, and none is in a chest that's forbidden to it.
+- Each step of the guide starts from a room that the player has entered, and needs only items from
+  earlier waves. It never spends a key that wasn't found in an earlier wave or is already spent, and
+  never takes from a chest twice, or takes anything but what the placement has in it.
+- The page has a line for each chest, with its item, and a line for each step, in order and under
+  its own wave.
+
+**Checked on every run, by a check that's proved.** If one of these failed, the program would panic
+and print no game.
+- However the player spends the keys, even on doors that lead nowhere new, they can reach the goal
+  and every item. src/rules.stet says exactly what that means. The referee checks it, and its
+  shortcuts are proved too, for a world of any size. It takes nothing on trust from the masks or the
+  explorer.
+- The guide reaches the goal and takes every copy of every item.
 
 **Only tested:**
-- Reading the file, the wording of the output, and that the masks agree with the needs.
-- That a world with a good placement gets one. That's compared with trying every placement, on tiny
-  worlds.
-- That the shortcuts change nothing. src/plain.tests has a plain search, which makes each test afresh
-  and without masks. For sets of each width, the program has to give the same placement or refusal,
-  after as many tests.
-- The survey's figures. A survey writes no guides, so what's proved of a guide doesn't cover its
-  waves. They're compared with the guide's.
+- Reading the file. Random worlds are written out, and have to be read back the same.
+- The tools that a step names after "using". A player who has only the printed page follows it with
+  just those.
+- That a game is found at all, since a program that refused every world would keep the rules above.
+  On tiny worlds that's compared with trying every placement.
+- That neither check panics. The referee has to agree with a plain player who tries every order on
+  small worlds, and with the explorer on larger ones.
 - That a seed repeats. test/answers.sh has checksums of a game and some surveys.
+
+### A survey
+A survey calls no referee and writes no guides, so less is proved of it.
+
+- **Proved:** each of its games has every copy of every item in exactly one chest, and none in a
+  chest that's forbidden to it.
+- **Checked on every seed:** the placement is the one that the explorer accepted, and one game of it
+  reaches the goal and every item. These checks aren't proved.
+- **Only tested:** that no order of keys strands the player, which here rests on the explorer. One
+  explorer judges many placements, with the fill's prices and with random ones. Its verdicts are
+  compared with the plain player's on small worlds, and with the referee's on up to 250 rooms.
+- **Only tested:** the waves and the other figures, which are compared with those of the same seeds'
+  guides, in sets of each width.
+
+### The masks
+- **Proved:** the clauses that a need is compiled to ask for just what the designer wrote, given
+  that the player has a helper's hidden item just when its own clauses are met.
+- **Only tested:** the masks that are made from those clauses, the handing out of those items, the
+  merging of rooms, and the reachability test. They're compared with the plain player.
+- **Only tested:** that the search's shortcuts change nothing. src/plain.tests has a plain search,
+  which makes each test afresh and without masks. For sets of each width, the program has to give
+  the same placement or refusal, after as many tests.
+
+The wording of a survey and of the error messages is only tested.
