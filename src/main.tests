@@ -185,3 +185,21 @@ test "a survey stops at the first seed that fails, and can't pass the last seed"
     expect run_command("crypt --survey 0").exit_code == 2
   })
 }
+
+// The Lamp can't be in either chest, so this world has to be refused however its line is typed.
+const dark_cellar = "item Lamp\nroom Inn\nstart Inn\ngoal Inn\nchest Well forbids Lamp\n"
+
+test "a no-break space doesn't hide a chest's rule" with scenarios {
+  rule = each("needs\u{a0}Lamp", "forbids\u{3000}Lamp")
+  with_tool(() => {
+    expect run_command("- -s 1", input: "{dark_cellar}chest Cellar {rule}")
+      == refusal(1, "too few chests allow 'Lamp' and can be reached without it")
+  })
+}
+
+test "nor does a character that takes no room" with scenarios {
+  with_tool(() => {
+    expect run_command("- -s 1", input: dark_cellar + "chest Cellar \u{200b}needs Lamp")
+      == refusal(2, "line 6: there's an invisible character in this line")
+  })
+}
