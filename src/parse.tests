@@ -1,4 +1,5 @@
 import random
+import unicode
 import ./samples
 
 const sample = """
@@ -90,4 +91,70 @@ test "a world that's written out is read back the same" (seed: u64) {
   world.chests.sort_by(chest => chest.room)
   world.start = rng.below(world.rooms.size)
   expect parse(samples.text_of(world)) == world
+}
+
+fn chars_where(is_wanted: fn(Char) -> Bool) -> List<Char> {
+  List.filled_by(0x10000, code => Char.of(u32(code))).filter_map(c => c).filter(c => is_wanted(c))
+}
+
+const line_breaks = "\n\u{b}\u{c}\r\u{85}\u{2028}\u{2029}"
+
+// Returns the world without its names, which are all that an odd character may change.
+fn rules_of(take world: World) -> World {
+  var rules = take world
+  for edit item in rules.items { item.name = "" }
+  for edit room in rules.rooms { room = "" }
+  for edit chest in rules.chests { chest.name = "" }
+  rules
+}
+
+fn written_world(edit rng: random.Rng) -> Text {
+  var world = samples.random_world(edit rng, samples.small)
+  world.chests.sort_by(chest => chest.room)
+  samples.text_of(world)
+}
+
+test "any kind of space separates words" {
+  spaces = chars_where(c => c.is_space() and not line_breaks.contains("{c}"))
+  var rng = random.new(1)
+  for _ in 0..200 {
+    text = written_world(edit rng)
+    var pasted = ""
+    for c in text.chars {
+      pasted.push_char(if c == ' ' and rng.chance(0.1) { try rng.choice(spaces) } else { c })
+    }
+
+    expect parse(pasted) == parse(text)
+  }
+}
+
+test "a world with an invisible character anywhere is refused, or has the rules that it shows" {
+  invisibles = chars_where(c => unicode.is_default_ignorable(c))
+  var rng = random.new(2), accepted = 0
+  for _ in 0..2000 {
+    text = written_world(edit rng)
+    at = rng.below(text.size)
+    world = parse("{text[..at]}{try rng.choice(invisibles)}{text[at..]}") catch _ { continue }
+    expect rules_of(world) == rules_of(parse(text))
+    accepted += 1
+  }
+
+  expect accepted > 50
+}
+
+test "so is a world with any kind of line break, even after a comment" {
+  line_end = each("", " # a note") + "{each(line_breaks.char_list())}"
+  var rng = random.new(3)
+  for _ in 0..50 {
+    text = written_world(edit rng)
+    lines = text.lines()
+    at = rng.between(1, lines.size - 1)
+    world = parse(lines[..at].join("\n") + line_end + lines[at..].join("\n")) catch _ { continue }
+    expect rules_of(world) == rules_of(parse(text))
+  }
+}
+
+test "a name keeps the invisible characters that are part of its spelling" {
+  name = each("Heart \u{2764}\u{fe0f}", "\u{645}\u{6cc}\u{200c}\u{62e}", "Treas\u{ad}ury")
+  expect parse("room {name}\nstart {name}\ngoal {name}").rooms == [name]
 }
