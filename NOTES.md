@@ -19,6 +19,9 @@
 ## Other rules
 - Items, rooms and chests share one set of names, which are case-sensitive. A line may use a name
   that's declared further down.
+- Any kind of space separates words, such as a no-break space. A name may have invisible characters,
+  but it's a mistake to have one in a count or a reserved word, or by itself. So is a line break
+  other than LF or CR LF, even in a comment.
 - A key can't be part of a need, since a player may have spent it. A need can't ask for more copies
   than the world has, or nest parentheses 200 deep.
 - Two rooms may have several doors between them, but a door can't lead back to its own room.

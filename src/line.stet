@@ -1,4 +1,5 @@
 // Reads the words of one line of a world file.
+import unicode
 
 // A mistake in a world file. Lines count from 1, and a mistake in the file as a whole has none.
 pub data Mistake { line: Int?, message: Text }
@@ -10,16 +11,38 @@ const reserved: List<Text> = [
 
 pub type Line { number: Int, words: List<Text>, at: Size = 0 }
 
+// A name takes in any word that isn't reserved, so a line has to be read as it looks. Otherwise a
+// rule could become part of a name, and be dropped without warning.
 pub fn Line.new(number: Int, text: Str) -> Line {
   (code, _comment) = text.cut('#')
   spaced = code.replace("(", " ( ").replace(")", " ) ").replace(",", " , ")
   var line = Line { number, words: [] }
-  for word in spaced.words() { line.words.push(word) }
+  for word in unicode.words(spaced) { line.words.push(word) }
+  if text.trim().chars.any(c => is_line_break(c)) {
+    fail line.mistake("a line has to end with LF or CR LF")
+  }
+
   if line.words.any(word => word.chars.any(c => c.is_unsafe_to_print())) {
     fail line.mistake("there's a control character in this line")
   }
 
+  if line.words.any(word => is_disguised(word)) {
+    fail line.mistake("there's an invisible character in this line")
+  }
+
   line
+}
+
+fn is_line_break(c: Char) -> Bool { c is '\n'..='\r' | '\u{85}' | '\u{2028}' | '\u{2029}' }
+
+// Says whether a word looks like a reserved word, a count or nothing at all, but isn't.
+fn is_disguised(word: Str) -> Bool {
+  var visible = ""
+  for c in word.chars {
+    if not unicode.is_default_ignorable(c) { visible.push_char(c) }
+  }
+
+  visible != word and (visible.is_empty() or is_number(visible) or reserved.has(visible))
 }
 
 pub fn Line.is_at_end(self) -> Bool { @at >= @words.size }
