@@ -1,0 +1,24 @@
+#!/bin/sh
+# Checks that the built program, $PROGRAM, soon gives up on a large world that can't work.
+set -eu
+
+generator="$(dirname "$0")/big-world.awk"
+
+# Each of these takes 3 s or less. The limit is on the processor's time, so other work doesn't count.
+expect_to_give_up() {
+  code=0
+  (ulimit -t 20; exec "$PROGRAM" world --seed 1 --effort 300000) > out 2> err || code=$?
+  [ "$code" = 1 ] && grep -q 'found no safe placement' err && return
+  echo "$1: expected it to give up in time, but it exited with $code"
+  exit 1
+}
+
+# Writes a world of 5,200 rooms with its goal in a room called End, and then these lines.
+big_world_with() {
+  awk -v dungeons=200 -v rooms=25 -v roaming=1 -f "$generator" | sed 's/^goal Road0/goal End/'
+  printf '%s\n' 'room End' 'room Nook' "$@"
+}
+
+big_world_with 'chest Niche' 'key Last' \
+  'door Road0 to Nook spends Last' 'door Nook to End spends Last' > world
+expect_to_give_up 'one key too few'
