@@ -30,6 +30,8 @@
 - A guide takes everything that it can in each wave, and goes on past the goal until it has every
   item.
 - A room that can never be reached isn't a mistake. Its chests are left empty.
+- A seed is also given up on once the search has gone through 128 times `--effort` chests and locks
+  between its tests. Each try goes through them all, and so may an item that has to move another.
 - More effort never changes the game that a seed gives. A new version of the program may.
 - A survey starts at `--seed`, or else 1. If any seed is refused, it reports the lowest such seed and
   prints no figures.

@@ -12,7 +12,7 @@ guide in waves of progress.
 |-|-|
 | `--seed N` | The same world and seed give the same game. Without it, a seed is chosen and printed. |
 | `--survey N` | Shuffles N seeds on all cores, and shows how long the games are and where each item tends to be. |
-| `--effort N` | Gives up on a seed after about N reachability tests. The default is a million. |
+| `--effort N` | Gives up on a seed after about N reachability tests, or as much other work. The default is a million. |
 
 A world of `-` is read from standard input. The exit code is 1 if the world is refused, 2 for a
 mistake in the file or the options, and 3 if the output couldn't be written.
@@ -90,6 +90,8 @@ With seed 1, that world's guide is:
 The search is built four times, for sets of four widths, and a world gets the narrowest that it
 fits. The widest has no limit. Few reachability tests start from nothing: most go on from an earlier
 one, or already have their answer. They all count alike, toward `--effort` and in a survey's total.
+A large world that can't work may spend its effort between the tests instead, and so give up after
+fewer. At 5,200 rooms, giving up takes from 4 to 30 s.
 
 | On four cores | Seeds | Tests | Time | Memory |
 |-|-|-|-|-|

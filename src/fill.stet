@@ -42,8 +42,9 @@ pub type Filler<D: Bits, C: Bits> {
   pub readonly loot: Loot<C>,  // This has only the items that open ways.
   tolls: Tolls<D>,
   ladder: Ladder<D, C>,
-  furthest: C,                  // A player with every item gets to these spots.
-  pub readonly tests: Int = 0,  // This counts the reachability tests of the latest fill.
+  furthest: C,                   // A player with every item gets to these spots.
+  pub readonly tests: Int = 0,   // This counts the reachability tests of the latest fill.
+  pub readonly visits: Int = 0,  // This counts the full chests that it looked through.
 }
 
 pub fn Filler.new<D: Bits, C: Bits>(
@@ -118,7 +119,7 @@ pub simd fn Filler.fill(
 
   // A run of treasures all go by the same test.
   var evictions = Evictions { chest_count: placement.contents.size }, is_tested = false
-  @tests = 0
+  (@tests, @visits) = (0, 0)
   for at, first in order {
     invariant identical(placement.world, (old placement).world)
     invariant every id, left in placement.unplaced {
@@ -147,8 +148,9 @@ pub simd fn Filler.fill(
         homeless = none
       } else {
         if evictions.count >= max_evictions { fail DeadEnd { item } }
-        chest = evictions.choose(reached.within(@allowed[item]), edit rng)
-          else fail DeadEnd { item }
+        usable = reached.within(@allowed[item])
+        @visits += usable.count()
+        chest = evictions.choose(usable, edit rng) else fail DeadEnd { item }
         homeless = @evict(edit placement, chest)
         is_tested = false
       }

@@ -23,6 +23,7 @@ pub type Search {
   place_counts: List<Size> = [],
   rng: Rng = random.new(0),
   sweeps: Int = 0,
+  visits: Int = 0,
   setback: Setback = :too_few_keys,
 }
 
@@ -65,7 +66,7 @@ fn Search.places_for(self, item: ItemId, copies: Size, prices: Prices) -> Size {
 }
 
 pub fn Search.shuffle(edit self, seed: u64, effort: Int) -> Shuffled {
-  (@rng, @sweeps, @setback) = (random.new(seed), 0, :too_few_keys)
+  (@rng, @sweeps, @visits, @setback) = (random.new(seed), 0, 0, :too_few_keys)
   least_patience = 256 + @world.chests.size
   var patience = least_patience, is_careful = false
   loop {
@@ -73,12 +74,14 @@ pub fn Search.shuffle(edit self, seed: u64, effort: Int) -> Shuffled {
       return Shuffled { contents, sweeps: @sweeps }
     }
 
-    if @sweeps >= effort { fail GaveUp { seed, sweeps: @sweeps, setback: @setback } }
+    if @has_spent(effort) { fail GaveUp { seed, sweeps: @sweeps, setback: @setback } }
     more = if @setback is :too_many_games { patience } else { least_patience }
     patience = min(patience + more, max(least_patience, effort - @sweeps))
     is_careful = not is_careful
   }
 }
+
+fn Search.has_spent(self, effort: Int) -> Bool { @sweeps >= effort or @visits >= 128 * effort }
 
 fn Search.try_once(edit self, is_careful: Bool, patience: Int, effort: Int) -> List<ItemId?>? {
   var contents = @no_contents(), prices = @prices_for_one_game(), repairs = 0
@@ -88,6 +91,7 @@ fn Search.try_once(edit self, is_careful: Bool, patience: Int, effort: Int) -> L
   }
 
   loop {
+    @visits += contents.size + @locks.size
     reach = @sweep(prices, @unplaced(contents), contents)
     for chest, is_reached in reach.progress.chests {
       if not is_reached { contents[chest] = none }
@@ -112,7 +116,7 @@ fn Search.try_once(edit self, is_careful: Bool, patience: Int, effort: Int) -> L
       :too_many_games
     }
 
-    if @sweeps >= effort { return none }
+    if @has_spent(effort) { return none }
     for lock in blocking {
       found = end.progress.found[@key_of(lock)]
       if not is_paid(prices[lock], found) { continue }
@@ -171,6 +175,7 @@ fn Search.fill(
       chest = @rng.choice(usable.filter(chest => contents[chest] is none)) else {
         if evictions >= max_evictions { return item }
         evictions += 1
+        @visits += usable.size
         @evict(usable, edit moves_to_free) else return item
       }
 

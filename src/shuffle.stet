@@ -22,6 +22,9 @@ import ./world { DoorId, ItemId, World }
 const hopeful_kinds = 3
 const hopeful_repairs = 16
 
+// In a large world, a test takes about as long as visiting this many chests or locks one by one.
+const visits_per_test = 128
+
 // Why an attempt failed.
 pub type Setback<Doors = List<DoorId>> =
   | too_few_keys
@@ -103,12 +106,16 @@ fn shuffle_once<D: Bits, C: Bits>(plan: Plan<D, C>, seed: u64, effort: Int) -> S
 //
 // `tests` counts the reachability tests, or sweeps, that the method asks for. One that's answered
 // from an earlier one counts too, so a shortcut never changes which game a seed gives.
+//
+// `visits` counts the chests and locks that it goes through between tests. In a large world that
+// can't work, those can take nearly all the time.
 pub type Search<D: Bits, C: Bits> {
   plan: read Plan<D, C>,
   filler: Filler<D, C>,
   explorer: Explorer<D, C>,
   rng: Rng = random.new(0),
   tests: Int = 0,
+  visits: Int = 0,
   setback: Setback<D> = :too_few_keys,
 }
 
@@ -120,7 +127,7 @@ pub fn Search.new<D: Bits, C: Bits>(plan: Plan<D, C>) -> Search<D, C> {
   }
 }
 
-// Once it has made `effort` sweeps, it starts no further attempt or repair. More effort can find a
+// Once it has spent its effort, it starts no further attempt or repair. More effort can find a
 // placement where less gave up, but never a different one.
 pub fn Search.shuffle(edit self, seed: u64, effort: Int) -> Shuffled {
   claim if succeeds { is_complete(result.placement, old @plan.world) }
@@ -131,13 +138,13 @@ pub fn Search.shuffle(edit self, seed: u64, effort: Int) -> Shuffled {
       and game.shows(result.placement.contents, @plan.chart.layout.roles)
   }
 
-  (@rng, @tests, @setback) = (random.new(seed), 0, :too_few_keys)
+  (@rng, @tests, @visits, @setback) = (random.new(seed), 0, 0, :too_few_keys)
   least_patience = 256 + @plan.world.chests.size
   var attempt = Attempt { number: 1, patience: least_patience }
   loop {
     if @try_once(attempt, effort) is some(shuffled) { return shuffled }
 
-    if @tests >= effort {
+    if @has_spent(effort) {
       fail GaveUp { seed, sweeps: @tests, setback: @setback_by_doors() }
     }
 
@@ -147,6 +154,8 @@ pub fn Search.shuffle(edit self, seed: u64, effort: Int) -> Shuffled {
     attempt.number += 1
   }
 }
+
+fn Search.has_spent(self, effort: Int) -> Bool { max(@tests, @visits / visits_per_test) >= effort }
 
 // `patience` is how many evictions a fill may make, and how many sweeps the explorer may. It grows,
 // so that one unlucky attempt can't use up the effort, and a world that needs more gets it in the
@@ -175,6 +184,7 @@ fn Search.try_once(edit self, attempt: Attempt, effort: Int) -> Shuffled? {
   @tests += 1  // This is for the first prices.
   loop {
     @tests += 2  // These are for the goal, and for the items that are out of reach.
+    @visits += placement.contents.size + prices.size
     if not @filler.set_prices(prices) { return none }
     @filler.lift_unreachable(edit placement)
 
@@ -182,13 +192,14 @@ fn Search.try_once(edit self, attempt: Attempt, effort: Int) -> Shuffled? {
     @filler.fill(edit placement, order, edit @rng, attempt.patience) catch DeadEnd(dead_end) {
       // If a standstill led to this, it tells the designer more.
       if @setback is :too_few_keys { @setback = :no_chest_left(dead_end.item) }
-      @tests += @filler.tests
+      @count_fill()
       return none
     }
 
+    @count_fill()
     game = Game { loot: @filler.loot, filled: @filler.filled, hoped_prices: prices }
     verdict = @explorer.explore(game, attempt.patience)
-    @tests += @filler.tests + @explorer.tests
+    @tests += @explorer.tests
     if verdict is :winnable {
       if not game.shows(placement.contents, @plan.chart.layout.roles) {
         panic("the filler's masks follow its placement")
@@ -204,13 +215,18 @@ fn Search.try_once(edit self, attempt: Attempt, effort: Int) -> Shuffled? {
       :too_many_games
     }
 
-    if @tests >= effort { return none }
+    if @has_spent(effort) { return none }
     @raise_prices(edit prices, standstill.blocking, attempt)
     repairs += 1
     if repairs == hopeful_repairs and not attempt.is_careful() {
       @play_safe(edit prices, except: [])
     }
   }
+}
+
+inline fn Search.count_fill(edit self) {
+  @tests += @filler.tests
+  @visits += @filler.visits
 }
 
 // Each kind of key that starts below its safe prices brings some repairs. So a hasty attempt is

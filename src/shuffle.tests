@@ -182,3 +182,17 @@ test "the island and the awkward worlds end as they do in the plain search" {
   text = each(island, samples.corridor(20), samples.abbeys(5), samples.hub(9, 10, 1))
   expect_plain_endings(parse(text), List.filled_by(10, seed => u64(seed)), 2000)
 }
+
+test "a world with many chests spends its effort between tests, as in the plain search" {
+  var text = "room Cell\nchest Bunk\nroom Vault\nroom Hall\nstart Hall\ngoal Vault\n"
+  for i in 0..700 { text.add("chest Box{i}\n") }
+
+  // In the first, every try fails at once. In the second, the last Coin keeps moving the others.
+  mistake = each(
+    "key Key\ndoor Hall to Cell spends Key\ndoor Cell to Vault spends Key",
+    "item 700 Coin\nitem Gem\ndoor Hall to Vault",
+  )
+  world = parse(text + mistake)
+  expect_plain_endings(world, [1, 2], 2000)
+  expect endings<Wide, Wide>(world, [1], 2000) is [:gave_up(outcome)] and outcome.sweeps < 2000
+}
