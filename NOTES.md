@@ -7,6 +7,14 @@
   too few other chests is refused.
 - **Are there one-way doors?** The spec names none, so every door works both ways. A one-way door
   could strand a player who has spent no key at all.
+- **Should a name that looks like a mistyped rule be refused?** Today it isn't. `chest Cellar need
+  Lamp`, `chest Cellar Needs Lamp` and `chest Crate #1 needs Lamp` all declare a chest that needs
+  nothing, so the Lamp may be put in it. Refusing them would rule out names such as `Hour of Need`,
+  and a comment that starts with a number.
+- **Does it have to find a game when many dungeons have fewer keys than locks?** Today it may not.
+  Take dungeons that each have one key, a lock before their tool, and a second lock that needs that
+  tool. It finds the one safe placement for 16 of them, and gives up on 18. A search that repaired
+  each dungeon by itself could do better, but would give some seeds other games.
 
 ## Rules that must always hold
 1. However I spend my small keys, I can still reach the goal and collect every item.

@@ -54,6 +54,7 @@ mistake in the file or the options, and 3 if the output couldn't be written.
 A need joins items with `and`, `or` and parentheses, as in `3 Star Shard and (Bow or Fire Rod)`.
 `and` binds more tightly. Names may have spaces, but can't begin with a number or include the
 lower-case words `and`, `or`, `to`, `needs`, `spends`, `forbids`, `only` or `in`. `#` begins a comment.
+Any other word is part of the name, so `chest Cellar need Lamp` is a chest that needs nothing.
 
 With seed 1, that world's guide is:
 
@@ -109,6 +110,9 @@ The sets of doors can double with each lock, when many locks take the same key a
 for those keys ahead of them. Past about 18 such locks, the default effort runs out. A placement that
 hasn't been explored in full is never accepted, so "found no safe placement" means just that: more
 effort may still find one.
+
+The work can also double with each dungeon that has fewer keys than locks. A world with about 18 of
+those may be refused, even though each would be accepted alone.
 
 The referee's work doesn't count toward `--effort`. It adds about a tenth to the time for one seed,
 but more where there are very many sets of doors: with 18 such locks, 0.3 s becomes 1.3 s or more.
