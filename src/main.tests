@@ -203,3 +203,23 @@ test "nor does a character that takes no room" with scenarios {
       == refusal(2, "line 6: there's an invisible character in this line")
   })
 }
+
+test "a mistyped rule is refused, and isn't taken for part of a name" with scenarios {
+  word = each("need", "Needs", "needs:", "requires")
+  advice = "write 'needs' for a rule on a chest, a door or the goal, or else change the name"
+  with_tool(() => {
+    expect run_command(
+      "- --seed 3",
+      input: crypt.replace("needs Lamp forbids Heart", "{word} Lamp"),
+    ) == refusal(2, "line 9: '{word}' looks like a mistyped rule: {advice}")
+  })
+}
+
+test "a survey refuses it too" with scenarios {
+  world = crypt.replace(" forbids Heart", "").replace("item Heart", "item Heart Only In: Crypt")
+  advice = "write 'only in' for a rule on an item or a key, or else change the name"
+  with_tool(() => {
+    expect run_command("- --survey 10", input: world)
+      == refusal(2, "line 3: 'Only In:' looks like a mistyped rule: {advice}")
+  })
+}
