@@ -160,3 +160,81 @@ test "a name keeps the invisible characters that are part of its spelling" {
   name = each("Heart \u{2764}\u{fe0f}", "\u{645}\u{6cc}\u{200c}\u{62e}", "Treas\u{ad}ury")
   expect parse("room {name}\nstart {name}\ngoal {name}").rooms == [name]
 }
+
+table Typo  | rule: Str | typed: Str {
+  need      | "needs"   | "need"
+  needs     | "needs"   | "needs"
+  requiring | "needs"   | "require"
+  requires  | "needs"   | "requires"
+  forbid    | "forbids" | "forbid"
+  forbids   | "forbids" | "forbids"
+  only_in   | "only in" | "only in"
+}
+
+// Gives these words any capitals, and perhaps a colon each and a character that can't be seen.
+fn carelessly(words: Str, edit rng: random.Rng) -> Text {
+  var typed = List<Text>()
+  for word in words.words() {
+    var letters = ""
+    for c in word.chars {
+      letters.add(if rng.chance(0.2) { "{c}".upper_ascii() } else { "{c}" })
+      if rng.chance(0.02) { letters.add("\u{ad}") }
+    }
+
+    typed.push(if rng.chance(0.3) { letters + ":" } else { letters })
+  }
+
+  typed.join(" ")
+}
+
+test "a world with a mistyped rule is refused, or has the rules that were meant" {
+  typo = each(Typo.all)
+  var rng = random.new(4), refused = 0
+  for _ in 0..300 {
+    text = written_world(edit rng)
+    var lines = text.lines().map(line => "{line}")
+    with_rule = List.filled_by(lines.size, at => at).filter(at => lines[at].contains(typo.rule))
+    at = rng.choice(with_rule) else continue
+    lines[at] = lines[at].replace(typo.rule, carelessly(typo.typed, edit rng))
+    world = parse(lines.join("\n")) catch mistake {
+      expect mistake.line == at + 1
+      refused += 1
+      continue
+    }
+
+    expect world == parse(text)
+  }
+
+  expect refused > 50
+}
+
+test "any name with such a word inside it is a mistake, which quotes the word and gives the rule" {
+  (typo, declaration) = (each(Typo.all), each("item", "item 2", "key", "room", "chest"))
+  var rng = random.new(5)
+  for _ in 0..50 {
+    typed = carelessly(typo.typed, edit rng)
+
+    // A reserved word ends the name, and a disguised one is a mistake of its own.
+    visible = typed.replace("\u{ad}", "")
+    if visible.cut(' ').0 is "needs" | "forbids" | "only" { continue }
+    if visible.ends_with(" in") and not typed.ends_with(" in") { continue }
+
+    mistake = try mistake_in(preamble + "{declaration} Old Oak {typed} Rod")
+    expect mistake.line == 7
+    expect mistake.message.contains("'{typed}'") and mistake.message.contains("write '{typo.rule}'")
+  }
+}
+
+test "a name may begin or end with such a word, or have one that's only like it" {
+  name = each(
+    "Hour of Need",
+    "Need For Light",
+    "Old Needle Tower",
+    "The Only Shelf",
+    "Only In Dreams",
+    "Members Only In",
+    "The Forbidden City",
+  )
+  world = parse(preamble + "chest {name} needs Rod forbids Key")
+  expect world.chests == [Chest { name, room: 1, need: :carrying(0, 1), forbids: [1] }]
+}
