@@ -7,10 +7,8 @@
   too few other chests is refused.
 - **Are there one-way doors?** The spec names none, so every door works both ways. A one-way door
   could strand a player who has spent no key at all.
-- **Should a name that looks like a mistyped rule be refused?** Today it isn't. `chest Cellar need
-  Lamp`, `chest Cellar Needs Lamp` and `chest Crate #1 needs Lamp` all declare a chest that needs
-  nothing, so the Lamp may be put in it. Refusing them would rule out names such as `Hour of Need`,
-  and a comment that starts with a number.
+- **Should a number sign in a name be refused?** Today it isn't. `chest Crate #1 needs Lamp`
+  declares a chest that needs nothing, so the Lamp may be put in it.
 - **Does it have to find a game when many dungeons have fewer keys than locks?** Today it may not.
   Take dungeons that each have one key, a lock before their tool, and a second lock that needs that
   tool. It finds the one safe placement for 16 of them, and gives up on 18. A search that repaired
@@ -23,13 +21,15 @@
 4. If I follow the guide, each wave needs only items from earlier waves, and I never spend a key
    that I don't have. So no item is locked behind itself.
 5. The same world and seed give my friend the same game.
+6. A line that declares a name with a mistyped rule in it, as README.md defines that, never gives a
+   game or a survey. The message has the line's number, the word at fault and what to write.
 
 ## Other rules
 - Items, rooms and chests share one set of names, which are case-sensitive. A line may use a name
   that's declared further down.
 - Any kind of space separates words, such as a no-break space. A name may have invisible characters,
   but it's a mistake to have one in a count or a reserved word, or by itself. So is a line break
-  other than LF or CR LF, even in a comment.
+  other than LF or CR LF, even in a comment. Invisible characters don't hide a mistyped rule.
 - A key can't be part of a need, since a player may have spent it. A need can't ask for more copies
   than the world has, or nest parentheses 200 deep.
 - Two rooms may have several doors between them, but a door can't lead back to its own room.

@@ -54,7 +54,12 @@ mistake in the file or the options, and 3 if the output couldn't be written.
 A need joins items with `and`, `or` and parentheses, as in `3 Star Shard and (Bow or Fire Rod)`.
 `and` binds more tightly. Names may have spaces, but can't begin with a number or include the
 lower-case words `and`, `or`, `to`, `needs`, `spends`, `forbids`, `only` or `in`. `#` begins a comment.
-Any other word is part of the name, so `chest Cellar need Lamp` is a chest that needs nothing.
+
+So that a mistyped rule isn't taken for part of a name, it's a mistake for a name to have `need`,
+`needs`, `require`, `requires`, `forbid`, `forbids` or `only in` with a word before it and a word
+after. Capitals don't matter, nor does a colon at the end of the word. `Hour of Need` and `Old
+Needle Tower` are names. **Other misspellings aren't caught:** `chest Cellar neds Lamp` is a chest
+that needs nothing.
 
 With seed 1, that world's guide is:
 

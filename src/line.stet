@@ -9,6 +9,13 @@ const reserved: List<Text> = [
   "and", "or", "to", "needs", "spends", "forbids", "only", "in", "(", ")", ",",
 ]
 
+// Inside a name, any of a rule's `spellings` is taken for a slip.
+table Rule | words: Str | spellings: Str                | lines: Str {
+  needs    | "needs"    | "need,needs,require,requires" | "a chest, a door or the goal"
+  forbids  | "forbids"  | "forbid,forbids"              | "a chest"
+  only_in  | "only in"  | "only in"                     | "an item or a key"
+}
+
 pub type Line { number: Int, words: List<Text>, at: Size = 0 }
 
 // A name takes in any word that isn't reserved, so a line has to be read as it looks. Otherwise a
@@ -37,12 +44,17 @@ fn is_line_break(c: Char) -> Bool { c is '\n'..='\r' | '\u{85}' | '\u{2028}' | '
 
 // Says whether a word looks like a reserved word, a count or nothing at all, but isn't.
 fn is_disguised(word: Str) -> Bool {
+  visible = visible_part(word)
+  visible != word and (visible.is_empty() or is_number(visible) or reserved.has(visible))
+}
+
+fn visible_part(word: Str) -> Text {
   var visible = ""
   for c in word.chars {
     if not unicode.is_default_ignorable(c) { visible.push_char(c) }
   }
 
-  visible != word and (visible.is_empty() or is_number(visible) or reserved.has(visible))
+  visible
 }
 
 pub fn Line.is_at_end(self) -> Bool { @at >= @words.size }
@@ -79,6 +91,33 @@ pub fn Line.name(edit self) -> Text {
   while not @is_at_end() and not reserved.has(@words[@at]) { @at += 1 }
   if @at == first { fail @expected("a name") }
   @words[first..@at].join(" ")
+}
+
+// Reads a name that the line declares. Any other has to match one of these, so a rule that's
+// mistyped there is noticed anyway.
+pub fn Line.declared_name(edit self) -> Text {
+  first = @at
+  name = @name()
+  for start in first + 1..@at {
+    for rule in Rule.all {
+      typed = @spelling_of(rule, start) else continue
+      advice = "write '{rule.words}' for a rule on {rule.lines}, or else change the name"
+      fail @mistake("'{typed}' looks like a mistyped rule: {advice}")
+    }
+  }
+
+  name
+}
+
+// Returns the words from `start` that spell this rule, if they're followed by what it could be
+// about.
+fn Line.spelling_of(self, rule: Rule, start: Size) -> Text? {
+  end = start + rule.words.words().count()
+  next = try @words.get(end)
+  if next != "(" and reserved.has(next) { return none }
+  typed = @words[start..end]
+  plain = typed.map(word => visible_part(word).trim_suffix(":").lower_ascii()).join(" ")
+  if rule.spellings.split(',').has(plain) { typed.join(" ") } else { none }
 }
 
 pub fn Line.mistake(self, message: Str) -> Mistake { Mistake { line: @number, message } }

@@ -65,7 +65,7 @@ fn Reader.declare(edit self, edit line: Line) -> Named? {
 }
 
 fn Reader.new_name(edit self, edit line: Line, meaning: Named) -> Text {
-  name = line.name()
+  name = line.declared_name()
   if @names.has(name) { fail line.mistake("the name '{name}' is already taken") }
   @names[name] = meaning
   name

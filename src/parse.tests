@@ -50,6 +50,7 @@ table BadLine | text: Str                       | message: Str {
   control     | "room \u{1b}[2J"                | "there's a control character in this line"
   old_mac     | "room C\rroom D"                | "a line has to end with LF or CR LF"
   hidden      | "item \u{200b}3 Gem"            | "there's an invisible character in this line"
+  grouped     | "chest C need (Rod or Rod)"     | "'need' looks like a mistyped rule: write 'needs' for a rule on a chest, a door or the goal, or else change the name"
   zero        | "item 0 Gem"                    | "a count has to be at least 1"
   huge        | "item 99999999999999999999 Gem" | "99999999999999999999 is too large a count"
   no_room     | "door A to Rod"                 | "there's no room called 'Rod'"
