@@ -223,3 +223,48 @@ test "a survey refuses it too" with scenarios {
       == refusal(2, "line 3: 'Only In:' looks like a mistyped rule: {advice}")
   })
 }
+
+test "a number sign that's part of a word doesn't drop the rest of the line" with scenarios {
+  advice = "for a comment, write a space on each side of the '#', or else leave it out"
+  door = crypt.replace("Ossuary spends", "Ossuary #2 spends")
+  with_tool(() => {
+    expect run_command("- -s 1", input: dark_cellar + "chest Crate #1 needs Lamp")
+      == refusal(2, "line 6: '#1' would hide the rest of the line: {advice}")
+    expect run_command("- {each("--seed 1", "--survey 10")}", input: door)
+      == refusal(2, "line 17: '#2' would hide the rest of the line: {advice}")
+  })
+}
+
+test "comments, and names that are only like rules, are still read" with scenarios {
+  world = """
+    #A comment by itself needs no space.
+    item Lamp
+    item Hour of Need # It's a book. #2 in the series.
+    room Old Needle Tower #
+      #Nor does this one.
+      chest Need For Light needs Lamp
+      chest The Only Shelf
+    start Old Needle Tower
+    goal Old Needle Tower needs Hour of Need
+    """
+  expected = """
+    Seed 5
+
+    Placement
+      Old Needle Tower
+        Need For Light  Hour of Need
+        The Only Shelf  Lamp
+
+    Spoiler guide
+      Wave 1
+        Take Lamp from The Only Shelf in Old Needle Tower
+      Wave 2
+        Take Hour of Need from Need For Light in Old Needle Tower, using Lamp
+      Wave 3
+        You can now win in Old Needle Tower, using Hour of Need
+
+    """
+  with_tool(() => {
+    expect run_command("- --seed 5", input: world) == CommandResult { stdout: expected }
+  })
+}
