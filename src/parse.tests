@@ -239,3 +239,38 @@ test "a name may begin or end with such a word, or have one that's only like it"
   world = parse(preamble + "chest {name} needs Rod forbids Key")
   expect world.chests == [Chest { name, room: 1, need: :carrying(0, 1), forbids: [1] }]
 }
+
+test "a number sign anywhere in a line is a mistake, unless it stands alone or comes first" {
+  spaces = chars_where(c => c.is_space() and not line_breaks.contains("{c}"))
+  var rng = random.new(6), refused = 0, comments = 0
+  for _ in 0..2000 {
+    lines = written_world(edit rng).lines().map(line => "{line}")
+    at = rng.below(lines.size)
+    column = rng.between(0, lines[at].size)
+    (before, after) = (lines[at][..column], lines[at][column..])
+    space = "{try rng.choice(spaces)}"
+    sign = try rng.choice(["#", " #", "# ", " # ", " ##", " #\u{200b} "])
+    with_line = [before + sign + after, "{before}"].map(line => {
+      (lines[..at] + [line.replace(" ", space)] + lines[at + 1..]).join("\n")
+    })
+
+    words = (before + sign + after).words().list()
+    word = try words.first_where(each => each.has('#'))
+    if word == "#" or words[0].starts_with("#") {
+      expect reading_of(with_line[0]) == reading_of(with_line[1])
+      comments += 1
+    } else {
+      mistake = try mistake_in(with_line[0])
+      expect mistake.line == at + 1 and mistake.message.starts_with("'{word}' would hide")
+      refused += 1
+    }
+  }
+
+  expect refused > 500 and comments > 300
+}
+
+type Reading = world(World) | mistake(Mistake)
+
+fn reading_of(text: Str) -> Reading {
+  :world(parse(text) catch mistake { return :mistake(mistake) })
+}
