@@ -7,8 +7,6 @@
   too few other chests is refused.
 - **Are there one-way doors?** The spec names none, so every door works both ways. A one-way door
   could strand a player who has spent no key at all.
-- **Should a number sign in a name be refused?** Today it isn't. `chest Crate #1 needs Lamp`
-  declares a chest that needs nothing, so the Lamp may be put in it.
 - **Does it have to find a game when many dungeons have fewer keys than locks?** Today it may not.
   Take dungeons that each have one key, a lock before their tool, and a second lock that needs that
   tool. It finds the one safe placement for 16 of them, and gives up on 18. A search that repaired
@@ -21,7 +19,7 @@
 4. If I follow the guide, each wave needs only items from earlier waves, and I never spend a key
    that I don't have. So no item is locked behind itself.
 5. The same world and seed give my friend the same game.
-6. A line that declares a name with a mistyped rule in it, as README.md defines that, never gives a
+6. A line with a mistyped rule in a name or a stray `#`, as README.md defines those, never gives a
    game or a survey. The message has the line's number, the word at fault and what to write.
 
 ## Other rules

@@ -53,7 +53,10 @@ mistake in the file or the options, and 3 if the output couldn't be written.
 
 A need joins items with `and`, `or` and parentheses, as in `3 Star Shard and (Bow or Fire Rod)`.
 `and` binds more tightly. Names may have spaces, but can't begin with a number or include the
-lower-case words `and`, `or`, `to`, `needs`, `spends`, `forbids`, `only` or `in`. `#` begins a comment.
+lower-case words `and`, `or`, `to`, `needs`, `spends`, `forbids`, `only` or `in`.
+
+`#` begins a comment. After other text, it needs a space before it, and a space or the line's end
+after it, so `chest Crate #1` is a mistake.
 
 So that a mistyped rule isn't taken for part of a name, it's a mistake for a name to have `need`,
 `needs`, `require`, `requires`, `forbid`, `forbids` or `only in` with a word before it and a word

@@ -37,6 +37,13 @@ pub fn Line.new(number: Int, text: Str) -> Line {
     fail line.mistake("there's an invisible character in this line")
   }
 
+  if not line.is_at_end()
+      and unicode.words(text).first_where(word => word.has('#')) is some(word)
+      and word != "#" {
+    advice = "for a comment, write a space on each side of the '#', or else leave it out"
+    fail line.mistake("'{word}' would hide the rest of the line: {advice}")
+  }
+
   line
 }
 
