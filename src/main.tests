@@ -268,3 +268,44 @@ test "comments, and names that are only like rules, are still read" with scenari
     expect run_command("- --seed 5", input: world) == CommandResult { stdout: expected }
   })
 }
+
+test "a refusal leaves out the locks that take other keys" with scenarios {
+  world = """
+    key Gate Key only in Mat
+    key Hall Key only in Box
+    room Yard
+      chest Mat
+    room Hall
+      chest Box
+    room Nook
+    room End
+    door Yard to Hall spends Gate Key
+    door Hall to Nook spends Hall Key
+    door Hall to End spends Hall Key
+    start Yard
+    goal End
+    """
+  with_tool(() => {
+    result = run_command("- --seed 1 --effort 1000", input: world)
+    expect result.exit_code == 1 and result.stdout == ""
+    expect result.stderr.ends_with(
+      "In one try, a player who unlocks 'Hall to Nook' has no key for 'Hall to End'\n"
+    )
+  })
+}
+
+test "and it names at most ten doors in a list" with scenarios {
+  var world = "key 12 Key\nstart Room0\ngoal End\nroom End\nroom Room0\n", ten = List<Text>()
+  for i in 0..12 { world.add("chest Box{i}\n") }
+  for i in 0..12 {
+    world.add("room Room{i + 1}\ndoor Room{i} to Room{i + 1} spends Key\n")
+    if i < 10 { ten.push("'Room{i} to Room{i + 1}'") }
+  }
+
+  with_tool(() => {
+    result = run_command("- --seed 1 --effort 1000", input: world + "door Room0 to End spends Key")
+    expect result.stderr.ends_with(
+      "a player who unlocks {ten.join(", ")} and 2 more has no key for 'Room0 to End'\n"
+    )
+  })
+}
