@@ -39,5 +39,8 @@
 - A seed is also given up on once the search has gone through 128 times `--effort` chests and locks
   between its tests. Each try goes through them all, and so may an item that has to move another.
 - More effort never changes the game that a seed gives. A new version of the program may.
+- A refusal that tells of a stranded player lists an unlocked door only if it takes the same key as
+  a door that they have no key for. Both lists are in the file's order, and after ten doors a list
+  ends with ` and N more`.
 - A survey starts at `--seed`, or else 1. If any seed is refused, it reports the lowest such seed and
   prints no figures.

@@ -5,6 +5,8 @@ import ./shuffle { GaveUp }
 import ./survey { Survey }
 import ./world { DoorId, World }
 
+const most_doors_named = 10
+
 pub fn summary(world: World, survey: Survey) -> Text {
   var out = "Seeds shuffled: {survey.seeds.with_commas()}\n"
   out.add(
@@ -46,7 +48,9 @@ pub fn gave_up(world: World, outcome: GaveUp) -> Text {
     :no_chest_left(item) => "No reachable chest was left for '{world.items[item].name}'"
     :too_many_games => "There were too many ways to spend the keys to try them all"
     :stranded(opened, blocking) => {
-      game = "a player who unlocks {door_list(world, opened)}"
+      lacking = Set.of(blocking.map(id => world.doors[id].key))
+      rivals = opened.filter(id => lacking.has(world.doors[id].key))
+      game = "a player who unlocks {door_list(world, rivals)}"
       "In one try, {game} has no key for {door_list(world, blocking)}"
     }
   }
@@ -56,7 +60,8 @@ pub fn gave_up(world: World, outcome: GaveUp) -> Text {
 }
 
 fn door_list(world: World, doors: [DoorId]) -> Text {
-  doors
+  named = doors.first_items(most_doors_named)
     .map(id => "'{world.rooms[world.doors[id].from]} to {world.rooms[world.doors[id].to]}'")
-    .join(", ")
+  more = doors.size - named.size
+  if more == 0 { named.join(", ") } else { "{named.join(", ")} and {more} more" }
 }
