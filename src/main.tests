@@ -309,3 +309,34 @@ test "and it names at most ten doors in a list" with scenarios {
     )
   })
 }
+
+// Returns the page for the only safe placement of `samples.balconies`.
+fn balconies_page(seed: Int, count: Size, has_second_key: Bool) -> Text {
+  var placed = "", halls = "", finds = "", unlocked = "", prizes = ""
+  width = "Prize{count}  ".size
+  for i in 1..=count {
+    placed.add(
+      "  Hall{i}\n    {"Pot{i}".pad_end(width)}Key{i}\n    {"Box{i}".pad_end(width)}Heart\n"
+    )
+    placed.add("  Vault{i}\n    {"Prize{i}".pad_end(width)}Tool{i}\n")
+    halls.add("    Go from Road to Hall{i}\n")
+    finds.add("    Take Key{i} from Pot{i} in Hall{i}\n    Take Heart from Box{i} in Hall{i}\n")
+    unlocked.add("    Spend Key{i} to go from Hall{i} to Vault{i}\n")
+    prizes.add("    Take Tool{i} from Prize{i} in Vault{i}\n")
+    if has_second_key {
+      placed.add("    {"Urn{i}".pad_end(width)}Key{i}\n")
+      prizes.add("    Take Key{i} from Urn{i} in Vault{i}\n")
+    }
+  }
+
+  first_wave = "  Wave 1\n{halls}{finds}    You can now win in Road\n"
+  "Seed {seed}\n\nPlacement\n{placed}\nSpoiler guide\n{first_wave}  Wave 2\n{unlocked}{prizes}"
+}
+
+test "dungeons in which an early tool wastes the key get their one safe game" with scenarios {
+  (seed, count, has_second_key) = each((1, 5, false), (2, 12, false), (3, 8, true))
+  with_tool(() => {
+    expect run_command("- --seed {seed}", input: samples.balconies(count, has_second_key))
+      == CommandResult { stdout: balconies_page(seed, count, has_second_key) }
+  })
+}

@@ -247,3 +247,30 @@ fn need_text(world: World, need: Need) -> Text {
       .join(" or ")
   }
 }
+
+// Each dungeon has a vault, and a balcony that a player with its tool can waste the hall's key on.
+// With no spare chests, it's only safe with each tool in its own vault.
+pub fn balconies(count: Size, has_second_key: Bool, spare_chests: Size = 0) -> Text {
+  var text = "room Road\nstart Road\ngoal Road\n"
+  if count > spare_chests { text = "item {count - spare_chests} Heart\n{text}" }
+  for i in 1..=count {
+    keys = if has_second_key { "2 Key{i} only in Pot{i}, Urn{i}" } else { "Key{i} only in Pot{i}" }
+    text.add("""
+      key {keys}
+      item Tool{i}
+      room Hall{i}
+        chest Pot{i}
+        chest Box{i}
+      room Vault{i}
+        chest Prize{i}
+        {if has_second_key { "chest Urn{i}" } else { "" }}
+      room Balcony{i}
+      door Road to Hall{i}
+      door Hall{i} to Vault{i} spends Key{i}
+      door Hall{i} to Balcony{i} needs Tool{i} spends Key{i}
+
+      """)
+  }
+
+  text
+}
