@@ -274,3 +274,63 @@ pub fn balconies(count: Size, has_second_key: Bool, spare_chests: Size = 0) -> T
 
   text
 }
+
+// Each entry is a balcony's need, the tools, and how many of those have to be kept in the vault.
+const balcony_needs: List<(Text, List<Text>, Size)> = [
+  ("Tool@", ["Tool@"], 1),
+  ("Tool@ and Rope@", ["Tool@", "Rope@"], 1),
+  ("Tool@ or Rope@", ["Tool@", "Rope@"], 2),
+  ("2 Tool@", ["2 Tool@"], 1),
+  ("Tool@", ["2 Tool@"], 2),
+]
+
+// Dungeons of many designs, in each of which a tool that's found too early lets a key be wasted.
+// It's safe with the tools that matter in their own vaults, and each key just before its lock.
+pub fn wasteful_dungeons(edit rng: Rng, count: Size) -> Text {
+  var text = "room Road\nstart Road\ngoal Road\n"
+  for i in 0..count {
+    (need, tools, kept) = rng.choice(balcony_needs) else panic("there are some")
+    var lines = tools.map(tool => "item {tool}"), key_chests: List<Text> = ["Pot@"]
+    lines.append(["room Hall@", "chest Pot@", "chest Box@"])
+    if kept == 1 and tools != ["Tool@"] { lines.push("chest Crate@") }
+
+    var doors = List<Text>(), porch = "Hall@"
+    if rng.chance(0.3) {
+      lines.append(["room Stair@", "chest Step@"])
+      doors.push("door Hall@ to Stair@ spends Key@")
+      key_chests.push("Step@")
+      porch = "Stair@"
+    }
+
+    lines.append(["room Vault@", "chest Prize@"])
+    doors.push("door {porch} to Vault@ spends Key@")
+    if kept == 2 { lines.push("chest Case@") }
+    if rng.chance(0.3) {
+      lines.push("chest Urn@")
+      key_chests.push("Urn@")
+    }
+
+    // With fewer keys than locks, a chest on the balcony has to be left empty.
+    lines.append(["room Ledge@", "room Balcony@"])
+    if rng.chance(0.3) { lines.push("chest Shelf@") }
+    doors.append(match rng.below(3) {
+      0 => ["door Hall@ to Balcony@ needs {need} spends Key@"]
+      1 => ["door Hall@ to Ledge@ needs {need}", "door Ledge@ to Balcony@ spends Key@"]
+      else => ["door Hall@ to Road needs {need} spends Key@"]
+    })
+
+    doors.push(match if i == 0 { 0 } else { rng.below(4) } {
+      1 => "door Road to Hall@ needs Tool{i - 1}"
+      2 => "door Vault{i - 1} to Hall@"
+      else => "door Road to Hall@"
+    })
+
+    places = if rng.chance(0.3) { "" } else { " only in {key_chests.join(", ")}" }
+    lines.push("key {key_chests.size} Key@{places}")
+    rng.shuffle(edit doors)
+    text.add((lines + doors).join("\n").replace("@", "{i}") + "\n")
+  }
+
+  hearts = count - if rng.chance(0.5) { 0 } else { rng.below(count) }
+  text + "item {hearts} Heart\n"
+}

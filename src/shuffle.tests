@@ -196,3 +196,26 @@ test "a world with many chests spends its effort between tests, as in the plain 
   expect_plain_endings(world, [1, 2], 2000)
   expect endings<Wide, Wide>(world, [1], 2000) is [:gave_up(outcome)] and outcome.sweeps < 2000
 }
+
+// The referee approves each game.
+test "up to twelve dungeons that are each safe with their tools in their vaults are shuffled" {
+  set_time_limit(120s)
+  var rng = random.new(each(0..4))
+  for count in 3..=12 {
+    world = parse(samples.wasteful_dungeons(edit rng, count))
+    expect contents_for(world, rng.next(), effort: 1_000_000) succeeds
+  }
+}
+
+test "such dungeons get every safe game, and none more than twice its share" {
+  set_time_limit(120s)
+  world = parse(samples.balconies(6, has_second_key: false, spare_chests: 1))
+  shuffler = Shuffler(world)
+  var times = Map<List<ItemId?>, Int>()
+  for seed in 0..2000 {
+    times.increment(shuffler.shuffle(u64(seed), 1_000_000).placement.contents)
+  }
+
+  // Either a box is empty, or one of the vaults is and its tool is in any of the boxes.
+  expect times.size == 6 + 6 * 6 and times.all((_, count) => count < 100)
+}
