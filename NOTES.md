@@ -7,10 +7,6 @@
   too few other chests is refused.
 - **Are there one-way doors?** The spec names none, so every door works both ways. A one-way door
   could strand a player who has spent no key at all.
-- **Does it have to find a game when many dungeons have fewer keys than locks?** Today it may not.
-  Take dungeons that each have one key, a lock before their tool, and a second lock that needs that
-  tool. It finds the one safe placement for 16 of them, and gives up on 18. A search that repaired
-  each dungeon by itself could do better, but would give some seeds other games.
 
 ## Rules that must always hold
 1. However I spend my small keys, I can still reach the goal and collect every item.
@@ -18,7 +14,7 @@
 3. No item is in a chest that's forbidden to it.
 4. If I follow the guide, each wave needs only items from earlier waves, and I never spend a key
    that I don't have. So no item is locked behind itself.
-5. The same world and seed give my friend the same game.
+5. The same world and seed give my friend the same game, and more effort never changes it.
 6. A line with a mistyped rule in a name or a stray `#`, as README.md defines those, never gives a
    game or a survey. The message has the line's number, the word at fault and what to write.
 
@@ -38,7 +34,9 @@
 - A room that can never be reached isn't a mistake. Its chests are left empty.
 - A seed is also given up on once the search has gone through 128 times `--effort` chests and locks
   between its tests. Each try goes through them all, and so may an item that has to move another.
-- More effort never changes the game that a seed gives. A new version of the program may.
+- A new version of the program may give a seed another game.
+- At the default effort, seeds 1 to 100 each give a game for up to twelve dungeons in which a tool
+  that's found too early lets the player waste a key. README.md has the limits for other designs.
 - A refusal that tells of a stranded player lists an unlocked door only if it takes the same key as
   a door that they have no key for. Both lists are in the file's order, and after ten doors a list
   ends with ` and N more`.

@@ -90,6 +90,7 @@ With seed 1, that world's guide is:
 | fill, ladder, placement | Put each item in a chest that can be reached without it. |
 | explore, outlook, seen | Look through the sets of opened doors for one that strands the player. |
 | shuffle | Fill, explore, and repair the placement until nobody is stranded. |
+| mend, delay | If the first tries fail, repair one placement a kind of key at a time, and move a tool that lets a key be wasted to where it comes too late for that. |
 | rules | Say what it means that nobody is stranded. |
 | referee, player, fences, marks | Confirm that for a game that's to be printed, without the masks. Its lemmas are in src/proofs/. |
 | guide, tour, atlas | Play one game in waves. |
@@ -119,8 +120,21 @@ for those keys ahead of them. Past about 18 such locks, the default effort runs 
 hasn't been explored in full is never accepted, so "found no safe placement" means just that: more
 effort may still find one.
 
-The work can also double with each dungeon that has fewer keys than locks. A world with about 18 of
-those may be refused, even though each would be accepted alone.
+Some dungeons are only safe if a tool isn't found too early, since it opens a way to waste a key.
+These are the limits that were measured for them, at the default effort:
+
+| World | Gets a game |
+|-|-|
+| 12 dungeons from test/dungeons.awk, with one key each or two, and with or without spare chests | For seeds 1 to 100, which take 0.05 s together |
+| 200 of those | For seeds 1 to 100. With two keys each, 300 work for the four seeds tried, and 400 are refused |
+| 12 of those with one key, added to either world of 250 rooms above | For seeds 1 to 1,000 |
+| 484 random dungeons of 3 to 5 rooms and 2 to 5 locks, each repeated 4 times | All of them, for seeds 1 to 10 |
+| The same, each repeated 6, 8, 10 or 12 times | 482, 474, 461 or 445 of them, for all ten seeds |
+
+The random dungeons were picked to be hard, and have as many items as they can hold. Many that fail
+leave the player a harmless choice of doors in every dungeon, and the sets of doors then multiply.
+So a world may still be refused though each of its dungeons is accepted alone. Keeping a tool
+behind its lock with `only in` saves the search from finding that out.
 
 The referee's work doesn't count toward `--effort`. It adds about a tenth to the time for one seed,
 but more where there are very many sets of doors: with 18 such locks, 0.3 s becomes 1.3 s or more.
@@ -148,14 +162,17 @@ and print no game.
 - The guide reaches the goal and takes every copy of every item.
 
 **Only tested:**
-- Reading the file. Random worlds are written out, and have to be read back the same.
+- Reading the file. Random worlds are written out, and have to be read back the same. With a
+  mistyped rule or a stray `#`, they have to be refused.
 - The tools that a step names after "using". A player who has only the printed page follows it with
   just those.
 - That a game is found at all, since a program that refused every world would keep the rules above.
-  On tiny worlds that's compared with trying every placement.
+  On tiny worlds that's compared with trying every placement. Worlds of up to twelve dungeons in
+  which a key can be wasted, and that are known to have a safe placement, have to get one.
 - That neither check panics. The referee has to agree with a plain player who tries every order on
   small worlds, and with the explorer on larger ones.
-- That a seed repeats. test/answers.sh has checksums of a game and some surveys.
+- That a seed repeats, and that more effort doesn't change its game.
+  test/answers.sh has checksums of a game and some surveys.
 
 ### A survey
 A survey calls no referee and writes no guides, so less is proved of it.

@@ -5,6 +5,7 @@
 // open next. A lock isn't a choice once the player has found its safe price: it can't take a key
 // that another lock could have had, and every game ends with it open. A spread opens those by
 // itself.
+import random { Rng }
 import ./bits { Bits }
 import ./chart { Chart, Loot, Tolls }
 import ./layout { LockId, Role }
@@ -148,6 +149,21 @@ pub simd fn Explorer.explore(edit self, game: Game<C>, max_tests: Int) -> Verdic
     }
 
     is_won = @take_turn(lock, game)
+  }
+}
+
+// Plays one random game. If that's stranded, this leaves the explorer where it ended.
+pub fn Explorer.strands_by_chance(edit self, game: Game<C>, edit rng: Rng) -> Bool {
+  @seen.clear()
+  (@depth, @tests) = (0, 0)
+  @turns[0].reach.set_to(@start)
+  loop {
+    @tests += 1
+    @turns[0].reach.spread(@chart, @safe_tolls, game.loot)
+    if @is_won(game) { return false }
+    moves = @new_moves() else panic("each move spends a key, so no position comes twice")
+    if moves.is_empty() { return true }
+    @turns[0].reach.open(@chart, moves.member_at(rng.below(moves.count())))
   }
 }
 

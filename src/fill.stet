@@ -40,6 +40,7 @@ pub type Filler<D: Bits, C: Bits> {
   allowed: [Frozen<C>],
   pub readonly filled: C,
   pub readonly loot: Loot<C>,  // This has only the items that open ways.
+  pinned: C,                   // The items in these chests can't be moved.
   tolls: Tolls<D>,
   ladder: Ladder<D, C>,
   furthest: C,                   // A player with every item gets to these spots.
@@ -57,6 +58,7 @@ pub fn Filler.new<D: Bits, C: Bits>(
     equipped,
     allowed,
     filled: chart.no_spots(),
+    pinned: chart.no_spots(),
     loot: Loot<C>(chart.layout),
     tolls: Tolls.shut<D>(chart.layout),
     ladder: Ladder(chart),
@@ -68,6 +70,16 @@ pub fn Filler.new<D: Bits, C: Bits>(
 pub inline fn Filler.clear(edit self) {
   @loot.remove_all(@filled)
   @filled.clear()
+  @pinned.clear()
+}
+
+// Moves on to a new placement, and puts these contents in it.
+pub fn Filler.load(edit self, edit placement: Placement, contents: [ItemId?], take pinned: C) {
+  @clear()
+  @pinned = pinned
+  for chest, held in contents {
+    if held is some(item) { @put(edit placement, item, chest) }
+  }
 }
 
 // Returns whether a player with every item can reach the goal at these prices.
@@ -85,15 +97,46 @@ pub simd fn Filler.set_prices(edit self, prices: [Size]) -> Bool {
   @furthest.has(@chart.layout.goal)
 }
 
+// Says whether the prices leave as many chests as there are items.
+pub fn Filler.has_room(self, placement: Placement) -> Bool {
+  chests = @furthest.count() - 1 - @chart.layout.helper_count()
+  chests >= @filled.count() + placement.unplaced.sum()
+}
+
 // Takes out the items that can't be collected with empty hands.
 pub simd fn Filler.lift_unreachable(edit self, edit placement: Placement) {
   from constants
 
   reached = @ladder.spots(@tolls, @loot)
-  unreachable = @filled.without(reached)
-  unreachable.each(chest => { _ = placement.lift(chest) })
-  @loot.remove_all(unreachable)
-  @filled = @filled.without(unreachable)
+  @lift(edit placement, @filled.without(reached))
+}
+
+// Takes out the loose items that can't be collected with the unplaced ones in hand. Returns whether
+// the pinned ones then can be.
+pub fn Filler.lift_around_pins(edit self, edit placement: Placement) -> Bool {
+  before = @reached_with(placement.unplaced)
+  @lift(edit placement, @filled.without(before).without(@pinned))
+  after = @reached_with(placement.unplaced)
+  @pinned.without(after).is_empty()
+}
+
+fn Filler.reached_with(edit self, in_hand: [Size]) -> C {
+  for item, copies in in_hand {
+    if @chart.layout.roles[item] is not :opens_ways { continue }
+    for _ in 0..copies { @ladder.push(item) }
+  }
+
+  reached = @ladder.spots(@tolls, @loot)
+  @ladder.clear()
+  reached
+}
+
+inline fn Filler.lift(edit self, edit placement: Placement, take chests: C) {
+  from constants
+
+  chests.each(chest => { _ = placement.lift(chest) })
+  @loot.remove_all(chests)
+  @filled = @filled.without(chests)
 }
 
 // `order` has an entry for each copy that's unplaced. The rest have to be within reach.
@@ -148,7 +191,7 @@ pub simd fn Filler.fill(
         homeless = none
       } else {
         if evictions.count >= max_evictions { fail DeadEnd { item } }
-        usable = reached.within(@allowed[item])
+        usable = reached.within(@allowed[item]).without(@pinned)
         @visits += usable.count()
         chest = evictions.choose(usable, edit rng) else fail DeadEnd { item }
         homeless = @evict(edit placement, chest)

@@ -24,6 +24,7 @@ pub type Search {
   rng: Rng = random.new(0),
   sweeps: Int = 0,
   visits: Int = 0,
+  patience: Int = 0,
   setback: Setback = :too_few_keys,
 }
 
@@ -67,19 +68,44 @@ fn Search.places_for(self, item: ItemId, copies: Size, prices: Prices) -> Size {
 
 pub fn Search.shuffle(edit self, seed: u64, effort: Int) -> Shuffled {
   (@rng, @sweeps, @visits, @setback) = (random.new(seed), 0, 0, :too_few_keys)
-  least_patience = 256 + @world.chests.size
-  var patience = least_patience, is_careful = false
+  @patience = @least_patience()
+  var attempts = 0, mending: Mending? = none, credit = 0
   loop {
-    if @try_once(is_careful, patience, effort) is some(contents) {
+    var work_before = @work()
+    attempts += 1
+    if @try_once(attempts % 2 == 0, @patience, effort) is some(contents) {
       return Shuffled { contents, sweeps: @sweeps }
     }
 
+    @add_patience(if @setback is :too_many_games { @patience } else { @least_patience() }, effort)
+    if mending is none and not @keys.is_empty() and (attempts >= 8 or @work() >= 100_000) {
+      draft = Draft { contents: @no_contents(), prices: @priced(_ => 1), pins: @no_contents() }
+      mending = Mending { draft }
+    }
+
+    if edit mending is some(under_way) {
+      credit += @work() - work_before
+      while credit > 0 and not @has_spent(effort) {
+        work_before = @work()
+        if @mend(edit under_way, effort) is some(contents) {
+          return Shuffled { contents, sweeps: @sweeps }
+        }
+
+        credit -= @work() - work_before
+      }
+    }
+
     if @has_spent(effort) { fail GaveUp { seed, sweeps: @sweeps, setback: @setback } }
-    more = if @setback is :too_many_games { patience } else { least_patience }
-    patience = min(patience + more, max(least_patience, effort - @sweeps))
-    is_careful = not is_careful
   }
 }
+
+fn Search.least_patience(self) -> Int { 256 + @world.chests.size }
+
+fn Search.add_patience(edit self, more: Int, effort: Int) {
+  @patience = min(@patience + more, max(@least_patience(), effort - @sweeps))
+}
+
+fn Search.work(self) -> Int { @sweeps + @visits / 128 }
 
 fn Search.has_spent(self, effort: Int) -> Bool { @sweeps >= effort or @visits >= 128 * effort }
 
@@ -98,18 +124,14 @@ fn Search.try_once(edit self, is_careful: Bool, patience: Int, effort: Int) -> L
     }
 
     if not @sweep(prices, @unplaced(contents), contents).progress.is_at_goal(@world) { return none }
-    if @fill(edit contents, prices, is_careful, patience) is some(homeless) {
+    if @fill(edit contents, prices, is_careful, patience, pinned: []) is some(homeless) {
       if @setback is :too_few_keys { @setback = :no_chest_left(homeless) }
       return none
     }
 
     verdict = @explore(contents, prices, patience)
     (:stranded(end) | :undecided(end)) = verdict else return contents
-    blocking = end.shut.filter(lock => {
-      door = @world.doors[lock]
-      not (end.progress.rooms[door.from] and end.progress.rooms[door.to])
-    })
-
+    blocking = @blocking(end)
     @setback = if verdict is :stranded(_) {
       :stranded(end.opened, blocking)
     } else {
@@ -127,6 +149,161 @@ fn Search.try_once(edit self, is_careful: Bool, patience: Int, effort: Int) -> L
     repairs += 1
     if repairs == 16 and not is_careful { @play_safe(edit prices, []) }
   }
+}
+
+fn Search.blocking(self, end: Reach) -> List<DoorId> {
+  end.shut.filter(lock => {
+    door = @world.doors[lock]
+    not (end.progress.rooms[door.from] and end.progress.rooms[door.to])
+  })
+}
+
+// `pins` has, for each chest with a delayed tool, the key that the delay protects.
+data Draft { contents: List<ItemId?>, prices: Prices, pins: List<ItemId?> }
+data Mending { draft: Draft, end: Reach? = none, dead_ends: Int = 0, in_a_row: Int = 0 }
+
+fn Search.mend(edit self, edit mending: Mending, effort: Int) -> List<ItemId?>? {
+  var draft = copy mending.draft
+  key = @repair(edit draft, mending)
+  if key is none and mending.in_a_row == 0 {
+    hopeful = @rng.sample(@keys, min(3, @keys.size))
+    @play_safe(edit draft.prices, hopeful)
+  }
+
+  if not @complete(edit draft, if key is none { @patience } else { @least_patience() }) {
+    (mending.dead_ends, mending.in_a_row) = (mending.dead_ends + 1, mending.in_a_row + 1)
+    if key is some(repaired) { @forget(edit mending.draft, repaired) }
+    if mending.dead_ends % 8 == 0 {
+      other = @keys[@rng.below(@keys.size)]
+      @forget(edit mending.draft, other)
+      for chest, pin in mending.draft.pins {
+        if pin is none { mending.draft.contents[chest] = none }
+      }
+
+      mending.end = none
+    }
+
+    @add_patience(0, effort)
+    return none
+  }
+
+  verdict = @play_at_random(draft.contents) else @explore(draft.contents, draft.prices, @patience)
+  if verdict is :winnable { return draft.contents }
+  mending.end = if verdict is :stranded(end) { end } else { none }
+  (mending.draft, mending.in_a_row) = (draft, 0)
+  @add_patience(if verdict is :undecided(_) { @patience } else { 0 }, effort)
+  none
+}
+
+fn Search.repair(edit self, edit draft: Draft, mending: Mending) -> ItemId? {
+  end = try mending.end
+  too_cheap =
+    @blocking(end).filter(lock => is_paid(draft.prices[lock], end.progress.found[@key_of(lock)]))
+  chosen = try @rng.choice(too_cheap)
+  key = @key_of(chosen)
+  if @rng.below(2 + mending.dead_ends) > 0 {
+    if @delay(edit draft, end, key, fetches_all: false) { return key }
+    if mending.in_a_row >= 2 and @delay(edit draft, end, key, fetches_all: true) { return key }
+  }
+
+  for lock in too_cheap {
+    if @key_of(lock) == key { draft.prices[lock] = end.progress.found[key] + 1 }
+  }
+
+  key
+}
+
+// Returns whether it moved a tool.
+fn Search.delay(edit self, edit draft: Draft, end: Reach, key: ItemId, fetches_all: Bool) -> Bool {
+  (contents, chest_count) = (copy draft.contents, @world.chests.size)
+  pinned = ids(chest_count, chest => draft.pins[chest] == key)
+  with_tools = ids(chest_count, chest => contents[chest] is some(item) and @opens_ways(item))
+  fetched = if fetches_all { copy with_tools } else { copy pinned }
+  stranding = @priced(lock => {
+    if end.opened.has(lock) { 1 } else if @key_of(lock) == key { none } else { draft.prices[lock] }
+  })
+
+  var staying = with_tools.filter(chest => contents[chest] == key or pinned.has(chest))
+  var suspects = with_tools.filter(chest => not staying.has(chest))
+  @rng.shuffle(edit suspects)
+  loop {
+    var count = 0
+    loop {
+      reach = @sweep_with(stranding, contents, staying + suspects[..count], fetched)
+      if @spent(reach.opened, key) == @spent(end.opened, key) { break }
+      count += 1
+    }
+
+    @visits += chest_count
+    suspects.truncate(count)
+    from = suspects.pop() else return false
+    item = contents[from] else panic("a suspect isn't empty")
+    others = with_tools.filter(chest => chest != from)
+    hoped = @sweep_with(draft.prices, contents, others, pinned)
+    early = @sweep_with(stranding, contents, others, fetched).progress.chests
+    @visits += 2 * chest_count
+    late = @usable_chests(item, hoped).filter(chest => not early[chest] and not pinned.has(chest))
+    if @rng.choice(late) is some(to) {
+      (draft.contents[from], draft.pins[from]) = (none, none)
+      (draft.contents[to], draft.pins[to]) = (item, key)
+      return true
+    }
+
+    staying.push(from)
+  }
+}
+
+// The world has only what's in these chests, and the player starts with all that isn't `fetched`.
+fn Search.sweep_with(
+  edit self,
+  prices: Prices,
+  contents: [ItemId?],
+  chests: [ChestId],
+  fetched: [ChestId],
+) -> Reach {
+  var in_hand = @no_items(), in_chests = @no_contents()
+  for chest in chests {
+    item = contents[chest] else continue
+    if fetched.has(chest) { in_chests[chest] = item } else { in_hand[item] += 1 }
+  }
+
+  @sweep(prices, in_hand, in_chests)
+}
+
+fn Search.complete(edit self, edit draft: Draft, max_evictions: Int) -> Bool {
+  @visits += draft.contents.size + @locks.size
+  pinned = ids(draft.pins.size, chest => draft.pins[chest] is not none)
+  before = @sweep(draft.prices, @unplaced(draft.contents), draft.contents).progress
+  for chest, is_reached in before.chests {
+    if not is_reached and not pinned.has(chest) { draft.contents[chest] = none }
+  }
+
+  after = @sweep(draft.prices, @unplaced(draft.contents), draft.contents).progress
+  pinned.all(chest => after.chests[chest])
+    and after.is_at_goal(@world)
+    and after.chests.count(is_reached => is_reached) >= @world.every_item().sum()
+    and @fill(edit draft.contents, draft.prices, true, max_evictions, pinned) is none
+}
+
+fn Search.forget(self, edit draft: Draft, key: ItemId) {
+  draft.prices = @priced(lock => if @key_of(lock) == key { 1 } else { draft.prices[lock] })
+  draft.pins = draft.pins.map(pin => if pin == key { none } else { pin })
+}
+
+// Returns none unless one of eight games is stranded.
+fn Search.play_at_random(edit self, contents: [ItemId?]) -> Verdict? {
+  for _ in 0..8 {
+    var choices = List<DoorId>()
+    @visits += contents.size
+    loop {
+      reach = @play(contents, choices)
+      if reach.progress.has_finished(@world) { break }
+      moves = reach.shut.filter(lock => @has_key_for(lock, reach))
+      choices.push(@rng.choice(moves) else return :stranded(reach))
+    }
+  }
+
+  none
 }
 
 fn Search.prices_for_one_game(edit self) -> Prices {
@@ -155,6 +332,7 @@ fn Search.fill(
   prices: Prices,
   is_careful: Bool,
   max_evictions: Int,
+  pinned: [ChestId],
 ) -> ItemId? {
   var in_hand = @unplaced(contents), order = List<ItemId>()
   for item, copies in in_hand { order.grow_by(copies, item) }
@@ -171,7 +349,7 @@ fn Search.fill(
       in_hand[item] -= 1
       if @is_asked_for(item) { last = none }
       reach = last else @sweep(prices, in_hand, contents)
-      usable = @usable_chests(item, reach)
+      usable = @usable_chests(item, reach).filter(chest => not pinned.has(chest))
       chest = @rng.choice(usable.filter(chest => contents[chest] is none)) else {
         if evictions >= max_evictions { return item }
         evictions += 1
@@ -293,8 +471,11 @@ fn Search.usable_chests(self, item: ItemId, reach: Reach) -> List<ChestId> {
 }
 
 fn Search.is_asked_for(self, item: ItemId) -> Bool {
-  mentions(@world.goal.need, item)
-    or @world.chests.any(chest => mentions(chest.need, item))
+  mentions(@world.goal.need, item) or @opens_ways(item)
+}
+
+fn Search.opens_ways(self, item: ItemId) -> Bool {
+  @world.chests.any(chest => mentions(chest.need, item))
     or @world.doors.any(door => door.key == item or mentions(door.need, item))
 }
 

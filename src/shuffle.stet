@@ -4,11 +4,14 @@
 // the explorer try every other game. Where one gets stuck, the locks that stopped it were too
 // cheap, so their prices go up, and the items that are now out of reach are placed again. Prices
 // only rise, and at the safe ones nobody gets stuck, so an attempt ends in a good placement or a
-// dead end.
+// dead end. If the first few attempts all fail, they take turns with the mending of one placement.
+part mend
+
 import random { Rng }
 import ./bits { Bits, Bits64, Bits128, Bits512, Bits1536, Wide }
 import ./chart { gate_room }
-import ./explore { Explorer, Game }
+import ./delay { Delayer, Move }
+import ./explore { Explorer, Game, Standstill, Verdict }
 import ./fill { DeadEnd, Filler }
 import ./layout { Layout }
 import ./placement { Placement, copies_in }
@@ -16,11 +19,15 @@ import ./plan { Flaw, Haste, Plan }
 import ./prices { prices_for_one_game }
 import ./referee
 import ./rules { is_always_winnable }
-import ./world { DoorId, ItemId, World }
+import ./world { ChestId, DoorId, ItemId, World }
 
 // A hasty attempt is hopeful about this many kinds of key by choice, for this many repairs.
 const hopeful_kinds = 3
 const hopeful_repairs = 16
+
+// Most seeds need less than either of these. From then on, mending gets half of the effort.
+const attempts_before_mending = 8
+const work_before_mending = 100_000
 
 // In a large world, a test takes about as long as visiting this many chests or locks one by one.
 const visits_per_test = 128
@@ -139,21 +146,43 @@ pub fn Search.shuffle(edit self, seed: u64, effort: Int) -> Shuffled {
   }
 
   (@rng, @tests, @visits, @setback) = (random.new(seed), 0, 0, :too_few_keys)
-  least_patience = 256 + @plan.world.chests.size
-  var attempt = Attempt { number: 1, patience: least_patience }
+  var attempt = Attempt { number: 1, patience: @least_patience() }, mending: Mending<D>? = none
   loop {
+    work_before = @work()
     if @try_once(attempt, effort) is some(shuffled) { return shuffled }
+    more = if @setback is :too_many_games { attempt.patience } else { @least_patience() }
+    @add_patience(edit attempt, more, effort)
+
+    if mending is none and @should_mend(attempt) { mending = @start_mending() }
+    if edit mending is some(under_way) {
+      under_way.credit += @work() - work_before
+      if @mend_for_a_while(edit under_way, edit attempt, effort) is some(shuffled) {
+        return shuffled
+      }
+    }
 
     if @has_spent(effort) {
       fail GaveUp { seed, sweeps: @tests, setback: @setback_by_doors() }
     }
 
-    more = if @setback is :too_many_games { attempt.patience } else { least_patience }
-    effort_left = max(least_patience, effort - @tests)
-    attempt.patience += min(more, effort_left - attempt.patience)
     attempt.number += 1
   }
 }
+
+fn Search.should_mend(self, attempt: Attempt) -> Bool {
+  not @plan.chart.layout.keys.is_empty()
+    and (attempt.number >= attempts_before_mending or @work() >= work_before_mending)
+}
+
+// Only what would use up the effort anyway is cut off, so more effort never gives another game.
+fn Search.add_patience(self, edit attempt: Attempt, more: Int, effort: Int) {
+  effort_left = max(@least_patience(), effort - @tests)
+  attempt.patience += min(more, effort_left - attempt.patience)
+}
+
+fn Search.least_patience(self) -> Int { 256 + @plan.world.chests.size }
+
+fn Search.work(self) -> Int { @tests + @visits / visits_per_test }
 
 fn Search.has_spent(self, effort: Int) -> Bool { max(@tests, @visits / visits_per_test) >= effort }
 
@@ -183,30 +212,16 @@ fn Search.try_once(edit self, attempt: Attempt, effort: Int) -> Shuffled? {
   @filler.clear()
   @tests += 1  // This is for the first prices.
   loop {
-    @tests += 2  // These are for the goal, and for the items that are out of reach.
-    @visits += placement.contents.size + prices.size
-    if not @filler.set_prices(prices) { return none }
+    if not @set_prices(prices) { return none }
     @filler.lift_unreachable(edit placement)
-
-    order = @placing_order(placement, attempt)
-    @filler.fill(edit placement, order, edit @rng, attempt.patience) catch DeadEnd(dead_end) {
+    @fill(edit placement, attempt.is_careful(), attempt.patience) catch DeadEnd(dead_end) {
       // If a standstill led to this, it tells the designer more.
       if @setback is :too_few_keys { @setback = :no_chest_left(dead_end.item) }
-      @count_fill()
       return none
     }
 
-    @count_fill()
-    game = Game { loot: @filler.loot, filled: @filler.filled, hoped_prices: prices }
-    verdict = @explorer.explore(game, attempt.patience)
-    @tests += @explorer.tests
-    if verdict is :winnable {
-      if not game.shows(placement.contents, @plan.chart.layout.roles) {
-        panic("the filler's masks follow its placement")
-      }
-
-      return Shuffled { placement, prices, sweeps: @tests }
-    }
+    verdict = @judge(placement, prices, attempt.patience)
+    if verdict is :winnable { return Shuffled { placement, prices, sweeps: @tests } }
 
     standstill = @explorer.standstill()
     @setback = if verdict is :stranded {
@@ -224,6 +239,34 @@ fn Search.try_once(edit self, attempt: Attempt, effort: Int) -> Shuffled? {
   }
 }
 
+inline fn Search.set_prices(edit self, prices: [Size]) -> Bool {
+  @tests += 2  // These are for the goal, and for the items that are out of reach.
+  @visits += @plan.world.chests.size + prices.size
+  @filler.set_prices(prices)
+}
+
+inline fn Search.fill(edit self, edit placement: Placement, is_careful: Bool, patience: Int) {
+  order = @placing_order(placement, is_careful)
+  @filler.fill(edit placement, order, edit @rng, patience) catch dead_end {
+    @count_fill()
+    fail dead_end
+  }
+
+  @count_fill()
+}
+
+// The filler has to have just filled this placement.
+inline fn Search.judge(edit self, placement: Placement, prices: [Size], patience: Int) -> Verdict {
+  game = Game { loot: @filler.loot, filled: @filler.filled, hoped_prices: prices }
+  verdict = @explorer.explore(game, patience)
+  @tests += @explorer.tests
+  if verdict is :winnable and not game.shows(placement.contents, @plan.chart.layout.roles) {
+    panic("the filler's masks follow its placement")
+  }
+
+  verdict
+}
+
 inline fn Search.count_fill(edit self) {
   @tests += @filler.tests
   @visits += @filler.visits
@@ -233,17 +276,14 @@ inline fn Search.count_fill(edit self) {
 // only hopeful about the kinds that have to be, and a few others for variety.
 fn Search.first_prices(edit self, attempt: Attempt) -> List<Size> {
   var prices = prices_for_one_game(@plan.chart, @plan.equipped, @plan.safe_prices, edit @rng)
-  if not attempt.is_careful() {
-    @play_safe(
-      edit prices,
-      except: @rng.sample(
-        @plan.chart.layout.keys,
-        min(hopeful_kinds, @plan.chart.layout.keys.size),
-      ),
-    )
-  }
-
+  if not attempt.is_careful() { @play_mostly_safe(edit prices) }
   prices
+}
+
+fn Search.play_mostly_safe(edit self, edit prices: [Size]) {
+  keys = @plan.chart.layout.keys
+  hopeful = @rng.sample(keys, min(hopeful_kinds, keys.size))
+  @play_safe(edit prices, except: hopeful)
 }
 
 fn Search.play_safe(self, edit prices: [Size], except: [ItemId]) {
@@ -254,7 +294,7 @@ fn Search.play_safe(self, edit prices: [Size], except: [ItemId]) {
   }
 }
 
-fn Search.placing_order(edit self, placement: Placement, attempt: Attempt) -> List<ItemId> {
+fn Search.placing_order(edit self, placement: Placement, is_careful: Bool) -> List<ItemId> {
   claim every item, left in placement.unplaced { result.count(id => id == item) == left }
 
   var order = List<ItemId>()
@@ -268,7 +308,7 @@ fn Search.placing_order(edit self, placement: Placement, attempt: Attempt) -> Li
   }
 
   @rng.shuffle(edit order)
-  if attempt.is_careful() {
+  if is_careful {
     order.sort_by_int(item => @plan.place_counts[item])
     return order
   }

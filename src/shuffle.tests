@@ -219,3 +219,53 @@ test "such dungeons get every safe game, and none more than twice its share" {
   // Either a box is empty, or one of the vaults is and its tool is in any of the boxes.
   expect times.size == 6 + 6 * 6 and times.all((_, count) => count < 100)
 }
+
+test "dungeons that have to be mended end as they do in the plain search" {
+  set_time_limit(120s)
+  var rng = random.new(each(0..4))
+  for _ in 0..10 {
+    world = parse(samples.wasteful_dungeons(edit rng, rng.between(2, 4)))
+    expect_plain_endings(world, [rng.next(), rng.next()], rng.between(1000, 6000))
+  }
+}
+
+// Each balcony's tool can't be in the vault, but can be in a chest that needs a lamp.
+fn dark_dungeons(count: Size, tool_places: Str) -> World {
+  var text = samples.balconies(count, has_second_key: false)
+  for i in 1..=count {
+    places = tool_places.replace("@", "{i}")
+    text = text.replace("item Tool{i}\n", "item Tool{i} only in {places}\nitem Lamp{i}\n")
+    text = text.replace("chest Box{i}\n", "chest Box{i}\nchest Nook{i} needs Lamp{i}\n")
+  }
+
+  parse(text)
+}
+
+test "a tool that can't be in the vault is delayed by way of another that can" {
+  set_time_limit(120s)
+  (tool_places, seed) = (each("Nook@", "Box@, Nook@"), u64(each(1..=3)))
+  world = dark_dungeons(12, tool_places)
+  for chest, held in contents_for(world, seed, effort: 1_000_000) {
+    (box, item) = (world.chests[chest].name, world.items[try held].name)
+    if box.starts_with("Prize") { expect item == box.replace("Prize", "Lamp") }
+  }
+
+  expect_plain_endings(dark_dungeons(3, tool_places), [seed], 5000)
+}
+
+test "more effort doesn't change a game that was mended" (seed: u64) {
+  var rng = random.new(seed)
+  world = parse(samples.wasteful_dungeons(edit rng, rng.between(3, 5)))
+  shuffler = Shuffler(world)
+  shuffled = shuffler.shuffle(seed, Int.max_value())
+
+  // It's the efforts that are only just enough that cut its patience short.
+  for effort in [shuffled.sweeps, shuffled.sweeps - rng.below(300), rng.below(shuffled.sweeps)] {
+    hurried = shuffler.shuffle(seed, max(effort, 1)) catch _ {
+      expect effort < shuffled.sweeps
+      continue
+    }
+
+    expect hurried.placement.contents == shuffled.placement.contents
+  }
+}

@@ -5,7 +5,7 @@ set -eu
 
 generator="$(dirname "$0")/big-world.awk"
 
-# Each of these takes 3 s or less. The limit is on the processor's time, so other work doesn't count.
+# Each of these takes 6 s or less. The limit is on the processor's time, so other work doesn't count.
 expect_to_give_up() {
   code=0
   (ulimit -t 20; exec "$PROGRAM" world --seed 1 --effort 300000) > out 2> err || code=$?

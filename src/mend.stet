@@ -1,0 +1,218 @@
+// Mends one placement, a kind of key at a time, for worlds that the attempts don't solve.
+//
+// An attempt has to be lucky in every dungeon at once, and can only stop a key from being wasted by
+// raising a price, which may give up chests that are needed. A draft may delay the tool that let
+// the key be wasted instead. And a repair that leads to a dead end is taken back, so what has been
+// learned about the other dungeons is kept.
+part of shuffle
+
+// A few random games find most faults much sooner than the explorer does.
+const random_games = 8
+
+// After this many dead ends in a row, it looks further for a tool to delay.
+const dead_ends_before_fetching = 2
+
+// This often, a dead end is blamed on more than the kind of key that was being repaired.
+const dead_ends_per_shake = 8
+
+type Draft {
+  contents: List<ItemId?>,
+  prices: List<Size>,
+  pins: List<Size?>,  // A chest with a delayed tool has the kind of key that the delay protects.
+}
+
+type Mending<D: Bits> {
+  draft: Draft,
+  standstill: Standstill<D>? = none,  // The draft strands a player here.
+  dead_ends: Int = 0,
+  dead_ends_in_a_row: Int = 0,
+  credit: Int = 0,  // The attempts have done this much more work than it has, since it began.
+}
+
+// The locks start as cheap as they can be, so that no chest is given up without a reason.
+fn Search.start_mending(self) -> Mending<D> {
+  (chests, locks) = (@plan.world.chests.size, @plan.safe_prices.size)
+  Mending<D> {
+    draft: Draft {
+      contents: List.filled(chests, none),
+      prices: List.filled(locks, 1),
+      pins: List.filled(chests, none),
+    },
+  }
+}
+
+// Goes on until it has done as much work as the attempts have.
+fn Search.mend_for_a_while(
+  edit self,
+  edit mending: Mending<D>,
+  edit attempt: Attempt,
+  effort: Int,
+) -> Shuffled? {
+  claim identical(@plan.world, (old self).plan.world)
+  claim if result is some(shuffled) {
+    identical(shuffled.placement.world, @plan.world)
+      and every left in shuffled.placement.unplaced { left == 0 }
+  }
+
+  claim if result is some(shuffled) {
+    last Explorer<D, C>.explore(_, game, _) returned :winnable
+      and game.shows(shuffled.placement.contents, @plan.chart.layout.roles)
+  }
+
+  while mending.credit > 0 and not @has_spent(effort) {
+    work_before = @work()
+    if @mend(edit mending, edit attempt, effort) is some(shuffled) { return shuffled }
+    mending.credit -= @work() - work_before
+  }
+
+  none
+}
+
+// Makes one repair, and judges the result. It shares the attempts' patience.
+fn Search.mend(
+  edit self,
+  edit mending: Mending<D>,
+  edit attempt: Attempt,
+  effort: Int,
+) -> Shuffled? {
+  claim identical(@plan.world, (old self).plan.world)
+  claim if result is some(shuffled) {
+    identical(shuffled.placement.world, @plan.world)
+      and every left in shuffled.placement.unplaced { left == 0 }
+  }
+
+  claim if result is some(shuffled) {
+    last Explorer<D, C>.explore(_, game, _) returned :winnable
+      and game.shows(shuffled.placement.contents, @plan.chart.layout.roles)
+  }
+
+  var draft = copy mending.draft, placement = Placement(@plan.world)
+  kind = @repair(edit draft, mending)
+
+  // A draft that's new, or had too many games to try them all, is quicker to judge at safe prices.
+  if kind is none and mending.dead_ends_in_a_row == 0 { @play_mostly_safe(edit draft.prices) }
+  evictions = if kind is none { attempt.patience } else { @least_patience() }
+  if not @complete(draft, edit placement, evictions) {
+    @back_off(edit mending, kind)
+    @add_patience(edit attempt, 0, effort)
+    return none
+  }
+
+  verdict: Verdict = if @strands_by_chance(draft.prices) {
+    :stranded
+  } else {
+    @judge(placement, draft.prices, attempt.patience)
+  }
+
+  if verdict is :winnable {
+    return Shuffled { placement, prices: draft.prices, sweeps: @tests }
+  }
+
+  mending.draft = Draft { ..draft, contents: placement.contents }
+  mending.standstill = if verdict is :stranded { @explorer.standstill() } else { none }
+  mending.dead_ends_in_a_row = 0
+  @add_patience(edit attempt, if verdict is :undecided { attempt.patience } else { 0 }, effort)
+  none
+}
+
+// Delays a tool or raises some prices, for one kind of key that ran out, and returns that kind.
+fn Search.repair(edit self, edit draft: Draft, mending: Mending<D>) -> Size? {
+  Standstill { opened, blocking } = try mending.standstill
+  locks = @plan.chart.layout.locks
+  keys_spent = @plan.chart.locks_by_kind.map(of_kind => opened.count_in(of_kind))
+  too_cheap = blocking.members().filter(lock => draft.prices[lock] <= keys_spent[locks[lock].kind])
+  chosen = @rng.choice(too_cheap) else panic("the fill got past this standstill")
+  kind = locks[chosen].kind
+
+  // Either repair would often do, and games vary more if it's left to chance. But dead ends show
+  // that there are few chests to give up.
+  if @rng.below(2 + mending.dead_ends) > 0 and @find_delay(mending, opened, kind) is some(move) {
+    draft.contents[move.to] = draft.contents[move.from].take()
+    (draft.pins[move.from], draft.pins[move.to]) = (none, kind)
+    return kind
+  }
+
+  for lock in too_cheap {
+    if locks[lock].kind == kind { draft.prices[lock] = keys_spent[kind] + 1 }
+  }
+
+  kind
+}
+
+// It keeps this kind's earlier delays, or two of them could undo each other for ever.
+fn Search.find_delay(edit self, mending: Mending<D>, opened: D, kind: Size) -> Move? {
+  draft = mending.draft
+  pinned = @chests_where(chest => draft.pins[chest] == kind)
+  var delayer = Delayer(@plan, draft.contents, pinned, draft.prices, opened, kind)
+  var move = delayer.find_move(fetched: pinned, edit @rng)
+  if move is none and mending.dead_ends_in_a_row >= dead_ends_before_fetching {
+    move = delayer.find_move(fetched: @chests_where(_ => true), edit @rng)
+  }
+
+  (@tests, @visits) = (@tests + delayer.tests, @visits + delayer.visits)
+  move
+}
+
+// Fills an empty placement as the draft says, and finds chests for the items that it leaves out or
+// out of reach. Returns false at a dead end.
+fn Search.complete(edit self, draft: Draft, edit placement: Placement, evictions: Int) -> Bool {
+  claim identical(placement.world, (old placement).world)
+  claim if result {
+    every left in placement.unplaced { left == 0 }
+  }
+
+  pinned = @chests_where(chest => draft.pins[chest] is not none)
+  @filler.load(edit placement, draft.contents, pinned)
+  if not @set_prices(draft.prices) or not @filler.has_room(placement) { return false }
+  if not @filler.lift_around_pins(edit placement) { return false }
+  @fill(edit placement, is_careful: true, evictions) catch DeadEnd(_) { return false }
+  true
+}
+
+fn Search.strands_by_chance(edit self, prices: [Size]) -> Bool {
+  game = Game { loot: @filler.loot, filled: @filler.filled, hoped_prices: prices }
+  for _ in 0..random_games {
+    is_stranded = @explorer.strands_by_chance(game, edit @rng)
+    (@tests, @visits) = (@tests + @explorer.tests, @visits + @plan.world.chests.size)
+    if is_stranded { return true }
+  }
+
+  false
+}
+
+// Starts this kind of key afresh. But the fault may be with another kind that has given up too many
+// chests, or with where the items that aren't pinned happen to be, so at times it shakes those up.
+fn Search.back_off(edit self, edit mending: Mending<D>, kind: Size?) {
+  edit draft = mending.draft
+  if kind is some(repaired) { draft.forget(repaired, @plan.chart.layout) }
+  mending.dead_ends += 1
+  mending.dead_ends_in_a_row += 1
+  if mending.dead_ends % dead_ends_per_shake > 0 { return }
+
+  other = @rng.below(@plan.chart.layout.keys.size)
+  draft.forget(other, @plan.chart.layout)
+  for chest, pin in draft.pins {
+    if pin is none { draft.contents[chest] = none }
+  }
+
+  mending.standstill = none
+}
+
+fn Draft.forget(edit self, kind: Size, layout: Layout) {
+  for id, lock in layout.locks {
+    if lock.kind == kind { @prices[id] = 1 }
+  }
+
+  for edit pin in @pins {
+    if pin == kind { pin = none }
+  }
+}
+
+fn Search.chests_where(self, is_wanted: fn(ChestId) -> Bool) -> C {
+  var chests = @plan.chart.no_spots()
+  for chest in 0..@plan.world.chests.size {
+    if is_wanted(chest) { chests.add(chest) }
+  }
+
+  chests
+}
