@@ -1,12 +1,7 @@
 # Notes
 
 ## Open questions about the spec
-- **Does "finished" include the treasure?** The spec has every item reachable and in the guide, so
-  here it does: however the keys are spent, the player can reach the goal and collect every item.
-  A chest that some order of spending keys shuts off for good is left empty, and a world that has
-  too few other chests is refused.
-- **Are there one-way doors?** The spec names none, so every door works both ways. A one-way door
-  could strand a player who has spent no key at all.
+There are none.
 
 ## Rules that must always hold
 1. However I spend my small keys, I can still reach the goal and collect every item.
@@ -19,6 +14,9 @@
    game or a survey. The message has the line's number, the word at fault and what to write.
 
 ## Other rules
+- "Finished" means the goal and every item. A chest that some order of spending keys shuts off for
+  good is left empty, and a world that has too few other chests is refused.
+- A `door` line works both ways.
 - Items, rooms and chests share one set of names, which are case-sensitive. A line may use a name
   that's declared further down.
 - Any kind of space separates words, such as a no-break space. A name may have invisible characters,
