@@ -4,19 +4,23 @@
 There are none.
 
 ## Rules that must always hold
-1. However I spend my small keys, I can still reach the goal and collect every item.
+1. However I spend my small keys, I can still reach the goal and collect every item, without going
+   backwards through a one-way door.
 2. Every item is in exactly one chest. An item with three copies is in exactly three.
 3. No item is in a chest that's forbidden to it.
 4. If I follow the guide, each wave needs only items from earlier waves, and I never spend a key
-   that I don't have. So no item is locked behind itself.
+   that I don't have. So no item is locked behind itself. No guide goes backwards through a one-way
+   door.
 5. The same world and seed give my friend the same game, and more effort never changes it.
 6. A line with a mistyped rule in a name or a stray `#`, as README.md defines those, never gives a
    game or a survey. The message has the line's number, the word at fault and what to write.
+7. In an accepted world without `warp`, wherever I get to, I can walk back to the start.
 
 ## Other rules
 - "Finished" means the goal and every item. A chest that some order of spending keys shuts off for
   good is left empty, and a world that has too few other chests is refused.
-- A `door` line works both ways.
+- Two rooms may have any doors between them, of either kind, but a door can't lead back to its own
+  room.
 - Items, rooms and chests share one set of names, which are case-sensitive. A line may use a name
   that's declared further down.
 - Any kind of space separates words, such as a no-break space. A name may have invisible characters,
@@ -24,9 +28,8 @@ There are none.
   other than LF or CR LF, even in a comment. Invisible characters don't hide a mistyped rule.
 - A key can't be part of a need, since a player may have spent it. A need can't ask for more copies
   than the world has, or nest parentheses 200 deep.
-- Two rooms may have several doors between them, but a door can't lead back to its own room.
 - A player may waste a key on any lock that they can stand at with its need met, even if they've
-  already been on both sides. The guide never does.
+  already been on both sides. For a `oneway`, that's only in its first room. The guide never does.
 - A guide takes everything that it can in each wave, and goes on past the goal until it has every
   item.
 - A room that can never be reached isn't a mistake. Its chests are left empty.
@@ -40,3 +43,8 @@ There are none.
   ends with ` and N more`.
 - A survey starts at `--seed`, or else 1. If any seed is refused, it reports the lowest such seed and
   prints no figures.
+- A trap counts even if no game could have that mix of items, or keys for those locks.
+- A trap is reported before any other reason to refuse a world, and only one is named. Its message
+  lists the items that the player carries, and not the locks that are open.
+- Looking for traps has an `--effort` of its own, which isn't taken from a seed's or counted in a
+  survey's tests. So adding `warp` to a world that's accepted changes none of its output.
