@@ -1,4 +1,4 @@
-// What each room has in it.
+// What each room has in it. A one-way door is only in its first room.
 import ./world { ChestId, DoorId, World }
 
 pub type Atlas { pub readonly doors: List<List<DoorId>>, pub readonly chests: List<List<ChestId>> }
@@ -11,7 +11,7 @@ pub fn Atlas.new(world: World) -> Atlas {
 
   for id, door in world.doors {
     atlas.doors[door.from].push(id)
-    atlas.doors[door.to].push(id)
+    if not door.is_one_way { atlas.doors[door.to].push(id) }
   }
 
   for id, chest in world.chests { atlas.chests[chest.room].push(id) }

@@ -3,6 +3,7 @@ import ./model
 import ./parse { parse }
 import ./samples
 import ./shuffle { Shuffler }
+import ./spoiler { spoiler }
 import ./tour { Step }
 
 // Each wave is replayed with the earlier waves' items in hand, and nothing left in the chests.
@@ -71,5 +72,29 @@ test "a guide spends no key on a room that has another way in" {
     Step { wave: 1, move: :loot(1, 1) },
     Step { wave: 2, move: :cross(1, 1, none) },
     Step { wave: 2, move: :win },
+  ]
+}
+
+test "a guide goes round to the top of a one-way door, and marks each step through one" {
+  var world = parse("""
+    key Key
+    room Yard
+      chest Cart
+    room Tower
+    room Stair
+    door Tower to Yard
+    door Yard to Stair spends Key
+    door Stair to Tower
+    start Yard
+    goal Tower
+    """)
+  for edit door in world.doors { door.is_one_way = true }
+  var placement = Placement(world)
+  placement.put(0, 0)
+  expect spoiler(1, guide(Atlas(world), placement)).lines().last_items(4) == [
+    "  Wave 2",
+    "    Spend Key to go from Yard to Stair (one way)",
+    "    Go from Stair to Tower (one way)",
+    "    You can now win in Tower",
   ]
 }

@@ -61,7 +61,8 @@ fn instruction(world: World, move: Move) -> Text {
     :cross(id, into, spending) => {
       door = world.doors[id]
       from = if into == door.to { door.from } else { door.to }
-      way = "from {world.rooms[from]} to {world.rooms[into]}"
+      note = if door.is_one_way { " (one way)" } else { "" }
+      way = "from {world.rooms[from]} to {world.rooms[into]}{note}"
       key = spending else return "Go {way}"
       "Spend {world.items[key].name} to go {way}"
     }
@@ -185,7 +186,8 @@ spec fn words_for(world: World, move: Move) -> [u8] {
     :cross(id, into, spending) => {
       door = world.doors.get(id) else return []
       from = if into == door.to { door.from } else { door.to }
-      way = "from {room_name(world, from)} to {room_name(world, into)}".bytes
+      note = if door.is_one_way { " (one way)" } else { "" }
+      way = "from {room_name(world, from)} to {room_name(world, into)}{note}".bytes
       key = spending else return "Go ".bytes + way
       "Spend {item_name(world, key)} to go ".bytes + way
     }

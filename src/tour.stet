@@ -60,6 +60,7 @@ pub fn Tour.new(world: World, contents: [ItemId?]) -> Tour {
 pub fn Tour.try_cross(edit self, id: DoorId) -> RoomId? {
   door = @world.doors[id]
   if @is_visited[door.from] == @is_visited[door.to] or not @meets(door.need) { return none }
+  if door.is_one_way and @is_visited[door.to] { return none }
   into = if @is_visited[door.from] { door.to } else { door.from }
   if door.key is some(key) {
     if @spent[key] >= @usable[key] { return none }
@@ -115,7 +116,7 @@ spec fn is_legal(world: World, contents: [ItemId?], before: [Step], step: Step) 
   before.all(earlier => earlier.wave <= step.wave) and match step.move {
     :cross(id, into, spending) => world.doors.get(id) is some(door)
       and ((into == door.to and has_entered(world, before, door.from))
-        or (into == door.from and has_entered(world, before, door.to)))
+        or (into == door.from and not door.is_one_way and has_entered(world, before, door.to)))
       and is_met(door.need, before, step.wave)
       and spending == door.key
       and if spending is some(key) {

@@ -30,3 +30,13 @@ test "an item can't be used in the wave that finds it, and a key works once" {
     Step { wave: 3, move: :win },
   ]
 }
+
+test "a one-way lock is only opened from its first room" {
+  var world = parse(keep)
+  for edit door in world.doors { door.is_one_way = true }
+  contents: List<ItemId?> = [1, 0]
+  var tour = Tour(world, contents)
+  expect tour.try_loot(0)
+  tour.start_next_wave()
+  expect tour.try_cross(0) is none and tour.try_cross(1) == 2
+}

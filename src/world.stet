@@ -17,8 +17,14 @@ pub data Item {
 
 pub data Chest { name: Text, room: RoomId, need: Need = :all_of([]), forbids: List<ItemId> = [] }
 
-// A door works both ways. If it has a key, it takes one copy of that item, and then stays open.
-pub data Door { from: RoomId, to: RoomId, need: Need = :all_of([]), key: ItemId? = none }
+// If a door has a key, it takes one copy of that item, and then stays open.
+pub data Door {
+  from: RoomId,
+  to: RoomId,
+  need: Need = :all_of([]),
+  key: ItemId? = none,
+  is_one_way: Bool = false,  // It can't be passed or unlocked from the second room.
+}
 
 pub data Goal { room: RoomId, need: Need = :all_of([]) }
 
