@@ -23,3 +23,26 @@ test "a lock that can never be reached adds nothing to a price" {
   world = parse(samples.two_doors + "\nroom Isle\nroom Cave\ndoor Isle to Cave spends Key")
   expect Fences(world, Atlas(world)).prices[..2] == [2, 2]
 }
+
+test "a one-way door leaves behind a lock just the rooms that it doesn't lead to" {
+  var world = parse("""
+    key 3 Key
+    room Hall
+    room Stair
+    room Loft
+    room Cellar
+    room Vault
+    room Safe
+    door Hall to Stair spends Key
+    door Stair to Loft spends Key
+    door Stair to Cellar
+    door Cellar to Vault spends Key
+    door Hall to Vault
+    door Vault to Safe spends Key
+    door Loft to Hall
+    start Hall
+    goal Hall
+    """)
+  for id in [3, 4, 6] { world.doors[id].is_one_way = true }
+  expect Fences(world, Atlas(world)).prices == [2, 4, 0, 4, 0, 4, 0]
+}

@@ -13,7 +13,8 @@ pub fn meets(need: Need, found: [Size]) -> Bool {
 }
 
 pub fn Progress.is_facing(self, door: Door) -> Bool {
-  (@rooms[door.from] or @rooms[door.to]) and meets(door.need, @found)
+  is_beside = if door.is_one_way { @rooms[door.from] } else { @rooms[door.from] or @rooms[door.to] }
+  is_beside and meets(door.need, @found)
 }
 
 pub fn Progress.is_at_goal(self, world: World) -> Bool {

@@ -274,7 +274,8 @@ inline fn Player.is_past(self, door: Door) -> Bool {
 inline fn Player.is_facing(self, door: Door) -> Bool {
   claim result == @faces(door)
 
-  (@position.rooms.has(door.from) or @position.rooms.has(door.to)) and @meets(door.need)
+  (@position.rooms.has(door.from) or (not door.is_one_way and @position.rooms.has(door.to)))
+    and @meets(door.need)
 }
 
 inline fn Player.can_reach(self, chest: Chest) -> Bool {

@@ -56,6 +56,31 @@ test "it approves just the placements in which the plain player finishes every g
   expect 1000 < approved < 14_000
 }
 
+test "a key can be wasted on a one-way lock, but only from its first room" {
+  var world = parse(samples.two_doors)
+  world.doors[0].is_one_way = true
+  expect not is_approved(world, [0, none, none, 0])
+
+  (world.doors[0].from, world.doors[0].to) = (world.doors[0].to, world.doors[0].from)
+  expect is_approved(world, [0, none, none, 0])
+  expect not is_approved(world, [0, none, 0, none])
+}
+
+test "it agrees with the plain player where there are one-way doors" {
+  var rng = random.new(11), approved = 0
+  for _ in 0..3000 {
+    world = samples.steep_world(edit rng, samples.small)
+    for _ in 0..5 {
+      contents = samples.random_contents(edit rng, world)
+      verdict = approves(world, contents, samples.random_prices(edit rng, world))
+      expect verdict == model.always_finishes(world, contents)
+      approved += Int(verdict)
+    }
+  }
+
+  expect 1000 < approved < 14_000
+}
+
 // Counts the positions in which the referee has a choice to make.
 fn positions_tried(world: World, contents: [ItemId?], prices: [Size]) -> Int {
   atlas = Atlas(world)

@@ -39,7 +39,8 @@ pub spec fn is_won(world: World, contents: [ItemId?], game: [Opening]) -> Bool {
 pub spec fn can_open_door(world: World, contents: [ItemId?], game: [Opening], id: Int) -> Bool {
   world.doors.get(id) is some(door)
     and not has_opened_door(game, id)
-    and (has_entered(world, game, door.from) or has_entered(world, game, door.to))
+    and (has_entered(world, game, door.from)
+      or (not door.is_one_way and has_entered(world, game, door.to)))
     and is_met(door.need, bag(world, contents, game))
     and if door.key is some(key) {
       spent(world, game, key) < found(contents, game, key)

@@ -56,6 +56,37 @@ pub fn random_world(edit rng: Rng, shape: Shape) -> World {
   World { items, rooms: List.filled_by(rooms, i => "Room{i}"), chests, doors, start: 0, goal }
 }
 
+// Makes some of a world's doors one-way, and adds a few that may lead anywhere. It may have traps.
+pub fn with_one_way_doors(edit rng: Rng, take world: World) -> World {
+  var steep = take world
+  for edit door in steep.doors {
+    door.is_one_way = rng.chance(0.3)
+    if rng.chance(0.05) { (door.from, door.to) = (door.to, door.from) }
+  }
+
+  tools = steep.items[..steep.items.find_where(item => item.is_key) else steep.items.size]
+  rooms = steep.rooms.size
+  for _ in 0..rng.between(1, 2 + rooms / 10) {
+    from = rng.below(rooms)
+    to = (from + rng.between(1, rooms - 1)) % rooms
+    key = if rng.chance(0.3) { rng.choice(steep.doors)?.key } else { none }
+    steep.doors.push(Door {
+      from,
+      to,
+      need: occasional_need(edit rng, tools),
+      key,
+      is_one_way: true,
+    })
+  }
+
+  steep
+}
+
+pub fn steep_world(edit rng: Rng, shape: Shape) -> World {
+  world = random_world(edit rng, shape)
+  with_one_way_doors(edit rng, world)
+}
+
 // Puts every copy of every item in a chest, with no regard for the rules.
 pub fn random_contents(edit rng: Rng, world: World) -> List<ItemId?> {
   var contents = List<ItemId?>()

@@ -26,6 +26,10 @@ pub data Door {
   is_one_way: Bool = false,  // It can't be passed or unlocked from the second room.
 }
 
+pub fn Door.other_side(self, room: RoomId) -> RoomId {
+  if room == @from { @to } else { @from }
+}
+
 pub data Goal { room: RoomId, need: Need = :all_of([]) }
 
 pub data World {

@@ -109,9 +109,12 @@ spec fn Position.includes(self, other: Position) -> Bool {
     }
 }
 
+spec fn Position.is_at(self, door: Door) -> Bool {
+  @rooms.holds(door.from) or (not door.is_one_way and @rooms.holds(door.to))
+}
+
 spec fn Player.faces(self, door: Door) -> Bool {
-  (@position.rooms.holds(door.from) or @position.rooms.holds(door.to))
-    and rules.is_met(door.need, @found)
+  @position.is_at(door) and rules.is_met(door.need, @found)
 }
 
 spec fn Player.reaches(self, chest: Chest) -> Bool {

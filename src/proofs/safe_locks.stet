@@ -37,8 +37,7 @@ proof fn crossing_is_fenced(case: Case, before: Position, after: Position, id: D
     is_fenced(case, before.rooms),
     has_paid(case.world, before.rooms, before.spent)
   require id < case.world.doors.size, after.is_through(before, case.world.doors[id])
-  require before.rooms.holds(case.world.doors[id].from)
-    or before.rooms.holds(case.world.doors[id].to)
+  require before.is_at(case.world.doors[id])
   claim is_fenced(case, after.rooms), has_paid(case.world, after.rooms, before.spent)
 
   (world, crossed) = (case.world, case.world.doors[id])
