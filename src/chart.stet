@@ -9,7 +9,7 @@ import ./world { ItemId }
 // The 64 crossings of each word of gates are followed by an empty one.
 pub const crossings_per_word = 65
 
-// What a player is near, once they've entered an area.
+// What a player is near, once they've entered an area. They aren't near a one-way gate into it.
 pub data Vicinity<D: Bits, C: Bits> { gates: D.Mask, area: D.Mask, spots: C.Mask }
 
 // The vicinities of both sides of a gate, so it doesn't matter which side the player came from.
@@ -42,7 +42,8 @@ pub fn Chart.new<D: Bits, C: Bits>(take layout: Layout) -> Chart<D, C> {
 
   var gains = List.filled(layout.level_count(), free)
   for id, gate in layout.gates {
-    for side in gate.sides { D.add_to_mask(edit vicinities[side].gates, id) }
+    D.add_to_mask(edit vicinities[gate.sides[0]].gates, id)
+    if not gate.is_one_way { D.add_to_mask(edit vicinities[gate.sides[1]].gates, id) }
     for at in gate.condition.size..2 { D.add_to_mask(edit free.gates[at], id) }
     each_level(gate.condition, (at, level) => D.add_to_mask(edit gains[level].gates[at], id))
   }

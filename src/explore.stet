@@ -1,10 +1,10 @@
 // Decides whether any order of spending keys can strand the player, by exploring the sets of doors
 // that can be opened.
 //
-// Doors work both ways and only keys are lost, so the one choice that can hurt is which lock to
-// open next. A lock isn't a choice once the player has found its safe price: it can't take a key
-// that another lock could have had, and every game ends with it open. A spread opens those by
-// itself.
+// The player can always walk or warp back to the start, and so to any room that they've entered.
+// Only keys are lost, so the one choice that can hurt is which lock to open next. A lock isn't a
+// choice once the player has found its safe price: it can't take a key that another lock could have
+// had, and every game ends with it open. A spread opens those by itself.
 import random { Rng }
 import ./bits { Bits }
 import ./chart { Chart, Loot, Tolls }

@@ -233,6 +233,23 @@ test "an explorer that's reused, with any prices, gives the verdict of playing e
   expect tally.winnable > 200 and tally.stranded > 100 and tally.undecided == 0
 }
 
+test "it gives that verdict where there are one-way doors" {
+  var rng = random.new(each(0..2)), tally = Tally {}
+  for round in 0..800 {
+    world = if round % 4 == 0 {
+      samples.game_with_ledges(edit rng, 2, rng.between(4, 10), rng.chance(0.5))
+    } else {
+      samples.steep_world(edit rng, samples.small)
+    }
+
+    expect_right_verdicts<Bits64, Bits128>(world, edit rng, edit tally, (contents, _) => {
+      model.always_finishes(world, contents)
+    })
+  }
+
+  expect tally.winnable > 200 and tally.stranded > 100 and tally.undecided == 0
+}
+
 fn expect_the_referees_verdicts(world: World, edit rng: Rng, edit tally: Tally) {
   if rng.chance(0.5) {
     expect_right_verdicts<Bits512, Bits1536>(world, edit rng, edit tally, (contents, prices) => {
@@ -256,6 +273,20 @@ test "on larger worlds it gives the referee's verdict" {
       edit tally,
     )
     game = samples.random_game(edit rng, rng.between(2, 12), rng.between(6, 20), rng.chance(0.5))
+    expect_the_referees_verdicts(game, edit rng, edit tally)
+  }
+
+  expect tally.winnable > 200 and tally.stranded > 100 and tally.undecided < 20
+}
+
+test "and on larger worlds with one-way doors" {
+  set_time_limit(120s)
+  var rng = random.new(2), tally = Tally {}
+  for _ in 0..80 {
+    world = samples.steep_world(edit rng, samples.middling)
+    expect_the_referees_verdicts(world, edit rng, edit tally)
+    game =
+      samples.game_with_ledges(edit rng, rng.between(2, 12), rng.between(6, 20), rng.chance(0.5))
     expect_the_referees_verdicts(game, edit rng, edit tally)
   }
 

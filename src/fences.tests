@@ -19,6 +19,21 @@ test "the fences' prices are the search's safe prices" (seed: u64) {
     == safe_prices(chart, locks_behind(chart, equipped(chart)))
 }
 
+// A lock that can never be reached has no price that matters.
+test "so are they where there are one-way doors" (seed: u64) {
+  var rng = random.new(seed)
+  world = samples.steep_world(edit rng, each(samples.small, samples.large))
+  chart = Chart<Wide, Wide>(Layout(world))
+  (fences, safe) =
+    (Fences(world, Atlas(world)), safe_prices(chart, locks_behind(chart, equipped(chart))))
+  var everywhere = equipped(chart)
+  everywhere.pay_for(chart.locks)
+  everywhere.roam(chart)
+  for lock in everywhere.opened.within(chart.locks).members() {
+    expect fences.prices[chart.layout.gates[lock].door] == safe[lock]
+  }
+}
+
 test "a lock that can never be reached adds nothing to a price" {
   world = parse(samples.two_doors + "\nroom Isle\nroom Cave\ndoor Isle to Cave spends Key")
   expect Fences(world, Atlas(world)).prices[..2] == [2, 2]

@@ -10,9 +10,9 @@ part proofs/layout
 
 import graph { UnionFind }
 import ./rules { is_met }
-import ./world { DoorId, ItemId, Need, World }
+import ./world { Door, DoorId, ItemId, Need, World }
 
-// An area is all the rooms that are joined by doors which need nothing.
+// An area is all the rooms that are joined by doorways: doors that work both ways and need nothing.
 pub type AreaId = Size
 pub type GateId = Size
 pub type LockId = GateId
@@ -21,8 +21,8 @@ pub type Level = Size
 pub type Clause = List<Level>
 pub type Condition = List<Clause>
 
-// A door that needs something, or spends a key.
-pub data Gate { door: DoorId, sides: [AreaId; 2], condition: Condition }
+// Any other door. A one-way gate only opens from its first side.
+pub data Gate { door: DoorId, sides: [AreaId; 2], is_one_way: Bool, condition: Condition }
 
 // `kind` is the key's position in the layout's `keys`.
 pub data Lock { key: ItemId, kind: Size }
@@ -92,9 +92,10 @@ pub fn Layout.new(world: World) -> Layout {
       gate.door < id and compiler.translates(world.doors[gate.door].need, gate.condition)
     }
 
-    if door.key is none and door.need is :all_of([]) { continue }
+    if is_doorway(door) { continue }
     sides = [area_of[door.from], area_of[door.to]]
-    gate = Gate { door: id, sides, condition: compiler.condition(door.need) }
+    condition = compiler.condition(door.need)
+    gate = Gate { door: id, sides, is_one_way: door.is_one_way, condition }
     if door.key is some(key) {
       locked.push(gate)
       locks.push(Lock { key, kind: kinds.get_or_insert(key, kinds.size) })
@@ -128,11 +129,15 @@ pub fn Layout.level_count(self) -> Size { @first_level[@first_level.size - 1] }
 
 pub fn Layout.helper_count(self) -> Size { @spots.size - @goal - 1 }
 
+fn is_doorway(door: Door) -> Bool {
+  not door.is_one_way and door.key is none and door.need is :all_of([])
+}
+
 // Returns the area that each room is in, and how many there are.
 fn find_areas(world: World) -> (List<AreaId>, Size) {
   var joined = UnionFind()
   for door in world.doors {
-    if door.key is none and door.need is :all_of([]) { _ = joined.union(door.from, door.to) }
+    if is_doorway(door) { _ = joined.union(door.from, door.to) }
   }
 
   var areas = Map<Size, AreaId>()

@@ -70,6 +70,16 @@ test "a spread reaches what the plain player does, with each kind of set" (seed:
   expect_like_the_model<Wide, Wide>(large, edit rng)
 }
 
+test "it does so where there are one-way doors" (seed: u64) {
+  var rng = random.new(seed)
+  small = samples.steep_world(edit rng, samples.small)
+  expect_like_the_model<Bits64, Bits128>(small, edit rng)
+  expect_like_the_model<Wide, Wide>(small, edit rng)
+  large = samples.steep_world(edit rng, samples.large)
+  expect_like_the_model<Bits512, Bits512>(large, edit rng)
+  expect_like_the_model<Wide, Wide>(large, edit rng)
+}
+
 // One need guards a door, a chest and the goal, and is tried with every number of copies of each
 // item.
 fn expect_masks_to_agree<D: Bits, C: Bits>(edit rng: Rng) {

@@ -215,6 +215,27 @@ pub fn random_game(edit rng: Rng, dungeons: Size, rooms_each: Size, is_roaming: 
   World { items, rooms, chests, doors, start: 0, goal }
 }
 
+// The same, with a ledge down to each dungeon's first room from its last, and a few between other
+// rooms of the dungeon.
+pub fn game_with_ledges(
+  edit rng: Rng,
+  dungeons: Size,
+  rooms_each: Size,
+  is_roaming: Bool,
+) -> World {
+  var world = random_game(edit rng, dungeons, rooms_each, is_roaming)
+  for dungeon in 0..dungeons {
+    road = dungeon * (rooms_each + 1)
+    world.doors.push(Door { from: road + rooms_each, to: road + 1, is_one_way: true })
+    for _ in 0..rng.below(3) {
+      (from, to) = (road + rng.between(1, rooms_each), road + rng.between(1, rooms_each))
+      if from != to { world.doors.push(Door { from, to, is_one_way: true }) }
+    }
+  }
+
+  world
+}
+
 fn occasional_need(edit rng: Rng, tools: [Item]) -> Need {
   if rng.chance(0.3) { random_need(edit rng, tools, 2) } else { :all_of([]) }
 }

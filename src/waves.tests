@@ -43,6 +43,22 @@ test "small worlds have the guide's waves" {
   expect games > 800
 }
 
+test "so do worlds with one-way doors" {
+  var rng = random.new(8), games = 0
+  for round in 0..1000 {
+    world = if round % 10 == 0 {
+      samples.game_with_ledges(edit rng, rng.between(1, 5), rng.between(4, 16), rng.chance(0.5))
+    } else {
+      samples.steep_world(edit rng, samples.small)
+    }
+
+    games += expect_like_the_guide<Bits128, Bits512>(world, [rng.next()])
+    games += expect_like_the_guide<Wide, Wide>(world, [rng.next()])
+  }
+
+  expect games > 800
+}
+
 // Most of the large random worlds are refused, so this draws until one gives a game to compare.
 fn expect_a_game_like_the_guide<D: Bits, C: Bits>(edit rng: Rng, draw: fn(edit Rng) -> World) {
   var games = 0
