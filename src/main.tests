@@ -340,3 +340,229 @@ test "dungeons in which an early tool wastes the key get their one safe game" wi
       == CommandResult { stdout: balconies_page(seed, count, has_second_key) }
   })
 }
+
+test "a ledge can't be climbed" with scenarios {
+  world = """
+    item Rope
+    item Heart
+    room Village
+      chest Well
+    room Cliff
+      chest Nest
+    oneway Cliff to Village
+    door Village to Cliff needs Rope
+    start Village
+    goal Cliff
+    """
+  expected = """
+    Seed 1
+
+    Placement
+      Village
+        Well  Rope
+      Cliff
+        Nest  Heart
+
+    Spoiler guide
+      Wave 1
+        Take Rope from Well in Village
+      Wave 2
+        Go from Village to Cliff, using Rope
+        Take Heart from Nest in Cliff
+        You can now win in Cliff
+
+    """
+  with_tool(() => {
+    expect run_command("- --seed 1", input: world) == CommandResult { stdout: expected }
+  })
+}
+
+test "a guide marks each step through a one-way door" with scenarios {
+  world = """
+    item Boat
+    item Heart
+    key Sluice Key only in Well
+    room Village
+      chest Well
+      chest Shed
+    room River
+    room Delta
+      chest Reeds
+    oneway Village to River needs Boat spends Sluice Key
+    oneway River to Delta needs Boat
+    oneway Delta to Village
+    start Village
+    goal Delta
+    """
+  expected = """
+    Seed 2
+
+    Placement
+      Village
+        Well   Sluice Key
+        Shed   Boat
+      Delta
+        Reeds  Heart
+
+    Spoiler guide
+      Wave 1
+        Take Sluice Key from Well in Village
+        Take Boat from Shed in Village
+      Wave 2
+        Spend Sluice Key to go from Village to River (one way), using Boat
+        Go from River to Delta (one way), using Boat
+        Take Heart from Reeds in Delta
+        You can now win in Delta
+
+    """
+  with_tool(() => {
+    expect run_command("- --seed 2", input: world) == CommandResult { stdout: expected }
+  })
+}
+
+test "a key can't be wasted on a one-way lock from its far side" with scenarios {
+  world = """
+    key Iron Key
+    item Heart
+    room Hall
+      chest Pot
+    room Vault
+      chest Prize
+    room Attic
+    oneway Attic to Hall spends Iron Key
+    door Hall to Vault spends Iron Key
+    door Vault to Attic
+    start Hall
+    goal Attic
+    """
+  expected = """
+    Seed 4
+
+    Placement
+      Hall
+        Pot    Iron Key
+      Vault
+        Prize  Heart
+
+    Spoiler guide
+      Wave 1
+        Take Iron Key from Pot in Hall
+      Wave 2
+        Spend Iron Key to go from Hall to Vault
+        Go from Vault to Attic
+        Take Heart from Prize in Vault
+        You can now win in Attic
+
+    """
+  with_tool(() => {
+    expect run_command("- --seed 4", input: world) == CommandResult { stdout: expected }
+  })
+}
+
+test "a drop may lead to a lock that wastes a key, so its tool comes late" with scenarios {
+  world = """
+    key Iron Key only in Pot
+    item Rope
+    item Heart
+    room Hall
+      chest Pot
+      chest Box
+    room Vault
+      chest Prize
+    room Cellar
+    room Closet
+    door Hall to Vault spends Iron Key
+    oneway Hall to Cellar needs Rope
+    oneway Cellar to Hall
+    door Cellar to Closet spends Iron Key
+    start Hall
+    goal Vault
+    """
+  expected = """
+    Seed 5
+
+    Placement
+      Hall
+        Pot    Iron Key
+        Box    Heart
+      Vault
+        Prize  Rope
+
+    Spoiler guide
+      Wave 1
+        Take Iron Key from Pot in Hall
+        Take Heart from Box in Hall
+      Wave 2
+        Spend Iron Key to go from Hall to Vault
+        Take Rope from Prize in Vault
+        You can now win in Vault
+
+    """
+  with_tool(() => {
+    expect run_command("- --seed 5", input: world) == CommandResult { stdout: expected }
+  })
+}
+
+// A player who has come with the Torch can't leave the pit without the Lamp.
+const pit = """
+  item Torch
+  item Lamp only in Pit
+  room Village
+    chest Well
+  room Cave
+  room Pit
+    chest Bones
+  door Village to Cave needs Lamp or Torch
+  oneway Cave to Pit
+  oneway Pit to Cave needs Lamp
+  start Village
+  goal Pit
+
+  """
+
+test "a player who can warp may be sent into a pit" with scenarios {
+  expected = """
+    Seed 3
+
+    Placement
+      Village
+        Well   Torch
+      Pit
+        Bones  Lamp
+
+    Spoiler guide
+      Wave 1
+        Take Torch from Well in Village
+      Wave 2
+        Go from Village to Cave, using Torch
+        Go from Cave to Pit (one way)
+        Take Lamp from Bones in Pit
+        You can now win in Pit
+
+    """
+  with_tool(() => {
+    expect run_command("- --seed 3", input: pit + "warp") == CommandResult { stdout: expected }
+    expect run_command("- --seed 1", input: pit + "warp Village")
+      == refusal(2, "line 13: expected the end of the line, but found 'Village'")
+  })
+}
+
+test "a player who reads the page never has to go backwards through a one-way door" with scenarios {
+  var rng = random.new(11), games = 0
+  with_tool(
+    () => for _ in 0..200 {
+      var world = samples.steep_world(edit rng, samples.small)
+      world.chests.sort_by(chest => chest.room)
+      world.has_warp = true
+      result = run_command("- --effort 500 -s {rng.next()}", input: samples.text_of(world))
+      if result.exit_code == 1 and result.stdout == "" { continue }
+      expect result.exit_code == 0
+
+      model.expect_good(world, reader.placement_on(result.stdout, world))
+      reader.expect_to_finish_by(result.stdout, world)
+      games += 1
+    }
+  )
+
+  expect games > 80
+}

@@ -14,6 +14,7 @@ type Reader {
   doors: List<Door> = [],
   start: RoomId? = none,
   goal: Goal? = none,
+  has_warp: Bool = false,
 }
 
 pub fn parse(text: Str) -> World {
@@ -37,6 +38,7 @@ pub fn parse(text: Str) -> World {
     rooms: reader.rooms,
     chests: reader.chests,
     doors: reader.doors,
+    has_warp: reader.has_warp,
   }
 }
 
@@ -86,6 +88,8 @@ fn Reader.read_rest(edit self, declared: Named?, edit line: Line) {
 fn Reader.read_statement(edit self, edit line: Line) {
   if line.eat("door") {
     @doors.push(@door(edit line))
+  } else if line.eat("oneway") {
+    @doors.push(Door { ..@door(edit line), is_one_way: true })
   } else if line.eat("start") {
     if @start is not none { fail line.mistake("there's already a start") }
     @start = @room(edit line)
@@ -93,8 +97,11 @@ fn Reader.read_statement(edit self, edit line: Line) {
     if @goal is not none { fail line.mistake("there's already a goal") }
     room = @room(edit line)
     @goal = Goal { room, need: @optional_need(edit line) }
+  } else if line.eat("warp") {
+    if @has_warp { fail line.mistake("there's already a warp") }
+    @has_warp = true
   } else {
-    fail line.expected("item, key, room, chest, door, start or goal")
+    fail line.expected("item, key, room, chest, door, oneway, start, goal or warp")
   }
 }
 

@@ -42,7 +42,7 @@ test "a file from Windows reads the same" {
 }
 
 table BadLine | text: Str                       | message: Str {
-  statement   | "gate A to B"                   | "expected item, key, room, chest, door, start or goal, but found 'gate'"
+  statement   | "gate A to B"                   | "expected item, key, room, chest, door, oneway, start, goal or warp, but found 'gate'"
   taken       | "room Rod"                      | "the name 'Rod' is already taken"
   no_name     | "room"                          | "expected a name at the end of the line"
   number_name | "room 7"                        | "expected a name, but found '7'"
@@ -62,6 +62,7 @@ table BadLine | text: Str                       | message: Str {
   too_many    | "chest C needs 2 Rod"           | "this needs 2 of 'Rod', but the world has 1"
   unclosed    | "chest C needs (Rod"            | "expected ')' at the end of the line"
   two_starts  | "start B"                       | "there's already a start"
+  warp_room   | "warp A"                        | "expected the end of the line, but found 'A'"
   two_goals   | "goal A"                        | "there's already a goal"
 }
 
@@ -75,6 +76,37 @@ const preamble = "item Rod\nkey Key\nroom A\nroom B\nstart A\ngoal B\n"
 test "a mistake is reported with its line" {
   bad = each(BadLine.all)
   expect mistake_in(preamble + bad.text) == Mistake { line: 7, message: bad.message }
+}
+
+test "a one-way door has the same mistakes as any other" {
+  bad = each(BadLine.all.filter(line => line.text.starts_with("door ")))
+  expect mistake_in(preamble + bad.text.replace("door ", "oneway "))
+    == Mistake { line: 7, message: bad.message }
+}
+
+test "a second warp is a mistake" {
+  expect mistake_in("warp # by saving\n{preamble}warp")
+    == Mistake { line: 8, message: "there's already a warp" }
+}
+
+test "two rooms may have doors of both kinds, and the new words aren't reserved" {
+  world = parse("""
+    item warp
+    key oneway key
+    room oneway
+    room Old warp Zone
+    oneway oneway to Old warp Zone needs warp spends oneway key
+    oneway Old warp Zone to oneway
+    door oneway to Old warp Zone
+    start oneway
+    goal oneway
+    """)
+  expect not world.has_warp
+    and world.doors == [
+      Door { from: 0, to: 1, need: :carrying(0, 1), key: 1, is_one_way: true },
+      Door { from: 1, to: 0, is_one_way: true },
+      Door { from: 0, to: 1 },
+    ]
 }
 
 test "a world needs a start, a goal and a room for each chest" {
@@ -93,6 +125,8 @@ test "a world that's written out is read back the same" (seed: u64) {
   var world = samples.random_world(edit rng, each(samples.small, samples.middling))
   world.chests.sort_by(chest => chest.room)
   world.start = rng.below(world.rooms.size)
+  if each(false, true) { world = samples.with_one_way_doors(edit rng, world) }
+  world.has_warp = rng.chance(0.5)
   expect parse(samples.text_of(world)) == world
 }
 

@@ -32,19 +32,22 @@ pub fn expect_to_finish_by(page: Str, world: World) {
     tools = tools_called(world, named else "")
     for item, copies in tools { expect copies <= usable[item] }
 
-    match action.words().list() {
+    is_one_way = action.ends_with(" (one way)")
+    match action.trim_suffix(" (one way)").words().list() {
       ["Wave", number] => {
         (wave, usable) = (wave + 1, found)
         expect number == "{wave}"
       }
       ["Go", "from", from, "to", to] => {
-        expect entered.has(from) and entered.add(to) and has_door(world, from, to, none, tools)
+        expect entered.has(from) and entered.add(to)
+        expect has_door(world, from, to, is_one_way, none, tools)
       }
       ["Spend", name, "to", "go", "from", from, "to", to] => {
         key = item_called(world, name)
         spent[key] += 1
         expect spent[key] <= usable[key]
-        expect entered.has(from) and entered.add(to) and has_door(world, from, to, key, tools)
+        expect entered.has(from) and entered.add(to)
+        expect has_door(world, from, to, is_one_way, key, tools)
       }
       ["Take", name, "from", place, "in", room] => {
         id = world.chests.find_where(chest => chest.name == place) else panic("no such chest")
@@ -73,10 +76,19 @@ fn section(page: Str, title: Str) -> List<Str> {
   copy lines[start..start + (lines[start..].find("") else lines.size - start)]
 }
 
-fn has_door(world: World, from: Str, to: Str, key: ItemId?, tools: [Size]) -> Bool {
+fn has_door(
+  world: World,
+  from: Str,
+  to: Str,
+  is_one_way: Bool,
+  key: ItemId?,
+  tools: [Size],
+) -> Bool {
   world.doors.any(door => {
     sides = [world.rooms[door.from], world.rooms[door.to]]
-    sides.has(from) and sides.has(to) and door.key == key and model.meets(door.need, tools)
+    joins = (sides[0] == from and sides[1] == to)
+      or (not is_one_way and sides[1] == from and sides[0] == to)
+    joins and door.is_one_way == is_one_way and door.key == key and model.meets(door.need, tools)
   })
 }
 

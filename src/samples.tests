@@ -254,11 +254,12 @@ pub fn random_need(edit rng: Rng, tools: [Item], depth: Int) -> Need {
 pub fn text_of(world: World) -> Text {
   var text = "start {world.rooms[world.start]}\n"
   text.add("goal {world.rooms[world.goal.room]}{needs(world, world.goal.need)}\n")
+  if world.has_warp { text.add("warp\n") }
   for door in world.doors {
+    kind = if door.is_one_way { "oneway" } else { "door" }
+    way = "{world.rooms[door.from]} to {world.rooms[door.to]}"
     spends = door.key.map(key => " spends {world.items[key].name}") else ""
-    text.add(
-      "door {world.rooms[door.from]} to {world.rooms[door.to]}{needs(world, door.need)}{spends}\n"
-    )
+    text.add("{kind} {way}{needs(world, door.need)}{spends}\n")
   }
 
   for item in world.items {

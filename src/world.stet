@@ -39,6 +39,7 @@ pub data World {
   doors: List<Door>,
   start: RoomId,
   goal: Goal,
+  has_warp: Bool = false,  // The player can return to the start at any time.
 }
 
 // Returns how many copies there are of each item.
