@@ -120,3 +120,37 @@ pub fn has_good_placement(world: World, edit contents: [ItemId?], left: [ItemId]
 
   false
 }
+
+// Says which rooms a player can walk to from this one, without opening anything.
+pub fn walkable(world: World, from: Int, carried: [Size], unlocked: [Int]) -> List<Bool> {
+  nothing = List<ItemId?>.filled(world.chests.size, none)
+  wander(World { ..world, start: from }, nothing, carried, (door, _) => unlocked.has(door)).rooms
+}
+
+// Returns every set of doors that could be unlocked, whatever keys there are.
+pub fn lock_sets(world: World) -> List<List<Int>> {
+  var sets: List<List<Int>> = [[]]
+  for id, door in world.doors {
+    if door.key is not none { sets = sets + sets.map(unlocked => unlocked + [id]) }
+  }
+
+  sets
+}
+
+pub fn has_trap(world: World) -> Bool {
+  var mixes: List<List<Size>> = [[]]
+  for item in world.items {
+    counts = if item.is_key { 1 } else { item.copies + 1 }
+    mixes = mixes.flat_map(mix => List.filled_by(counts, copies => mix + [copies]))
+  }
+
+  for carried in mixes {
+    for unlocked in lock_sets(world) {
+      for room, is_reached in walkable(world, world.start, carried, unlocked) {
+        if is_reached and not walkable(world, room, carried, unlocked)[world.start] { return true }
+      }
+    }
+  }
+
+  false
+}

@@ -187,7 +187,7 @@ pub fn Player.has_won(self, case: Case) -> Bool {
   claim if result { not @position.is_at_risk(case) }
 
   goal = case.world.goal
-  if not @position.rooms.has(goal.room) or not @meets(goal.need) { return false }
+  if not @position.rooms.has(goal.room) or not goal.need.is_met_by(@found) { return false }
   for chest, held in case.contents {
     if held is not none and not @position.chests.has(chest) { return false }
   }
@@ -275,21 +275,11 @@ inline fn Player.is_facing(self, door: Door) -> Bool {
   claim result == @faces(door)
 
   (@position.rooms.has(door.from) or (not door.is_one_way and @position.rooms.has(door.to)))
-    and @meets(door.need)
+    and door.need.is_met_by(@found)
 }
 
 inline fn Player.can_reach(self, chest: Chest) -> Bool {
   claim result == @reaches(chest)
 
-  @position.rooms.has(chest.room) and @meets(chest.need)
-}
-
-fn Player.meets(self, need: Need) -> Bool {
-  claim result == rules.is_met(need, @found)
-
-  match need {
-    :carrying(item, copies) => @found[item] >= copies
-    :all_of(parts) => parts.all(part => @meets(part))
-    :any_of(parts) => parts.any(part => @meets(part))
-  }
+  @position.rooms.has(chest.room) and chest.need.is_met_by(@found)
 }

@@ -87,6 +87,38 @@ pub fn steep_world(edit rng: Rng, shape: Shape) -> World {
   with_one_way_doors(edit rng, world)
 }
 
+// A small world with many one-way doors, and no chests. Its doors share a few needs, so a way back
+// is often there only because of what the way in took.
+pub fn maze(edit rng: Rng) -> World {
+  tools = List.filled_by(rng.between(2, 4), i => Item { name: "Tool{i}", copies: 1 + Int(i == 0) })
+  needs = List.filled_by(3, _ => random_need(edit rng, tools, 2)) + [:all_of([])]
+  rooms = rng.between(3, 7)
+  var doors = List<Door>(), locks = 0
+  for i in 1..rooms + rng.between(1, 6) {
+    from = if i < rooms { rng.below(i) } else { rng.below(rooms) }
+    to = if i < rooms { i } else { (from + rng.between(1, rooms - 1)) % rooms }
+    var door = Door {
+      from,
+      to,
+      need: needs[rng.below(4)],
+      is_one_way: i == rooms or rng.chance(0.3),
+    }
+
+    if locks < 3 and rng.chance(0.15) { (door.key, locks) = (tools.size, locks + 1) }
+    doors.push(door)
+  }
+
+  rng.shuffle(edit doors)
+  World {
+    items: tools + [Item { name: "Key", is_key: true }],
+    rooms: List.filled_by(rooms, i => "Room{i}"),
+    chests: [],
+    doors,
+    start: 0,
+    goal: Goal { room: rng.below(rooms) },
+  }
+}
+
 // Puts every copy of every item in a chest, with no regard for the rules.
 pub fn random_contents(edit rng: Rng, world: World) -> List<ItemId?> {
   var contents = List<ItemId?>()

@@ -1,4 +1,5 @@
 // A world as its designer wrote it, with every name resolved to a position in one of its lists.
+import ./rules
 
 pub type ItemId = Size
 pub type RoomId = Size
@@ -7,6 +8,17 @@ pub type DoorId = Size
 
 // What a player must carry to pass a door, open a chest or win. Meeting it uses nothing up.
 pub type Need = carrying(item: ItemId, copies: Size) | all_of(List<Need>) | any_of(List<Need>)
+
+// `carried` counts the copies of each item.
+pub fn Need.is_met_by(self, carried: [Size]) -> Bool {
+  claim result == rules.is_met(self, carried)
+
+  match self {
+    :carrying(item, copies) => carried[item] >= copies
+    :all_of(parts) => parts.all(part => part.is_met_by(carried))
+    :any_of(parts) => parts.any(part => part.is_met_by(carried))
+  }
+}
 
 pub data Item {
   name: Text,

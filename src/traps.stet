@@ -1,0 +1,186 @@
+// Looks for a one-way door at which a player could lose the way back to the start.
+//
+// There are too many mixes of items to try them all. So it finds one way to the door, and gives the
+// player just the tools for that. If those don't bring them back, it's a trap. If they do, it takes
+// the first door of that way back, and tries two guesses: that the player doesn't meet its need, or
+// that they do, and can't get back from its far side either.
+//
+// Locks take no guessing. The worst is that just those on the way in are open, and a player who
+// comes back to any of those has rejoined that way already.
+import ./atlas { Atlas }
+import ./marks { Marks }
+import ./walk { Leg, Walk }
+import ./world { Door, DoorId, Need, RoomId, World }
+
+// A guess takes about as long as a test, for each time that the world has this many parts.
+const parts_per_test = 512
+
+// `carried` counts the copies of each item.
+pub data Trap { door: DoorId, carried: List<Size> }
+
+// Why a world isn't known to be free of traps.
+pub type Peril = trap(Trap) | unsettled(door: DoorId)
+
+// Once it has spent its effort, it tries no further guess.
+pub fn rule_out_traps(world: World, effort: Int) {
+  if world.has_warp or not world.doors.any(door => door.is_one_way) { return }
+
+  atlas = Atlas(world)
+  parts = world.rooms.size + world.items.size + world.doors.sum(door => parts_of(door.need))
+  var guesses_left = effort.ceil_div(parts.ceil_div(parts_per_test))
+  for id, door in world.doors {
+    if door.is_one_way { Suspect { world, atlas, door: id }.clear(edit guesses_left) }
+  }
+}
+
+fn parts_of(need: Need) -> Int {
+  match need {
+    :carrying(_, _) => 1
+    :all_of(parts) | :any_of(parts) => 1 + parts.sum(part => parts_of(part))
+  }
+}
+
+// A one-way door that may be the first at which some player loses the way back.
+data Suspect { world: read World, atlas: read Atlas, door: DoorId }
+
+// What's supposed of that player.
+data Guess {
+  least: List<Size>,  // They carry from `least` to `most` copies of each item.
+  most: List<Size>,
+  unmet: List<Need> = [],  // They meet none of these, which `most` doesn't show yet.
+  lost: List<RoomId>,      // They can't get back from these rooms.
+}
+
+fn Suspect.clear(self, edit guesses_left: Int) {
+  door = @world.doors[@door]
+  var first = Guess { least: no_items(@world), most: @world.every_item(), lost: [door.to] }
+  first.suppose_met(door.need)
+  var guesses: List<Guess> = [first]
+  while guesses.pop() is some(guess) {
+    if guesses_left <= 0 { fail Peril.unsettled(@door) }
+    guesses_left -= 1
+    guesses.append(@narrow(guess))
+  }
+}
+
+// Returns narrower guesses that cover this one, which are none if it's impossible.
+fn Suspect.narrow(self, take guess: Guess) -> List<Guess> {
+  var narrower = take guess
+  while narrower.unmet.pop() is some(need) {
+    if need.is_met_by(narrower.least) { return [] }
+    if not need.is_met_by(narrower.most) { continue }
+    match take need {
+      :carrying(item, copies) => narrower.most[item] = copies - 1
+      :any_of(choices) => narrower.unmet.append(choices)
+      :all_of(parts) => return narrower.split_by_part(parts)
+    }
+  }
+
+  lost = @spread_loss(edit narrower)
+  way_in = @way_in(narrower.most, lost) else return []
+  carried = tools_for(@world, way_in, narrower.most)
+  way_back =
+    @way_back(narrower.lost, way_in, carried) else fail Peril.trap(Trap { door: @door, carried })
+  narrower.split_by_exit(@world, way_back[0])
+}
+
+// Adds the rooms that the player can surely walk to from a lost one, and returns them all.
+fn Suspect.spread_loss(self, edit guess: Guess) -> Marks {
+  var lost = Marks(@world.rooms.size), next: Size = 0
+  for room in guess.lost { lost.add(room) }
+  while next < guess.lost.size {
+    room = guess.lost[next]
+    for id in @atlas.doors[room] {
+      into = @world.doors[id].other_side(room)
+      if not lost.has(into) and is_open_to(@world.doors[id], guess.least) {
+        lost.add(into)
+        guess.lost.push(into)
+      }
+    }
+
+    next += 1
+  }
+
+  lost
+}
+
+// Returns a way from the start that ends by going through the door. It may pass any lock, but no
+// room that's lost before then.
+fn Suspect.way_in(self, carried: [Size], lost: Marks) -> List<Leg>? {
+  last = @world.doors[@door]
+  if lost.has(@world.start) or lost.has(last.from) or not last.need.is_met_by(carried) {
+    return none
+  }
+
+  walk = Walk(@world, @atlas, [@world.start], (door, into) => {
+    not lost.has(into) and door.need.is_met_by(carried)
+  })
+
+  way = try walk.way_to(@world, last.from)
+  way + [Leg { door: @door, from: last.from, into: last.to }]
+}
+
+// Returns a shortest way from a lost room that rejoins the way in, and passes no lock.
+fn Suspect.way_back(self, lost: [RoomId], way_in: [Leg], carried: [Size]) -> List<Leg>? {
+  passed = Set.of(way_in.map(leg => leg.from))
+  walk = Walk(@world, @atlas, lost, (door, _) => is_open_to(door, carried))
+  walk.way_to(@world, try walk.rooms.first_where(room => passed.has(room)))
+}
+
+// Either the player doesn't meet the last of these parts, or they do and don't meet all the rest.
+fn Guess.split_by_part(take self, take parts: List<Need>) -> List<Guess> {
+  var with_part = copy self, without = take self, rest = take parts
+  last = rest.pop() else return []
+  with_part.suppose_met(last)
+  with_part.unmet.push(:all_of(rest))
+  without.unmet.push(last)
+  [with_part, without]
+}
+
+// Either the player can't take this way out of the lost rooms, or it leads to another.
+fn Guess.split_by_exit(take self, world: World, exit: Leg) -> List<Guess> {
+  need = world.doors[exit.door].need
+  var through = copy self, barred = take self
+  through.suppose_met(need)
+  through.lost.push(exit.into)
+  barred.unmet.push(need)
+  [through, barred]
+}
+
+// Notes the items that the player can't meet this need without.
+fn Guess.suppose_met(edit self, need: Need) {
+  match need {
+    :carrying(item, copies) => @least[item] = max(@least[item], copies)
+    :all_of(parts) => for part in parts { @suppose_met(part) }
+    :any_of(_) => {}
+  }
+}
+
+fn is_open_to(door: Door, carried: [Size]) -> Bool {
+  door.key is none and door.need.is_met_by(carried)
+}
+
+fn no_items(world: World) -> List<Size> { List.filled(world.items.size, 0) }
+
+// Picks out of the `available` items enough to go this way.
+fn tools_for(world: World, way: [Leg], available: [Size]) -> List<Size> {
+  var tools = no_items(world)
+  for leg in way {
+    pick_tools(world.doors[leg.door].need, available, edit tools)
+  }
+
+  tools
+}
+
+fn pick_tools(need: Need, available: [Size], edit tools: [Size]) {
+  if need.is_met_by(tools) { return }
+  match need {
+    :carrying(item, copies) => tools[item] = copies
+    :all_of(parts) => for part in parts { pick_tools(part, available, edit tools) }
+    :any_of(choices) => {
+      choice = choices.first_where(each => each.is_met_by(available))
+        else panic("the way was found with these items")
+      pick_tools(choice, available, edit tools)
+    }
+  }
+}

@@ -1,0 +1,89 @@
+import random
+import ./model
+import ./parse { parse }
+import ./samples
+
+fn peril_in(world: World, effort: Int = 1_000_000) -> Peril? {
+  rule_out_traps(world, effort) catch peril { return peril }
+  none
+}
+
+// The lines give the doors of a world that starts in the Village.
+fn has_trap(lines: [Str]) -> Bool {
+  items = "item Rope\nitem Hook\nitem 3 Gem\nkey Key\n"
+  rooms = "room Village\nroom Cave\nroom Pit\nroom Tunnel\nstart Village\ngoal Pit\n"
+  peril = peril_in(parse(items + rooms + lines.join("\n"))) else return false
+  expect peril is :trap(_)
+  true
+}
+
+test "a pit that needs the Rope is a trap, unless every way into it does too" {
+  (drop, climb) = ("oneway Cave to Pit", "oneway Pit to Cave needs Rope")
+  expect has_trap([drop, climb, "door Village to Cave"])
+  expect not has_trap([drop, climb, "door Village to Cave needs Rope"])
+  expect not has_trap([drop + " needs Rope", climb, "door Village to Cave"])
+  expect has_trap([drop, climb, "door Village to Cave needs Rope or Hook"])
+  expect not has_trap([drop, climb + " or Hook", "door Village to Cave needs Hook or Rope"])
+}
+
+test "the way back may need as many copies as the way there, and no more" {
+  copies = each(1..=3)
+  lines = ["oneway Village to Pit needs 2 Gem", "oneway Pit to Village needs {copies} Gem"]
+  expect has_trap([lines[0], lines[1]]) == (copies == 3)
+}
+
+test "a lock on the way back is no trouble if every way there passes it" {
+  (lock, drop, climb) =
+    ("door Village to Cave spends Key", "oneway Cave to Pit", "oneway Pit to Cave")
+  expect not has_trap([lock, drop, climb])
+  expect has_trap([lock, drop, climb, "oneway Village to Pit needs Hook"])
+  expect has_trap([lock, drop, climb + " spends Key"])
+}
+
+test "the goal's room is no exception, but one that can't be reached is, and so is any with a warp" {
+  expect has_trap(["oneway Village to Pit"])
+  expect not has_trap(["door Village to Pit", "oneway Cave to Tunnel", "oneway Cave to Village"])
+  expect not has_trap(["oneway Village to Pit", "warp"])
+}
+
+test "it finds a trap just where trying every mix of items and locks does" {
+  set_time_limit(120s)
+  var rng = random.new(each(0..4)), traps = 0
+  for _ in 0..1000 {
+    world = samples.maze(edit rng)
+    peril = peril_in(world)
+    expect peril is not some(:unsettled(_)) and (peril is not none) == model.has_trap(world)
+    traps += Int(peril is not none)
+  }
+
+  expect 250 < traps < 750
+}
+
+test "too little effort settles nothing, and more never changes the answer" {
+  var rng = random.new(5), unsettled = 0
+  for _ in 0..2000 {
+    world = samples.maze(edit rng)
+    hurried = peril_in(world, effort: rng.between(1, 12))
+    if hurried is some(:unsettled(door)) {
+      expect world.doors[door].is_one_way
+      unsettled += 1
+    } else {
+      expect hurried == peril_in(world, effort: Int.max_value())
+    }
+  }
+
+  expect 200 < unsettled < 1800
+}
+
+test "a way back that needs what the way there did is soon settled, however long it is" {
+  form = each("A@", "A@ or B@", "A@ and B@", "A@ and B@ or C@")
+  var text = "room In0\nroom Out0\nstart In0\ngoal In0\ndoor Out0 to In0 needs Never\nitem Never\n"
+  for i in 1..=100 {
+    need = form.replace("@", "{i}")
+    text.add("item A{i}\nitem B{i}\nitem C{i}\nroom In{i}\nroom Out{i}\n")
+    text.add("door In{i - 1} to In{i} needs {need}\ndoor Out{i} to Out{i - 1} needs {need}\n")
+  }
+
+  expect peril_in(parse(text + "oneway In100 to Out100 needs Never"), effort: 5000) is none
+  expect peril_in(parse(text + "oneway In100 to Out100"), effort: 5000) is some(:trap(_))
+}
