@@ -12,6 +12,7 @@ import ./shuffle { GaveUp, Shuffler }
 import ./spoiler { spoiler, tells }
 import ./survey { survey }
 import ./tour { Tour }
+import ./traps { rule_out_traps }
 import ./world { World }
 
 // Shuffles an adventure's items so that it can always be won, and prints a spoiler guide.
@@ -62,6 +63,10 @@ fn output_for(options: Options, world: World) -> Text {
         and tells(result, number, tour)
         and is_good_game(tour, world)
     }
+  }
+
+  rule_out_traps(world, options.effort) catch peril {
+    fail Failure.refused(report.peril(world, peril))
   }
 
   shuffler = Shuffler(world) catch flaw { fail Failure.refused(report.flaw(world, flaw)) }

@@ -566,3 +566,71 @@ test "a player who reads the page never has to go backwards through a one-way do
 
   expect games > 80
 }
+
+fn trap_refusal(carried: Str, door: Str) -> CommandResult {
+  loss = "can go through '{door}', and can't walk back to the start"
+  cure = "To mend it, add a way back, or a 'warp' line"
+  refusal(1, "there's a trap: a player who carries {carried} {loss}. {cure}")
+}
+
+test "without a warp that pit is a trap, whatever the seed and whatever else is wrong"
+    with scenarios {
+  options = each("--seed 3", "--seed 4", "--survey 5", "")
+  with_tool(() => {
+    expect run_command("- {options}", input: pit) == trap_refusal("Torch", "Cave to Pit")
+    expect run_command("- {options}", input: pit + "item 9 Heart")
+      == trap_refusal("Torch", "Cave to Pit")
+  })
+}
+
+test "so is a cellar whose way out is locked" with scenarios {
+  world = """
+    key Iron Key
+    item Heart
+    room Hall
+      chest Pot
+    room Cellar
+      chest Barrel
+    oneway Hall to Cellar
+    door Cellar to Hall spends Iron Key
+    start Hall
+    goal Hall
+    """
+  with_tool(() => {
+    expect run_command("- --survey 5", input: world) == trap_refusal("nothing", "Hall to Cellar")
+  })
+}
+
+test "a trap's message has just the items and copies that the player needs" with scenarios {
+  world = """
+    item Boots
+    item Raft
+    item 1000000000000 Gem
+    key Key
+    room Bank
+    room Bridge
+    room Isle
+    room Well
+    oneway Isle to Well needs Raft and 999999999999 Gem or 2 Gem and Raft
+    door Bank to Isle needs Boots
+    door Bank to Bridge spends Key
+    door Bridge to Isle
+    start Bank
+    goal Bank
+    """
+  with_tool(() => {
+    expect run_command("-", input: world) == trap_refusal("Raft and 2 Gem", "Isle to Well")
+  })
+}
+
+test "a world is refused if the effort runs out before a trap is ruled out" with scenarios {
+  world = pit.replace("Cave needs Lamp\n", "Cave needs Torch or Lamp\n")
+  advice = "Raise that, or add a way back, or a 'warp' line"
+  with_tool(() => {
+    expect run_command("- --seed 3 --effort 1", input: world)
+      == refusal(1, "couldn't settle whether 'Cave to Pit' is a trap within --effort. {advice}")
+
+    game = run_command("- --seed 3 --effort 10", input: world)
+    expect game.exit_code == 0 and game == run_command("- --seed 3", input: world + "warp")
+  })
+}

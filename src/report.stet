@@ -3,6 +3,7 @@ import unicode
 import ./plan { Flaw }
 import ./shuffle { GaveUp }
 import ./survey { Survey }
+import ./traps { Peril }
 import ./world { DoorId, World }
 
 const most_doors_named = 10
@@ -40,6 +41,31 @@ pub fn flaw(world: World, found: Flaw) -> Text {
     :no_place_for(item) =>
       "too few chests allow '{world.items[item].name}' and can be reached without it"
   }
+}
+
+pub fn peril(world: World, found: Peril) -> Text {
+  cure = "add a way back, or a 'warp' line"
+  match found {
+    :trap(trap) => {
+      player = "a player who carries {item_list(world, trap.carried)}"
+      door = door_list(world, [trap.door])
+      "there's a trap: {player} can go through {door}, and can't walk back to the start. To mend it, {cure}"
+    }
+    :unsettled(door) => {
+      question = "whether {door_list(world, [door])} is a trap"
+      "couldn't settle {question} within --effort. Raise that, or {cure}"
+    }
+  }
+}
+
+fn item_list(world: World, carried: [Size]) -> Text {
+  var named = List<Text>()
+  for id, item in world.items {
+    if carried[id] == 1 { named.push(item.name) }
+    if carried[id] > 1 { named.push("{carried[id]} {item.name}") }
+  }
+
+  if named.is_empty() { "nothing" } else { named.join(" and ") }
 }
 
 pub fn gave_up(world: World, outcome: GaveUp) -> Text {

@@ -7,6 +7,8 @@
 //
 // Locks take no guessing. The worst is that just those on the way in are open, and a player who
 // comes back to any of those has rejoined that way already.
+part blame
+
 import ./atlas { Atlas }
 import ./marks { Marks }
 import ./walk { Leg, Walk }
@@ -79,8 +81,8 @@ fn Suspect.narrow(self, take guess: Guess) -> List<Guess> {
   lost = @spread_loss(edit narrower)
   way_in = @way_in(narrower.most, lost) else return []
   carried = tools_for(@world, way_in, narrower.most)
-  way_back =
-    @way_back(narrower.lost, way_in, carried) else fail Peril.trap(Trap { door: @door, carried })
+  way_back = @way_back(narrower.lost, way_in, carried)
+    else fail Peril.trap(simplest(@world, @atlas, Trap { door: @door, carried }))
   narrower.split_by_exit(@world, way_back[0])
 }
 

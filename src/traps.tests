@@ -59,6 +59,43 @@ test "it finds a trap just where trying every mix of items and locks does" {
   expect 250 < traps < 750
 }
 
+// With some locks open, the player gets to the door and back, but not back from beyond it. With any
+// one item fewer, they don't get through it.
+fn is_told_rightly(world: World, trap: Trap) -> Bool {
+  (door, carried) = (world.doors[trap.door], trap.carried)
+  door.is_one_way and model.lock_sets(world).any(unlocked => {
+    for item, copies in carried {
+      if copies == 0 { continue }
+      var fewer = copy carried
+      fewer[item] -= 1
+      if gets_through(world, trap.door, fewer, unlocked) { return false }
+    }
+
+    gets_through(world, trap.door, carried, unlocked)
+      and model.walkable(world, door.from, carried, unlocked)[world.start]
+      and not model.walkable(world, door.to, carried, unlocked)[world.start]
+  })
+}
+
+fn gets_through(world: World, id: DoorId, carried: [Size], unlocked: [Int]) -> Bool {
+  door = world.doors[id]
+  model.walkable(world, world.start, carried, unlocked)[door.from]
+    and model.meets(door.need, carried)
+    and (door.key is none or unlocked.has(id))
+}
+
+test "a trap has the door at which the way back is lost, and only the items that it took" {
+  var rng = random.new(each(6..10)), with_items = 0
+  for _ in 0..2000 {
+    world = samples.maze(edit rng)
+    some(:trap(trap)) = peril_in(world) else continue
+    expect is_told_rightly(world, trap)
+    with_items += Int(trap.carried.sum() > 0)
+  }
+
+  expect with_items > 300
+}
+
 test "too little effort settles nothing, and more never changes the answer" {
   var rng = random.new(5), unsettled = 0
   for _ in 0..2000 {
