@@ -2,8 +2,8 @@
 //
 // There are too many mixes of items to try them all. So it finds one way to the door, and gives the
 // player just the tools for that. If those don't bring them back, it's a trap. If they do, it takes
-// the first door of that way back, and tries two guesses: that the player doesn't meet its need, or
-// that they do, and can't get back from its far side either.
+// the first door of that way back, and tries two guesses: that the player can't get back from its
+// far side either, or that they can, and so don't meet its need.
 //
 // Locks take no guessing. The worst is that just those on the way in are open, and a player who
 // comes back to any of those has rejoined that way already.
@@ -49,8 +49,9 @@ data Suspect { world: read World, atlas: read Atlas, door: DoorId }
 data Guess {
   least: List<Size>,  // They carry from `least` to `most` copies of each item.
   most: List<Size>,
-  unmet: List<Need> = [],  // They meet none of these, which `most` doesn't show yet.
-  lost: List<RoomId>,      // They can't get back from these rooms.
+  unmet: List<Need> = [],   // They meet none of these, which `most` doesn't show yet.
+  lost: List<RoomId>,       // They can't get back from these rooms.
+  home: List<RoomId> = [],  // They can get back from these.
 }
 
 fn Suspect.clear(self, edit guesses_left: Int) {
@@ -79,6 +80,7 @@ fn Suspect.narrow(self, take guess: Guess) -> List<Guess> {
   }
 
   lost = @spread_loss(edit narrower)
+  if narrower.home.any(room => lost.has(room)) { return [] }
   way_in = @way_in(narrower.most, lost) else return []
   carried = tools_for(@world, way_in, narrower.most)
   way_back = @way_back(narrower.lost, way_in, carried)
@@ -139,13 +141,12 @@ fn Guess.split_by_part(take self, take parts: List<Need>) -> List<Guess> {
   [with_part, without]
 }
 
-// Either the player can't take this way out of the lost rooms, or it leads to another.
+// Either this way out of the lost rooms leads to another, or the player can't take it.
 fn Guess.split_by_exit(take self, world: World, exit: Leg) -> List<Guess> {
-  need = world.doors[exit.door].need
   var through = copy self, barred = take self
-  through.suppose_met(need)
   through.lost.push(exit.into)
-  barred.unmet.push(need)
+  barred.unmet.push(world.doors[exit.door].need)
+  barred.home.push(exit.into)
   [through, barred]
 }
 

@@ -124,3 +124,22 @@ test "a way back that needs what the way there did is soon settled, however long
   expect peril_in(parse(text + "oneway In100 to Out100 needs Never"), effort: 5000) is none
   expect peril_in(parse(text + "oneway In100 to Out100"), effort: 5000) is some(:trap(_))
 }
+
+test "so is one that has a choice of two doors at each stage" {
+  var text = "room In0\nroom Out0\nstart In0\ngoal In0\noneway Out0 to In0\noneway In40 to Out40\n"
+  for i in 1..=40 {
+    text.add("item A{i}\nitem B{i}\nroom In{i}\nroom Out{i}\n")
+    for tool in ["A{i}", "B{i}"] {
+      text.add("door In{i - 1} to In{i} needs {tool}\ndoor Out{i} to Out{i - 1} needs {tool}\n")
+    }
+  }
+
+  expect peril_in(parse(text), effort: 1000) is none
+
+  // Just one mix in a trillion is trapped here.
+  all_of_a = List.filled_by(40, i => "A{i + 1}").join(" and ")
+  rescue = List.filled_by(40, i => "B{i + 1}").join(" or ")
+  pit = "room Pit\noneway In40 to Pit needs {all_of_a}\noneway Pit to In0 needs {rescue}"
+  expect peril_in(parse(text + pit), effort: 1000) is some(:trap(trap))
+    and trap.carried == List<Size>.filled_by(80, item => 1 - item % 2)
+}
