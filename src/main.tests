@@ -7,6 +7,7 @@ import ./samples
 
 const crypt: Str = embed "../examples/crypt.world"
 const island: Str = embed "../examples/island.world"
+const falls: Str = embed "../examples/falls.world"
 const crypt_seed_1: Str = embed "../test/crypt-seed-1.txt"
 
 fn with_tool(scene: fn()) {
@@ -632,5 +633,15 @@ test "a world is refused if the effort runs out before a trap is ruled out" with
 
     game = run_command("- --seed 3 --effort 10", input: world)
     expect game.exit_code == 0 and game == run_command("- --seed 3", input: world + "warp")
+  })
+}
+
+test "the example with ledges gives games, and has the trap that its comment warns of"
+    with scenarios {
+  with_tool(() => {
+    expect run_command("- --survey 100", input: falls).exit_code == 0
+    expect run_command("- --seed 1", input: falls).stdout.contains("Rapids to Lake (one way)\n")
+    expect run_command("-", input: falls.replace("Sinkhole needs Rope", "Sinkhole"))
+      == trap_refusal("Pick", "Rim to Sinkhole")
   })
 }

@@ -1,7 +1,8 @@
 # Writes a large world: awk -v dungeons=12 -v rooms=20 -v roaming=0 -f big-world.awk
 #
 # The dungeons stand along a road. Each is a tree of rooms with a few loops, and has its own kind of
-# key, which stays inside it unless `roaming` is 1.
+# key, which stays inside it unless `roaming` is 1. With `ledges=1`, each has a one-way door from its
+# last room down to its first.
 function below(n) { state = (state * 48271) % 2147483647; return state % n }
 function tool() { return "Tool" below(tools) }
 function need(one_in, form) {
@@ -36,6 +37,7 @@ BEGIN {
         print "door D" d "R" parent " to " room need(5) (locked ? " spends Key" d : "")
       }
     }
+    if (ledges) print "oneway " room " to D" d "R0"
     if (locks) print "key " locks " Key" d (roaming ? "" : " only in " inside)
     print "item Map" d " only in " inside
     spare += 4 + rooms - locks - 1
