@@ -4,6 +4,8 @@ import server/scenarios { CommandResult, run_command }
 import ./model
 import ./reader
 import ./samples
+import ./walker
+import ./world { Chest }
 
 const crypt: Str = embed "../examples/crypt.world"
 const island: Str = embed "../examples/island.world"
@@ -644,4 +646,32 @@ test "the example with ledges gives games, and has the trap that its comment war
     expect run_command("-", input: falls.replace("Sinkhole needs Rope", "Sinkhole"))
       == trap_refusal("Pick", "Rim to Sinkhole")
   })
+}
+
+test "in any game that's printed, a player who really walks is never stuck" with scenarios {
+  set_time_limit(120s)
+  has_warp = each(false, true)
+  var rng = random.new(12), games = 0
+  with_tool(
+    () => for _ in 0..400 {
+      var maze = samples.maze(edit rng)
+      maze.has_warp = has_warp
+      for i in 0..maze.every_item().sum() {
+        maze.chests.push(Chest {
+          name: "Chest{i}",
+          room: rng.below(1 + rng.below(maze.rooms.size)),
+        })
+      }
+
+      maze.chests.sort_by(chest => chest.room)
+      result = run_command("- --effort 500 -s {rng.next()}", input: samples.text_of(maze))
+      if result.exit_code == 1 and result.stdout == "" { continue }
+      expect result.exit_code == 0
+
+      walker.expect_never_stuck(maze, reader.placement_on(result.stdout, maze))
+      games += 1
+    }
+  )
+
+  expect games > 100
 }
