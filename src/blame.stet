@@ -3,6 +3,8 @@
 part of traps
 
 fn simplest(world: World, atlas: Atlas, take found: Trap) -> Trap {
+  proved require atlas.fits(world)
+
   var trap = take found
   loop {
     // A player who carries less may lose the way back at an earlier door.
@@ -17,17 +19,21 @@ fn simplest(world: World, atlas: Atlas, take found: Trap) -> Trap {
 
 // Returns a way through the door that a player with just these items can't rejoin.
 fn Suspect.way_into_trap(self, carried: [Size]) -> List<Leg>? {
-  beyond = Walk(@world, @atlas, [@world.doors[@door].to], (door, _) => is_open_to(door, carried))
+  proved require @atlas.fits(@world)
+
+  beyond = Walk(@world, @atlas, [@world.doors[@door].to], Walker { carried })
   @way_in(carried, beyond.reached)
 }
 
 // Returns the first door of this way after which the player can't rejoin it.
 fn first_loss(world: World, atlas: Atlas, way: [Leg], carried: [Size]) -> DoorId {
+  proved require atlas.fits(world)
+
   var passed = Marks(world.rooms.size)
   for leg in way {
     passed.add(leg.from)
     if not world.doors[leg.door].is_one_way { continue }
-    beyond = Walk(world, atlas, [leg.into], (door, _) => is_open_to(door, carried))
+    beyond = Walk(world, atlas, [leg.into], Walker { carried })
     if not beyond.rooms.any(room => passed.has(room)) { return leg.door }
   }
 
@@ -36,6 +42,8 @@ fn first_loss(world: World, atlas: Atlas, way: [Leg], carried: [Size]) -> DoorId
 
 // Leaves out each item in turn, if the door is still a trap without it.
 fn Suspect.pare_down(self, carried: [Size]) -> List<Size> {
+  proved require @atlas.fits(@world)
+
   var kept = copy carried
   for item in 0..kept.size {
     while kept[item] > 0 {

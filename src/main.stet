@@ -7,7 +7,7 @@ import ./guide { guide }
 import ./parse { parse }
 import ./placement { copies_in, is_forbidden }
 import ./report
-import ./rules { is_always_winnable }
+import ./rules { has_no_trap, is_always_winnable }
 import ./shuffle { GaveUp, Shuffler }
 import ./spoiler { spoiler, tells }
 import ./survey { survey }
@@ -57,6 +57,7 @@ spec fn is_good_game(tour: Tour, world: World) -> Bool {
 }
 
 fn output_for(options: Options, world: World) -> Text {
+  claim if succeeds { world.has_warp or has_no_trap(world) }
   claim if succeeds and options.survey is none {
     any spoiler(number, tour) returned _ {
       Shuffler.shuffle(_, number, _) returned _
@@ -83,6 +84,11 @@ fn output_for(options: Options, world: World) -> Text {
 }
 
 fn run(options: Options) {
+  // Neither a game nor a survey is printed for a world that a player could be trapped in.
+  claim before io.with_stdout(_) {
+    any read_world(_) returned designed { designed.has_warp or has_no_trap(designed) }
+  }
+
   // What's printed is a good game of the world that was read, under the seed that it came from.
   claim if succeeds and options.survey is none {
     any read_world(_) returned designed {

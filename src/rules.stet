@@ -1,8 +1,10 @@
-// What it means that no order of spending keys can strand the player. These definitions are the
-// ones to read, to judge the referee's claim. They use only the designer's world.
-import ./world { ChestId, DoorId, ItemId, Need, World }
+// What it means that no order of spending keys can strand the player, and that a world has no trap.
+// These definitions are the ones to read, to judge the claims of the referee and of the search for
+// traps. They use only the designer's world.
+import ./world { ChestId, Door, DoorId, ItemId, Need, World }
 
-// A game is a list of these. Opening a lock spends its key, even if it leads nowhere new.
+// A game is a list of these. Opening a lock spends its key, even if it leads nowhere new. It leaves
+// out the walks between them, since with a warp or no trap the player can return to any room.
 pub type Opening = door(DoorId) | chest(ChestId)
 
 // Any game that's played until nothing more can be opened has reached the goal and every item.
@@ -120,4 +122,72 @@ pub proof fn a_wasted_key_strands(world: World, contents: [ItemId?]) {
 
   game: List<Opening> = [:chest(0), :door(0)]
   prove is_legal(world, contents, game)
+}
+
+// What a player carries, and the doors that are unlocked. No game has to lead to it.
+pub spec data Kit { carried: List<Int>, unlocked: List<Int> }
+
+// Wherever any kit lets a player walk from the start, it lets them walk back.
+pub spec fn has_no_trap(world: World) -> Bool {
+  opaque
+
+  every kit: Kit {
+    every room: Int {
+      if is_mix(world, kit.carried) and can_walk(world, kit, world.start, room) {
+        can_walk(world, kit, room, world.start)
+      }
+    }
+  }
+}
+
+pub spec fn is_mix(world: World, carried: [Int]) -> Bool {
+  carried.size == world.items.size
+    and every id, item in world.items { 0 <= carried[id] <= item.copies }
+}
+
+pub spec data Way { rooms: List<Int> }
+
+pub spec fn can_walk(world: World, kit: Kit, from: Int, to: Int) -> Bool {
+  any way: Way { is_way(world, kit, way.rooms, from, to) }
+}
+
+pub spec fn is_way(world: World, kit: Kit, rooms: [Int], from: Int, to: Int) -> Bool {
+  rooms.size > 0
+    and rooms[0] == from
+    and rooms[rooms.size - 1] == to
+    and every at in 1..rooms.size { can_step(world, kit, rooms[at - 1], rooms[at]) }
+}
+
+pub spec fn can_step(world: World, kit: Kit, from: Int, into: Int) -> Bool {
+  any id in 0..world.doors.size { can_pass(world, kit, id, from, into) }
+}
+
+pub spec fn can_pass(world: World, kit: Kit, id: Int, from: Int, into: Int) -> Bool {
+  world.doors.get(id) is some(door)
+    and leads(door, from, into)
+    and is_met(door.need, kit.carried)
+    and (door.key is none or kit.unlocked.has(id))
+}
+
+pub spec fn leads(door: Door, from: Int, into: Int) -> Bool {
+  (door.from == from and door.to == into)
+    or (not door.is_one_way and door.to == from and door.from == into)
+}
+
+// This rule does rule out its harm too: a drop into a pit whose only way out needs an item.
+pub proof fn a_pit_is_a_trap(world: World) {
+  require world.items.size == 1, world.start == 0, world.doors.size == 2
+  require every id, door in world.doors {
+    door.from == id and door.to == 1 - id and door.is_one_way and door.key is none
+  }
+
+  require world.doors[0].need is :all_of([]), world.doors[1].need is :carrying(0, 1)
+  claim not has_no_trap(world)
+
+  (kit, drop) = (Kit { carried: [0], unlocked: [] }, Way { rooms: [0, 1] })
+  prove can_pass(world, kit, 0, 0, 1)
+  prove is_way(world, kit, drop.rooms, 0, 1)
+  prove every way: Way { not is_way(world, kit, way.rooms, 1, 0) } by {
+    if way.rooms.size > 1 { prove not can_step(world, kit, 1, way.rooms[1]) }
+  }
 }

@@ -7,12 +7,13 @@
 //
 // Locks take no guessing. The worst is that just those on the way in are open, and a player who
 // comes back to any of those has rejoined that way already.
-part blame
+part blame, proofs/traps
 
 import ./atlas { Atlas }
 import ./marks { Marks }
-import ./walk { Leg, Walk }
-import ./world { Door, DoorId, Need, RoomId, World }
+import ./rules { Kit, Way }
+import ./walk { Leg, Walk, Walker }
+import ./world { DoorId, Need, RoomId, World }
 
 // A guess takes about as long as a test, for each time that the world has this many parts.
 const parts_per_test = 512
@@ -25,14 +26,26 @@ pub type Peril = trap(Trap) | unsettled(door: DoorId)
 
 // Once it has spent its effort, it tries no further guess.
 pub fn rule_out_traps(world: World, effort: Int) {
-  if world.has_warp or not world.doors.any(door => door.is_one_way) { return }
+  claim if succeeds { world.has_warp or rules.has_no_trap(world) }
+
+  if world.has_warp { return }
+  if not world.doors.any(door => door.is_one_way) {
+    proof cleared_doors_leave_no_trap(world)
+    return
+  }
 
   atlas = Atlas(world)
   parts = world.rooms.size + world.items.size + world.doors.sum(door => parts_of(door.need))
   var guesses_left = effort.ceil_div(parts.ceil_div(parts_per_test))
   for id, door in world.doors {
+    invariant every earlier in 0..id {
+      not world.doors[earlier].is_one_way or is_cleared(world, earlier)
+    }
+
     if door.is_one_way { Suspect { world, atlas, door: id }.clear(edit guesses_left) }
   }
+
+  proof cleared_doors_leave_no_trap(world)
 }
 
 fn parts_of(need: Need) -> Int {
@@ -55,11 +68,18 @@ data Guess {
 }
 
 fn Suspect.clear(self, edit guesses_left: Int) {
+  proved require @atlas.fits(@world)
+  claim if succeeds { is_cleared(@world, @door) }
+
   door = @world.doors[@door]
   var first = Guess { least: no_items(@world), most: @world.every_item(), lost: [door.to] }
   first.suppose_met(door.need)
   var guesses: List<Guess> = [first]
   while guesses.pop() is some(guess) {
+    invariant every kit: Kit {
+      if is_first_loss(@world, kit, @door) { some_fit(guesses, @world, kit) }
+    }
+
     if guesses_left <= 0 { fail Peril.unsettled(@door) }
     guesses_left -= 1
     guesses.append(@narrow(guess))
@@ -68,8 +88,22 @@ fn Suspect.clear(self, edit guesses_left: Int) {
 
 // Returns narrower guesses that cover this one, which are none if it's impossible.
 fn Suspect.narrow(self, take guess: Guess) -> List<Guess> {
+  proved require @atlas.fits(@world)
+  claim if succeeds {
+    every kit: Kit {
+      if is_first_loss(@world, kit, @door) and (old guess).fits(@world, kit) {
+        some_fit(result, @world, kit)
+      }
+    }
+  }
+
   var narrower = take guess
   while narrower.unmet.pop() is some(need) {
+    invariant every kit: Kit {
+      if (old guess).fits(@world, kit) { narrower.fits(@world, kit) }
+    }
+
+    proof need_lies_between(need, narrower, @world)
     if need.is_met_by(narrower.least) { return [] }
     if not need.is_met_by(narrower.most) { continue }
     match take need {
@@ -90,13 +124,28 @@ fn Suspect.narrow(self, take guess: Guess) -> List<Guess> {
 
 // Adds the rooms that the player can surely walk to from a lost one, and returns them all.
 fn Suspect.spread_loss(self, edit guess: Guess) -> Marks {
+  proved require @atlas.fits(@world)
+  claim guess.follows_from(old guess, @world, result)
+
   var lost = Marks(@world.rooms.size), next: Size = 0
-  for room in guess.lost { lost.add(room) }
+  for room in guess.lost {
+    invariant every kit: Kit {
+      if guess.fits(@world, kit) { are_lost(@world, kit, lost) }
+    }
+
+    lost.add(room)
+  }
+
   while next < guess.lost.size {
+    invariant guess.follows_from(old guess, @world, lost)
+
     room = guess.lost[next]
     for id in @atlas.doors[room] {
+      invariant guess.follows_from(old guess, @world, lost), guess.lost.has(room)
+
       into = @world.doors[id].other_side(room)
-      if not lost.has(into) and is_open_to(@world.doors[id], guess.least) {
+      if not lost.has(into) and Walker { carried: guess.least }.can_go(@world.doors[id], into) {
+        proof sure_exit_is_lost(@world, guess, id, room, into)
         lost.add(into)
         guess.lost.push(into)
       }
@@ -111,28 +160,46 @@ fn Suspect.spread_loss(self, edit guess: Guess) -> Marks {
 // Returns a way from the start that ends by going through the door. It may pass any lock, but no
 // room that's lost before then.
 fn Suspect.way_in(self, carried: [Size], lost: Marks) -> List<Leg>? {
+  proved require @atlas.fits(@world)
+  claim every kit: Kit {
+    if is_first_loss(@world, kit, @door)
+        and is_within(kit.carried, carried)
+        and are_lost(@world, kit, lost) {
+      result is not none
+    }
+  }
+
   last = @world.doors[@door]
   if lost.has(@world.start) or lost.has(last.from) or not last.need.is_met_by(carried) {
     return none
   }
 
-  walk = Walk(@world, @atlas, [@world.start], (door, into) => {
-    not lost.has(into) and door.need.is_met_by(carried)
-  })
-
+  walker = Walker { carried, passes_locks: true, keeps_out_of: lost }
+  walk = Walk(@world, @atlas, [@world.start], walker)
+  proof first_loss_is_reached(@world, @door, walk.reached, carried, lost)
   way = try walk.way_to(@world, last.from)
   way + [Leg { door: @door, from: last.from, into: last.to }]
 }
 
 // Returns a shortest way from a lost room that rejoins the way in, and passes no lock.
 fn Suspect.way_back(self, lost: [RoomId], way_in: [Leg], carried: [Size]) -> List<Leg>? {
+  proved require @atlas.fits(@world)
+
   passed = Set.of(way_in.map(leg => leg.from))
-  walk = Walk(@world, @atlas, lost, (door, _) => is_open_to(door, carried))
+  walk = Walk(@world, @atlas, lost, Walker { carried })
   walk.way_to(@world, try walk.rooms.first_where(room => passed.has(room)))
 }
 
 // Either the player doesn't meet the last of these parts, or they do and don't meet all the rest.
 fn Guess.split_by_part(take self, take parts: List<Need>) -> List<Guess> {
+  claim every world: World {
+    every kit: Kit {
+      if (old self).fits(world, kit) and not rules.is_met(:all_of(old parts), kit.carried) {
+        some_fit(result, world, kit)
+      }
+    }
+  }
+
   var with_part = copy self, without = take self, rest = take parts
   last = rest.pop() else return []
   with_part.suppose_met(last)
@@ -143,6 +210,21 @@ fn Guess.split_by_part(take self, take parts: List<Need>) -> List<Guess> {
 
 // Either this way out of the lost rooms leads to another, or the player can't take it.
 fn Guess.split_by_exit(take self, world: World, exit: Leg) -> List<Guess> {
+  require @lost.has(exit.from), world.doors[exit.door].key is none
+  require world.doors[exit.door].opens_from(exit.from)
+  require world.doors[exit.door].other_side(exit.from) == exit.into
+  claim every kit: Kit {
+    if (old self).fits(world, kit) { some_fit(result, world, kit) }
+  }
+
+  prove every kit: Kit {
+    if @fits(world, kit) and can_get_back(world, kit, exit.into) {
+      not rules.is_met(world.doors[exit.door].need, kit.carried)
+    }
+  } by {
+    loss_spreads(world, kit, exit.door, exit.from, exit.into)
+  }
+
   var through = copy self, barred = take self
   through.lost.push(exit.into)
   barred.unmet.push(world.doors[exit.door].need)
@@ -152,15 +234,16 @@ fn Guess.split_by_exit(take self, world: World, exit: Leg) -> List<Guess> {
 
 // Notes the items that the player can't meet this need without.
 fn Guess.suppose_met(edit self, need: Need) {
+  claim identical(self, Guess { ..old self, least: @least })
+  claim every carried: List<Int> {
+    if is_within(old @least, carried) and rules.is_met(need, carried) { is_within(@least, carried) }
+  }
+
   match need {
     :carrying(item, copies) => @least[item] = max(@least[item], copies)
     :all_of(parts) => for part in parts { @suppose_met(part) }
     :any_of(_) => {}
   }
-}
-
-fn is_open_to(door: Door, carried: [Size]) -> Bool {
-  door.key is none and door.need.is_met_by(carried)
 }
 
 fn no_items(world: World) -> List<Size> { List.filled(world.items.size, 0) }

@@ -1,33 +1,77 @@
 // Goes breadth first from room to room, by the designer's own doors, and remembers the way.
 import ./atlas { Atlas }
 import ./marks { Marks }
+import ./rules { is_met, leads }
 import ./world { Door, DoorId, RoomId, World }
 
 // One step of a way through the world.
 pub data Leg { door: DoorId, from: RoomId, into: RoomId }
+
+pub data Walker { carried: [Size], passes_locks: Bool = false, keeps_out_of: read Marks? = none }
+
+pub fn Walker.can_go(self, door: Door, into: RoomId) -> Bool {
+  claim result == @may_go(door, into)
+
+  (door.key is none or @passes_locks)
+    and not (@keeps_out_of is some(rooms) and rooms.has(into))
+    and door.need.is_met_by(@carried)
+}
+
+spec fn Walker.may_go(self, door: Door, into: Int) -> Bool {
+  (door.key is none or @passes_locks)
+    and not (@keeps_out_of is some(rooms) and rooms.holds(into))
+    and is_met(door.need, @carried)
+}
 
 pub type Walk {
   pub readonly rooms: List<RoomId> = [],  // The nearest come first.
   pub readonly reached: Marks,
   came_by: List<DoorId?>,
 }
+  claim every room: Int {
+    if @reached.holds(room) {
+      any each in @rooms { each == room }
+    }
+  }
 
-// `can_go` is asked about a door, and the room that it would lead into.
-pub fn Walk.new(
-  world: World,
-  atlas: Atlas,
-  starts: [RoomId],
-  can_go: fn(Door, RoomId) -> Bool,
-) -> Walk {
+// It has gone through every door out of this room that the walker can.
+pub spec fn Walk.has_left(self, world: World, room: Int, walker: Walker) -> Bool {
+  every door in world.doors { @has_tried(door, room, walker) }
+}
+
+spec fn Walk.has_tried(self, door: Door, room: Int, walker: Walker) -> Bool {
+  into = if room == door.from { door.to } else { door.from }
+  not leads(door, room, into) or not walker.may_go(door, into) or @reached.holds(into)
+}
+
+pub fn Walk.new(world: World, atlas: Atlas, starts: [RoomId], walker: Walker) -> Walk {
+  proved require atlas.fits(world)
+  claim every room in starts { result.reached.holds(room) }
+  claim every room: Int {
+    if result.reached.holds(room) { result.has_left(world, room, walker) }
+  }
+
   var walk = Walk { reached: Marks(world.rooms.size), came_by: List.filled(world.rooms.size, none) }
   for room in starts { walk.enter(room, none) }
 
   var next: Size = 0
   while next < walk.rooms.size {
+    invariant every start in starts { walk.reached.holds(start) }
+    invariant every done in walk.rooms[..next] { walk.has_left(world, done, walker) }
+
     room = walk.rooms[next]
-    for id in atlas.doors[room] {
+    for at, id in atlas.doors[room] {
+      invariant every start in starts { walk.reached.holds(start) }
+      invariant next < walk.rooms.size, walk.rooms[next] == room
+      invariant every done in walk.rooms[..next] { walk.has_left(world, done, walker) }
+      invariant every tried in atlas.doors[room][..at] {
+        walk.has_tried(world.doors[tried], room, walker)
+      }
+
       into = world.doors[id].other_side(room)
-      if not walk.reached.has(into) and can_go(world.doors[id], into) { walk.enter(into, id) }
+      if not walk.reached.has(into) and walker.can_go(world.doors[id], into) {
+        walk.enter(into, id)
+      }
     }
 
     next += 1

@@ -26,7 +26,7 @@ pub fn Floorplan.new(world: World, layout: Layout) -> Floorplan {
   var rooms = List.filled(world.rooms.size, Room {})
   for id, door in world.doors {
     for (from, to) in [(door.from, door.to), (door.to, door.from)] {
-      if door.is_one_way and from == door.to { continue }
+      if not door.opens_from(from) { continue }
       edit exits = if door.key is none { rooms[from].doors } else { rooms[from].locks }
       exits.push(Exit { to: u32(to), gate: gate_of[id] })
     }

@@ -38,6 +38,10 @@ pub data Door {
   is_one_way: Bool = false,  // It can't be passed or unlocked from the second room.
 }
 
+pub fn Door.opens_from(self, room: RoomId) -> Bool {
+  room == @from or (room == @to and not @is_one_way)
+}
+
 pub fn Door.other_side(self, room: RoomId) -> RoomId {
   if room == @from { @to } else { @from }
 }
