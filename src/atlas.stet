@@ -4,13 +4,11 @@ import ./world { ChestId, Door, DoorId, World }
 pub type Atlas { pub readonly doors: List<List<DoorId>>, pub readonly chests: List<List<ChestId>> }
 
 // Each room has just the doors that lead out of it.
-pub spec fn Atlas.fits(self, world: World) -> Bool { lists_exits(@doors, world, world.doors.size) }
-
-spec fn lists_exits(exits: [List<DoorId>], world: World, door_count: Int) -> Bool {
-  exits.size == world.rooms.size and every room, listed in exits {
+pub spec fn Atlas.fits(self, world: World) -> Bool {
+  @doors.size == world.rooms.size and every room, listed in @doors {
     (every id in listed { world.doors.get(id) is some(door) and is_exit(door, room) })
       and every id, door in world.doors {
-        if id < door_count and is_exit(door, room) {
+        if is_exit(door, room) {
           any each in listed { each == id }
         }
       }
@@ -30,8 +28,6 @@ pub fn Atlas.new(world: World) -> Atlas {
   }
 
   for id, door in world.doors {
-    invariant lists_exits(atlas.doors, world, id)
-
     atlas.doors[door.from].push(id)
     if not door.is_one_way { atlas.doors[door.to].push(id) }
   }

@@ -80,7 +80,6 @@ fn price_for(world: World, ranks: [Rank], links: [Link], behind: Span, lock: Doo
     return none
   }
 
-  proof rivals_are_counted(world, ranks, links, behind, lock)
   links.count(link => link.key == own.key and behind.is_touched_by(link))
 }
 
@@ -195,21 +194,4 @@ spec fn is_beside(ranks: [Rank], behind: Span, door: Door) -> Bool {
 
 spec fn is_near(ranks: [Rank], behind: Span, room: Int) -> Bool {
   0 <= room < ranks.size and behind.leaves_near(ranks[room])
-}
-
-proof fn rivals_are_counted(
-  world: World,
-  ranks: [Rank],
-  links: [Link],
-  behind: Span,
-  lock: DoorId,
-) {
-  require lock < links.size, links.size == world.doors.size
-  require every id, link in links { link.stands_for(world.doors[id], ranks) }
-  claim if world.doors[lock].key is some(key) {
-    every size in 0..=links.size {
-      links[..size].count(link => link.key == links[lock].key and behind.is_touched_by(link))
-        == range_list(0, size).count(id => is_rival(world, ranks, behind, id, key))
-    }
-  }
 }

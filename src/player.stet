@@ -229,6 +229,7 @@ fn Player.choices_by(self, case: Case, preview: Preview) -> List<DoorId>? {
 
   var locks = List<DoorId>()
   for id, door in world.doors {
+    // Each door so far is a choice, or can't take a game out of the preview.
     invariant every earlier in 0..id { preview.accounts_for(world, @position, locks, earlier) }
 
     if @is_past(door) or not ahead.is_facing(door) { continue }

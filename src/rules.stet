@@ -185,9 +185,5 @@ pub proof fn a_pit_is_a_trap(world: World) {
   claim not has_no_trap(world)
 
   (kit, drop) = (Kit { carried: [0], unlocked: [] }, Way { rooms: [0, 1] })
-  prove can_pass(world, kit, 0, 0, 1)
   prove is_way(world, kit, drop.rooms, 0, 1)
-  prove every way: Way { not is_way(world, kit, way.rooms, 1, 0) } by {
-    if way.rooms.size > 1 { prove not can_step(world, kit, 1, way.rooms[1]) }
-  }
 }

@@ -45,6 +45,7 @@ pub fn rule_out_traps(world: World, effort: Int) {
     if door.is_one_way { Suspect { world, atlas, door: id }.clear(edit guesses_left) }
   }
 
+  // A trapped player would have lost the way back at one of those.
   proof cleared_doors_leave_no_trap(world)
 }
 
@@ -128,21 +129,11 @@ fn Suspect.spread_loss(self, edit guess: Guess) -> Marks {
   claim guess.follows_from(old guess, @world, result)
 
   var lost = Marks(@world.rooms.size), next: Size = 0
-  for room in guess.lost {
-    invariant every kit: Kit {
-      if guess.fits(@world, kit) { are_lost(@world, kit, lost) }
-    }
-
-    lost.add(room)
-  }
+  for room in guess.lost { lost.add(room) }
 
   while next < guess.lost.size {
-    invariant guess.follows_from(old guess, @world, lost)
-
     room = guess.lost[next]
     for id in @atlas.doors[room] {
-      invariant guess.follows_from(old guess, @world, lost), guess.lost.has(room)
-
       into = @world.doors[id].other_side(room)
       if not lost.has(into) and Walker { carried: guess.least }.can_go(@world.doors[id], into) {
         proof sure_exit_is_lost(@world, guess, id, room, into)

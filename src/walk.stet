@@ -56,13 +56,8 @@ pub fn Walk.new(world: World, atlas: Atlas, starts: [RoomId], walker: Walker) ->
 
   var next: Size = 0
   while next < walk.rooms.size {
-    invariant every start in starts { walk.reached.holds(start) }
-    invariant every done in walk.rooms[..next] { walk.has_left(world, done, walker) }
-
     room = walk.rooms[next]
     for at, id in atlas.doors[room] {
-      invariant every start in starts { walk.reached.holds(start) }
-      invariant next < walk.rooms.size, walk.rooms[next] == room
       invariant every done in walk.rooms[..next] { walk.has_left(world, done, walker) }
       invariant every tried in atlas.doors[room][..at] {
         walk.has_tried(world.doors[tried], room, walker)

@@ -137,6 +137,8 @@ proof fn a_key_is_left(case: Case, player: Player, game: [Opening], lock: DoorId
     id => rules.has_opened_door(game, id) and rules.spends(world, id, key),
     id => case.fences.has_rival(world, lock, id, key),
   )
+
+  // So the game isn't over.
   prove rules.can_open_door(world, case.contents, game, lock)
 }
 

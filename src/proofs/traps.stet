@@ -68,17 +68,7 @@ proof fn need_lies_between(need: Need, guess: Guess, world: World) {
       (not rules.is_met(need, guess.least) or rules.is_met(need, kit.carried))
         and (not rules.is_met(need, kit.carried) or rules.is_met(need, guess.most))
     }
-  } by {
-    more_meets_more(need, guess.least, kit.carried)
-    more_meets_more(need, kit.carried, guess.most)
   }
-}
-
-proof fn start_is_home(world: World, kit: Kit) {
-  claim can_get_back(world, kit, world.start)
-
-  way = Way { rooms: [world.start] }
-  prove rules.is_way(world, kit, way.rooms, world.start, world.start)
 }
 
 proof fn home_spreads(world: World, kit: Kit, from: Int, into: Int) {
@@ -101,20 +91,13 @@ proof fn way_stays_safe(world: World, kit: Kit, way: [Int], end: Int) {
   decreases way.size
   claim is_safe_way(world, kit, way, end)
 
-  start_is_home(world, kit)
   if way.size == 1 { return }
   (earlier, before) = (way[..way.size - 1], way[way.size - 2])
   way_stays_safe(world, kit, earlier, before)
   prove every id in 0..world.doors.size {
     if rules.can_pass(world, kit, id, before, end) { can_get_back(world, kit, end) }
   } by {
-    if world.doors[id].is_one_way {
-      prove is_safe_way(world, kit, Way { rooms: earlier }.rooms, before)
-      prove not is_first_loss(world, kit, id)
-    } else {
-      prove rules.can_pass(world, kit, id, end, before)
-      home_spreads(world, kit, end, before)
-    }
+    if not world.doors[id].is_one_way { home_spreads(world, kit, end, before) }
   }
 }
 
@@ -133,7 +116,6 @@ proof fn cleared_doors_leave_no_trap(world: World) {
     }
   } by {
     way_stays_safe(world, kit, way.rooms, room)
-    prove can_get_back(world, kit, room)
   }
 }
 
@@ -145,7 +127,6 @@ proof fn loss_spreads(world: World, kit: Kit, id: DoorId, from: Int, into: Int) 
   claim if rules.is_met(world.doors[id].need, kit.carried) and can_get_back(world, kit, into) {
     can_get_back(world, kit, from)
   } by {
-    prove rules.can_pass(world, kit, id, from, into)
     home_spreads(world, kit, from, into)
   }
 }
