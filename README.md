@@ -7,12 +7,13 @@ guide in waves of progress.
     stet build -o tmp/treasure
     tmp/treasure examples/crypt.world --seed 1
     tmp/treasure examples/island.world --survey 100000
+    tmp/treasure examples/falls.world
 
 | Option | |
 |-|-|
 | `--seed N` | The same world and seed give the same game. Without it, a seed is chosen and printed. |
 | `--survey N` | Shuffles N seeds on all cores, and shows how long the games are and where each item tends to be. |
-| `--effort N` | Gives up on a seed after about N reachability tests, or as much other work. The default is a million. |
+| `--effort N` | Gives up on a seed after about N reachability tests, or as much other work. Looking for traps may take as much again. The default is a million. |
 
 A world of `-` is read from standard input. The exit code is 1 if the world is refused, 2 for a
 mistake in the file or the options, and 3 if the output couldn't be written.
@@ -48,8 +49,10 @@ mistake in the file or the options, and 3 if the output couldn't be written.
 | `room NAME` | |
 | `chest NAME [needs NEED] [forbids ITEM, …]` | A chest in the last room above it. Spare chests are left empty. |
 | `door ROOM to ROOM [needs NEED] [spends KEY]` | It works both ways, and stays open once a key is spent on it. |
+| `oneway ROOM to ROOM [needs NEED] [spends KEY]` | A door that's passed, and unlocked, only from the first room. A guide marks it with `(one way)`. |
 | `start ROOM` | |
 | `goal ROOM [needs NEED]` | |
+| `warp` | The player can return to the start at any time, and keeps every item and opened lock. |
 
 A need joins items with `and`, `or` and parentheses, as in `3 Star Shard and (Bow or Fire Rod)`.
 `and` binds more tightly. Names may have spaces, but can't begin with a number or include the
@@ -79,19 +82,52 @@ With seed 1, that world's guide is:
       Spend Bone Key to go from Ossuary to Throne, using Lamp
       You can now win in Throne, using Sword
 
+A step starts from any room that's been entered. The walk or warp back to it isn't listed.
+
+## Traps
+
+Without `warp`, a world must have no trap. Suppose that the player carries any mix of the tools and
+treasures, and that any of the locks are open. If they could then walk from the start to some room,
+but not back without opening a chest or a lock, that's a trap. So a pit whose way out needs the Rope
+is one, even if the Rope may be in the pit, unless every way in needs the Rope too. The goal's room
+is no exception.
+
+examples/falls.world has ledges and no trap. Take `needs Rope` off the drop into its sinkhole, and
+it's refused for every seed:
+
+    treasure: there's a trap: a player who carries Pick can go through 'Rim to Sinkhole', and can't
+    walk back to the start. To mend it, add a way back, or a 'warp' line
+
+A world is also refused if that can't be settled within `--effort`. The work can double with each
+separate way back that takes several tools, when it's only what the ways in took that makes one of
+them sure to be open. These are the limits that were measured:
+
+| World, with no trap | `--effort` that settles it |
+|-|-|
+| 250 rooms, with a ledge from each dungeon's last room to its first | 100 |
+| 5,200 rooms, with 200 such ledges | 10,000 |
+| The same, with each door that has no lock written as a `oneway` each way | The default |
+| 5,400 random ledges, one at a time, in grids of up to 256 rooms and 100 tools. Most were traps | 100,000 |
+| One ledge with N routes up to it and N back, each needing two tools of its own (test/routes.awk) | The default, **up to 17 routes** |
+| A way in and a way back that both need any of N pairs of tools | The default, up to 17 pairs |
+| A ring of N one-way doors that all need `Boat or Raft` | The default, up to about 500 doors |
+
+Giving up took 4 s or less. It took 540 MB for a pit with 5,000 ways in and out.
+
 ## How it works
 
 | In src/ | |
 |-|-|
 | parse, line, world | Read the designer's file. |
-| layout, chart, bits | Merge the rooms that have open doors between them, and compile the needs into bitmasks. |
+| traps, blame, walk | Rule out traps, or find one and boil it down to a door and the items that it takes. |
+| layout, chart, bits | Merge the rooms that have open two-way doors between them, and compile the needs into bitmasks. |
 | reach | Test reachability, on all the doors and chests at once. |
 | plan, outfit, prices | Work out what's the same for every seed, such as how many keys make a lock safe to open. |
 | fill, ladder, placement | Put each item in a chest that can be reached without it. |
 | explore, outlook, seen | Look through the sets of opened doors for one that strands the player. |
 | shuffle | Fill, explore, and repair the placement until nobody is stranded. |
 | mend, delay | If the first tries fail, repair one placement a kind of key at a time, and move a tool that lets a key be wasted to where it comes too late for that. |
-| rules | Say what it means that nobody is stranded. |
+| rules | Say what it means that nobody is stranded, and what a trap is. |
 | referee, player, fences, marks | Confirm that for a game that's to be printed, without the masks. Its lemmas are in src/proofs/. |
 | guide, tour, atlas | Play one game in waves. |
 | survey, waves, sightings | Run many seeds, and count each item's waves and chests without writing the guides. |
@@ -108,9 +144,10 @@ fewer. At 5,200 rooms, giving up takes from 4 to 30 s.
 | The island | 500,000 | 26 million | 1.3 s | 3 MB |
 | 250 rooms and 60 locks, with the keys kept in their dungeons | 20,000 | 7 million | 0.7 s | 4 MB |
 | The same, with the keys anywhere | 20,000 | 11 million | 0.9 s | 4.5 MB |
+| Either of those, with a ledge in each dungeon | 20,000 | The same | Up to an eighth more | |
 | 5,200 rooms and 1,200 locks | 1 | | 0.1 to 0.2 s | 14 MB |
 
-This times the second row, and `roaming=1` gives the third:
+This times the second row, `roaming=1` gives the third, and `ledges=1` adds the ledges:
 
     awk -v dungeons=12 -v rooms=20 -v roaming=0 -f test/big-world.awk > tmp/big.world
     time tmp/treasure tmp/big.world --survey 20000
@@ -141,6 +178,16 @@ but more where there are very many sets of doors: with 18 such locks, 0.3 s beco
 
 ## What's proved, checked and tested
 
+### Traps
+- **Proved:** no game or survey is printed for a world without `warp` that has a trap, as it was
+  read. src/rules.stet says exactly what a trap is.
+- **Only tested:** that a world with no trap is let through, and that a trap's message has the right
+  door and no item too many. On small worlds, that's compared with trying every mix of items and
+  locks.
+- **Only tested:** that the rules below hold for a player who really has to walk. They take it that
+  the player can return to any room that they've entered, by way of the start. On small worlds, a
+  player who's in one room at a time plays every game, and is never stuck.
+
 ### A printed game
 The claim on `run`, in src/main.stet, ties these to the text that's printed. They're about the world
 as it was read.
@@ -148,17 +195,18 @@ as it was read.
 **Proved:**
 - Every copy of every item is in exactly one chest, and none is in a chest that's forbidden to it.
 - Each step of the guide starts from a room that the player has entered, and needs only items from
-  earlier waves. It never spends a key that wasn't found in an earlier wave or is already spent, and
-  never takes from a chest twice, or takes anything but what the placement has in it.
+  earlier waves. It never goes backwards through a one-way door, never spends a key that wasn't
+  found in an earlier wave or is already spent, and never takes from a chest twice, or takes
+  anything but what the placement has in it.
 - The page has a line for each chest, with its item, and a line for each step, in order and under
   its own wave.
 
 **Checked on every run, by a check that's proved.** If one of these failed, the program would panic
 and print no game.
 - However the player spends the keys, even on doors that lead nowhere new, they can reach the goal
-  and every item. src/rules.stet says exactly what that means. The referee checks it, and its
-  shortcuts are proved too, for a world of any size. It takes nothing on trust from the masks or the
-  explorer.
+  and every item, opening each one-way door only from its first room. src/rules.stet says exactly
+  what that means. The referee checks it, and its shortcuts are proved too, for a world of any size.
+  It takes nothing on trust from the masks or the explorer.
 - The guide reaches the goal and takes every copy of every item.
 
 **Only tested:**

@@ -120,6 +120,8 @@ fn Suspect.narrow(self, take guess: Guess) -> List<Guess> {
   carried = tools_for(@world, way_in, narrower.most)
   way_back = @way_back(narrower.lost, way_in, carried)
     else fail Peril.trap(simplest(@world, @atlas, Trap { door: @door, carried }))
+
+  // allow(slow-guard): the walks have just gone through the lost rooms anyway.
   narrower.split_by_exit(@world, way_back[0])
 }
 
