@@ -1,7 +1,13 @@
 # Notes
 
 ## Open questions about the spec
-There are none.
+- Which spare chests "can take" the filler? Rules 1 and 3 are taken to cover it, so a chest stays
+  `(empty)` if it forbids the filler, can't be reached, or can be shut off by some order of keys.
+- What if that can't be settled? It can take longer than anyone would wait. Refusing the world would
+  break rule 9, and going by `--effort` would break rule 5. So after a fixed amount of work the
+  chest stays empty, and a line on standard error says so.
+- Should the message for a line that isn't understood list `filler` among the words expected? It
+  doesn't, since a file with no `filler` line has to give the same output as before.
 
 ## Rules that must always hold
 1. However I spend my small keys, I can still reach the goal and collect every item, without going
@@ -15,6 +21,8 @@ There are none.
 6. A line with a mistyped rule in a name or a stray `#`, as README.md defines those, never gives a
    game or a survey. The message has the line's number, the word at fault and what to write.
 7. In an accepted world without `warp`, wherever I get to, I can walk back to the start.
+8. Adding a filler moves no other item, and changes nothing in a survey.
+9. A world that gets a game without its `filler` line gets one with it, at the same effort.
 
 ## Other rules
 - "Finished" means the goal and every item. A chest that some order of spending keys shuts off for
@@ -28,6 +36,7 @@ There are none.
   other than LF or CR LF, even in a comment. Invisible characters don't hide a mistyped rule.
 - A key can't be part of a need, since a player may have spent it. A need can't ask for more copies
   than the world has, or nest parentheses 200 deep.
+- A chest may forbid the filler by name. A door can't spend it, and even a count of 1 is a mistake.
 - A player may waste a key on any lock that they can stand at with its need met, even if they've
   already been on both sides. For a `oneway`, that's only in its first room. The guide never does.
 - A guide takes everything that it can in each wave, and goes on past the goal until it has every
