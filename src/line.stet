@@ -66,6 +66,8 @@ fn visible_part(word: Str) -> Text {
 
 pub fn Line.is_at_end(self) -> Bool { @at >= @words.size }
 
+pub fn Line.is_at_number(self) -> Bool { not @is_at_end() and is_number(@words[@at]) }
+
 // Moves past the next word if it's the given one.
 pub fn Line.eat(edit self, word: Str) -> Bool {
   if @is_at_end() or @words[@at] != word { return false }
@@ -83,7 +85,7 @@ pub fn Line.expect_end(self) {
 
 // Reads the number before an item's name, which is 1 if it's left out.
 pub fn Line.count(edit self) -> Size {
-  if @is_at_end() or not is_number(@words[@at]) { return 1 }
+  if not @is_at_number() { return 1 }
   word = @words[@at]
   count = Size.of(word.to_int() else fail @mistake("{word} is too large a count"))
     else fail @mistake("{word} is too large a count")
@@ -94,7 +96,7 @@ pub fn Line.count(edit self) -> Size {
 
 pub fn Line.name(edit self) -> Text {
   first = @at
-  if not @is_at_end() and is_number(@words[@at]) { fail @expected("a name") }
+  if @is_at_number() { fail @expected("a name") }
   while not @is_at_end() and not reserved.has(@words[@at]) { @at += 1 }
   if @at == first { fail @expected("a name") }
   @words[first..@at].join(" ")

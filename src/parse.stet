@@ -3,7 +3,7 @@
 import ./line { Line, Mistake }
 import ./world { Chest, ChestId, Door, Goal, Item, ItemId, Need, RoomId, World }
 
-type Named = item(ItemId) | room(RoomId) | chest(ChestId)
+type Named = item(ItemId) | filler | room(RoomId) | chest(ChestId)
 
 type Reader {
   names: Map<Text, Named> = Map(),
@@ -15,6 +15,7 @@ type Reader {
   start: RoomId? = none,
   goal: Goal? = none,
   has_warp: Bool = false,
+  filler: Text? = none,
 }
 
 pub fn parse(text: Str) -> World {
@@ -39,6 +40,7 @@ pub fn parse(text: Str) -> World {
     chests: reader.chests,
     doors: reader.doors,
     has_warp: reader.has_warp,
+    filler: reader.filler,
   }
 }
 
@@ -50,6 +52,11 @@ fn Reader.declare(edit self, edit line: Line) -> Named? {
     name = @new_name(edit line, :item(@items.size))
     @items.push(Item { name, copies, is_key })
     :item(@items.size - 1)
+  } else if line.eat("filler") {
+    if @filler is not none { fail line.mistake("there's already a filler") }
+    if line.is_at_number() { fail line.mistake("a filler can't have a count") }
+    @filler = @new_name(edit line, :filler)
+    :filler
   } else if line.eat("room") {
     name = @new_name(edit line, :room(@rooms.size))
     @rooms.push(name)
@@ -76,10 +83,11 @@ fn Reader.new_name(edit self, edit line: Line, meaning: Named) -> Text {
 fn Reader.read_rest(edit self, declared: Named?, edit line: Line) {
   match declared {
     some(:item(item)) => if line.eat("only") { @items[item].only_in = @places(edit line) }
+    some(:filler) => if line.eat("only") { fail line.mistake("a filler can't have an 'only in'") }
     some(:room(_)) => {}
     some(:chest(chest)) => {
       @chests[chest].need = @optional_need(edit line)
-      if line.eat("forbids") { @chests[chest].forbids = @item_list(edit line) }
+      if line.eat("forbids") { @read_forbidden(chest, edit line) }
     }
     none => @read_statement(edit line)
   }
@@ -112,7 +120,7 @@ fn Reader.door(self, edit line: Line) -> Door {
   if from == to { fail line.mistake("a door has to join two different rooms") }
   need = @optional_need(edit line)
   if not line.eat("spends") { return Door { from, to, need } }
-  key = @item(edit line)
+  key = @item(edit line) else fail line.mistake("the filler isn't a key")
   if not @items[key].is_key { fail line.mistake("'{@items[key].name}' isn't a key") }
   Door { from, to, need, key }
 }
@@ -149,7 +157,7 @@ fn Reader.alternatives(self, edit line: Line) -> Need {
 
 fn Reader.carrying(self, edit line: Line) -> Need {
   copies = line.count()
-  id = @item(edit line)
+  id = @item(edit line) else fail line.mistake("a need can't ask for the filler")
   item = @items[id]
   if item.is_key {
     fail line.mistake("'{item.name}' is a key, so only a door's 'spends' takes it")
@@ -171,23 +179,33 @@ fn Reader.places(self, edit line: Line) -> List<ChestId> {
     match @names.get(name) {
       some(:room(room)) => chests.extend(@chests_by_room[room])
       some(:chest(chest)) => chests.push(chest)
-      some(:item(_)) | none => fail line.mistake("there's no room or chest called '{name}'")
+      some(:item(_) | :filler) | none =>
+        fail line.mistake("there's no room or chest called '{name}'")
     }
 
     if not line.eat(",") { return chests }
   }
 }
 
-fn Reader.item_list(self, edit line: Line) -> List<ItemId> {
-  var items: List<ItemId> = [@item(edit line)]
-  while line.eat(",") { items.push(@item(edit line)) }
-  items
+fn Reader.read_forbidden(edit self, chest: ChestId, edit line: Line) {
+  loop {
+    match @item(edit line) {
+      some(item) => @chests[chest].forbids.push(item)
+      none => @chests[chest].forbids_filler = true
+    }
+
+    if not line.eat(",") { return }
+  }
 }
 
-fn Reader.item(self, edit line: Line) -> ItemId {
+// Returns none for the filler.
+fn Reader.item(self, edit line: Line) -> ItemId? {
   name = line.name()
-  some(:item(item)) = @names.get(name) else fail line.mistake("there's no item called '{name}'")
-  item
+  match @names.get(name) {
+    some(:item(item)) => item
+    some(:filler) => none
+    some(:room(_) | :chest(_)) | none => fail line.mistake("there's no item called '{name}'")
+  }
 }
 
 fn Reader.room(self, edit line: Line) -> RoomId {

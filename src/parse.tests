@@ -63,6 +63,10 @@ table BadLine | text: Str                       | message: Str {
   unclosed    | "chest C needs (Rod"            | "expected ')' at the end of the line"
   two_starts  | "start B"                       | "there's already a start"
   warp_room   | "warp A"                        | "expected the end of the line, but found 'A'"
+  counted     | "filler 1 Gem"                  | "a filler can't have a count"
+  confined    | "filler Gem only in A"          | "a filler can't have an 'only in'"
+  nameless    | "filler"                        | "expected a name at the end of the line"
+  namesake    | "filler Rod"                    | "the name 'Rod' is already taken"
   two_goals   | "goal A"                        | "there's already a goal"
 }
 
@@ -109,6 +113,35 @@ test "two rooms may have doors of both kinds, and the new words aren't reserved"
     ]
 }
 
+table Misuse | text: Str                            | message: Str {
+  second     | "filler Bead"                        | "there's already a filler"
+  repeated   | "filler Gem"                         | "there's already a filler"
+  namesake   | "item Gem"                           | "the name 'Gem' is already taken"
+  by_chest   | "chest C needs Gem"                  | "a need can't ask for the filler"
+  by_door    | "oneway A to B needs Rod or (2 Gem)" | "a need can't ask for the filler"
+  spent      | "door A to B spends Gem"             | "the filler isn't a key"
+  as_place   | "item Bead only in Gem"              | "there's no room or chest called 'Gem'"
+}
+
+test "there's only one filler, and nothing can ask for it" {
+  bad = each(Misuse.all)
+  expect mistake_in("filler Gem\n{preamble}{bad.text}") == Mistake { line: 8, message: bad.message }
+}
+
+test "nor can the goal, even above the filler's line" {
+  expect mistake_in("room A\nstart A\ngoal A needs Gem\nfiller Gem")
+    == Mistake { line: 3, message: "a need can't ask for the filler" }
+}
+
+test "a chest may forbid the filler, whose word isn't reserved" {
+  world = parse(preamble + "chest filler forbids Rod, Old filler, Key\nfiller Old filler\nchest C")
+  expect world.filler == "Old filler" and world.items == parse(preamble).items
+  expect world.chests == [
+    Chest { name: "filler", room: 1, forbids: [0, 1], forbids_filler: true },
+    Chest { name: "C", room: 1 },
+  ]
+}
+
 test "a world needs a start, a goal and a room for each chest" {
   expect mistake_in("") == Mistake { line: none, message: "there's no 'start' line" }
   expect mistake_in("room A\nstart A") == Mistake { line: none, message: "there's no 'goal' line" }
@@ -127,6 +160,7 @@ test "a world that's written out is read back the same" (seed: u64) {
   world.start = rng.below(world.rooms.size)
   if each(false, true) { world = samples.with_one_way_doors(edit rng, world) }
   world.has_warp = rng.chance(0.5)
+  if rng.chance(0.5) { world = samples.with_filler(edit rng, world) }
   expect parse(samples.text_of(world)) == world
 }
 
@@ -244,7 +278,7 @@ test "a world with a mistyped rule is refused, or has the rules that were meant"
 }
 
 test "any name with such a word inside it is a mistake, which quotes the word and gives the rule" {
-  (typo, declaration) = (each(Typo.all), each("item", "item 2", "key", "room", "chest"))
+  (typo, declaration) = (each(Typo.all), each("item", "item 2", "key", "filler", "room", "chest"))
   var rng = random.new(5)
   for _ in 0..50 {
     typed = carelessly(typo.typed, edit rng)

@@ -87,6 +87,13 @@ pub fn steep_world(edit rng: Rng, shape: Shape) -> World {
   with_one_way_doors(edit rng, world)
 }
 
+// Gives a world a filler, which a few of its chests forbid.
+pub fn with_filler(edit rng: Rng, take world: World) -> World {
+  var padded = World { ..world, filler: "Penny" }
+  for edit chest in padded.chests { chest.forbids_filler = rng.chance(0.1) }
+  padded
+}
+
 // A small world with many one-way doors, and no chests. Its doors share a few needs, so a way back
 // is often there only because of what the way in took.
 pub fn maze(edit rng: Rng) -> World {
@@ -287,6 +294,7 @@ pub fn text_of(world: World) -> Text {
   var text = "start {world.rooms[world.start]}\n"
   text.add("goal {world.rooms[world.goal.room]}{needs(world, world.goal.need)}\n")
   if world.has_warp { text.add("warp\n") }
+  if world.filler is some(name) { text.add("filler {name}\n") }
   for door in world.doors {
     kind = if door.is_one_way { "oneway" } else { "door" }
     way = "{world.rooms[door.from]} to {world.rooms[door.to]}"
@@ -302,7 +310,9 @@ pub fn text_of(world: World) -> Text {
   for id, room in world.rooms {
     text.add("room {room}\n")
     for chest in world.chests.filter(each => each.room == id) {
-      forbids = listed("forbids", chest.forbids.map(item => world.items[item].name))
+      var forbidden = chest.forbids.map(item => world.items[item].name)
+      if chest.forbids_filler and world.filler is some(name) { forbidden.push(name) }
+      forbids = listed("forbids", forbidden)
       text.add("chest {chest.name}{needs(world, chest.need)}{forbids}\n")
     }
   }

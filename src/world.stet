@@ -27,7 +27,13 @@ pub data Item {
   only_in: List<ChestId>? = none,
 }
 
-pub data Chest { name: Text, room: RoomId, need: Need = :all_of([]), forbids: List<ItemId> = [] }
+pub data Chest {
+  name: Text,
+  room: RoomId,
+  need: Need = :all_of([]),
+  forbids: List<ItemId> = [],
+  forbids_filler: Bool = false,
+}
 
 // If a door has a key, it takes one copy of that item, and then stays open.
 pub data Door {
@@ -56,6 +62,9 @@ pub data World {
   start: RoomId,
   goal: Goal,
   has_warp: Bool = false,  // The player can return to the start at any time.
+
+  // The treasure for spare chests isn't among the items, so the search never sees it.
+  filler: Text? = none,
 }
 
 // Returns how many copies there are of each item.
