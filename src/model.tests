@@ -91,6 +91,22 @@ pub fn always_finishes(world: World, contents: [ItemId?]) -> Bool {
   true
 }
 
+// Returns how far each game has got when it ends.
+pub fn endings(world: World, contents: [ItemId?]) -> List<Progress> {
+  var games: List<List<Int>> = [[]], seen = Set<List<Int>>(), ended = List<Progress>()
+  while games.pop() is some(unlocked) {
+    progress = progress_with(world, contents, unlocked)
+    doors = next_doors(world, progress, unlocked)
+    if doors.is_empty() { ended.push(progress) }
+    for door in doors {
+      next = (unlocked + [door]).sorted()
+      if seen.add(next) { games.push(next) }
+    }
+  }
+
+  ended
+}
+
 pub fn may_hold(world: World, chest: Int, item: Int) -> Bool {
   world.chests[chest].forbids.all(forbidden => forbidden != item)
     and (world.items[item].only_in?.any(allowed => allowed == chest) else true)

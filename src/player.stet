@@ -18,6 +18,9 @@ pub data Case {
   atlas: read Atlas,
   fences: read Fences,
   hoped_prices: [Size],
+
+  // With a target, a game counts as stranded just if it ends without having been there.
+  target: RoomId? = none,
 }
 
 // `spent` counts the copies of each key that went on the way to these rooms.
@@ -36,9 +39,7 @@ type Pace = playing | looking_ahead(shut: ItemId)
 pub fn Player.new(case: Case) -> Player {
   proved require case.fences.fits(case.world)
   claim result.is_valid(case)
-  claim if not rules.is_always_winnable(case.world, case.contents) {
-    result.position.is_at_risk(case)
-  }
+  claim if not case.is_safe() { result.position.is_at_risk(case) }
 
   world = case.world
   position = Position {
@@ -186,6 +187,7 @@ pub fn Player.has_won(self, case: Case) -> Bool {
   proved require @is_valid(case)
   claim if result { not @position.is_at_risk(case) }
 
+  if case.target is some(room) { return @position.rooms.has(room) }
   goal = case.world.goal
   if not @position.rooms.has(goal.room) or not goal.need.is_met_by(@found) { return false }
   for chest, held in case.contents {

@@ -14,7 +14,13 @@ pub fn approves(world: World, contents: [ItemId?], hoped_prices: [Size]) -> Bool
   atlas = Atlas(world)
   fences = Fences(world, atlas)
   by_door = price_each_door(world, hoped_prices)
-  case = Case { world, contents, atlas, fences, hoped_prices: by_door }
+  upholds(Case { world, contents, atlas, fences, hoped_prices: by_door })
+}
+
+pub fn upholds(case: Case) -> Bool {
+  proved require case.fences.fits(case.world)
+  claim if result { case.is_safe() }
+
   var cleared = Set<Position>()
   clears(case, Player(case), edit cleared)
 }

@@ -18,6 +18,19 @@ pub spec fn is_stranded(world: World, contents: [ItemId?], game: [Opening]) -> B
     and not is_won(world, contents, game)
 }
 
+// Any game that's played until nothing more can be opened has been in this room.
+pub spec fn is_always_entered(world: World, contents: [ItemId?], room: Int) -> Bool {
+  opaque
+
+  every game: List<Opening> { not misses(world, contents, game, room) }
+}
+
+pub spec fn misses(world: World, contents: [ItemId?], game: [Opening], room: Int) -> Bool {
+  is_legal(world, contents, game)
+    and is_over(world, contents, game)
+    and not has_entered(world, game, room)
+}
+
 pub spec fn is_legal(world: World, contents: [ItemId?], game: [Opening]) -> Bool {
   every turn, opening in game {
     match opening {

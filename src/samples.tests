@@ -87,6 +87,23 @@ pub fn steep_world(edit rng: Rng, shape: Shape) -> World {
   with_one_way_doors(edit rng, world)
 }
 
+// A world that often has too few keys for its locks, so a game may well miss some rooms. It has
+// chests at the start for most of its items.
+pub fn stingy_world(edit rng: Rng, shape: Shape) -> World {
+  var world = random_world(edit rng, shape)
+  if rng.chance(0.5) { world = with_one_way_doors(edit rng, world) }
+  for edit item in world.items {
+    if item.is_key { item.copies = max(1, item.copies - rng.below(3)) }
+  }
+
+  for edit chest in world.chests {
+    chest.room = if rng.chance(0.4) { 0 } else { rng.below(world.rooms.size) }
+  }
+
+  world.chests.sort_by(chest => chest.room)
+  World { ..world, goal: Goal { room: 0 }, has_warp: true }
+}
+
 // Gives a world a filler, which a few of its chests forbid.
 pub fn with_filler(edit rng: Rng, take world: World) -> World {
   var padded = World { ..world, filler: "Penny" }

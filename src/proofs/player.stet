@@ -13,6 +13,15 @@ pub spec fn Player.is_valid(self, case: Case) -> Bool {
     and every item, copies in @found { copies == found_in(case.contents, @position.chests, item) }
 }
 
+pub spec fn Case.is_safe(self) -> Bool {
+  every game: List<Opening> { not @strands(game) }
+}
+
+pub spec fn Case.strands(self, game: [Opening]) -> Bool {
+  room = @target else return rules.is_stranded(@world, @contents, game)
+  rules.misses(@world, @contents, game, room)
+}
+
 // Some stranded game could go on from here.
 pub spec fn Position.is_at_risk(self, case: Case) -> Bool {
   opaque
@@ -35,7 +44,7 @@ pub spec fn Player.has_risk_in(self, case: Case, locks: [DoorId]) -> Bool {
 // The stranded game opens all that the player has, and the player's spending leaves it a key for
 // each further lock.
 spec fn Position.trails(self, case: Case, game: [Opening]) -> Bool {
-  rules.is_stranded(case.world, case.contents, game)
+  case.strands(game)
     and (every room: Int {
       if @rooms.holds(room) { rules.has_entered(case.world, game, room) }
     })
@@ -134,10 +143,10 @@ proof fn start_is_at_risk(case: Case, start: Position) {
   require every room: Int { start.rooms.holds(room) == (room == case.world.start) }
   require every id: Int { not start.chests.holds(id) }
   require every count in start.spent { count == 0 }
-  claim if not rules.is_always_winnable(case.world, case.contents) { start.is_at_risk(case) }
+  claim if not case.is_safe() { start.is_at_risk(case) }
 
   prove every game: List<Opening> {
-    if rules.is_stranded(case.world, case.contents, game) { start.trails(case, game) }
+    if case.strands(game) { start.trails(case, game) }
   } by {
     prove every turn in 0..game.size { start.leaves_a_key(case, game, turn) } by {
       if start.further_key(case.world, game, turn) is some(key) {
