@@ -1,16 +1,14 @@
 // Writes the spoiler guide, by playing one game that takes all it can in each wave.
 import ./atlas { Atlas }
-import ./placement { Placement }
 import ./tour { Tour }
-import ./world { ChestId, DoorId, RoomId, World }
+import ./world { ChestId, DoorId, ItemId, RoomId, World }
 
 // The placement has to be one that the explorer accepted, so that any way of spending keys will do.
-pub fn guide(atlas: Atlas, placement: Placement) -> Tour {
-  from placement
-  claim result.plays(placement.world, placement.contents), result.is_finished()
+pub fn guide(atlas: Atlas, world: World, contents: [ItemId?]) -> Tour {
+  from world, contents
+  claim result.plays(world, contents), result.is_finished()
 
-  world = placement.world
-  var tour = Tour(world, placement.contents), leads = Leads {}, has_won = false
+  var tour = Tour(world, contents), leads = Leads {}, has_won = false
   leads.add_room(atlas, world, world.start)
   loop {
     invariant if has_won { tour.has_won() }

@@ -1,6 +1,7 @@
 import random
 import ./model
 import ./parse { parse }
+import ./placement { Placement }
 import ./samples
 import ./shuffle { Shuffler }
 import ./spoiler { spoiler }
@@ -44,7 +45,7 @@ test "a guide can be followed to the goal and every item" {
     world = samples.random_world(edit rng, shape)
     shuffler = Shuffler(world) catch _ { continue }
     shuffled = shuffler.shuffle(rng.next(), 1000) catch _ { continue }
-    expect_followable(world, guide(Atlas(world), shuffled.placement))
+    expect_followable(world, guide(Atlas(world), world, shuffled.placement.contents))
     accepted += 1
   }
 
@@ -67,7 +68,7 @@ test "a guide spends no key on a room that has another way in" {
   var placement = Placement(world)
   placement.put(0, 0)
   placement.put(1, 1)
-  expect guide(Atlas(world), placement).steps == [
+  expect guide(Atlas(world), world, placement.contents).steps == [
     Step { wave: 1, move: :loot(0, 0) },
     Step { wave: 1, move: :loot(1, 1) },
     Step { wave: 2, move: :cross(1, 1, none) },
@@ -91,7 +92,7 @@ test "a guide goes round to the top of a one-way door, and marks each step throu
   for edit door in world.doors { door.is_one_way = true }
   var placement = Placement(world)
   placement.put(0, 0)
-  expect spoiler(1, guide(Atlas(world), placement)).lines().last_items(4) == [
+  expect spoiler(1, guide(Atlas(world), world, placement.contents)).lines().last_items(4) == [
     "  Wave 2",
     "    Spend Key to go from Yard to Stair (one way)",
     "    Go from Stair to Tower (one way)",

@@ -4,6 +4,7 @@ import io
 import system
 import ./atlas { Atlas }
 import ./guide { guide }
+import ./padding { pad }
 import ./parse { parse }
 import ./placement { copies_in, is_forbidden }
 import ./report
@@ -80,7 +81,12 @@ fn output_for(options: Options, world: World) -> Text {
 
   seed = options.seed else u64(Random.below(random_seeds))
   shuffled = shuffler.shuffle(seed, options.effort)
-  spoiler(seed, guide(Atlas(world), shuffled.placement))
+  if world.filler is some(name) {
+    padded = pad(shuffled.placement, name)
+    return spoiler(seed, guide(Atlas(world), padded.world, padded.contents))
+  }
+
+  spoiler(seed, guide(Atlas(world), world, shuffled.placement.contents))
 }
 
 fn run(options: Options) {

@@ -675,3 +675,231 @@ test "in any game that's printed, a player who really walks is never stuck" with
 
   expect games > 100
 }
+
+const small_change = """
+  item Lamp only in Well
+  filler Copper Coin
+  room Village
+    chest Attic
+    chest Well
+  room Crypt
+    chest Urn
+  door Village to Crypt needs Lamp
+  start Village
+  goal Crypt
+
+  """
+
+test "the filler goes in the spare chests, and the guide takes it" with scenarios {
+  expected = """
+    Seed 1
+
+    Placement
+      Village
+        Attic  Copper Coin
+        Well   Lamp
+      Crypt
+        Urn    Copper Coin
+
+    Spoiler guide
+      Wave 1
+        Take Copper Coin from Attic in Village
+        Take Lamp from Well in Village
+      Wave 2
+        Go from Village to Crypt, using Lamp
+        Take Copper Coin from Urn in Crypt
+        You can now win in Crypt
+
+    """
+  with_tool(() => {
+    expect run_command("- --seed 1", input: small_change) == CommandResult { stdout: expected }
+  })
+}
+
+test "a guide goes past the goal and spends a key for the filler" with scenarios {
+  world = """
+    item Rope only in Mat
+    key Iron Key only in Shelf
+    room Hall
+      chest Mat
+      chest Shelf needs Rope
+    room Vault
+      chest Safe needs Rope
+    door Hall to Vault spends Iron Key
+    start Hall
+    goal Hall needs Rope
+    filler Gem
+    """
+  expected = """
+    Seed 7
+
+    Placement
+      Hall
+        Mat    Rope
+        Shelf  Iron Key
+      Vault
+        Safe   Gem
+
+    Spoiler guide
+      Wave 1
+        Take Rope from Mat in Hall
+      Wave 2
+        Take Iron Key from Shelf in Hall, using Rope
+        You can now win in Hall, using Rope
+      Wave 3
+        Spend Iron Key to go from Hall to Vault
+        Take Gem from Safe in Vault, using Rope
+
+    """
+  with_tool(() => {
+    expect run_command("- --seed 7", input: world) == CommandResult { stdout: expected }
+  })
+}
+
+test "a world with no spare chest gets no filler" with scenarios {
+  world = """
+    filler Gem
+    item Lamp
+    room Hall
+      chest Old filler Box
+    start Hall
+    goal Hall needs Lamp
+    """
+  expected = """
+    Seed 3
+
+    Placement
+      Hall
+        Old filler Box  Lamp
+
+    Spoiler guide
+      Wave 1
+        Take Lamp from Old filler Box in Hall
+      Wave 2
+        You can now win in Hall, using Lamp
+
+    """
+  with_tool(() => {
+    expect run_command("- --seed 3", input: world) == CommandResult { stdout: expected }
+  })
+}
+
+test "a survey leaves out the filler" with scenarios {
+  expected = """
+    Seeds shuffled: 10
+    Reachability tests: 50
+
+    First wave with the goal in reach
+        2  100.0%  ##################################################
+
+    Item  Mean wave  Chests seen in  Likeliest chest
+    Lamp        1.0               1  Well (100.0%)
+
+    """
+  with_tool(() => {
+    expect run_command("- --survey 10", input: small_change) == CommandResult { stdout: expected }
+  })
+}
+
+test "a mistake with a filler exits with 2, and gives its line" with scenarios {
+  with_tool(() => {
+    expect run_command("- --seed 1", input: small_change + "filler Gem\n")
+      == refusal(2, "line 11: there's already a filler")
+    expect run_command("- --seed 1", input: small_change.replace("filler", "filler 2"))
+      == refusal(2, "line 2: a filler can't have a count")
+    expect run_command("- --seed 1", input: small_change.replace("Coin", "Coin only in Crypt"))
+      == refusal(2, "line 2: a filler can't have an 'only in'")
+    expect run_command(
+      "- --seed 1",
+      input: small_change.replace("needs Lamp", "needs Lamp or Copper Coin"),
+    ) == refusal(2, "line 8: a need can't ask for the filler")
+  })
+}
+
+test "a chest stays empty if it forbids the filler, or a game could miss it" with scenarios {
+  world = """
+    filler Gem
+    key Key
+    room Hall
+      chest Mat
+      chest Shrine forbids Key, Gem
+      chest Jar forbids Key
+    room East
+      chest Crate
+    room West
+      chest Sack
+    room Garden
+      chest Pond
+    room Moon
+      chest Crater
+    door Hall to East spends Key
+    door Hall to West spends Key
+    oneway East to Garden
+    oneway West to Garden
+    oneway Garden to Hall
+    start Hall
+    goal Hall
+    """
+  expected = """
+    Seed 1
+
+    Placement
+      Hall
+        Mat     Key
+        Shrine  (empty)
+        Jar     Gem
+      East
+        Crate   (empty)
+      West
+        Sack    (empty)
+      Garden
+        Pond    Gem
+      Moon
+        Crater  (empty)
+
+    Spoiler guide
+      Wave 1
+        Take Key from Mat in Hall
+        Take Gem from Jar in Hall
+        You can now win in Hall
+      Wave 2
+        Spend Key to go from Hall to East
+        Go from East to Garden (one way)
+        Take Gem from Pond in Garden
+
+    """
+  with_tool(() => {
+    expect run_command("- --seed 1", input: world) == CommandResult { stdout: expected }
+  })
+}
+
+test "a filler fills the chests that can take it, and changes nothing else" with scenarios {
+  set_time_limit(120s)
+  var rng = random.new(13), with_copies = 0
+  with_tool(
+    () => for _ in 0..200 {
+      bare = samples.stingy_world(edit rng, samples.small)
+      world = samples.with_filler(edit rng, bare)
+      (without_line, with_line) = (samples.text_of(bare), samples.text_of(world))
+      options = "- --effort {rng.between(1, 500)} -s {rng.below(1000)}"
+      expect run_command("{options} --survey 3", input: with_line)
+        == run_command("{options} --survey 3", input: without_line)
+
+      before = run_command(options, input: without_line)
+      after = run_command(options, input: with_line)
+      if before.exit_code != 0 {
+        expect after == before
+        continue
+      }
+
+      (counted, contents) = model.padded(world, reader.placement_on(before.stdout, bare), "Penny")
+      expect after.exit_code == 0 and after.stderr == ""
+      expect reader.placement_on(after.stdout, counted) == contents
+      reader.expect_to_finish_by(after.stdout, counted)
+      model.expect_good(counted, contents)
+      with_copies += Int(after.stdout.contains("Penny"))
+    }
+  )
+
+  expect with_copies > 50
+}

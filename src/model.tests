@@ -1,6 +1,6 @@
 // A slow and obvious player, written from the spec. It uses no masks and none of the program's
 // functions.
-import ./world { Door, ItemId, Need, World }
+import ./world { Door, Item, ItemId, Need, World }
 
 pub data Progress { rooms: List<Bool>, chests: List<Bool>, found: List<Size> }
 
@@ -105,6 +105,21 @@ pub fn endings(world: World, contents: [ItemId?]) -> List<Progress> {
   }
 
   ended
+}
+
+// Puts the filler in each empty chest that allows it and that every game opens. Returns the world
+// with that many as an ordinary item, and what's in its chests.
+pub fn padded(world: World, contents: [ItemId?], name: Str) -> (World, List<ItemId?>) {
+  ended = endings(world, contents)
+  var filled = copy contents, filler = Item { name, copies: 0 }
+  for id, chest in world.chests {
+    if contents[id] is none and not chest.forbids_filler and ended.all(game => game.chests[id]) {
+      filled[id] = world.items.size
+      filler.copies += 1
+    }
+  }
+
+  (World { ..world, items: world.items + [filler] }, filled)
 }
 
 pub fn may_hold(world: World, chest: Int, item: Int) -> Bool {

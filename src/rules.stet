@@ -18,7 +18,18 @@ pub spec fn is_stranded(world: World, contents: [ItemId?], game: [Opening]) -> B
     and not is_won(world, contents, game)
 }
 
-// Any game that's played until nothing more can be opened has been in this room.
+// Any game that's played until nothing more can be opened has opened this chest.
+pub spec fn is_always_opened(world: World, contents: [ItemId?], chest: Int) -> Bool {
+  opaque
+
+  every game: List<Opening> {
+    if is_legal(world, contents, game) and is_over(world, contents, game) {
+      has_opened_chest(game, chest)
+    }
+  }
+}
+
+// Any such game has been in this room.
 pub spec fn is_always_entered(world: World, contents: [ItemId?], room: Int) -> Bool {
   opaque
 

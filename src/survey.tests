@@ -36,7 +36,7 @@ test "a survey on all cores adds up the games that its seeds give one at a time"
   var expected = Survey(world)
   for seed in 50..=150 {
     shuffled = shuffler.shuffle(u64(seed), 10_000)
-    expected.add_game(guide(Atlas(world), shuffled.placement), shuffled.sweeps)
+    expected.add_game(guide(Atlas(world), world, shuffled.placement.contents), shuffled.sweeps)
   }
 
   expect survey(shuffler, 50, 150, 10_000).figures() == expected.figures()
@@ -61,7 +61,7 @@ test "so does a survey of a larger game, in each of the other kinds of set" {
   var expected = Survey(world)
   for seed in 1..=6 {
     shuffled = shuffler.shuffle(u64(seed), 100_000)
-    expected.add_game(guide(Atlas(world), shuffled.placement), shuffled.sweeps)
+    expected.add_game(guide(Atlas(world), world, shuffled.placement.contents), shuffled.sweeps)
   }
 
   expect survey(shuffler, 1, 6, 100_000).figures() == expected.figures()

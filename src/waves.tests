@@ -21,7 +21,7 @@ fn expect_like_the_guide<D: Bits, C: Bits>(world: World, seeds: [u64]) -> Int {
       (item, chest, wave) => taken.push((item, chest, wave)),
     )
 
-    for step in guide(Atlas(world), shuffled.placement).steps {
+    for step in guide(Atlas(world), world, shuffled.placement.contents).steps {
       if step.move is :loot(chest, item) { expected.push((item, chest, step.wave)) }
       if step.move is :win { expect winning_wave == step.wave }
     }
