@@ -3,7 +3,7 @@
 //
 // It never wastes a key on a lock between two rooms that it has entered. A real player gains
 // nothing by that, so may as well leave it to the end, which is where the referee allows for it.
-part proofs/player, proofs/safe_locks, proofs/choices
+part detour, proofs/player, proofs/safe_locks, proofs/choices
 
 import ./atlas { Atlas }
 import ./fences { Fences }
@@ -20,8 +20,11 @@ pub data Case {
   hoped_prices: [Size],
 
   // With a target, a game counts as stranded just if it ends without having been there.
-  target: RoomId? = none,
+  target: Target? = none,
 }
+
+// Every game is already known to enter the `sure` rooms, and to find the `stock` of each item.
+pub data Target { room: RoomId, sure: read Marks, stock: [Size] }
 
 // `spent` counts the copies of each key that went on the way to these rooms.
 pub data Position { rooms: Marks, chests: Marks, spent: List<u32> }
@@ -33,8 +36,9 @@ pub data Player { position: Position, found: List<Size>, leads: List<Opening> }
 // key, it's about all the locks.
 data Preview { player: read Player, only: ItemId? }
 
-// A player who's looking ahead spends nothing, and opens any lock that it has found a key for.
-type Pace = playing | looking_ahead(shut: ItemId)
+// A player who's looking ahead spends nothing, and opens any lock that it has found a key for. So
+// does one who's shunning some rooms, unless its keys were spent already.
+type Pace = playing | looking_ahead(shut: ItemId) | shunning(rooms: read Marks)
 
 pub fn Player.new(case: Case) -> Player {
   proved require case.fences.fits(case.world)
@@ -112,6 +116,7 @@ fn Player.try_door(edit self, case: Case, id: DoorId, pace: Pace) -> Bool {
   door = case.world.doors[id]
   if @is_past(door) { return true }
   if not @is_facing(door) { return false }
+  if pace is :shunning(rooms) and touches(door, rooms) { return false }
   key = door.key else {
     @cross(case, id)
     proof free_door_keeps_risk(case, old self, @position, id)
@@ -120,6 +125,9 @@ fn Player.try_door(edit self, case: Case, id: DoorId, pace: Pace) -> Bool {
 
   if pace is :looking_ahead(shut) {
     if key == shut or @found[key] == 0 { return false }
+    @cross(case, id)
+  } else if pace is :shunning(_) {
+    if @position.spent[key] >= @found[key] { return false }
     @cross(case, id)
   } else {
     if @found[key] < case.fences.prices[id] { return false }
@@ -187,7 +195,7 @@ pub fn Player.has_won(self, case: Case) -> Bool {
   proved require @is_valid(case)
   claim if result { not @position.is_at_risk(case) }
 
-  if case.target is some(room) { return @position.rooms.has(room) }
+  if case.target is some(target) { return @rooms_to_shun(case, target) is none }
   goal = case.world.goal
   if not @position.rooms.has(goal.room) or not goal.need.is_met_by(@found) { return false }
   for chest, held in case.contents {

@@ -49,6 +49,40 @@ test "a locked room is sure unless its key can be spent on another door" {
     == ["Nook"]
 }
 
+// Its keys are all in the hall, so it's finished before any is spent.
+fn hall_with(side_rooms: Size, keys: Size) -> Text {
+  samples.hub(side_rooms, keys, hall_chests: keys)
+    .replace("Key\nstart", "Key only in Hall\nstart")
+    .replace("goal Side0", "goal Hall")
+}
+
+test "a room with two locks is sure if just one of sixty stays shut" {
+  keep = "room Keep\n" + "door Hall to Keep spends Key\n".repeat(2)
+  expect missable_rooms(hall_with(58, keys: 59) + keep) == List.filled_by(58, i => "Side{i}")
+}
+
+// Only one of its two closets can ever be got to.
+const wings = """
+  key Gold Key only in Purse
+  room Porch
+    chest Purse
+  room East
+  room West
+  room East Closet
+  room West Closet
+  door Hall to Porch
+  door Hall to East spends Gold Key
+  door Hall to West spends Gold Key
+  door East to East Closet spends Key
+  door West to West Closet spends Key
+
+  """
+
+test "sixty rooms are sure if another kind of key leaves too few locks to waste theirs on" {
+  expect missable_rooms(hall_with(60, keys: 61) + wings)
+    == ["East", "West", "East Closet", "West Closet"]
+}
+
 test "the sure rooms are just those that the plain player enters in every game" {
   set_time_limit(120s)
   shape = samples.Shape { ..samples.small, rooms: 10 }

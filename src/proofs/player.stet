@@ -18,8 +18,13 @@ pub spec fn Case.is_safe(self) -> Bool {
 }
 
 pub spec fn Case.strands(self, game: [Opening]) -> Bool {
-  room = @target else return rules.is_stranded(@world, @contents, game)
-  rules.misses(@world, @contents, game, room)
+  target = @target else return rules.is_stranded(@world, @contents, game)
+  rules.misses(@world, @contents, game, target.room)
+    and (every room: Int {
+      if target.sure.holds(room) { rules.has_entered(@world, game, room) }
+    })
+    and target.stock.size == @world.items.size
+    and every item, copies in target.stock { copies == rules.found(@contents, game, item) }
 }
 
 // Some stranded game could go on from here.
