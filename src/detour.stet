@@ -1,5 +1,5 @@
-// Works out what it would take to miss a target. That's usually enough to show that no game can,
-// without trying any sets of doors.
+// Works out what it would take to miss a target. That's usually enough to show that no game can, or
+// to play one that does, without trying any sets of doors.
 part of player
 
 // Returns some rooms that a game from here has to keep out of, if it's to miss the target. Returns
@@ -49,6 +49,24 @@ fn Player.rooms_cut_off_by(self, case: Case, shunned: Marks) -> List<RoomId> {
   }
 
   rooms
+}
+
+// Plays a random game to its end, and only unlocks a shunned room when there's no other choice.
+pub fn Player.play_around(edit self, case: Case, shunned: Marks, edit rng: Rng) {
+  proved require @is_valid(case)
+
+  doors = case.world.doors
+  loop {
+    @settle(case)
+    choices = @choices(case) else return
+    var locks = choices.filter(id => not touches(doors[id], shunned))
+    if locks.is_empty() { locks.push(choices[0]) }
+    rng.shuffle(edit locks)
+    for id in locks {
+      key = doors[id].key else panic("only a lock is a choice")
+      if not @is_past(doors[id]) and @position.spent[key] < @found[key] { @unlock(case, id) }
+    }
+  }
 }
 
 inline fn touches(door: Door, rooms: Marks) -> Bool { rooms.has(door.from) or rooms.has(door.to) }

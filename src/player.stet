@@ -5,6 +5,7 @@
 // nothing by that, so may as well leave it to the end, which is where the referee allows for it.
 part detour, proofs/player, proofs/safe_locks, proofs/choices
 
+import random { Rng }
 import ./atlas { Atlas }
 import ./fences { Fences }
 import ./marks { Marks }

@@ -1,4 +1,6 @@
 // Finds the rooms that every game of an accepted placement enters, however the keys are spent.
+import graph { UnionFind }
+import random
 import ./atlas { Atlas }
 import ./fences { Fences }
 import ./marks { Marks }
@@ -20,20 +22,32 @@ pub fn sure_rooms(world: World, contents: [ItemId?], asked: Set<RoomId>) -> Mark
   (stock, newcomer) = (world.every_item(), Player(case))
 
   // The nearest rooms come first, so most are settled by the one before them.
+  walk = Walk(world, atlas, [world.start], Walker { carried: stock, passes_locks: true })
   var sure = rooms_to_finish(world, contents), doubtful = List<RoomId>()
-  for room in Walk(world, atlas, [world.start], Walker {
-    carried: stock,
-    passes_locks: true,
-  }).rooms {
-    if newcomer.rooms_to_shun(case, Target { room, sure, stock }) is none {
+  var missed = Marks(world.rooms.size), rng = random.new(0)
+  for room in walk.rooms {
+    if missed.has(room) { continue }
+    shunned = newcomer.rooms_to_shun(case, Target { room, sure, stock }) else {
       sure.add(room)
-    } else if asked.has(room) {
-      doubtful.push(room)
+      continue
     }
+
+    var player = copy newcomer
+    player.play_around(case, shunned, edit rng)
+    for other in walk.rooms {
+      if not player.position.rooms.has(other) { missed.add(other) }
+    }
+
+    if asked.has(room) { doubtful.push(room) }
   }
 
+  // These rooms take a search, which tries their own districts' locks first.
+  doubtful.retain(room => not missed.has(room))
+  districts = Districts(world, sure)
   for room in doubtful {
-    if referee.upholds(Case { ..case, target: Target { room, sure, stock } }) { sure.add(room) }
+    own_first = districts.prices_for(world, room)
+    target = Target { room, sure, stock }
+    if referee.upholds(Case { ..case, hoped_prices: own_first, target }) { sure.add(room) }
   }
 
   sure
@@ -48,4 +62,29 @@ fn rooms_to_finish(world: World, contents: [ItemId?]) -> Marks {
   }
 
   rooms
+}
+
+// A district is some rooms that aren't sure, joined by their doors or by the keys that those take.
+// Choices in separate districts seldom affect each other, and would multiply if all were tried.
+type Districts { of_room: List<Size>, of_key: List<Size> }
+
+fn Districts.new(world: World, sure: Marks) -> Districts {
+  var joined = UnionFind()
+  for door in world.doors {
+    var parts = [door.from, door.to].filter(room => not sure.has(room))
+    if door.key is some(key) { parts.push(world.rooms.size + key) }
+    for part in parts { _ = joined.union(parts[0], part) }
+  }
+
+  var of_room = joined.labels(world.rooms.size + world.items.size)
+  of_key = of_room.split_off(world.rooms.size)
+  Districts { of_room, of_key }
+}
+
+// Returns a price for each door, at which only the locks of this room's district look promising.
+fn Districts.prices_for(self, world: World, room: RoomId) -> List<Size> {
+  world.doors.map(door => {
+    key = door.key else return 0
+    if @of_key[key] == @of_room[room] { 0 } else { world.items[key].copies + 1 }
+  })
 }

@@ -83,6 +83,26 @@ test "sixty rooms are sure if another kind of key leaves too few locks to waste 
     == ["East", "West", "East Closet", "West Closet"]
 }
 
+test "each of hundreds of side rooms can be missed, by a player who's one key short" {
+  expect missable_rooms(hall_with(400, keys: 399)) == List.filled_by(400, i => "Side{i}")
+}
+
+test "choices in separate dungeons add up, and don't multiply" {
+  var text = "room Road\nstart Road\ngoal Road\n", expected = List<Text>()
+  for i in 0..40 {
+    var dungeon = "key 2 Key only in Hall\nroom Hall\nchest Mat\nchest Urn\nroom Vault\n{wings}"
+    dungeon.add("door Road to Hall\ndoor Hall to Vault spends Key\n")
+    for name in ["Key", "Hall", "Mat", "Urn", "Vault", "Porch", "Purse", "East", "West"] {
+      dungeon = dungeon.replace(name, "{name}{i}")
+    }
+
+    text.add(dungeon)
+    expected.append(["East{i}", "West{i}", "East{i} Closet", "West{i} Closet"])
+  }
+
+  expect missable_rooms(text) == expected
+}
+
 test "the sure rooms are just those that the plain player enters in every game" {
   set_time_limit(120s)
   shape = samples.Shape { ..samples.small, rooms: 10 }
