@@ -83,6 +83,10 @@ fn output_for(options: Options, world: World) -> Text {
   shuffled = shuffler.shuffle(seed, options.effort)
   if world.filler is some(name) {
     padded = pad(shuffled.placement, name)
+    if report.left_empty(world, padded.unsettled) is some(warning) {
+      io.print_error("treasure: {warning}")
+    }
+
     return spoiler(seed, guide(Atlas(world), padded.world, padded.contents))
   }
 

@@ -14,22 +14,27 @@ pub fn approves(world: World, contents: [ItemId?], hoped_prices: [Size]) -> Bool
   atlas = Atlas(world)
   fences = Fences(world, atlas)
   by_door = price_each_door(world, hoped_prices)
-  upholds(Case { world, contents, atlas, fences, hoped_prices: by_door })
+  var patience = Int.max_value()
+  upholds(Case { world, contents, atlas, fences, hoped_prices: by_door }, edit patience)
 }
 
-pub fn upholds(case: Case) -> Bool {
+// Each position takes one from `patience`. It returns false if that runs out.
+pub fn upholds(case: Case, edit patience: Int) -> Bool {
   proved require case.fences.fits(case.world)
   claim if result { case.is_safe() }
 
   var cleared = Set<Position>()
-  clears(case, Player(case), edit cleared)
+  clears(case, Player(case), edit cleared, edit patience)
 }
 
 // Tries every way on from here. `cleared` has the positions from which that has been done already.
-fn clears(case: Case, take from: Player, edit cleared: Set<Position>) -> Bool {
+fn clears(case: Case, take from: Player, edit cleared: Set<Position>, edit patience: Int) -> Bool {
   proved require from.is_valid(case), every position in cleared { not position.is_at_risk(case) }
   claim every position in cleared { not position.is_at_risk(case) }
   claim if result { not (old from).position.is_at_risk(case) }
+
+  if patience == 0 { return false }
+  patience -= 1
 
   var player = take from
   player.settle(case)
@@ -40,7 +45,7 @@ fn clears(case: Case, take from: Player, edit cleared: Set<Position>) -> Bool {
 
     var next = copy player
     next.unlock(case, lock)
-    if not clears(case, next, edit cleared) { return false }
+    if not clears(case, next, edit cleared, edit patience) { return false }
   }
 
   cleared.add(take player.position)

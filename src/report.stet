@@ -1,10 +1,10 @@
-// Puts a survey or a refusal into words.
+// Puts a survey, a warning or a refusal into words.
 import unicode
 import ./plan { Flaw }
 import ./shuffle { GaveUp }
 import ./survey { Survey }
 import ./traps { Peril }
-import ./world { DoorId, World }
+import ./world { ChestId, DoorId, World }
 
 const most_doors_named = 10
 
@@ -56,6 +56,12 @@ pub fn peril(world: World, found: Peril) -> Text {
       "couldn't settle {question} within --effort. Raise that, or {cure}"
     }
   }
+}
+
+pub fn left_empty(world: World, unsettled: [ChestId]) -> Text? {
+  first = world.chests[try unsettled.first()].name
+  more = if unsettled.size == 1 { "" } else { " and {unsettled.size - 1} more" }
+  "left '{first}'{more} empty: there were too many ways to spend the keys to try them all"
 }
 
 fn item_list(world: World, carried: [Size]) -> Text {

@@ -1,4 +1,5 @@
 import random
+import ./parse { parse }
 import ./samples
 import ./shuffle { Shuffler }
 
@@ -65,4 +66,12 @@ test "so does each refusal that the search comes to, and neither list is empty" 
   }
 
   expect refusals > 20
+}
+
+test "a warning names the first chest that was left empty, and counts the rest" {
+  world = parse(samples.two_doors)
+  reason = "there were too many ways to spend the keys to try them all"
+  expect left_empty(world, []) is none
+  expect left_empty(world, [2]) == "left 'Shelf' empty: {reason}"
+  expect left_empty(world, [2, 3]) == "left 'Shelf' and 1 more empty: {reason}"
 }

@@ -10,9 +10,18 @@ import ./rules { is_always_entered }
 import ./walk { Walk, Walker }
 import ./world { ItemId, RoomId, World }
 
-pub fn sure_rooms(world: World, contents: [ItemId?], asked: Set<RoomId>) -> Marks {
+// Some game misses each of the other rooms that were asked about.
+pub data Findings { sure: Marks, unsettled: Set<RoomId> }
+
+// Its searches go through about `max_visits` rooms, doors and chests between them, at most.
+pub fn sure_rooms(
+  world: World,
+  contents: [ItemId?],
+  asked: Set<RoomId>,
+  max_visits: Size,
+) -> Findings {
   claim every room: Int {
-    if result.holds(room) { is_always_entered(world, contents, room) }
+    if result.sure.holds(room) { is_always_entered(world, contents, room) }
   }
 
   atlas = Atlas(world)
@@ -44,13 +53,23 @@ pub fn sure_rooms(world: World, contents: [ItemId?], asked: Set<RoomId>) -> Mark
   // These rooms take a search, which tries their own districts' locks first.
   doubtful.retain(room => not missed.has(room))
   districts = Districts(world, sure)
-  for room in doubtful {
+  var positions_left = max_visits / (world.rooms.size + world.doors.size + world.chests.size)
+  var unsettled = Set<RoomId>()
+  for at, room in doubtful {
     own_first = districts.prices_for(world, room)
     target = Target { room, sure, stock }
-    if referee.upholds(Case { ..case, hoped_prices: own_first, target }) { sure.add(room) }
+    share = positions_left / (doubtful.size - at)
+    var patience = share
+    if referee.upholds(Case { ..case, hoped_prices: own_first, target }, edit patience) {
+      sure.add(room)
+    } else if patience == 0 {
+      unsettled.add(room)
+    }
+
+    positions_left -= share - patience
   }
 
-  sure
+  Findings { sure, unsettled }
 }
 
 // Returns the rooms that have the goal or an item.

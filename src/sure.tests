@@ -14,8 +14,9 @@ fn contents_for(world: World, seed: u64) -> List<ItemId?> {
 // Says of each room whether it's sure.
 fn verdicts(world: World, contents: [ItemId?]) -> List<Bool> {
   rooms = List<RoomId>.filled_by(world.rooms.size, room => room)
-  sure = sure_rooms(world, contents, Set.of(rooms))
-  rooms.map(room => sure.has(room))
+  findings = sure_rooms(world, contents, Set.of(rooms), max_visits: 1_000_000)
+  expect findings.unsettled.is_empty()
+  rooms.map(room => findings.sure.has(room))
 }
 
 fn missable_rooms(text: Str) -> List<Text> {
@@ -81,6 +82,19 @@ const wings = """
 test "sixty rooms are sure if another kind of key leaves too few locks to waste theirs on" {
   expect missable_rooms(hall_with(60, keys: 61) + wings)
     == ["East", "West", "East Closet", "West Closet"]
+}
+
+test "a room that there's no time to search for is unsettled, and isn't sure" {
+  world = parse(hall_with(1, keys: 2) + wings)
+  (hall, side_room, east) = (0, 1, 3)
+  findings = sure_rooms(
+    world,
+    contents_for(world, 1),
+    Set<RoomId>.of([hall, side_room, east]),
+    each(0, 20, 40),
+  )
+  expect findings.unsettled.keys() == [side_room]
+  expect findings.sure.has(hall) and not findings.sure.has(side_room)
 }
 
 test "each of hundreds of side rooms can be missed, by a player who's one key short" {

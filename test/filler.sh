@@ -1,0 +1,56 @@
+#!/bin/sh
+# Runs the built program, $PROGRAM, on large and awkward worlds with a filler.
+set -eu
+
+placement() { sed '/^Spoiler/,$d' "$1"; }
+
+# Adds a filler to the world. Nothing else may move, and the guide has to take every copy.
+pad() {
+  "$PROGRAM" world --seed 1 > before
+  (cat world; echo 'filler Penny') > padded
+  (ulimit -t 40; exec "$PROGRAM" padded --seed 1 "$@") > out 2> err
+  placement before > expected
+  placement out | sed 's/Penny$/(empty)/' | diff expected -
+  [ "$(grep -c 'Penny$' out)" = "$(grep -c 'Take Penny' out)" ]
+}
+
+empty_chests() { awk '$2 == "(empty)" { n++ } END { print n + 0 }' "$1"; }
+
+# This has 5,200 rooms and 3,567 spare chests, and then a key too few in each dungeon as well.
+for roaming in 0 1; do
+  awk -v dungeons=200 -v rooms=25 -v roaming=$roaming -f "$(dirname "$0")/big-world.awk" |
+    grep -v Coin > big
+  cp big world
+  pad
+  [ "$(empty_chests out)" = 0 ]
+
+  awk '$1 == "key" && $2 > 1 { $2-- } 1' big > world
+  pad
+  [ "$(empty_chests out)" = 696 ]
+  [ ! -s err ]
+done
+
+# There are gold keys for half of the wings, so the closets always leave an iron key for the vault.
+# Only trying each half shows that.
+wings() {
+  awk -v wings="$1" 'BEGIN {
+    print "key " wings / 2 " Gold only in Hall\nkey " wings / 2 + 1 " Iron only in Hall"
+    print "start Hall\ngoal Hall\nroom Hall"
+    for (i = 0; i < wings + 2; i++) print "chest Urn" i
+    print "room Vault\nchest Safe\ndoor Hall to Vault spends Iron"
+    for (i = 0; i < wings; i++) {
+      print "room Wing" i "\ndoor Hall to Wing" i " spends Gold"
+      print "room Closet" i "\ndoor Wing" i " to Closet" i " spends Iron"
+    }
+  }'
+}
+
+# README.md gives this as the limit, whatever the effort.
+wings 18 > world
+pad --effort 100
+[ "$(empty_chests out)" = 0 ]
+
+wings 40 > world
+pad --effort 1000000000000
+[ "$(empty_chests out)" = 1 ]
+grep -qx "treasure: left 'Safe' empty: there were too many ways to spend the keys to try them all" err
