@@ -5,14 +5,24 @@ part of player
 // Returns some rooms that a game from here has to keep out of, if it's to miss the target. Returns
 // none if there can be no such game.
 pub fn Player.rooms_to_shun(self, case: Case, target: Target) -> Marks? {
+  proved require @is_valid(case)
+  claim if result is none {
+    every game: List<Opening> { not @skirts(case, target, game) }
+  }
+
   var shunned = Marks(case.world.rooms.size), more: List<RoomId> = [target.room]
   while not more.is_empty() {
+    invariant @must_shun(case, target, shunned)
+    invariant every room in more { @must_miss(case, target, room) }
+
     for room in more {
+      invariant @must_shun(case, target, shunned)
+
       if target.sure.has(room) or @position.rooms.has(room) { return none }
       shunned.add(room)
     }
 
-    more = rooms_leading_to(case.world, target.stock, shunned)
+    more = rooms_leading_to(case, target.stock, shunned)
     if more.is_empty() { more = @rooms_cut_off_by(case, shunned) }
   }
 
@@ -21,18 +31,28 @@ pub fn Player.rooms_to_shun(self, case: Case, target: Target) -> Marks? {
 
 // Returns the rooms from which a player would end up going on into the shunned ones. A lock doesn't
 // stop that, if there are too few others to use up its keys.
-fn rooms_leading_to(world: World, stock: [Size], shunned: Marks) -> List<RoomId> {
+fn rooms_leading_to(case: Case, stock: [Size], shunned: Marks) -> List<RoomId> {
+  claim every room in result { leads_on(case, stock, room, shunned) }
+
+  world = case.world
   var other_locks = List<Size>.filled(stock.size, 0)
-  for door in world.doors {
+  for id, door in world.doors {
+    invariant every key, count in other_locks {
+      count == range_list(0, id).count(lock => is_other_lock(world, shunned, lock, key))
+    }
+
     if door.key is some(key) and not touches(door, shunned) { other_locks[key] += 1 }
   }
 
   var rooms = List<RoomId>()
-  for door in world.doors {
+  for id, door in world.doors {
     if shunned.has(door.from) == shunned.has(door.to) { continue }
     if door.key is some(key) and other_locks[key] >= stock[key] { continue }
     outside = if shunned.has(door.to) { door.from } else { door.to }
-    if door.opens_from(outside) and door.need.is_met_by(stock) { rooms.push(outside) }
+    if door.opens_from(outside) and door.need.is_met_by(stock) {
+      proof door_leads_on(case, stock, id, outside, shunned)
+      rooms.push(outside)
+    }
   }
 
   rooms
@@ -40,8 +60,16 @@ fn rooms_leading_to(world: World, stock: [Size], shunned: Marks) -> List<RoomId>
 
 // Returns the other rooms that are then out of reach, even if no more keys are used up.
 fn Player.rooms_cut_off_by(self, case: Case, shunned: Marks) -> List<RoomId> {
+  proved require @is_valid(case)
+  claim every room in result { @position.is_cut_off(case, room, shunned) }
+
   var ahead = copy self
   ahead.follow_leads(case, :shunning(shunned))
+  if not ahead.is_hemmed_in(case.world, @position, shunned) {
+    panic("the leads have all that's still shut")
+  }
+
+  proof rest_is_cut_off(case, @position, ahead, shunned)
 
   var rooms = List<RoomId>()
   for room in 0..case.world.rooms.size {
@@ -49,6 +77,25 @@ fn Player.rooms_cut_off_by(self, case: Case, shunned: Marks) -> List<RoomId> {
   }
 
   rooms
+}
+
+// This confirms that looking ahead has gone as far as it can, since the leads aren't proved.
+fn Player.is_hemmed_in(self, world: World, from: Position, shunned: Marks) -> Bool {
+  claim if result { @bounds(world, from, shunned) }
+
+  for id, chest in world.chests {
+    if not @position.chests.has(id) and @can_reach(chest) { return false }
+  }
+
+  for id, door in world.doors {
+    invariant every earlier in 0..id { @is_done_with(world.doors[earlier], from, shunned) }
+
+    if @is_past(door) or touches(door, shunned) or not @is_facing(door) { continue }
+    key = door.key else return false
+    if from.spent[key] < @found[key] { return false }
+  }
+
+  true
 }
 
 // Plays a random game to its end, and only unlocks a shunned room when there's no other choice.
@@ -69,4 +116,8 @@ pub fn Player.play_around(edit self, case: Case, shunned: Marks, edit rng: Rng) 
   }
 }
 
-inline fn touches(door: Door, rooms: Marks) -> Bool { rooms.has(door.from) or rooms.has(door.to) }
+inline fn touches(door: Door, rooms: Marks) -> Bool {
+  claim result == borders(door, rooms)
+
+  rooms.has(door.from) or rooms.has(door.to)
+}

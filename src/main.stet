@@ -4,9 +4,9 @@ import io
 import system
 import ./atlas { Atlas }
 import ./guide { guide }
-import ./padding { pad }
+import ./padding { counts_filler, only_adds_filler, pad }
 import ./parse { parse }
-import ./placement { copies_in, is_forbidden }
+import ./placement { is_well_placed }
 import ./report
 import ./rules { has_no_trap, is_always_winnable }
 import ./shuffle { GaveUp, Shuffler }
@@ -14,7 +14,7 @@ import ./spoiler { spoiler, tells }
 import ./survey { survey }
 import ./tour { Tour }
 import ./traps { rule_out_traps }
-import ./world { World }
+import ./world { ItemId, World }
 
 // Shuffles an adventure's items so that it can always be won, and prints a spoiler guide.
 data Options {
@@ -44,26 +44,27 @@ fn read_world(file: cli.FileOrDash) -> World {
 }
 
 // All of the spec's rules, for the game that this tour plays. Any Tour's steps are legal.
-spec fn is_good_game(tour: Tour, world: World) -> Bool {
-  identical(tour.world, world)
-    and is_always_winnable(world, tour.contents)
-    and tour.contents.size == world.chests.size
-    and (every id, item in world.items { copies_in(tour.contents, id) == item.copies })
-    and (every chest, held in tour.contents {
-      if held is some(item) {
-        item < world.items.size and not is_forbidden(world, item, chest)
-      }
-    })
+// `placed` has what the search put in the chests, before any filler.
+spec fn is_good_game(tour: Tour, world: World, placed: [ItemId?]) -> Bool {
+  is_always_winnable(world, placed)
+    and is_well_placed(tour.world, tour.contents)
     and tour.is_finished()
+    and if world.filler is none {
+      tour.plays(world, placed)
+    } else {
+      counts_filler(tour.world, world) and only_adds_filler(tour.contents, world, placed)
+    }
 }
 
 fn output_for(options: Options, world: World) -> Text {
   claim if succeeds { world.has_warp or has_no_trap(world) }
   claim if succeeds and options.survey is none {
     any spoiler(number, tour) returned _ {
-      Shuffler.shuffle(_, number, _) returned _
-        and tells(result, number, tour)
-        and is_good_game(tour, world)
+      any Shuffler.shuffle(_, drawn, _) returned found {
+        drawn == number
+          and tells(result, number, tour)
+          and is_good_game(tour, world, found.placement.contents)
+      }
     }
   }
 
@@ -103,10 +104,12 @@ fn run(options: Options) {
   claim if succeeds and options.survey is none {
     any read_world(_) returned designed {
       any spoiler(number, tour) returned _ {
-        Shuffler.shuffle(_, number, _) returned _
-          and io.printed() is some(text)
-          and tells(text, number, tour)
-          and is_good_game(tour, designed)
+        any Shuffler.shuffle(_, drawn, _) returned found {
+          drawn == number
+            and io.printed() is some(text)
+            and tells(text, number, tour)
+            and is_good_game(tour, designed, found.placement.contents)
+        }
       }
     }
   }

@@ -15,6 +15,17 @@ pub type Placement {
     }
   }
 
+// Every copy of every item is in a chest that allows it, and the chests have nothing else.
+pub spec fn is_well_placed(world: World, contents: [ItemId?]) -> Bool {
+  contents.size == world.chests.size
+    and (every id, item in world.items { copies_in(contents, id) == item.copies })
+    and every chest, held in contents {
+      if held is some(item) {
+        item < world.items.size and not is_forbidden(world, item, chest)
+      }
+    }
+}
+
 pub spec fn copies_in(contents: [ItemId?], item: Int) -> Int {
   contents.count(held => held is some(id) and id == item)
 }

@@ -3,7 +3,7 @@
 //
 // It never wastes a key on a lock between two rooms that it has entered. A real player gains
 // nothing by that, so may as well leave it to the end, which is where the referee allows for it.
-part detour, proofs/player, proofs/safe_locks, proofs/choices
+part detour, proofs/player, proofs/safe_locks, proofs/choices, proofs/detour
 
 import random { Rng }
 import ./atlas { Atlas }

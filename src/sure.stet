@@ -1,14 +1,17 @@
 // Finds the rooms that every game of an accepted placement enters, however the keys are spent.
+part proofs/sure
+
 import graph { UnionFind }
 import random
 import ./atlas { Atlas }
 import ./fences { Fences }
 import ./marks { Marks }
-import ./player { Case, Player, Target }
+import ./placement { copies_in }
+import ./player { Case, Player, Target, has_found }
 import ./referee
-import ./rules { is_always_entered }
+import ./rules { Opening }
 import ./walk { Walk, Walker }
-import ./world { ItemId, RoomId, World }
+import ./world { ChestId, ItemId, RoomId, World }
 
 // Some game misses each of the other rooms that were asked about.
 pub data Findings { sure: Marks, unsettled: Set<RoomId> }
@@ -20,29 +23,33 @@ pub fn sure_rooms(
   asked: Set<RoomId>,
   max_visits: Size,
 ) -> Findings {
-  claim every room: Int {
-    if result.sure.holds(room) { is_always_entered(world, contents, room) }
-  }
+  proved require is_accepted(world, contents)
+  claim are_sure(world, contents, result.sure)
 
   atlas = Atlas(world)
   fences = Fences(world, atlas)
   hoped_prices = List<Size>.filled(world.doors.size, 0)
   case = Case { world, contents, atlas, fences, hoped_prices }
-  (stock, newcomer) = (world.every_item(), Player(case))
+  stock = world.every_item()
 
   // The nearest rooms come first, so most are settled by the one before them.
   walk = Walk(world, atlas, [world.start], Walker { carried: stock, passes_locks: true })
   var sure = rooms_to_finish(world, contents), doubtful = List<RoomId>()
   var missed = Marks(world.rooms.size), rng = random.new(0)
   for room in walk.rooms {
+    invariant are_sure(world, contents, sure)
+
     if missed.has(room) { continue }
-    shunned = newcomer.rooms_to_shun(case, Target { room, sure, stock }) else {
+    target = Target { room, sure, stock }
+    aimed = Case { ..case, target }
+    var player = Player(aimed)
+    shunned = player.rooms_to_shun(aimed, target) else {
+      proof target_is_sure(aimed, target)
       sure.add(room)
       continue
     }
 
-    var player = copy newcomer
-    player.play_around(case, shunned, edit rng)
+    player.play_around(aimed, shunned, edit rng)
     for other in walk.rooms {
       if not player.position.rooms.has(other) { missed.add(other) }
     }
@@ -56,11 +63,14 @@ pub fn sure_rooms(
   var positions_left = max_visits / (world.rooms.size + world.doors.size + world.chests.size)
   var unsettled = Set<RoomId>()
   for at, room in doubtful {
-    own_first = districts.prices_for(world, room)
+    invariant are_sure(world, contents, sure)
+
     target = Target { room, sure, stock }
+    aimed = Case { ..case, target, hoped_prices: districts.prices_for(world, room) }
     share = positions_left / (doubtful.size - at)
     var patience = share
-    if referee.upholds(Case { ..case, hoped_prices: own_first, target }, edit patience) {
+    if referee.upholds(aimed, edit patience) {
+      proof target_is_sure(aimed, target)
       sure.add(room)
     } else if patience == 0 {
       unsettled.add(room)
@@ -74,6 +84,10 @@ pub fn sure_rooms(
 
 // Returns the rooms that have the goal or an item.
 fn rooms_to_finish(world: World, contents: [ItemId?]) -> Marks {
+  proved require rules.is_always_winnable(world, contents)
+  claim are_sure(world, contents, result)
+
+  proof winners_enter(world, contents)
   var rooms = Marks(world.rooms.size)
   rooms.add(world.goal.room)
   for chest, held in contents {

@@ -19,12 +19,20 @@ pub spec fn Case.is_safe(self) -> Bool {
 
 pub spec fn Case.strands(self, game: [Opening]) -> Bool {
   target = @target else return rules.is_stranded(@world, @contents, game)
-  rules.misses(@world, @contents, game, target.room)
+  target.is_missed_by(@world, @contents, game)
+}
+
+pub spec fn Target.is_missed_by(self, world: World, contents: [ItemId?], game: [Opening]) -> Bool {
+  rules.misses(world, contents, game, @room)
     and (every room: Int {
-      if target.sure.holds(room) { rules.has_entered(@world, game, room) }
+      if @sure.holds(room) { rules.has_entered(world, game, room) }
     })
-    and target.stock.size == @world.items.size
-    and every item, copies in target.stock { copies == rules.found(@contents, game, item) }
+    and has_found(world, contents, game, @stock)
+}
+
+pub spec fn has_found(world: World, contents: [ItemId?], game: [Opening], stock: [Size]) -> Bool {
+  stock.size == world.items.size
+    and every item, copies in stock { copies == rules.found(contents, game, item) }
 }
 
 // Some stranded game could go on from here.
@@ -304,7 +312,7 @@ proof fn fewer_count(size: Int, at: Int, f: fn(Int) -> Bool, g: fn(Int) -> Bool)
 }
 
 proof fn winner_is_safe(case: Case, player: Player) {
-  require player.is_valid(case)
+  require player.is_valid(case), case.target is none
   require player.position.rooms.holds(case.world.goal.room),
     rules.is_met(case.world.goal.need, player.found)
   require every chest, held in case.contents { held is none or player.position.chests.holds(chest) }

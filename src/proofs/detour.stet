@@ -1,0 +1,152 @@
+// Why a game that misses the target has to keep out of all the shunned rooms.
+part of player
+
+// The game could go on from here, and misses the target.
+pub spec fn Player.skirts(self, case: Case, target: Target, game: [Opening]) -> Bool {
+  @position.trails(case, game) and target.is_missed_by(case.world, case.contents, game)
+}
+
+spec fn Player.must_miss(self, case: Case, target: Target, room: Int) -> Bool {
+  every game: List<Opening> {
+    if @skirts(case, target, game) { not rules.has_entered(case.world, game, room) }
+  }
+}
+
+spec fn Player.must_shun(self, case: Case, target: Target, rooms: Marks) -> Bool {
+  every game: List<Opening> {
+    if @skirts(case, target, game) { shuns(case.world, game, rooms) }
+  }
+}
+
+spec fn shuns(world: World, game: [Opening], rooms: Marks) -> Bool {
+  every room: Int {
+    if rooms.holds(room) { not rules.has_entered(world, game, room) }
+  }
+}
+
+spec fn borders(door: Door, rooms: Marks) -> Bool { rooms.holds(door.from) or rooms.holds(door.to) }
+
+spec fn is_other_lock(world: World, shunned: Marks, id: Int, key: Int) -> Bool {
+  rules.spends(world, id, key) and not borders(world.doors[id], shunned)
+}
+
+// A game that has entered this room, and found every item, can't end outside the shunned ones.
+spec fn leads_on(case: Case, stock: [Size], room: Int, shunned: Marks) -> Bool {
+  opaque
+
+  every game: List<Opening> {
+    if ends_outside(case, stock, game, shunned) { not rules.has_entered(case.world, game, room) }
+  }
+}
+
+spec fn ends_outside(case: Case, stock: [Size], game: [Opening], shunned: Marks) -> Bool {
+  rules.is_over(case.world, case.contents, game)
+    and has_found(case.world, case.contents, game, stock)
+    and shuns(case.world, game, shunned)
+}
+
+proof fn door_leads_on(case: Case, stock: [Size], id: DoorId, room: RoomId, shunned: Marks) {
+  require id < case.world.doors.size, case.world.doors[id].opens_from(room)
+  require borders(case.world.doors[id], shunned), rules.is_met(case.world.doors[id].need, stock)
+  require if case.world.doors[id].key is some(key) {
+    key < stock.size
+      and range_list(0, case.world.doors.size)
+          .count(lock => is_other_lock(case.world, shunned, lock, key))
+        < stock[key]
+  }
+
+  claim leads_on(case, stock, room, shunned)
+
+  (world, door) = (case.world, case.world.doors[id])
+  prove every game: List<Opening> {
+    if ends_outside(case, stock, game, shunned) { not rules.has_entered(world, game, room) }
+  } by {
+    prove rules.is_met(door.need, rules.bag(world, case.contents, game))
+    if door.key is some(key) {
+      prove rules.spent(world, game, key)
+        <= range_list(0, world.doors.size).count(lock => is_other_lock(world, shunned, lock, key))
+    }
+
+    prove not rules.can_open_door(world, case.contents, game, id)
+  }
+}
+
+// No stranded game from here gets to this room without entering a shunned one.
+spec fn Position.is_cut_off(self, case: Case, room: Int, shunned: Marks) -> Bool {
+  opaque
+
+  every game: List<Opening> {
+    if @trails(case, game) and shuns(case.world, game, shunned) {
+      not rules.has_entered(case.world, game, room)
+    }
+  }
+}
+
+// The player has opened all that it can outside the shunned rooms.
+spec fn Player.bounds(self, world: World, from: Position, shunned: Marks) -> Bool {
+  (every id, chest in world.chests {
+    if @reaches(chest) { @position.chests.holds(id) }
+  }) and every door in world.doors { @is_done_with(door, from, shunned) }
+}
+
+spec fn Player.is_done_with(self, door: Door, from: Position, shunned: Marks) -> Bool {
+  @position.surrounds(door)
+    or borders(door, shunned)
+    or not @faces(door)
+    or (door.key is some(key) and key < @found.size and from.spent_of(key) >= @found[key])
+}
+
+proof fn rest_is_cut_off(case: Case, from: Position, ahead: Player, shunned: Marks) {
+  require ahead.is_valid(case),
+    ahead.position.includes(from),
+    ahead.bounds(case.world, from, shunned)
+  claim every room: Int {
+    ahead.position.rooms.holds(room) or from.is_cut_off(case, room, shunned)
+  }
+
+  prove every game: List<Opening> {
+    if from.trails(case, game) and shuns(case.world, game, shunned) {
+      ahead.covers(case.world, game)
+    }
+  } by {
+    stays_in_bounds(case, from, ahead, shunned, game, game.size)
+  }
+}
+
+proof fn stays_in_bounds(
+  case: Case,
+  from: Position,
+  ahead: Player,
+  shunned: Marks,
+  game: [Opening],
+  turns: Int,
+) {
+  require ahead.is_valid(case),
+    ahead.position.includes(from),
+    ahead.bounds(case.world, from, shunned)
+  require from.trails(case, game), shuns(case.world, game, shunned), 0 <= turns <= game.size
+  decreases turns
+  claim ahead.covers(case.world, game[..turns])
+
+  if turns == 0 { return }
+  (world, last) = (case.world, turns - 1)
+  stays_in_bounds(case, from, ahead, shunned, game, last)
+  one_more_turn(game, last)
+  if game[last] is :door(id) {
+    prove rules.can_open_door(world, case.contents, game[..last], id)
+    player_has_more(case, ahead, game[..last], world.doors[id].need)
+    prove rules.has_opened_door(game, id)
+    prove not borders(world.doors[id], shunned)
+    if world.doors[id].key is some(key) {
+      prove from.leaves_a_key(case, game, last)
+      prove found_in(case.contents, from.chests, key)
+        <= found_in(case.contents, ahead.position.chests, key)
+    }
+
+    prove ahead.position.surrounds(world.doors[id])
+  }
+
+  if game[last] is :chest(id) {
+    player_has_more(case, ahead, game[..last], world.chests[id].need)
+  }
+}

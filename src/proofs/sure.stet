@@ -1,0 +1,75 @@
+// What follows about every game, once it's known that they all find every item.
+part of sure
+
+pub spec fn is_accepted(world: World, contents: [ItemId?]) -> Bool {
+  rules.is_always_winnable(world, contents)
+    and every id, item in world.items { copies_in(contents, id) == item.copies }
+}
+
+pub spec fn are_sure(world: World, contents: [ItemId?], rooms: Marks) -> Bool {
+  every room: Int {
+    if rooms.holds(room) { rules.is_always_entered(world, contents, room) }
+  }
+}
+
+pub spec fn is_stock(world: World, stock: [Size]) -> Bool {
+  stock.size == world.items.size and every id, item in world.items { stock[id] == item.copies }
+}
+
+spec fn is_played_out(world: World, contents: [ItemId?], game: [Opening]) -> Bool {
+  rules.is_legal(world, contents, game) and rules.is_over(world, contents, game)
+}
+
+proof fn winners_enter(world: World, contents: [ItemId?]) {
+  require rules.is_always_winnable(world, contents)
+  claim rules.is_always_entered(world, contents, world.goal.room)
+  claim every id, chest in world.chests {
+    if id < contents.size and contents[id] is not none {
+      rules.is_always_entered(world, contents, chest.room)
+    }
+  } by {
+    prove every game: List<Opening> {
+      if is_played_out(world, contents, game) { rules.has_entered(world, game, chest.room) }
+    } by {
+      prove rules.has_opened_chest(game, id)
+    }
+  }
+}
+
+proof fn winner_has_stock(world: World, contents: [ItemId?], stock: [Size], game: [Opening]) {
+  require is_accepted(world, contents), is_stock(world, stock), is_played_out(world, contents, game)
+  claim has_found(world, contents, game, stock)
+
+  prove not rules.is_stranded(world, contents, game)
+  prove every item in 0..stock.size {
+    rules.found(contents, game, item) == copies_in(contents, item)
+  }
+}
+
+proof fn target_is_sure(case: Case, target: Target) {
+  require is_accepted(case.world, case.contents), is_stock(case.world, target.stock)
+  require case.target is some(own) and identical(own, target)
+  require are_sure(case.world, case.contents, target.sure), case.is_safe()
+  claim rules.is_always_entered(case.world, case.contents, target.room)
+
+  prove every game: List<Opening> {
+    if rules.misses(case.world, case.contents, game, target.room) { case.strands(game) }
+  } by {
+    winner_has_stock(case.world, case.contents, target.stock, game)
+  }
+}
+
+pub proof fn sure_chest_is_opened(world: World, contents: [ItemId?], stock: [Size], id: ChestId) {
+  require is_accepted(world, contents), is_stock(world, stock), id < world.chests.size
+  require rules.is_always_entered(world, contents, world.chests[id].room)
+  require rules.is_met(world.chests[id].need, stock)
+  claim rules.is_always_opened(world, contents, id)
+
+  prove every game: List<Opening> {
+    if is_played_out(world, contents, game) { rules.has_opened_chest(game, id) }
+  } by {
+    winner_has_stock(world, contents, stock, game)
+    prove rules.is_met(world.chests[id].need, rules.bag(world, contents, game))
+    prove not rules.can_open_chest(world, contents, game, id)
+  }
+}
