@@ -12,7 +12,6 @@ pub fn Player.rooms_to_shun(self, case: Case, target: Target) -> Marks? {
 
   var shunned = Marks(case.world.rooms.size), more: List<RoomId> = [target.room]
   while not more.is_empty() {
-    invariant @must_shun(case, target, shunned)
     invariant every room in more { @must_miss(case, target, room) }
 
     for room in more {
@@ -87,9 +86,7 @@ fn Player.is_hemmed_in(self, world: World, from: Position, shunned: Marks) -> Bo
     if not @position.chests.has(id) and @can_reach(chest) { return false }
   }
 
-  for id, door in world.doors {
-    invariant every earlier in 0..id { @is_done_with(world.doors[earlier], from, shunned) }
-
+  for door in world.doors {
     if @is_past(door) or touches(door, shunned) or not @is_facing(door) { continue }
     key = door.key else return false
     if from.spent[key] < @found[key] { return false }

@@ -50,6 +50,7 @@ pub fn pad(placement: Placement, name: Str) -> Padded {
   (world, stock) = (placement.world, placement.world.every_item())
   var spares = List<ChestId>()
   for id, chest in world.chests {
+    // A player with every item can open each of these, once they're in its room.
     invariant every spare in spares {
       is_spare(world, placement.contents, spare) and is_met(world.chests[spare].need, stock)
     }
@@ -63,7 +64,10 @@ pub fn pad(placement: Placement, name: Str) -> Padded {
   rooms = sure_rooms(world, placement.contents, asked, max_visits)
   var contents = copy placement.contents
   for id in spares {
+    // Only empty chests are written to.
     invariant only_adds_filler(contents, world, placement.contents)
+
+    // So the other items keep their counts.
     invariant every item in 0..world.items.size {
       copies_in(contents, item) == copies_in(placement.contents, item)
     }

@@ -7,7 +7,7 @@ import ./atlas { Atlas }
 import ./fences { Fences }
 import ./marks { Marks }
 import ./placement { copies_in }
-import ./player { Case, Player, Target, has_found }
+import ./player { Case, Player, Target }
 import ./referee
 import ./rules { Opening }
 import ./walk { Walk, Walker }
@@ -37,8 +37,6 @@ pub fn sure_rooms(
   var sure = rooms_to_finish(world, contents), doubtful = List<RoomId>()
   var missed = Marks(world.rooms.size), rng = random.new(0)
   for room in walk.rooms {
-    invariant are_sure(world, contents, sure)
-
     if missed.has(room) { continue }
     target = Target { room, sure, stock }
     aimed = Case { ..case, target }
@@ -63,8 +61,6 @@ pub fn sure_rooms(
   var positions_left = max_visits / (world.rooms.size + world.doors.size + world.chests.size)
   var unsettled = Set<RoomId>()
   for at, room in doubtful {
-    invariant are_sure(world, contents, sure)
-
     target = Target { room, sure, stock }
     aimed = Case { ..case, target, hoped_prices: districts.prices_for(world, room) }
     share = positions_left / (doubtful.size - at)

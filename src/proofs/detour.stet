@@ -67,6 +67,7 @@ proof fn door_leads_on(case: Case, stock: [Size], id: DoorId, room: RoomId, shun
         <= range_list(0, world.doors.size).count(lock => is_other_lock(world, shunned, lock, key))
     }
 
+    // The game has all that the door takes, so it can only be over if it never got there.
     prove not rules.can_open_door(world, case.contents, game, id)
   }
 }
@@ -131,19 +132,14 @@ proof fn stays_in_bounds(
   if turns == 0 { return }
   (world, last) = (case.world, turns - 1)
   stays_in_bounds(case, from, ahead, shunned, game, last)
-  one_more_turn(game, last)
   if game[last] is :door(id) {
-    prove rules.can_open_door(world, case.contents, game[..last], id)
     player_has_more(case, ahead, game[..last], world.doors[id].need)
     prove rules.has_opened_door(game, id)
-    prove not borders(world.doors[id], shunned)
     if world.doors[id].key is some(key) {
       prove from.leaves_a_key(case, game, last)
       prove found_in(case.contents, from.chests, key)
         <= found_in(case.contents, ahead.position.chests, key)
     }
-
-    prove ahead.position.surrounds(world.doors[id])
   }
 
   if game[last] is :chest(id) {

@@ -27,22 +27,6 @@ proof fn winners_enter(world: World, contents: [ItemId?]) {
     if id < contents.size and contents[id] is not none {
       rules.is_always_entered(world, contents, chest.room)
     }
-  } by {
-    prove every game: List<Opening> {
-      if is_played_out(world, contents, game) { rules.has_entered(world, game, chest.room) }
-    } by {
-      prove rules.has_opened_chest(game, id)
-    }
-  }
-}
-
-proof fn winner_has_stock(world: World, contents: [ItemId?], stock: [Size], game: [Opening]) {
-  require is_accepted(world, contents), is_stock(world, stock), is_played_out(world, contents, game)
-  claim has_found(world, contents, game, stock)
-
-  prove not rules.is_stranded(world, contents, game)
-  prove every item in 0..stock.size {
-    rules.found(contents, game, item) == copies_in(contents, item)
   }
 }
 
@@ -54,8 +38,6 @@ proof fn target_is_sure(case: Case, target: Target) {
 
   prove every game: List<Opening> {
     if rules.misses(case.world, case.contents, game, target.room) { case.strands(game) }
-  } by {
-    winner_has_stock(case.world, case.contents, target.stock, game)
   }
 }
 
@@ -68,8 +50,6 @@ pub proof fn sure_chest_is_opened(world: World, contents: [ItemId?], stock: [Siz
   prove every game: List<Opening> {
     if is_played_out(world, contents, game) { rules.has_opened_chest(game, id) }
   } by {
-    winner_has_stock(world, contents, stock, game)
     prove rules.is_met(world.chests[id].need, rules.bag(world, contents, game))
-    prove not rules.can_open_chest(world, contents, game, id)
   }
 }
