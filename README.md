@@ -46,8 +46,9 @@ mistake in the file or the options, and 3 if the output couldn't be written.
 |-|-|
 | `item [COUNT] NAME [only in PLACE, …]` | A tool or a treasure, which is kept. A place is a room or a chest. |
 | `key [COUNT] NAME [only in PLACE, …]` | A small key, which is used up. |
+| `filler NAME` | A treasure with no count. One copy goes in each spare chest that can take it. |
 | `room NAME` | |
-| `chest NAME [needs NEED] [forbids ITEM, …]` | A chest in the last room above it. Spare chests are left empty. |
+| `chest NAME [needs NEED] [forbids ITEM, …]` | A chest in the last room above it. Without a filler, spare chests are left empty. |
 | `door ROOM to ROOM [needs NEED] [spends KEY]` | It works both ways, and stays open once a key is spent on it. |
 | `oneway ROOM to ROOM [needs NEED] [spends KEY]` | A door that's passed, and unlocked, only from the first room. A guide marks it with `(one way)`. |
 | `start ROOM` | |
@@ -83,6 +84,31 @@ With seed 1, that world's guide is:
       You can now win in Throne, using Sword
 
 A step starts from any room that's been entered. The walk or warp back to it isn't listed.
+
+## A filler for the spare chests
+
+With `filler Copper Coin` anywhere in the file, the other items go just where they would without
+it. Then a Copper Coin goes in each spare chest that can take one, which may be none. The guide takes
+them like any other item, and a survey leaves them out. It's a mistake to have a second filler, to
+give it a count or an `only in`, or to name it after `needs` or `spends`.
+
+A player has to be able to collect every item, so a spare chest stays `(empty)` if it can't be
+reached, or if some way of spending the keys shuts it off for good. So does one that `forbids` the
+filler.
+
+With several kinds of key and too few for their locks, it can be hard to tell whether a chest can be
+shut off. The search for that has a fixed limit, so that `--effort` can't change a game. If it runs
+out, the game is printed with that chest empty, the exit code is 0, and standard error has:
+
+    treasure: left 'Safe' empty: there were too many ways to spend the keys to try them all
+
+| World | Time that a filler adds |
+|-|-|
+| 5,200 rooms, 1,200 locks and 3,567 spare chests | 0.1 s |
+| The same, with a key or two too few in each dungeon | 0.4 to 0.9 s |
+| A hall with 1,200 locked rooms, and a key too few | 0.2 s |
+| Gold keys for half of N wings, each with a lock that could waste one of a vault's iron keys (test/filler.sh) | 1.7 s for **up to 18 wings**. With more, the vault is left empty after 3 s |
+| 150 random worlds of 30 to 250 rooms, with half of the doors locked and up to five kinds of key | Up to 1.2 s. Three, all of 250 rooms, reached the limit |
 
 ## Traps
 
@@ -129,6 +155,7 @@ Giving up took 4 s or less. It took 540 MB for a pit with 5,000 ways in and out.
 | mend, delay | If the first tries fail, repair one placement a kind of key at a time, and move a tool that lets a key be wasted to where it comes too late for that. |
 | rules | Say what it means that nobody is stranded, and what a trap is. |
 | referee, player, fences, marks | Confirm that for a game that's to be printed, without the masks. Its lemmas are in src/proofs/. |
+| padding, sure, detour | Put the filler in the rooms that every game enters. Counting locks settles most of those, a game that avoids a room rules it out, and the referee searches for the rest. |
 | guide, tour, atlas | Play one game in waves. |
 | survey, waves, sightings | Run many seeds, and count each item's waves and chests without writing the guides. |
 | spoiler, report, main | Read the options, and print the results. |
@@ -221,6 +248,18 @@ and print no game.
   small worlds, and with the explorer on larger ones.
 - That a seed repeats, and that more effort doesn't change its game.
   test/answers.sh has checksums of a game and some surveys.
+
+### A filler
+In the rules above, the filler is an item with as many copies as were placed. But the referee judges
+the game before it's added.
+
+- **Proved:** every other item stays where the search put it. The filler is only in chests that were
+  empty, don't forbid it, and are opened however the player spends the keys. Part of that is checked
+  as it runs: if a look ahead had stopped short, the program would panic.
+- **Only tested:** that every such chest gets a copy, within the limit above. On small worlds, that's
+  compared with a plain player who tries every order.
+- **Only tested:** that the line makes no difference to the search's placement, to a refusal or to a
+  survey, and that a world which got a game still gets one.
 
 ### A survey
 A survey calls no referee and writes no guides, so less is proved of it.
