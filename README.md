@@ -205,19 +205,27 @@ but more where there are very many sets of doors: with 18 such locks, 0.3 s beco
 
 ## What's proved, checked and tested
 
+Two parts of the program judge whether a player can be stranded. The *explorer* is the search's quick
+judge, and is only tested. The *referee* is proved, and judges a game again before it's printed.
+
+No proof below covers these:
+- **Reading the file is only tested,** so each rule is about the world as it was read. Random worlds
+  are written out, and have to be read back the same. With a stray `#`, or one of the mistyped rules
+  that "Writing a world" lists, they have to be refused.
+- **Walking back is only tested.** The rules take it that the player can return to any room that
+  they've entered, by way of the start. On small worlds, a player who's in one room at a time plays
+  every game, and is never stuck.
+- **Time and memory aren't proved.** The referee has no limit on either, whatever `--effort` is.
+
 ### Traps
-- **Proved:** no game or survey is printed for a world without `warp` that has a trap, as it was
-  read. src/rules.stet says exactly what a trap is.
+- **Proved:** no game or survey is printed for a world that has a trap and no `warp`.
+  src/rules.stet says exactly what a trap is.
 - **Only tested:** that a world with no trap is let through, and that a trap's message has the right
   door and no item too many. On small worlds, that's compared with trying every mix of items and
   locks.
-- **Only tested:** that the rules below hold for a player who really has to walk. They take it that
-  the player can return to any room that they've entered, by way of the start. On small worlds, a
-  player who's in one room at a time plays every game, and is never stuck.
 
 ### A printed game
-The claim on `run`, in src/main.stet, ties these to the text that's printed. They're about the world
-as it was read.
+The claim on `run`, in src/main.stet, ties these to the text that's printed.
 
 **Proved:**
 - Every copy of every item is in exactly one chest, and none is in a chest that's forbidden to it.
@@ -232,13 +240,10 @@ as it was read.
 and print no game.
 - However the player spends the keys, even on doors that lead nowhere new, they can reach the goal
   and every item, opening each one-way door only from its first room. src/rules.stet says exactly
-  what that means. The referee checks it, and its shortcuts are proved too, for a world of any size.
-  It takes nothing on trust from the masks or the explorer.
+  what that means. The referee checks it, and takes nothing on trust from the search.
 - The guide reaches the goal and takes every copy of every item.
 
 **Only tested:**
-- Reading the file. Random worlds are written out, and have to be read back the same. With a
-  mistyped rule or a stray `#`, they have to be refused.
 - The tools that a step names after "using". A player who has only the printed page follows it with
   just those.
 - That a game is found at all, since a program that refused every world would keep the rules above.
@@ -250,16 +255,17 @@ and print no game.
   test/answers.sh has checksums of a game and some surveys.
 
 ### A filler
-In the rules above, the filler is an item with as many copies as were placed. But the referee judges
-the game before it's added.
+The rules for a printed game cover the filler too, as an item with as many copies as were placed.
 
-- **Proved:** every other item stays where the search put it. The filler is only in chests that were
-  empty, don't forbid it, and are opened however the player spends the keys. Part of that is checked
-  as it runs: if a look ahead had stopped short, the program would panic.
-- **Only tested:** that every such chest gets a copy, within the limit above. On small worlds, that's
-  compared with a plain player who tries every order.
-- **Only tested:** that the line makes no difference to the search's placement, to a refusal or to a
-  survey, and that a world which got a game still gets one.
+- **Proved:** the filler is only in chests that the shuffle left empty, that don't forbid it, and that
+  the player can open however they spend the keys. The last rests partly on a check as it runs. If
+  that failed, the program would panic and print no game.
+- **Partly proved:** adding a filler moves no other item. It's proved that filling the spare chests
+  moves nothing. That a seed is shuffled the same way with and without the line is only tested.
+- **Only tested:** that every spare chest that can take the filler gets a copy, unless a warning says
+  otherwise. On small worlds, that's compared with trying every order of keys.
+- **Only tested:** that a world which gets a game without the line gets one with it, and that the
+  line changes no refusal or survey.
 
 ### A survey
 A survey calls no referee and writes no guides, so less is proved of it.
@@ -275,10 +281,13 @@ A survey calls no referee and writes no guides, so less is proved of it.
   guides, in sets of each width.
 
 ### The masks
-- **Proved:** the clauses that a need is compiled to ask for just what the designer wrote, given
-  that the player has a helper's hidden item just when its own clauses are met.
-- **Only tested:** the masks that are made from those clauses, the handing out of those items, the
-  merging of rooms, and the reachability test. They're compared with the plain player.
+The search rewrites each need in a simpler form, and turns that into bitmasks. A long need is split
+up, with a hidden item standing for each part.
+
+- **Proved:** the simpler form asks for just what the designer wrote, provided that the player holds
+  each hidden item exactly when its part is met.
+- **Only tested:** handing out the hidden items, making the masks, merging rooms, and the
+  reachability test. They're compared with the plain player.
 - **Only tested:** that the search's shortcuts change nothing. src/plain.tests has a plain search,
   which makes each test afresh and without masks. For sets of each width, the program has to give
   the same placement or refusal, after as many tests.
