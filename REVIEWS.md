@@ -76,3 +76,82 @@ filler.
   deep, and worlds on each side of 64, 128, 512 and 1,536 doors or chests.
 - Some 40 odd or mistyped lines, huge counts, CR LF, an empty file, a folder, a world given twice, the
   program's own output as a world, a full disk, and the extreme seeds and efforts.
+
+## 2027-01-07, a second review, at 705072e
+
+This one looked where the first didn't: at worlds built round a known answer, at hard and large worlds
+that are refused, and at the figures and messages. It found two bugs, and the second is slight. I saw
+no panic and no wrong game. The code hasn't changed, so the bugs above are still open.
+
+### Bug 3: a castle of 21 rooms, with no keys at all, is refused
+Each level opens off the castle, and takes some Stars and one tool. Any item may be in any chest.
+
+    awk -v n=20 -v step=7 'BEGIN {
+      print "item " 7 * n " Star\nroom Castle\nstart Castle\ngoal Level" n "\ndoor Castle to Level1"
+      for (i = 1; i <= n; i++) {
+        print "item Tool" i "\nroom Level" i
+        for (j = 1; j <= 8; j++) print "chest Box" i "x" j
+        if (i < n) print "door Castle to Level" i + 1 " needs " step * i " Star and Tool" i
+      }
+    }' > tmp/castle.world
+    tmp/main tmp/castle.world --seed 1
+
+**Right:** a game. Seven Stars and its own tool in each level will do, and nobody can be stranded
+without keys or one-way doors. The program itself solves two stricter forms of this world, for seeds 1
+to 100, in 0.05 s or less each: one with each `item ToolN only in LevelN`, and one with each door
+leading from the level before instead of from the castle. The owner has already called it a fault when
+"a small world that works is refused", and asked that README.md give the limits. All of its limits on
+finding a game are about keys, so a designer would take this world to be impossible.
+
+**Seen:** exit 1, with "found no safe placement in 1,000,119 reachability tests. No reachable chest was
+left for 'Star'". With `--effort 100000000` it's still refused, after 81 s.
+
+| Levels, `n` | 12 | 13 | 14 | 15 | 20 | 25 |
+|-|-|-|-|-|-|-|
+| Seeds refused, of 1 to 100, with `step=7` | 2 | 12 | 46 | 72 | 100 | |
+| With `step=5`, so that two Stars in seven are spare | | | | 1 | 65 | 94 |
+
+One refused seed ends a survey, so even the twelve levels can't be surveyed past seed 29. Ten of 3,000
+random keyless worlds of 120 to 250 rooms, each built round a working placement, had such a refusal in
+seeds 1 to 8.
+
+### Bug 4: a seed can go on for over a hundred times its `--effort`
+Each floor of a tower has one key and two doors to the next, as the island's abbey has for its nave.
+The Gold key at the top can be wasted, so it's right to refuse the world.
+
+    awk -v n=5000 'BEGIN {
+      print "start Floor0\ngoal Roof\nroom Roof\nroom Nook\nroom Floor0\nchest Mat\nkey Gold"
+      for (i = 1; i <= n; i++) {
+        print "key Key" i " only in Box" i "\nchest Box" i "\nroom Floor" i
+        for (j = 1; j <= 2; j++) print "door Floor" i - 1 " to Floor" i " spends Key" i
+      }
+      print "door Floor" n " to Nook spends Gold\ndoor Floor" n " to Roof spends Gold"
+    }' | tmp/main - --seed 1 --effort 100000
+
+**Right:** a refusal after about 100,000 tests, as README.md and `--help` say.
+
+**Seen:** a refusal after 12,582,578 tests and 36 s, just as at the default effort. With
+`--effort 10000`, 500 floors take 131,809 tests, and 250 take 36,969. Few designers would have so many
+kinds of key, and at 100 floors it stays near the limit.
+
+### A gap for the owner to decide
+- **A name can't have a right-to-left or left-to-right mark** (U+200F, U+200E or U+061C), which pasted
+  Hebrew or Arabic often has. The line is refused for "a control character" that the designer can't
+  see, though NOTES.md says that a name may have invisible characters.
+
+### What else I tried, and found right
+- Twenty forms of the dungeon in which a tool can waste a key, such as with several tools or copies,
+  one shared key, or dungeons in a row. Five or twelve of each got a game for seeds 1 to 40.
+- 2,700 worlds of up to 80 rooms that were built round a safe placement. The three that were refused
+  had many locks for one key, which README.md warns of. Also 400 worlds of 500 to 2,500 rooms, for
+  panics and time. The slowest took 21 s.
+- 3,000 worlds with keys, of up to 200 dungeons, surveyed on one core and on four with the same
+  output. For the 2,306 that were accepted, I compared each figure with the seeds run one at a time,
+  and checked that an effort just at or below what a seed needs gives its game or none.
+- 40,000 small worlds with one-way doors, against trying every mix of items and locks. Each of the
+  29,439 trap messages named a door at which the way back is lost. None listed an item too many,
+  leaving aside rooms with twin `oneway` lines, which a message doesn't tell apart.
+- Worlds of up to 732 rooms with one kind of key throughout, keys to spare or too few, or their doors
+  written as a `oneway` each way, and a fast-travel hub with 30 stops.
+- A world reached through links, a pipe or a name that isn't UTF-8, closed input and output, and names
+  in other scripts.
