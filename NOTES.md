@@ -1,13 +1,7 @@
 # Notes
 
 ## Open questions about the spec
-- Which spare chests "can take" the filler? Rules 1 and 3 are taken to cover it, so a chest stays
-  `(empty)` if it forbids the filler, can't be reached, or can be shut off by some order of keys.
-- What if that can't be settled? It can take longer than anyone would wait. Refusing the world would
-  break rule 9, and going by `--effort` would break rule 5. So after a fixed amount of work the
-  chest stays empty, and a line on standard error says so.
-- Should the message for a line that isn't understood list `filler` among the words expected? It
-  doesn't, since a file with no `filler` line has to give the same output as before.
+None.
 
 ## Rules that must always hold
 1. However I spend my small keys, I can still reach the goal and collect every item, without going
@@ -32,10 +26,15 @@
 - Items, rooms and chests share one set of names, which are case-sensitive. A line may use a name
   that's declared further down.
 - Any kind of space separates words, such as a no-break space. A name may have invisible characters,
-  but it's a mistake to have one in a count or a reserved word, or by itself. So is a line break
-  other than LF or CR LF, even in a comment. Invisible characters don't hide a mistyped rule.
+  but it's a mistake to have one in a count or a reserved word, or by itself. So is a mark that sets
+  the direction of text, even in a name, and a line break other than LF or CR LF, even in a comment.
+  Invisible characters don't hide a mistyped rule.
 - A key can't be part of a need, since a player may have spent it. A need can't ask for more copies
   than the world has, or nest parentheses 200 deep.
+- Rules 1 and 3 cover the filler, so a spare chest stays `(empty)` if it forbids the filler, can't
+  be reached, or can be shut off by some order of keys.
+- If that isn't settled after a fixed amount of work, whatever `--effort` is, the chest stays empty
+  and a line on standard error says so. That may happen with as few as twenty of README.md's wings.
 - A chest may forbid the filler by name. A door can't spend it, and even a count of 1 is a mistake.
 - A player may waste a key on any lock that they can stand at with its need met, even if they've
   already been on both sides. For a `oneway`, that's only in its first room. The guide never does.

@@ -55,6 +55,8 @@ mistake in the file or the options, and 3 if the output couldn't be written.
 | `goal ROOM [needs NEED]` | |
 | `warp` | The player can return to the start at any time, and keeps every item and opened lock. |
 
+Square brackets in that table mark the optional parts of a line, and aren't typed.
+
 A need joins items with `and`, `or` and parentheses, as in `3 Star Shard and (Bow or Fire Rod)`.
 `and` binds more tightly. Names may have spaces, but can't begin with a number or include the
 lower-case words `and`, `or`, `to`, `needs`, `spends`, `forbids`, `only` or `in`.

@@ -109,7 +109,7 @@ fn Reader.read_statement(edit self, edit line: Line) {
     if @has_warp { fail line.mistake("there's already a warp") }
     @has_warp = true
   } else {
-    fail line.expected("item, key, room, chest, door, oneway, start, goal or warp")
+    fail line.expected("item, key, filler, room, chest, door, oneway, start, goal or warp")
   }
 }
 

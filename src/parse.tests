@@ -42,12 +42,15 @@ test "a file from Windows reads the same" {
 }
 
 table BadLine | text: Str                       | message: Str {
-  statement   | "gate A to B"                   | "expected item, key, room, chest, door, oneway, start, goal or warp, but found 'gate'"
+  statement   | "gate A to B"                   | "expected item, key, filler, room, chest, door, oneway, start, goal or warp, but found 'gate'"
   taken       | "room Rod"                      | "the name 'Rod' is already taken"
   no_name     | "room"                          | "expected a name at the end of the line"
   number_name | "room 7"                        | "expected a name, but found '7'"
   reserved    | "room Way to Go"                | "expected the end of the line, but found 'to'"
   control     | "room \u{1b}[2J"                | "there's a control character in this line"
+  rightward   | "room Old\u{200e}Mill"          | "there's a control character in this line"
+  leftward    | "room Old\u{200f}Mill"          | "there's a control character in this line"
+  arabic_mark | "room Old\u{61c}Mill"           | "there's a control character in this line"
   old_mac     | "room C\rroom D"                | "a line has to end with LF or CR LF"
   hidden      | "item \u{200b}3 Gem"            | "there's an invisible character in this line"
   grouped     | "chest C need (Rod or Rod)"     | "'need' looks like a mistyped rule: write 'needs' for a rule on a chest, a door or the goal, or else change the name"
@@ -65,6 +68,7 @@ table BadLine | text: Str                       | message: Str {
   warp_room   | "warp A"                        | "expected the end of the line, but found 'A'"
   counted     | "filler 1 Gem"                  | "a filler can't have a count"
   confined    | "filler Gem only in A"          | "a filler can't have an 'only in'"
+  filer       | "filer Gem"                     | "expected item, key, filler, room, chest, door, oneway, start, goal or warp, but found 'filer'"
   nameless    | "filler"                        | "expected a name at the end of the line"
   namesake    | "filler Rod"                    | "the name 'Rod' is already taken"
   two_goals   | "goal A"                        | "there's already a goal"
