@@ -446,3 +446,14 @@ pub fn wasteful_dungeons(edit rng: Rng, count: Size) -> Text {
   hearts = count - if rng.chance(0.5) { 0 } else { rng.below(count) }
   text + "item {hearts} Heart\n"
 }
+
+// Each floor has a key of its own and two doors to the next. The last key can always be wasted.
+pub fn tower(floors: Size) -> Text {
+  var text = "start Floor0\ngoal Roof\nroom Roof\nroom Nook\nroom Floor0\nchest Mat\nkey Gold\n"
+  for i in 1..=floors {
+    text.add("key Key{i} only in Box{i}\nchest Box{i}\nroom Floor{i}\n")
+    text.add("door Floor{i - 1} to Floor{i} spends Key{i}\n".repeat(2))
+  }
+
+  text + "door Floor{floors} to Nook spends Gold\ndoor Floor{floors} to Roof spends Gold\n"
+}

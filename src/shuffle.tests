@@ -284,3 +284,8 @@ test "more effort doesn't change a game that was mended" (seed: u64) {
     expect hurried.placement.contents == shuffled.placement.contents
   }
 }
+
+test "a tower of 500 floors is refused within twice the effort" {
+  world = parse(samples.tower(500))
+  expect contents_for(world, 1, effort: 10_000) fails GaveUp { sweeps: 10_000..=20_000, .. }
+}
