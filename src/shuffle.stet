@@ -139,6 +139,10 @@ pub fn Search.new<D: Bits, C: Bits>(plan: Plan<D, C>) -> Search<D, C> {
 pub fn Search.shuffle(edit self, seed: u64, effort: Int) -> Shuffled {
   claim if succeeds { is_complete(result.placement, old @plan.world) }
 
+  // A seed stops within twice its effort, whether or not it gets a game.
+  claim if succeeds { result.sweeps <= max(2 * effort, 20_000) }
+  claim if fails GaveUp(outcome) { outcome.sweeps <= max(2 * effort, 20_000) }
+
   // The placement is the one that the explorer accepted.
   claim if succeeds {
     last Explorer<D, C>.explore(_, game, _) returned :winnable
