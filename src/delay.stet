@@ -2,6 +2,7 @@
 import random { Rng }
 import ./bits { Bits }
 import ./chart { Loot, Tolls }
+import ./meter { Meter }
 import ./plan { Plan }
 import ./reach { Reach }
 import ./world { ChestId, ItemId }
@@ -17,8 +18,6 @@ pub type Delayer<D: Bits, C: Bits> {
   spent: D,  // These are the locks that took those keys.
   hoped_tolls: Tolls<D>,
   stranded_tolls: Tolls<D>,  // These allow that game, and keep the key's other locks shut.
-  pub readonly tests: Int = 0,
-  pub readonly visits: Int = 0,
 }
 
 pub fn Delayer.new<D: Bits, C: Bits>(
@@ -50,7 +49,9 @@ pub fn Delayer.new<D: Bits, C: Bits>(
 // The player has to fetch the items in the `fetched` chests, and is handed the rest. With just the
 // pinned ones, it finds a tool that the way to the locks asks for, and a move that holds wherever
 // the loose items go. With more, it may find a tool that only leads to such a one.
-pub fn Delayer.find_move(edit self, fetched: C, edit rng: Rng) -> Move? {
+pub fn Delayer.find_move(self, fetched: C, edit rng: Rng, edit meter: Meter) -> Move? {
+  claim meter.limit == old meter.limit
+
   var suspects = List<ChestId>(), staying = List<ChestId>()
   for chest, held in @contents {
     item = held else continue
@@ -62,12 +63,12 @@ pub fn Delayer.find_move(edit self, fetched: C, edit rng: Rng) -> Move? {
   rng.shuffle(edit suspects)
   loop {
     // The last of those that it takes is to blame. If that can't move, the next is among the rest.
-    suspects.truncate(@count_needed(suspects, staying, fetched))
+    suspects.truncate(@count_needed(suspects, staying, fetched, edit meter))
     from = try suspects.pop()
     others = every_chest.filter(chest => chest != from)
-    usable = @tester(others, @pinned, @hoped_tolls).reach.spots()
-    early = @tester(others, fetched, @stranded_tolls).reach.spots()
-    (@tests, @visits) = (@tests + 2, @visits + 2 * @contents.size)
+    usable = @tester(others, @pinned, @hoped_tolls, edit meter).reach.spots()
+    early = @tester(others, fetched, @stranded_tolls, edit meter).reach.spots()
+    meter.count_visits(2 * @contents.size)
     late = usable.without(early).without(@pinned).within(@plan.allowed[@item_in(from)])
     if not late.is_empty() {
       return Move { from, to: late.member_at(rng.below(late.count())) }
@@ -78,27 +79,46 @@ pub fn Delayer.find_move(edit self, fetched: C, edit rng: Rng) -> Move? {
 }
 
 // Says how many of the suspects, from the first on, it takes to spend the keys as that game did.
-fn Delayer.count_needed(edit self, suspects: [ChestId], staying: [ChestId], fetched: C) -> Size {
-  var tester = @tester(staying, fetched, @stranded_tolls), count: Size = 0
+fn Delayer.count_needed(
+  self,
+  suspects: [ChestId],
+  staying: [ChestId],
+  fetched: C,
+  edit meter: Meter,
+) -> Size {
+  var tester = @tester(staying, fetched, @stranded_tolls, edit meter), count: Size = 0
   while not @spent.without(tester.reach.opened).is_empty() {
-    @supply(edit tester, suspects[count..=count], fetched, @stranded_tolls)
+    @supply(edit tester, suspects[count..=count], fetched, @stranded_tolls, edit meter)
     count += 1
   }
 
-  (@tests, @visits) = (@tests + 1 + count, @visits + @contents.size)
+  meter.count_visits(@contents.size)
   count
 }
 
 // A player in a world that has only some of its items.
 type Tester<D: Bits, C: Bits> { reach: Reach<D, C>, loot: Loot<C> }
 
-fn Delayer.tester(self, chests: [ChestId], fetched: C, tolls: Tolls<D>) -> Tester<D, C> {
+fn Delayer.tester(
+  self,
+  chests: [ChestId],
+  fetched: C,
+  tolls: Tolls<D>,
+  edit meter: Meter,
+) -> Tester<D, C> {
   var tester = Tester { reach: Reach(@plan.chart), loot: Loot<C>(@plan.chart.layout) }
-  @supply(edit tester, chests, fetched, tolls)
+  @supply(edit tester, chests, fetched, tolls, edit meter)
   tester
 }
 
-fn Delayer.supply(self, edit tester: Tester<D, C>, chests: [ChestId], fetched: C, tolls: Tolls<D>) {
+fn Delayer.supply(
+  self,
+  edit tester: Tester<D, C>,
+  chests: [ChestId],
+  fetched: C,
+  tolls: Tolls<D>,
+  edit meter: Meter,
+) {
   for chest in chests {
     if fetched.has(chest) {
       tester.loot.put(@item_in(chest), chest)
@@ -107,6 +127,7 @@ fn Delayer.supply(self, edit tester: Tester<D, C>, chests: [ChestId], fetched: C
     }
   }
 
+  meter.count_test()
   tester.reach.spread(@plan.chart, tolls, tester.loot)
 }
 

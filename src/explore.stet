@@ -9,6 +9,7 @@ import random { Rng }
 import ./bits { Bits }
 import ./chart { Chart, Loot, Tolls }
 import ./layout { LockId, Role }
+import ./meter { Meter }
 import ./outlook { Outlook }
 import ./reach { Reach }
 import ./seen { Seen }
@@ -83,7 +84,6 @@ pub type Explorer<D: Bits, C: Bits> {
 
   // Each is what a won game `entered`. Any game that gets into all those areas can do the same.
   shortcuts: List<D> = [],
-  pub readonly tests: Int = 0,  // This counts the reachability tests for the latest verdict.
 }
 
 pub fn Explorer.new<D: Bits, C: Bits>(
@@ -124,12 +124,21 @@ pub fn Explorer.new<D: Bits, C: Bits>(
 
 // Unless it's winnable, this leaves the explorer at a standstill: where the stranded game ended, or
 // where the first choice had to be made.
-pub simd fn Explorer.explore(edit self, game: Game<C>, max_tests: Int) -> Verdict {
+pub simd fn Explorer.explore(
+  edit self,
+  game: Game<C>,
+  max_tests: Int,
+  edit meter: Meter,
+) -> Verdict {
+  claim meter.limit == old meter.limit
+
+  tests_before = meter.tests
+  meter.count_test()
   @seen.clear()
   @played.clear()
   @outlook.clear()
   @shortcuts.clear()
-  (@depth, @tests) = (0, 1)
+  @depth = 0
   @turns[0].reach.set_to(@start)
   @turns[0].reach.spread(@chart, @safe_tolls, game.loot)
   var is_won = @is_won(game)
@@ -137,28 +146,35 @@ pub simd fn Explorer.explore(edit self, game: Game<C>, max_tests: Int) -> Verdic
     @turns[@depth].untried.clear()
     if not is_won and @new_moves() is some(moves) {
       if moves.is_empty() { return :stranded }
-      worth_trying = @moves_worth_trying(moves, game)
+      worth_trying = @moves_worth_trying(moves, game, edit meter)
       @turns[@depth].untried = worth_trying
     }
 
     lock = @next_branch() else return :winnable
-    if @tests >= max_tests {
+    if meter.tests - tests_before >= max_tests {
       // Going back to the first choice counts as a test.
-      (@depth, @tests) = (0, @tests + 1)
+      meter.count_test()
+      @depth = 0
       return :undecided
     }
 
+    meter.count_test()
     is_won = @take_turn(lock, game)
   }
 }
 
 // Plays one random game. If that's stranded, this leaves the explorer where it ended.
-pub fn Explorer.strands_by_chance(edit self, game: Game<C>, edit rng: Rng) -> Bool {
+pub fn Explorer.strands_by_chance(
+  edit self,
+  game: Game<C>,
+  edit rng: Rng,
+  edit meter: Meter,
+) -> Bool {
   @seen.clear()
-  (@depth, @tests) = (0, 0)
+  @depth = 0
   @turns[0].reach.set_to(@start)
   loop {
-    @tests += 1
+    meter.count_test()
     @turns[0].reach.spread(@chart, @safe_tolls, game.loot)
     if @is_won(game) { return false }
     moves = @new_moves() else panic("each move spends a key, so no position comes twice")
@@ -223,7 +239,6 @@ inline fn Explorer.next_branch(edit self) -> LockId? {
 
 // Returns whether that wins the game, in which case the turn may be left unfinished.
 inline fn Explorer.take_turn(edit self, lock: LockId, game: Game<C>) -> Bool {
-  @tests += 1
   @depth += 1
   if @depth == @turns.size { @turns.push(@turns[0]) }
   @turns[@depth].follow(@turns[@depth - 1], @chart, lock)
@@ -253,7 +268,7 @@ inline fn Turn.follow(edit self, before: Turn<D, C>, chart: Chart<D, C>, lock: L
 // the player has a key of some kind, and that nothing they do with other keys can bring them to a
 // further lock of that kind. Then every game from here opens one of the locks that they're facing
 // now, and would end the same if it did so first. So just those need trying.
-inline fn Explorer.moves_worth_trying(edit self, moves: D, game: Game<C>) -> D {
+inline fn Explorer.moves_worth_trying(edit self, moves: D, game: Game<C>, edit meter: Meter) -> D {
   var candidates = copy moves
   loop {
     // Choices that lead nowhere yet would each have to be tried with all those that do.
@@ -262,6 +277,7 @@ inline fn Explorer.moves_worth_trying(edit self, moves: D, game: Game<C>) -> D {
 
     locks = @chart.locks_of(@chart.layout.locks[lock].kind)
     if moves.without(locks).is_empty() { return copy moves }
+    meter.count_test()
     if not @could_face_more(locks, game) { return moves.within(locks) }
     candidates = candidates.without(locks)
   }
@@ -269,7 +285,6 @@ inline fn Explorer.moves_worth_trying(edit self, moves: D, game: Game<C>) -> D {
 
 // Says whether other keys, if they were never used up, would lead to any more of these locks.
 inline fn Explorer.could_face_more(edit self, locks: D, game: Game<C>) -> Bool {
-  @tests += 1
   now = @turns[@depth].reach
   var further = locks.without(now.gates())
   now.facing().within(locks).each(lock => further.remove_mask(@locks_behind[lock]))

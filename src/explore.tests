@@ -28,6 +28,17 @@ fn Explorer.finding(
   hoped_prices: [Size],
   max_tests: Int,
 ) -> Finding {
+  var meter = Meter(max_tests)
+  @metered_finding(contents, hoped_prices, max_tests, edit meter)
+}
+
+fn Explorer.metered_finding(
+  edit self,
+  contents: [ItemId?],
+  hoped_prices: [Size],
+  max_tests: Int,
+  edit meter: Meter,
+) -> Finding {
   var loot = Loot<C>(@chart.layout)
   var filled = @chart.no_spots()
   for chest, held in contents {
@@ -36,7 +47,7 @@ fn Explorer.finding(
     if @chart.layout.roles[item] is :opens_ways { loot.put(item, chest) }
   }
 
-  verdict = @explore(Game { loot, filled, hoped_prices }, max_tests)
+  verdict = @explore(Game { loot, filled, hoped_prices }, max_tests, edit meter)
   if verdict is :winnable { return :winnable }
   Standstill { opened, blocking } = @standstill()
   found = if hoped_prices.is_empty() { 0 } else { @keys_found(0) }
@@ -185,18 +196,19 @@ fn expect_right_verdicts<D: Bits, C: Bits>(
       samples.random_prices(edit rng, world)
     }
 
-    verdict = explorer.finding(contents, prices, 2000)
+    var meter = Meter(2000)
+    verdict = explorer.metered_finding(contents, prices, 2000, edit meter)
     if verdict is :undecided(_) {
       tally.undecided += 1
       continue
     }
 
     expect (verdict is :winnable) == is_safe(contents, prices)
-    if explorer.tests > 1 {
+    if meter.tests > 1 {
       if verdict is :winnable { tally.winnable += 1 } else { tally.stranded += 1 }
     }
 
-    hurried = explorer.finding(contents, prices, rng.between(1, explorer.tests))
+    hurried = explorer.finding(contents, prices, rng.between(1, meter.tests))
     expect hurried == verdict or hurried is :undecided(_)
     if verdict is :winnable { last_safe = contents }
   }

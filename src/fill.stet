@@ -7,6 +7,7 @@ import random { Rng }
 import ./bits { Bits }
 import ./chart { Chart, Loot, Tolls }
 import ./ladder { Ladder }
+import ./meter { Meter }
 import ./placement { Placement }
 import ./reach { Reach }
 import ./world { ChestId, ItemId, World }
@@ -43,9 +44,7 @@ pub type Filler<D: Bits, C: Bits> {
   pinned: C,                   // The items in these chests can't be moved.
   tolls: Tolls<D>,
   ladder: Ladder<D, C>,
-  furthest: C,                   // A player with every item gets to these spots.
-  pub readonly tests: Int = 0,   // This counts the reachability tests of the latest fill.
-  pub readonly visits: Int = 0,  // This counts the full chests that it looked through.
+  furthest: C,  // A player with every item gets to these spots.
 }
 
 pub fn Filler.new<D: Bits, C: Bits>(
@@ -146,9 +145,10 @@ pub simd fn Filler.fill(
   order: [ItemId],
   edit rng: Rng,
   max_evictions: Int,
+  edit meter: Meter,
 ) {
   from constants
-  claim identical(placement.world, (old placement).world)
+  claim identical(placement.world, (old placement).world), meter.limit == old meter.limit
   claim if succeeds {
     every item, left in placement.unplaced {
       left == (old placement).unplaced[item] - order.count(id => id == item)
@@ -162,7 +162,6 @@ pub simd fn Filler.fill(
 
   // A run of treasures all go by the same test.
   var evictions = Evictions { chest_count: placement.contents.size }, is_tested = false
-  (@tests, @visits) = (0, 0)
   for at, first in order {
     invariant identical(placement.world, (old placement).world)
     invariant every id, left in placement.unplaced {
@@ -179,7 +178,7 @@ pub simd fn Filler.fill(
             + Int(homeless == id)
       }
 
-      @tests += Int(not (is_tested and roles[item] is :treasure))
+      if not (is_tested and roles[item] is :treasure) { meter.count_test() }
       is_tested = roles[item] is :treasure
 
       reached = @reached_without(item)
@@ -192,7 +191,7 @@ pub simd fn Filler.fill(
       } else {
         if evictions.count >= max_evictions { fail DeadEnd { item } }
         usable = reached.within(@allowed[item]).without(@pinned)
-        @visits += usable.count()
+        meter.count_visits(usable.count())
         chest = evictions.choose(usable, edit rng) else fail DeadEnd { item }
         homeless = @evict(edit placement, chest)
         is_tested = false

@@ -14,7 +14,8 @@ fn filled(world: World, edit rng: Rng) -> List<ItemId?> {
   _ = filler.set_prices(List.filled(chart.layout.locks.size, 1))
   for id, item in world.items { order.grow_by(item.copies, id) }
   rng.shuffle(edit order)
-  filler.fill(edit placement, order, edit rng, 100_000)
+  var meter = Meter(1_000_000)
+  filler.fill(edit placement, order, edit rng, 100_000, edit meter)
   expect placement.unplaced.all(copies => copies == 0)
   placement.contents
 }

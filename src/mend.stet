@@ -46,43 +46,39 @@ fn Search.mend_for_a_while(
   edit self,
   edit mending: Mending<D>,
   edit attempt: Attempt,
-  effort: Int,
 ) -> Shuffled? {
-  claim identical(@plan.world, (old self).plan.world)
-  claim if result is some(shuffled) {
+  claim identical(@plan.world, (old self).plan.world), @meter.limit == old @meter.limit
+  claim if succeeds and result is some(shuffled) {
     identical(shuffled.placement.world, @plan.world)
+      and shuffled.sweeps == @meter.tests
       and every left in shuffled.placement.unplaced { left == 0 }
   }
 
-  claim if result is some(shuffled) {
-    last Explorer<D, C>.explore(_, game, _) returned :winnable
+  claim if succeeds and result is some(shuffled) {
+    last Explorer<D, C>.explore(_, game, _, _) returned :winnable
       and game.shows(shuffled.placement.contents, @plan.chart.layout.roles)
   }
 
-  while mending.credit > 0 and not @has_spent(effort) {
-    work_before = @work()
-    if @mend(edit mending, edit attempt, effort) is some(shuffled) { return shuffled }
-    mending.credit -= @work() - work_before
+  while mending.credit > 0 and not @meter.is_spent() {
+    work_before = @meter.work()
+    if @mend(edit mending, edit attempt) is some(shuffled) { return shuffled }
+    mending.credit -= @meter.work() - work_before
   }
 
   none
 }
 
 // Makes one repair, and judges the result. It shares the attempts' patience.
-fn Search.mend(
-  edit self,
-  edit mending: Mending<D>,
-  edit attempt: Attempt,
-  effort: Int,
-) -> Shuffled? {
-  claim identical(@plan.world, (old self).plan.world)
-  claim if result is some(shuffled) {
+fn Search.mend(edit self, edit mending: Mending<D>, edit attempt: Attempt) -> Shuffled? {
+  claim identical(@plan.world, (old self).plan.world), @meter.limit == old @meter.limit
+  claim if succeeds and result is some(shuffled) {
     identical(shuffled.placement.world, @plan.world)
+      and shuffled.sweeps == @meter.tests
       and every left in shuffled.placement.unplaced { left == 0 }
   }
 
-  claim if result is some(shuffled) {
-    last Explorer<D, C>.explore(_, game, _) returned :winnable
+  claim if succeeds and result is some(shuffled) {
+    last Explorer<D, C>.explore(_, game, _, _) returned :winnable
       and game.shows(shuffled.placement.contents, @plan.chart.layout.roles)
   }
 
@@ -94,7 +90,7 @@ fn Search.mend(
   evictions = if kind is none { attempt.patience } else { @least_patience() }
   if not @complete(draft, edit placement, evictions) {
     @back_off(edit mending, kind)
-    @add_patience(edit attempt, 0, effort)
+    @add_patience(edit attempt, 0)
     return none
   }
 
@@ -105,13 +101,13 @@ fn Search.mend(
   }
 
   if verdict is :winnable {
-    return Shuffled { placement, prices: draft.prices, sweeps: @tests }
+    return Shuffled { placement, prices: draft.prices, sweeps: @meter.tests }
   }
 
   mending.draft = Draft { ..draft, contents: placement.contents }
   mending.standstill = if verdict is :stranded { @explorer.standstill() } else { none }
   mending.dead_ends_in_a_row = 0
-  @add_patience(edit attempt, if verdict is :undecided { attempt.patience } else { 0 }, effort)
+  @add_patience(edit attempt, if verdict is :undecided { attempt.patience } else { 0 })
   none
 }
 
@@ -143,21 +139,20 @@ fn Search.repair(edit self, edit draft: Draft, mending: Mending<D>) -> Size? {
 fn Search.find_delay(edit self, mending: Mending<D>, opened: D, kind: Size) -> Move? {
   draft = mending.draft
   pinned = @chests_where(chest => draft.pins[chest] == kind)
-  var delayer = Delayer(@plan, draft.contents, pinned, draft.prices, opened, kind)
-  var move = delayer.find_move(fetched: pinned, edit @rng)
+  delayer = Delayer(@plan, draft.contents, pinned, draft.prices, opened, kind)
+  var move = delayer.find_move(fetched: pinned, edit @rng, edit @meter)
   if move is none and mending.dead_ends_in_a_row >= dead_ends_before_fetching {
-    move = delayer.find_move(fetched: @chests_where(_ => true), edit @rng)
+    move = delayer.find_move(fetched: @chests_where(_ => true), edit @rng, edit @meter)
   }
 
-  (@tests, @visits) = (@tests + delayer.tests, @visits + delayer.visits)
   move
 }
 
 // Fills an empty placement as the draft says, and finds chests for the items that it leaves out or
 // out of reach. Returns false at a dead end.
 fn Search.complete(edit self, draft: Draft, edit placement: Placement, evictions: Int) -> Bool {
-  claim identical(placement.world, (old placement).world)
-  claim if result {
+  claim identical(placement.world, (old placement).world), @meter.limit == old @meter.limit
+  claim if succeeds and result {
     every left in placement.unplaced { left == 0 }
   }
 
@@ -172,9 +167,8 @@ fn Search.complete(edit self, draft: Draft, edit placement: Placement, evictions
 fn Search.strands_by_chance(edit self, prices: [Size]) -> Bool {
   game = Game { loot: @filler.loot, filled: @filler.filled, hoped_prices: prices }
   for _ in 0..random_games {
-    is_stranded = @explorer.strands_by_chance(game, edit @rng)
-    (@tests, @visits) = (@tests + @explorer.tests, @visits + @plan.world.chests.size)
-    if is_stranded { return true }
+    @meter.count_visits(@plan.world.chests.size)
+    if @explorer.strands_by_chance(game, edit @rng, edit @meter) { return true }
   }
 
   false

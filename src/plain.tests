@@ -23,9 +23,11 @@ pub type Search {
   place_counts: List<Size> = [],
   rng: Rng = random.new(0),
   sweeps: Int = 0,
+  most_sweeps: Int = 0,
+  seed: u64 = 0,
   visits: Int = 0,
   patience: Int = 0,
-  setback: Setback = :too_few_keys,
+  setback: Setback = :unfinished,
 }
 
 pub fn Search.new(world: World) -> Search {
@@ -66,8 +68,9 @@ fn Search.places_for(self, item: ItemId, copies: Size, prices: Prices) -> Size {
   @usable_chests(item, @reach(prices, in_hand, @no_contents())).size
 }
 
-pub fn Search.shuffle(edit self, seed: u64, effort: Int) -> Shuffled {
-  (@rng, @sweeps, @visits, @setback) = (random.new(seed), 0, 0, :too_few_keys)
+pub fn Search.shuffle(edit self, seed: u64, effort: Int, least_limit: Size) -> Shuffled {
+  (@rng, @sweeps, @visits, @setback) = (random.new(seed), 0, 0, :unfinished)
+  (@seed, @most_sweeps) = (seed, max(2 * effort, least_limit))
   @patience = @least_patience()
   var attempts = 0, mending: Mending? = none, credit = 0
   loop {
@@ -123,9 +126,13 @@ fn Search.try_once(edit self, is_careful: Bool, patience: Int, effort: Int) -> L
       if not is_reached { contents[chest] = none }
     }
 
-    if not @sweep(prices, @unplaced(contents), contents).progress.is_at_goal(@world) { return none }
+    if not @sweep(prices, @unplaced(contents), contents).progress.is_at_goal(@world) {
+      if @setback is :unfinished { @setback = :too_few_keys }
+      return none
+    }
+
     if @fill(edit contents, prices, is_careful, patience, pinned: []) is some(homeless) {
-      if @setback is :too_few_keys { @setback = :no_chest_left(homeless) }
+      if @setback is :unfinished | :too_few_keys { @setback = :no_chest_left(homeless) }
       return none
     }
 
@@ -308,7 +315,7 @@ fn Search.play_at_random(edit self, contents: [ItemId?]) -> Verdict? {
 
 fn Search.prices_for_one_game(edit self) -> Prices {
   var prices = copy @safe, opened = List<DoorId>()
-  @sweeps += 1
+  @count_sweep()
   loop {
     reach = @equipped(@priced(lock => if opened.has(lock) { 0 } else { none }))
     choices = reach.shut.filter(lock => @has_key_for(lock, reach))
@@ -440,8 +447,16 @@ fn Search.moves_worth_trying(
 
 // A reachability test that counts toward the effort.
 fn Search.sweep(edit self, prices: Prices, in_hand: [Size], contents: [ItemId?]) -> Reach {
-  @sweeps += 1
+  @count_sweep()
   @reach(prices, in_hand, contents)
+}
+
+fn Search.count_sweep(edit self) {
+  if @sweeps == @most_sweeps {
+    fail GaveUp { seed: @seed, sweeps: @sweeps, setback: @setback }
+  }
+
+  @sweeps += 1
 }
 
 fn Search.equipped(self, prices: Prices) -> Reach {

@@ -76,6 +76,7 @@ fn item_list(world: World, carried: [Size]) -> Text {
 
 pub fn gave_up(world: World, outcome: GaveUp) -> Text {
   reason = match outcome.setback {
+    :unfinished => "The effort ran out during the first try"
     :too_few_keys => "The keys ran out before the goal"
     :no_chest_left(item) => "No reachable chest was left for '{world.items[item].name}'"
     :too_many_games => "There were too many ways to spend the keys to try them all"

@@ -14,6 +14,7 @@ import ./delay { Delayer, Move }
 import ./explore { Explorer, Game, Standstill, Verdict }
 import ./fill { DeadEnd, Filler }
 import ./layout { Layout }
+import ./meter { Meter, OutOfTests, usual_least_limit }
 import ./placement { Placement, copies_in }
 import ./plan { Flaw, Haste, Plan }
 import ./prices { prices_for_one_game }
@@ -29,11 +30,9 @@ const hopeful_repairs = 16
 const attempts_before_mending = 8
 const work_before_mending = 100_000
 
-// In a large world, a test takes about as long as visiting this many chests or locks one by one.
-const visits_per_test = 128
-
 // Why an attempt failed.
 pub type Setback<Doors = List<DoorId>> =
+  | unfinished  // The tests ran out before any had.
   | too_few_keys
   | no_chest_left(ItemId)
   | stranded(opened: Doors, blocking: Doors)
@@ -72,6 +71,8 @@ pub fn Shuffler.new(world: World) -> Shuffler {
 pub fn Shuffler.shuffle(self, seed: u64, effort: Int) -> Shuffled {
   claim if succeeds { is_complete(result.placement, @world()) }
   claim if succeeds { is_always_winnable(@world(), result.placement.contents) }
+  claim if succeeds { result.sweeps <= max(2 * effort, 20_000) }
+  claim if fails GaveUp(outcome) { outcome.sweeps <= max(2 * effort, 20_000) }
 
   shuffled = match self {
     :small(plan) => shuffle_once(plan, seed, effort)
@@ -110,20 +111,13 @@ fn shuffle_once<D: Bits, C: Bits>(plan: Plan<D, C>, seed: u64, effort: Int) -> S
 }
 
 // It can be used for one seed after another, which saves making its lists again.
-//
-// `tests` counts the reachability tests, or sweeps, that the method asks for. One that's answered
-// from an earlier one counts too, so a shortcut never changes which game a seed gives.
-//
-// `visits` counts the chests and locks that it goes through between tests. In a large world that
-// can't work, those can take nearly all the time.
 pub type Search<D: Bits, C: Bits> {
   plan: read Plan<D, C>,
   filler: Filler<D, C>,
   explorer: Explorer<D, C>,
   rng: Rng = random.new(0),
-  tests: Int = 0,
-  visits: Int = 0,
-  setback: Setback<D> = :too_few_keys,
+  meter: Meter = Meter(0),
+  setback: Setback<D> = :unfinished,
 }
 
 pub fn Search.new<D: Bits, C: Bits>(plan: Plan<D, C>) -> Search<D, C> {
@@ -134,61 +128,64 @@ pub fn Search.new<D: Bits, C: Bits>(plan: Plan<D, C>) -> Search<D, C> {
   }
 }
 
-// Once it has spent its effort, it starts no further attempt or repair. More effort can find a
-// placement where less gave up, but never a different one.
-pub fn Search.shuffle(edit self, seed: u64, effort: Int) -> Shuffled {
+// Once it has spent its effort, it starts no further attempt or repair, and the meter cuts off one
+// that goes on too long. More effort can find a placement where less gave up, but never a different
+// one.
+pub fn Search.shuffle(
+  edit self,
+  seed: u64,
+  effort: Int,
+  least_limit: Size = usual_least_limit,
+) -> Shuffled {
   claim if succeeds { is_complete(result.placement, old @plan.world) }
 
   // A seed stops within twice its effort, whether or not it gets a game.
-  claim if succeeds { result.sweeps <= max(2 * effort, 20_000) }
-  claim if fails GaveUp(outcome) { outcome.sweeps <= max(2 * effort, 20_000) }
+  claim if succeeds { result.sweeps <= max(2 * effort, least_limit) }
+  claim if fails GaveUp(outcome) { outcome.sweeps <= max(2 * effort, least_limit) }
 
   // The placement is the one that the explorer accepted.
   claim if succeeds {
-    last Explorer<D, C>.explore(_, game, _) returned :winnable
+    last Explorer<D, C>.explore(_, game, _, _) returned :winnable
       and game.shows(result.placement.contents, @plan.chart.layout.roles)
   }
 
-  (@rng, @tests, @visits, @setback) = (random.new(seed), 0, 0, :too_few_keys)
+  (@rng, @meter, @setback) = (random.new(seed), Meter(effort, least_limit), :unfinished)
   var attempt = Attempt { number: 1, patience: @least_patience() }, mending: Mending<D>? = none
   loop {
-    work_before = @work()
-    if @try_once(attempt, effort) is some(shuffled) { return shuffled }
+    invariant @meter.limit <= max(2 * effort, least_limit)
+
+    work_before = @meter.work()
+    tried = @try_once(attempt) catch OutOfTests(_) { break }
+    if tried is some(shuffled) { return shuffled }
     more = if @setback is :too_many_games { attempt.patience } else { @least_patience() }
-    @add_patience(edit attempt, more, effort)
+    @add_patience(edit attempt, more)
 
     if mending is none and @should_mend(attempt) { mending = @start_mending() }
     if edit mending is some(under_way) {
-      under_way.credit += @work() - work_before
-      if @mend_for_a_while(edit under_way, edit attempt, effort) is some(shuffled) {
-        return shuffled
-      }
+      under_way.credit += @meter.work() - work_before
+      mended = @mend_for_a_while(edit under_way, edit attempt) catch OutOfTests(_) { break }
+      if mended is some(shuffled) { return shuffled }
     }
 
-    if @has_spent(effort) {
-      fail GaveUp { seed, sweeps: @tests, setback: @setback_by_doors() }
-    }
-
+    if @meter.is_spent() { break }
     attempt.number += 1
   }
+
+  fail GaveUp { seed, sweeps: @meter.tests, setback: @setback_by_doors() }
 }
 
 fn Search.should_mend(self, attempt: Attempt) -> Bool {
   not @plan.chart.layout.keys.is_empty()
-    and (attempt.number >= attempts_before_mending or @work() >= work_before_mending)
+    and (attempt.number >= attempts_before_mending or @meter.work() >= work_before_mending)
 }
 
 // Only what would use up the effort anyway is cut off, so more effort never gives another game.
-fn Search.add_patience(self, edit attempt: Attempt, more: Int, effort: Int) {
-  effort_left = max(@least_patience(), effort - @tests)
+fn Search.add_patience(self, edit attempt: Attempt, more: Int) {
+  effort_left = max(@least_patience(), @meter.effort_left())
   attempt.patience += min(more, effort_left - attempt.patience)
 }
 
 fn Search.least_patience(self) -> Int { 256 + @plan.world.chests.size }
-
-fn Search.work(self) -> Int { @tests + @visits / visits_per_test }
-
-fn Search.has_spent(self, effort: Int) -> Bool { max(@tests, @visits / visits_per_test) >= effort }
 
 // `patience` is how many evictions a fill may make, and how many sweeps the explorer may. It grows,
 // so that one unlucky attempt can't use up the effort, and a world that needs more gets it in the
@@ -200,32 +197,37 @@ type Attempt { number: Int, patience: Int }
 // starts with the items that have the fewest places, and raises a price no more than it has to.
 fn Attempt.is_careful(self) -> Bool { @number % 2 == 0 }
 
-fn Search.try_once(edit self, attempt: Attempt, effort: Int) -> Shuffled? {
-  claim identical(@plan.world, (old self).plan.world)
-  claim if result is some(shuffled) {
+fn Search.try_once(edit self, attempt: Attempt) -> Shuffled? {
+  claim identical(@plan.world, (old self).plan.world), @meter.limit == old @meter.limit
+  claim if succeeds and result is some(shuffled) {
     identical(shuffled.placement.world, @plan.world)
+      and shuffled.sweeps == @meter.tests
       and every left in shuffled.placement.unplaced { left == 0 }
   }
 
-  claim if result is some(shuffled) {
-    last Explorer<D, C>.explore(_, game, _) returned :winnable
+  claim if succeeds and result is some(shuffled) {
+    last Explorer<D, C>.explore(_, game, _, _) returned :winnable
       and game.shows(shuffled.placement.contents, @plan.chart.layout.roles)
   }
 
   var placement = Placement(@plan.world), prices = @first_prices(attempt), repairs = 0
   @filler.clear()
-  @tests += 1  // This is for the first prices.
+  @meter.count_test()  // This is for the first prices.
   loop {
-    if not @set_prices(prices) { return none }
+    if not @set_prices(prices) {
+      if @setback is :unfinished { @setback = :too_few_keys }
+      return none
+    }
+
     @filler.lift_unreachable(edit placement)
     @fill(edit placement, attempt.is_careful(), attempt.patience) catch DeadEnd(dead_end) {
       // If a standstill led to this, it tells the designer more.
-      if @setback is :too_few_keys { @setback = :no_chest_left(dead_end.item) }
+      if @setback is :unfinished | :too_few_keys { @setback = :no_chest_left(dead_end.item) }
       return none
     }
 
     verdict = @judge(placement, prices, attempt.patience)
-    if verdict is :winnable { return Shuffled { placement, prices, sweeps: @tests } }
+    if verdict is :winnable { return Shuffled { placement, prices, sweeps: @meter.tests } }
 
     standstill = @explorer.standstill()
     @setback = if verdict is :stranded {
@@ -234,7 +236,7 @@ fn Search.try_once(edit self, attempt: Attempt, effort: Int) -> Shuffled? {
       :too_many_games
     }
 
-    if @has_spent(effort) { return none }
+    if @meter.is_spent() { return none }
     @raise_prices(edit prices, standstill.blocking, attempt)
     repairs += 1
     if repairs == hopeful_repairs and not attempt.is_careful() {
@@ -244,36 +246,26 @@ fn Search.try_once(edit self, attempt: Attempt, effort: Int) -> Shuffled? {
 }
 
 inline fn Search.set_prices(edit self, prices: [Size]) -> Bool {
-  @tests += 2  // These are for the goal, and for the items that are out of reach.
-  @visits += @plan.world.chests.size + prices.size
+  @meter.count_test()  // This is for the goal.
+  @meter.count_test()  // This is for the items that are out of reach.
+  @meter.count_visits(@plan.world.chests.size + prices.size)
   @filler.set_prices(prices)
 }
 
 inline fn Search.fill(edit self, edit placement: Placement, is_careful: Bool, patience: Int) {
   order = @placing_order(placement, is_careful)
-  @filler.fill(edit placement, order, edit @rng, patience) catch dead_end {
-    @count_fill()
-    fail dead_end
-  }
-
-  @count_fill()
+  @filler.fill(edit placement, order, edit @rng, patience, edit @meter)
 }
 
 // The filler has to have just filled this placement.
 inline fn Search.judge(edit self, placement: Placement, prices: [Size], patience: Int) -> Verdict {
   game = Game { loot: @filler.loot, filled: @filler.filled, hoped_prices: prices }
-  verdict = @explorer.explore(game, patience)
-  @tests += @explorer.tests
+  verdict = @explorer.explore(game, patience, edit @meter)
   if verdict is :winnable and not game.shows(placement.contents, @plan.chart.layout.roles) {
     panic("the filler's masks follow its placement")
   }
 
   verdict
-}
-
-inline fn Search.count_fill(edit self) {
-  @tests += @filler.tests
-  @visits += @filler.visits
 }
 
 // Each kind of key that starts below its safe prices brings some repairs. So a hasty attempt is
@@ -369,6 +361,7 @@ fn Search.raise_prices(self, edit prices: [Size], blocking: D, attempt: Attempt)
 
 fn Search.setback_by_doors(self) -> Setback {
   match @setback {
+    :unfinished => :unfinished
     :too_few_keys => :too_few_keys
     :no_chest_left(item) => :no_chest_left(item)
     :stranded(opened, blocking) => :stranded(@doors_of(opened), @doors_of(blocking))

@@ -118,36 +118,47 @@ test "more effort doesn't change a seed's game" (seed: u64) {
 
 type Ending = refused(Flaw) | gave_up(GaveUp) | shuffled(List<ItemId?>, sweeps: Int)
 
-fn plain_endings(world: World, seeds: [u64], effort: Int) -> List<Ending> {
+fn plain_endings(world: World, seeds: [u64], effort: Int, least_limit: Size) -> List<Ending> {
   var search = plain.Search(world) catch flaw { return [:refused(flaw)] }
   seeds.map(seed => {
-    shuffled = search.shuffle(seed, effort) catch outcome { return Ending.gave_up(outcome) }
+    shuffled = search.shuffle(seed, effort, least_limit) catch outcome {
+      return Ending.gave_up(outcome)
+    }
+
     Ending.shuffled(shuffled.contents, shuffled.sweeps)
   })
 }
 
 // One search does all the seeds, as in a survey.
-fn endings<D: Bits, C: Bits>(world: World, seeds: [u64], effort: Int) -> List<Ending> {
+fn endings<D: Bits, C: Bits>(
+  world: World,
+  seeds: [u64],
+  effort: Int,
+  least_limit: Size,
+) -> List<Ending> {
   _ = Shuffler(world) catch flaw { return [:refused(flaw)] }
   plan = Plan<D, C>(world, Layout(world))
   var search = Search(plan)
   seeds.map(seed => {
-    shuffled = search.shuffle(seed, effort) catch outcome { return Ending.gave_up(outcome) }
+    shuffled = search.shuffle(seed, effort, least_limit) catch outcome {
+      return Ending.gave_up(outcome)
+    }
+
     Ending.shuffled(shuffled.placement.contents, shuffled.sweeps)
   })
 }
 
 // Tries each kind of set that has room for the world.
-fn expect_plain_endings(world: World, seeds: [u64], effort: Int) {
-  expected = plain_endings(world, seeds, effort)
-  expect endings<Wide, Wide>(world, seeds, effort) == expected
+fn expect_plain_endings(world: World, seeds: [u64], effort: Int, least_limit: Size = 20_000) {
+  expected = plain_endings(world, seeds, effort, least_limit)
+  expect endings<Wide, Wide>(world, seeds, effort, least_limit) == expected
   shuffler = Shuffler(world) catch _ { return }
   if shuffler is :huge(_) { return }
-  expect endings<Bits512, Bits1536>(world, seeds, effort) == expected
+  expect endings<Bits512, Bits1536>(world, seeds, effort, least_limit) == expected
   if shuffler is :large(_) { return }
-  expect endings<Bits128, Bits512>(world, seeds, effort) == expected
+  expect endings<Bits128, Bits512>(world, seeds, effort, least_limit) == expected
   if shuffler is :medium(_) { return }
-  expect endings<Bits64, Bits64>(world, seeds, effort) == expected
+  expect endings<Bits64, Bits64>(world, seeds, effort, least_limit) == expected
 }
 
 test "a world that just fills a kind of set is solved, and so is one a room longer" {
@@ -209,7 +220,8 @@ test "a world with many chests spends its effort between tests, as in the plain 
   )
   world = parse(text + mistake)
   expect_plain_endings(world, [1, 2], 2000)
-  expect endings<Wide, Wide>(world, [1], 2000) is [:gave_up(outcome)] and outcome.sweeps < 2000
+  expect endings<Wide, Wide>(world, [1], 2000, 20_000) is [:gave_up(outcome)]
+    and outcome.sweeps < 2000
 }
 
 // The referee approves each game.
@@ -288,4 +300,24 @@ test "more effort doesn't change a game that was mended" (seed: u64) {
 test "a tower of 500 floors is refused within twice the effort" {
   world = parse(samples.tower(500))
   expect contents_for(world, 1, effort: 10_000) fails GaveUp { sweeps: 10_000..=20_000, .. }
+}
+
+test "a search that's cut off ends as the plain one does, and can go on to another seed" {
+  set_time_limit(120s)
+  var rng = random.new(each(0..2))
+  for _ in 0..100 {
+    world = samples.random_world(edit rng, samples.small)
+    expect_plain_endings(world, [rng.next(), rng.next()], rng.between(1, 20), least_limit: 0)
+  }
+
+  expect_plain_endings(parse(samples.tower(12)), [1, 2], rng.between(1, 600), least_limit: 0)
+}
+
+test "a seed that may be cut off gets its usual game or none" (seed: u64) {
+  var rng = random.new(seed)
+  world = samples.random_world(edit rng, samples.small)
+  hurried = endings<Wide, Wide>(world, [seed], rng.between(1, 30), least_limit: 0)
+  if hurried is [:shuffled(..)] {
+    expect endings<Wide, Wide>(world, [seed], Int.max_value(), least_limit: 0) == hurried
+  }
 }

@@ -1,0 +1,36 @@
+#!/bin/sh
+# Checks that the built program, $PROGRAM, stops within twice its effort, however long one try is.
+set -eu
+
+expect_to_stop() {
+  code=0
+  (ulimit -t 20; exec "$PROGRAM" world --seed 1 --effort "$1") > out 2> err || code=$?
+  tests=$(sed -n 's/.*found no safe placement in \([0-9,]*\) .*/\1/p' err | tr -d ,)
+  [ "$code" = 1 ] && [ "$tests" -le $((2 * $1)) ] && grep -qF "$2" err && return
+  echo "at an effort of $1, it exited with $code: $(cat err)"
+  exit 1
+}
+
+tower() {
+  awk -v floors="$1" 'BEGIN {
+    print "start Floor0\ngoal Roof\nroom Roof\nroom Nook\nroom Floor0\nchest Mat\nkey Gold"
+    for (i = 1; i <= floors; i++) {
+      print "key Key" i " only in Box" i "\nchest Box" i "\nroom Floor" i
+      for (j = 1; j <= 2; j++) print "door Floor" i - 1 " to Floor" i " spends Key" i
+    }
+    print "door Floor" floors " to Nook spends Gold\ndoor Floor" floors " to Roof spends Gold"
+  }'
+}
+
+tower 500 > world
+expect_to_stop 10000 "has no key for 'Floor500 to Roof'"
+tower 1500 > world
+expect_to_stop 100000 "has no key for 'Floor1500 to Roof'"
+
+# Placing each Star takes a test.
+awk 'BEGIN {
+  print "item 30000 Star\nstart Hall\ngoal Hall needs 30000 Star\nroom Hall"
+  for (i = 0; i < 30000; i++) print "chest Box" i
+}' > world
+expect_to_stop 10000 'The effort ran out during the first try'
+"$PROGRAM" world --seed 1 --effort 20000 > out
