@@ -110,3 +110,10 @@ test "it has no more positions to try than the search had tests" {
 
   expect with_choices > 50
 }
+
+test "it doesn't go through caves whose shortcuts made the explorer pass them by" {
+  world = parse(samples.caves(5, has_shortcuts: true))
+  shuffler = Shuffler(world)
+  shuffled = shuffler.shuffle(1, 100)
+  expect positions_tried(world, shuffled.placement.contents, shuffled.prices) == 1
+}

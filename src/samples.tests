@@ -457,3 +457,20 @@ pub fn tower(floors: Size) -> Text {
 
   text + "door Floor{floors} to Nook spends Gold\ndoor Floor{floors} to Roof spends Gold\n"
 }
+
+// Each cave has two keys of its own and four empty nooks, and may have a shortcut that's locked
+// too. There's one placement, and only the Gold key matters.
+pub fn caves(count: Size, has_shortcuts: Bool) -> Text {
+  var text = "key Gold only in Hall\nitem Hook only in Throne\nstart Hall\ngoal Throne\n"
+  text.add("room Hall\nchest Urn\nroom Yard\nroom Throne\nchest Hoard\ndoor Hall to Yard\n")
+  for i in 1..=count {
+    text.add("key 2 Key{i} only in Cave{i}\nroom Cave{i}\nchest Box{i}\nchest Pot{i}\n")
+    text.add("door Hall to Cave{i}\n")
+    if has_shortcuts { text.add("door Cave{i} to Yard needs Hook spends Key{i}\n") }
+    for j in 1..=4 {
+      text.add("room Nook{i}x{j}\ndoor Cave{i} to Nook{i}x{j} spends Key{i}\n")
+    }
+  }
+
+  text + "door Hall to Throne spends Gold\ndoor Yard to Throne spends Gold\n"
+}
