@@ -111,6 +111,20 @@ test "it has no more positions to try than the search had tests" {
   expect with_choices > 50
 }
 
+test "nor has it more positions than the search had tests where harmless choices could multiply" {
+  set_time_limit(120s)
+  var rng = random.new(each(0..2)), accepted = 0
+  for _ in 0..200 {
+    world = parse(samples.optional_caves(edit rng, rng.between(2, 6), has_tunnels: rng.chance(0.5)))
+    shuffler = Shuffler(world)
+    shuffled = shuffler.shuffle(rng.next(), 2000) catch _ { continue }
+    expect positions_tried(world, shuffled.placement.contents, shuffled.prices) <= shuffled.sweeps
+    accepted += 1
+  }
+
+  expect accepted > 100
+}
+
 test "it doesn't go through caves whose shortcuts made the explorer pass them by" {
   world = parse(samples.caves(5, has_shortcuts: true))
   shuffler = Shuffler(world)

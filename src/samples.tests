@@ -474,3 +474,60 @@ pub fn caves(count: Size, has_shortcuts: Bool) -> Text {
 
   text + "door Hall to Throne spends Gold\ndoor Yard to Throne spends Gold\n"
 }
+
+// Each of these gets the player from the hall to the throne, however the keys are spent.
+const ways_to_the_throne: List<List<Text>> = [
+  ["Hall to Throne spends Gold", "Yard to Throne spends Gold"],
+  [
+    "Hall to Porch spends Gold",
+    "Yard to Porch spends Gold",
+    "Porch to Throne spends Iron",
+    "Porch to Throne spends Iron",
+  ],
+  [
+    "Hall to Throne spends Gold",
+    "Yard to Throne spends Iron",
+    "Throne to Porch spends Gold",
+    "Throne to Porch spends Iron",
+  ],
+]
+
+// Caves of many designs, each with more empty nooks than keys. The keys and the doors are in any
+// order. With tunnels, a cave's key may also get the player to the throne.
+pub fn optional_caves(edit rng: Rng, count: Size, has_tunnels: Bool) -> Text {
+  var text = "start Hall\ngoal Throne\nitem Hook only in Throne\nitem Lamp only in Hall\n"
+  text.add("room Hall\nchest Urn\nchest Jar\nchest Mat\nroom Yard\nroom Porch\n")
+  text.add("room Throne\nchest Hoard\ndoor Hall to Yard\n")
+  way = rng.choice(ways_to_the_throne) else panic("there are some")
+  var lines = way.map(door => "door {door}") + ["key Gold only in Hall", "key Iron only in Hall"]
+  shortcut_chance = [0.0, 0.5, 1.0][rng.below(3)]
+  for i in 0..count {
+    text.add("room Cave{i}\n")
+    lines.push("door Hall to Cave{i}{if rng.chance(0.3) { " needs Lamp" } else { "" }}")
+    var locks = List<Text>()
+    for key in ["Key{i}", "Peg{i}"][..1 + Int(rng.chance(0.3))] {
+      copies = rng.between(1, 2)
+      lines.push("key {copies} {key} only in Cave{i}")
+      for j in 0..copies { text.add("chest {key}Box{j}\n") }
+      locks.grow_by(copies + rng.between(1, 2), key)
+    }
+
+    rng.shuffle(edit locks)
+    for j, key in locks {
+      from = if j > 0 and rng.chance(0.3) { "Nook{i}x{rng.below(j)}" } else { "Cave{i}" }
+      lines.push("door {from} to Nook{i}x{j} spends {key}")
+      text.add("room Nook{i}x{j}\n")
+      if rng.chance(0.3) { text.add("chest Shelf{i}x{j}\n") }
+    }
+
+    exit = if rng.chance(0.8) { "Yard" } else { "Throne" }
+    if rng.chance(shortcut_chance) {
+      lines.push("door Cave{i} to {exit} needs Hook spends Key{i}")
+    }
+
+    if has_tunnels and rng.chance(0.5) { lines.push("door Cave{i} to Throne spends Key{i}") }
+  }
+
+  rng.shuffle(edit lines)
+  text + lines.join("\n")
+}
