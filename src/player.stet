@@ -217,12 +217,22 @@ pub fn Player.choices(self, case: Case) -> List<DoorId>? {
 
 // Returns the locks of one kind that a game could go on by, if those are all that need trying. They
 // aren't if other keys could lead to more of them.
+//
+// One between two rooms that the player has entered does no harm. But the explorer passes over such
+// a kind, so in judging its placement this does too, or it could have far more games to play.
 pub fn Player.choices_for(self, case: Case, key: ItemId) -> List<DoorId>? {
   proved require @is_valid(case)
   claim if result is some(locks) { @has_risk_in(case, locks) }
 
   var ahead = copy self
   ahead.follow_leads(case, :looking_ahead(key))
+  if case.target is none
+      and case.world.doors.any(
+        door => door.key == key and ahead.is_facing(door) and not @is_facing(door)
+      ) {
+    return none
+  }
+
   @choices_by(case, Preview { player: ahead, only: key })
 }
 
