@@ -344,6 +344,33 @@ test "dungeons in which an early tool wastes the key get their one safe game" wi
   })
 }
 
+// Returns the page for the only placement of twelve `samples.caves`.
+fn caves_page() -> Text {
+  var placed = "  Hall\n    Urn    Gold\n  Throne\n    Hoard  Hook\n"
+  var walks = "    Go from Hall to Yard\n", finds = "    Take Gold from Urn in Hall\n"
+  var unlocked = "    Spend Gold to go from Hall to Throne\n"
+  for i in 1..=12 {
+    placed.add("  Cave{i}\n")
+    walks.add("    Go from Hall to Cave{i}\n")
+    for (chest, nook) in [("Box{i}", 1), ("Pot{i}", 2)] {
+      placed.add("    {chest.pad_end(7)}Key{i}\n")
+      finds.add("    Take Key{i} from {chest} in Cave{i}\n")
+      unlocked.add("    Spend Key{i} to go from Cave{i} to Nook{i}x{nook}\n")
+    }
+  }
+
+  ending = "    Take Hook from Hoard in Throne\n    You can now win in Throne\n"
+  guide = "  Wave 1\n{walks}{finds}  Wave 2\n{unlocked}{ending}"
+  "Seed 1\n\nPlacement\n{placed}\nSpoiler guide\n{guide}"
+}
+
+test "twelve optional caves get their one game, with or without shortcuts" with scenarios {
+  world = samples.caves(12, has_shortcuts: each(true, false))
+  with_tool(() => {
+    expect run_command("- --seed 1", input: world) == CommandResult { stdout: caves_page() }
+  })
+}
+
 test "a ledge can't be climbed" with scenarios {
   world = """
     item Rope
