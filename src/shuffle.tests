@@ -321,3 +321,10 @@ test "a seed that may be cut off gets its usual game or none" (seed: u64) {
     expect endings<Wide, Wide>(world, [seed], Int.max_value(), least_limit: 0) == hurried
   }
 }
+
+test "optional caves get a game from a few tests each, in any order of the lines" (seed: u64) {
+  var rng = random.new(seed)
+  count = rng.between(1, 24)
+  world = parse(samples.optional_caves(edit rng, count, has_tunnels: false))
+  expect contents_for(world, seed, effort: 1000 * count) succeeds
+}
