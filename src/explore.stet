@@ -268,19 +268,37 @@ inline fn Turn.follow(edit self, before: Turn<D, C>, chart: Chart<D, C>, lock: L
 // the player has a key of some kind, and that nothing they do with other keys can bring them to a
 // further lock of that kind. Then every game from here opens one of the locks that they're facing
 // now, and would end the same if it did so first. So just those need trying.
+//
+// They'd still multiply if each dungeon could end in several ways. So the kinds of key that lead to
+// nothing are left until later, which is often never.
 inline fn Explorer.moves_worth_trying(edit self, moves: D, game: Game<C>, edit meter: Meter) -> D {
-  var candidates = copy moves
+  var candidates = copy moves, pressing = copy moves
   loop {
     // Choices that lead nowhere yet would each have to be tried with all those that do.
     promising = candidates.first_where(lock => game.hoped_prices[lock] <= @keys_found(lock))
-    lock = promising else (candidates.first_where(_ => true) else return copy moves)
+    lock = promising else (candidates.first_where(_ => true) else return pressing)
 
     locks = @chart.locks_of(@chart.layout.locks[lock].kind)
-    if moves.without(locks).is_empty() { return copy moves }
+    if pressing.without(locks).is_empty() { return pressing }
+
+    // Seeing where a kind leads, and what leads to it, count as one test.
     meter.count_test()
+    if @idle_locks(locks, game) is some(idle) {
+      if pressing.without(idle).is_empty() { return pressing }
+      (pressing, candidates) = (pressing.without(idle), candidates.without(idle))
+      continue
+    }
+
     if not @could_face_more(locks, game) { return moves.within(locks) }
     candidates = candidates.without(locks)
   }
+}
+
+// A kind that this game has begun on isn't left, since its games may yet come to one position.
+inline fn Explorer.idle_locks(edit self, locks: D, game: Game<C>) -> D? {
+  turn = @turns[@depth]
+  if not turn.chosen.within(locks).is_empty() { return none }
+  @outlook.idle_locks(locks, turn.reach, game.filled)
 }
 
 // Says whether other keys, if they were never used up, would lead to any more of these locks.

@@ -62,3 +62,21 @@ simd fn Outlook.look_ahead(edit self, shut: D, now: Reach<D, C>, loot: Loot<C>) 
   @base.spread(@chart, @one_key_tolls, loot)
   shut.within(@base.gates())
 }
+
+// Returns these locks, which are all of one kind, and those of each other kind that they lead to.
+// Returns none if between them they could get the player to another item or the goal.
+pub simd fn Outlook.idle_locks(edit self, locks: D, now: Reach<D, C>, filled: C) -> D? {
+  (goal, wanted) = (@chart.layout.goal, filled.without(now.spots()))
+  var idle = copy locks
+  @further.set_to(now)
+  loop {
+    @further.pay_for(idle)
+    @further.roam(@chart)
+    if not @further.spots().within(wanted).is_empty() { return none }
+    if @further.near_spots.has(goal) != now.near_spots.has(goal) { return none }
+
+    others = @further.gates().without(now.gates()).within(@chart.locks).without(idle)
+    lock = others.last() else return idle
+    idle.add_mask(@chart.locks_by_kind[@chart.layout.locks[lock].kind])
+  }
+}

@@ -402,7 +402,7 @@ fn Search.explore(edit self, contents: [ItemId?], hoped: Prices, max_sweeps: Int
         and seen.add((reach.progress.rooms, reach.progress.chests, spent)) {
       moves = reach.shut.filter(lock => @has_key_for(lock, reach))
       if moves.is_empty() { return :stranded(reach) }
-      for lock in @moves_worth_trying(moves, reach, contents, hoped) {
+      for lock in @moves_worth_trying(moves, choices, reach, contents, hoped) {
         branches.push((choices + [lock]).sorted())
       }
     }
@@ -423,6 +423,7 @@ fn Search.play(edit self, contents: [ItemId?], choices: [DoorId]) -> Reach {
 fn Search.moves_worth_trying(
   edit self,
   moves: [DoorId],
+  choices: [DoorId],
   now: Reach,
   contents: [ItemId?],
   hoped: Prices,
@@ -430,19 +431,45 @@ fn Search.moves_worth_trying(
   promising_first =
     moves.sorted_by(lock => not is_paid(hoped[lock], now.progress.found[@key_of(lock)]))
   keys = Set.of(promising_first.map(lock => @key_of(lock)))
-  if keys.size == 1 { return copy moves }
-
+  var pressing = copy moves
   for key in keys {
+    if not pressing.any(lock => @key_of(lock) == key) { continue }
+    if pressing.all(lock => @key_of(lock) == key) { break }
+    @count_sweep()
+    if not choices.any(lock => @key_of(lock) == key)
+        and @idle_keys(key, now, contents) is some(idle) {
+      if pressing.all(lock => idle.has(@key_of(lock))) { break }
+      pressing.retain(lock => not idle.has(@key_of(lock)))
+      continue
+    }
+
     prices = @priced(lock => {
       if now.opened.has(lock) { 0 } else if @key_of(lock) == key { none } else { 1 }
     })
 
     facing_now = moves.filter(lock => @key_of(lock) == key)
-    facing_later = @sweep(prices, @no_items(), contents).shut.filter(lock => @key_of(lock) == key)
+    facing_later = @reach(prices, @no_items(), contents).shut.filter(lock => @key_of(lock) == key)
     if facing_later == facing_now { return facing_now }
   }
 
-  copy moves
+  pressing
+}
+
+// Returns the keys that this one leads to the locks of, unless they lead to an item or the goal.
+fn Search.idle_keys(edit self, key: ItemId, now: Reach, contents: [ItemId?]) -> Set<ItemId>? {
+  var idle = Set<ItemId>.of([key])
+  loop {
+    prices = @priced(lock => if now.opened.has(lock) or idle.has(@key_of(lock)) { 0 } else { none })
+    ahead = @reach(prices, @no_items(), contents)
+    if ahead.progress.found != now.progress.found { return none }
+    if ahead.progress.rooms[@world.goal.room] != now.progress.rooms[@world.goal.room] {
+      return none
+    }
+
+    others = ahead.shut.filter(lock => not now.shut.has(lock))
+    if others.is_empty() { return idle }
+    idle.extend(others.map(lock => @key_of(lock)))
+  }
 }
 
 // A reachability test that counts toward the effort.

@@ -33,13 +33,13 @@ pub data Position { rooms: Marks, chests: Marks, spent: List<u32> }
 // `leads` has what's still shut in those rooms. It saves searching, and no proof relies on it.
 pub data Player { position: Position, found: List<Size>, leads: List<Opening> }
 
-// How far a game could get before it opens a further lock that takes the `only` key. With no such
-// key, it's about all the locks.
-data Preview { player: read Player, only: ItemId? }
+// How far a game could get before it opens a further lock that takes one of the `only` keys. With
+// no such list, it's about all the locks.
+data Preview { player: read Player, only: [ItemId]? }
 
 // A player who's looking ahead spends nothing, and opens any lock that it has found a key for. So
 // does one who's shunning some rooms, unless its keys were spent already.
-type Pace = playing | looking_ahead(shut: ItemId) | shunning(rooms: read Marks)
+type Pace = playing | looking_ahead(shut: [ItemId]) | shunning(rooms: read Marks)
 
 pub fn Player.new(case: Case) -> Player {
   proved require case.fences.fits(case.world)
@@ -125,7 +125,7 @@ fn Player.try_door(edit self, case: Case, id: DoorId, pace: Pace) -> Bool {
   }
 
   if pace is :looking_ahead(shut) {
-    if key == shut or @found[key] == 0 { return false }
+    if shut.has(key) or @found[key] == 0 { return false }
     @cross(case, id)
   } else if pace is :shunning(_) {
     if @position.spent[key] >= @found[key] { return false }
@@ -215,25 +215,28 @@ pub fn Player.choices(self, case: Case) -> List<DoorId>? {
   @choices_by(case, Preview { player: self, only: none })
 }
 
-// Returns the locks of one kind that a game could go on by, if those are all that need trying. They
-// aren't if other keys could lead to more of them.
+// Returns the locks of these kinds that a game could go on by, if those are all that need trying.
+// They aren't if other keys could lead to more of them.
 //
 // One between two rooms that the player has entered does no harm. But the explorer passes over such
 // a kind, so in judging its placement this does too, or it could have far more games to play.
-pub fn Player.choices_for(self, case: Case, key: ItemId) -> List<DoorId>? {
+pub fn Player.choices_for(self, case: Case, keys: [ItemId]) -> List<DoorId>? {
   proved require @is_valid(case)
   claim if result is some(locks) { @has_risk_in(case, locks) }
 
   var ahead = copy self
-  ahead.follow_leads(case, :looking_ahead(key))
+  ahead.follow_leads(case, :looking_ahead(keys))
   if case.target is none
       and case.world.doors.any(
-        door => door.key == key and ahead.is_facing(door) and not @is_facing(door)
+        door => door.key is some(key)
+          and keys.has(key)
+          and ahead.is_facing(door)
+          and not @is_facing(door)
       ) {
     return none
   }
 
-  @choices_by(case, Preview { player: ahead, only: key })
+  @choices_by(case, Preview { player: ahead, only: keys })
 }
 
 // This confirms that the preview has gone as far as it can, since the leads aren't proved.
@@ -285,7 +288,7 @@ fn Player.must_open(self, world: World, preview: Preview, lock: DoorId) -> Bool 
   wasted < @found[key]
 }
 
-fn Preview.asks_about(self, key: ItemId) -> Bool { @only is none or @only == key }
+fn Preview.asks_about(self, key: ItemId) -> Bool { @only?.has(key) else true }
 
 inline fn Player.is_past(self, door: Door) -> Bool {
   claim result == @position.surrounds(door)
@@ -293,7 +296,7 @@ inline fn Player.is_past(self, door: Door) -> Bool {
   @position.rooms.has(door.from) and @position.rooms.has(door.to)
 }
 
-inline fn Player.is_facing(self, door: Door) -> Bool {
+pub inline fn Player.is_facing(self, door: Door) -> Bool {
   claim result == @faces(door)
 
   (@position.rooms.has(door.from) or (not door.is_one_way and @position.rooms.has(door.to)))

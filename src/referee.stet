@@ -2,6 +2,7 @@
 // sooner, but this is proved, and works from the designer's own words and not the masks.
 import ./atlas { Atlas }
 import ./fences { Fences }
+import ./idle { idle_keys }
 import ./player { Case, Player, Position }
 import ./rules { is_always_winnable }
 import ./world { DoorId, ItemId, World }
@@ -24,11 +25,18 @@ pub fn upholds(case: Case, edit patience: Int) -> Bool {
   claim if result { case.is_safe() }
 
   var cleared = Set<Position>()
-  clears(case, Player(case), edit cleared, edit patience)
+  clears(case, Player(case), [], edit cleared, edit patience)
 }
 
-// Tries every way on from here. `cleared` has the positions from which that has been done already.
-fn clears(case: Case, take from: Player, edit cleared: Set<Position>, edit patience: Int) -> Bool {
+// Tries every way on from here. `cleared` has the positions from which that has been done already,
+// and `begun` the keys that this game has made a choice with.
+fn clears(
+  case: Case,
+  take from: Player,
+  begun: [ItemId],
+  edit cleared: Set<Position>,
+  edit patience: Int,
+) -> Bool {
   proved require from.is_valid(case), every position in cleared { not position.is_at_risk(case) }
   claim every position in cleared { not position.is_at_risk(case) }
   claim if result { not (old from).position.is_at_risk(case) }
@@ -39,13 +47,14 @@ fn clears(case: Case, take from: Player, edit cleared: Set<Position>, edit patie
   var player = take from
   player.settle(case)
   if cleared.has(player.position) or player.has_won(case) { return true }
-  locks = locks_worth_trying(case, player) else return false
+  locks = locks_worth_trying(case, player, begun) else return false
   for at, lock in locks {
     invariant every earlier in locks[..at] { not player.position.is_at_risk_by(case, earlier) }
 
-    var next = copy player
+    var next = copy player, keys = copy begun
+    keys.push_unique(key_of(case, lock))
     next.unlock(case, lock)
-    if not clears(case, next, edit cleared, edit patience) { return false }
+    if not clears(case, next, keys, edit cleared, edit patience) { return false }
   }
 
   cleared.add(take player.position)
@@ -53,7 +62,7 @@ fn clears(case: Case, take from: Player, edit cleared: Set<Position>, edit patie
 }
 
 // This takes the kinds of key in the explorer's order, so that it has about as few games to play.
-fn locks_worth_trying(case: Case, player: Player) -> List<DoorId>? {
+fn locks_worth_trying(case: Case, player: Player, begun: [ItemId]) -> List<DoorId>? {
   proved require player.is_valid(case)
   claim if result is some(locks) { player.has_risk_in(case, locks) }
 
@@ -61,12 +70,22 @@ fn locks_worth_trying(case: Case, player: Player) -> List<DoorId>? {
   promising_first =
     choices.sorted_by(lock => case.hoped_prices[lock] > player.found[key_of(case, lock)])
   keys = Set.of(promising_first.map(lock => key_of(case, lock)))
-  if keys.size == 1 { return choices }
+  var pressing = copy keys, left = Set<ItemId>()
   for key in keys {
-    if player.choices_for(case, key) is some(locks) { return locks }
+    if pressing.size == 1 { break }
+    if left.has(key) { continue }
+    if case.target is none and not begun.has(key) and idle_keys(case, player, key) is some(idle) {
+      if idle.has_all(pressing) { break }
+      for other in idle { _ = pressing.swap_remove(other) }
+      left.add_all(idle)
+    } else if player.choices_for(case, [key]) is some(locks) {
+      return locks
+    }
   }
 
-  choices
+  if left.is_empty() { return choices }
+  others = Set.of(case.world.doors.filter_map(door => door.key)).difference(left)
+  player.choices_for(case, others.keys()) else choices
 }
 
 fn key_of(case: Case, lock: DoorId) -> ItemId {

@@ -87,7 +87,7 @@ fn positions_tried(world: World, contents: [ItemId?], prices: [Size]) -> Int {
   (fences, hoped_prices) = (Fences(world, atlas), price_each_door(world, prices))
   case = Case { world, contents, atlas, fences, hoped_prices }
   var cleared = Set<Position>(), patience = Int.max_value()
-  expect clears(case, Player(case), edit cleared, edit patience)
+  expect clears(case, Player(case), [], edit cleared, edit patience)
   cleared.size
 }
 

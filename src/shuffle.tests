@@ -328,3 +328,24 @@ test "optional caves get a game from a few tests each, in any order of the lines
   world = parse(samples.optional_caves(edit rng, count, has_tunnels: false))
   expect contents_for(world, seed, effort: 1000 * count) succeeds
 }
+
+test "optional caves end as they do in the plain search" (seed: u64, has_tunnels: Bool) {
+  var rng = random.new(seed)
+  world = parse(samples.optional_caves(edit rng, rng.between(1, 4), has_tunnels))
+  expect_plain_endings(world, [seed], 500)
+}
+
+// Each gem is found before or after the player has been in the side room, but all games end there.
+test "a dungeon that has been begun is finished, so that its games don't multiply" {
+  var text = "room Road\nstart Road\ngoal Road\n"
+  for i in 0..30 {
+    text.add("key 2 Key{i} only in Hall{i}\nitem Gem{i} only in Vault{i}\nroom Side{i}\n")
+    text.add("room Hall{i}\nchest Pot{i}\nchest Urn{i}\nroom Vault{i}\nchest Safe{i}\n")
+    text.add("door Road to Hall{i}\n")
+    for way in ["Hall{i} to Vault{i}", "Hall{i} to Side{i}", "Side{i} to Vault{i}"] {
+      text.add("door {way} spends Key{i}\n")
+    }
+  }
+
+  expect contents_for(parse(text), u64(each(0..3))) succeeds
+}

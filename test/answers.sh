@@ -19,8 +19,8 @@ awk -v dungeons=60 -v rooms=25 -v roaming=0 -f "$here/big-world.awk" > large.wor
 cp "$here/../examples/island.world" .
 
 expect_checksum '3021049954 28342' kept.world --seed 7
-expect_checksum '1464645971 3667' kept.world --survey 1000
-expect_checksum '1291558258 3623' roaming.world --survey 1000
-expect_checksum '1446165743 6706' double.world --survey 100
-expect_checksum '2638105044 16240' large.world --survey 20
+expect_checksum '2993616643 3667' kept.world --survey 1000
+expect_checksum '4290640505 3623' roaming.world --survey 1000
+expect_checksum '2389626258 6706' double.world --survey 100
+expect_checksum '2469104431 16240' large.world --survey 20
 expect_checksum '1833332849 1462' island.world --survey 100000
