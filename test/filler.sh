@@ -30,20 +30,7 @@ for roaming in 0 1; do
   [ ! -s err ]
 done
 
-# There are gold keys for half of the wings, so the closets always leave an iron key for the vault.
-# Only trying each half shows that.
-wings() {
-  awk -v wings="$1" 'BEGIN {
-    print "key " wings / 2 " Gold only in Hall\nkey " wings / 2 + 1 " Iron only in Hall"
-    print "start Hall\ngoal Hall\nroom Hall"
-    for (i = 0; i < wings + 2; i++) print "chest Urn" i
-    print "room Vault\nchest Safe\ndoor Hall to Vault spends Iron"
-    for (i = 0; i < wings; i++) {
-      print "room Wing" i "\ndoor Hall to Wing" i " spends Gold"
-      print "room Closet" i "\ndoor Wing" i " to Closet" i " spends Iron"
-    }
-  }'
-}
+wings() { awk -v wings="$1" -f "$(dirname "$0")/wings.awk"; }
 
 # README.md gives this as the limit, whatever the effort.
 wings 18 > world
