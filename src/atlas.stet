@@ -1,7 +1,12 @@
-// What each room has in it. A one-way door is only in its first room.
+// What each room has in it. A one-way door is only in its first room, and is among the `entrances`
+// of its second.
 import ./world { ChestId, Door, DoorId, World }
 
-pub type Atlas { pub readonly doors: List<List<DoorId>>, pub readonly chests: List<List<ChestId>> }
+pub type Atlas {
+  pub readonly doors: List<List<DoorId>>,
+  pub readonly entrances: List<List<DoorId>>,
+  pub readonly chests: List<List<ChestId>>,
+}
 
 // Each room has just the doors that lead out of it.
 pub spec fn Atlas.fits(self, world: World) -> Bool {
@@ -24,12 +29,16 @@ pub fn Atlas.new(world: World) -> Atlas {
 
   var atlas = Atlas {
     doors: List.filled(world.rooms.size, []),
+    entrances: List.filled(world.rooms.size, []),
     chests: List.filled(world.rooms.size, []),
   }
 
   for id, door in world.doors {
     atlas.doors[door.from].push(id)
-    if not door.is_one_way { atlas.doors[door.to].push(id) }
+    atlas.entrances[door.to].push(id)
+    if door.is_one_way { continue }
+    atlas.doors[door.to].push(id)
+    atlas.entrances[door.from].push(id)
   }
 
   for id, chest in world.chests { atlas.chests[chest.room].push(id) }

@@ -4,7 +4,7 @@ part of player
 
 // Returns some rooms that a game from here has to keep out of, if it's to miss the target. Returns
 // none if there can be no such game.
-pub fn Player.rooms_to_shun(self, case: Case, target: Target) -> Marks? {
+pub fn Player.rooms_to_shun(self, case: Case, target: Target, edit patience: Int) -> Marks? {
   proved require @is_valid(case)
   claim if result is none {
     every game: List<Opening> { not @skirts(case, target, game) }
@@ -14,26 +14,61 @@ pub fn Player.rooms_to_shun(self, case: Case, target: Target) -> Marks? {
   while not more.is_empty() {
     invariant every room in more { @must_miss(case, target, room) }
 
-    for room in more {
-      invariant @must_shun(case, target, shunned)
+    if more.any(room => target.sure.has(room) or @position.rooms.has(room)) { return none }
 
-      if target.sure.has(room) or @position.rooms.has(room) { return none }
-      shunned.add(room)
+    // Even with no patience, a target is settled if the room before it is.
+    if patience <= 0 and shunned.has(target.room) { break }
+    more = @shun(case, target, more, edit shunned, edit patience)
+    if more.is_empty() {
+      more = rooms_leading_to(case, target.stock, shunned, edit patience)
     }
 
-    more = rooms_leading_to(case, target.stock, shunned)
-    if more.is_empty() { more = @rooms_cut_off_by(case, shunned) }
+    if more.is_empty() and patience > 0 { more = @rooms_cut_off_by(case, shunned, edit patience) }
   }
 
   shunned
 }
 
+// Adds these rooms, and returns those that lead into them without a key. It only looks at their own
+// doors, so a long passage doesn't take a pass through the world for each of its rooms.
+fn Player.shun(
+  self,
+  case: Case,
+  target: Target,
+  rooms: [RoomId],
+  edit shunned: Marks,
+  edit patience: Int,
+) -> List<RoomId> {
+  proved require @must_shun(case, target, shunned),
+    every room in rooms { @must_miss(case, target, room) }
+  claim @must_shun(case, target, shunned), every room in result { @must_miss(case, target, room) }
+
+  var before = List<RoomId>()
+  for room in rooms {
+    if shunned.has(room) { continue }
+    shunned.add(room)
+    for id in case.atlas.entrances[room] {
+      patience -= visits_per_lead
+      door = case.world.doors[id]
+      outside = door.other_side(room)
+      if shunned.has(outside) or door.key is not none { continue }
+      if touches(door, shunned) and door.opens_from(outside) and door.need.is_met_by(target.stock) {
+        proof door_leads_on(case, target.stock, id, outside, shunned)
+        before.push(outside)
+      }
+    }
+  }
+
+  before
+}
+
 // Returns the rooms from which a player would end up going on into the shunned ones. A lock doesn't
 // stop that, if there are too few others to use up its keys.
-fn rooms_leading_to(case: Case, stock: [Size], shunned: Marks) -> List<RoomId> {
+fn rooms_leading_to(case: Case, stock: [Size], shunned: Marks, edit patience: Int) -> List<RoomId> {
   claim every room in result { leads_on(case, stock, room, shunned) }
 
   world = case.world
+  patience -= stock.size + world.doors.size
   var other_locks = List<Size>.filled(stock.size, 0)
   for id, door in world.doors {
     invariant every key, count in other_locks {
@@ -58,12 +93,13 @@ fn rooms_leading_to(case: Case, stock: [Size], shunned: Marks) -> List<RoomId> {
 }
 
 // Returns the other rooms that are then out of reach, even if no more keys are used up.
-fn Player.rooms_cut_off_by(self, case: Case, shunned: Marks) -> List<RoomId> {
+fn Player.rooms_cut_off_by(self, case: Case, shunned: Marks, edit patience: Int) -> List<RoomId> {
   proved require @is_valid(case)
   claim every room in result { @position.is_cut_off(case, room, shunned) }
 
   var ahead = copy self
-  ahead.follow_leads(case, :shunning(shunned))
+  ahead.follow_leads(case, :shunning(shunned), edit patience)
+  patience -= case.world.rooms.size + case.world.doors.size + case.world.chests.size
   if not ahead.is_hemmed_in(case.world, @position, shunned) {
     panic("the leads have all that's still shut")
   }
@@ -96,13 +132,20 @@ fn Player.is_hemmed_in(self, world: World, from: Position, shunned: Marks) -> Bo
 }
 
 // Plays a random game to its end, and only unlocks a shunned room when there's no other choice.
-pub fn Player.play_around(edit self, case: Case, shunned: Marks, edit rng: Rng) {
+// Returns false if its patience ran out first.
+pub fn Player.play_around(
+  edit self,
+  case: Case,
+  shunned: Marks,
+  edit rng: Rng,
+  edit patience: Int,
+) -> Bool {
   proved require @is_valid(case)
 
   doors = case.world.doors
-  loop {
-    @settle(case)
-    choices = @choices(case) else return
+  while patience > 0 {
+    @settle(case, edit patience)
+    choices = @choices(case, edit patience) else return true
     var locks = choices.filter(id => not touches(doors[id], shunned))
     if locks.is_empty() { locks.push(choices[0]) }
     rng.shuffle(edit locks)
@@ -111,6 +154,8 @@ pub fn Player.play_around(edit self, case: Case, shunned: Marks, edit rng: Rng) 
       if not @is_past(doors[id]) and @position.spent[key] < @found[key] { @unlock(case, id) }
     }
   }
+
+  false
 }
 
 inline fn touches(door: Door, rooms: Marks) -> Bool {

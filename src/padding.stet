@@ -5,8 +5,9 @@ import ./rules { is_always_opened, is_met }
 import ./sure { is_accepted, sure_chest_is_opened, sure_rooms }
 import ./world { ChestId, Item, ItemId, World }
 
-// This takes a few seconds. It doesn't go by `--effort`, since more of that never changes a game.
-const max_visits = 200_000_000
+// These take a few seconds. They don't go by `--effort`, since more of that never changes a game.
+const max_visits = 1_000_000_000
+const max_first_visits = 2_000_000_000
 
 pub data Padded {
   world: World,  // The filler is the last of its items, and has a count like any other.
@@ -61,7 +62,7 @@ pub fn pad(placement: Placement, name: Str) -> Padded {
   }
 
   asked = Set.of(spares.map(id => world.chests[id].room))
-  rooms = sure_rooms(world, placement.contents, asked, max_visits)
+  rooms = sure_rooms(world, placement.contents, asked, max_visits, max_first_visits)
   var contents = copy placement.contents
   for id in spares {
     // Only empty chests are written to.

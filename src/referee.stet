@@ -7,6 +7,9 @@ import ./player { Case, Player, Position }
 import ./rules { is_always_winnable }
 import ./world { DoorId, ItemId, World }
 
+// Copying a player and looking up its position take about as long as this many visits.
+const visits_per_position = 100
+
 // `hoped_prices` has the price that each lock was filled by, in the order of the doors. They only
 // say which choices to try first.
 pub fn approves(world: World, contents: [ItemId?], hoped_prices: [Size]) -> Bool {
@@ -19,7 +22,7 @@ pub fn approves(world: World, contents: [ItemId?], hoped_prices: [Size]) -> Bool
   upholds(Case { world, contents, atlas, fences, hoped_prices: by_door }, edit patience)
 }
 
-// Each position takes one from `patience`. It returns false if that runs out.
+// It takes its visits from `patience`, and returns false if that runs out.
 pub fn upholds(case: Case, edit patience: Int) -> Bool {
   proved require case.fences.fits(case.world)
   claim if result { case.is_safe() }
@@ -41,13 +44,13 @@ fn clears(
   claim every position in cleared { not position.is_at_risk(case) }
   claim if result { not (old from).position.is_at_risk(case) }
 
-  if patience == 0 { return false }
-  patience -= 1
+  if patience <= 0 { return false }
+  patience -= visits_per_position
 
   var player = take from
-  player.settle(case)
-  if cleared.has(player.position) or player.has_won(case) { return true }
-  locks = locks_worth_trying(case, player, begun) else return false
+  player.settle(case, edit patience)
+  if cleared.has(player.position) or player.has_won(case, edit patience) { return true }
+  locks = locks_worth_trying(case, player, begun, edit patience) else return false
   for at, lock in locks {
     invariant every earlier in locks[..at] { not player.position.is_at_risk_by(case, earlier) }
 
@@ -62,11 +65,16 @@ fn clears(
 }
 
 // This takes the kinds of key in the explorer's order, so that it has about as few games to play.
-fn locks_worth_trying(case: Case, player: Player, begun: [ItemId]) -> List<DoorId>? {
+fn locks_worth_trying(
+  case: Case,
+  player: Player,
+  begun: [ItemId],
+  edit patience: Int,
+) -> List<DoorId>? {
   proved require player.is_valid(case)
   claim if result is some(locks) { player.has_risk_in(case, locks) }
 
-  choices = try player.choices(case)
+  choices = try player.choices(case, edit patience)
   promising_first =
     choices.sorted_by(lock => case.hoped_prices[lock] > player.found[key_of(case, lock)])
   keys = Set.of(promising_first.map(lock => key_of(case, lock)))
@@ -78,14 +86,14 @@ fn locks_worth_trying(case: Case, player: Player, begun: [ItemId]) -> List<DoorI
       if idle.has_all(pressing) { break }
       for other in idle { _ = pressing.swap_remove(other) }
       left.add_all(idle)
-    } else if player.choices_for(case, [key]) is some(locks) {
+    } else if player.choices_for(case, [key], edit patience) is some(locks) {
       return locks
     }
   }
 
   if left.is_empty() { return choices }
   others = Set.of(case.world.doors.filter_map(door => door.key)).difference(left)
-  player.choices_for(case, others.keys()) else choices
+  player.choices_for(case, others.keys(), edit patience) else choices
 }
 
 fn key_of(case: Case, lock: DoorId) -> ItemId {

@@ -16,12 +16,14 @@ import ./world { ChestId, ItemId, RoomId, World }
 // Some game misses each of the other rooms that were asked about.
 pub data Findings { sure: Marks, unsettled: Set<RoomId> }
 
-// Its searches go through about `max_visits` rooms, doors and chests between them, at most.
+// Its searches go through about `max_visits` rooms, doors and chests between them, at most. The
+// first look at each room, which comes before them, has a limit of its own.
 pub fn sure_rooms(
   world: World,
   contents: [ItemId?],
   asked: Set<RoomId>,
   max_visits: Size,
+  max_first_visits: Size,
 ) -> Findings {
   proved require is_accepted(world, contents)
   claim are_sure(world, contents, result.sure)
@@ -35,44 +37,42 @@ pub fn sure_rooms(
   // The nearest rooms come first, so most are settled by the one before them.
   walk = Walk(world, atlas, [world.start], Walker { carried: stock, passes_locks: true })
   var sure = rooms_to_finish(world, contents), doubtful = List<RoomId>()
-  var missed = Marks(world.rooms.size), rng = random.new(0)
+  var missed = Marks(world.rooms.size), rng = random.new(0), patience: Int = max_first_visits
   for room in walk.rooms {
     if missed.has(room) { continue }
     target = Target { room, sure, stock }
     aimed = Case { ..case, target }
     var player = Player(aimed)
-    shunned = player.rooms_to_shun(aimed, target) else {
+    shunned = player.rooms_to_shun(aimed, target, edit patience) else {
       proof target_is_sure(aimed, target)
       sure.add(room)
       continue
     }
 
-    player.play_around(aimed, shunned, edit rng)
+    if asked.has(room) { doubtful.push(room) }
+    if not player.play_around(aimed, shunned, edit rng, edit patience) { continue }
     for other in walk.rooms {
       if not player.position.rooms.has(other) { missed.add(other) }
     }
-
-    if asked.has(room) { doubtful.push(room) }
   }
 
   // These rooms take a search, which tries their own districts' locks first.
   doubtful.retain(room => not missed.has(room))
   districts = Districts(world, sure)
-  var positions_left = max_visits / (world.rooms.size + world.doors.size + world.chests.size)
-  var unsettled = Set<RoomId>()
+  var visits_left: Int = max_visits, unsettled = Set<RoomId>()
   for at, room in doubtful {
     target = Target { room, sure, stock }
     aimed = Case { ..case, target, hoped_prices: districts.prices_for(world, room) }
-    share = positions_left / (doubtful.size - at)
-    var patience = share
+    share = visits_left / (doubtful.size - at)
+    patience = share
     if referee.upholds(aimed, edit patience) {
       proof target_is_sure(aimed, target)
       sure.add(room)
-    } else if patience == 0 {
+    } else if patience <= 0 {
       unsettled.add(room)
     }
 
-    positions_left -= share - patience
+    visits_left -= share - patience
   }
 
   Findings { sure, unsettled }

@@ -14,7 +14,8 @@ fn contents_for(world: World, seed: u64) -> List<ItemId?> {
 // Says of each room whether it's sure.
 fn verdicts(world: World, contents: [ItemId?]) -> List<Bool> {
   rooms = List<RoomId>.filled_by(world.rooms.size, room => room)
-  findings = sure_rooms(world, contents, Set.of(rooms), max_visits: 1_000_000)
+  findings =
+    sure_rooms(world, contents, Set.of(rooms), max_visits: 1_000_000, max_first_visits: 10_000_000)
   expect findings.unsettled.is_empty()
   rooms.map(room => findings.sure.has(room))
 }
@@ -92,9 +93,17 @@ test "a room that there's no time to search for is unsettled, and isn't sure" {
     contents_for(world, 1),
     Set<RoomId>.of([hall, side_room, east]),
     each(0, 20, 40),
+    max_first_visits: 10_000,
   )
   expect findings.unsettled.keys() == [side_room]
   expect findings.sure.has(hall) and not findings.sure.has(side_room)
+}
+
+test "with no time at all, a room is still sure if it's next to one that is, and none is ruled out" {
+  world = parse(vault + wings.replace("spends Key", ""))
+  (vault_room, east) = (1, 3)
+  findings = sure_rooms(world, contents_for(world, 1), Set<RoomId>.of([vault_room, east]), 0, 0)
+  expect findings.sure.has(vault_room) and findings.unsettled.keys() == [east]
 }
 
 test "each of hundreds of side rooms can be missed, by a player who's one key short" {
