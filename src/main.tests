@@ -371,6 +371,32 @@ test "twelve optional caves get their one game, with or without shortcuts" with 
   })
 }
 
+// Returns the page for the only placement of a `samples.castle` with no Star to spare.
+fn castle_page(seed: Int, levels: Size) -> Text {
+  var placed = "", guide = ""
+  for i in 1..=levels {
+    tools = if i == 1 { "" } else { ", using {7 * (i - 1)} Star and Tool{i - 1}" }
+    placed.add("  Level{i}\n")
+    guide.add("  Wave {i}\n    Go from Castle to Level{i}{tools}\n")
+    for j in 1..=8 {
+      (chest, item) = ("Box{i}x{j}", if j == 8 { "Tool{i}" } else { "Star" })
+      placed.add("    {chest.pad_end(9)}{item}\n")
+      guide.add("    Take {item} from {chest} in Level{i}\n")
+    }
+  }
+
+  "Seed {seed}\n\nPlacement\n{placed}\nSpoiler guide\n{guide}    You can now win in Level{levels}\n"
+}
+
+test "a castle with no keys gets its one game" with scenarios {
+  (seed, levels) = each((30, 12), (1, 20))
+  world = samples.castle(levels, 7, has_tools_last: true)
+  with_tool(() => {
+    expect run_command("- --seed {seed} --effort 50000", input: world)
+      == CommandResult { stdout: castle_page(seed, levels) }
+  })
+}
+
 test "a ledge can't be climbed" with scenarios {
   world = """
     item Rope

@@ -531,3 +531,22 @@ pub fn optional_caves(edit rng: Rng, count: Size, has_tunnels: Bool) -> Text {
   rng.shuffle(edit lines)
   text + lines.join("\n")
 }
+
+// Levels of eight chests open off a castle, and there are seven Stars for each. Each later one
+// needs `step` more Stars and a tool. With `has_tools_last`, the tools keep to the levels' last
+// chests.
+pub fn castle(levels: Size, step: Size, has_tools_last: Bool) -> Text {
+  last_chests = List.filled_by(levels, i => "Box{i + 1}x8").join(", ")
+  var text = "item {7 * levels} Star\nroom Castle\nstart Castle\ngoal Level{levels}\n"
+  text.add("door Castle to Level1\n")
+  for i in 1..=levels {
+    text.add("item Tool{i}{if has_tools_last { " only in {last_chests}" } else { "" }}\n")
+    text.add("room Level{i}\n")
+    for j in 1..=8 { text.add("chest Box{i}x{j}\n") }
+    if i < levels {
+      text.add("door Castle to Level{i + 1} needs {step * i} Star and Tool{i}\n")
+    }
+  }
+
+  text
+}
