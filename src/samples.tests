@@ -550,3 +550,61 @@ pub fn castle(levels: Size, step: Size, has_tools_last: Bool) -> Text {
 
   text
 }
+
+// A world with no keys, built round a placement that fills every chest. Most doors ask for nearly
+// all that's been found before them, and others lead to rooms that aren't worth opening early.
+pub fn planted_world(edit rng: Rng, levels: Size) -> World {
+  (counted, is_hub, limits) = (rng.between(1, 3), rng.chance(0.5), rng.below(3))
+  var items = List.filled_by(counted, i => Item { name: "Star{i}" })
+  var chests = List.filled_by(counted, i => Chest { name: "Chest{i}", room: 0 })
+  var doors = List<Door>(), tool_chests = List<Size>(), unused = List<Need>()
+  for _ in 0..levels {
+    var parts = replace(edit unused, []), from = if is_hub { 0 } else { rng.below(doors.size + 1) }
+    if rng.chance(0.8) {
+      for id, star in items[..counted] { parts.push(:carrying(id, star.copies)) }
+    }
+
+    // Each door leads to a new room, and the need may be split between two in a row.
+    rng.shuffle(edit parts)
+    if rng.chance(0.3) and parts.pop() is some(need) {
+      doors.push(Door { from, to: doors.size + 1, need })
+      from = doors.size
+    }
+
+    doors.push(Door { from, to: doors.size + 1, need: :all_of(parts) })
+    for _ in 0..rng.between(2, 10) {
+      var chest = Chest { name: "Chest{chests.size}", room: doors.size }
+      if rng.chance(0.1) { chest.need = :carrying(items.size - 1, 1) }
+      if rng.chance(0.2) {
+        tool_chests.push(chests.size)
+        unused.push(:carrying(items.size, 1))
+        items.push(Item { name: "Tool{items.size}" })
+      } else {
+        items[rng.below(counted)].copies += 1
+      }
+
+      chests.push(chest)
+    }
+  }
+
+  for edit door in doors {
+    if rng.chance(0.1) {
+      door.need = :any_of([door.need, random_need(edit rng, items, 1)])
+    }
+  }
+
+  goal = Goal { room: doors.size }
+  for _ in 0..rng.below(levels) {
+    doors.push(Door { from: 0, to: doors.size + 1, need: random_need(edit rng, items, 2) })
+  }
+
+  for i, home in tool_chests {
+    if limits == 1 { items[counted + i].only_in = copy tool_chests }
+    if limits == 2 and rng.chance(0.3) {
+      items[counted + i].only_in = [home, rng.below(chests.size)]
+    }
+  }
+
+  rooms = List.filled_by(doors.size + 1, i => "Room{i}")
+  World { items, rooms, chests, doors, start: 0, goal }
+}

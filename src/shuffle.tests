@@ -349,3 +349,12 @@ test "a dungeon that has been begun is finished, so that its games don't multipl
 
   expect contents_for(parse(text), u64(each(0..3))) succeeds
 }
+
+test "a world with no keys that was built round a placement gets a game" {
+  set_time_limit(120s)
+  var rng = random.new(each(0..4))
+  for levels in 1..=30 {
+    world = samples.planted_world(edit rng, levels)
+    model.expect_good(world, contents_for(world, rng.next(), effort: 1_000_000))
+  }
+}
