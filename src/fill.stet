@@ -102,6 +102,13 @@ pub fn Filler.has_room(self, placement: Placement) -> Bool {
   chests >= @filled.count() + placement.unplaced.sum()
 }
 
+// Returns the chests that a player with every item gets to.
+pub fn Filler.usable_chests(self) -> C {
+  var chests = copy @furthest
+  for spot in @chart.layout.goal..@chart.layout.spots.size { chests.remove(spot) }
+  chests
+}
+
 // Takes out the items that can't be collected with empty hands.
 pub simd fn Filler.lift_unreachable(edit self, edit placement: Placement) {
   from constants

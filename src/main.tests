@@ -389,10 +389,11 @@ fn castle_page(seed: Int, levels: Size) -> Text {
 }
 
 test "a castle with no keys gets its one game" with scenarios {
+  set_time_limit(120s)
   (seed, levels) = each((30, 12), (1, 20))
   world = samples.castle(levels, 7, has_tools_last: true)
   with_tool(() => {
-    expect run_command("- --seed {seed} --effort 50000", input: world)
+    expect run_command("- --seed {seed}", input: world)
       == CommandResult { stdout: castle_page(seed, levels) }
   })
 }

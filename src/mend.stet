@@ -24,6 +24,7 @@ type Draft {
 type Mending<D: Bits> {
   draft: Draft,
   standstill: Standstill<D>? = none,  // The draft strands a player here.
+  has_filled_a_draft: Bool = false,
   dead_ends: Int = 0,
   dead_ends_in_a_row: Int = 0,
   credit: Int = 0,  // The attempts have done this much more work than it has, since it began.
@@ -106,7 +107,7 @@ fn Search.mend(edit self, edit mending: Mending<D>, edit attempt: Attempt) -> Sh
 
   mending.draft = Draft { ..draft, contents: placement.contents }
   mending.standstill = if verdict is :stranded { @explorer.standstill() } else { none }
-  mending.dead_ends_in_a_row = 0
+  (mending.has_filled_a_draft, mending.dead_ends_in_a_row) = (true, 0)
   @add_patience(edit attempt, if verdict is :undecided { attempt.patience } else { 0 })
   none
 }

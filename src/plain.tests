@@ -4,7 +4,10 @@ import random { Rng }
 import ./model { Progress }
 import ./plan { Flaw }
 import ./shuffle { GaveUp, Setback }
-import ./world { ChestId, DoorId, ItemId, Need, World }
+import ./world { ChestId, Door, DoorId, ItemId, Need, World }
+
+// The tests give the program this too, since they could never wait for its usual figure.
+pub const work_before_pioneer = 200
 
 pub data Shuffled { contents: List<ItemId?>, sweeps: Int }
 
@@ -27,6 +30,8 @@ pub type Search {
   seed: u64 = 0,
   visits: Int = 0,
   patience: Int = 0,
+  pioneer_runs: Int = 0,
+  pioneer_credit: Int = 0,
   setback: Setback = :unfinished,
 }
 
@@ -71,12 +76,12 @@ fn Search.places_for(self, item: ItemId, copies: Size, prices: Prices) -> Size {
 pub fn Search.shuffle(edit self, seed: u64, effort: Int, least_limit: Size) -> Shuffled {
   (@rng, @sweeps, @visits, @setback) = (random.new(seed), 0, 0, :unfinished)
   (@seed, @most_sweeps) = (seed, max(2 * effort, least_limit))
-  @patience = @least_patience()
-  var attempts = 0, mending: Mending? = none, credit = 0
+  (@patience, @pioneer_runs, @pioneer_credit) = (@least_patience(), 0, 0)
+  var attempts = 0, mending: Mending? = none, credit = 0, may_pioneer = false
   loop {
     var work_before = @work()
     attempts += 1
-    if @try_once(attempts % 2 == 0, @patience, effort) is some(contents) {
+    if @try_once(attempts % 2 == 0, may_pioneer, @patience, effort) is some(contents) {
       return Shuffled { contents, sweeps: @sweeps }
     }
 
@@ -99,6 +104,7 @@ pub fn Search.shuffle(edit self, seed: u64, effort: Int, least_limit: Size) -> S
     }
 
     if @has_spent(effort) { fail GaveUp { seed, sweeps: @sweeps, setback: @setback } }
+    may_pioneer = @work() >= work_before_pioneer and mending?.has_filled != true
   }
 }
 
@@ -112,7 +118,14 @@ fn Search.work(self) -> Int { @sweeps + @visits / 128 }
 
 fn Search.has_spent(self, effort: Int) -> Bool { @sweeps >= effort or @visits >= 128 * effort }
 
-fn Search.try_once(edit self, is_careful: Bool, patience: Int, effort: Int) -> List<ItemId?>? {
+fn Search.try_once(
+  edit self,
+  is_careful: Bool,
+  may_pioneer: Bool,
+  patience: Int,
+  effort: Int,
+) -> List<ItemId?>? {
+  work_before = @work()
   var contents = @no_contents(), prices = @prices_for_one_game(), repairs = 0
   if not is_careful {
     hopeful = @rng.sample(@keys, min(3, @keys.size))
@@ -133,7 +146,16 @@ fn Search.try_once(edit self, is_careful: Bool, patience: Int, effort: Int) -> L
 
     if @fill(edit contents, prices, is_careful, patience, pinned: []) is some(homeless) {
       if @setback is :unfinished | :too_few_keys { @setback = :no_chest_left(homeless) }
-      return none
+      usable = chests_in(@equipped(prices))
+      if repairs > 0 or not may_pioneer or usable.size < @copies().size { return none }
+      @pioneer_credit += @work() - work_before
+      if @pioneer_credit <= 0 { return none }
+      work_at_start = @work()
+      @pioneer_runs += 1
+      placed = @pioneer(prices, usable, effort)
+      @pioneer_credit -= @work() - work_at_start
+      contents = try placed
+      continue
     }
 
     verdict = @explore(contents, prices, patience)
@@ -158,6 +180,189 @@ fn Search.try_once(edit self, is_careful: Bool, patience: Int, effort: Int) -> L
   }
 }
 
+// Returns the item that each copy is of. The pioneer knows a copy by its place in this list.
+fn Search.copies(self) -> List<ItemId> {
+  var items = List<ItemId>()
+  for item, copies in @world.every_item() { items.grow_by(copies, item) }
+  items
+}
+
+fn chests_in(reach: Reach) -> List<ChestId> {
+  ids(reach.progress.chests.size, chest => reach.progress.chests[chest])
+}
+
+fn Search.sweep_holding(edit self, prices: Prices, held: [Size]) -> Reach {
+  items = @copies()
+  var in_hand = @no_items()
+  for each_copy in held { in_hand[items[each_copy]] += 1 }
+  @sweep(prices, in_hand, @no_contents())
+}
+
+// The copies that were `taken` to get here have to be in the `earlier` chests.
+data Stage {
+  taken: List<Size>,
+  earlier: List<ChestId>,
+  reached: List<ChestId>,
+  untried: List<Step>,
+}
+
+data Step { taken: List<Size>, gain: Int }
+
+fn Search.pioneer(edit self, prices: Prices, usable: [ChestId], effort: Int) -> List<ItemId?>? {
+  items = @copies()
+  var holders = List<Size?>.filled(@world.chests.size, none), order = ids(items.size, _ => true)
+  var stages: List<Stage> = [
+    Stage { taken: order, earlier: usable, reached: [], untried: [Step { taken: [], gain: 0 }] },
+  ]
+  @rng.shuffle(edit order)
+  if not order.all(first => @seat(edit holders, first, stages)) { return none }
+
+  var blame = List.filled(items.size, 0), dead_ends = 0
+  while not stages.is_empty() and dead_ends < 256 and not @has_spent(effort) {
+    top = stages.size - 1
+    step = stages[top].untried.pop() else {
+      dead_ends += 1
+      var back = top
+      if dead_ends % 8 == 0 and top > 0 {
+        span = 1 + @rng.below(top)
+        back -= @rng.below(span)
+      }
+
+      blamed = Step { taken: stages[back].taken, gain: 0 }
+      for at in blamed.taken { blame[at] = dead_ends }
+      if back < top { stages[back - 1].untried.insert(0, blamed) }
+      stages.truncate(back)
+      continue
+    }
+
+    stages.push(Stage { taken: step.taken, earlier: stages[top].reached, reached: [], untried: [] })
+    if not step.taken.all(first => @seat(edit holders, first, stages)) {
+      stages.truncate(top + 1)
+      continue
+    }
+
+    held = stages[1..].flat_map(stage => stage.taken)
+    reach = @sweep_holding(prices, held)
+    if chests_in(reach) == usable { return holders.map(holder => holder.map(at => items[at])) }
+
+    var steps = @steps_from(reach, prices, held)
+    @rng.shuffle(edit steps)
+    steps.sort_by_int(next => order[next.taken[next.taken.size - 1]])
+    if @pioneer_runs % 2 == 0 {
+      steps.sort_by_int(next => if next.gain >= next.taken.size { usable.size } else { next.gain })
+    }
+
+    steps.sort_by_int(next => -(next.taken.map(at => blame[at]).min() else 0))
+    (stages[top + 1].reached, stages[top + 1].untried) = (chests_in(reach), steps)
+  }
+
+  none
+}
+
+// Each series of moves lists the chests that are moved into, and the first is for this copy.
+fn Search.seat(edit self, edit holders: [Size?], first: Size, stages: [Stage]) -> Bool {
+  items = @copies()
+  var series: List<List<ChestId>> = [[]], seen = Set<ChestId>()
+  while not series.is_empty() {
+    moves = series.remove(0)
+    mover = if moves.last() is some(chest) { holders[chest] else panic("it's full") } else { first }
+    stage = stages.last_where(later => later.taken.has(mover)) else panic("the first has them all")
+    choices = stage.earlier.filter(
+      chest => not seen.has(chest) and model.may_hold(@world, chest, items[mover])
+    )
+    if mover == first and choices.any(chest => holders[chest] == first) { return true }
+    if @rng.choice(choices.filter(chest => (holders[chest] else first) == first)) is some(vacant) {
+      if holders.find(first) is some(home) { holders[home] = none }
+      var moving: Size? = first
+      for chest in moves + [vacant] { moving = replace(edit holders[chest], moving) }
+      return true
+    }
+
+    var full = copy choices
+    @visits += full.size
+    @rng.shuffle(edit full)
+    seen.extend(full)
+    for chest in full { series.push(copy moves + [chest]) }
+  }
+
+  false
+}
+
+fn Search.steps_from(edit self, reach: Reach, prices: Prices, held: [Size]) -> List<Step> {
+  (world, reached) = (@world, chests_in(reach).size)
+  var doors = @locks + ids(world.doors.size, id => {
+    door = world.doors[id]
+    door.key is none and (door.is_one_way or door.need is not :all_of([]))
+  })
+
+  var chests = ids(world.chests.size, _ => true), steps = List<Step>()
+  var starts: List<(Progress, List<Size>)> = [(reach.progress, [])]
+  while starts.pop() is some((now, taken)) {
+    var needs = List<Need>()
+    doors.retain(id => {
+      door = world.doors[id]
+      if not is_near(now, door) { return true }
+      @visits += 1
+      if now.rooms[door.from] and now.rooms[door.to] { return false }
+      if door.key is none { needs.push(door.need) }
+      if door.key is some(key) and prices[id] is some(price) and price <= world.items[key].copies {
+        needs.push(:all_of([door.need, :carrying(key, price)]))
+      }
+
+      false
+    })
+
+    for id in chests {
+      if now.rooms[world.chests[id].room] and not now.chests[id] {
+        needs.push(world.chests[id].need)
+      }
+    }
+
+    chests.retain(id => not now.rooms[world.chests[id].room])
+    for way in needs.flat_map(need => @ways_to_meet(need, now.found)) {
+      @visits += way.size
+      more = copy taken + way
+      if held.size + more.size > reached { continue }
+      further = @sweep_holding(prices, copy held + more)
+      gain = chests_in(further).size - reached
+      sees_more = world.doors.any(door => is_near(further.progress, door) != is_near(now, door))
+        or world.chests.any(chest => further.progress.rooms[chest.room] != now.rooms[chest.room])
+      if gain == 0 and not sees_more { continue }
+      if gain < more.size { starts.push((further.progress, more)) }
+      steps.push(Step { taken: more, gain })
+    }
+  }
+
+  steps
+}
+
+fn is_near(progress: Progress, door: Door) -> Bool {
+  progress.rooms[door.from] or (progress.rooms[door.to] and not door.is_one_way)
+}
+
+fn Search.ways_to_meet(edit self, need: Need, found: [Size]) -> List<List<Size>> {
+  match need {
+    :carrying(item, copies) => {
+      first = @world.every_item()[..item].sum()
+      [ids(first + copies, at => at >= first + found[item])]
+    }
+    :any_of(choices) => {
+      ways = choices.flat_map(choice => @ways_to_meet(choice, found))
+      if model.meets(need, found) { [[]] } else { ways }
+    }
+    :all_of(parts) => {
+      var ways: List<List<Size>> = [[]]
+      for part in parts {
+        endings = @ways_to_meet(part, found)
+        ways = ways.flat_map(way => endings.map(ending => Set.of(copy way + ending).keys()))
+        if ways.size > 8 { ways = @rng.sample(ways, 8) }
+      }
+
+      ways
+    }
+  }
+}
+
 fn Search.blocking(self, end: Reach) -> List<DoorId> {
   end.shut.filter(lock => {
     door = @world.doors[lock]
@@ -167,7 +372,14 @@ fn Search.blocking(self, end: Reach) -> List<DoorId> {
 
 // `pins` has, for each chest with a delayed tool, the key that the delay protects.
 data Draft { contents: List<ItemId?>, prices: Prices, pins: List<ItemId?> }
-data Mending { draft: Draft, end: Reach? = none, dead_ends: Int = 0, in_a_row: Int = 0 }
+
+data Mending {
+  draft: Draft,
+  end: Reach? = none,
+  dead_ends: Int = 0,
+  in_a_row: Int = 0,
+  has_filled: Bool = false,
+}
 
 fn Search.mend(edit self, edit mending: Mending, effort: Int) -> List<ItemId?>? {
   var draft = copy mending.draft
@@ -197,7 +409,7 @@ fn Search.mend(edit self, edit mending: Mending, effort: Int) -> List<ItemId?>? 
   verdict = @play_at_random(draft.contents) else @explore(draft.contents, draft.prices, @patience)
   if verdict is :winnable { return draft.contents }
   mending.end = if verdict is :stranded(end) { end } else { none }
-  (mending.draft, mending.in_a_row) = (draft, 0)
+  (mending.draft, mending.in_a_row, mending.has_filled) = (draft, 0, true)
   @add_patience(if verdict is :undecided(_) { @patience } else { 0 }, effort)
   none
 }

@@ -10,7 +10,7 @@ import ./world { ItemId }
 
 pub type Reach<D: Bits, C: Bits> {
   pub readonly areas: D,
-  near_gates: D,
+  pub readonly near_gates: D,
   gate_clauses: [D; 2],  // These have their first or their second clause met.
   unpaid: D,
   pub readonly opened: D,

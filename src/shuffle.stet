@@ -5,6 +5,7 @@
 // cheap, so their prices go up, and the items that are now out of reach are placed again. Prices
 // only rise, and at the safe ones nobody gets stuck, so an attempt ends in a good placement or a
 // dead end. If the first few attempts all fail, they take turns with the mending of one placement.
+// If it's the fill that keeps coming to a dead end, the pioneer places the items instead.
 part mend
 
 import random { Rng }
@@ -15,6 +16,7 @@ import ./explore { Explorer, Game, Standstill, Verdict }
 import ./fill { DeadEnd, Filler }
 import ./layout { Layout }
 import ./meter { Meter, OutOfTests, usual_least_limit }
+import ./pioneer { Pioneer }
 import ./placement { Placement, copies_in }
 import ./plan { Flaw, Haste, Plan }
 import ./prices { prices_for_one_game }
@@ -29,6 +31,9 @@ const hopeful_repairs = 16
 // Most seeds need less than either of these. From then on, mending gets half of the effort.
 const attempts_before_mending = 8
 const work_before_mending = 100_000
+
+// The fill's games are more varied than the pioneer's, so it gets this long to find one by itself.
+const usual_work_before_pioneer = 100_000
 
 // Why an attempt failed.
 pub type Setback<Doors = List<DoorId>> =
@@ -117,6 +122,9 @@ pub type Search<D: Bits, C: Bits> {
   explorer: Explorer<D, C>,
   rng: Rng = random.new(0),
   meter: Meter = Meter(0),
+  work_before_pioneer: Int = usual_work_before_pioneer,
+  pioneer_runs: Int = 0,
+  pioneer_credit: Int = 0,  // The fills that it could stand in for have done this much more work.
   setback: Setback<D> = :unfinished,
 }
 
@@ -150,6 +158,7 @@ pub fn Search.shuffle(
   }
 
   (@rng, @meter, @setback) = (random.new(seed), Meter(effort, least_limit), :unfinished)
+  (@pioneer_runs, @pioneer_credit) = (0, 0)
   var attempt = Attempt { number: 1, patience: @least_patience() }, mending: Mending<D>? = none
   loop {
     invariant @meter.limit <= max(2 * effort, least_limit)
@@ -168,6 +177,7 @@ pub fn Search.shuffle(
     }
 
     if @meter.is_spent() { break }
+    attempt.may_pioneer = @should_pioneer(mending)
     attempt.number += 1
   }
 
@@ -177,6 +187,11 @@ pub fn Search.shuffle(
 fn Search.should_mend(self, attempt: Attempt) -> Bool {
   not @plan.chart.layout.keys.is_empty()
     and (attempt.number >= attempts_before_mending or @meter.work() >= work_before_mending)
+}
+
+// Once a draft has been filled, the trouble is with the keys and not with the fill.
+fn Search.should_pioneer(self, mending: Mending<D>?) -> Bool {
+  @meter.work() >= @work_before_pioneer and not (mending?.has_filled_a_draft else false)
 }
 
 // Only what would use up the effort anyway is cut off, so more effort never gives another game.
@@ -190,7 +205,7 @@ fn Search.least_patience(self) -> Int { 256 + @plan.world.chests.size }
 // `patience` is how many evictions a fill may make, and how many sweeps the explorer may. It grows,
 // so that one unlucky attempt can't use up the effort, and a world that needs more gets it in the
 // end.
-type Attempt { number: Int, patience: Int }
+type Attempt { number: Int, patience: Int, may_pioneer: Bool = false }
 
 // A hasty attempt places items in a random order, and raises a price straight to the safe one,
 // which suits most worlds. Every second attempt is careful, for worlds that have little slack: it
@@ -211,6 +226,7 @@ fn Search.try_once(edit self, attempt: Attempt) -> Shuffled? {
   }
 
   var placement = Placement(@plan.world), prices = @first_prices(attempt), repairs = 0
+  work_before = @meter.work()
   @filler.clear()
   @meter.count_test()  // This is for the first prices.
   loop {
@@ -223,7 +239,11 @@ fn Search.try_once(edit self, attempt: Attempt) -> Shuffled? {
     @fill(edit placement, attempt.is_careful(), attempt.patience) catch DeadEnd(dead_end) {
       // If a standstill led to this, it tells the designer more.
       if @setback is :unfinished | :too_few_keys { @setback = :no_chest_left(dead_end.item) }
-      return none
+      if repairs > 0 or not attempt.may_pioneer or not @filler.has_room(placement) { return none }
+      contents = try @pioneer(prices, credit: @meter.work() - work_before)
+      placement = Placement(@plan.world)
+      @filler.load(edit placement, contents, pinned: @plan.chart.no_spots())
+      continue
     }
 
     verdict = @judge(placement, prices, attempt.patience)
@@ -243,6 +263,18 @@ fn Search.try_once(edit self, attempt: Attempt) -> Shuffled? {
       @play_safe(edit prices, except: [])
     }
   }
+}
+
+// It gets about as much work as the fills that failed, since a later one may yet succeed.
+fn Search.pioneer(edit self, prices: [Size], credit: Int) -> List<ItemId?>? {
+  @pioneer_credit += credit
+  if @pioneer_credit <= 0 { return none }
+  work_before = @meter.work()
+  pioneer = Pioneer(@plan, prices, @filler.usable_chests())
+  @pioneer_runs += 1
+  contents = pioneer.place(is_thrifty: @pioneer_runs % 2 == 0, edit @rng, edit @meter)
+  @pioneer_credit -= @meter.work() - work_before
+  contents
 }
 
 inline fn Search.set_prices(edit self, prices: [Size]) -> Bool {

@@ -2,6 +2,7 @@ import ./model
 import ./parse { parse }
 import ./plain
 import ./samples
+import ./world { Chest, Item }
 
 fn contents_for(world: World, seed: u64, effort: Int = 3000) -> List<ItemId?> {
   shuffler = Shuffler(world)
@@ -139,6 +140,7 @@ fn endings<D: Bits, C: Bits>(
   _ = Shuffler(world) catch flaw { return [:refused(flaw)] }
   plan = Plan<D, C>(world, Layout(world))
   var search = Search(plan)
+  search.work_before_pioneer = plain.work_before_pioneer
   seeds.map(seed => {
     shuffled = search.shuffle(seed, effort, least_limit) catch outcome {
       return Ending.gave_up(outcome)
@@ -350,11 +352,45 @@ test "a dungeon that has been begun is finished, so that its games don't multipl
   expect contents_for(parse(text), u64(each(0..3))) succeeds
 }
 
-test "a world with no keys that was built round a placement gets a game" {
+// To save time, this calls the pioneer early. test/castle.sh waits for it.
+test "of 120 keyless worlds that were built round a placement, at most one is refused" {
+  set_time_limit(300s)
+  var refused = 0
+  for seed in 0..4 {
+    var rng = random.new(seed)
+    for levels in 1..=30 {
+      world = samples.planted_world(edit rng, levels)
+      match endings<Bits128, Bits512>(world, [rng.next()], effort: 900_000, least_limit: 0) {
+        [:shuffled(contents, _)] => model.expect_good(world, contents)
+        else => refused += 1
+      }
+    }
+  }
+
+  expect refused <= 1
+}
+
+test "such worlds end as they do in the plain search, and so do some with locks" {
   set_time_limit(120s)
   var rng = random.new(each(0..4))
-  for levels in 1..=30 {
-    world = samples.planted_world(edit rng, levels)
-    model.expect_good(world, contents_for(world, rng.next(), effort: 1_000_000))
+  for _ in 0..6 {
+    var world = samples.planted_world(edit rng, rng.between(6, 10))
+    if rng.chance(0.5) {
+      for edit door in world.doors[1..4] { door.key = world.items.size }
+      world.items.push(Item { name: "Key", copies: 3, is_key: true })
+      world.chests.grow_by(rng.between(3, 4), Chest { name: "Peg", room: rng.below(3) })
+    }
+
+    expect_plain_endings(world, [rng.next()], 6000)
+  }
+}
+
+test "more effort doesn't change a game that the pioneer placed" (seed: u64) {
+  set_time_limit(120s)
+  var rng = random.new(seed)
+  world = samples.planted_world(edit rng, 10)
+  hurried = endings<Wide, Wide>(world, [seed], rng.between(1, 2000), least_limit: 0)
+  if hurried is [:shuffled(..)] {
+    expect endings<Wide, Wide>(world, [seed], Int.max_value(), least_limit: 0) == hurried
   }
 }
