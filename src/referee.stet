@@ -27,8 +27,8 @@ pub fn upholds(case: Case, edit patience: Int) -> Bool {
   proved require case.fences.fits(case.world)
   claim if result { case.is_safe() }
 
-  var cleared = Set<Position>()
-  clears(case, Player(case), [], edit cleared, edit patience)
+  var begun = List<ItemId>(), cleared = Set<Position>()
+  clears(case, Player(case), edit begun, edit cleared, edit patience)
 }
 
 // Tries every way on from here. `cleared` has the positions from which that has been done already,
@@ -36,7 +36,7 @@ pub fn upholds(case: Case, edit patience: Int) -> Bool {
 fn clears(
   case: Case,
   take from: Player,
-  begun: [ItemId],
+  edit begun: List<ItemId>,
   edit cleared: Set<Position>,
   edit patience: Int,
 ) -> Bool {
@@ -54,10 +54,11 @@ fn clears(
   for at, lock in locks {
     invariant every earlier in locks[..at] { not player.position.is_at_risk_by(case, earlier) }
 
-    var next = copy player, keys = copy begun
-    keys.push_unique(key_of(case, lock))
+    var next = copy player
     next.unlock(case, lock)
-    if not clears(case, next, keys, edit cleared, edit patience) { return false }
+    begun.push(key_of(case, lock))
+    if not clears(case, next, edit begun, edit cleared, edit patience) { return false }
+    _ = begun.pop()
   }
 
   cleared.add(take player.position)
