@@ -43,9 +43,13 @@ None.
 - A room that can never be reached isn't a mistake. Its chests are left empty.
 - A seed is also given up on once the search has gone through 128 times `--effort` chests and locks
   between its tests. Each try goes through them all, and so may an item that has to move another.
+- A try that's cut off at twice the effort ends the seed, even if it would have given a game. If it
+  was the first, the refusal says "The effort ran out during the first try".
 - A new version of the program may give a seed another game.
 - At the default effort, seeds 1 to 100 each give a game for up to twelve dungeons in which a tool
-  that's found too early lets the player waste a key. README.md has the limits for other designs.
+  that's found too early lets the player waste a key. So do a keyless castle of up to 25 levels, with
+  games that vary wherever there's a choice, and twelve optional caves with their lines in any order,
+  within a second. README.md has the limits for other designs.
 - A refusal that tells of a stranded player lists an unlocked door only if it takes the same key as
   a door that they have no key for. Both lists are in the file's order, and after ten doors a list
   ends with ` and N more`.

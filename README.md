@@ -13,7 +13,7 @@ guide in waves of progress.
 |-|-|
 | `--seed N` | The same world and seed give the same game. Without it, a seed is chosen and printed. |
 | `--survey N` | Shuffles N seeds on all cores, and shows how long the games are and where each item tends to be. |
-| `--effort N` | Gives up on a seed after about N reachability tests, or as much other work. Looking for traps may take as much again. The default is a million. |
+| `--effort N` | Gives up on a seed after about N reachability tests, or as much other work. It never makes more than 2N, or 20,000 if that's more. Looking for traps may take as much again. The default is a million. |
 
 A world of `-` is read from standard input. The exit code is 1 if the world is refused, 2 for a
 mistake in the file or the options, and 3 if the output couldn't be written.
@@ -109,7 +109,9 @@ out, the game is printed with that chest empty, the exit code is 0, and standard
 | 5,200 rooms, 1,200 locks and 3,567 spare chests | 0.1 s |
 | The same, with a key or two too few in each dungeon | 0.4 to 0.9 s |
 | A hall with 1,200 locked rooms, and a key too few | 0.2 s |
-| Gold keys for half of N wings, each with a lock that could waste one of a vault's iron keys (test/filler.sh) | 1.7 s for **up to 18 wings**. With more, the vault is left empty after 3 s |
+| Gold keys for half of N wings, each with a lock that could waste one of a vault's iron keys (test/wings.awk) | 1.7 s for **up to 18 wings**. With more, the vault is left empty after 3 s |
+| 40 wings, with the chest at the end of a passage of 200, 1,000 or 5,000 rooms | It's left empty after 2 to 3 s |
+| 40 wings, with 300 locked rooms in a row, a chain of 3,000 tools or 400 more kinds of key | The same |
 | 150 random worlds of 30 to 250 rooms, with half of the doors locked and up to five kinds of key | Up to 1.2 s. Three, all of 250 rooms, reached the limit |
 
 ## Traps
@@ -152,11 +154,12 @@ Giving up took 4 s or less. It took 540 MB for a pit with 5,000 ways in and out.
 | reach | Test reachability, on all the doors and chests at once. |
 | plan, outfit, prices | Work out what's the same for every seed, such as how many keys make a lock safe to open. |
 | fill, ladder, placement | Put each item in a chest that can be reached without it. |
-| explore, outlook, seen | Look through the sets of opened doors for one that strands the player. |
-| shuffle | Fill, explore, and repair the placement until nobody is stranded. |
+| pioneer, seating | If that keeps failing, open the world up from the start instead, and keep what each step takes in the chests before it. |
+| explore, outlook, seen | Look through the sets of opened doors for one that strands the player. Keys that lead to nothing are left until last. |
+| shuffle, meter | Fill, explore, and repair the placement until nobody is stranded, or the effort is spent. |
 | mend, delay | If the first tries fail, repair one placement a kind of key at a time, and move a tool that lets a key be wasted to where it comes too late for that. |
 | rules | Say what it means that nobody is stranded, and what a trap is. |
-| referee, player, fences, marks | Confirm that for a game that's to be printed, without the masks. Its lemmas are in src/proofs/. |
+| referee, player, fences, idle, marks | Confirm that for a game that's to be printed, without the masks. Its lemmas are in src/proofs/. |
 | padding, sure, detour | Put the filler in the rooms that every game enters. Counting locks settles most of those, a game that avoids a room rules it out, and the referee searches for the rest. |
 | guide, tour, atlas | Play one game in waves. |
 | survey, waves, sightings | Run many seeds, and count each item's waves and chests without writing the guides. |
@@ -166,7 +169,9 @@ The search is built four times, for sets of four widths, and a world gets the na
 fits. The widest has no limit. Few reachability tests start from nothing: most go on from an earlier
 one, or already have their answer. They all count alike, toward `--effort` and in a survey's total.
 A large world that can't work may spend its effort between the tests instead, and so give up after
-fewer. At 5,200 rooms, giving up takes from 4 to 30 s.
+fewer. At 5,200 rooms, giving up takes from 1 to 30 s. A test is slower where the rooms are all in a
+row: a tower of 5,000 floors, each with its own key, is refused after about 20 s, and half of that
+passes at any effort.
 
 | On four cores | Seeds | Tests | Time | Memory |
 |-|-|-|-|-|
@@ -181,10 +186,29 @@ This times the second row, `roaming=1` gives the third, and `ledges=1` adds the 
     awk -v dungeons=12 -v rooms=20 -v roaming=0 -f test/big-world.awk > tmp/big.world
     time tmp/treasure tmp/big.world --survey 20000
 
+Without keys nobody can be stranded, but a game can still be hard to find when the doors ask for
+nearly all that the chests before them can hold. These are the limits that were measured, at the
+default effort:
+
+| World, with no keys | Gets a game |
+|-|-|
+| A castle of up to 25 levels from test/castle.awk, with or without spare Stars, and with the tools anywhere or in the last chests | For seeds 1 to 100, in 0.1 s each |
+| The same with 100 levels | For seeds 1 to 100, in 0.2 s each |
+| With 400 levels | For the eight seeds tried, in 2 s each. **1,000 levels are refused** |
+| 1,000 random worlds of 25 or 50 levels, each built round a placement that fills every chest (`planted_world` in src/samples.tests) | 995 of them, for seed 1 |
+
+It's hardest where a side room looks worth opening, but takes up chests that are needed many levels
+later. Keeping that room's tools in late chests with `only in` saves the search from finding that out.
+
 The sets of doors can double with each lock, when many locks take the same key and there's no room
 for those keys ahead of them. Past about 18 such locks, the default effort runs out. A placement that
 hasn't been explored in full is never accepted, so "found no safe placement" means just that: more
 effort may still find one.
+
+Keys that only open empty rooms don't multiply like that. Up to 200 optional caves, each with two keys
+and four locked nooks, and with or without a locked shortcut, got their game in under 0.1 s for each
+of 100 orders of the lines. If each cave's key could also lead to an item or the goal, the choices do
+multiply, and the order of the doors may decide whether the effort is enough.
 
 Some dungeons are only safe if a tool isn't found too early, since it opens a way to waste a key.
 These are the limits that were measured for them, at the default effort:
@@ -218,6 +242,13 @@ No proof below covers these:
   they've entered, by way of the start. On small worlds, a player who's in one room at a time plays
   every game, and is never stuck.
 - **Time and memory aren't proved.** The referee has no limit on either, whatever `--effort` is.
+  It's only tested that it has no more positions to try than the search had tests, and that the
+  filler's search gives up in time.
+
+### Effort
+- **Proved:** a seed's count of reachability tests is at most twice `--effort`, or 20,000 if that's
+  more, whether or not it gets a game.
+- **Only tested:** that the count has every test in it. It's compared with the plain search's.
 
 ### Traps
 - **Proved:** no game or survey is printed for a world that has a trap and no `warp`.
@@ -250,7 +281,9 @@ and print no game.
   just those.
 - That a game is found at all, since a program that refused every world would keep the rules above.
   On tiny worlds that's compared with trying every placement. Worlds of up to twelve dungeons in
-  which a key can be wasted, and that are known to have a safe placement, have to get one.
+  which a key can be wasted, and that are known to have a safe placement, have to get one. So do
+  castles, optional caves in any order, and all but one of 120 keyless worlds that were built round
+  a placement.
 - That neither check panics. The referee has to agree with a plain player who tries every order on
   small worlds, and with the explorer on larger ones.
 - That a seed repeats, and that more effort doesn't change its game.
