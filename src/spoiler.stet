@@ -26,6 +26,7 @@ fn placement_text(world: World, contents: [ItemId?], names: [Text]) -> Text {
 
   var out = ""
   for id, chest in world.chests {
+    // The text has the lines of each chest so far.
     invariant out
       == range_list(0, id).flat_map(earlier => chest_lines(world, contents, names, earlier))
 

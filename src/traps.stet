@@ -38,6 +38,7 @@ pub fn rule_out_traps(world: World, effort: Int) {
   parts = world.rooms.size + world.items.size + world.doors.sum(door => parts_of(door.need))
   var guesses_left = effort.ceil_div(parts.ceil_div(parts_per_test))
   for id, door in world.doors {
+    // No one-way door so far is a trap.
     invariant every earlier in 0..id {
       not world.doors[earlier].is_one_way or is_cleared(world, earlier)
     }
