@@ -111,7 +111,7 @@ out, the game is printed with that chest empty, the exit code is 0, and standard
 | A hall with 1,200 locked rooms, and a key too few | 0.2 s |
 | Gold keys for half of N wings, each with a lock that could waste one of a vault's iron keys (test/wings.awk) | 1.7 s for **up to 18 wings**. With more, the vault is left empty after 3 s |
 | 40 wings, with the chest at the end of a passage of 200, 1,000 or 5,000 rooms | It's left empty after 2 to 3 s |
-| 40 wings, with 300 locked rooms in a row, a chain of 3,000 tools or 400 more kinds of key | The same |
+| 40 wings, with 300 locked rooms in a row, a chain of 3,000 tools or 400 more kinds of key | After 2 to 4 s |
 | 150 random worlds of 30 to 250 rooms, with half of the doors locked and up to five kinds of key | Up to 1.2 s. Three, all of 250 rooms, reached the limit |
 
 ## Traps

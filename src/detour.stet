@@ -99,7 +99,7 @@ fn Player.rooms_cut_off_by(self, case: Case, shunned: Marks, edit patience: Int)
 
   var ahead = copy self
   ahead.follow_leads(case, :shunning(shunned), edit patience)
-  patience -= case.world.rooms.size + case.world.doors.size + case.world.chests.size
+  patience -= case.world.size()
   if not ahead.is_hemmed_in(case.world, @position, shunned) {
     panic("the leads have all that's still shut")
   }

@@ -6,7 +6,7 @@ import ./sure { is_accepted, sure_chest_is_opened, sure_rooms }
 import ./world { ChestId, Item, ItemId, World }
 
 // These take a few seconds. They don't go by `--effort`, since more of that never changes a game.
-const max_visits = 1_000_000_000
+const max_visits = 1_700_000_000
 const max_first_visits = 2_000_000_000
 
 pub data Padded {

@@ -7,8 +7,9 @@ import ./player { Case, Player, Position }
 import ./rules { is_always_winnable }
 import ./world { DoorId, ItemId, World }
 
-// Copying a player and looking up its position take about as long as this many visits.
-const visits_per_position = 100
+// A position has to be copied, looked up and kept, which counts as this many passes through the
+// world.
+const passes_per_position = 4
 
 // `hoped_prices` has the price that each lock was filled by, in the order of the doors. They only
 // say which choices to try first.
@@ -45,7 +46,7 @@ fn clears(
   claim if result { not (old from).position.is_at_risk(case) }
 
   if patience <= 0 { return false }
-  patience -= visits_per_position
+  patience -= passes_per_position * case.world.size()
 
   var player = take from
   player.settle(case, edit patience)

@@ -67,6 +67,8 @@ pub data World {
   filler: Text? = none,
 }
 
+pub fn World.size(self) -> Int { @rooms.size + @doors.size + @chests.size }
+
 // Returns how many copies there are of each item.
 pub fn World.every_item(self) -> List<Size> { @items.map(item => item.copies) }
 
