@@ -185,6 +185,8 @@ test "a survey stops at the first seed that fails, and can't pass the last seed"
     expect run_command("crypt --survey 1 -s 18446744073709551615").exit_code == 0
     expect run_command("crypt --survey 2 -s 18446744073709551615")
       == refusal(2, "the survey runs past the last seed")
+    expect run_on_file(tomb, "--seed 18446744073709551615 --survey 2")
+      == refusal(2, "the survey runs past the last seed")
     expect run_command("crypt --survey 0").exit_code == 2
   })
 }
@@ -298,17 +300,19 @@ test "a refusal leaves out the locks that take other keys" with scenarios {
 }
 
 test "and it names at most ten doors in a list" with scenarios {
-  var world = "key 12 Key\nstart Room0\ngoal End\nroom End\nroom Room0\n", ten = List<Text>()
-  for i in 0..12 { world.add("chest Box{i}\n") }
-  for i in 0..12 {
+  keys = each(11, 12)
+  var world = "key {keys} Key\nstart Room0\ngoal End\nroom End\nroom Room0\n", ten = List<Text>()
+  for i in 0..keys { world.add("chest Box{i}\n") }
+  for i in 0..keys {
     world.add("room Room{i + 1}\ndoor Room{i} to Room{i + 1} spends Key\n")
     if i < 10 { ten.push("'Room{i} to Room{i + 1}'") }
   }
 
   with_tool(() => {
     result = run_command("- --seed 1 --effort 1000", input: world + "door Room0 to End spends Key")
+    expect result.exit_code == 1 and result.stdout == ""
     expect result.stderr.ends_with(
-      "a player who unlocks {ten.join(", ")} and 2 more has no key for 'Room0 to End'\n"
+      "a player who unlocks {ten.join(", ")} and {keys - 10} more has no key for 'Room0 to End'\n"
     )
   })
 }
@@ -956,4 +960,130 @@ test "a filler fills the chests that can take it, and changes nothing else" with
   )
 
   expect with_copies > 50
+}
+
+// This world has one placement. Its Rod opens the Jar, and its two Gems then open the Crypt.
+const tomb = """
+  item Rod only in Urn
+  item 2 Gem only in Hall
+  item Bow
+  room Hall
+    chest Urn
+    chest Vase
+    chest Jar needs Rod
+  room Crypt
+    chest Tomb
+  door Crypt to Hall needs 2 Gem or Rod and Bow
+  start Hall
+  goal Crypt needs Bow and (Rod or Gem)
+
+  """
+
+test "a world from Windows gets a guide that names one way to meet each need" with scenarios {
+  expected = """
+    Seed 8
+
+    Placement
+      Hall
+        Urn   Rod
+        Vase  Gem
+        Jar   Gem
+      Crypt
+        Tomb  Bow
+
+    Spoiler guide
+      Wave 1
+        Take Rod from Urn in Hall
+        Take Gem from Vase in Hall
+      Wave 2
+        Take Gem from Jar in Hall, using Rod
+      Wave 3
+        Go from Hall to Crypt, using 2 Gem
+        Take Bow from Tomb in Crypt
+      Wave 4
+        You can now win in Crypt, using Bow and Rod
+
+    """
+  with_tool(() => {
+    expect run_command("- -s 8", input: tomb.replace("\n", "\r\n"))
+      == CommandResult { stdout: expected }
+  })
+}
+
+// Runs the tool on a file that has this world.
+fn run_on_file(world: Str, options: Str) -> CommandResult {
+  scenarios.write_file("a.world", world)
+  run_command("a.world {options}")
+}
+
+test "an item too many, one behind itself or a door the wrong way exits with 1" with scenarios {
+  with_tool(() => {
+    expect run_on_file(tomb + "item Boots\n", "--seed 1")
+      == refusal(1, "there are more items (5) than chests (4)")
+    expect run_on_file(tomb.replace("only in Urn", "only in Jar"), "--seed 1")
+      == refusal(1, "too few chests allow 'Rod' and can be reached without it")
+    expect run_on_file(tomb.replace("door", "oneway"), "--seed 1")
+      == refusal(1, "the goal can't be reached, even with every item")
+  })
+}
+
+test "a need that asks for a key exits with 2, and gives its line" with scenarios {
+  world = """
+    key Iron Key
+    room Hall
+      chest Mat
+      chest Safe needs Iron Key
+    start Hall
+    goal Hall
+    """
+  with_tool(() => {
+    expect run_on_file(world, "--seed 1")
+      == refusal(2, "line 4: 'Iron Key' is a key, so only a door's 'spends' takes it")
+  })
+}
+
+test "the filler stays out of both rooms that one key could open" with scenarios {
+  world = """
+    filler Gem
+    key Key only in Mat
+    room Hall
+      chest Mat
+      chest Shrine forbids Gem
+      chest Jar
+    room East
+      chest Crate
+    room West
+      chest Sack
+    room Moon
+      chest Crater
+    door Hall to East spends Key
+    door Hall to West spends Key
+    start Hall
+    goal Hall
+    """
+  expected = """
+    Seed 2
+
+    Placement
+      Hall
+        Mat     Key
+        Shrine  (empty)
+        Jar     Gem
+      East
+        Crate   (empty)
+      West
+        Sack    (empty)
+      Moon
+        Crater  (empty)
+
+    Spoiler guide
+      Wave 1
+        Take Key from Mat in Hall
+        Take Gem from Jar in Hall
+        You can now win in Hall
+
+    """
+  with_tool(() => {
+    expect run_on_file(world, "--seed 2") == CommandResult { stdout: expected }
+  })
 }
