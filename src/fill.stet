@@ -98,8 +98,7 @@ pub simd fn Filler.set_prices(edit self, prices: [Size]) -> Bool {
 
 // Says whether the prices leave as many chests as there are items.
 pub fn Filler.has_room(self, placement: Placement) -> Bool {
-  chests = @furthest.count() - 1 - @chart.layout.helper_count()
-  chests >= @filled.count() + placement.unplaced.sum()
+  @usable_chests().count() >= @filled.count() + placement.unplaced.sum()
 }
 
 // Returns the chests that a player with every item gets to.
