@@ -153,14 +153,14 @@ Giving up took 4 s or less. It took 540 MB for a pit with 5,000 ways in and out.
 | layout, chart, bits | Merge the rooms that have open two-way doors between them, and compile the needs into bitmasks. |
 | reach | Test reachability, on all the doors and chests at once. |
 | plan, outfit, prices | Work out what's the same for every seed, such as how many keys make a lock safe to open. |
-| fill, ladder, placement | Put each item in a chest that can be reached without it. |
+| placer, ladder, placement | Put each item in a chest that can be reached without it. |
 | pioneer, seating | If that keeps failing, open the world up from the start instead, and keep what each step takes in the chests before it. |
 | explore, outlook, seen | Look through the sets of opened doors for one that strands the player. Keys that lead to nothing are left until last. |
 | shuffle, meter | Fill, explore, and repair the placement until nobody is stranded, or the effort is spent. |
 | mend, delay | If the first tries fail, repair one placement a kind of key at a time, and move a tool that lets a key be wasted to where it comes too late for that. |
 | rules | Say what it means that nobody is stranded, and what a trap is. |
 | referee, player, fences, idle, marks | Confirm that for a game that's to be printed, without the masks. Its lemmas are in src/proofs/. |
-| padding, sure, detour | Put the filler in the rooms that every game enters. Counting locks settles most of those, a game that avoids a room rules it out, and the referee searches for the rest. |
+| filler, sure, detour | Put the filler in the rooms that every game enters. Counting locks settles most of those, a game that avoids a room rules it out, and the referee searches for the rest. |
 | guide, tour, atlas | Play one game in waves. |
 | survey, waves, sightings | Run many seeds, and count each item's waves and chests without writing the guides. |
 | spoiler, report, main | Read the options, and print the results. |

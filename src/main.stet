@@ -4,7 +4,7 @@ import io
 import system
 import ./atlas { Atlas }
 import ./guide { guide }
-import ./padding { counts_filler, only_adds_filler, pad }
+import ./filler { counts_filler, only_adds_filler, add_filler }
 import ./parse { parse }
 import ./placement { is_well_placed }
 import ./report
@@ -83,12 +83,12 @@ fn output_for(options: Options, world: World) -> Text {
   seed = options.seed else u64(Random.below(random_seeds))
   shuffled = shuffler.shuffle(seed, options.effort)
   if world.filler is some(name) {
-    padded = pad(shuffled.placement, name)
-    if report.left_empty(world, padded.unsettled) is some(warning) {
+    added = add_filler(shuffled.placement, name)
+    if report.left_empty(world, added.unsettled) is some(warning) {
       io.print_error("treasure: {warning}")
     }
 
-    return spoiler(seed, guide(Atlas(world), padded.world, padded.contents))
+    return spoiler(seed, guide(Atlas(world), added.world, added.contents))
   }
 
   spoiler(seed, guide(Atlas(world), world, shuffled.placement.contents))

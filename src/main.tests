@@ -950,7 +950,8 @@ test "a filler fills the chests that can take it, and changes nothing else" with
         continue
       }
 
-      (counted, contents) = model.padded(world, reader.placement_on(before.stdout, bare), "Penny")
+      (counted, contents) =
+        model.add_filler(world, reader.placement_on(before.stdout, bare), "Penny")
       expect after.exit_code == 0 and after.stderr == ""
       expect reader.placement_on(after.stdout, counted) == contents
       reader.expect_to_finish_by(after.stdout, counted)

@@ -158,15 +158,15 @@ fn Search.complete(edit self, draft: Draft, edit placement: Placement, evictions
   }
 
   pinned = @chests_where(chest => draft.pins[chest] is not none)
-  @filler.load(edit placement, draft.contents, pinned)
-  if not @set_prices(draft.prices) or not @filler.has_room(placement) { return false }
-  if not @filler.lift_around_pins(edit placement) { return false }
+  @placer.load(edit placement, draft.contents, pinned)
+  if not @set_prices(draft.prices) or not @placer.has_room(placement) { return false }
+  if not @placer.lift_around_pins(edit placement) { return false }
   @fill(edit placement, is_careful: true, evictions) catch DeadEnd(_) { return false }
   true
 }
 
 fn Search.strands_by_chance(edit self, prices: [Size]) -> Bool {
-  game = Game { loot: @filler.loot, filled: @filler.filled, hoped_prices: prices }
+  game = Game { loot: @placer.loot, filled: @placer.filled, hoped_prices: prices }
   for _ in 0..random_games {
     @meter.count_visits(@plan.world.chests.size)
     if @explorer.strands_by_chance(game, edit @rng, edit @meter) { return true }

@@ -109,7 +109,7 @@ pub fn endings(world: World, contents: [ItemId?]) -> List<Progress> {
 
 // Puts the filler in each empty chest that allows it and that every game opens. Returns the world
 // with that many as an ordinary item, and what's in its chests.
-pub fn padded(world: World, contents: [ItemId?], name: Str) -> (World, List<ItemId?>) {
+pub fn add_filler(world: World, contents: [ItemId?], name: Str) -> (World, List<ItemId?>) {
   ended = endings(world, contents)
   var filled = copy contents, filler = Item { name, copies: 0 }
   for id, chest in world.chests {

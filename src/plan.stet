@@ -1,7 +1,7 @@
 // All that's worked out once for a world, and shared by every seed.
 import ./bits { Bits }
 import ./chart { Chart }
-import ./fill { allowed_chests }
+import ./placer { allowed_chests }
 import ./layout { Layout }
 import ./outfit { Outfitter, equipped }
 import ./prices { locks_behind, safe_prices, tight_kinds }

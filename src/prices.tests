@@ -1,5 +1,5 @@
 import ./bits { Wide }
-import ./fill { allowed_chests }
+import ./placer { allowed_chests }
 import ./layout { Layout }
 import ./outfit { equipped }
 import ./parse { parse }

@@ -106,9 +106,9 @@ pub fn stingy_world(edit rng: Rng, shape: Shape) -> World {
 
 // Gives a world a filler, which a few of its chests forbid.
 pub fn with_filler(edit rng: Rng, take world: World) -> World {
-  var padded = World { ..world, filler: "Penny" }
-  for edit chest in padded.chests { chest.forbids_filler = rng.chance(0.1) }
-  padded
+  var changed = World { ..world, filler: "Penny" }
+  for edit chest in changed.chests { chest.forbids_filler = rng.chance(0.1) }
+  changed
 }
 
 // A small world with many one-way doors, and no chests. Its doors share a few needs, so a way back

@@ -13,7 +13,7 @@ import ./bits { Bits, Bits64, Bits128, Bits512, Bits1536, Wide }
 import ./chart { gate_room }
 import ./delay { Delayer, Move }
 import ./explore { Explorer, Game, Standstill, Verdict }
-import ./fill { DeadEnd, Filler }
+import ./placer { DeadEnd, Placer }
 import ./layout { Layout }
 import ./meter { Meter, OutOfTests, usual_least_limit }
 import ./pioneer { Pioneer }
@@ -118,7 +118,7 @@ fn shuffle_once<D: Bits, C: Bits>(plan: Plan<D, C>, seed: u64, effort: Int) -> S
 // It can be used for one seed after another, which saves making its lists again.
 pub type Search<D: Bits, C: Bits> {
   plan: read Plan<D, C>,
-  filler: Filler<D, C>,
+  placer: Placer<D, C>,
   explorer: Explorer<D, C>,
   rng: Rng = random.new(0),
   meter: Meter = Meter(0),
@@ -131,7 +131,7 @@ pub type Search<D: Bits, C: Bits> {
 pub fn Search.new<D: Bits, C: Bits>(plan: Plan<D, C>) -> Search<D, C> {
   Search {
     plan,
-    filler: Filler(plan.chart, plan.equipped, plan.allowed),
+    placer: Placer(plan.chart, plan.equipped, plan.allowed),
     explorer: Explorer(plan.chart, plan.locks_behind, plan.safe_prices),
   }
 }
@@ -227,7 +227,7 @@ fn Search.try_once(edit self, attempt: Attempt) -> Shuffled? {
 
   var placement = Placement(@plan.world), prices = @first_prices(attempt), repairs = 0
   work_before = @meter.work()
-  @filler.clear()
+  @placer.clear()
   @meter.count_test()  // This is for the first prices.
   loop {
     if not @set_prices(prices) {
@@ -235,14 +235,14 @@ fn Search.try_once(edit self, attempt: Attempt) -> Shuffled? {
       return none
     }
 
-    @filler.lift_unreachable(edit placement)
+    @placer.lift_unreachable(edit placement)
     @fill(edit placement, attempt.is_careful(), attempt.patience) catch DeadEnd(dead_end) {
       // If a standstill led to this, it tells the designer more.
       if @setback is :unfinished | :too_few_keys { @setback = :no_chest_left(dead_end.item) }
-      if repairs > 0 or not attempt.may_pioneer or not @filler.has_room(placement) { return none }
+      if repairs > 0 or not attempt.may_pioneer or not @placer.has_room(placement) { return none }
       contents = try @pioneer(prices, credit: @meter.work() - work_before)
       placement = Placement(@plan.world)
-      @filler.load(edit placement, contents, pinned: @plan.chart.no_spots())
+      @placer.load(edit placement, contents, pinned: @plan.chart.no_spots())
       continue
     }
 
@@ -270,7 +270,7 @@ fn Search.pioneer(edit self, prices: [Size], credit: Int) -> List<ItemId?>? {
   @pioneer_credit += credit
   if @pioneer_credit <= 0 { return none }
   work_before = @meter.work()
-  pioneer = Pioneer(@plan, prices, @filler.usable_chests())
+  pioneer = Pioneer(@plan, prices, @placer.usable_chests())
   @pioneer_runs += 1
   contents = pioneer.place(is_thrifty: @pioneer_runs % 2 == 0, edit @rng, edit @meter)
   @pioneer_credit -= @meter.work() - work_before
@@ -281,20 +281,20 @@ inline fn Search.set_prices(edit self, prices: [Size]) -> Bool {
   @meter.count_test()  // This is for the goal.
   @meter.count_test()  // This is for the items that are out of reach.
   @meter.count_visits(@plan.world.chests.size + prices.size)
-  @filler.set_prices(prices)
+  @placer.set_prices(prices)
 }
 
 inline fn Search.fill(edit self, edit placement: Placement, is_careful: Bool, patience: Int) {
   order = @placing_order(placement, is_careful)
-  @filler.fill(edit placement, order, edit @rng, patience, edit @meter)
+  @placer.fill(edit placement, order, edit @rng, patience, edit @meter)
 }
 
-// The filler has to have just filled this placement.
+// The placer has to have just filled this placement.
 inline fn Search.judge(edit self, placement: Placement, prices: [Size], patience: Int) -> Verdict {
-  game = Game { loot: @filler.loot, filled: @filler.filled, hoped_prices: prices }
+  game = Game { loot: @placer.loot, filled: @placer.filled, hoped_prices: prices }
   verdict = @explorer.explore(game, patience, edit @meter)
   if verdict is :winnable and not game.shows(placement.contents, @plan.chart.layout.roles) {
-    panic("the filler's masks follow its placement")
+    panic("the placer's masks follow its placement")
   }
 
   verdict

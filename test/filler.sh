@@ -5,10 +5,10 @@ set -eu
 placement() { sed '/^Spoiler/,$d' "$1"; }
 
 # Adds a filler to the world. Nothing else may move, and the guide has to take every copy.
-pad() {
+add_filler() {
   "$PROGRAM" world --seed 1 > before
-  (cat world; echo 'filler Penny') > padded
-  (ulimit -t 40; exec "$PROGRAM" padded --seed 1 "$@") > out 2> err
+  (cat world; echo 'filler Penny') > with-filler
+  (ulimit -t 40; exec "$PROGRAM" with-filler --seed 1 "$@") > out 2> err
   placement before > expected
   placement out | sed 's/Penny$/(empty)/' | diff expected -
   [ "$(grep -c 'Penny$' out)" = "$(grep -c 'Take Penny' out)" ]
@@ -21,11 +21,11 @@ for roaming in 0 1; do
   awk -v dungeons=200 -v rooms=25 -v roaming=$roaming -f "$(dirname "$0")/big-world.awk" |
     grep -v Coin > big
   cp big world
-  pad
+  add_filler
   [ "$(empty_chests out)" = 0 ]
 
   awk '$1 == "key" && $2 > 1 { $2-- } 1' big > world
-  pad
+  add_filler
   [ "$(empty_chests out)" = 696 ]
   [ ! -s err ]
 done
@@ -34,10 +34,10 @@ wings() { awk -v wings="$1" -f "$(dirname "$0")/wings.awk"; }
 
 # README.md gives this as the limit, whatever the effort.
 wings 18 > world
-pad --effort 100
+add_filler --effort 100
 [ "$(empty_chests out)" = 0 ]
 
 wings 40 > world
-pad --effort 1000000000000
+add_filler --effort 1000000000000
 [ "$(empty_chests out)" = 1 ]
 grep -qx "treasure: left 'Safe' empty: there were too many ways to spend the keys to try them all" err

@@ -9,18 +9,18 @@ import ./world { ChestId, Item, ItemId, World }
 const max_visits = 1_700_000_000
 const max_first_visits = 2_000_000_000
 
-pub data Padded {
+pub data FillerAdded {
   world: World,  // The filler is the last of its items, and has a count like any other.
   contents: List<ItemId?>,
   unsettled: List<ChestId>,  // These are empty, though no game was found that misses them.
 }
 
 // The only change to the world is that its filler has become the last item.
-pub spec fn counts_filler(padded: World, world: World) -> Bool {
-  identical(padded, World { ..world, items: padded.items })
-    and padded.items.size == world.items.size + 1
-    and (every id, item in world.items { identical(padded.items[id], item) })
-    and world.filler == padded.items[world.items.size].name
+pub spec fn counts_filler(counted: World, world: World) -> Bool {
+  identical(counted, World { ..world, items: counted.items })
+    and counted.items.size == world.items.size + 1
+    and (every id, item in world.items { identical(counted.items[id], item) })
+    and world.filler == counted.items[world.items.size].name
 }
 
 // The only change to the chests is that some empty ones have the filler. Each of those allows it,
@@ -42,7 +42,7 @@ spec fn is_spare(world: World, placed: [ItemId?], id: Int) -> Bool {
     and placed[id] is none
 }
 
-pub fn pad(placement: Placement, name: Str) -> Padded {
+pub fn add_filler(placement: Placement, name: Str) -> FillerAdded {
   proved require is_accepted(placement.world, placement.contents), placement.world.filler == name
   claim counts_filler(result.world, placement.world)
   claim only_adds_filler(result.contents, placement.world, placement.contents)
@@ -80,7 +80,7 @@ pub fn pad(placement: Placement, name: Str) -> Padded {
   }
 
   copies = contents.count(held => held == world.items.size)
-  Padded {
+  FillerAdded {
     world: World { ..world, items: world.items + [Item { name, copies }] },
     contents,
     unsettled: spares.filter(id => rooms.unsettled.has(world.chests[id].room)),

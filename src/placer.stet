@@ -1,4 +1,4 @@
-// Places items, each in a chest that can be reached without it.
+// Places items, each in a chest that can be reached without it. One run of that is called a fill.
 //
 // The player is assumed to hold every item that isn't placed yet, apart from the one being placed.
 // Whatever could be reached with that item in hand can still be reached once it's in such a chest,
@@ -35,7 +35,7 @@ pub fn allowed_chests<C: Bits>(world: World, no_spots: C) -> List<Frozen<C>> {
 }
 
 // It works on one placement at a time, and keeps masks of what's in that.
-pub type Filler<D: Bits, C: Bits> {
+pub type Placer<D: Bits, C: Bits> {
   chart: read Chart<D, C>,
   equipped: read Reach<D, C>,
   allowed: [Frozen<C>],
@@ -47,12 +47,12 @@ pub type Filler<D: Bits, C: Bits> {
   furthest: C,  // A player with every item gets to these spots.
 }
 
-pub fn Filler.new<D: Bits, C: Bits>(
+pub fn Placer.new<D: Bits, C: Bits>(
   chart: Chart<D, C>,
   equipped: Reach<D, C>,
   allowed: [Frozen<C>],
-) -> Filler<D, C> {
-  Filler {
+) -> Placer<D, C> {
+  Placer {
     chart,
     equipped,
     allowed,
@@ -66,14 +66,14 @@ pub fn Filler.new<D: Bits, C: Bits>(
 }
 
 // Moves on to a new placement, whose chests are empty.
-pub inline fn Filler.clear(edit self) {
+pub inline fn Placer.clear(edit self) {
   @loot.remove_all(@filled)
   @filled.clear()
   @pinned.clear()
 }
 
 // Moves on to a new placement, and puts these contents in it.
-pub fn Filler.load(edit self, edit placement: Placement, contents: [ItemId?], take pinned: C) {
+pub fn Placer.load(edit self, edit placement: Placement, contents: [ItemId?], take pinned: C) {
   @clear()
   @pinned = pinned
   for chest, held in contents {
@@ -82,7 +82,7 @@ pub fn Filler.load(edit self, edit placement: Placement, contents: [ItemId?], ta
 }
 
 // Returns whether a player with every item can reach the goal at these prices.
-pub simd fn Filler.set_prices(edit self, prices: [Size]) -> Bool {
+pub simd fn Placer.set_prices(edit self, prices: [Size]) -> Bool {
   affordable = copy @tolls.affordable
   @tolls.set(@chart.layout, prices)
   @ladder.clear()
@@ -97,19 +97,19 @@ pub simd fn Filler.set_prices(edit self, prices: [Size]) -> Bool {
 }
 
 // Says whether the prices leave as many chests as there are items.
-pub fn Filler.has_room(self, placement: Placement) -> Bool {
+pub fn Placer.has_room(self, placement: Placement) -> Bool {
   @usable_chests().count() >= @filled.count() + placement.unplaced.sum()
 }
 
 // Returns the chests that a player with every item gets to.
-pub fn Filler.usable_chests(self) -> C {
+pub fn Placer.usable_chests(self) -> C {
   var chests = copy @furthest
   for spot in @chart.layout.goal..@chart.layout.spots.size { chests.remove(spot) }
   chests
 }
 
 // Takes out the items that can't be collected with empty hands.
-pub simd fn Filler.lift_unreachable(edit self, edit placement: Placement) {
+pub simd fn Placer.lift_unreachable(edit self, edit placement: Placement) {
   from constants
 
   reached = @ladder.spots(@tolls, @loot)
@@ -118,14 +118,14 @@ pub simd fn Filler.lift_unreachable(edit self, edit placement: Placement) {
 
 // Takes out the loose items that can't be collected with the unplaced ones in hand. Returns whether
 // the pinned ones then can be.
-pub fn Filler.lift_around_pins(edit self, edit placement: Placement) -> Bool {
+pub fn Placer.lift_around_pins(edit self, edit placement: Placement) -> Bool {
   before = @reached_with(placement.unplaced)
   @lift(edit placement, @filled.without(before).without(@pinned))
   after = @reached_with(placement.unplaced)
   @pinned.without(after).is_empty()
 }
 
-fn Filler.reached_with(edit self, in_hand: [Size]) -> C {
+fn Placer.reached_with(edit self, in_hand: [Size]) -> C {
   for item, copies in in_hand {
     if @chart.layout.roles[item] is not :opens_ways { continue }
     for _ in 0..copies { @ladder.push(item) }
@@ -136,7 +136,7 @@ fn Filler.reached_with(edit self, in_hand: [Size]) -> C {
   reached
 }
 
-inline fn Filler.lift(edit self, edit placement: Placement, take chests: C) {
+inline fn Placer.lift(edit self, edit placement: Placement, take chests: C) {
   from constants
 
   chests.each(chest => { _ = placement.lift(chest) })
@@ -145,7 +145,7 @@ inline fn Filler.lift(edit self, edit placement: Placement, take chests: C) {
 }
 
 // `order` has an entry for each copy that's unplaced. The rest have to be within reach.
-pub simd fn Filler.fill(
+pub simd fn Placer.fill(
   edit self,
   edit placement: Placement,
   order: [ItemId],
@@ -210,13 +210,13 @@ pub simd fn Filler.fill(
 
 // Takes the next copy out of the player's hand. Every other can still be collected, so one that
 // opens no way makes no difference.
-inline fn Filler.reached_without(edit self, item: ItemId) -> C {
+inline fn Placer.reached_without(edit self, item: ItemId) -> C {
   if @chart.layout.roles[item] is not :opens_ways { return copy @furthest }
   @ladder.pop()
   @ladder.spots(@tolls, @loot)
 }
 
-inline fn Filler.put(edit self, edit placement: Placement, item: ItemId, chest: ChestId) {
+inline fn Placer.put(edit self, edit placement: Placement, item: ItemId, chest: ChestId) {
   from constants
 
   // allow(slow-guard): this checks the masks against the designer's lists, once for each move.
@@ -226,7 +226,7 @@ inline fn Filler.put(edit self, edit placement: Placement, item: ItemId, chest: 
 }
 
 // Puts a chest's item back in the player's hand, as the next to be placed.
-inline fn Filler.evict(edit self, edit placement: Placement, chest: ChestId) -> ItemId? {
+inline fn Placer.evict(edit self, edit placement: Placement, chest: ChestId) -> ItemId? {
   from constants
 
   item = try placement.lift(chest)

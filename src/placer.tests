@@ -9,13 +9,13 @@ import ./samples
 fn filled(world: World, edit rng: Rng) -> List<ItemId?> {
   chart = Chart<Wide, Wide>(Layout(world))
   (with_every_item, allowed) = (equipped(chart), allowed_chests(world, chart.no_spots()))
-  var filler = Filler(chart, with_every_item, allowed)
+  var placer = Placer(chart, with_every_item, allowed)
   var placement = Placement(world), order = List<ItemId>()
-  _ = filler.set_prices(List.filled(chart.layout.locks.size, 1))
+  _ = placer.set_prices(List.filled(chart.layout.locks.size, 1))
   for id, item in world.items { order.grow_by(item.copies, id) }
   rng.shuffle(edit order)
   var meter = Meter(1_000_000)
-  filler.fill(edit placement, order, edit rng, 100_000, edit meter)
+  placer.fill(edit placement, order, edit rng, 100_000, edit meter)
   expect placement.unplaced.all(copies => copies == 0)
   placement.contents
 }
