@@ -55,9 +55,9 @@ fn Explorer.metered_finding(
   if verdict is :stranded { :stranded(stop) } else { :undecided(stop) }
 }
 
-fn verdict_on(world: World, contents: [ItemId?], max_sweeps: Int = 100_000) -> Finding {
-  result = finding<Wide, Wide>(world, contents, max_sweeps)
-  expect finding<Bits128, Bits512>(world, contents, max_sweeps) == result
+fn verdict_on(world: World, contents: [ItemId?], max_tests: Int = 100_000) -> Finding {
+  result = finding<Wide, Wide>(world, contents, max_tests)
+  expect finding<Bits128, Bits512>(world, contents, max_tests) == result
   result
 }
 
@@ -87,15 +87,15 @@ test "a tool that's found too early lets a key be wasted" {
   expect verdict_on(world, [0, 1, none, none]) is :stranded(_)
 }
 
-test "running out of sweeps isn't taken for an answer" {
-  expect verdict_on(parse(samples.two_doors), [0, none, 0, none], max_sweeps: 1)
+test "running out of tests isn't taken for an answer" {
+  expect verdict_on(parse(samples.two_doors), [0, none, 0, none], max_tests: 1)
     == :undecided(Stop { opened: [], blocking: [0, 1], found: 1 })
 }
 
 test "choices in separate dungeons add up, and don't multiply" {
   var contents = List<ItemId?>()
   for i in 0..40 { contents.extend([2 * i, 2 * i, 2 * i, 2 * i + 1]) }
-  expect verdict_on(parse(samples.abbeys(40)), contents, max_sweeps: 200) == :winnable
+  expect verdict_on(parse(samples.abbeys(40)), contents, max_tests: 200) == :winnable
 }
 
 const iron_and_gold = """
@@ -160,7 +160,7 @@ test "the verdict is that of playing every game" {
         expect model.next_doors(world, progress, unlocked).is_empty()
       }
 
-      if verdict_on(world, contents, max_sweeps: 1) is :undecided(_) {
+      if verdict_on(world, contents, max_tests: 1) is :undecided(_) {
         if verdict is :winnable { winnable_by_choice += 1 } else { stranded_by_choice += 1 }
       }
     }

@@ -2,9 +2,9 @@
 import random
 import server/scenarios { CommandResult, run_command }
 import ./model
-import ./reader
+import ./printout
 import ./samples
-import ./walker
+import ./stepwise
 import ./world { Chest }
 
 const crypt: Str = embed "../examples/crypt.world"
@@ -97,9 +97,9 @@ test "a player who reads the printed page finds that it keeps every rule" with s
       if result.exit_code == 1 and result.stdout == "" { continue }
       expect result.exit_code == 0
 
-      contents = reader.placement_on(result.stdout, world)
+      contents = printout.placement_on(result.stdout, world)
       model.expect_good(world, contents)
-      reader.expect_to_finish_by(result.stdout, world)
+      printout.expect_to_finish_by(result.stdout, world)
       games += 1
     }
   )
@@ -111,7 +111,7 @@ test "a full-sized game can be finished by its printed guide" with scenarios {
   var rng = random.new(1)
   world = samples.random_game(edit rng, 12, 20, each(false, true))
   with_tool(() => {
-    reader.expect_to_finish_by(run_command("- -s 1", input: samples.text_of(world)).stdout, world)
+    printout.expect_to_finish_by(run_command("- -s 1", input: samples.text_of(world)).stdout, world)
   })
 }
 
@@ -619,8 +619,8 @@ test "a player who reads the page never has to go backwards through a one-way do
       if result.exit_code == 1 and result.stdout == "" { continue }
       expect result.exit_code == 0
 
-      model.expect_good(world, reader.placement_on(result.stdout, world))
-      reader.expect_to_finish_by(result.stdout, world)
+      model.expect_good(world, printout.placement_on(result.stdout, world))
+      printout.expect_to_finish_by(result.stdout, world)
       games += 1
     }
   )
@@ -726,7 +726,7 @@ test "in any game that's printed, a player who really walks is never stuck" with
       if result.exit_code == 1 and result.stdout == "" { continue }
       expect result.exit_code == 0
 
-      walker.expect_never_stuck(maze, reader.placement_on(result.stdout, maze))
+      stepwise.expect_never_stuck(maze, printout.placement_on(result.stdout, maze))
       games += 1
     }
   )
@@ -951,10 +951,10 @@ test "a filler fills the chests that can take it, and changes nothing else" with
       }
 
       (counted, contents) =
-        model.add_filler(world, reader.placement_on(before.stdout, bare), "Penny")
+        model.add_filler(world, printout.placement_on(before.stdout, bare), "Penny")
       expect after.exit_code == 0 and after.stderr == ""
-      expect reader.placement_on(after.stdout, counted) == contents
-      reader.expect_to_finish_by(after.stdout, counted)
+      expect printout.placement_on(after.stdout, counted) == contents
+      printout.expect_to_finish_by(after.stdout, counted)
       model.expect_good(counted, contents)
       with_copies += Int(after.stdout.contains("Penny"))
     }

@@ -51,7 +51,7 @@ fn Search.mend_for_a_while(
   claim identical(@plan.world, (old self).plan.world), @meter.limit == old @meter.limit
   claim if succeeds and result is some(shuffled) {
     identical(shuffled.placement.world, @plan.world)
-      and shuffled.sweeps == @meter.tests
+      and shuffled.tests == @meter.tests
       and every left in shuffled.placement.unplaced { left == 0 }
   }
 
@@ -74,7 +74,7 @@ fn Search.mend(edit self, edit mending: Mending<D>, edit attempt: Attempt) -> Sh
   claim identical(@plan.world, (old self).plan.world), @meter.limit == old @meter.limit
   claim if succeeds and result is some(shuffled) {
     identical(shuffled.placement.world, @plan.world)
-      and shuffled.sweeps == @meter.tests
+      and shuffled.tests == @meter.tests
       and every left in shuffled.placement.unplaced { left == 0 }
   }
 
@@ -102,7 +102,7 @@ fn Search.mend(edit self, edit mending: Mending<D>, edit attempt: Attempt) -> Sh
   }
 
   if verdict is :winnable {
-    return Shuffled { placement, prices: draft.prices, sweeps: @meter.tests }
+    return Shuffled { placement, prices: draft.prices, tests: @meter.tests }
   }
 
   mending.draft = Draft { ..draft, contents: placement.contents }

@@ -10,7 +10,7 @@ pub const usual_least_limit = 20_000
 // The seed has to be given up on. If the search went on, more effort could give another game.
 pub data OutOfTests {}
 
-// `tests` counts the reachability tests, or sweeps, that the method asks for. One that's answered
+// `tests` counts the reachability tests that the method asks for. One that's answered
 // from an earlier one counts too, so a shortcut never changes which game a seed gives.
 //
 // `visits` counts the chests and locks that it goes through between tests. In a large world that

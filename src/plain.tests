@@ -9,7 +9,7 @@ import ./world { ChestId, Door, DoorId, ItemId, Need, World }
 // The tests give the program this too, since they could never wait for its usual figure.
 pub const work_before_pioneer = 200
 
-pub data Shuffled { contents: List<ItemId?>, sweeps: Int }
+pub data Shuffled { contents: List<ItemId?>, tests: Int }
 
 // This has an entry for each door. A lock with no price stays shut.
 type Prices = List<Size?>
@@ -25,8 +25,8 @@ pub type Search {
   tight_keys: List<ItemId> = [],
   place_counts: List<Size> = [],
   rng: Rng = random.new(0),
-  sweeps: Int = 0,
-  most_sweeps: Int = 0,
+  tests: Int = 0,
+  most_tests: Int = 0,
   seed: u64 = 0,
   visits: Int = 0,
   patience: Int = 0,
@@ -74,15 +74,15 @@ fn Search.places_for(self, item: ItemId, copies: Size, prices: Prices) -> Size {
 }
 
 pub fn Search.shuffle(edit self, seed: u64, effort: Int, least_limit: Size) -> Shuffled {
-  (@rng, @sweeps, @visits, @setback) = (random.new(seed), 0, 0, :unfinished)
-  (@seed, @most_sweeps) = (seed, max(2 * effort, least_limit))
+  (@rng, @tests, @visits, @setback) = (random.new(seed), 0, 0, :unfinished)
+  (@seed, @most_tests) = (seed, max(2 * effort, least_limit))
   (@patience, @pioneer_runs, @pioneer_credit) = (@least_patience(), 0, 0)
   var attempts = 0, mending: Mending? = none, credit = 0, may_pioneer = false
   loop {
     var work_before = @work()
     attempts += 1
     if @try_once(attempts % 2 == 0, may_pioneer, @patience, effort) is some(contents) {
-      return Shuffled { contents, sweeps: @sweeps }
+      return Shuffled { contents, tests: @tests }
     }
 
     @add_patience(if @setback is :too_many_games { @patience } else { @least_patience() }, effort)
@@ -96,14 +96,14 @@ pub fn Search.shuffle(edit self, seed: u64, effort: Int, least_limit: Size) -> S
       while credit > 0 and not @has_spent(effort) {
         work_before = @work()
         if @mend(edit under_way, effort) is some(contents) {
-          return Shuffled { contents, sweeps: @sweeps }
+          return Shuffled { contents, tests: @tests }
         }
 
         credit -= @work() - work_before
       }
     }
 
-    if @has_spent(effort) { fail GaveUp { seed, sweeps: @sweeps, setback: @setback } }
+    if @has_spent(effort) { fail GaveUp { seed, tests: @tests, setback: @setback } }
     may_pioneer = @work() >= work_before_pioneer and mending?.has_filled != true
   }
 }
@@ -111,12 +111,12 @@ pub fn Search.shuffle(edit self, seed: u64, effort: Int, least_limit: Size) -> S
 fn Search.least_patience(self) -> Int { 256 + @world.chests.size }
 
 fn Search.add_patience(edit self, more: Int, effort: Int) {
-  @patience = min(@patience + more, max(@least_patience(), effort - @sweeps))
+  @patience = min(@patience + more, max(@least_patience(), effort - @tests))
 }
 
-fn Search.work(self) -> Int { @sweeps + @visits / 128 }
+fn Search.work(self) -> Int { @tests + @visits / 128 }
 
-fn Search.has_spent(self, effort: Int) -> Bool { @sweeps >= effort or @visits >= 128 * effort }
+fn Search.has_spent(self, effort: Int) -> Bool { @tests >= effort or @visits >= 128 * effort }
 
 fn Search.try_once(
   edit self,
@@ -134,12 +134,12 @@ fn Search.try_once(
 
   loop {
     @visits += contents.size + @locks.size
-    reach = @sweep(prices, @unplaced(contents), contents)
+    reach = @test_reach(prices, @unplaced(contents), contents)
     for chest, is_reached in reach.progress.chests {
       if not is_reached { contents[chest] = none }
     }
 
-    if not @sweep(prices, @unplaced(contents), contents).progress.is_at_goal(@world) {
+    if not @test_reach(prices, @unplaced(contents), contents).progress.is_at_goal(@world) {
       if @setback is :unfinished { @setback = :too_few_keys }
       return none
     }
@@ -191,11 +191,11 @@ fn chests_in(reach: Reach) -> List<ChestId> {
   ids(reach.progress.chests.size, chest => reach.progress.chests[chest])
 }
 
-fn Search.sweep_holding(edit self, prices: Prices, held: [Size]) -> Reach {
+fn Search.test_holding(edit self, prices: Prices, held: [Size]) -> Reach {
   items = @copies()
   var in_hand = @no_items()
   for each_copy in held { in_hand[items[each_copy]] += 1 }
-  @sweep(prices, in_hand, @no_contents())
+  @test_reach(prices, in_hand, @no_contents())
 }
 
 // The copies that were `taken` to get here have to be in the `earlier` chests.
@@ -242,7 +242,7 @@ fn Search.pioneer(edit self, prices: Prices, usable: [ChestId], effort: Int) -> 
     }
 
     held = stages[1..].flat_map(stage => stage.taken)
-    reach = @sweep_holding(prices, held)
+    reach = @test_holding(prices, held)
     if chests_in(reach) == usable { return holders.map(holder => holder.map(at => items[at])) }
 
     var steps = @steps_from(reach, prices, held)
@@ -323,7 +323,7 @@ fn Search.steps_from(edit self, reach: Reach, prices: Prices, held: [Size]) -> L
       @visits += way.size
       more = copy taken + way
       if held.size + more.size > reached { continue }
-      further = @sweep_holding(prices, copy held + more)
+      further = @test_holding(prices, copy held + more)
       gain = chests_in(further).size - reached
       sees_more = world.doors.any(door => is_near(further.progress, door) != is_near(now, door))
         or world.chests.any(chest => further.progress.rooms[chest.room] != now.rooms[chest.room])
@@ -448,7 +448,7 @@ fn Search.delay(edit self, edit draft: Draft, end: Reach, key: ItemId, fetches_a
   loop {
     var count = 0
     loop {
-      reach = @sweep_with(stranding, contents, staying + suspects[..count], fetched)
+      reach = @test_with(stranding, contents, staying + suspects[..count], fetched)
       if @spent(reach.opened, key) == @spent(end.opened, key) { break }
       count += 1
     }
@@ -458,8 +458,8 @@ fn Search.delay(edit self, edit draft: Draft, end: Reach, key: ItemId, fetches_a
     from = suspects.pop() else return false
     item = contents[from] else panic("a suspect isn't empty")
     others = with_tools.filter(chest => chest != from)
-    hoped = @sweep_with(draft.prices, contents, others, pinned)
-    early = @sweep_with(stranding, contents, others, fetched).progress.chests
+    hoped = @test_with(draft.prices, contents, others, pinned)
+    early = @test_with(stranding, contents, others, fetched).progress.chests
     @visits += 2 * chest_count
     late = @usable_chests(item, hoped).filter(chest => not early[chest] and not pinned.has(chest))
     if @rng.choice(late) is some(to) {
@@ -473,7 +473,7 @@ fn Search.delay(edit self, edit draft: Draft, end: Reach, key: ItemId, fetches_a
 }
 
 // The world has only what's in these chests, and the player starts with all that isn't `fetched`.
-fn Search.sweep_with(
+fn Search.test_with(
   edit self,
   prices: Prices,
   contents: [ItemId?],
@@ -486,18 +486,18 @@ fn Search.sweep_with(
     if fetched.has(chest) { in_chests[chest] = item } else { in_hand[item] += 1 }
   }
 
-  @sweep(prices, in_hand, in_chests)
+  @test_reach(prices, in_hand, in_chests)
 }
 
 fn Search.complete(edit self, edit draft: Draft, max_evictions: Int) -> Bool {
   @visits += draft.contents.size + @locks.size
   pinned = ids(draft.pins.size, chest => draft.pins[chest] is not none)
-  before = @sweep(draft.prices, @unplaced(draft.contents), draft.contents).progress
+  before = @test_reach(draft.prices, @unplaced(draft.contents), draft.contents).progress
   for chest, is_reached in before.chests {
     if not is_reached and not pinned.has(chest) { draft.contents[chest] = none }
   }
 
-  after = @sweep(draft.prices, @unplaced(draft.contents), draft.contents).progress
+  after = @test_reach(draft.prices, @unplaced(draft.contents), draft.contents).progress
   pinned.all(chest => after.chests[chest])
     and after.is_at_goal(@world)
     and after.chests.count(is_reached => is_reached) >= @world.every_item().sum()
@@ -527,7 +527,7 @@ fn Search.play_at_random(edit self, contents: [ItemId?]) -> Verdict? {
 
 fn Search.prices_for_one_game(edit self) -> Prices {
   var prices = copy @safe, opened = List<DoorId>()
-  @count_sweep()
+  @count_test()
   loop {
     reach = @equipped(@priced(lock => if opened.has(lock) { 0 } else { none }))
     choices = reach.shut.filter(lock => @has_key_for(lock, reach))
@@ -567,7 +567,7 @@ fn Search.fill(
     while homeless is some(item) {
       in_hand[item] -= 1
       if @is_asked_for(item) { last = none }
-      reach = last else @sweep(prices, in_hand, contents)
+      reach = last else @test_reach(prices, in_hand, contents)
       usable = @usable_chests(item, reach).filter(chest => not pinned.has(chest))
       chest = @rng.choice(usable.filter(chest => contents[chest] is none)) else {
         if evictions >= max_evictions { return item }
@@ -603,10 +603,10 @@ fn Search.evict(edit self, usable: [ChestId], edit moves_to_free: [Int]) -> Ches
   chest
 }
 
-fn Search.explore(edit self, contents: [ItemId?], hoped: Prices, max_sweeps: Int) -> Verdict {
+fn Search.explore(edit self, contents: [ItemId?], hoped: Prices, max_tests: Int) -> Verdict {
   var seen = Set<(List<Bool>, List<Bool>, List<Size>)>(), played = Set<List<DoorId>>()
   var branches = List<List<DoorId>>(), choices = List<DoorId>()
-  sweeps_before = @sweeps
+  tests_before = @tests
   loop {
     reach = @play(contents, choices)
     spent = @keys.map(key => @spent(reach.opened, key))
@@ -624,12 +624,16 @@ fn Search.explore(edit self, contents: [ItemId?], hoped: Prices, max_sweeps: Int
       if played.add(choices) { break }
     }
 
-    if @sweeps - sweeps_before >= max_sweeps { return :undecided(@play(contents, [])) }
+    if @tests - tests_before >= max_tests { return :undecided(@play(contents, [])) }
   }
 }
 
 fn Search.play(edit self, contents: [ItemId?], choices: [DoorId]) -> Reach {
-  @sweep(@priced(lock => if choices.has(lock) { 0 } else { @safe[lock] }), @no_items(), contents)
+  @test_reach(
+    @priced(lock => if choices.has(lock) { 0 } else { @safe[lock] }),
+    @no_items(),
+    contents,
+  )
 }
 
 fn Search.moves_worth_trying(
@@ -647,7 +651,7 @@ fn Search.moves_worth_trying(
   for key in keys {
     if not pressing.any(lock => @key_of(lock) == key) { continue }
     if pressing.all(lock => @key_of(lock) == key) { break }
-    @count_sweep()
+    @count_test()
     if not choices.any(lock => @key_of(lock) == key)
         and @idle_keys(key, now, contents) is some(idle) {
       if pressing.all(lock => idle.has(@key_of(lock))) { break }
@@ -685,17 +689,17 @@ fn Search.idle_keys(edit self, key: ItemId, now: Reach, contents: [ItemId?]) -> 
 }
 
 // A reachability test that counts toward the effort.
-fn Search.sweep(edit self, prices: Prices, in_hand: [Size], contents: [ItemId?]) -> Reach {
-  @count_sweep()
+fn Search.test_reach(edit self, prices: Prices, in_hand: [Size], contents: [ItemId?]) -> Reach {
+  @count_test()
   @reach(prices, in_hand, contents)
 }
 
-fn Search.count_sweep(edit self) {
-  if @sweeps == @most_sweeps {
-    fail GaveUp { seed: @seed, sweeps: @sweeps, setback: @setback }
+fn Search.count_test(edit self) {
+  if @tests == @most_tests {
+    fail GaveUp { seed: @seed, tests: @tests, setback: @setback }
   }
 
-  @sweeps += 1
+  @tests += 1
 }
 
 fn Search.equipped(self, prices: Prices) -> Reach {

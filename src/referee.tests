@@ -104,7 +104,7 @@ test "it has no more positions to try than the search had tests" {
     shuffler = Shuffler(world) catch _ { continue }
     shuffled = shuffler.shuffle(rng.next(), 5000) catch _ { continue }
     positions = positions_tried(world, shuffled.placement.contents, shuffled.prices)
-    expect positions <= shuffled.sweeps
+    expect positions <= shuffled.tests
     with_choices += Int(positions > 0)
   }
 
@@ -118,7 +118,7 @@ test "nor has it more positions than the search had tests where harmless choices
     world = parse(samples.optional_caves(edit rng, rng.between(2, 6), has_tunnels: rng.chance(0.5)))
     shuffler = Shuffler(world)
     shuffled = shuffler.shuffle(rng.next(), 2000) catch _ { continue }
-    expect positions_tried(world, shuffled.placement.contents, shuffled.prices) <= shuffled.sweeps
+    expect positions_tried(world, shuffled.placement.contents, shuffled.prices) <= shuffled.tests
     accepted += 1
   }
 

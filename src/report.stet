@@ -10,9 +10,7 @@ const most_doors_named = 10
 
 pub fn summary(world: World, survey: Survey) -> Text {
   var out = "Seeds shuffled: {survey.seeds.with_commas()}\n"
-  out.add(
-    "Reachability tests: {survey.sweeps.with_commas()}\n\nFirst wave with the goal in reach\n"
-  )
+  out.add("Reachability tests: {survey.tests.with_commas()}\n\nFirst wave with the goal in reach\n")
   for wave in survey.wins_by_wave.keys().sorted() {
     share = F64(survey.wins_by_wave[wave]) / F64(survey.seeds)
     bar = "#".repeat((share * 50.0).ceil().to_int() else panic("a share is from 0 to 1"))
@@ -88,7 +86,7 @@ pub fn gave_up(world: World, outcome: GaveUp) -> Text {
     }
   }
 
-  tests = outcome.sweeps.with_commas()
+  tests = outcome.tests.with_commas()
   "seed {outcome.seed}: found no safe placement in {tests} reachability tests. {reason}"
 }
 

@@ -43,7 +43,7 @@ test "a refusal lists the doors whose keys ran out, in the file's order and up t
       continue
     }
 
-    expect_reason(world, GaveUp { seed: 1, sweeps: 1, setback: :stranded(opened, blocking) })
+    expect_reason(world, GaveUp { seed: 1, tests: 1, setback: :stranded(opened, blocking) })
     long_lists += Int(opened.size > 10 and blocking.size > 10)
   }
 

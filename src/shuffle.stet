@@ -44,10 +44,10 @@ pub type Setback<Doors = List<DoorId>> =
   | too_many_games
 
 // The search stopped without an answer. A good placement may still exist.
-pub data GaveUp { seed: u64, sweeps: Int, setback: Setback }
+pub data GaveUp { seed: u64, tests: Int, setback: Setback }
 
 // `prices` has the price of each lock that the chests were filled by.
-pub data Shuffled { placement: Placement, prices: List<Size>, sweeps: Int }
+pub data Shuffled { placement: Placement, prices: List<Size>, tests: Int }
 
 // A world's plan, in the narrowest sets that have room for it.
 pub type Shuffler =
@@ -76,8 +76,8 @@ pub fn Shuffler.new(world: World) -> Shuffler {
 pub fn Shuffler.shuffle(self, seed: u64, effort: Int) -> Shuffled {
   claim if succeeds { is_complete(result.placement, @world()) }
   claim if succeeds { is_always_winnable(@world(), result.placement.contents) }
-  claim if succeeds { result.sweeps <= max(2 * effort, 20_000) }
-  claim if fails GaveUp(outcome) { outcome.sweeps <= max(2 * effort, 20_000) }
+  claim if succeeds { result.tests <= max(2 * effort, 20_000) }
+  claim if fails GaveUp(outcome) { outcome.tests <= max(2 * effort, 20_000) }
 
   shuffled = match self {
     :small(plan) => shuffle_once(plan, seed, effort)
@@ -148,8 +148,8 @@ pub fn Search.shuffle(
   claim if succeeds { is_complete(result.placement, old @plan.world) }
 
   // A seed stops within twice its effort, whether or not it gets a game.
-  claim if succeeds { result.sweeps <= max(2 * effort, least_limit) }
-  claim if fails GaveUp(outcome) { outcome.sweeps <= max(2 * effort, least_limit) }
+  claim if succeeds { result.tests <= max(2 * effort, least_limit) }
+  claim if fails GaveUp(outcome) { outcome.tests <= max(2 * effort, least_limit) }
 
   // The placement is the one that the explorer accepted.
   claim if succeeds {
@@ -181,7 +181,7 @@ pub fn Search.shuffle(
     attempt.number += 1
   }
 
-  fail GaveUp { seed, sweeps: @meter.tests, setback: @setback_by_doors() }
+  fail GaveUp { seed, tests: @meter.tests, setback: @setback_by_doors() }
 }
 
 fn Search.should_mend(self, attempt: Attempt) -> Bool {
@@ -202,7 +202,7 @@ fn Search.add_patience(self, edit attempt: Attempt, more: Int) {
 
 fn Search.least_patience(self) -> Int { 256 + @plan.world.chests.size }
 
-// `patience` is how many evictions a fill may make, and how many sweeps the explorer may. It grows,
+// `patience` is how many evictions a fill may make, and how many tests the explorer may. It grows,
 // so that one unlucky attempt can't use up the effort, and a world that needs more gets it in the
 // end.
 type Attempt { number: Int, patience: Int, may_pioneer: Bool = false }
@@ -216,7 +216,7 @@ fn Search.try_once(edit self, attempt: Attempt) -> Shuffled? {
   claim identical(@plan.world, (old self).plan.world), @meter.limit == old @meter.limit
   claim if succeeds and result is some(shuffled) {
     identical(shuffled.placement.world, @plan.world)
-      and shuffled.sweeps == @meter.tests
+      and shuffled.tests == @meter.tests
       and every left in shuffled.placement.unplaced { left == 0 }
   }
 
@@ -247,7 +247,7 @@ fn Search.try_once(edit self, attempt: Attempt) -> Shuffled? {
     }
 
     verdict = @judge(placement, prices, attempt.patience)
-    if verdict is :winnable { return Shuffled { placement, prices, sweeps: @meter.tests } }
+    if verdict is :winnable { return Shuffled { placement, prices, tests: @meter.tests } }
 
     standstill = @explorer.standstill()
     @setback = if verdict is :stranded {

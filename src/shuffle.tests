@@ -117,7 +117,7 @@ test "more effort doesn't change a seed's game" (seed: u64) {
   expect contents_for(world, seed, effort: Int.max_value()) == contents
 }
 
-type Ending = refused(Flaw) | gave_up(GaveUp) | shuffled(List<ItemId?>, sweeps: Int)
+type Ending = refused(Flaw) | gave_up(GaveUp) | shuffled(List<ItemId?>, tests: Int)
 
 fn plain_endings(world: World, seeds: [u64], effort: Int, least_limit: Size) -> List<Ending> {
   var search = plain.Search(world) catch flaw { return [:refused(flaw)] }
@@ -126,7 +126,7 @@ fn plain_endings(world: World, seeds: [u64], effort: Int, least_limit: Size) -> 
       return Ending.gave_up(outcome)
     }
 
-    Ending.shuffled(shuffled.contents, shuffled.sweeps)
+    Ending.shuffled(shuffled.contents, shuffled.tests)
   })
 }
 
@@ -146,7 +146,7 @@ fn endings<D: Bits, C: Bits>(
       return Ending.gave_up(outcome)
     }
 
-    Ending.shuffled(shuffled.placement.contents, shuffled.sweeps)
+    Ending.shuffled(shuffled.placement.contents, shuffled.tests)
   })
 }
 
@@ -223,7 +223,7 @@ test "a world with many chests spends its effort between tests, as in the plain 
   world = parse(text + mistake)
   expect_plain_endings(world, [1, 2], 2000)
   expect endings<Wide, Wide>(world, [1], 2000, 20_000) is [:gave_up(outcome)]
-    and outcome.sweeps < 2000
+    and outcome.tests < 2000
 }
 
 // The referee approves each game.
@@ -289,9 +289,9 @@ test "more effort doesn't change a game that was mended" (seed: u64) {
   shuffled = shuffler.shuffle(seed, Int.max_value())
 
   // It's the efforts that are only just enough that cut its patience short.
-  for effort in [shuffled.sweeps, shuffled.sweeps - rng.below(300), rng.below(shuffled.sweeps)] {
+  for effort in [shuffled.tests, shuffled.tests - rng.below(300), rng.below(shuffled.tests)] {
     hurried = shuffler.shuffle(seed, max(effort, 1)) catch _ {
-      expect effort < shuffled.sweeps
+      expect effort < shuffled.tests
       continue
     }
 
@@ -301,7 +301,7 @@ test "more effort doesn't change a game that was mended" (seed: u64) {
 
 test "a tower of 500 floors is refused within twice the effort" {
   world = parse(samples.tower(500))
-  expect contents_for(world, 1, effort: 10_000) fails GaveUp { sweeps: 10_000..=20_000, .. }
+  expect contents_for(world, 1, effort: 10_000) fails GaveUp { tests: 10_000..=20_000, .. }
 }
 
 test "a search that's cut off ends as the plain one does, and can go on to another seed" {

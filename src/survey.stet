@@ -18,7 +18,7 @@ const largest_batch = 2000
 // Totals over some seeds.
 pub data Survey {
   seeds: Int = 0,
-  sweeps: Int = 0,
+  tests: Int = 0,
   wins_by_wave: Map<Int, Int> = Map(),  // This counts the seeds that can first be won in each wave.
   wave_sums: List<Int>,  // For each item, this adds up the waves in which its copies were found.
   sightings: Sightings,
@@ -107,7 +107,7 @@ simd fn run<D: Bits, C: Bits>(
     })
 
     totals.seeds += 1
-    totals.sweeps += shuffled.sweeps
+    totals.tests += shuffled.tests
     totals.wins_by_wave.increment(winning_wave)
   }
 
@@ -116,7 +116,7 @@ simd fn run<D: Bits, C: Bits>(
 
 fn Survey.merge(edit self, other: Survey) {
   @seeds += other.seeds
-  @sweeps += other.sweeps
+  @tests += other.tests
   for wave, wins in other.wins_by_wave { @wins_by_wave.get_or_insert(wave, 0) += wins }
   for item, sum in other.wave_sums {
     @wave_sums[item] += sum

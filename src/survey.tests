@@ -7,9 +7,9 @@ import ./tour { Tour }
 
 const island: Str = embed "../examples/island.world"
 
-fn Survey.add_game(edit self, tour: Tour, sweeps: Int) {
+fn Survey.add_game(edit self, tour: Tour, tests: Int) {
   @seeds += 1
-  @sweeps += sweeps
+  @tests += tests
   for step in tour.steps {
     match step.move {
       :cross(_, _, _) => {}
@@ -27,7 +27,7 @@ fn Survey.places(self) -> List<List<(Size, Int)>> {
 }
 
 fn Survey.figures(self) -> (Int, Int, Map<Int, Int>, List<Int>, List<List<(Size, Int)>>) {
-  (@seeds, @sweeps, @wins_by_wave, @wave_sums, @places())
+  (@seeds, @tests, @wins_by_wave, @wave_sums, @places())
 }
 
 test "a survey on all cores adds up the games that its seeds give one at a time" {
@@ -36,7 +36,7 @@ test "a survey on all cores adds up the games that its seeds give one at a time"
   var expected = Survey(world)
   for seed in 50..=150 {
     shuffled = shuffler.shuffle(u64(seed), 10_000)
-    expected.add_game(guide(Atlas(world), world, shuffled.placement.contents), shuffled.sweeps)
+    expected.add_game(guide(Atlas(world), world, shuffled.placement.contents), shuffled.tests)
   }
 
   expect survey(shuffler, 50, 150, 10_000).figures() == expected.figures()
@@ -61,7 +61,7 @@ test "so does a survey of a larger game, in each of the other kinds of set" {
   var expected = Survey(world)
   for seed in 1..=6 {
     shuffled = shuffler.shuffle(u64(seed), 100_000)
-    expected.add_game(guide(Atlas(world), world, shuffled.placement.contents), shuffled.sweeps)
+    expected.add_game(guide(Atlas(world), world, shuffled.placement.contents), shuffled.tests)
   }
 
   expect survey(shuffler, 1, 6, 100_000).figures() == expected.figures()
