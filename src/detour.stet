@@ -4,7 +4,7 @@ part of player
 
 // Returns some rooms that a game from here has to keep out of, if it's to miss the target. Returns
 // none if there can be no such game.
-pub fn Player.rooms_to_shun(self, case: Case, target: Target, edit patience: Int) -> Marks? {
+pub fn Player.rooms_to_shun(self, case: Case, target: Target, edit budget: Budget) -> Marks? {
   proved require @is_valid(case)
   claim if result is none {
     every game: List<Opening> { not @skirts(case, target, game) }
@@ -16,14 +16,16 @@ pub fn Player.rooms_to_shun(self, case: Case, target: Target, edit patience: Int
 
     if more.any(room => target.sure.has(room) or @position.rooms.has(room)) { return none }
 
-    // Even with no patience, a target is settled if the room before it is.
-    if patience <= 0 and shunned.has(target.room) { break }
-    more = @shun(case, target, more, edit shunned, edit patience)
+    // Even with no budget left, a target is settled if the room before it is.
+    if budget.is_spent() and shunned.has(target.room) { break }
+    more = @shun(case, target, more, edit shunned, edit budget)
     if more.is_empty() {
-      more = rooms_leading_to(case, target.stock, shunned, edit patience)
+      more = rooms_leading_to(case, target.stock, shunned, edit budget)
     }
 
-    if more.is_empty() and patience > 0 { more = @rooms_cut_off_by(case, shunned, edit patience) }
+    if more.is_empty() and not budget.is_spent() {
+      more = @rooms_cut_off_by(case, shunned, edit budget)
+    }
   }
 
   shunned
@@ -37,7 +39,7 @@ fn Player.shun(
   target: Target,
   rooms: [RoomId],
   edit shunned: Marks,
-  edit patience: Int,
+  edit budget: Budget,
 ) -> List<RoomId> {
   proved require @must_shun(case, target, shunned),
     every room in rooms { @must_miss(case, target, room) }
@@ -48,7 +50,7 @@ fn Player.shun(
     if shunned.has(room) { continue }
     shunned.add(room)
     for id in case.atlas.entrances[room] {
-      patience -= visits_per_lead
+      budget.count_lead()
       door = case.world.doors[id]
       outside = door.other_side(room)
       if shunned.has(outside) or door.key is not none { continue }
@@ -64,11 +66,16 @@ fn Player.shun(
 
 // Returns the rooms from which a player would end up going on into the shunned ones. A lock doesn't
 // stop that, if there are too few others to use up its keys.
-fn rooms_leading_to(case: Case, stock: [Size], shunned: Marks, edit patience: Int) -> List<RoomId> {
+fn rooms_leading_to(
+  case: Case,
+  stock: [Size],
+  shunned: Marks,
+  edit budget: Budget,
+) -> List<RoomId> {
   claim every room in result { leads_on(case, stock, room, shunned) }
 
   world = case.world
-  patience -= stock.size + world.doors.size
+  budget.count_visits(stock.size + world.doors.size)
   var other_locks = List<Size>.filled(stock.size, 0)
   for id, door in world.doors {
     invariant every key, count in other_locks {
@@ -93,13 +100,13 @@ fn rooms_leading_to(case: Case, stock: [Size], shunned: Marks, edit patience: In
 }
 
 // Returns the other rooms that are then out of reach, even if no more keys are used up.
-fn Player.rooms_cut_off_by(self, case: Case, shunned: Marks, edit patience: Int) -> List<RoomId> {
+fn Player.rooms_cut_off_by(self, case: Case, shunned: Marks, edit budget: Budget) -> List<RoomId> {
   proved require @is_valid(case)
   claim every room in result { @position.is_cut_off(case, room, shunned) }
 
   var ahead = copy self
-  ahead.follow_leads(case, :shunning(shunned), edit patience)
-  patience -= case.world.size()
+  ahead.follow_leads(case, :shunning(shunned), edit budget)
+  budget.count_visits(case.world.size())
   if not ahead.is_hemmed_in(case.world, @position, shunned) {
     panic("the leads have all that's still shut")
   }
@@ -132,20 +139,20 @@ fn Player.is_hemmed_in(self, world: World, from: Position, shunned: Marks) -> Bo
 }
 
 // Plays a random game to its end, and only unlocks a shunned room when there's no other choice.
-// Returns false if its patience ran out first.
+// Returns false if its budget ran out first.
 pub fn Player.play_around(
   edit self,
   case: Case,
   shunned: Marks,
   edit rng: Rng,
-  edit patience: Int,
+  edit budget: Budget,
 ) -> Bool {
   proved require @is_valid(case)
 
   doors = case.world.doors
-  while patience > 0 {
-    @settle(case, edit patience)
-    choices = @choices(case, edit patience) else return true
+  while not budget.is_spent() {
+    @settle(case, edit budget)
+    choices = @choices(case, edit budget) else return true
     var locks = choices.filter(id => not touches(doors[id], shunned))
     if locks.is_empty() { locks.push(choices[0]) }
     rng.shuffle(edit locks)

@@ -1,13 +1,10 @@
 // Puts a world's filler in its spare chests, once the other items are placed. A player has to be
 // able to collect every item, so a chest that any game could miss stays empty.
+import ./budget
 import ./placement { Placement, copies_in, is_well_placed }
 import ./rules { is_always_opened, is_met }
 import ./sure { is_accepted, sure_chest_is_opened, sure_rooms }
 import ./world { ChestId, Item, ItemId, World }
-
-// These take a few seconds. They don't go by `--effort`, since more of that never changes a game.
-const max_visits = 1_700_000_000
-const max_first_visits = 2_000_000_000
 
 pub data FillerAdded {
   world: World,  // The filler is the last of its items, and has a count like any other.
@@ -62,7 +59,8 @@ pub fn add_filler(placement: Placement, name: Str) -> FillerAdded {
   }
 
   asked = Set.of(spares.map(id => world.chests[id].room))
-  rooms = sure_rooms(world, placement.contents, asked, max_visits, max_first_visits)
+  rooms =
+    sure_rooms(world, placement.contents, asked, budget.filler_detours, budget.filler_searches)
   var contents = copy placement.contents
   for id in spares {
     // Only empty chests are written to.

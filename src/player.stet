@@ -3,19 +3,15 @@
 //
 // It never wastes a key on a lock between two rooms that it has entered. A real player gains
 // nothing by that, so may as well leave it to the end, which is where the referee allows for it.
-//
-// Whatever goes through rooms, doors or chests takes a visit for each from `patience`.
 part detour, proofs/player, proofs/safe_locks, proofs/choices, proofs/detour
 
 import random { Rng }
 import ./atlas { Atlas }
+import ./budget { Budget }
 import ./fences { Fences }
 import ./marks { Marks }
 import ./rules { Opening }
 import ./world { Chest, ChestId, Door, DoorId, ItemId, Need, RoomId, World }
-
-// Following a lead takes about as long as this many visits.
-const visits_per_lead = 4
 
 // The placement that's being judged. `hoped_prices` has an entry for each door.
 pub data Case {
@@ -65,17 +61,17 @@ pub fn Player.new(case: Case) -> Player {
 }
 
 // Opens all that needs no key, and each lock whose safe price has been found.
-pub fn Player.settle(edit self, case: Case, edit patience: Int) {
+pub fn Player.settle(edit self, case: Case, edit budget: Budget) {
   proved require @is_valid(case)
   claim @is_valid(case)
   claim if (old self).position.is_at_risk(case) { @position.is_at_risk(case) }
 
-  @follow_leads(case, :playing, edit patience)
-  patience -= @found.size
+  @follow_leads(case, :playing, edit budget)
+  budget.count_visits(@found.size)
   @forget_spending(case)
 }
 
-fn Player.follow_leads(edit self, case: Case, pace: Pace, edit patience: Int) {
+fn Player.follow_leads(edit self, case: Case, pace: Pace, edit budget: Budget) {
   proved require @is_valid(case)
   claim @is_valid(case), @position.includes((old self).position)
   claim if pace is :playing and (old self).position.is_at_risk(case) { @position.is_at_risk(case) }
@@ -87,7 +83,7 @@ fn Player.follow_leads(edit self, case: Case, pace: Pace, edit patience: Int) {
       continue
     }
 
-    patience -= visits_per_lead
+    budget.count_lead()
     is_open = match @leads[at] {
       :door(id) => @try_door(case, id, pace)
       :chest(id) => @try_chest(case, id)
@@ -199,11 +195,11 @@ fn Player.enter(edit self, case: Case, room: RoomId) {
   for chest in case.atlas.chests[room] { @leads.push(:chest(chest)) }
 }
 
-pub fn Player.has_won(self, case: Case, edit patience: Int) -> Bool {
+pub fn Player.has_won(self, case: Case, edit budget: Budget) -> Bool {
   proved require @is_valid(case)
   claim if result { not @position.is_at_risk(case) }
 
-  if case.target is some(target) { return @rooms_to_shun(case, target, edit patience) is none }
+  if case.target is some(target) { return @rooms_to_shun(case, target, edit budget) is none }
   goal = case.world.goal
   if not @position.rooms.has(goal.room) or not goal.need.is_met_by(@found) { return false }
   for chest, held in case.contents {
@@ -215,11 +211,11 @@ pub fn Player.has_won(self, case: Case, edit patience: Int) -> Bool {
 }
 
 // Returns the locks that a game could go on by, or none if it could end here.
-pub fn Player.choices(self, case: Case, edit patience: Int) -> List<DoorId>? {
+pub fn Player.choices(self, case: Case, edit budget: Budget) -> List<DoorId>? {
   proved require @is_valid(case)
   claim if result is some(locks) { @has_risk_in(case, locks) }
 
-  @choices_by(case, Preview { player: self, only: none }, edit patience)
+  @choices_by(case, Preview { player: self, only: none }, edit budget)
 }
 
 // Returns the locks of these kinds that a game could go on by, if those are all that need trying.
@@ -227,12 +223,12 @@ pub fn Player.choices(self, case: Case, edit patience: Int) -> List<DoorId>? {
 //
 // One between two rooms that the player has entered does no harm. But the explorer passes over such
 // a kind, so in judging its placement this does too, or it could have far more games to play.
-pub fn Player.choices_for(self, case: Case, keys: [ItemId], edit patience: Int) -> List<DoorId>? {
+pub fn Player.choices_for(self, case: Case, keys: [ItemId], edit budget: Budget) -> List<DoorId>? {
   proved require @is_valid(case)
   claim if result is some(locks) { @has_risk_in(case, locks) }
 
   var ahead = copy self
-  ahead.follow_leads(case, :looking_ahead(keys), edit patience)
+  ahead.follow_leads(case, :looking_ahead(keys), edit budget)
   if case.target is none
       and case.world.doors.any(
         door => door.key is some(key)
@@ -243,18 +239,18 @@ pub fn Player.choices_for(self, case: Case, keys: [ItemId], edit patience: Int) 
     return none
   }
 
-  @choices_by(case, Preview { player: ahead, only: keys }, edit patience)
+  @choices_by(case, Preview { player: ahead, only: keys }, edit budget)
 }
 
 // This confirms that the preview has gone as far as it can, since the leads aren't proved.
-fn Player.choices_by(self, case: Case, preview: Preview, edit patience: Int) -> List<DoorId>? {
+fn Player.choices_by(self, case: Case, preview: Preview, edit budget: Budget) -> List<DoorId>? {
   proved require @is_valid(case),
     preview.player.is_valid(case),
     preview.player.position.includes(@position)
   claim if result is some(locks) { @has_risk_in(case, locks) }
 
   (world, ahead) = (case.world, preview.player)
-  patience -= world.chests.size + world.doors.size
+  budget.count_visits(world.chests.size + world.doors.size)
   for id, chest in world.chests {
     if not ahead.position.chests.has(id) and ahead.can_reach(chest) { return none }
   }
@@ -274,7 +270,7 @@ fn Player.choices_by(self, case: Case, preview: Preview, edit patience: Int) -> 
   }
 
   for lock in locks {
-    patience -= world.doors.size
+    budget.count_visits(world.doors.size)
     if @must_open(world, preview, lock) {
       proof some_choice_is_at_risk(case, self, preview, locks, lock)
       return locks

@@ -86,8 +86,8 @@ fn positions_tried(world: World, contents: [ItemId?], prices: [Size]) -> Int {
   atlas = Atlas(world)
   (fences, hoped_prices) = (Fences(world, atlas), price_each_door(world, prices))
   case = Case { world, contents, atlas, fences, hoped_prices }
-  var begun = List<ItemId>(), cleared = Set<Position>(), patience = Int.max_value()
-  expect clears(case, Player(case), edit begun, edit cleared, edit patience)
+  var begun = List<ItemId>(), cleared = Set<Position>(), budget = Budget.unlimited()
+  expect clears(case, Player(case), edit begun, edit cleared, edit budget)
   cleared.size
 }
 

@@ -4,6 +4,7 @@ part proofs/sure
 import graph { UnionFind }
 import random
 import ./atlas { Atlas }
+import ./budget { Budget }
 import ./fences { Fences }
 import ./marks { Marks }
 import ./placement { copies_in }
@@ -16,14 +17,13 @@ import ./world { ChestId, ItemId, RoomId, World }
 // Some game misses each of the other rooms that were asked about.
 pub data Findings { sure: Marks, unsettled: Set<RoomId> }
 
-// Its searches go through about `max_visits` rooms, doors and chests between them, at most. The
-// first look at each room, which comes before them, has a limit of its own.
+// It looks for a detour round each room, and then searches for the rooms that are still in doubt.
 pub fn sure_rooms(
   world: World,
   contents: [ItemId?],
   asked: Set<RoomId>,
-  max_visits: Size,
-  max_first_visits: Size,
+  for_detours: Budget,
+  for_searches: Budget,
 ) -> Findings {
   proved require is_accepted(world, contents)
   claim are_sure(world, contents, result.sure)
@@ -37,20 +37,20 @@ pub fn sure_rooms(
   // The nearest rooms come first, so most are settled by the one before them.
   walk = Walk(world, atlas, [world.start], Walker { carried: stock, passes_locks: true })
   var sure = rooms_to_finish(world, contents), doubtful = List<RoomId>()
-  var missed = Marks(world.rooms.size), rng = random.new(0), patience: Int = max_first_visits
+  var missed = Marks(world.rooms.size), rng = random.new(0), budget = for_detours
   for room in walk.rooms {
     if missed.has(room) { continue }
     target = Target { room, sure, stock }
     aimed = Case { ..case, target }
     var player = Player(aimed)
-    shunned = player.rooms_to_shun(aimed, target, edit patience) else {
+    shunned = player.rooms_to_shun(aimed, target, edit budget) else {
       proof target_is_sure(aimed, target)
       sure.add(room)
       continue
     }
 
     if asked.has(room) { doubtful.push(room) }
-    if not player.play_around(aimed, shunned, edit rng, edit patience) { continue }
+    if not player.play_around(aimed, shunned, edit rng, edit budget) { continue }
     for other in walk.rooms {
       if not player.position.rooms.has(other) { missed.add(other) }
     }
@@ -59,20 +59,19 @@ pub fn sure_rooms(
   // These rooms take a search, which tries their own districts' locks first.
   doubtful.retain(room => not missed.has(room))
   districts = Districts(world, sure)
-  var visits_left: Int = max_visits, unsettled = Set<RoomId>()
+  var left = for_searches, unsettled = Set<RoomId>()
   for at, room in doubtful {
     target = Target { room, sure, stock }
     aimed = Case { ..case, target, hoped_prices: districts.prices_for(world, room) }
-    share = visits_left / (doubtful.size - at)
-    patience = share
-    if referee.upholds(aimed, edit patience) {
+    var share = left.take_share(doubtful.size - at)
+    if referee.upholds(aimed, edit share) {
       proof target_is_sure(aimed, target)
       sure.add(room)
-    } else if patience <= 0 {
+    } else if share.is_spent() {
       unsettled.add(room)
     }
 
-    visits_left -= share - patience
+    left.put_back(share)
   }
 
   Findings { sure, unsettled }

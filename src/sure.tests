@@ -14,8 +14,7 @@ fn contents_for(world: World, seed: u64) -> List<ItemId?> {
 // Says of each room whether it's sure.
 fn verdicts(world: World, contents: [ItemId?]) -> List<Bool> {
   rooms = List<RoomId>.filled_by(world.rooms.size, room => room)
-  findings =
-    sure_rooms(world, contents, Set.of(rooms), max_visits: 1_000_000, max_first_visits: 10_000_000)
+  findings = sure_rooms(world, contents, Set.of(rooms), Budget(10_000_000), Budget(1_000_000))
   expect findings.unsettled.is_empty()
   rooms.map(room => findings.sure.has(room))
 }
@@ -92,8 +91,8 @@ test "a room that there's no time to search for is unsettled, and isn't sure" {
     world,
     contents_for(world, 1),
     Set<RoomId>.of([hall, side_room, east]),
-    each(0, 20, 40),
-    max_first_visits: 10_000,
+    for_detours: Budget(10_000),
+    for_searches: Budget(each(0, 20, 40)),
   )
   expect findings.unsettled.keys() == [side_room]
   expect findings.sure.has(hall) and not findings.sure.has(side_room)
@@ -102,7 +101,13 @@ test "a room that there's no time to search for is unsettled, and isn't sure" {
 test "with no time at all, a room is still sure if it's next to one that is, and none is ruled out" {
   world = parse(vault + wings.replace("spends Key", ""))
   (vault_room, east) = (1, 3)
-  findings = sure_rooms(world, contents_for(world, 1), Set<RoomId>.of([vault_room, east]), 0, 0)
+  findings = sure_rooms(
+    world,
+    contents_for(world, 1),
+    Set<RoomId>.of([vault_room, east]),
+    Budget(0),
+    Budget(0),
+  )
   expect findings.sure.has(vault_room) and findings.unsettled.keys() == [east]
 }
 
