@@ -2,6 +2,9 @@
 // to play one that does, without trying any sets of doors.
 part of player
 
+// Every game is already known to enter the `sure` rooms, and to find the `stock` of each item.
+pub data Target { room: RoomId, sure: read Marks, stock: [Size] }
+
 // Returns some rooms that a game from here has to keep out of, if it's to miss the target. Returns
 // none if there can be no such game.
 pub fn Player.rooms_to_shun(self, case: Case, target: Target, edit budget: Budget) -> Marks? {
@@ -157,7 +160,7 @@ pub fn Player.play_around(
     if locks.is_empty() { locks.push(choices[0]) }
     rng.shuffle(edit locks)
     for id in locks {
-      key = doors[id].key else panic("only a lock is a choice")
+      key = case.key_of(id)
       if not @is_past(doors[id]) and @position.spent[key] < @found[key] { @unlock(case, id) }
     }
   }

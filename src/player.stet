@@ -1,8 +1,8 @@
-// The referee's player, who stands for many games at once. It's proved that if one of those games
-// is stranded, then so is one of those that it stands for after each move.
+// A player who stands for many games at once. It's proved that no move loses sight of any of them,
+// so whatever is true where each order of its locks ends is true of every game.
 //
 // It never wastes a key on a lock between two rooms that it has entered. A real player gains
-// nothing by that, so may as well leave it to the end, which is where the referee allows for it.
+// nothing by that, so may as well leave it to the end, which is where `choices` allows for it.
 part detour, proofs/player, proofs/safe_locks, proofs/choices, proofs/detour
 
 import random { Rng }
@@ -13,20 +13,12 @@ import ./marks { Marks }
 import ./rules { Opening }
 import ./world { Chest, ChestId, Door, DoorId, ItemId, Need, RoomId, World }
 
-// The placement that's being judged. `hoped_prices` has an entry for each door.
-pub data Case {
-  world: read World,
-  contents: [ItemId?],
-  atlas: read Atlas,
-  fences: read Fences,
-  hoped_prices: [Size],
+// The placement that's being played.
+pub data Case { world: read World, contents: [ItemId?], atlas: read Atlas, fences: read Fences }
 
-  // With a target, a game counts as stranded just if it ends without having been there.
-  target: Target? = none,
+pub fn Case.key_of(self, lock: DoorId) -> ItemId {
+  @world.doors[lock].key else panic("only a lock is a choice")
 }
-
-// Every game is already known to enter the `sure` rooms, and to find the `stock` of each item.
-pub data Target { room: RoomId, sure: read Marks, stock: [Size] }
 
 // `spent` counts the copies of each key that went on the way to these rooms.
 pub data Position { rooms: Marks, chests: Marks, spent: List<u32> }
@@ -45,7 +37,7 @@ type Pace = playing | looking_ahead(shut: [ItemId]) | shunning(rooms: read Marks
 pub fn Player.new(case: Case) -> Player {
   proved require case.fences.fits(case.world)
   claim result.is_valid(case)
-  claim if not case.is_safe() { result.position.is_at_risk(case) }
+  claim result.position.stands_for_all(case)
 
   world = case.world
   position = Position {
@@ -56,7 +48,7 @@ pub fn Player.new(case: Case) -> Player {
 
   var player = Player { position, found: List.filled(world.items.size, 0), leads: [] }
   player.enter(case, world.start)
-  proof start_is_at_risk(case, player.position)
+  proof start_stands_for_all(case, player.position)
   player
 }
 
@@ -64,7 +56,7 @@ pub fn Player.new(case: Case) -> Player {
 pub fn Player.settle(edit self, case: Case, edit budget: Budget) {
   proved require @is_valid(case)
   claim @is_valid(case)
-  claim if (old self).position.is_at_risk(case) { @position.is_at_risk(case) }
+  claim @position.keeps_games(case, (old self).position)
 
   @follow_leads(case, :playing, edit budget)
   budget.count_visits(@found.size)
@@ -74,7 +66,7 @@ pub fn Player.settle(edit self, case: Case, edit budget: Budget) {
 fn Player.follow_leads(edit self, case: Case, pace: Pace, edit budget: Budget) {
   proved require @is_valid(case)
   claim @is_valid(case), @position.includes((old self).position)
-  claim if pace is :playing and (old self).position.is_at_risk(case) { @position.is_at_risk(case) }
+  claim if pace is :playing { @position.keeps_games(case, (old self).position) }
 
   var at: Size = 0, has_moved = false
   while at < @leads.size or has_moved {
@@ -103,19 +95,19 @@ fn Player.follow_leads(edit self, case: Case, pace: Pace, edit budget: Budget) {
 fn Player.forget_spending(edit self, case: Case) {
   proved require @is_valid(case)
   claim @is_valid(case)
-  claim if (old self).position.is_at_risk(case) { @position.is_at_risk(case) }
+  claim @position.keeps_games(case, (old self).position)
 
   for key, price in case.fences.dearest {
     if @found[key] >= price { @position.spent[key] = 0 }
   }
 
-  proof less_spending_keeps_risk(case, (old self).position, @position)
+  proof less_spending_keeps_games(case, (old self).position, @position)
 }
 
 fn Player.try_door(edit self, case: Case, id: DoorId, pace: Pace) -> Bool {
   proved require @is_valid(case)
   claim @is_valid(case), @position.includes((old self).position)
-  claim if pace is :playing and (old self).position.is_at_risk(case) { @position.is_at_risk(case) }
+  claim if pace is :playing { @position.keeps_games(case, (old self).position) }
 
   door = case.world.doors[id]
   if @is_past(door) { return true }
@@ -123,7 +115,7 @@ fn Player.try_door(edit self, case: Case, id: DoorId, pace: Pace) -> Bool {
   if pace is :shunning(rooms) and touches(door, rooms) { return false }
   key = door.key else {
     @cross(case, id)
-    proof free_door_keeps_risk(case, old self, @position, id)
+    proof free_door_keeps_games(case, old self, @position, id)
     return true
   }
 
@@ -145,21 +137,21 @@ fn Player.try_door(edit self, case: Case, id: DoorId, pace: Pace) -> Bool {
 fn Player.try_chest(edit self, case: Case, id: ChestId) -> Bool {
   proved require @is_valid(case)
   claim @is_valid(case), @position.includes((old self).position)
-  claim if (old self).position.is_at_risk(case) { @position.is_at_risk(case) }
+  claim @position.keeps_games(case, (old self).position)
 
   if @position.chests.has(id) { return true }
   if not @can_reach(case.world.chests[id]) { return false }
   @position.chests.add(id)
   if case.contents[id] is some(item) { @found[item] += 1 }
   proof loot_is_counted(case, (old self).position, @position, id)
-  proof chest_keeps_risk(case, old self, @position, id)
+  proof chest_keeps_games(case, old self, @position, id)
   true
 }
 
 pub fn Player.unlock(edit self, case: Case, id: DoorId) {
   proved require @is_valid(case)
   claim @is_valid(case), @position.includes((old self).position)
-  claim if (old self).position.is_at_risk_by(case, id) { @position.is_at_risk(case) }
+  claim @position.keeps_games_by(case, (old self).position, id)
 
   door = case.world.doors[id]
   key = door.key else panic("only a lock is unlocked")
@@ -167,7 +159,7 @@ pub fn Player.unlock(edit self, case: Case, id: DoorId) {
   @cross(case, id)
   @position.spent[key] += 1
   proof spending_is_fenced(case, (old self).position, @position, id, key)
-  proof lock_keeps_risk(case, (old self).position, @position, id, key)
+  proof lock_keeps_games(case, (old self).position, @position, id, key)
 }
 
 fn Player.cross(edit self, case: Case, id: DoorId) {
@@ -195,49 +187,35 @@ fn Player.enter(edit self, case: Case, room: RoomId) {
   for chest in case.atlas.chests[room] { @leads.push(:chest(chest)) }
 }
 
-pub fn Player.has_won(self, case: Case, edit budget: Budget) -> Bool {
-  proved require @is_valid(case)
-  claim if result { not @position.is_at_risk(case) }
-
-  if case.target is some(target) { return @rooms_to_shun(case, target, edit budget) is none }
-  goal = case.world.goal
-  if not @position.rooms.has(goal.room) or not goal.need.is_met_by(@found) { return false }
-  for chest, held in case.contents {
-    if held is not none and not @position.chests.has(chest) { return false }
-  }
-
-  proof winner_is_safe(case, self)
-  true
-}
-
 // Returns the locks that a game could go on by, or none if it could end here.
 pub fn Player.choices(self, case: Case, edit budget: Budget) -> List<DoorId>? {
   proved require @is_valid(case)
-  claim if result is some(locks) { @has_risk_in(case, locks) }
+  claim if result is some(locks) { @goes_on_by(case, locks) }
 
   @choices_by(case, Preview { player: self, only: none }, edit budget)
 }
 
-// Returns the locks of these kinds that a game could go on by, if those are all that need trying.
-// They aren't if other keys could lead to more of them.
-//
-// One between two rooms that the player has entered does no harm. But the explorer passes over such
-// a kind, so in judging its placement this does too, or it could have far more games to play.
-pub fn Player.choices_for(self, case: Case, keys: [ItemId], edit budget: Budget) -> List<DoorId>? {
+// Returns how far a game could get before it opens a further lock that takes one of these keys.
+pub fn Player.ahead_without(self, case: Case, keys: [ItemId], edit budget: Budget) -> Player {
   proved require @is_valid(case)
-  claim if result is some(locks) { @has_risk_in(case, locks) }
+  claim result.is_valid(case), result.position.includes(@position)
 
   var ahead = copy self
   ahead.follow_leads(case, :looking_ahead(keys), edit budget)
-  if case.target is none
-      and case.world.doors.any(
-        door => door.key is some(key)
-          and keys.has(key)
-          and ahead.is_facing(door)
-          and not @is_facing(door)
-      ) {
-    return none
-  }
+  ahead
+}
+
+// Returns the locks of these kinds that a game could go on by, if those are all that need trying.
+// They aren't if the player who has gone `ahead` without these keys has come to more of them.
+pub fn Player.choices_for(
+  self,
+  case: Case,
+  keys: [ItemId],
+  ahead: Player,
+  edit budget: Budget,
+) -> List<DoorId>? {
+  proved require @is_valid(case), ahead.is_valid(case), ahead.position.includes(@position)
+  claim if result is some(locks) { @goes_on_by(case, locks) }
 
   @choices_by(case, Preview { player: ahead, only: keys }, edit budget)
 }
@@ -247,7 +225,7 @@ fn Player.choices_by(self, case: Case, preview: Preview, edit budget: Budget) ->
   proved require @is_valid(case),
     preview.player.is_valid(case),
     preview.player.position.includes(@position)
-  claim if result is some(locks) { @has_risk_in(case, locks) }
+  claim if result is some(locks) { @goes_on_by(case, locks) }
 
   (world, ahead) = (case.world, preview.player)
   budget.count_visits(world.chests.size + world.doors.size)
@@ -272,7 +250,7 @@ fn Player.choices_by(self, case: Case, preview: Preview, edit budget: Budget) ->
   for lock in locks {
     budget.count_visits(world.doors.size)
     if @must_open(world, preview, lock) {
-      proof some_choice_is_at_risk(case, self, preview, locks, lock)
+      proof each_game_makes_a_choice(case, self, preview, locks, lock)
       return locks
     }
   }

@@ -84,11 +84,8 @@ test "it agrees with the plain player where there are one-way doors" {
 // Counts the positions in which the referee has a choice to make.
 fn positions_tried(world: World, contents: [ItemId?], prices: [Size]) -> Int {
   atlas = Atlas(world)
-  (fences, hoped_prices) = (Fences(world, atlas), price_each_door(world, prices))
-  case = Case { world, contents, atlas, fences, hoped_prices }
-  var begun = List<ItemId>(), cleared = Set<Position>(), budget = Budget.unlimited()
-  expect clears(case, Player(case), edit begun, edit cleared, edit budget)
-  cleared.size
+  fences = Fences(world, atlas)
+  inquiry.positions_tried(Winning(world, prices), Case { world, contents, atlas, fences })
 }
 
 // The referee has no limit of its own, so this is what keeps `--effort` meaningful.

@@ -6,13 +6,13 @@ import random
 import ./atlas { Atlas }
 import ./budget { Budget }
 import ./fences { Fences }
+import ./inquiry { Promise, inquire }
 import ./marks { Marks }
 import ./placement { copies_in }
 import ./player { Case, Player, Target }
-import ./referee
 import ./rules { Opening }
 import ./walk { Walk, Walker }
-import ./world { ChestId, ItemId, RoomId, World }
+import ./world { ChestId, DoorId, ItemId, RoomId, World }
 
 // Some game misses each of the other rooms that were asked about.
 pub data Findings { sure: Marks, unsettled: Set<RoomId> }
@@ -30,8 +30,7 @@ pub fn sure_rooms(
 
   atlas = Atlas(world)
   fences = Fences(world, atlas)
-  hoped_prices = List<Size>.filled(world.doors.size, 0)
-  case = Case { world, contents, atlas, fences, hoped_prices }
+  case = Case { world, contents, atlas, fences }
   stock = world.every_item()
 
   // The nearest rooms come first, so most are settled by the one before them.
@@ -41,16 +40,15 @@ pub fn sure_rooms(
   for room in walk.rooms {
     if missed.has(room) { continue }
     target = Target { room, sure, stock }
-    aimed = Case { ..case, target }
-    var player = Player(aimed)
-    shunned = player.rooms_to_shun(aimed, target, edit budget) else {
-      proof target_is_sure(aimed, target)
+    var player = Player(case)
+    shunned = player.rooms_to_shun(case, target, edit budget) else {
+      proof target_is_sure(case, target)
       sure.add(room)
       continue
     }
 
     if asked.has(room) { doubtful.push(room) }
-    if not player.play_around(aimed, shunned, edit rng, edit budget) { continue }
+    if not player.play_around(case, shunned, edit rng, edit budget) { continue }
     for other in walk.rooms {
       if not player.position.rooms.has(other) { missed.add(other) }
     }
@@ -62,13 +60,14 @@ pub fn sure_rooms(
   var left = for_searches, unsettled = Set<RoomId>()
   for at, room in doubtful {
     target = Target { room, sure, stock }
-    aimed = Case { ..case, target, hoped_prices: districts.prices_for(world, room) }
     var share = left.take_share(doubtful.size - at)
-    if referee.upholds(aimed, edit share) {
-      proof target_is_sure(aimed, target)
-      sure.add(room)
-    } else if share.is_spent() {
-      unsettled.add(room)
+    match inquire(Entering { target, districts }, case, edit share) {
+      :kept => {
+        proof target_is_sure(case, target)
+        sure.add(room)
+      }
+      :broken => {}
+      :ran_out => { unsettled.add(room) }
     }
 
     left.put_back(share)
@@ -109,10 +108,36 @@ fn Districts.new(world: World, sure: Marks) -> Districts {
   Districts { of_room, of_key }
 }
 
-// Returns a price for each door, at which only the locks of this room's district look promising.
-fn Districts.prices_for(self, world: World, room: RoomId) -> List<Size> {
-  world.doors.map(door => {
-    key = door.key else return 0
-    if @of_key[key] == @of_room[room] { 0 } else { world.items[key].copies + 1 }
-  })
+fn Districts.share_one(self, key: ItemId, room: RoomId) -> Bool { @of_key[key] == @of_room[room] }
+
+// The promise that a game enters the target's room.
+type Entering { target: Target, districts: read Districts }
+
+Entering is Promise {
+  spec fn is_kept_by(self, case: Case, game: [Opening]) -> Bool {
+    not @target.is_missed_by(case.world, case.contents, game)
+  }
+
+  fn is_certain(self, case: Case, player: Player, edit budget: Budget) -> Bool {
+    player.rooms_to_shun(case, @target, edit budget) is none
+  }
+
+  // It looks for one kind of key whose locks are enough, and starts with the room's own district.
+  fn locks_worth_trying(
+    self,
+    case: Case,
+    player: Player,
+    take choices: List<DoorId>,
+    _begun: [ItemId],
+    edit budget: Budget,
+  ) -> List<DoorId> {
+    keys = Set.of(choices.map(lock => case.key_of(lock))).keys()
+    if keys.size == 1 { return choices }
+    for key in keys.sorted_by(key => not @districts.share_one(key, @target.room)) {
+      ahead = player.ahead_without(case, [key], edit budget)
+      if player.choices_for(case, [key], ahead, edit budget) is some(locks) { return locks }
+    }
+
+    choices
+  }
 }

@@ -100,7 +100,7 @@ proof fn stays_inside(
   }
 }
 
-proof fn some_choice_is_at_risk(
+proof fn each_game_makes_a_choice(
   case: Case,
   player: Player,
   preview: Preview,
@@ -109,14 +109,12 @@ proof fn some_choice_is_at_risk(
 ) {
   require player.is_valid(case), player.is_sure_of(case.world, preview, sure)
   require preview.is_bounded_by(case, player.position, locks)
-  claim if player.position.is_at_risk(case) {
-    any id in locks { player.position.is_at_risk_by(case, id) }
-  }
+  claim player.goes_on_by(case, locks)
 
   from = player.position
   prove every game: List<Opening> {
     if from.trails(case, game) {
-      any id in locks { from.is_at_risk_by(case, id) }
+      any id in locks { from.stands_for_by(case, game, id) }
     }
   } by {
     first =

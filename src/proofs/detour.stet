@@ -1,9 +1,22 @@
 // Why a game that misses the target has to keep out of all the shunned rooms.
 part of player
 
+pub spec fn Target.is_missed_by(self, world: World, contents: [ItemId?], game: [Opening]) -> Bool {
+  rules.misses(world, contents, game, @room)
+    and (every room: Int {
+      if @sure.holds(room) { rules.has_entered(world, game, room) }
+    })
+    and has_found(world, contents, game, @stock)
+}
+
+spec fn has_found(world: World, contents: [ItemId?], game: [Opening], stock: [Size]) -> Bool {
+  stock.size == world.items.size
+    and every item, copies in stock { copies == rules.found(contents, game, item) }
+}
+
 // The game could go on from here, and misses the target.
 pub spec fn Player.skirts(self, case: Case, target: Target, game: [Opening]) -> Bool {
-  @position.trails(case, game) and target.is_missed_by(case.world, case.contents, game)
+  @position.stands_for(case, game) and target.is_missed_by(case.world, case.contents, game)
 }
 
 spec fn Player.must_miss(self, case: Case, target: Target, room: Int) -> Bool {
@@ -72,7 +85,7 @@ proof fn door_leads_on(case: Case, stock: [Size], id: DoorId, room: RoomId, shun
   }
 }
 
-// No stranded game from here gets to this room without entering a shunned one.
+// No game from here gets to this room without entering a shunned one.
 spec fn Position.is_cut_off(self, case: Case, room: Int, shunned: Marks) -> Bool {
   opaque
 

@@ -1,7 +1,7 @@
-// Why the player's moves never lose sight of a stranded game.
+// Why the player's moves never lose sight of a game.
 //
-// Each lemma takes one stranded game, and leaves it as it is. The player stays inside what that
-// game opens in the end, though it may go in another order.
+// Each lemma takes one game that has ended, and leaves it as it is. The player stays inside what
+// that game opens in the end, though it may go in another order.
 part of player
 
 pub spec fn Player.is_valid(self, case: Case) -> Bool {
@@ -13,51 +13,57 @@ pub spec fn Player.is_valid(self, case: Case) -> Bool {
     and every item, copies in @found { copies == found_in(case.contents, @position.chests, item) }
 }
 
-pub spec fn Case.is_safe(self) -> Bool {
-  every game: List<Opening> { not @strands(game) }
+pub spec fn Case.is_played_out(self, game: [Opening]) -> Bool {
+  rules.is_legal(@world, @contents, game) and rules.is_over(@world, @contents, game)
 }
 
-pub spec fn Case.strands(self, game: [Opening]) -> Bool {
-  target = @target else return rules.is_stranded(@world, @contents, game)
-  target.is_missed_by(@world, @contents, game)
-}
-
-pub spec fn Target.is_missed_by(self, world: World, contents: [ItemId?], game: [Opening]) -> Bool {
-  rules.misses(world, contents, game, @room)
-    and (every room: Int {
-      if @sure.holds(room) { rules.has_entered(world, game, room) }
-    })
-    and has_found(world, contents, game, @stock)
-}
-
-pub spec fn has_found(world: World, contents: [ItemId?], game: [Opening], stock: [Size]) -> Bool {
-  stock.size == world.items.size
-    and every item, copies in stock { copies == rules.found(contents, game, item) }
-}
-
-// Some stranded game could go on from here.
-pub spec fn Position.is_at_risk(self, case: Case) -> Bool {
+// The game could go on from here.
+pub spec fn Position.stands_for(self, case: Case, game: [Opening]) -> Bool {
   opaque
 
-  any game: List<Opening> { @trails(case, game) }
+  @trails(case, game)
 }
 
-// Some stranded game could go on from here by opening this lock.
-pub spec fn Position.is_at_risk_by(self, case: Case, lock: Int) -> Bool {
+// The game could go on from here by opening this lock.
+pub spec fn Position.stands_for_by(self, case: Case, game: [Opening], lock: Int) -> Bool {
   opaque
 
-  any game: List<Opening> { @trails(case, game) and @may_open_early(case, game, lock) }
+  @trails(case, game) and @may_open_early(case, game, lock)
 }
 
-// If a stranded game could go on from here, then one could by one of these locks.
-pub spec fn Player.has_risk_in(self, case: Case, locks: [DoorId]) -> Bool {
-  not @position.is_at_risk(case) or any id in locks { @position.is_at_risk_by(case, id) }
+pub spec fn Position.stands_for_all(self, case: Case) -> Bool {
+  every game: List<Opening> {
+    if case.is_played_out(game) { @stands_for(case, game) }
+  }
 }
 
-// The stranded game opens all that the player has, and the player's spending leaves it a key for
-// each further lock.
+// Each game that could go on from `before` could go on from here.
+pub spec fn Position.keeps_games(self, case: Case, before: Position) -> Bool {
+  every game: List<Opening> {
+    if before.stands_for(case, game) { @stands_for(case, game) }
+  }
+}
+
+// Each game that could go on from `before` by this lock could go on from here.
+pub spec fn Position.keeps_games_by(self, case: Case, before: Position, lock: Int) -> Bool {
+  every game: List<Opening> {
+    if before.stands_for_by(case, game, lock) { @stands_for(case, game) }
+  }
+}
+
+// Each game that could go on from here could do so by one of these locks.
+pub spec fn Player.goes_on_by(self, case: Case, locks: [DoorId]) -> Bool {
+  every game: List<Opening> {
+    if @position.stands_for(case, game) {
+      any id in locks { @position.stands_for_by(case, game, id) }
+    }
+  }
+}
+
+// By its end the game has opened all that the player has, and the player's spending leaves it a key
+// for each further lock.
 spec fn Position.trails(self, case: Case, game: [Opening]) -> Bool {
-  case.strands(game)
+  case.is_played_out(game)
     and (every room: Int {
       if @rooms.holds(room) { rules.has_entered(case.world, game, room) }
     })
@@ -122,7 +128,7 @@ spec fn Position.is_through(self, before: Position, door: Door) -> Bool {
   }
 }
 
-spec fn Position.includes(self, other: Position) -> Bool {
+pub spec fn Position.includes(self, other: Position) -> Bool {
   (every room: Int {
     if other.rooms.holds(room) { @rooms.holds(room) }
   })
@@ -152,14 +158,14 @@ proof fn game_has_more(case: Case, player: Player, game: [Opening], need: Need) 
   }
 }
 
-proof fn start_is_at_risk(case: Case, start: Position) {
+proof fn start_stands_for_all(case: Case, start: Position) {
   require every room: Int { start.rooms.holds(room) == (room == case.world.start) }
   require every id: Int { not start.chests.holds(id) }
   require every count in start.spent { count == 0 }
-  claim if not case.is_safe() { start.is_at_risk(case) }
+  claim start.stands_for_all(case)
 
   prove every game: List<Opening> {
-    if case.strands(game) { start.trails(case, game) }
+    if case.is_played_out(game) { start.trails(case, game) }
   } by {
     prove every turn in 0..game.size { start.leaves_a_key(case, game, turn) } by {
       if start.further_key(case.world, game, turn) is some(key) {
@@ -184,10 +190,10 @@ proof fn growing_leaves_keys(case: Case, before: Position, after: Position, game
   }
 }
 
-proof fn less_spending_keeps_risk(case: Case, before: Position, after: Position) {
+proof fn less_spending_keeps_games(case: Case, before: Position, after: Position) {
   require after.rooms == before.rooms, after.chests == before.chests
   require every key: Int { after.spent_of(key) <= before.spent_of(key) }
-  claim if before.is_at_risk(case) { after.is_at_risk(case) }
+  claim after.keeps_games(case, before)
   claim if has_paid(case.world, before.rooms, before.spent) {
     has_paid(case.world, after.rooms, after.spent)
   }
@@ -197,12 +203,12 @@ proof fn less_spending_keeps_risk(case: Case, before: Position, after: Position)
   }
 }
 
-proof fn free_door_keeps_risk(case: Case, before: Player, after: Position, id: DoorId) {
+proof fn free_door_keeps_games(case: Case, before: Player, after: Position, id: DoorId) {
   require before.is_valid(case), id < case.world.doors.size
   require case.world.doors[id].key is none, before.faces(case.world.doors[id])
   require after.is_through(before.position, case.world.doors[id]),
     after.spent == before.position.spent
-  claim if before.position.is_at_risk(case) { after.is_at_risk(case) }
+  claim after.keeps_games(case, before.position)
 
   prove every game: List<Opening> {
     if before.position.trails(case, game) { after.trails(case, game) }
@@ -231,14 +237,14 @@ proof fn loot_is_counted(case: Case, before: Position, after: Position, id: Ches
   }
 }
 
-proof fn chest_keeps_risk(case: Case, before: Player, after: Position, id: ChestId) {
+proof fn chest_keeps_games(case: Case, before: Player, after: Position, id: ChestId) {
   require before.is_valid(case), id < case.world.chests.size, before.reaches(case.world.chests[id])
   require every other: Int {
     after.chests.holds(other) == (other == id or before.position.chests.holds(other))
   }
 
   require after.rooms == before.position.rooms, after.spent == before.position.spent
-  claim if before.position.is_at_risk(case) { after.is_at_risk(case) }
+  claim after.keeps_games(case, before.position)
 
   prove every game: List<Opening> {
     if before.position.trails(case, game) { after.trails(case, game) }
@@ -247,13 +253,19 @@ proof fn chest_keeps_risk(case: Case, before: Player, after: Position, id: Chest
   }
 }
 
-proof fn lock_keeps_risk(case: Case, before: Position, after: Position, lock: DoorId, key: ItemId) {
+proof fn lock_keeps_games(
+  case: Case,
+  before: Position,
+  after: Position,
+  lock: DoorId,
+  key: ItemId,
+) {
   require rules.spends(case.world, lock, key), after.is_through(before, case.world.doors[lock])
   require every other: Int {
     after.spent_of(other) <= before.spent_of(other) + Int(other == key)
   }
 
-  claim if before.is_at_risk_by(case, lock) { after.is_at_risk(case) }
+  claim after.keeps_games_by(case, before, lock)
 
   prove every game: List<Opening> {
     if before.trails(case, game) and before.may_open_early(case, game, lock) {
@@ -311,14 +323,14 @@ proof fn fewer_count(size: Int, at: Int, f: fn(Int) -> Bool, g: fn(Int) -> Bool)
   count_differs_at(range_list(0, size), at, n => f(n) or n == at, f)
 }
 
-proof fn winner_is_safe(case: Case, player: Player) {
-  require player.is_valid(case), case.target is none
+pub proof fn winner_wins_every_game(case: Case, player: Player) {
+  require player.is_valid(case)
   require player.position.rooms.holds(case.world.goal.room),
     rules.is_met(case.world.goal.need, player.found)
   require every chest, held in case.contents { held is none or player.position.chests.holds(chest) }
-  claim not player.position.is_at_risk(case)
-
-  prove every game: List<Opening> { not player.position.trails(case, game) } by {
+  claim every game: List<Opening> {
+    if player.position.stands_for(case, game) { rules.is_won(case.world, case.contents, game) }
+  } by {
     game_has_more(case, player, game, case.world.goal.need)
   }
 }

@@ -100,7 +100,9 @@ spec fn Player.can_afford(self, case: Case, lock: Int, key: Int) -> Bool {
 
 proof fn safe_lock_is_opened(case: Case, player: Player, lock: DoorId, key: ItemId) {
   require player.is_valid(case), player.can_afford(case, lock, key)
-  claim if player.position.is_at_risk(case) { player.position.is_at_risk_by(case, lock) }
+  claim every game: List<Opening> {
+    if player.position.stands_for(case, game) { player.position.stands_for_by(case, game, lock) }
+  }
 
   (world, position) = (case.world, player.position)
   prove every game: List<Opening> {

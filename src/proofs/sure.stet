@@ -32,12 +32,17 @@ proof fn winners_enter(world: World, contents: [ItemId?]) {
 
 proof fn target_is_sure(case: Case, target: Target) {
   require is_accepted(case.world, case.contents), is_stock(case.world, target.stock)
-  require case.target is some(own) and identical(own, target)
-  require are_sure(case.world, case.contents, target.sure), case.is_safe()
+  require are_sure(case.world, case.contents, target.sure)
+  require every game: List<Opening> {
+    if case.is_played_out(game) { not target.is_missed_by(case.world, case.contents, game) }
+  }
+
   claim rules.is_always_entered(case.world, case.contents, target.room)
 
   prove every game: List<Opening> {
-    if rules.misses(case.world, case.contents, game, target.room) { case.strands(game) }
+    if rules.misses(case.world, case.contents, game, target.room) {
+      target.is_missed_by(case.world, case.contents, game)
+    }
   }
 }
 
