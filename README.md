@@ -160,7 +160,7 @@ Giving up took 4 s or less. It took 540 MB for a pit with 5,000 ways in and out.
 | mend, delay | If the first tries fail, repair one placement a kind of key at a time, and move a tool that lets a key be wasted to where it comes too late for that. |
 | rules | Say what it means that nobody is stranded, and what a trap is. |
 | referee, player, fences, idle, marks | Confirm that for a game that's to be printed, without the masks. Its lemmas are in src/proofs/. |
-| filler, sure, detour | Put the filler in the rooms that every game enters. Counting locks settles most of those, a game that avoids a room rules it out, and the referee searches for the rest. |
+| filler/: filler, sure, detour | Put the filler in the rooms that every game enters. Counting locks settles most of those, a game that avoids a room rules it out, and the referee searches for the rest. |
 | guide, tour, atlas | Play one game in waves. |
 | survey, waves, sightings | Run many seeds, and count each item's waves and chests without writing the guides. |
 | spoiler, report, main | Read the options, and print the results. |

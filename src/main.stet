@@ -4,7 +4,7 @@ import io
 import system
 import ./atlas { Atlas }
 import ./guide { guide }
-import ./filler { counts_filler, only_adds_filler, add_filler }
+import ./filler/filler { add_filler, counts_filler, only_adds_filler }
 import ./parse { parse }
 import ./placement { is_well_placed }
 import ./report

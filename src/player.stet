@@ -3,9 +3,8 @@
 //
 // It never wastes a key on a lock between two rooms that it has entered. A real player gains
 // nothing by that, so may as well leave it to the end, which is where `choices` allows for it.
-part detour, proofs/player, proofs/safe_locks, proofs/choices, proofs/detour
+part proofs/player, proofs/safe_locks, proofs/choices
 
-import random { Rng }
 import ./atlas { Atlas }
 import ./budget { Budget }
 import ./fences { Fences }
@@ -30,9 +29,8 @@ pub data Player { position: Position, found: List<Size>, leads: List<Opening> }
 // no such list, it's about all the locks.
 data Preview { player: read Player, only: [ItemId]? }
 
-// A player who's looking ahead spends nothing, and opens any lock that it has found a key for. So
-// does one who's shunning some rooms, unless its keys were spent already.
-type Pace = playing | looking_ahead(shut: [ItemId]) | shunning(rooms: read Marks)
+// A player who's looking ahead opens locks without spending anything.
+type Pace = playing | looking_ahead
 
 pub fn Player.new(case: Case) -> Player {
   proved require case.fences.fits(case.world)
@@ -58,12 +56,18 @@ pub fn Player.settle(edit self, case: Case, edit budget: Budget) {
   claim @is_valid(case)
   claim @position.keeps_games(case, (old self).position)
 
-  @follow_leads(case, :playing, edit budget)
+  @follow_leads(case, :playing, edit budget, (_, _) => false)
   budget.count_visits(@found.size)
   @forget_spending(case)
 }
 
-fn Player.follow_leads(edit self, case: Case, pace: Pace, edit budget: Budget) {
+fn Player.follow_leads(
+  edit self,
+  case: Case,
+  pace: Pace,
+  edit budget: Budget,
+  stops_at: fn(Player, Door) -> Bool,
+) {
   proved require @is_valid(case)
   claim @is_valid(case), @position.includes((old self).position)
   claim if pace is :playing { @position.keeps_games(case, (old self).position) }
@@ -77,7 +81,7 @@ fn Player.follow_leads(edit self, case: Case, pace: Pace, edit budget: Budget) {
 
     budget.count_lead()
     is_open = match @leads[at] {
-      :door(id) => @try_door(case, id, pace)
+      :door(id) => @try_door(case, id, pace, stops_at)
       :chest(id) => @try_chest(case, id)
     }
 
@@ -104,26 +108,27 @@ fn Player.forget_spending(edit self, case: Case) {
   proof less_spending_keeps_games(case, (old self).position, @position)
 }
 
-fn Player.try_door(edit self, case: Case, id: DoorId, pace: Pace) -> Bool {
+fn Player.try_door(
+  edit self,
+  case: Case,
+  id: DoorId,
+  pace: Pace,
+  stops_at: fn(Player, Door) -> Bool,
+) -> Bool {
   proved require @is_valid(case)
   claim @is_valid(case), @position.includes((old self).position)
   claim if pace is :playing { @position.keeps_games(case, (old self).position) }
 
   door = case.world.doors[id]
   if @is_past(door) { return true }
-  if not @is_facing(door) { return false }
-  if pace is :shunning(rooms) and touches(door, rooms) { return false }
+  if not @is_facing(door) or stops_at(self, door) { return false }
   key = door.key else {
     @cross(case, id)
     proof free_door_keeps_games(case, old self, @position, id)
     return true
   }
 
-  if pace is :looking_ahead(shut) {
-    if shut.has(key) or @found[key] == 0 { return false }
-    @cross(case, id)
-  } else if pace is :shunning(_) {
-    if @position.spent[key] >= @found[key] { return false }
+  if pace is :looking_ahead {
     @cross(case, id)
   } else {
     if @found[key] < case.fences.prices[id] { return false }
@@ -195,14 +200,29 @@ pub fn Player.choices(self, case: Case, edit budget: Budget) -> List<DoorId>? {
   @choices_by(case, Preview { player: self, only: none }, edit budget)
 }
 
+// Returns a player who has gone on through every door that it doesn't stop at, and spent nothing.
+pub fn Player.look_ahead(
+  self,
+  case: Case,
+  edit budget: Budget,
+  stops_at: fn(Player, Door) -> Bool,
+) -> Player {
+  proved require @is_valid(case)
+  claim result.is_valid(case), result.position.includes(@position)
+
+  var ahead = copy self
+  ahead.follow_leads(case, :looking_ahead, edit budget, stops_at)
+  ahead
+}
+
 // Returns how far a game could get before it opens a further lock that takes one of these keys.
 pub fn Player.ahead_without(self, case: Case, keys: [ItemId], edit budget: Budget) -> Player {
   proved require @is_valid(case)
   claim result.is_valid(case), result.position.includes(@position)
 
-  var ahead = copy self
-  ahead.follow_leads(case, :looking_ahead(keys), edit budget)
-  ahead
+  @look_ahead(case, edit budget, (ahead, door) => {
+    door.key is some(key) and (keys.has(key) or ahead.found[key] == 0)
+  })
 }
 
 // Returns the locks of these kinds that a game could go on by, if those are all that need trying.
@@ -278,7 +298,7 @@ fn Player.must_open(self, world: World, preview: Preview, lock: DoorId) -> Bool 
 
 fn Preview.asks_about(self, key: ItemId) -> Bool { @only?.has(key) else true }
 
-inline fn Player.is_past(self, door: Door) -> Bool {
+pub inline fn Player.is_past(self, door: Door) -> Bool {
   claim result == @position.surrounds(door)
 
   @position.rooms.has(door.from) and @position.rooms.has(door.to)
@@ -291,7 +311,7 @@ pub inline fn Player.is_facing(self, door: Door) -> Bool {
     and door.need.is_met_by(@found)
 }
 
-inline fn Player.can_reach(self, chest: Chest) -> Bool {
+pub inline fn Player.can_reach(self, chest: Chest) -> Bool {
   claim result == @reaches(chest)
 
   @position.rooms.has(chest.room) and chest.need.is_met_by(@found)

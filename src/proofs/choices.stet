@@ -46,7 +46,7 @@ spec fn Player.is_sure_of(self, world: World, preview: Preview, lock: Int) -> Bo
 }
 
 // The player has all that the game has opened.
-spec fn Player.covers(self, world: World, game: [Opening]) -> Bool {
+pub spec fn Player.covers(self, world: World, game: [Opening]) -> Bool {
   (every id: Int {
     if rules.has_opened_chest(game, id) { @position.chests.holds(id) }
   })
@@ -55,7 +55,7 @@ spec fn Player.covers(self, world: World, game: [Opening]) -> Bool {
     }
 }
 
-proof fn player_has_more(case: Case, player: Player, game: [Opening], need: Need) {
+pub proof fn player_has_more(case: Case, player: Player, game: [Opening], need: Need) {
   require player.is_valid(case), player.covers(case.world, game)
   claim every item, copies in player.found { rules.found(case.contents, game, item) <= copies }
   claim if rules.is_met(need, rules.bag(case.world, case.contents, game)) {

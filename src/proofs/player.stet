@@ -62,7 +62,7 @@ pub spec fn Player.goes_on_by(self, case: Case, locks: [DoorId]) -> Bool {
 
 // By its end the game has opened all that the player has, and the player's spending leaves it a key
 // for each further lock.
-spec fn Position.trails(self, case: Case, game: [Opening]) -> Bool {
+pub spec fn Position.trails(self, case: Case, game: [Opening]) -> Bool {
   case.is_played_out(game)
     and (every room: Int {
       if @rooms.holds(room) { rules.has_entered(case.world, game, room) }
@@ -73,7 +73,7 @@ spec fn Position.trails(self, case: Case, game: [Opening]) -> Bool {
     and every turn in 0..game.size { @leaves_a_key(case, game, turn) }
 }
 
-spec fn Position.leaves_a_key(self, case: Case, game: [Opening], turn: Int) -> Bool {
+pub spec fn Position.leaves_a_key(self, case: Case, game: [Opening], turn: Int) -> Bool {
   opaque
 
   key = @further_key(case.world, game, turn) else return true
@@ -112,13 +112,13 @@ spec fn Position.is_further(self, world: World, id: Int, key: Int) -> Bool {
   rules.spends(world, id, key) and not @surrounds(world.doors[id])
 }
 
-spec fn Position.spent_of(self, key: Int) -> Int { @spent.get(key) else 0 }
+pub spec fn Position.spent_of(self, key: Int) -> Int { @spent.get(key) else 0 }
 
-spec fn found_in(contents: [ItemId?], chests: Marks, item: Int) -> Int {
+pub spec fn found_in(contents: [ItemId?], chests: Marks, item: Int) -> Int {
   range_list(0, contents.size).count(id => chests.holds(id) and rules.holds(contents, id, item))
 }
 
-spec fn Position.surrounds(self, door: Door) -> Bool {
+pub spec fn Position.surrounds(self, door: Door) -> Bool {
   @rooms.holds(door.from) and @rooms.holds(door.to)
 }
 
@@ -141,11 +141,11 @@ spec fn Position.is_at(self, door: Door) -> Bool {
   @rooms.holds(door.from) or (not door.is_one_way and @rooms.holds(door.to))
 }
 
-spec fn Player.faces(self, door: Door) -> Bool {
+pub spec fn Player.faces(self, door: Door) -> Bool {
   @position.is_at(door) and rules.is_met(door.need, @found)
 }
 
-spec fn Player.reaches(self, chest: Chest) -> Bool {
+pub spec fn Player.reaches(self, chest: Chest) -> Bool {
   @position.rooms.holds(chest.room) and rules.is_met(chest.need, @found)
 }
 

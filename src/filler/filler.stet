@@ -1,10 +1,10 @@
 // Puts a world's filler in its spare chests, once the other items are placed. A player has to be
 // able to collect every item, so a chest that any game could miss stays empty.
-import ./budget
-import ./placement { Placement, copies_in, is_well_placed }
-import ./rules { is_always_opened, is_met }
+import ../budget
+import ../placement { Placement, copies_in, is_well_placed }
+import ../rules { is_always_opened, is_met }
 import ./sure { is_accepted, sure_chest_is_opened, sure_rooms }
-import ./world { ChestId, Item, ItemId, World }
+import ../world { ChestId, Item, ItemId, World }
 
 pub data FillerAdded {
   world: World,  // The filler is the last of its items, and has a count like any other.

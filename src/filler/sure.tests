@@ -1,10 +1,10 @@
 // The proof only says that the rooms which are found are sure. These show that all of those are
 // found.
 import random
-import ./model
-import ./parse { parse }
-import ./samples
-import ./shuffle { Shuffler }
+import ../model
+import ../parse { parse }
+import ../samples
+import ../shuffle { Shuffler }
 
 fn contents_for(world: World, seed: u64) -> List<ItemId?> {
   shuffler = Shuffler(world)

@@ -3,16 +3,17 @@ part proofs/sure
 
 import graph { UnionFind }
 import random
-import ./atlas { Atlas }
-import ./budget { Budget }
-import ./fences { Fences }
-import ./inquiry { Promise, inquire }
-import ./marks { Marks }
-import ./placement { copies_in }
-import ./player { Case, Player, Target }
-import ./rules { Opening }
-import ./walk { Walk, Walker }
-import ./world { ChestId, DoorId, ItemId, RoomId, World }
+import ../atlas { Atlas }
+import ../budget { Budget }
+import ../fences { Fences }
+import ../inquiry { Promise, inquire }
+import ../marks { Marks }
+import ../placement { copies_in }
+import ../player { Case, Player }
+import ../rules { Opening }
+import ../walk { Walk, Walker }
+import ../world { ChestId, DoorId, ItemId, RoomId, World }
+import ./detour { Target, play_around, rooms_to_shun }
 
 // Some game misses each of the other rooms that were asked about.
 pub data Findings { sure: Marks, unsettled: Set<RoomId> }
@@ -41,14 +42,14 @@ pub fn sure_rooms(
     if missed.has(room) { continue }
     target = Target { room, sure, stock }
     var player = Player(case)
-    shunned = player.rooms_to_shun(case, target, edit budget) else {
+    shunned = rooms_to_shun(player, case, target, edit budget) else {
       proof target_is_sure(case, target)
       sure.add(room)
       continue
     }
 
     if asked.has(room) { doubtful.push(room) }
-    if not player.play_around(case, shunned, edit rng, edit budget) { continue }
+    if not play_around(edit player, case, shunned, edit rng, edit budget) { continue }
     for other in walk.rooms {
       if not player.position.rooms.has(other) { missed.add(other) }
     }
@@ -119,7 +120,7 @@ Entering is Promise {
   }
 
   fn is_certain(self, case: Case, player: Player, edit budget: Budget) -> Bool {
-    player.rooms_to_shun(case, @target, edit budget) is none
+    rooms_to_shun(player, case, @target, edit budget) is none
   }
 
   // It looks for one kind of key whose locks are enough, and starts with the room's own district.

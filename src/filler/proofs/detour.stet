@@ -1,5 +1,5 @@
 // Why a game that misses the target has to keep out of all the shunned rooms.
-part of player
+part of detour
 
 pub spec fn Target.is_missed_by(self, world: World, contents: [ItemId?], game: [Opening]) -> Bool {
   rules.misses(world, contents, game, @room)
@@ -15,19 +15,19 @@ spec fn has_found(world: World, contents: [ItemId?], game: [Opening], stock: [Si
 }
 
 // The game could go on from here, and misses the target.
-pub spec fn Player.skirts(self, case: Case, target: Target, game: [Opening]) -> Bool {
-  @position.stands_for(case, game) and target.is_missed_by(case.world, case.contents, game)
+pub spec fn skirts(player: Player, case: Case, target: Target, game: [Opening]) -> Bool {
+  player.position.stands_for(case, game) and target.is_missed_by(case.world, case.contents, game)
 }
 
-spec fn Player.must_miss(self, case: Case, target: Target, room: Int) -> Bool {
+spec fn must_miss(player: Player, case: Case, target: Target, room: Int) -> Bool {
   every game: List<Opening> {
-    if @skirts(case, target, game) { not rules.has_entered(case.world, game, room) }
+    if skirts(player, case, target, game) { not rules.has_entered(case.world, game, room) }
   }
 }
 
-spec fn Player.must_shun(self, case: Case, target: Target, rooms: Marks) -> Bool {
+spec fn must_shun(player: Player, case: Case, target: Target, rooms: Marks) -> Bool {
   every game: List<Opening> {
-    if @skirts(case, target, game) { shuns(case.world, game, rooms) }
+    if skirts(player, case, target, game) { shuns(case.world, game, rooms) }
   }
 }
 
@@ -86,36 +86,38 @@ proof fn door_leads_on(case: Case, stock: [Size], id: DoorId, room: RoomId, shun
 }
 
 // No game from here gets to this room without entering a shunned one.
-spec fn Position.is_cut_off(self, case: Case, room: Int, shunned: Marks) -> Bool {
+spec fn is_cut_off(from: Position, case: Case, room: Int, shunned: Marks) -> Bool {
   opaque
 
   every game: List<Opening> {
-    if @trails(case, game) and shuns(case.world, game, shunned) {
+    if from.trails(case, game) and shuns(case.world, game, shunned) {
       not rules.has_entered(case.world, game, room)
     }
   }
 }
 
 // The player has opened all that it can outside the shunned rooms.
-spec fn Player.bounds(self, world: World, from: Position, shunned: Marks) -> Bool {
+spec fn bounds(player: Player, world: World, from: Position, shunned: Marks) -> Bool {
   (every id, chest in world.chests {
-    if @reaches(chest) { @position.chests.holds(id) }
-  }) and every door in world.doors { @is_done_with(door, from, shunned) }
+    if player.reaches(chest) { player.position.chests.holds(id) }
+  }) and every door in world.doors { is_done_with(player, door, from, shunned) }
 }
 
-spec fn Player.is_done_with(self, door: Door, from: Position, shunned: Marks) -> Bool {
-  @position.surrounds(door)
+spec fn is_done_with(player: Player, door: Door, from: Position, shunned: Marks) -> Bool {
+  player.position.surrounds(door)
     or borders(door, shunned)
-    or not @faces(door)
-    or (door.key is some(key) and key < @found.size and from.spent_of(key) >= @found[key])
+    or not player.faces(door)
+    or (door.key is some(key)
+      and key < player.found.size
+      and from.spent_of(key) >= player.found[key])
 }
 
 proof fn rest_is_cut_off(case: Case, from: Position, ahead: Player, shunned: Marks) {
   require ahead.is_valid(case),
     ahead.position.includes(from),
-    ahead.bounds(case.world, from, shunned)
+    bounds(ahead, case.world, from, shunned)
   claim every room: Int {
-    ahead.position.rooms.holds(room) or from.is_cut_off(case, room, shunned)
+    ahead.position.rooms.holds(room) or is_cut_off(from, case, room, shunned)
   }
 
   prove every game: List<Opening> {
@@ -137,7 +139,7 @@ proof fn stays_in_bounds(
 ) {
   require ahead.is_valid(case),
     ahead.position.includes(from),
-    ahead.bounds(case.world, from, shunned)
+    bounds(ahead, case.world, from, shunned)
   require from.trails(case, game), shuns(case.world, game, shunned), 0 <= turns <= game.size
   decreases turns
   claim ahead.covers(case.world, game[..turns])

@@ -1,33 +1,40 @@
 // Works out what it would take to miss a target. That's usually enough to show that no game can, or
 // to play one that does, without trying any sets of doors.
-part of player
+part proofs/detour
+
+import random { Rng }
+import ../budget { Budget }
+import ../marks { Marks }
+import ../player { Case, Player, Position, found_in, player_has_more }
+import ../rules { Opening }
+import ../world { Door, DoorId, ItemId, RoomId, World }
 
 // Every game is already known to enter the `sure` rooms, and to find the `stock` of each item.
 pub data Target { room: RoomId, sure: read Marks, stock: [Size] }
 
 // Returns some rooms that a game from here has to keep out of, if it's to miss the target. Returns
 // none if there can be no such game.
-pub fn Player.rooms_to_shun(self, case: Case, target: Target, edit budget: Budget) -> Marks? {
-  proved require @is_valid(case)
+pub fn rooms_to_shun(player: Player, case: Case, target: Target, edit budget: Budget) -> Marks? {
+  proved require player.is_valid(case)
   claim if result is none {
-    every game: List<Opening> { not @skirts(case, target, game) }
+    every game: List<Opening> { not skirts(player, case, target, game) }
   }
 
   var shunned = Marks(case.world.rooms.size), more: List<RoomId> = [target.room]
   while not more.is_empty() {
-    invariant every room in more { @must_miss(case, target, room) }
+    invariant every room in more { must_miss(player, case, target, room) }
 
-    if more.any(room => target.sure.has(room) or @position.rooms.has(room)) { return none }
+    if more.any(room => target.sure.has(room) or player.position.rooms.has(room)) { return none }
 
     // Even with no budget left, a target is settled if the room before it is.
     if budget.is_spent() and shunned.has(target.room) { break }
-    more = @shun(case, target, more, edit shunned, edit budget)
+    more = shun(player, case, target, more, edit shunned, edit budget)
     if more.is_empty() {
       more = rooms_leading_to(case, target.stock, shunned, edit budget)
     }
 
     if more.is_empty() and not budget.is_spent() {
-      more = @rooms_cut_off_by(case, shunned, edit budget)
+      more = rooms_cut_off_by(player, case, shunned, edit budget)
     }
   }
 
@@ -36,17 +43,18 @@ pub fn Player.rooms_to_shun(self, case: Case, target: Target, edit budget: Budge
 
 // Adds these rooms, and returns those that lead into them without a key. It only looks at their own
 // doors, so a long passage doesn't take a pass through the world for each of its rooms.
-fn Player.shun(
-  self,
+fn shun(
+  player: Player,
   case: Case,
   target: Target,
   rooms: [RoomId],
   edit shunned: Marks,
   edit budget: Budget,
 ) -> List<RoomId> {
-  proved require @must_shun(case, target, shunned),
-    every room in rooms { @must_miss(case, target, room) }
-  claim @must_shun(case, target, shunned), every room in result { @must_miss(case, target, room) }
+  proved require must_shun(player, case, target, shunned),
+    every room in rooms { must_miss(player, case, target, room) }
+  claim must_shun(player, case, target, shunned),
+    every room in result { must_miss(player, case, target, room) }
 
   var before = List<RoomId>()
   for room in rooms {
@@ -103,18 +111,26 @@ fn rooms_leading_to(
 }
 
 // Returns the other rooms that are then out of reach, even if no more keys are used up.
-fn Player.rooms_cut_off_by(self, case: Case, shunned: Marks, edit budget: Budget) -> List<RoomId> {
-  proved require @is_valid(case)
-  claim every room in result { @position.is_cut_off(case, room, shunned) }
+fn rooms_cut_off_by(
+  player: Player,
+  case: Case,
+  shunned: Marks,
+  edit budget: Budget,
+) -> List<RoomId> {
+  proved require player.is_valid(case)
+  claim every room in result { is_cut_off(player.position, case, room, shunned) }
 
-  var ahead = copy self
-  ahead.follow_leads(case, :shunning(shunned), edit budget)
+  ahead = player.look_ahead(case, edit budget, (further, door) => {
+    touches(door, shunned)
+      or (door.key is some(key) and further.position.spent[key] >= further.found[key])
+  })
+
   budget.count_visits(case.world.size())
-  if not ahead.is_hemmed_in(case.world, @position, shunned) {
+  if not is_hemmed_in(ahead, case.world, player.position, shunned) {
     panic("the leads have all that's still shut")
   }
 
-  proof rest_is_cut_off(case, @position, ahead, shunned)
+  proof rest_is_cut_off(case, player.position, ahead, shunned)
 
   var rooms = List<RoomId>()
   for room in 0..case.world.rooms.size {
@@ -125,17 +141,17 @@ fn Player.rooms_cut_off_by(self, case: Case, shunned: Marks, edit budget: Budget
 }
 
 // This confirms that looking ahead has gone as far as it can, since the leads aren't proved.
-fn Player.is_hemmed_in(self, world: World, from: Position, shunned: Marks) -> Bool {
-  claim if result { @bounds(world, from, shunned) }
+fn is_hemmed_in(player: Player, world: World, from: Position, shunned: Marks) -> Bool {
+  claim if result { bounds(player, world, from, shunned) }
 
   for id, chest in world.chests {
-    if not @position.chests.has(id) and @can_reach(chest) { return false }
+    if not player.position.chests.has(id) and player.can_reach(chest) { return false }
   }
 
   for door in world.doors {
-    if @is_past(door) or touches(door, shunned) or not @is_facing(door) { continue }
+    if player.is_past(door) or touches(door, shunned) or not player.is_facing(door) { continue }
     key = door.key else return false
-    if from.spent[key] < @found[key] { return false }
+    if from.spent[key] < player.found[key] { return false }
   }
 
   true
@@ -143,25 +159,27 @@ fn Player.is_hemmed_in(self, world: World, from: Position, shunned: Marks) -> Bo
 
 // Plays a random game to its end, and only unlocks a shunned room when there's no other choice.
 // Returns false if its budget ran out first.
-pub fn Player.play_around(
-  edit self,
+pub fn play_around(
+  edit player: Player,
   case: Case,
   shunned: Marks,
   edit rng: Rng,
   edit budget: Budget,
 ) -> Bool {
-  proved require @is_valid(case)
+  proved require player.is_valid(case)
 
   doors = case.world.doors
   while not budget.is_spent() {
-    @settle(case, edit budget)
-    choices = @choices(case, edit budget) else return true
+    player.settle(case, edit budget)
+    choices = player.choices(case, edit budget) else return true
     var locks = choices.filter(id => not touches(doors[id], shunned))
     if locks.is_empty() { locks.push(choices[0]) }
     rng.shuffle(edit locks)
     for id in locks {
       key = case.key_of(id)
-      if not @is_past(doors[id]) and @position.spent[key] < @found[key] { @unlock(case, id) }
+      if not player.is_past(doors[id]) and player.position.spent[key] < player.found[key] {
+        player.unlock(case, id)
+      }
     }
   }
 
