@@ -1,19 +1,19 @@
 // Finds the rooms that every game of an accepted placement enters, however the keys are spent.
 part proofs/sure
 
-import graph { UnionFind }
 import random
 import ../atlas { Atlas }
 import ../budget { Budget }
 import ../fences { Fences }
-import ../inquiry { Promise, inquire }
+import ../inquiry { inquire }
 import ../marks { Marks }
 import ../placement { copies_in }
 import ../player { Case, Player }
 import ../rules { Opening }
 import ../walk { Walk, Walker }
-import ../world { ChestId, DoorId, ItemId, RoomId, World }
+import ../world { ChestId, ItemId, RoomId, World }
 import ./detour { Target, play_around, rooms_to_shun }
+import ./entering { Districts, Entering }
 
 // Some game misses each of the other rooms that were asked about.
 pub data Findings { sure: Marks, unsettled: Set<RoomId> }
@@ -33,11 +33,23 @@ pub fn sure_rooms(
   fences = Fences(world, atlas)
   case = Case { world, contents, atlas, fences }
   stock = world.every_item()
+  var sure = rooms_to_finish(world, contents)
+  doubtful = settle_by_detours(case, stock, edit sure, for_detours).filter(room => asked.has(room))
+  unsettled = settle_by_searching(case, stock, doubtful, edit sure, for_searches)
+  Findings { sure, unsettled }
+}
+
+// A room is sure if there can be no detour round it, and is ruled out by a game that takes one.
+// Returns the rooms that are neither.
+fn settle_by_detours(case: Case, stock: [Size], edit sure: Marks, limit: Budget) -> List<RoomId> {
+  proved require can_settle(case, stock), are_sure(case.world, case.contents, sure)
+  claim are_sure(case.world, case.contents, sure)
 
   // The nearest rooms come first, so most are settled by the one before them.
-  walk = Walk(world, atlas, [world.start], Walker { carried: stock, passes_locks: true })
-  var sure = rooms_to_finish(world, contents), doubtful = List<RoomId>()
-  var missed = Marks(world.rooms.size), rng = random.new(0), budget = for_detours
+  world = case.world
+  walk = Walk(world, case.atlas, [world.start], Walker { carried: stock, passes_locks: true })
+  var doubtful = List<RoomId>(), missed = Marks(world.rooms.size)
+  var rng = random.new(0), budget = limit
   for room in walk.rooms {
     if missed.has(room) { continue }
     target = Target { room, sure, stock }
@@ -48,33 +60,46 @@ pub fn sure_rooms(
       continue
     }
 
-    if asked.has(room) { doubtful.push(room) }
+    doubtful.push(room)
     if not play_around(edit player, case, shunned, edit rng, edit budget) { continue }
     for other in walk.rooms {
       if not player.position.rooms.has(other) { missed.add(other) }
     }
   }
 
-  // These rooms take a search, which tries their own districts' locks first.
-  doubtful.retain(room => not missed.has(room))
-  districts = Districts(world, sure)
-  var left = for_searches, unsettled = Set<RoomId>()
-  for at, room in doubtful {
+  doubtful.filter(room => not missed.has(room))
+}
+
+// Tries every order of the locks for each room in turn, with an equal share of the budget that's
+// left. Returns the rooms whose share ran out.
+fn settle_by_searching(
+  case: Case,
+  stock: [Size],
+  rooms: [RoomId],
+  edit sure: Marks,
+  limit: Budget,
+) -> Set<RoomId> {
+  proved require can_settle(case, stock), are_sure(case.world, case.contents, sure)
+  claim are_sure(case.world, case.contents, sure)
+
+  districts = Districts(case.world, sure)
+  var budget = limit, unsettled = Set<RoomId>()
+  for at, room in rooms {
     target = Target { room, sure, stock }
-    var share = left.take_share(doubtful.size - at)
+    var share = budget.take_share(rooms.size - at)
     match inquire(Entering { target, districts }, case, edit share) {
       :kept => {
         proof target_is_sure(case, target)
         sure.add(room)
       }
       :broken => {}
-      :ran_out => { unsettled.add(room) }
+      :ran_out => unsettled.add(room)
     }
 
-    left.put_back(share)
+    budget.put_back(share)
   }
 
-  Findings { sure, unsettled }
+  unsettled
 }
 
 // Returns the rooms that have the goal or an item.
@@ -90,55 +115,4 @@ fn rooms_to_finish(world: World, contents: [ItemId?]) -> Marks {
   }
 
   rooms
-}
-
-// A district is some rooms that aren't sure, joined by their doors or by the keys that those take.
-// Choices in separate districts seldom affect each other, and would multiply if all were tried.
-type Districts { of_room: List<Size>, of_key: List<Size> }
-
-fn Districts.new(world: World, sure: Marks) -> Districts {
-  var joined = UnionFind()
-  for door in world.doors {
-    var parts = [door.from, door.to].filter(room => not sure.has(room))
-    if door.key is some(key) { parts.push(world.rooms.size + key) }
-    for part in parts { _ = joined.union(parts[0], part) }
-  }
-
-  var of_room = joined.labels(world.rooms.size + world.items.size)
-  of_key = of_room.split_off(world.rooms.size)
-  Districts { of_room, of_key }
-}
-
-fn Districts.share_one(self, key: ItemId, room: RoomId) -> Bool { @of_key[key] == @of_room[room] }
-
-// The promise that a game enters the target's room.
-type Entering { target: Target, districts: read Districts }
-
-Entering is Promise {
-  spec fn is_kept_by(self, case: Case, game: [Opening]) -> Bool {
-    not @target.is_missed_by(case.world, case.contents, game)
-  }
-
-  fn is_certain(self, case: Case, player: Player, edit budget: Budget) -> Bool {
-    rooms_to_shun(player, case, @target, edit budget) is none
-  }
-
-  // It looks for one kind of key whose locks are enough, and starts with the room's own district.
-  fn locks_worth_trying(
-    self,
-    case: Case,
-    player: Player,
-    take choices: List<DoorId>,
-    _begun: [ItemId],
-    edit budget: Budget,
-  ) -> List<DoorId> {
-    keys = Set.of(choices.map(lock => case.key_of(lock))).keys()
-    if keys.size == 1 { return choices }
-    for key in keys.sorted_by(key => not @districts.share_one(key, @target.room)) {
-      ahead = player.ahead_without(case, [key], edit budget)
-      if player.choices_for(case, [key], ahead, edit budget) is some(locks) { return locks }
-    }
-
-    choices
-  }
 }

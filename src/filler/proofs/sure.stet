@@ -16,6 +16,14 @@ pub spec fn is_stock(world: World, stock: [Size]) -> Bool {
   stock.size == world.items.size and every id, item in world.items { stock[id] == item.copies }
 }
 
+// The placement was accepted, and what was worked out from its world is right.
+spec fn can_settle(case: Case, stock: [Size]) -> Bool {
+  is_accepted(case.world, case.contents)
+    and is_stock(case.world, stock)
+    and case.atlas.fits(case.world)
+    and case.fences.fits(case.world)
+}
+
 spec fn is_played_out(world: World, contents: [ItemId?], game: [Opening]) -> Bool {
   rules.is_legal(world, contents, game) and rules.is_over(world, contents, game)
 }
