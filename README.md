@@ -156,7 +156,7 @@ Giving up took 4 s or less. It took 540 MB for a pit with 5,000 ways in and out.
 | placer, ladder, placement | Put each item in a chest that can be reached without it. |
 | pioneer, seating | If that keeps failing, open the world up from the start instead, and keep what each step takes in the chests before it. |
 | explore, outlook, seen | Look through the sets of opened doors for one that strands the player. Keys that lead to nothing are left until last. |
-| shuffle, meter | Fill, explore, and repair the placement until nobody is stranded, or the effort is spent. |
+| shuffle, search, attempt, order, meter | Fill, explore, and repair the placement until nobody is stranded, or the effort is spent. |
 | mend, delay | If the first tries fail, repair one placement a kind of key at a time, and move a tool that lets a key be wasted to where it comes too late for that. |
 | rules | Say what it means that nobody is stranded, and what a trap is. |
 | referee, player, fences, idle, marks | Confirm that for a game that's to be printed, without the masks. Its lemmas are in src/proofs/. |

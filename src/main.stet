@@ -9,7 +9,8 @@ import ./parse { parse }
 import ./placement { is_well_placed }
 import ./report
 import ./rules { has_no_trap, is_always_winnable }
-import ./shuffle { GaveUp, Shuffler }
+import ./search { GaveUp }
+import ./shuffle { Shuffler }
 import ./spoiler { spoiler, tells }
 import ./survey { survey }
 import ./tour { Tour }

@@ -4,7 +4,7 @@
 // raising a price, which may give up chests that are needed. A draft may delay the tool that let
 // the key be wasted instead. And a repair that leads to a dead end is taken back, so what has been
 // learned about the other dungeons is kept.
-part of shuffle
+part of search
 
 // A few random games find most faults much sooner than the explorer does.
 const random_games = 8

@@ -3,7 +3,7 @@
 import random { Rng }
 import ./model { Progress }
 import ./plan { Flaw }
-import ./shuffle { GaveUp, Setback }
+import ./search { GaveUp, Setback }
 import ./world { ChestId, Door, DoorId, ItemId, Need, World }
 
 // The tests give the program this too, since they could never wait for its usual figure.

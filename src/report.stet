@@ -1,7 +1,7 @@
 // Puts a survey, a warning or a refusal into words.
 import unicode
 import ./plan { Flaw }
-import ./shuffle { GaveUp }
+import ./search { GaveUp }
 import ./survey { Survey }
 import ./traps { Peril }
 import ./world { ChestId, DoorId, World }

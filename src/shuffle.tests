@@ -1,8 +1,9 @@
+import random
 import ./model
 import ./parse { parse }
 import ./plain
 import ./samples
-import ./world { Chest, Item }
+import ./world { Chest, Item, ItemId }
 
 fn contents_for(world: World, seed: u64, effort: Int = 3000) -> List<ItemId?> {
   shuffler = Shuffler(world)
@@ -140,9 +141,8 @@ fn endings<D: Bits, C: Bits>(
   _ = Shuffler(world) catch flaw { return [:refused(flaw)] }
   plan = Plan<D, C>(world, Layout(world))
   var search = Search(plan)
-  search.work_before_pioneer = plain.work_before_pioneer
   seeds.map(seed => {
-    shuffled = search.shuffle(seed, effort, least_limit) catch outcome {
+    shuffled = search.shuffle(seed, effort, least_limit, plain.work_before_pioneer) catch outcome {
       return Ending.gave_up(outcome)
     }
 

@@ -3,7 +3,8 @@ import cores
 import parallel
 import ./bits { Bits }
 import ./plan { Plan }
-import ./shuffle { GaveUp, Search, Shuffler }
+import ./search { GaveUp, Search }
+import ./shuffle { Shuffler }
 import ./sightings { Sightings }
 import ./waves { Floorplan, Waves }
 import ./world { World }

@@ -1,0 +1,123 @@
+// One attempt at a placement, which starts from empty chests.
+//
+// It starts out hopeful, with locks priced for one random game. It fills the chests and has the
+// explorer try every other game. Where one gets stuck, the locks that stopped it were too cheap, so
+// their prices go up, and the items that are now out of reach are placed again. Prices only rise,
+// and at the safe ones nobody gets stuck, so an attempt ends in a good placement or a dead end.
+part of search
+
+// A hasty attempt is hopeful about this many kinds of key by choice, for this many repairs.
+const hopeful_kinds = 3
+const hopeful_repairs = 16
+
+// `patience` is how many evictions a fill may make, and how many tests the explorer may. It grows,
+// so that one unlucky attempt can't use up the effort, and a world that needs more gets it in the
+// end.
+type Attempt { number: Int, patience: Int, may_pioneer: Bool = false }
+
+// A hasty attempt places items in a random order, and raises a price straight to the safe one,
+// which suits most worlds. Every second attempt is careful, for worlds that have little slack: it
+// starts with the items that have the fewest places, and raises a price no more than it has to.
+fn Attempt.is_careful(self) -> Bool { @number % 2 == 0 }
+
+fn Search.try_once(edit self, attempt: Attempt) -> Shuffled? {
+  claim identical(@plan.world, (old self).plan.world), @meter.limit == old @meter.limit
+  claim if succeeds and result is some(shuffled) {
+    identical(shuffled.placement.world, @plan.world)
+      and shuffled.tests == @meter.tests
+      and every left in shuffled.placement.unplaced { left == 0 }
+  }
+
+  claim if succeeds and result is some(shuffled) {
+    last Explorer<D, C>.explore(_, game, _, _) returned :winnable
+      and game.shows(shuffled.placement.contents, @plan.chart.layout.roles)
+  }
+
+  var placement = Placement(@plan.world), prices = @first_prices(attempt), repairs = 0
+  work_before = @meter.work()
+  @placer.clear()
+  @meter.count_test()  // This is for the first prices.
+  loop {
+    if not @set_prices(prices) {
+      if @setback is :unfinished { @setback = :too_few_keys }
+      return none
+    }
+
+    @placer.lift_unreachable(edit placement)
+    @fill(edit placement, attempt.is_careful(), attempt.patience) catch DeadEnd(dead_end) {
+      // If a standstill led to this, it tells the designer more.
+      if @setback is :unfinished | :too_few_keys { @setback = :no_chest_left(dead_end.item) }
+      if repairs > 0 or not attempt.may_pioneer or not @placer.has_room(placement) { return none }
+      contents = try @pioneer(prices, credit: @meter.work() - work_before)
+      placement = Placement(@plan.world)
+      @placer.load(edit placement, contents, pinned: @plan.chart.no_spots())
+      continue
+    }
+
+    verdict = @judge(placement, prices, attempt.patience)
+    if verdict is :winnable { return Shuffled { placement, prices, tests: @meter.tests } }
+
+    standstill = @explorer.standstill()
+    @setback = if verdict is :stranded {
+      :stranded(standstill.opened, standstill.blocking)
+    } else {
+      :too_many_games
+    }
+
+    if @meter.is_spent() { return none }
+    @raise_prices(edit prices, standstill.blocking, attempt)
+    repairs += 1
+    if repairs == hopeful_repairs and not attempt.is_careful() {
+      @play_safe(edit prices, except: [])
+    }
+  }
+}
+
+// It gets about as much work as the fills that failed, since a later one may yet succeed.
+fn Search.pioneer(edit self, prices: [Size], credit: Int) -> List<ItemId?>? {
+  @pioneer_credit += credit
+  if @pioneer_credit <= 0 { return none }
+  work_before = @meter.work()
+  pioneer = Pioneer(@plan, prices, @placer.usable_chests())
+  @pioneer_runs += 1
+  contents = pioneer.place(is_thrifty: @pioneer_runs % 2 == 0, edit @rng, edit @meter)
+  @pioneer_credit -= @meter.work() - work_before
+  contents
+}
+
+// Each kind of key that starts below its safe prices brings some repairs. So a hasty attempt is
+// only hopeful about the kinds that have to be, and a few others for variety.
+fn Search.first_prices(edit self, attempt: Attempt) -> List<Size> {
+  var prices = prices_for_one_game(@plan.chart, @plan.equipped, @plan.safe_prices, edit @rng)
+  if not attempt.is_careful() { @play_mostly_safe(edit prices) }
+  prices
+}
+
+fn Search.play_mostly_safe(edit self, edit prices: [Size]) {
+  keys = @plan.chart.layout.keys
+  hopeful = @rng.sample(keys, min(hopeful_kinds, keys.size))
+  @play_safe(edit prices, except: hopeful)
+}
+
+fn Search.play_safe(self, edit prices: [Size], except: [ItemId]) {
+  for id, lock in @plan.chart.layout.locks {
+    if not @plan.is_tight[lock.kind] and not except.has(lock.key) {
+      prices[id] = @plan.safe_prices[id]
+    }
+  }
+}
+
+fn Search.raise_prices(self, edit prices: [Size], blocking: D, attempt: Attempt) {
+  var has_raised = false
+  blocking.each(lock => {
+    keys_found = @explorer.keys_found(lock)
+    if prices[lock] > keys_found { return }
+    is_gradual = attempt.is_careful() or @plan.is_tight[@plan.chart.layout.locks[lock].kind]
+    prices[lock] = if is_gradual { keys_found + 1 } else { @plan.safe_prices[lock] }
+    has_raised = true
+  })
+
+  if not has_raised {
+    panic("the fill got past this standstill, so some lock was too cheap")
+  }
+}

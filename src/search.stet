@@ -1,0 +1,171 @@
+// Searches for a placement that can't strand the player.
+//
+// It makes one attempt after another. If the first few all fail, they take turns with the mending
+// of one placement. If it's the fill that keeps coming to a dead end, the pioneer places the items
+// instead.
+part attempt, mend
+
+import random { Rng }
+import ./bits { Bits }
+import ./delay { Delayer, Move }
+import ./explore { Explorer, Game, Standstill, Verdict }
+import ./layout { Layout }
+import ./meter { Meter, OutOfTests, usual_least_limit }
+import ./order { placing_order }
+import ./pioneer { Pioneer }
+import ./placement { Placement, copies_in }
+import ./placer { DeadEnd, Placer }
+import ./plan { Plan }
+import ./prices { prices_for_one_game }
+import ./world { ChestId, DoorId, ItemId, World }
+
+// Most seeds need less than either of these. From then on, mending gets half of the effort.
+const attempts_before_mending = 8
+const work_before_mending = 100_000
+
+// The fill's games are more varied than the pioneer's, so it gets this long to find one by itself.
+const usual_work_before_pioneer = 100_000
+
+// Why an attempt failed.
+pub type Setback<Doors = List<DoorId>> =
+  | unfinished  // The tests ran out before any had.
+  | too_few_keys
+  | no_chest_left(ItemId)
+  | stranded(opened: Doors, blocking: Doors)
+  | too_many_games
+
+// The search stopped without an answer. A good placement may still exist.
+pub data GaveUp { seed: u64, tests: Int, setback: Setback }
+
+// `prices` has the price of each lock that the chests were filled by.
+pub data Shuffled { placement: Placement, prices: List<Size>, tests: Int }
+
+// Every copy of every item is in a chest, and there are no others.
+pub spec fn is_complete(placement: Placement, world: World) -> Bool {
+  identical(placement.world, world)
+    and every id, item in world.items { copies_in(placement.contents, id) == item.copies }
+}
+
+// It can be used for one seed after another, which saves making its lists again.
+pub type Search<D: Bits, C: Bits> {
+  plan: read Plan<D, C>,
+  placer: Placer<D, C>,
+  explorer: Explorer<D, C>,
+  rng: Rng = random.new(0),
+  meter: Meter = Meter(0),
+  pioneer_runs: Int = 0,
+  pioneer_credit: Int = 0,  // The fills that it could stand in for have done this much more work.
+  setback: Setback<D> = :unfinished,
+}
+
+pub fn Search.new<D: Bits, C: Bits>(plan: Plan<D, C>) -> Search<D, C> {
+  Search {
+    plan,
+    placer: Placer(plan.chart, plan.equipped, plan.allowed),
+    explorer: Explorer(plan.chart, plan.locks_behind, plan.safe_prices),
+  }
+}
+
+// Once it has spent its effort, it starts no further attempt or repair, and the meter cuts off one
+// that goes on too long. More effort can find a placement where less gave up, but never a different
+// one.
+pub fn Search.shuffle(
+  edit self,
+  seed: u64,
+  effort: Int,
+  least_limit: Size = usual_least_limit,
+  work_before_pioneer: Int = usual_work_before_pioneer,
+) -> Shuffled {
+  claim if succeeds { is_complete(result.placement, old @plan.world) }
+
+  // A seed stops within twice its effort, whether or not it gets a game.
+  claim if succeeds { result.tests <= max(2 * effort, least_limit) }
+  claim if fails GaveUp(outcome) { outcome.tests <= max(2 * effort, least_limit) }
+
+  // The placement is the one that the explorer accepted.
+  claim if succeeds {
+    last Explorer<D, C>.explore(_, game, _, _) returned :winnable
+      and game.shows(result.placement.contents, @plan.chart.layout.roles)
+  }
+
+  (@rng, @meter, @setback) = (random.new(seed), Meter(effort, least_limit), :unfinished)
+  (@pioneer_runs, @pioneer_credit) = (0, 0)
+  var attempt = Attempt { number: 1, patience: @least_patience() }, mending: Mending<D>? = none
+  loop {
+    invariant @meter.limit <= max(2 * effort, least_limit)
+
+    work_before = @meter.work()
+    tried = @try_once(attempt) catch OutOfTests(_) { break }
+    if tried is some(shuffled) { return shuffled }
+    more = if @setback is :too_many_games { attempt.patience } else { @least_patience() }
+    @add_patience(edit attempt, more)
+
+    if mending is none and @should_mend(attempt) { mending = @start_mending() }
+    if edit mending is some(under_way) {
+      under_way.credit += @meter.work() - work_before
+      mended = @mend_for_a_while(edit under_way, edit attempt) catch OutOfTests(_) { break }
+      if mended is some(shuffled) { return shuffled }
+    }
+
+    if @meter.is_spent() { break }
+    attempt.may_pioneer = @should_pioneer(mending, work_before_pioneer)
+    attempt.number += 1
+  }
+
+  fail GaveUp { seed, tests: @meter.tests, setback: @setback_by_doors() }
+}
+
+fn Search.should_mend(self, attempt: Attempt) -> Bool {
+  not @plan.chart.layout.keys.is_empty()
+    and (attempt.number >= attempts_before_mending or @meter.work() >= work_before_mending)
+}
+
+// Once a draft has been filled, the trouble is with the keys and not with the fill.
+fn Search.should_pioneer(self, mending: Mending<D>?, work_before_pioneer: Int) -> Bool {
+  @meter.work() >= work_before_pioneer and not (mending?.has_filled_a_draft else false)
+}
+
+// Only what would use up the effort anyway is cut off, so more effort never gives another game.
+fn Search.add_patience(self, edit attempt: Attempt, more: Int) {
+  effort_left = max(@least_patience(), @meter.effort_left())
+  attempt.patience += min(more, effort_left - attempt.patience)
+}
+
+fn Search.least_patience(self) -> Int { 256 + @plan.world.chests.size }
+
+inline fn Search.set_prices(edit self, prices: [Size]) -> Bool {
+  @meter.count_test()  // This is for the goal.
+  @meter.count_test()  // This is for the items that are out of reach.
+  @meter.count_visits(@plan.world.chests.size + prices.size)
+  @placer.set_prices(prices)
+}
+
+inline fn Search.fill(edit self, edit placement: Placement, is_careful: Bool, patience: Int) {
+  order = placing_order(@plan, placement, is_careful, edit @rng)
+  @placer.fill(edit placement, order, edit @rng, patience, edit @meter)
+}
+
+// The placer has to have just filled this placement.
+inline fn Search.judge(edit self, placement: Placement, prices: [Size], patience: Int) -> Verdict {
+  game = Game { loot: @placer.loot, filled: @placer.filled, hoped_prices: prices }
+  verdict = @explorer.explore(game, patience, edit @meter)
+  if verdict is :winnable and not game.shows(placement.contents, @plan.chart.layout.roles) {
+    panic("the placer's masks follow its placement")
+  }
+
+  verdict
+}
+
+fn Search.setback_by_doors(self) -> Setback {
+  match @setback {
+    :unfinished => :unfinished
+    :too_few_keys => :too_few_keys
+    :no_chest_left(item) => :no_chest_left(item)
+    :stranded(opened, blocking) => :stranded(@doors_of(opened), @doors_of(blocking))
+    :too_many_games => :too_many_games
+  }
+}
+
+fn Search.doors_of(self, locks: D) -> List<DoorId> {
+  locks.members().map(lock => @plan.chart.layout.gates[lock].door)
+}
