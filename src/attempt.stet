@@ -10,17 +10,14 @@ part of search
 const hopeful_kinds = 3
 const hopeful_repairs = 16
 
-// `patience` is how many evictions a fill may make, and how many tests the explorer may. It grows,
-// so that one unlucky attempt can't use up the effort, and a world that needs more gets it in the
-// end.
-type Attempt { number: Int, patience: Int, may_pioneer: Bool = false }
+type Attempt { number: Int, may_pioneer: Bool = false }
 
 // A hasty attempt places items in a random order, and raises a price straight to the safe one,
 // which suits most worlds. Every second attempt is careful, for worlds that have little slack: it
 // starts with the items that have the fewest places, and raises a price no more than it has to.
 fn Attempt.is_careful(self) -> Bool { @number % 2 == 0 }
 
-fn Search.try_once(edit self, attempt: Attempt) -> Shuffled? {
+fn Search.try_once(edit self, attempt: Attempt, patience: Int) -> Shuffled? {
   claim identical(@plan.world, (old self).plan.world), @meter.limit == old @meter.limit
   claim if succeeds and result is some(shuffled) {
     identical(shuffled.placement.world, @plan.world)
@@ -44,7 +41,7 @@ fn Search.try_once(edit self, attempt: Attempt) -> Shuffled? {
     }
 
     @placer.lift_unreachable(edit placement)
-    @fill(edit placement, attempt.is_careful(), attempt.patience) catch DeadEnd(dead_end) {
+    @fill(edit placement, attempt.is_careful(), patience) catch DeadEnd(dead_end) {
       // If a standstill led to this, it tells the designer more.
       if @setback is :unfinished | :too_few_keys { @setback = :no_chest_left(dead_end.item) }
       if repairs > 0 or not attempt.may_pioneer or not @placer.has_room(placement) { return none }
@@ -54,7 +51,7 @@ fn Search.try_once(edit self, attempt: Attempt) -> Shuffled? {
       continue
     }
 
-    verdict = @judge(placement, prices, attempt.patience)
+    verdict = @judge(placement, prices, patience)
     if verdict is :winnable { return Shuffled { placement, prices, tests: @meter.tests } }
 
     standstill = @explorer.standstill()

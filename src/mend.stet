@@ -46,7 +46,7 @@ fn Search.start_mending(self) -> Mending<D> {
 fn Search.mend_for_a_while(
   edit self,
   edit mending: Mending<D>,
-  edit attempt: Attempt,
+  edit patience: Patience,
 ) -> Shuffled? {
   claim identical(@plan.world, (old self).plan.world), @meter.limit == old @meter.limit
   claim if succeeds and result is some(shuffled) {
@@ -62,7 +62,7 @@ fn Search.mend_for_a_while(
 
   while mending.credit > 0 and not @meter.is_spent() {
     work_before = @meter.work()
-    if @mend(edit mending, edit attempt) is some(shuffled) { return shuffled }
+    if @mend(edit mending, edit patience) is some(shuffled) { return shuffled }
     mending.credit -= @meter.work() - work_before
   }
 
@@ -70,7 +70,7 @@ fn Search.mend_for_a_while(
 }
 
 // Makes one repair, and judges the result. It shares the attempts' patience.
-fn Search.mend(edit self, edit mending: Mending<D>, edit attempt: Attempt) -> Shuffled? {
+fn Search.mend(edit self, edit mending: Mending<D>, edit patience: Patience) -> Shuffled? {
   claim identical(@plan.world, (old self).plan.world), @meter.limit == old @meter.limit
   claim if succeeds and result is some(shuffled) {
     identical(shuffled.placement.world, @plan.world)
@@ -88,17 +88,17 @@ fn Search.mend(edit self, edit mending: Mending<D>, edit attempt: Attempt) -> Sh
 
   // A draft that's new, or had too many games to try them all, is quicker to judge at safe prices.
   if kind is none and mending.dead_ends_in_a_row == 0 { @play_mostly_safe(edit draft.prices) }
-  evictions = if kind is none { attempt.patience } else { @least_patience() }
+  evictions = if kind is none { patience.amount } else { patience.least }
   if not @complete(draft, edit placement, evictions) {
     @back_off(edit mending, kind)
-    @add_patience(edit attempt, 0)
+    patience.trim(@meter)
     return none
   }
 
   verdict: Verdict = if @strands_by_chance(draft.prices) {
     :stranded
   } else {
-    @judge(placement, draft.prices, attempt.patience)
+    @judge(placement, draft.prices, patience.amount)
   }
 
   if verdict is :winnable {
@@ -108,7 +108,7 @@ fn Search.mend(edit self, edit mending: Mending<D>, edit attempt: Attempt) -> Sh
   mending.draft = Draft { ..draft, contents: placement.contents }
   mending.standstill = if verdict is :stranded { @explorer.standstill() } else { none }
   (mending.has_filled_a_draft, mending.dead_ends_in_a_row) = (true, 0)
-  @add_patience(edit attempt, if verdict is :undecided { attempt.patience } else { 0 })
+  if verdict is :undecided { patience.double(@meter) } else { patience.trim(@meter) }
   none
 }
 

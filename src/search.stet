@@ -12,6 +12,7 @@ import ./explore { Explorer, Game, Standstill, Verdict }
 import ./layout { Layout }
 import ./meter { Meter, OutOfTests, usual_least_limit }
 import ./order { placing_order }
+import ./patience { Patience }
 import ./pioneer { Pioneer }
 import ./placement { Placement, copies_in }
 import ./placer { DeadEnd, Placer }
@@ -90,20 +91,19 @@ pub fn Search.shuffle(
 
   (@rng, @meter, @setback) = (random.new(seed), Meter(effort, least_limit), :unfinished)
   (@pioneer_runs, @pioneer_credit) = (0, 0)
-  var attempt = Attempt { number: 1, patience: @least_patience() }, mending: Mending<D>? = none
+  var attempt = Attempt { number: 1 }, patience = Patience(@plan.world), mending: Mending<D>? = none
   loop {
     invariant @meter.limit <= max(2 * effort, least_limit)
 
     work_before = @meter.work()
-    tried = @try_once(attempt) catch OutOfTests(_) { break }
+    tried = @try_once(attempt, patience.amount) catch OutOfTests(_) { break }
     if tried is some(shuffled) { return shuffled }
-    more = if @setback is :too_many_games { attempt.patience } else { @least_patience() }
-    @add_patience(edit attempt, more)
+    if @setback is :too_many_games { patience.double(@meter) } else { patience.grow(@meter) }
 
     if mending is none and @should_mend(attempt) { mending = @start_mending() }
     if edit mending is some(under_way) {
       under_way.credit += @meter.work() - work_before
-      mended = @mend_for_a_while(edit under_way, edit attempt) catch OutOfTests(_) { break }
+      mended = @mend_for_a_while(edit under_way, edit patience) catch OutOfTests(_) { break }
       if mended is some(shuffled) { return shuffled }
     }
 
@@ -124,14 +124,6 @@ fn Search.should_mend(self, attempt: Attempt) -> Bool {
 fn Search.should_pioneer(self, mending: Mending<D>?, work_before_pioneer: Int) -> Bool {
   @meter.work() >= work_before_pioneer and not (mending?.has_filled_a_draft else false)
 }
-
-// Only what would use up the effort anyway is cut off, so more effort never gives another game.
-fn Search.add_patience(self, edit attempt: Attempt, more: Int) {
-  effort_left = max(@least_patience(), @meter.effort_left())
-  attempt.patience += min(more, effort_left - attempt.patience)
-}
-
-fn Search.least_patience(self) -> Int { 256 + @plan.world.chests.size }
 
 inline fn Search.set_prices(edit self, prices: [Size]) -> Bool {
   @meter.count_test()  // This is for the goal.
