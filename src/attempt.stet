@@ -18,17 +18,8 @@ type Attempt { number: Int, may_pioneer: Bool = false }
 fn Attempt.is_careful(self) -> Bool { @number % 2 == 0 }
 
 fn Search.try_once(edit self, attempt: Attempt, patience: Int) -> Shuffled? {
-  claim identical(@plan.world, (old self).plan.world), @meter.limit == old @meter.limit
-  claim if succeeds and result is some(shuffled) {
-    identical(shuffled.placement.world, @plan.world)
-      and shuffled.tests == @meter.tests
-      and every left in shuffled.placement.unplaced { left == 0 }
-  }
-
-  claim if succeeds and result is some(shuffled) {
-    last Explorer<D, C>.explore(_, game, _, _) returned :winnable
-      and game.shows(shuffled.placement.contents, @plan.chart.layout.roles)
-  }
+  claim @is_continuing(old self)
+  claim if succeeds and result is some(shuffled) { @has_just_accepted(shuffled) }
 
   var placement = Placement(@plan.world), prices = @first_prices(attempt), repairs = 0
   work_before = @meter.work()

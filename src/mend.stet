@@ -48,17 +48,8 @@ fn Search.mend_for_a_while(
   edit mending: Mending<D>,
   edit patience: Patience,
 ) -> Shuffled? {
-  claim identical(@plan.world, (old self).plan.world), @meter.limit == old @meter.limit
-  claim if succeeds and result is some(shuffled) {
-    identical(shuffled.placement.world, @plan.world)
-      and shuffled.tests == @meter.tests
-      and every left in shuffled.placement.unplaced { left == 0 }
-  }
-
-  claim if succeeds and result is some(shuffled) {
-    last Explorer<D, C>.explore(_, game, _, _) returned :winnable
-      and game.shows(shuffled.placement.contents, @plan.chart.layout.roles)
-  }
+  claim @is_continuing(old self)
+  claim if succeeds and result is some(shuffled) { @has_just_accepted(shuffled) }
 
   while mending.credit > 0 and not @meter.is_spent() {
     work_before = @meter.work()
@@ -71,17 +62,8 @@ fn Search.mend_for_a_while(
 
 // Makes one repair, and judges the result. It shares the attempts' patience.
 fn Search.mend(edit self, edit mending: Mending<D>, edit patience: Patience) -> Shuffled? {
-  claim identical(@plan.world, (old self).plan.world), @meter.limit == old @meter.limit
-  claim if succeeds and result is some(shuffled) {
-    identical(shuffled.placement.world, @plan.world)
-      and shuffled.tests == @meter.tests
-      and every left in shuffled.placement.unplaced { left == 0 }
-  }
-
-  claim if succeeds and result is some(shuffled) {
-    last Explorer<D, C>.explore(_, game, _, _) returned :winnable
-      and game.shows(shuffled.placement.contents, @plan.chart.layout.roles)
-  }
+  claim @is_continuing(old self)
+  claim if succeeds and result is some(shuffled) { @has_just_accepted(shuffled) }
 
   var draft = copy mending.draft, placement = Placement(@plan.world)
   kind = @repair(edit draft, mending)

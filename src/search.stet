@@ -78,16 +78,11 @@ pub fn Search.shuffle(
   work_before_pioneer: Int = usual_work_before_pioneer,
 ) -> Shuffled {
   claim if succeeds { is_complete(result.placement, old @plan.world) }
+  claim if succeeds { @explorer_accepted(result.placement) }
 
   // A seed stops within twice its effort, whether or not it gets a game.
   claim if succeeds { result.tests <= max(2 * effort, least_limit) }
   claim if fails GaveUp(outcome) { outcome.tests <= max(2 * effort, least_limit) }
-
-  // The placement is the one that the explorer accepted.
-  claim if succeeds {
-    last Explorer<D, C>.explore(_, game, _, _) returned :winnable
-      and game.shows(result.placement.contents, @plan.chart.layout.roles)
-  }
 
   (@rng, @meter, @setback) = (random.new(seed), Meter(effort, least_limit), :unfinished)
   (@pioneer_runs, @pioneer_credit) = (0, 0)
@@ -113,6 +108,24 @@ pub fn Search.shuffle(
   }
 
   fail GaveUp { seed, tests: @meter.tests, setback: @setback_by_doors() }
+}
+
+// It's still on the same world, and has the same limit on its tests.
+spec fn Search.is_continuing(self, before: Search<D, C>) -> Bool {
+  identical(@plan.world, before.plan.world) and @meter.limit == before.meter.limit
+}
+
+// This has every item placed and every test counted, and is what the explorer last accepted.
+spec fn Search.has_just_accepted(self, shuffled: Shuffled) -> Bool {
+  identical(shuffled.placement.world, @plan.world)
+    and (every left in shuffled.placement.unplaced { left == 0 })
+    and shuffled.tests == @meter.tests
+    and @explorer_accepted(shuffled.placement)
+}
+
+spec fn Search.explorer_accepted(self, placement: Placement) -> Bool {
+  last Explorer<D, C>.explore(_, game, _, _) returned :winnable
+    and game.shows(placement.contents, @plan.chart.layout.roles)
 }
 
 fn Search.should_mend(self, attempt: Attempt) -> Bool {
