@@ -6,6 +6,10 @@
 // learned about the other dungeons is kept.
 part of search
 
+// Most seeds need less than either of these. From then on, mending gets half of the effort.
+const attempts_before_mending = 8
+const work_before_mending = 100_000
+
 // A few random games find most faults much sooner than the explorer does.
 const random_games = 8
 
@@ -28,6 +32,11 @@ type Mending<D: Bits> {
   dead_ends: Int = 0,
   dead_ends_in_a_row: Int = 0,
   credit: Int = 0,  // The attempts have done this much more work than it has, since it began.
+}
+
+fn Search.should_mend(self, attempt: Attempt) -> Bool {
+  not @plan.chart.layout.keys.is_empty()
+    and (attempt.number >= attempts_before_mending or @meter.work() >= work_before_mending)
 }
 
 // The locks start as cheap as they can be, so that no chest is given up without a reason.
@@ -141,8 +150,9 @@ fn Search.complete(edit self, draft: Draft, edit placement: Placement, evictions
 
   pinned = @chests_where(chest => draft.pins[chest] is not none)
   @placer.load(edit placement, draft.contents, pinned)
-  if not @set_prices(draft.prices) or not @placer.has_room(placement) { return false }
-  if not @placer.lift_around_pins(edit placement) { return false }
+  could_fit = @set_prices(draft.prices) and @placer.has_room(placement)
+  @meter.count_test()  // Lifting counts as a test, even when there's no need to make it.
+  if not could_fit or not @placer.lift_around_pins(edit placement) { return false }
   @fill(edit placement, is_careful: true, evictions) catch DeadEnd(_) { return false }
   true
 }

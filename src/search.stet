@@ -3,7 +3,7 @@
 // It makes one attempt after another. If the first few all fail, they take turns with the mending
 // of one placement. If it's the fill that keeps coming to a dead end, the pioneer places the items
 // instead.
-part attempt, mend
+part attempt, mend, pioneering
 
 import random { Rng }
 import ./bits { Bits }
@@ -19,13 +19,6 @@ import ./placer { DeadEnd, Placer }
 import ./plan { Plan }
 import ./prices { prices_for_one_game }
 import ./world { ChestId, DoorId, ItemId, World }
-
-// Most seeds need less than either of these. From then on, mending gets half of the effort.
-const attempts_before_mending = 8
-const work_before_mending = 100_000
-
-// The fill's games are more varied than the pioneer's, so it gets this long to find one by itself.
-const usual_work_before_pioneer = 100_000
 
 // Why an attempt failed.
 pub type Setback<Doors = List<DoorId>> =
@@ -54,8 +47,6 @@ pub type Search<D: Bits, C: Bits> {
   explorer: Explorer<D, C>,
   rng: Rng = random.new(0),
   meter: Meter = Meter(0),
-  pioneer_runs: Int = 0,
-  pioneer_credit: Int = 0,  // The fills that it could stand in for have done this much more work.
   setback: Setback<D> = :unfinished,
 }
 
@@ -85,13 +76,13 @@ pub fn Search.shuffle(
   claim if fails GaveUp(outcome) { outcome.tests <= max(2 * effort, least_limit) }
 
   (@rng, @meter, @setback) = (random.new(seed), Meter(effort, least_limit), :unfinished)
-  (@pioneer_runs, @pioneer_credit) = (0, 0)
-  var attempt = Attempt { number: 1 }, patience = Patience(@plan.world), mending: Mending<D>? = none
+  var attempt = Attempt { number: 1 }, patience = Patience(@plan.world)
+  var mending: Mending<D>? = none, pioneering = Pioneering {}
   loop {
     invariant @meter.limit <= max(2 * effort, least_limit)
 
     work_before = @meter.work()
-    tried = @try_once(attempt, patience.amount) catch OutOfTests(_) { break }
+    tried = @try_once(attempt, patience.amount, edit pioneering) catch OutOfTests(_) { break }
     if tried is some(shuffled) { return shuffled }
     if @setback is :too_many_games { patience.double(@meter) } else { patience.grow(@meter) }
 
@@ -103,7 +94,7 @@ pub fn Search.shuffle(
     }
 
     if @meter.is_spent() { break }
-    attempt.may_pioneer = @should_pioneer(mending, work_before_pioneer)
+    pioneering.is_due = @should_pioneer(mending, work_before_pioneer)
     attempt.number += 1
   }
 
@@ -128,19 +119,9 @@ spec fn Search.explorer_accepted(self, placement: Placement) -> Bool {
     and game.shows(placement.contents, @plan.chart.layout.roles)
 }
 
-fn Search.should_mend(self, attempt: Attempt) -> Bool {
-  not @plan.chart.layout.keys.is_empty()
-    and (attempt.number >= attempts_before_mending or @meter.work() >= work_before_mending)
-}
-
-// Once a draft has been filled, the trouble is with the keys and not with the fill.
-fn Search.should_pioneer(self, mending: Mending<D>?, work_before_pioneer: Int) -> Bool {
-  @meter.work() >= work_before_pioneer and not (mending?.has_filled_a_draft else false)
-}
-
+// Returns whether the goal can be reached at these prices.
 inline fn Search.set_prices(edit self, prices: [Size]) -> Bool {
-  @meter.count_test()  // This is for the goal.
-  @meter.count_test()  // This is for the items that are out of reach.
+  @meter.count_test()
   @meter.count_visits(@plan.world.chests.size + prices.size)
   @placer.set_prices(prices)
 }
