@@ -1,21 +1,19 @@
 #!/bin/sh
 # Checks that the built program, $PROGRAM, still gives the games and surveys that it used to. A
 # change that's meant to give a seed another game has to renew these checksums.
-set -eu
-
-here="$(dirname "$0")"
+. "$(dirname "$0")/helpers.sh"
 
 expect_checksum() {
   expected=$1
   shift
-  "$PROGRAM" "$@" > out
-  [ "$(cksum < out)" = "$expected" ] || { echo "the output has changed for: $*"; exit 1; }
+  expect_exit 0 "$@"
+  [ "$(cksum < out)" = "$expected" ] || fail "the output has changed for: $*"
 }
 
-awk -v dungeons=12 -v rooms=20 -v roaming=0 -f "$here/big-world.awk" > kept.world
-awk -v dungeons=12 -v rooms=20 -v roaming=1 -f "$here/big-world.awk" > roaming.world
-awk -v dungeons=24 -v rooms=16 -v roaming=1 -f "$here/big-world.awk" > double.world
-awk -v dungeons=60 -v rooms=25 -v roaming=0 -f "$here/big-world.awk" > large.world
+generate big-world dungeons=12 rooms=20 roaming=0 > kept.world
+generate big-world dungeons=12 rooms=20 roaming=1 > roaming.world
+generate big-world dungeons=24 rooms=16 roaming=1 > double.world
+generate big-world dungeons=60 rooms=25 roaming=0 > large.world
 cp "$here/../examples/island.world" .
 
 expect_checksum '3021049954 28342' kept.world --seed 7

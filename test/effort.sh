@@ -1,14 +1,13 @@
 #!/bin/sh
 # Checks that the built program, $PROGRAM, stops within twice its effort, however long one try is.
-set -eu
+. "$(dirname "$0")/helpers.sh"
+
+cpu_seconds=20
 
 expect_to_stop() {
-  code=0
-  (ulimit -t 20; exec "$PROGRAM" world --seed 1 --effort "$1") > out 2> err || code=$?
+  expect_refusal "$2" world --seed 1 --effort "$1"
   tests=$(sed -n 's/.*found no safe placement in \([0-9,]*\) .*/\1/p' err | tr -d ,)
-  [ "$code" = 1 ] && [ "$tests" -le $((2 * $1)) ] && grep -qF "$2" err && return
-  echo "at an effort of $1, it exited with $code: $(cat err)"
-  exit 1
+  [ "$tests" -le $((2 * $1)) ] || fail "at an effort of $1, it made $tests tests"
 }
 
 tower() {
@@ -33,4 +32,4 @@ awk 'BEGIN {
   for (i = 0; i < 30000; i++) print "chest Box" i
 }' > world
 expect_to_stop 10000 'The effort ran out during the first try'
-"$PROGRAM" world --seed 1 --effort 20000 > out
+expect_exit 0 world --seed 1 --effort 20000

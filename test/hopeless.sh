@@ -1,22 +1,18 @@
 #!/bin/sh
 # Checks that the built program, $PROGRAM, soon gives up on a large world that can't work. There's
 # one for each point at which an attempt can fail: the goal, the first item, the last, and the keys.
-set -eu
+. "$(dirname "$0")/helpers.sh"
 
-generator="$(dirname "$0")/big-world.awk"
+cpu_seconds=20  # Each of these takes 6 s or less.
 
-# Each of these takes 6 s or less. The limit is on the processor's time, so other work doesn't count.
 expect_to_give_up() {
-  code=0
-  (ulimit -t 20; exec "$PROGRAM" world --seed 1 --effort 300000) > out 2> err || code=$?
-  [ "$code" = 1 ] && grep -q 'found no safe placement' err && return
-  echo "$1: expected it to give up in time, but it exited with $code"
-  exit 1
+  echo "$1"
+  expect_refusal 'found no safe placement' world --seed 1 --effort 300000
 }
 
 # Writes a world of 5,200 rooms with its goal in a room called End, and then these lines.
 big_world_with() {
-  awk -v dungeons=200 -v rooms=25 -v roaming=1 -f "$generator" | sed 's/^goal Road0/goal End/'
+  generate big-world dungeons=200 rooms=25 roaming=1 | sed 's/^goal Road0/goal End/'
   printf '%s\n' 'room End' 'room Nook' "$@"
 }
 

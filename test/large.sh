@@ -1,8 +1,6 @@
 #!/bin/sh
 # Runs the built program, $PROGRAM, on large worlds and on many seeds.
-set -eu
-
-generator="$(dirname "$0")/big-world.awk"
+. "$(dirname "$0")/helpers.sh"
 
 # Each of these prints how many copies there are of each item, by a different source.
 declared() {
@@ -17,17 +15,17 @@ in_guide() { awk '$1 == "Take" { n[$2]++ } END { for (item in n) print item, n[i
 
 # This has 5,200 rooms, 5,800 chests and 1,200 locks.
 for roaming in 0 1; do
-  awk -v dungeons=200 -v rooms=25 -v roaming=$roaming -f "$generator" > world
-  "$PROGRAM" world --seed 1 > out
+  generate big-world dungeons=200 rooms=25 roaming=$roaming > world
+  expect_exit 0 world --seed 1
   declared > expected
   placed | diff expected -
   in_guide | diff expected -
-  grep -q 'You can now win' out
+  expect_text out 'You can now win'
 done
 
 # This is about the size of a real game, and its seeds take over a million reachability tests.
-awk -v dungeons=12 -v rooms=20 -v roaming=1 -f "$generator" > world
-"$PROGRAM" world --survey 3000 > out
+generate big-world dungeons=12 rooms=20 roaming=1 > world
+expect_exit 0 world --survey 3000
 grep -qx 'Seeds shuffled: 3,000' out
 grep -qx 'Reachability tests: [0-9]*,[0-9]*,[0-9]*' out
 
@@ -37,5 +35,5 @@ awk 'BEGIN {
   print "key 19 Key\nstart Hall\ngoal Side0\nroom Hall\nchest Urn"
   for (i = 0; i < 18; i++) print "room Side" i "\nchest Box" i "\ndoor Hall to Side" i " spends Key"
 }' > world
-"$PROGRAM" world --seed 1 > out
+expect_exit 0 world --seed 1
 [ "$(in_guide)" = "Key 19" ]

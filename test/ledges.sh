@@ -1,40 +1,30 @@
 #!/bin/sh
 # Runs the built program, $PROGRAM, on large worlds with one-way doors, at the default effort.
-set -eu
-
-here="$(dirname "$0")"
-
-expect_refusal() {
-  code=0
-  "$PROGRAM" world --seed 1 > out 2> err || code=$?
-  [ "$code" = 1 ] && [ ! -s out ] && grep -q "$1" err && return
-  echo "expected a refusal with $1, but it exited with $code: $(cat err)"
-  exit 1
-}
+. "$(dirname "$0")/helpers.sh"
 
 # Each seed of README.md's world of 250 rooms gives a game, and the same one with a warp.
 for roaming in 0 1; do
-  awk -v dungeons=12 -v rooms=20 -v roaming=$roaming -v ledges=1 -f "$here/big-world.awk" > world
+  generate big-world dungeons=12 rooms=20 roaming=$roaming ledges=1 > world
   [ "$(grep -c '^oneway' world)" = 12 ]
   (cat world; echo warp) > warping
   for seed in $(seq 100); do
-    "$PROGRAM" world --seed "$seed" > out
-    grep -q 'You can now win' out
+    expect_exit 0 world --seed "$seed"
+    expect_text out 'You can now win'
     "$PROGRAM" warping --seed "$seed" | cmp - out
   done
 
-  "$PROGRAM" world --survey 100 > out
+  expect_exit 0 world --survey 100
 done
 
 # This has 5,200 rooms and 200 ledges, and then a pit as well.
-awk -v dungeons=200 -v rooms=25 -v roaming=1 -v ledges=1 -f "$here/big-world.awk" > world
-"$PROGRAM" world --seed 1 > out
-grep -q 'You can now win' out
+generate big-world dungeons=200 rooms=25 roaming=1 ledges=1 > world
+expect_exit 0 world --seed 1
+expect_text out 'You can now win'
 printf '%s\n' 'item Ladder' 'room Pit' 'oneway D199R24 to Pit' 'oneway Pit to Road0 needs Ladder' >> world
-expect_refusal "there's a trap: .* 'D199R24 to Pit'"
+expect_refusal "there's a trap: .* 'D199R24 to Pit'" world --seed 1
 
 # README.md gives this as the limit.
-awk -v routes=17 -f "$here/routes.awk" > world
-"$PROGRAM" world --seed 1 > out
-awk -v routes=18 -f "$here/routes.awk" > world
-expect_refusal "couldn't settle whether 'Top to Bottom' is a trap"
+generate routes routes=17 > world
+expect_exit 0 world --seed 1
+generate routes routes=18 > world
+expect_refusal "couldn't settle whether 'Top to Bottom' is a trap" world --seed 1

@@ -1,33 +1,17 @@
 #!/bin/sh
-# Tests the output and exit codes of the built program, $PROGRAM. It runs in an empty folder.
-set -eu
-
-# Runs a command, saves what it prints in the files out and err, and checks its exit code.
-expect_exit() {
-  expected_code=$1
-  shift
-  code=0
-  "$@" > out 2> err || code=$?
-  if [ "$code" != "$expected_code" ]; then
-    echo "$*: expected exit code $expected_code, but got $code: $(cat err)"
-    exit 1
-  fi
-}
-
-expect_text() {
-  grep -qF -- "$2" "$1" || { echo "expected '$2' in $1, but got: $(cat "$1")"; exit 1; }
-}
+# Tests the output and exit codes of the built program, $PROGRAM.
+. "$(dirname "$0")/helpers.sh"
 
 printf 'room Hall\nstart Hall\ngoal Hall\n' > hall.world
-expect_exit 0 "$PROGRAM" hall.world
+expect_exit 0 hall.world
 expect_text out 'You can now win in Hall'
 
 printf 'item Sword\n' >> hall.world
-expect_exit 1 "$PROGRAM" hall.world
+expect_exit 1 hall.world
 expect_text err 'more items (1) than chests (0)'
 
-expect_exit 2 "$PROGRAM" missing
+expect_exit 2 missing
 expect_text err 'no such file or folder'
 
-expect_exit 0 "$PROGRAM" --help
+expect_exit 0 --help
 expect_text out usage
