@@ -192,7 +192,7 @@ default effort:
 
 | World, with no keys | Gets a game |
 |-|-|
-| A castle of up to 25 levels from test/castle.awk, with or without spare Stars, and with the tools anywhere or in the last chests | For seeds 1 to 100, in 0.1 s each |
+| A castle of up to 25 levels from tools/worlds, with or without spare Stars, and with the tools anywhere or in the last chests | For seeds 1 to 100, in 0.1 s each |
 | The same with 100 levels | For seeds 1 to 100, in 0.2 s each |
 | With 400 levels | For the eight seeds tried, in 2 s each. **1,000 levels are refused** |
 | 1,000 random worlds of 25 or 50 levels, each built round a placement that fills every chest (`planted_world` in src/samples.tests) | 995 of them, for seed 1 |
@@ -215,7 +215,7 @@ These are the limits that were measured for them, at the default effort:
 
 | World | Gets a game |
 |-|-|
-| 12 dungeons from test/dungeons.awk, with one key each or two, and with or without spare chests | For seeds 1 to 100, which take 0.05 s together |
+| 12 dungeons with balconies from tools/worlds, with one key each or two, and with or without spare chests | For seeds 1 to 100, which take 0.05 s together |
 | 200 of those | For seeds 1 to 100. With two keys each, 300 work for the four seeds tried, and 400 are refused |
 | 12 of those with one key, added to either world of 250 rooms above | For seeds 1 to 1,000 |
 | 484 random dungeons of 3 to 5 rooms and 2 to 5 locks, each repeated 4 times | All of them, for seeds 1 to 10 |

@@ -1,6 +1,7 @@
 // These tests run the real main on a simulated machine.
 import random
 import server/scenarios { CommandResult, run_command }
+import /tools/worlds/designs
 import ./model
 import ./printout
 import ./samples
@@ -317,7 +318,7 @@ test "and it names at most ten doors in a list" with scenarios {
   })
 }
 
-// Returns the page for the only safe placement of `samples.balconies`.
+// Returns the page for the only safe placement of `designs.balconies`.
 fn balconies_page(seed: Int, count: Size, has_second_key: Bool) -> Text {
   var placed = "", halls = "", finds = "", unlocked = "", prizes = ""
   width = "Prize{count}  ".size
@@ -343,7 +344,7 @@ fn balconies_page(seed: Int, count: Size, has_second_key: Bool) -> Text {
 test "dungeons in which an early tool wastes the key get their one safe game" with scenarios {
   (seed, count, has_second_key) = each((1, 5, false), (2, 12, false), (3, 8, true))
   with_tool(() => {
-    expect run_command("- --seed {seed}", input: samples.balconies(count, has_second_key))
+    expect run_command("- --seed {seed}", input: designs.balconies(count, has_second_key))
       == CommandResult { stdout: balconies_page(seed, count, has_second_key) }
   })
 }
@@ -375,7 +376,7 @@ test "twelve optional caves get their one game, with or without shortcuts" with 
   })
 }
 
-// Returns the page for the only placement of a `samples.castle` with no Star to spare.
+// Returns the page for the only placement of a `designs.castle` with no Star to spare.
 fn castle_page(seed: Int, levels: Size) -> Text {
   var placed = "", guide = ""
   for i in 1..=levels {
@@ -395,7 +396,7 @@ fn castle_page(seed: Int, levels: Size) -> Text {
 test "a castle with no keys gets its one game" with scenarios {
   set_time_limit(120s)
   (seed, levels) = each((30, 12), (1, 20))
-  world = samples.castle(levels, 7, has_tools_last: true)
+  world = designs.castle(levels, 7, has_tools_last: true)
   with_tool(() => {
     expect run_command("- --seed {seed}", input: world)
       == CommandResult { stdout: castle_page(seed, levels) }

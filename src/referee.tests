@@ -1,6 +1,7 @@
 // The proof only says that what the referee approves is safe. These show that it approves all that
 // is.
 import random
+import /tools/worlds/designs
 import ./model
 import ./parse { parse }
 import ./samples
@@ -22,7 +23,7 @@ test "a key can be spent on the wrong door, or wasted on one between two open ro
 
 test "locks aren't a choice once there are keys for all that they could lose a key to" {
   world =
-    parse(samples.hub(60, keys: 61, hall_chests: 60) + "room End\ndoor Side0 to End spends Key")
+    parse(designs.hub(60, keys: 61, hall_chests: 60) + "room End\ndoor Side0 to End spends Key")
   expect is_approved(world, List<ItemId?>.filled_by(120, chest => if chest < 61 {
     0
   } else {

@@ -1,4 +1,5 @@
 import random
+import /tools/worlds/designs
 import ./model
 import ./parse { parse }
 import ./plain
@@ -94,12 +95,12 @@ test "forty dungeons that each need a choice are solved together" {
 }
 
 test "hundreds of locks of one kind don't take a repair each" {
-  contents = contents_for(parse(samples.hub(300, keys: 300, hall_chests: 300)), 1, effort: 20_000)
+  contents = contents_for(parse(designs.hub(300, keys: 300, hall_chests: 300)), 1, effort: 20_000)
   expect contents[..300].all(held => held == 0)
 }
 
 test "a world is accepted after all 4,096 sets of its doors are explored" {
-  world = parse(samples.hub(12, keys: 13, hall_chests: 1))
+  world = parse(designs.hub(12, keys: 13, hall_chests: 1))
   expect contents_for(world, 1, effort: 30_000).all(held => held == 0)
   expect contents_for(world, 1, effort: 2000) fails GaveUp { setback: :too_many_games, .. }
 }
@@ -207,7 +208,7 @@ test "a full-sized game ends as it does in the plain search" {
 }
 
 test "the island and the awkward worlds end as they do in the plain search" {
-  text = each(island, samples.corridor(20), samples.abbeys(5), samples.hub(9, 10, 1))
+  text = each(island, samples.corridor(20), samples.abbeys(5), designs.hub(9, 10, 1))
   expect_plain_endings(parse(text), List.filled_by(10, seed => u64(seed)), 2000)
 }
 
@@ -238,7 +239,7 @@ test "up to twelve dungeons that are each safe with their tools in their vaults 
 
 test "such dungeons get every safe game, and none more than twice its share" {
   set_time_limit(120s)
-  world = parse(samples.balconies(6, has_second_key: false, spare_chests: 1))
+  world = parse(designs.balconies(6, has_second_key: false, spare_chests: 1))
   shuffler = Shuffler(world)
   var times = Map<List<ItemId?>, Int>()
   for seed in 0..2000 {
@@ -260,7 +261,7 @@ test "dungeons that have to be mended end as they do in the plain search" {
 
 // Each balcony's tool can't be in the vault, but can be in a chest that needs a lamp.
 fn dark_dungeons(count: Size, tool_places: Str) -> World {
-  var text = samples.balconies(count, has_second_key: false)
+  var text = designs.balconies(count, has_second_key: false)
   for i in 1..=count {
     places = tool_places.replace("@", "{i}")
     text = text.replace("item Tool{i}\n", "item Tool{i} only in {places}\nitem Lamp{i}\n")
@@ -300,7 +301,7 @@ test "more effort doesn't change a game that was mended" (seed: u64) {
 }
 
 test "a tower of 500 floors is refused within twice the effort" {
-  world = parse(samples.tower(500))
+  world = parse(designs.tower(500))
   expect contents_for(world, 1, effort: 10_000) fails GaveUp { tests: 10_000..=20_000, .. }
 }
 
@@ -312,7 +313,7 @@ test "a search that's cut off ends as the plain one does, and can go on to anoth
     expect_plain_endings(world, [rng.next(), rng.next()], rng.between(1, 20), least_limit: 0)
   }
 
-  expect_plain_endings(parse(samples.tower(12)), [1, 2], rng.between(1, 600), least_limit: 0)
+  expect_plain_endings(parse(designs.tower(12)), [1, 2], rng.between(1, 600), least_limit: 0)
 }
 
 test "a seed that may be cut off gets its usual game or none" (seed: u64) {

@@ -10,20 +10,9 @@ expect_to_stop() {
   [ "$tests" -le $((2 * $1)) ] || fail "at an effort of $1, it made $tests tests"
 }
 
-tower() {
-  awk -v floors="$1" 'BEGIN {
-    print "start Floor0\ngoal Roof\nroom Roof\nroom Nook\nroom Floor0\nchest Mat\nkey Gold"
-    for (i = 1; i <= floors; i++) {
-      print "key Key" i " only in Box" i "\nchest Box" i "\nroom Floor" i
-      for (j = 1; j <= 2; j++) print "door Floor" i - 1 " to Floor" i " spends Key" i
-    }
-    print "door Floor" floors " to Nook spends Gold\ndoor Floor" floors " to Roof spends Gold"
-  }'
-}
-
-tower 500 > world
+design tower 500 > world
 expect_to_stop 10000 "has no key for 'Floor500 to Roof'"
-tower 1500 > world
+design tower 1500 > world
 expect_to_stop 100000 "has no key for 'Floor1500 to Roof'"
 
 # Placing each Star takes a test.

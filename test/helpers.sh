@@ -36,3 +36,9 @@ generate() {
   shift
   awk $(printf ' -v %s' "$@") -f "$generator"
 }
+
+# Writes one of the worlds that the tests in src/ use too, as in `design tower 500`.
+design() {
+  [ -x worlds ] || stet build "$here/../tools/worlds/main.stet" --dev -o worlds >&2
+  ./worlds "$@"
+}

@@ -31,9 +31,6 @@ grep -qx 'Reachability tests: [0-9]*,[0-9]*,[0-9]*' out
 
 # A hall with 18 locked rooms has about as many sets of doors as the default effort allows, and the
 # referee has to go through them all again. It's only safe with a key in every chest.
-awk 'BEGIN {
-  print "key 19 Key\nstart Hall\ngoal Side0\nroom Hall\nchest Urn"
-  for (i = 0; i < 18; i++) print "room Side" i "\nchest Box" i "\ndoor Hall to Side" i " spends Key"
-}' > world
+design hub 18 19 1 > world
 expect_exit 0 world --seed 1
 [ "$(in_guide)" = "Key 19" ]

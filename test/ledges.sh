@@ -10,7 +10,9 @@ for roaming in 0 1; do
   for seed in $(seq 100); do
     expect_exit 0 world --seed "$seed"
     expect_text out 'You can now win'
-    "$PROGRAM" warping --seed "$seed" | cmp - out
+    mv out without-warp
+    expect_exit 0 warping --seed "$seed"
+    cmp without-warp out
   done
 
   expect_exit 0 world --survey 100

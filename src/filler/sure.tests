@@ -1,6 +1,7 @@
 // The proof only says that the rooms which are found are sure. These show that all of those are
 // found.
 import random
+import /tools/worlds/designs
 import ../model
 import ../parse { parse }
 import ../samples
@@ -52,7 +53,7 @@ test "a locked room is sure unless its key can be spent on another door" {
 
 // Its keys are all in the hall, so it's finished before any is spent.
 fn hall_with(side_rooms: Size, keys: Size) -> Text {
-  samples.hub(side_rooms, keys, hall_chests: keys)
+  designs.hub(side_rooms, keys, hall_chests: keys)
     .replace("Key\nstart", "Key only in Hall\nstart")
     .replace("goal Side0", "goal Hall")
 }
