@@ -2,11 +2,10 @@ import random { Rng }
 import ./bits { Bits64, Bits128, Bits512, Bits1536, Wide }
 import ./layout { Layout }
 import ./model
-import ./outfit { equipped }
 import ./parse { parse }
-import ./prices { locks_behind, safe_prices }
 import ./referee
 import ./samples
+import ./setup { Charted }
 import ./shuffle { Shuffler }
 import ./world { ItemId, World }
 
@@ -14,12 +13,14 @@ import ./world { ItemId, World }
 type Finding = winnable | stranded(Stop) | undecided(Stop)
 data Stop { opened: List<LockId>, blocking: List<LockId>, found: Int }
 
+fn explorer_of<D: Bits, C: Bits>(charted: Charted<D, C>) -> Explorer<D, C> {
+  Explorer(charted.chart, charted.locks_behind, charted.safe_prices)
+}
+
 fn finding<D: Bits, C: Bits>(world: World, contents: [ItemId?], max_tests: Int) -> Finding {
-  chart = Chart<D, C>(Layout(world))
-  behind = locks_behind(chart, equipped(chart))
-  safe = safe_prices(chart, behind)
-  var explorer = Explorer(chart, behind, safe)
-  explorer.finding(contents, safe, max_tests)
+  charted = Charted<D, C>(world)
+  var explorer = explorer_of(charted)
+  explorer.finding(contents, charted.safe_prices, max_tests)
 }
 
 fn Explorer.finding(
@@ -123,11 +124,9 @@ test "a key can be kept, and wasted on a door that another dungeon opens the way
 }
 
 test "what an explorer saw ahead in one placement isn't taken for the next" {
-  chart = Chart<Bits64, Bits64>(
-    Layout(parse(iron_and_gold + "\nroom Dais\nchest Seat\ndoor Throne to Dais"))
-  )
-  behind = locks_behind(chart, equipped(chart))
-  var explorer = Explorer(chart, behind, safe_prices(chart, behind))
+  world = parse(iron_and_gold + "\nroom Dais\nchest Seat\ndoor Throne to Dais")
+  charted = Charted<Bits64, Bits64>(world)
+  var explorer = explorer_of(charted)
   expect explorer.finding([0, 1, 1, none, 2], [1, 1, 1, 1], 100) == :winnable
   expect explorer.finding([0, 1, 1, 2, none], [1, 1, 1, 1], 100) is :stranded(_)
 }
@@ -138,9 +137,8 @@ test "the same key can be wasted after many choices in other dungeons" {
   var contents = List<ItemId?>()
   for i in 0..6 { contents.extend([2 * i, 2 * i, 2 * i, 2 * i + 1]) }
   contents.extend([12, 13, 13, 14])
-  chart = Chart<Bits64, Bits64>(Layout(world))
-  behind = locks_behind(chart, equipped(chart))
-  var explorer = Explorer(chart, behind, safe_prices(chart, behind))
+  charted = Charted<Bits64, Bits64>(world)
+  var explorer = explorer_of(charted)
   expect explorer.finding(contents, List.filled(22, 1), 1000) is :stranded(_)
 }
 
@@ -184,9 +182,8 @@ fn expect_right_verdicts<D: Bits, C: Bits>(
 ) {
   shuffler = Shuffler(world) catch _ { return }
   shuffled = shuffler.shuffle(rng.next(), 2000) catch _ { return }
-  chart = Chart<D, C>(Layout(world))
-  behind = locks_behind(chart, equipped(chart))
-  var explorer = Explorer(chart, behind, safe_prices(chart, behind))
+  charted = Charted<D, C>(world)
+  var explorer = explorer_of(charted)
   var last_safe = copy shuffled.placement.contents
   for _ in 0..12 {
     contents = with_items_moved(world, last_safe, edit rng)

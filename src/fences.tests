@@ -1,11 +1,9 @@
 import random
 import ./bits { Bits, Wide }
-import ./chart { Chart }
-import ./layout { Layout }
 import ./outfit { equipped }
 import ./parse { parse }
-import ./prices { locks_behind, safe_prices }
 import ./samples
+import ./setup { Charted }
 
 // The fences are proved to be safe, so this vouches for the search's prices too. And a referee with
 // higher ones could take far longer than the explorer did.
@@ -13,24 +11,23 @@ test "the fences' prices are the search's safe prices" (seed: u64) {
   var rng = random.new(seed)
   var world = samples.random_world(edit rng, each(samples.small, samples.large))
   world.start = rng.below(world.rooms.size)
-  chart = Chart<Wide, Wide>(Layout(world))
+  Charted { chart, safe_prices, .. } = Charted<Wide, Wide>(world)
   fences = Fences(world, Atlas(world))
   expect chart.locks.members().map(lock => fences.prices[chart.layout.gates[lock].door])
-    == safe_prices(chart, locks_behind(chart, equipped(chart)))
+    == safe_prices
 }
 
 // A lock that can never be reached has no price that matters.
 test "so are they where there are one-way doors" (seed: u64) {
   var rng = random.new(seed)
   world = samples.steep_world(edit rng, each(samples.small, samples.large))
-  chart = Chart<Wide, Wide>(Layout(world))
-  (fences, safe) =
-    (Fences(world, Atlas(world)), safe_prices(chart, locks_behind(chart, equipped(chart))))
+  Charted { chart, safe_prices, .. } = Charted<Wide, Wide>(world)
+  fences = Fences(world, Atlas(world))
   var everywhere = equipped(chart)
   everywhere.pay_for(chart.locks)
   everywhere.roam(chart)
   for lock in everywhere.opened.within(chart.locks).members() {
-    expect fences.prices[chart.layout.gates[lock].door] == safe[lock]
+    expect fences.prices[chart.layout.gates[lock].door] == safe_prices[lock]
   }
 }
 

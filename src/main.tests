@@ -9,12 +9,16 @@ import ./stepwise
 import ./world { Chest }
 
 const crypt: Str = embed "../examples/crypt.world"
-const island: Str = embed "../examples/island.world"
 const falls: Str = embed "../examples/falls.world"
 const crypt_seed_1: Str = embed "../test/crypt-seed-1.txt"
 
 fn with_tool(scene: fn()) {
-  scenarios.run(main, autostart: false, files: [("crypt", crypt), ("island", island)], scene)
+  scenarios.run(
+    main,
+    autostart: false,
+    files: [("crypt", crypt), ("island", samples.island)],
+    scene,
+  )
 }
 
 fn refusal(exit_code: u8, message: Str) -> CommandResult {

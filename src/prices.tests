@@ -1,9 +1,9 @@
 import ./bits { Wide }
 import ./placer { allowed_chests }
-import ./layout { Layout }
 import ./outfit { equipped }
 import ./parse { parse }
 import ./samples
+import ./setup { Charted }
 
 const fork = """
   key 4 Iron
@@ -24,12 +24,11 @@ const fork = """
   """
 
 test "a safe price allows for every lock of that kind that isn't behind this one" {
-  chart = Chart<Wide, Wide>(Layout(parse(fork)))
-  expect safe_prices(chart, locks_behind(chart, equipped(chart))) == [2, 4, 3, 4, 1]
+  expect Charted<Wide, Wide>(parse(fork)).safe_prices == [2, 4, 3, 4, 1]
 }
 
 test "one game's prices follow an order in which the locks can be opened" {
-  chart = Chart<Wide, Wide>(Layout(parse(fork)))
+  chart = Charted<Wide, Wide>(parse(fork)).chart
   var rng = random.new(0), seen = Set<List<Size>>()
   for _ in 0..100 {
     seen.add(prices_for_one_game(chart, equipped(chart), [2, 4, 3, 4, 1], edit rng))
@@ -41,12 +40,8 @@ test "one game's prices follow an order in which the locks can be opened" {
 
 fn tightness(text: Str) -> List<Bool> {
   world = parse(text)
-  chart = Chart<Wide, Wide>(Layout(world))
-  tight_kinds(
-    chart,
-    safe_prices(chart, locks_behind(chart, equipped(chart))),
-    allowed_chests(world, chart.no_spots()),
-  )
+  Charted { chart, safe_prices: safe, .. } = Charted<Wide, Wide>(world)
+  tight_kinds(chart, safe, allowed_chests(world, chart.no_spots()))
 }
 
 test "a kind of key is tight if it has too few chests or copies for its safe prices" {

@@ -3,6 +3,8 @@
 import random { Rng }
 import ./world { Chest, Door, Goal, Item, ItemId, Need, World }
 
+pub const island: Str = embed "../examples/island.world"
+
 // Each number is the most that a world has.
 pub data Shape { tools: Size, key_kinds: Size, rooms: Size, loops: Size, spare_chests: Size }
 

@@ -4,12 +4,8 @@ import ./model
 import ./parse { parse }
 import ./plain
 import ./samples
+import ./setup { contents_for }
 import ./world { Chest, Item, ItemId }
-
-fn contents_for(world: World, seed: u64, effort: Int = 3000) -> List<ItemId?> {
-  shuffler = Shuffler(world)
-  shuffler.shuffle(seed, effort).placement.contents
-}
 
 test "no game in an accepted world is stranded, and each item is in a chest that allows it" {
   var rng = random.new(4), accepted = 0
@@ -105,10 +101,8 @@ test "a world is accepted after all 4,096 sets of its doors are explored" {
   expect contents_for(world, 1, effort: 2000) fails GaveUp { setback: :too_many_games, .. }
 }
 
-const island: Str = embed "../examples/island.world"
-
 test "no game on the island is stranded" {
-  world = parse(island)
+  world = parse(samples.island)
   model.expect_good(world, contents_for(world, u64(each(0..100))))
 }
 
@@ -208,7 +202,7 @@ test "a full-sized game ends as it does in the plain search" {
 }
 
 test "the island and the awkward worlds end as they do in the plain search" {
-  text = each(island, samples.corridor(20), samples.abbeys(5), designs.hub(9, 10, 1))
+  text = each(samples.island, samples.corridor(20), samples.abbeys(5), designs.hub(9, 10, 1))
   expect_plain_endings(parse(text), List.filled_by(10, seed => u64(seed)), 2000)
 }
 

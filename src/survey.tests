@@ -5,8 +5,6 @@ import ./parse { parse }
 import ./samples
 import ./tour { Tour }
 
-const island: Str = embed "../examples/island.world"
-
 fn Survey.add_game(edit self, tour: Tour, tests: Int) {
   @seeds += 1
   @tests += tests
@@ -31,7 +29,7 @@ fn Survey.figures(self) -> (Int, Int, Map<Int, Int>, List<Int>, List<List<(Size,
 }
 
 test "a survey on all cores adds up the games that its seeds give one at a time" {
-  world = parse(island)
+  world = parse(samples.island)
   shuffler = Shuffler(world)
   var expected = Survey(world)
   for seed in 50..=150 {
@@ -68,7 +66,7 @@ test "so does a survey of a larger game, in each of the other kinds of set" {
 }
 
 test "the lowest refused seed is reported, in whatever order the batches finish" (seed: u64) {
-  world = parse(island)
+  world = parse(samples.island)
   shuffler = Shuffler(world)
   :small(plan) = shuffler else panic("the island is small")
   floorplan = Floorplan(world, plan.chart.layout)

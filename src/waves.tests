@@ -90,11 +90,9 @@ test "games with dungeons have the guide's waves" (seed: u64, is_roaming: Bool) 
   })
 }
 
-const island: Str = embed "../examples/island.world"
-
 test "the island and a full-sized game have the guide's waves" {
   seeds = List.filled_by(20, seed => u64(seed))
-  expect expect_like_the_guide<Bits64, Bits64>(parse(island), seeds) == 20
+  expect expect_like_the_guide<Bits64, Bits64>(parse(samples.island), seeds) == 20
   var rng = random.new(1)
   game = samples.random_game(edit rng, 12, 20, each(false, true))
   expect expect_like_the_guide<Bits128, Bits512>(game, seeds) > 10

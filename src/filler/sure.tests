@@ -5,12 +5,7 @@ import /tools/worlds/designs
 import ../model
 import ../parse { parse }
 import ../samples
-import ../shuffle { Shuffler }
-
-fn contents_for(world: World, seed: u64) -> List<ItemId?> {
-  shuffler = Shuffler(world)
-  shuffler.shuffle(seed, 500).placement.contents
-}
+import ../setup { contents_for }
 
 // Says of each room whether it's sure.
 fn verdicts(world: World, contents: [ItemId?]) -> List<Bool> {
@@ -23,7 +18,7 @@ fn verdicts(world: World, contents: [ItemId?]) -> List<Bool> {
 fn missable_rooms(text: Str) -> List<Text> {
   world = parse(text)
   var names = List<Text>()
-  for room, is_sure in verdicts(world, contents_for(world, 1)) {
+  for room, is_sure in verdicts(world, contents_for(world, 1, effort: 500)) {
     if not is_sure { names.push(world.rooms[room]) }
   }
 
@@ -90,7 +85,7 @@ test "a room that there's no time to search for is unsettled, and isn't sure" {
   (hall, side_room, east) = (0, 1, 3)
   findings = sure_rooms(
     world,
-    contents_for(world, 1),
+    contents_for(world, 1, effort: 500),
     Set<RoomId>.of([hall, side_room, east]),
     for_detours: Budget(10_000),
     for_searches: Budget(each(0, 20, 40)),
@@ -104,7 +99,7 @@ test "with no time at all, a room is still sure if it's next to one that is, and
   (vault_room, east) = (1, 3)
   findings = sure_rooms(
     world,
-    contents_for(world, 1),
+    contents_for(world, 1, effort: 500),
     Set<RoomId>.of([vault_room, east]),
     Budget(0),
     Budget(0),
@@ -138,7 +133,7 @@ test "the sure rooms are just those that the plain player enters in every game" 
   var rng = random.new(each(0..4)), with_choices = 0
   for _ in 0..1000 {
     world = samples.stingy_world(edit rng, shape)
-    contents = contents_for(world, rng.next()) catch _ { continue }
+    contents = contents_for(world, rng.next(), effort: 500) catch _ { continue }
     endings = model.endings(world, contents)
     expect verdicts(world, contents)
       == List.filled_by(world.rooms.size, room => endings.all(ending => ending.rooms[room]))
