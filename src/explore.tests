@@ -4,7 +4,7 @@ import ./layout { Layout }
 import ./model
 import ./parse { parse }
 import ./referee
-import ./samples
+import ./samples { Terrain }
 import ./setup { Charted }
 import ./shuffle { Shuffler }
 import ./world { ItemId, World }
@@ -226,29 +226,13 @@ fn with_items_moved(world: World, contents: [ItemId?], edit rng: Rng) -> List<It
 }
 
 test "an explorer that's reused, with any prices, gives the verdict of playing every game" {
+  (terrain, rounds) = each((Terrain.flat, 600), (Terrain.steep, 800))
   var rng = random.new(each(0..2)), tally = Tally {}
-  for round in 0..600 {
+  for round in 0..rounds {
     world = if round % 4 == 0 {
-      samples.random_game(edit rng, 2, rng.between(4, 10), rng.chance(0.5))
+      terrain.game(edit rng, 2, rng.between(4, 10), rng.chance(0.5))
     } else {
-      samples.random_world(edit rng, samples.small)
-    }
-
-    expect_right_verdicts<Bits64, Bits128>(world, edit rng, edit tally, (contents, _) => {
-      model.always_finishes(world, contents)
-    })
-  }
-
-  expect tally.winnable > 200 and tally.stranded > 100 and tally.undecided == 0
-}
-
-test "it gives that verdict where there are one-way doors" {
-  var rng = random.new(each(0..2)), tally = Tally {}
-  for round in 0..800 {
-    world = if round % 4 == 0 {
-      samples.game_with_ledges(edit rng, 2, rng.between(4, 10), rng.chance(0.5))
-    } else {
-      samples.steep_world(edit rng, samples.small)
+      terrain.world(edit rng, samples.small)
     }
 
     expect_right_verdicts<Bits64, Bits128>(world, edit rng, edit tally, (contents, _) => {
@@ -274,28 +258,13 @@ fn expect_the_referees_verdicts(world: World, edit rng: Rng, edit tally: Tally) 
 // These have too many games to play them all, but the referee's shortcuts are proved.
 test "on larger worlds it gives the referee's verdict" {
   set_time_limit(120s)
-  var rng = random.new(each(0..2)), tally = Tally {}
-  for _ in 0..60 {
-    expect_the_referees_verdicts(
-      samples.random_world(edit rng, samples.middling),
-      edit rng,
-      edit tally,
-    )
-    game = samples.random_game(edit rng, rng.between(2, 12), rng.between(6, 20), rng.chance(0.5))
-    expect_the_referees_verdicts(game, edit rng, edit tally)
-  }
-
-  expect tally.winnable > 200 and tally.stranded > 100 and tally.undecided < 20
-}
-
-test "and on larger worlds with one-way doors" {
-  set_time_limit(120s)
-  var rng = random.new(2), tally = Tally {}
-  for _ in 0..80 {
-    world = samples.steep_world(edit rng, samples.middling)
+  (terrain, seed, rounds) =
+    each((Terrain.flat, 0, 60), (Terrain.flat, 1, 60), (Terrain.steep, 2, 80))
+  var rng = random.new(seed), tally = Tally {}
+  for _ in 0..rounds {
+    world = terrain.world(edit rng, samples.middling)
     expect_the_referees_verdicts(world, edit rng, edit tally)
-    game =
-      samples.game_with_ledges(edit rng, rng.between(2, 12), rng.between(6, 20), rng.chance(0.5))
+    game = terrain.game(edit rng, rng.between(2, 12), rng.between(6, 20), rng.chance(0.5))
     expect_the_referees_verdicts(game, edit rng, edit tally)
   }
 

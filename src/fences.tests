@@ -2,7 +2,7 @@ import random
 import ./bits { Bits, Wide }
 import ./outfit { equipped }
 import ./parse { parse }
-import ./samples
+import ./samples { Terrain }
 import ./setup { Charted }
 
 // The fences are proved to be safe, so this vouches for the search's prices too. And a referee with
@@ -20,7 +20,7 @@ test "the fences' prices are the search's safe prices" (seed: u64) {
 // A lock that can never be reached has no price that matters.
 test "so are they where there are one-way doors" (seed: u64) {
   var rng = random.new(seed)
-  world = samples.steep_world(edit rng, each(samples.small, samples.large))
+  world = Terrain.steep.world(edit rng, each(samples.small, samples.large))
   Charted { chart, safe_prices, .. } = Charted<Wide, Wide>(world)
   fences = Fences(world, Atlas(world))
   var everywhere = equipped(chart)

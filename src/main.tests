@@ -4,7 +4,7 @@ import server/scenarios { CommandResult, run_command }
 import /tools/worlds/designs
 import ./model
 import ./printout
-import ./samples
+import ./samples { Terrain }
 import ./stepwise
 import ./world { Chest }
 
@@ -93,11 +93,13 @@ test "the guide names the tools that are in hand, and a spare chest is empty" wi
 }
 
 test "a player who reads the printed page finds that it keeps every rule" with scenarios {
-  var rng = random.new(10), games = 0
+  (terrain, seed) = each((Terrain.flat, 10), (Terrain.steep, 11))
+  var rng = random.new(seed), games = 0
   with_tool(
     () => for _ in 0..200 {
-      var world = samples.random_world(edit rng, samples.small)
+      var world = terrain.world(edit rng, samples.small)
       world.chests.sort_by(chest => chest.room)
+      world.has_warp = terrain is :steep
       result = run_command("- --effort 500 -s {rng.next()}", input: samples.text_of(world))
       if result.exit_code == 1 and result.stdout == "" { continue }
       expect result.exit_code == 0
@@ -611,26 +613,6 @@ test "a player who can warp may be sent into a pit" with scenarios {
     expect run_command("- --seed 1", input: pit + "warp Village")
       == refusal(2, "line 13: expected the end of the line, but found 'Village'")
   })
-}
-
-test "a player who reads the page never has to go backwards through a one-way door" with scenarios {
-  var rng = random.new(11), games = 0
-  with_tool(
-    () => for _ in 0..200 {
-      var world = samples.steep_world(edit rng, samples.small)
-      world.chests.sort_by(chest => chest.room)
-      world.has_warp = true
-      result = run_command("- --effort 500 -s {rng.next()}", input: samples.text_of(world))
-      if result.exit_code == 1 and result.stdout == "" { continue }
-      expect result.exit_code == 0
-
-      model.expect_good(world, printout.placement_on(result.stdout, world))
-      printout.expect_to_finish_by(result.stdout, world)
-      games += 1
-    }
-  )
-
-  expect games > 80
 }
 
 fn trap_refusal(carried: Str, door: Str) -> CommandResult {

@@ -3,7 +3,7 @@ import ./bits { Bits64, Bits128, Bits512, Wide }
 import ./layout { Layout }
 import ./model
 import ./parse { parse }
-import ./samples
+import ./samples { Terrain }
 import ./world { Chest, Door, Goal, Item, World }
 
 fn expect_like_the_model<D: Bits, C: Bits>(world: World, edit rng: Rng) {
@@ -62,20 +62,14 @@ fn expect_like_the_model<D: Bits, C: Bits>(world: World, edit rng: Rng) {
 
 test "a spread reaches what the plain player does, with each kind of set" (seed: u64) {
   var rng = random.new(seed)
-  small = samples.random_world(edit rng, samples.small)
+  terrain = each(Terrain.all)
+  small = terrain.world(edit rng, samples.small)
   expect_like_the_model<Bits64, Bits128>(small, edit rng)
   expect_like_the_model<Wide, Wide>(small, edit rng)
-  large = samples.random_world(edit rng, samples.large)
-  expect_like_the_model<Bits128, Bits512>(large, edit rng)
-  expect_like_the_model<Wide, Wide>(large, edit rng)
-}
 
-test "it does so where there are one-way doors" (seed: u64) {
-  var rng = random.new(seed)
-  small = samples.steep_world(edit rng, samples.small)
-  expect_like_the_model<Bits64, Bits128>(small, edit rng)
-  expect_like_the_model<Wide, Wide>(small, edit rng)
-  large = samples.steep_world(edit rng, samples.large)
+  // With its extra doors, a large steep world may not fit in the narrower set.
+  large = terrain.world(edit rng, samples.large)
+  if terrain is :flat { expect_like_the_model<Bits128, Bits512>(large, edit rng) }
   expect_like_the_model<Bits512, Bits512>(large, edit rng)
   expect_like_the_model<Wide, Wide>(large, edit rng)
 }

@@ -4,7 +4,7 @@ import random
 import /tools/worlds/designs
 import ./model
 import ./parse { parse }
-import ./samples
+import ./samples { Terrain }
 import ./shuffle { Shuffler }
 
 fn is_approved(world: World, contents: [ItemId?]) -> Bool {
@@ -43,9 +43,10 @@ test "choices in separate dungeons add up, and don't multiply" {
 }
 
 test "it approves just the placements in which the plain player finishes every game" {
-  var rng = random.new(8), approved = 0
+  (terrain, seed) = each((Terrain.flat, 8), (Terrain.steep, 11))
+  var rng = random.new(seed), approved = 0
   for _ in 0..3000 {
-    world = samples.random_world(edit rng, samples.small)
+    world = terrain.world(edit rng, samples.small)
     for _ in 0..5 {
       contents = samples.random_contents(edit rng, world)
       verdict = approves(world, contents, samples.random_prices(edit rng, world))
@@ -65,21 +66,6 @@ test "a key can be wasted on a one-way lock, but only from its first room" {
   (world.doors[0].from, world.doors[0].to) = (world.doors[0].to, world.doors[0].from)
   expect is_approved(world, [0, none, none, 0])
   expect not is_approved(world, [0, none, 0, none])
-}
-
-test "it agrees with the plain player where there are one-way doors" {
-  var rng = random.new(11), approved = 0
-  for _ in 0..3000 {
-    world = samples.steep_world(edit rng, samples.small)
-    for _ in 0..5 {
-      contents = samples.random_contents(edit rng, world)
-      verdict = approves(world, contents, samples.random_prices(edit rng, world))
-      expect verdict == model.always_finishes(world, contents)
-      approved += Int(verdict)
-    }
-  }
-
-  expect 1000 < approved < 14_000
 }
 
 // Counts the positions in which the referee has a choice to make.

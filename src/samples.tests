@@ -84,9 +84,23 @@ pub fn with_one_way_doors(edit rng: Rng, take world: World) -> World {
   steep
 }
 
-pub fn steep_world(edit rng: Rng, shape: Shape) -> World {
+// A steep world has one-way doors, and a flat one doesn't.
+pub type Terrain = flat | steep
+
+pub fn Terrain.world(self, edit rng: Rng, shape: Shape) -> World {
   world = random_world(edit rng, shape)
-  with_one_way_doors(edit rng, world)
+  if self is :steep { with_one_way_doors(edit rng, world) } else { world }
+}
+
+pub fn Terrain.game(
+  self,
+  edit rng: Rng,
+  dungeons: Size,
+  rooms_each: Size,
+  is_roaming: Bool,
+) -> World {
+  world = random_game(edit rng, dungeons, rooms_each, is_roaming)
+  if self is :steep { with_ledges(edit rng, world, dungeons, rooms_each) } else { world }
 }
 
 // A world that often has too few keys for its locks, so a game may well miss some rooms. It has
@@ -262,15 +276,10 @@ pub fn random_game(edit rng: Rng, dungeons: Size, rooms_each: Size, is_roaming: 
   World { items, rooms, chests, doors, start: 0, goal }
 }
 
-// The same, with a ledge down to each dungeon's first room from its last, and a few between other
-// rooms of the dungeon.
-pub fn game_with_ledges(
-  edit rng: Rng,
-  dungeons: Size,
-  rooms_each: Size,
-  is_roaming: Bool,
-) -> World {
-  var world = random_game(edit rng, dungeons, rooms_each, is_roaming)
+// Adds a ledge down to each dungeon's first room from its last, and a few between other rooms of
+// the dungeon.
+fn with_ledges(edit rng: Rng, take game: World, dungeons: Size, rooms_each: Size) -> World {
+  var world = take game
   for dungeon in 0..dungeons {
     road = dungeon * (rooms_each + 1)
     world.doors.push(Door { from: road + rooms_each, to: road + 1, is_one_way: true })

@@ -3,7 +3,7 @@ import /tools/worlds/designs
 import ./model
 import ./parse { parse }
 import ./plain
-import ./samples
+import ./samples { Terrain }
 import ./setup { contents_for }
 import ./world { Chest, Item, ItemId }
 
@@ -20,12 +20,11 @@ test "no game in an accepted world is stranded, and each item is in a chest that
 }
 
 test "a tiny world is refused only if it has no good placement" {
-  is_steep = each(false, true)
+  terrain = each(Terrain.all)
   tiny = samples.Shape { tools: 2, key_kinds: 2, rooms: 4, loops: 1, spare_chests: 1 }
   var rng = random.new(5), refused = 0
   for _ in 0..1000 {
-    var world = samples.random_world(edit rng, tiny)
-    if is_steep { world = samples.with_one_way_doors(edit rng, world) }
+    world = terrain.world(edit rng, tiny)
     if world.chests.size > 7 { continue }
     _ = contents_for(world, rng.next()) catch _ {
       var contents = List<ItemId?>.filled(world.chests.size, none), copies = List<ItemId>()
@@ -187,9 +186,9 @@ test "worlds with one-way doors end as they do in the plain search" {
   var rng = random.new(each(0..2))
   for round in 0..250 {
     world = if round % 25 == 0 {
-      samples.game_with_ledges(edit rng, rng.between(1, 5), rng.between(4, 16), rng.chance(0.5))
+      Terrain.steep.game(edit rng, rng.between(1, 5), rng.between(4, 16), rng.chance(0.5))
     } else {
-      samples.steep_world(edit rng, samples.small)
+      Terrain.steep.world(edit rng, samples.small)
     }
 
     expect_plain_endings(world, [rng.next(), rng.next()], rng.between(1, 300))

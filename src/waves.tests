@@ -4,7 +4,7 @@ import ./bits { Bits64, Bits128, Bits512, Wide }
 import ./guide { guide }
 import ./layout { Layout }
 import ./parse { parse }
-import ./samples
+import ./samples { Terrain }
 import ./shuffle { Shuffler }
 
 // Returns how many of the seeds gave a game.
@@ -47,9 +47,9 @@ test "so do worlds with one-way doors" {
   var rng = random.new(8), games = 0
   for round in 0..1000 {
     world = if round % 10 == 0 {
-      samples.game_with_ledges(edit rng, rng.between(1, 5), rng.between(4, 16), rng.chance(0.5))
+      Terrain.steep.game(edit rng, rng.between(1, 5), rng.between(4, 16), rng.chance(0.5))
     } else {
-      samples.steep_world(edit rng, samples.small)
+      Terrain.steep.world(edit rng, samples.small)
     }
 
     games += expect_like_the_guide<Bits128, Bits512>(world, [rng.next()])
