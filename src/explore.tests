@@ -131,7 +131,7 @@ test "what an explorer saw ahead in one placement isn't taken for the next" {
   expect explorer.finding([0, 1, 1, 2, none], [1, 1, 1, 1], 100) is :stranded(_)
 }
 
-test "the same key can be wasted after many choices in other dungeons" {
+test "a key that's kept can still be wasted after many choices in other dungeons" {
   world =
     parse(samples.abbeys(6).replace("start Road\ngoal Road", "door Road to Hall") + iron_and_gold)
   var contents = List<ItemId?>()
@@ -142,7 +142,7 @@ test "the same key can be wasted after many choices in other dungeons" {
   expect explorer.finding(contents, List.filled(22, 1), 1000) is :stranded(_)
 }
 
-test "the verdict is that of playing every game" {
+test "the explorer's verdict is that of playing every game" {
   var rng = random.new(1), winnable_by_choice = 0, stranded_by_choice = 0
   for _ in 0..3000 {
     world = samples.random_world(edit rng, samples.small)
@@ -256,7 +256,7 @@ fn expect_the_referees_verdicts(world: World, edit rng: Rng, edit tally: Tally) 
 }
 
 // These have too many games to play them all, but the referee's shortcuts are proved.
-test "on larger worlds it gives the referee's verdict" {
+test "on larger worlds the explorer gives the referee's verdict" {
   set_time_limit(120s)
   (terrain, seed, rounds) =
     each((Terrain.flat, 0, 60), (Terrain.flat, 1, 60), (Terrain.steep, 2, 80))

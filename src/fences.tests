@@ -18,7 +18,7 @@ test "the fences' prices are the search's safe prices" (seed: u64) {
 }
 
 // A lock that can never be reached has no price that matters.
-test "so are they where there are one-way doors" (seed: u64) {
+test "with one-way doors, each lock that can be reached has the search's safe price" (seed: u64) {
   var rng = random.new(seed)
   world = Terrain.steep.world(edit rng, each(samples.small, samples.large))
   Charted { chart, safe_prices, .. } = Charted<Wide, Wide>(world)

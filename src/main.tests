@@ -35,13 +35,13 @@ test "input that can't be read exits with 2" with scenarios {
   })
 }
 
-test "it prints the placement and the guide" with scenarios {
+test "a game is printed as its placement and its guide" with scenarios {
   with_tool(() => {
     expect run_command("crypt --seed 1") == CommandResult { stdout: crypt_seed_1 }
   })
 }
 
-test "the seed that it chooses gives the same game again, and another seed doesn't" with scenarios {
+test "the seed that's chosen gives the same game again, and another seed doesn't" with scenarios {
   with_tool(() => {
     game = run_command("island").stdout
     seed = game.lines()[0].trim_prefix("Seed ").to_int() else panic("the seed comes first")
@@ -209,7 +209,7 @@ test "a no-break space doesn't hide a chest's rule" with scenarios {
   })
 }
 
-test "nor does a character that takes no room" with scenarios {
+test "an invisible character before a chest's rule is a mistake" with scenarios {
   with_tool(() => {
     expect run_command("- -s 1", input: dark_cellar + "chest Cellar \u{200b}needs Lamp")
       == refusal(2, "line 6: there's an invisible character in this line")
@@ -227,7 +227,7 @@ test "a mistyped rule is refused, and isn't taken for part of a name" with scena
   })
 }
 
-test "a survey refuses it too" with scenarios {
+test "a survey refuses a world with a mistyped rule" with scenarios {
   world = crypt.replace(" forbids Heart", "").replace("item Heart", "item Heart Only In: Crypt")
   advice = "write 'only in' for a rule on an item or a key, or else change the name"
   with_tool(() => {
@@ -306,7 +306,7 @@ test "a refusal leaves out the locks that take other keys" with scenarios {
   })
 }
 
-test "and it names at most ten doors in a list" with scenarios {
+test "a refusal names at most ten doors in a list" with scenarios {
   keys = each(11, 12)
   var world = "key {keys} Key\nstart Room0\ngoal End\nroom End\nroom Room0\n", ten = List<Text>()
   for i in 0..keys { world.add("chest Box{i}\n") }
@@ -621,8 +621,7 @@ fn trap_refusal(carried: Str, door: Str) -> CommandResult {
   refusal(1, "there's a trap: a player who carries {carried} {loss}. {cure}")
 }
 
-test "without a warp that pit is a trap, whatever the seed and whatever else is wrong"
-    with scenarios {
+test "without a warp a pit is a trap, whatever the seed and whatever else is wrong" with scenarios {
   options = each("--seed 3", "--seed 4", "--survey 5", "")
   with_tool(() => {
     expect run_command("- {options}", input: pit) == trap_refusal("Torch", "Cave to Pit")
@@ -631,7 +630,7 @@ test "without a warp that pit is a trap, whatever the seed and whatever else is 
   })
 }
 
-test "so is a cellar whose way out is locked" with scenarios {
+test "a cellar whose way out is locked is a trap" with scenarios {
   world = """
     key Iron Key
     item Heart

@@ -97,7 +97,7 @@ test "a second warp is a mistake" {
     == Mistake { line: 8, message: "there's already a warp" }
 }
 
-test "two rooms may have doors of both kinds, and the new words aren't reserved" {
+test "two rooms may have doors of both kinds, and 'oneway' and 'warp' aren't reserved" {
   world = parse("""
     item warp
     key oneway key
@@ -132,7 +132,7 @@ test "there's only one filler, and nothing can ask for it" {
   expect mistake_in("filler Gem\n{preamble}{bad.text}") == Mistake { line: 8, message: bad.message }
 }
 
-test "nor can the goal, even above the filler's line" {
+test "the goal can't ask for the filler, even above the filler's line" {
   expect mistake_in("room A\nstart A\ngoal A needs Gem\nfiller Gem")
     == Mistake { line: 3, message: "a need can't ask for the filler" }
 }
@@ -217,7 +217,7 @@ test "a world with an invisible character anywhere is refused, or has the rules 
   expect accepted > 50
 }
 
-test "so is a world with any kind of line break, even after a comment" {
+test "a world with any kind of line break is refused, or has the rules that it shows" {
   line_end = each("", " # a note") + "{each(line_breaks.char_list())}"
   var rng = random.new(3)
   for _ in 0..50 {
@@ -281,7 +281,7 @@ test "a world with a mistyped rule is refused, or has the rules that were meant"
   expect refused > 50
 }
 
-test "any name with such a word inside it is a mistake, which quotes the word and gives the rule" {
+test "a name with a mistyped rule inside it is a mistake, which quotes the word and gives the rule" {
   (typo, declaration) = (each(Typo.all), each("item", "item 2", "key", "filler", "room", "chest"))
   var rng = random.new(5)
   for _ in 0..50 {
@@ -298,7 +298,7 @@ test "any name with such a word inside it is a mistake, which quotes the word an
   }
 }
 
-test "a name may begin or end with such a word, or have one that's only like it" {
+test "a name may begin or end with a rule's word, or have one that's only like it" {
   name = each(
     "Hour of Need",
     "Need For Light",

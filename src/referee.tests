@@ -42,7 +42,7 @@ test "choices in separate dungeons add up, and don't multiply" {
   expect not is_approved(world, contents)
 }
 
-test "it approves just the placements in which the plain player finishes every game" {
+test "the referee approves just the placements in which the plain player finishes every game" {
   (terrain, seed) = each((Terrain.flat, 8), (Terrain.steep, 11))
   var rng = random.new(seed), approved = 0
   for _ in 0..3000 {
@@ -76,7 +76,7 @@ fn positions_tried(world: World, contents: [ItemId?], prices: [Size]) -> Int {
 }
 
 // The referee has no limit of its own, so this is what keeps `--effort` meaningful.
-test "it has no more positions to try than the search had tests" {
+test "the referee has no more positions to try than the search had tests" {
   var rng = random.new(9), with_choices = 0
   for round in 0..200 {
     world = if round % 2 == 0 {
@@ -95,7 +95,7 @@ test "it has no more positions to try than the search had tests" {
   expect with_choices > 50
 }
 
-test "nor has it more positions than the search had tests where harmless choices could multiply" {
+test "in optional caves, the referee has no more positions to try than the search had tests" {
   set_time_limit(120s)
   var rng = random.new(each(0..2)), accepted = 0
   for _ in 0..200 {
@@ -109,7 +109,7 @@ test "nor has it more positions than the search had tests where harmless choices
   expect accepted > 100
 }
 
-test "it doesn't go through caves whose shortcuts made the explorer pass them by" {
+test "the referee doesn't go through caves whose shortcuts made the explorer pass them by" {
   world = parse(samples.caves(5, has_shortcuts: true))
   shuffler = Shuffler(world)
   shuffled = shuffler.shuffle(1, 100)

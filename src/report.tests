@@ -50,7 +50,7 @@ test "a refusal lists the doors whose keys ran out, in the file's order and up t
   expect long_lists > 20
 }
 
-test "so does each refusal that the search comes to, and neither list is empty" {
+test "each refusal that the search comes to lists the right doors, and neither list is empty" {
   var rng = random.new(2), refusals = 0
   for _ in 0..600 {
     world = samples.random_world(edit rng, samples.middling)

@@ -1,4 +1,4 @@
-test "it agrees with the library's Set, however the hashes collide" (
+test "Seen agrees with the library's Set, however the hashes collide" (
   rounds: List<List<u8>>,
   spread: u64,
 ) {

@@ -56,7 +56,7 @@ test "a world in which a key can always be wasted is refused, with the game that
   expect contents_for(parse(fork + "key Key"), 0) fails GaveUp { setback: :stranded([0], [1]), .. }
 }
 
-test "a spare key makes that world safe, in just one way" {
+test "a spare key makes a fork safe, in just one way" {
   world = parse(fork + "key 3 Key")
   expect contents_for(world, u64(each(0..5))) == [0, 0, 0]
 }
@@ -230,7 +230,7 @@ test "up to twelve dungeons that are each safe with their tools in their vaults 
   }
 }
 
-test "such dungeons get every safe game, and none more than twice its share" {
+test "dungeons with balconies get every safe game, and none more than twice its share" {
   set_time_limit(120s)
   world = parse(designs.balconies(6, has_second_key: false, spare_chests: 1))
   shuffler = Shuffler(world)
@@ -364,7 +364,7 @@ test "of 120 keyless worlds that were built round a placement, at most one is re
   expect refused <= 1
 }
 
-test "such worlds end as they do in the plain search, and so do some with locks" {
+test "worlds built round a placement end as they do in the plain search, with or without locks" {
   set_time_limit(120s)
   var rng = random.new(each(0..4))
   for _ in 0..6 {

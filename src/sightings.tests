@@ -1,4 +1,4 @@
-test "it agrees with a plain map" (additions: List<(Bool, u8, u32)>) {
+test "the sightings agree with a plain map" (additions: List<(Bool, u8, u32)>) {
   var sightings = Sightings(2, 256), plain = Map<(ItemId, ChestId), Int>()
   for (is_second, chest, times) in additions + additions {
     sightings.add(Int(is_second), chest, times)

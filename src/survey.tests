@@ -43,7 +43,7 @@ test "a survey on all cores adds up the games that its seeds give one at a time"
 }
 
 // Each of these games is approved by the referee, and has a proved guide.
-test "so does a survey of a larger game, in each of the other kinds of set" {
+test "a survey of a larger game adds up its seeds' games, in each of the wider kinds of set" {
   set_time_limit(120s)
   (dungeons, width) = each((8, 1), (20, 2), (64, 3))
   var rng = random.new(1)

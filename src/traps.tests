@@ -46,7 +46,7 @@ test "the goal's room is no exception, but one that can't be reached is, and so 
   expect not has_trap(["oneway Village to Pit", "warp"])
 }
 
-test "it finds a trap just where trying every mix of items and locks does" {
+test "a trap is found just where trying every mix of items and locks finds one" {
   set_time_limit(120s)
   var rng = random.new(each(0..4)), traps = 0
   for _ in 0..1000 {
@@ -125,7 +125,7 @@ test "a way back that needs what the way there did is soon settled, however long
   expect peril_in(parse(text + "oneway In100 to Out100"), effort: 5000) is some(:trap(_))
 }
 
-test "so is one that has a choice of two doors at each stage" {
+test "a way back that has a choice of two doors at each stage is soon settled" {
   var text = "room In0\nroom Out0\nstart In0\ngoal In0\noneway Out0 to In0\noneway In40 to Out40\n"
   for i in 1..=40 {
     text.add("item A{i}\nitem B{i}\nroom In{i}\nroom Out{i}\n")

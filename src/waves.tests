@@ -43,7 +43,7 @@ test "small worlds have the guide's waves" {
   expect games > 800
 }
 
-test "so do worlds with one-way doors" {
+test "worlds with one-way doors have the guide's waves" {
   var rng = random.new(8), games = 0
   for round in 0..1000 {
     world = if round % 10 == 0 {
