@@ -12,6 +12,54 @@ const crypt: Str = embed "../examples/crypt.world"
 const falls: Str = embed "../examples/falls.world"
 const crypt_seed_1: Str = embed "../test/crypt-seed-1.txt"
 
+// This world has one placement. Its Rod opens the Jar, and its two Gems then open the Crypt.
+const tomb = """
+  item Rod only in Urn
+  item 2 Gem only in Hall
+  item Bow
+  room Hall
+    chest Urn
+    chest Vase
+    chest Jar needs Rod
+  room Crypt
+    chest Tomb
+  door Crypt to Hall needs 2 Gem or Rod and Bow
+  start Hall
+  goal Crypt needs Bow and (Rod or Gem)
+
+  """
+
+// A player who has come with the Torch can't leave the pit without the Lamp.
+const pit = """
+  item Torch
+  item Lamp only in Pit
+  room Village
+    chest Well
+  room Cave
+  room Pit
+    chest Bones
+  door Village to Cave needs Lamp or Torch
+  oneway Cave to Pit
+  oneway Pit to Cave needs Lamp
+  start Village
+  goal Pit
+
+  """
+
+const small_change = """
+  item Lamp only in Well
+  filler Copper Coin
+  room Village
+    chest Attic
+    chest Well
+  room Crypt
+    chest Urn
+  door Village to Crypt needs Lamp
+  start Village
+  goal Crypt
+
+  """
+
 fn with_tool(scene: fn()) {
   scenarios.run(
     main,
@@ -21,9 +69,17 @@ fn with_tool(scene: fn()) {
   )
 }
 
+// Runs the tool on a file that has this world.
+fn run_on_file(world: Str, options: Str) -> CommandResult {
+  scenarios.write_file("a.world", world)
+  run_command("a.world {options}")
+}
+
 fn refusal(exit_code: u8, message: Str) -> CommandResult {
   CommandResult { exit_code, stderr: "treasure: {message}\n" }
 }
+
+// ---- Reading a world
 
 test "input that can't be read exits with 2" with scenarios {
   with_tool(() => {
@@ -34,6 +90,121 @@ test "input that can't be read exits with 2" with scenarios {
     expect run_command("binary") == refusal(2, "the world isn't UTF-8 text")
   })
 }
+
+test "comments, and names that are only like rules, are still read" with scenarios {
+  world = """
+    #A comment by itself needs no space.
+    item Lamp
+    item Hour of Need # It's a book. #2 in the series.
+    room Old Needle Tower #
+      #Nor does this one.
+      chest Need For Light needs Lamp
+      chest The Only Shelf
+    start Old Needle Tower
+    goal Old Needle Tower needs Hour of Need
+    """
+  expected = """
+    Seed 5
+
+    Placement
+      Old Needle Tower
+        Need For Light  Hour of Need
+        The Only Shelf  Lamp
+
+    Spoiler guide
+      Wave 1
+        Take Lamp from The Only Shelf in Old Needle Tower
+      Wave 2
+        Take Hour of Need from Need For Light in Old Needle Tower, using Lamp
+      Wave 3
+        You can now win in Old Needle Tower, using Hour of Need
+
+    """
+  with_tool(() => {
+    expect run_command("- --seed 5", input: world) == CommandResult { stdout: expected }
+  })
+}
+
+// The Lamp can't be in either chest, so this world has to be refused however its line is typed.
+const dark_cellar = "item Lamp\nroom Inn\nstart Inn\ngoal Inn\nchest Well forbids Lamp\n"
+
+test "a no-break space doesn't hide a chest's rule" with scenarios {
+  rule = each("needs\u{a0}Lamp", "forbids\u{3000}Lamp")
+  with_tool(() => {
+    expect run_command("- -s 1", input: "{dark_cellar}chest Cellar {rule}")
+      == refusal(1, "too few chests allow 'Lamp' and can be reached without it")
+  })
+}
+
+test "an invisible character before a chest's rule is a mistake" with scenarios {
+  with_tool(() => {
+    expect run_command("- -s 1", input: dark_cellar + "chest Cellar \u{200b}needs Lamp")
+      == refusal(2, "line 6: there's an invisible character in this line")
+  })
+}
+
+test "a mistyped rule is refused, and isn't taken for part of a name" with scenarios {
+  word = each("need", "Needs", "needs:", "requires")
+  advice = "write 'needs' for a rule on a chest, a door or the goal, or else change the name"
+  with_tool(() => {
+    expect run_command(
+      "- --seed 3",
+      input: crypt.replace("needs Lamp forbids Heart", "{word} Lamp"),
+    ) == refusal(2, "line 9: '{word}' looks like a mistyped rule: {advice}")
+  })
+}
+
+test "a survey refuses a world with a mistyped rule" with scenarios {
+  world = crypt.replace(" forbids Heart", "").replace("item Heart", "item Heart Only In: Crypt")
+  advice = "write 'only in' for a rule on an item or a key, or else change the name"
+  with_tool(() => {
+    expect run_command("- --survey 10", input: world)
+      == refusal(2, "line 3: 'Only In:' looks like a mistyped rule: {advice}")
+  })
+}
+
+test "a number sign that's part of a word doesn't drop the rest of the line" with scenarios {
+  advice = "for a comment, write a space on each side of the '#', or else leave it out"
+  door = crypt.replace("Ossuary spends", "Ossuary #2 spends")
+  with_tool(() => {
+    expect run_command("- -s 1", input: dark_cellar + "chest Crate #1 needs Lamp")
+      == refusal(2, "line 6: '#1' would hide the rest of the line: {advice}")
+    expect run_command("- {each("--seed 1", "--survey 10")}", input: door)
+      == refusal(2, "line 17: '#2' would hide the rest of the line: {advice}")
+  })
+}
+
+test "a need that asks for a key exits with 2, and gives its line" with scenarios {
+  world = """
+    key Iron Key
+    room Hall
+      chest Mat
+      chest Safe needs Iron Key
+    start Hall
+    goal Hall
+    """
+  with_tool(() => {
+    expect run_on_file(world, "--seed 1")
+      == refusal(2, "line 4: 'Iron Key' is a key, so only a door's 'spends' takes it")
+  })
+}
+
+test "a mistake with a filler exits with 2, and gives its line" with scenarios {
+  with_tool(() => {
+    expect run_command("- --seed 1", input: small_change + "filler Gem\n")
+      == refusal(2, "line 11: there's already a filler")
+    expect run_command("- --seed 1", input: small_change.replace("filler", "filler 2"))
+      == refusal(2, "line 2: a filler can't have a count")
+    expect run_command("- --seed 1", input: small_change.replace("Coin", "Coin only in Crypt"))
+      == refusal(2, "line 2: a filler can't have an 'only in'")
+    expect run_command(
+      "- --seed 1",
+      input: small_change.replace("needs Lamp", "needs Lamp or Copper Coin"),
+    ) == refusal(2, "line 8: a need can't ask for the filler")
+  })
+}
+
+// ---- The printed game
 
 test "a game is printed as its placement and its guide" with scenarios {
   with_tool(() => {
@@ -92,6 +263,80 @@ test "the guide names the tools that are in hand, and a spare chest is empty" wi
   })
 }
 
+test "a world from Windows gets a guide that names one way to meet each need" with scenarios {
+  expected = """
+    Seed 8
+
+    Placement
+      Hall
+        Urn   Rod
+        Vase  Gem
+        Jar   Gem
+      Crypt
+        Tomb  Bow
+
+    Spoiler guide
+      Wave 1
+        Take Rod from Urn in Hall
+        Take Gem from Vase in Hall
+      Wave 2
+        Take Gem from Jar in Hall, using Rod
+      Wave 3
+        Go from Hall to Crypt, using 2 Gem
+        Take Bow from Tomb in Crypt
+      Wave 4
+        You can now win in Crypt, using Bow and Rod
+
+    """
+  with_tool(() => {
+    expect run_command("- -s 8", input: tomb.replace("\n", "\r\n"))
+      == CommandResult { stdout: expected }
+  })
+}
+
+test "a guide marks each step through a one-way door" with scenarios {
+  world = """
+    item Boat
+    item Heart
+    key Sluice Key only in Well
+    room Village
+      chest Well
+      chest Shed
+    room River
+    room Delta
+      chest Reeds
+    oneway Village to River needs Boat spends Sluice Key
+    oneway River to Delta needs Boat
+    oneway Delta to Village
+    start Village
+    goal Delta
+    """
+  expected = """
+    Seed 2
+
+    Placement
+      Village
+        Well   Sluice Key
+        Shed   Boat
+      Delta
+        Reeds  Heart
+
+    Spoiler guide
+      Wave 1
+        Take Sluice Key from Well in Village
+        Take Boat from Shed in Village
+      Wave 2
+        Spend Sluice Key to go from Village to River (one way), using Boat
+        Go from River to Delta (one way), using Boat
+        Take Heart from Reeds in Delta
+        You can now win in Delta
+
+    """
+  with_tool(() => {
+    expect run_command("- --seed 2", input: world) == CommandResult { stdout: expected }
+  })
+}
+
 test "a player who reads the printed page finds that it keeps every rule" with scenarios {
   (terrain, seed) = each((Terrain.flat, 10), (Terrain.steep, 11))
   var rng = random.new(seed), games = 0
@@ -122,207 +367,35 @@ test "a full-sized game can be finished by its printed guide" with scenarios {
   })
 }
 
-test "a world that can't work exits with 1, and says why" with scenarios {
-  with_tool(() => {
-    expect run_command("-", input: crypt + "item Boots")
-      == refusal(1, "there are more items (6) than chests (5)")
-    expect run_command("-", input: crypt.replace("door Village", "# "))
-      == refusal(1, "the goal can't be reached, even with every item")
-    expect run_command("-", input: crypt.replace("item Lamp", "item Lamp only in Cellar"))
-      == refusal(1, "too few chests allow 'Lamp' and can be reached without it")
-  })
+test "in any game that's printed, a player who really walks is never stuck" with scenarios {
+  set_time_limit(120s)
+  has_warp = each(false, true)
+  var rng = random.new(12), games = 0
+  with_tool(
+    () => for _ in 0..400 {
+      var maze = samples.maze(edit rng)
+      maze.has_warp = has_warp
+      for i in 0..maze.every_item().sum() {
+        maze.chests.push(Chest {
+          name: "Chest{i}",
+          room: rng.below(1 + rng.below(maze.rooms.size)),
+        })
+      }
+
+      maze.chests.sort_by(chest => chest.room)
+      result = run_command("- --effort 500 -s {rng.next()}", input: samples.text_of(maze))
+      if result.exit_code == 1 and result.stdout == "" { continue }
+      expect result.exit_code == 0
+
+      stepwise.expect_never_stuck(maze, printout.placement_on(result.stdout, maze))
+      games += 1
+    }
+  )
+
+  expect games > 100
 }
 
-fn expect_to_give_up(world: Str, reason: Str) {
-  result = run_command("- --seed 3 --effort 100", input: world)
-  expect result.exit_code == 1 and result.stdout == ""
-  expect result.stderr.starts_with("treasure: seed 3: found no safe placement in 10")
-  expect result.stderr.ends_with(" reachability tests. {reason}\n")
-}
-
-test "a search that gives up exits with 1, and says what went wrong" with scenarios {
-  one_key = crypt.replace("key 2", "key")
-  with_tool(() => {
-    expect_to_give_up(one_key, "The keys ran out before the goal")
-    expect_to_give_up(
-      one_key.replace("Ossuary to Throne", "Crypt to Throne"),
-      "In one try, a player who unlocks 'Crypt to Ossuary' has no key for 'Crypt to Throne'",
-    )
-    expect_to_give_up(
-      "key 2 K only in B\nroom A\nroom B\nchest X\nchest Y\ndoor A to B spends K\nstart A\ngoal A",
-      "No reachable chest was left for 'K'",
-    )
-  })
-}
-
-test "a survey prints how the seeds play" with scenarios {
-  world = """
-    item Rod
-    item 2 Gem
-    room Hall
-      chest Urn
-      chest Vase needs Rod
-      chest Jar needs Gem and Rod
-    start Hall
-    goal Hall needs Gem
-    """
-  expected = """
-    Seeds shuffled: 2,000
-
-    First wave with the goal in reach
-        3  100.0%  {"#".repeat(50)}
-
-    Item  Mean wave  Chests seen in  Likeliest chest
-    Rod         1.0               1  Urn (100.0%)
-    Gem         2.5               2  Vase (100.0%)
-
-    """
-  with_tool(() => {
-    result = run_command("- --survey 2000", input: world)
-    lines = result.stdout.lines()
-    expect lines[1].starts_with("Reachability tests: ")
-    expect lines[..1] + lines[2..] == expected.lines()
-  })
-}
-
-test "a survey stops at the first seed that fails, and can't pass the last seed" with scenarios {
-  with_tool(() => {
-    result = run_command("- --survey 50 -s 9 --effort 10", input: crypt.replace("key 2", "key"))
-    expect result.exit_code == 1 and result.stderr.starts_with("treasure: seed 9: found no")
-    expect run_command("crypt --survey 1 -s 18446744073709551615").exit_code == 0
-    expect run_command("crypt --survey 2 -s 18446744073709551615")
-      == refusal(2, "the survey runs past the last seed")
-    expect run_on_file(tomb, "--seed 18446744073709551615 --survey 2")
-      == refusal(2, "the survey runs past the last seed")
-    expect run_command("crypt --survey 0").exit_code == 2
-  })
-}
-
-// The Lamp can't be in either chest, so this world has to be refused however its line is typed.
-const dark_cellar = "item Lamp\nroom Inn\nstart Inn\ngoal Inn\nchest Well forbids Lamp\n"
-
-test "a no-break space doesn't hide a chest's rule" with scenarios {
-  rule = each("needs\u{a0}Lamp", "forbids\u{3000}Lamp")
-  with_tool(() => {
-    expect run_command("- -s 1", input: "{dark_cellar}chest Cellar {rule}")
-      == refusal(1, "too few chests allow 'Lamp' and can be reached without it")
-  })
-}
-
-test "an invisible character before a chest's rule is a mistake" with scenarios {
-  with_tool(() => {
-    expect run_command("- -s 1", input: dark_cellar + "chest Cellar \u{200b}needs Lamp")
-      == refusal(2, "line 6: there's an invisible character in this line")
-  })
-}
-
-test "a mistyped rule is refused, and isn't taken for part of a name" with scenarios {
-  word = each("need", "Needs", "needs:", "requires")
-  advice = "write 'needs' for a rule on a chest, a door or the goal, or else change the name"
-  with_tool(() => {
-    expect run_command(
-      "- --seed 3",
-      input: crypt.replace("needs Lamp forbids Heart", "{word} Lamp"),
-    ) == refusal(2, "line 9: '{word}' looks like a mistyped rule: {advice}")
-  })
-}
-
-test "a survey refuses a world with a mistyped rule" with scenarios {
-  world = crypt.replace(" forbids Heart", "").replace("item Heart", "item Heart Only In: Crypt")
-  advice = "write 'only in' for a rule on an item or a key, or else change the name"
-  with_tool(() => {
-    expect run_command("- --survey 10", input: world)
-      == refusal(2, "line 3: 'Only In:' looks like a mistyped rule: {advice}")
-  })
-}
-
-test "a number sign that's part of a word doesn't drop the rest of the line" with scenarios {
-  advice = "for a comment, write a space on each side of the '#', or else leave it out"
-  door = crypt.replace("Ossuary spends", "Ossuary #2 spends")
-  with_tool(() => {
-    expect run_command("- -s 1", input: dark_cellar + "chest Crate #1 needs Lamp")
-      == refusal(2, "line 6: '#1' would hide the rest of the line: {advice}")
-    expect run_command("- {each("--seed 1", "--survey 10")}", input: door)
-      == refusal(2, "line 17: '#2' would hide the rest of the line: {advice}")
-  })
-}
-
-test "comments, and names that are only like rules, are still read" with scenarios {
-  world = """
-    #A comment by itself needs no space.
-    item Lamp
-    item Hour of Need # It's a book. #2 in the series.
-    room Old Needle Tower #
-      #Nor does this one.
-      chest Need For Light needs Lamp
-      chest The Only Shelf
-    start Old Needle Tower
-    goal Old Needle Tower needs Hour of Need
-    """
-  expected = """
-    Seed 5
-
-    Placement
-      Old Needle Tower
-        Need For Light  Hour of Need
-        The Only Shelf  Lamp
-
-    Spoiler guide
-      Wave 1
-        Take Lamp from The Only Shelf in Old Needle Tower
-      Wave 2
-        Take Hour of Need from Need For Light in Old Needle Tower, using Lamp
-      Wave 3
-        You can now win in Old Needle Tower, using Hour of Need
-
-    """
-  with_tool(() => {
-    expect run_command("- --seed 5", input: world) == CommandResult { stdout: expected }
-  })
-}
-
-test "a refusal leaves out the locks that take other keys" with scenarios {
-  world = """
-    key Gate Key only in Mat
-    key Hall Key only in Box
-    room Yard
-      chest Mat
-    room Hall
-      chest Box
-    room Nook
-    room End
-    door Yard to Hall spends Gate Key
-    door Hall to Nook spends Hall Key
-    door Hall to End spends Hall Key
-    start Yard
-    goal End
-    """
-  with_tool(() => {
-    result = run_command("- --seed 1 --effort 1000", input: world)
-    expect result.exit_code == 1 and result.stdout == ""
-    expect result.stderr.ends_with(
-      "In one try, a player who unlocks 'Hall to Nook' has no key for 'Hall to End'\n"
-    )
-  })
-}
-
-test "a refusal names at most ten doors in a list" with scenarios {
-  keys = each(11, 12)
-  var world = "key {keys} Key\nstart Room0\ngoal End\nroom End\nroom Room0\n", ten = List<Text>()
-  for i in 0..keys { world.add("chest Box{i}\n") }
-  for i in 0..keys {
-    world.add("room Room{i + 1}\ndoor Room{i} to Room{i + 1} spends Key\n")
-    if i < 10 { ten.push("'Room{i} to Room{i + 1}'") }
-  }
-
-  with_tool(() => {
-    result = run_command("- --seed 1 --effort 1000", input: world + "door Room0 to End spends Key")
-    expect result.exit_code == 1 and result.stdout == ""
-    expect result.stderr.ends_with(
-      "a player who unlocks {ten.join(", ")} and {keys - 10} more has no key for 'Room0 to End'\n"
-    )
-  })
-}
+// ---- Worlds with only one game to find
 
 // Returns the page for the only safe placement of `designs.balconies`.
 fn balconies_page(seed: Int, count: Size, has_second_key: Bool) -> Text {
@@ -409,6 +482,8 @@ test "a castle with no keys gets its one game" with scenarios {
   })
 }
 
+// ---- One-way doors and warps
+
 test "a ledge can't be climbed" with scenarios {
   world = """
     item Rope
@@ -442,49 +517,6 @@ test "a ledge can't be climbed" with scenarios {
     """
   with_tool(() => {
     expect run_command("- --seed 1", input: world) == CommandResult { stdout: expected }
-  })
-}
-
-test "a guide marks each step through a one-way door" with scenarios {
-  world = """
-    item Boat
-    item Heart
-    key Sluice Key only in Well
-    room Village
-      chest Well
-      chest Shed
-    room River
-    room Delta
-      chest Reeds
-    oneway Village to River needs Boat spends Sluice Key
-    oneway River to Delta needs Boat
-    oneway Delta to Village
-    start Village
-    goal Delta
-    """
-  expected = """
-    Seed 2
-
-    Placement
-      Village
-        Well   Sluice Key
-        Shed   Boat
-      Delta
-        Reeds  Heart
-
-    Spoiler guide
-      Wave 1
-        Take Sluice Key from Well in Village
-        Take Boat from Shed in Village
-      Wave 2
-        Spend Sluice Key to go from Village to River (one way), using Boat
-        Go from River to Delta (one way), using Boat
-        Take Heart from Reeds in Delta
-        You can now win in Delta
-
-    """
-  with_tool(() => {
-    expect run_command("- --seed 2", input: world) == CommandResult { stdout: expected }
   })
 }
 
@@ -571,23 +603,6 @@ test "a drop may lead to a lock that wastes a key, so its tool comes late" with 
   })
 }
 
-// A player who has come with the Torch can't leave the pit without the Lamp.
-const pit = """
-  item Torch
-  item Lamp only in Pit
-  room Village
-    chest Well
-  room Cave
-  room Pit
-    chest Bones
-  door Village to Cave needs Lamp or Torch
-  oneway Cave to Pit
-  oneway Pit to Cave needs Lamp
-  start Village
-  goal Pit
-
-  """
-
 test "a player who can warp may be sent into a pit" with scenarios {
   expected = """
     Seed 3
@@ -614,6 +629,8 @@ test "a player who can warp may be sent into a pit" with scenarios {
       == refusal(2, "line 13: expected the end of the line, but found 'Village'")
   })
 }
+
+// ---- Traps
 
 fn trap_refusal(carried: Str, door: Str) -> CommandResult {
   loss = "can go through '{door}', and can't walk back to the start"
@@ -692,47 +709,96 @@ test "the example with ledges gives games, and has the trap that its comment war
   })
 }
 
-test "in any game that's printed, a player who really walks is never stuck" with scenarios {
-  set_time_limit(120s)
-  has_warp = each(false, true)
-  var rng = random.new(12), games = 0
-  with_tool(
-    () => for _ in 0..400 {
-      var maze = samples.maze(edit rng)
-      maze.has_warp = has_warp
-      for i in 0..maze.every_item().sum() {
-        maze.chests.push(Chest {
-          name: "Chest{i}",
-          room: rng.below(1 + rng.below(maze.rooms.size)),
-        })
-      }
+// ---- Other refusals
 
-      maze.chests.sort_by(chest => chest.room)
-      result = run_command("- --effort 500 -s {rng.next()}", input: samples.text_of(maze))
-      if result.exit_code == 1 and result.stdout == "" { continue }
-      expect result.exit_code == 0
-
-      stepwise.expect_never_stuck(maze, printout.placement_on(result.stdout, maze))
-      games += 1
-    }
-  )
-
-  expect games > 100
+test "a world that can't work exits with 1, and says why" with scenarios {
+  with_tool(() => {
+    expect run_command("-", input: crypt + "item Boots")
+      == refusal(1, "there are more items (6) than chests (5)")
+    expect run_command("-", input: crypt.replace("door Village", "# "))
+      == refusal(1, "the goal can't be reached, even with every item")
+    expect run_command("-", input: crypt.replace("item Lamp", "item Lamp only in Cellar"))
+      == refusal(1, "too few chests allow 'Lamp' and can be reached without it")
+  })
 }
 
-const small_change = """
-  item Lamp only in Well
-  filler Copper Coin
-  room Village
-    chest Attic
-    chest Well
-  room Crypt
-    chest Urn
-  door Village to Crypt needs Lamp
-  start Village
-  goal Crypt
+test "an item too many, one behind itself or a door the wrong way exits with 1" with scenarios {
+  with_tool(() => {
+    expect run_on_file(tomb + "item Boots\n", "--seed 1")
+      == refusal(1, "there are more items (5) than chests (4)")
+    expect run_on_file(tomb.replace("only in Urn", "only in Jar"), "--seed 1")
+      == refusal(1, "too few chests allow 'Rod' and can be reached without it")
+    expect run_on_file(tomb.replace("door", "oneway"), "--seed 1")
+      == refusal(1, "the goal can't be reached, even with every item")
+  })
+}
 
-  """
+fn expect_to_give_up(world: Str, reason: Str) {
+  result = run_command("- --seed 3 --effort 100", input: world)
+  expect result.exit_code == 1 and result.stdout == ""
+  expect result.stderr.starts_with("treasure: seed 3: found no safe placement in 10")
+  expect result.stderr.ends_with(" reachability tests. {reason}\n")
+}
+
+test "a search that gives up exits with 1, and says what went wrong" with scenarios {
+  one_key = crypt.replace("key 2", "key")
+  with_tool(() => {
+    expect_to_give_up(one_key, "The keys ran out before the goal")
+    expect_to_give_up(
+      one_key.replace("Ossuary to Throne", "Crypt to Throne"),
+      "In one try, a player who unlocks 'Crypt to Ossuary' has no key for 'Crypt to Throne'",
+    )
+    expect_to_give_up(
+      "key 2 K only in B\nroom A\nroom B\nchest X\nchest Y\ndoor A to B spends K\nstart A\ngoal A",
+      "No reachable chest was left for 'K'",
+    )
+  })
+}
+
+test "a refusal leaves out the locks that take other keys" with scenarios {
+  world = """
+    key Gate Key only in Mat
+    key Hall Key only in Box
+    room Yard
+      chest Mat
+    room Hall
+      chest Box
+    room Nook
+    room End
+    door Yard to Hall spends Gate Key
+    door Hall to Nook spends Hall Key
+    door Hall to End spends Hall Key
+    start Yard
+    goal End
+    """
+  with_tool(() => {
+    result = run_command("- --seed 1 --effort 1000", input: world)
+    expect result.exit_code == 1 and result.stdout == ""
+    expect result.stderr.ends_with(
+      "In one try, a player who unlocks 'Hall to Nook' has no key for 'Hall to End'\n"
+    )
+  })
+}
+
+test "a refusal names at most ten doors in a list" with scenarios {
+  keys = each(11, 12)
+  var world = "key {keys} Key\nstart Room0\ngoal End\nroom End\nroom Room0\n", ten = List<Text>()
+  for i in 0..keys { world.add("chest Box{i}\n") }
+  for i in 0..keys {
+    world.add("room Room{i + 1}\ndoor Room{i} to Room{i + 1} spends Key\n")
+    if i < 10 { ten.push("'Room{i} to Room{i + 1}'") }
+  }
+
+  with_tool(() => {
+    result = run_command("- --seed 1 --effort 1000", input: world + "door Room0 to End spends Key")
+    expect result.exit_code == 1 and result.stdout == ""
+    expect result.stderr.ends_with(
+      "a player who unlocks {ten.join(", ")} and {keys - 10} more has no key for 'Room0 to End'\n"
+    )
+  })
+}
+
+// ---- The filler
 
 test "the filler goes in the spare chests, and the guide takes it" with scenarios {
   expected = """
@@ -828,38 +894,6 @@ test "a world with no spare chest gets no filler" with scenarios {
   })
 }
 
-test "a survey leaves out the filler" with scenarios {
-  expected = """
-    Seeds shuffled: 10
-    Reachability tests: 50
-
-    First wave with the goal in reach
-        2  100.0%  ##################################################
-
-    Item  Mean wave  Chests seen in  Likeliest chest
-    Lamp        1.0               1  Well (100.0%)
-
-    """
-  with_tool(() => {
-    expect run_command("- --survey 10", input: small_change) == CommandResult { stdout: expected }
-  })
-}
-
-test "a mistake with a filler exits with 2, and gives its line" with scenarios {
-  with_tool(() => {
-    expect run_command("- --seed 1", input: small_change + "filler Gem\n")
-      == refusal(2, "line 11: there's already a filler")
-    expect run_command("- --seed 1", input: small_change.replace("filler", "filler 2"))
-      == refusal(2, "line 2: a filler can't have a count")
-    expect run_command("- --seed 1", input: small_change.replace("Coin", "Coin only in Crypt"))
-      == refusal(2, "line 2: a filler can't have an 'only in'")
-    expect run_command(
-      "- --seed 1",
-      input: small_change.replace("needs Lamp", "needs Lamp or Copper Coin"),
-    ) == refusal(2, "line 8: a need can't ask for the filler")
-  })
-}
-
 test "a chest stays empty if it forbids the filler, or a game could miss it" with scenarios {
   world = """
     filler Gem
@@ -917,118 +951,6 @@ test "a chest stays empty if it forbids the filler, or a game could miss it" wit
   })
 }
 
-test "a filler fills the chests that can take it, and changes nothing else" with scenarios {
-  set_time_limit(120s)
-  var rng = random.new(13), with_copies = 0
-  with_tool(
-    () => for _ in 0..200 {
-      bare = samples.stingy_world(edit rng, samples.small)
-      world = samples.with_filler(edit rng, bare)
-      (without_line, with_line) = (samples.text_of(bare), samples.text_of(world))
-      options = "- --effort {rng.between(1, 500)} -s {rng.below(1000)}"
-      expect run_command("{options} --survey 3", input: with_line)
-        == run_command("{options} --survey 3", input: without_line)
-
-      before = run_command(options, input: without_line)
-      after = run_command(options, input: with_line)
-      if before.exit_code != 0 {
-        expect after == before
-        continue
-      }
-
-      (counted, contents) =
-        model.add_filler(world, printout.placement_on(before.stdout, bare), "Penny")
-      expect after.exit_code == 0 and after.stderr == ""
-      expect printout.placement_on(after.stdout, counted) == contents
-      printout.expect_to_finish_by(after.stdout, counted)
-      model.expect_good(counted, contents)
-      with_copies += Int(after.stdout.contains("Penny"))
-    }
-  )
-
-  expect with_copies > 50
-}
-
-// This world has one placement. Its Rod opens the Jar, and its two Gems then open the Crypt.
-const tomb = """
-  item Rod only in Urn
-  item 2 Gem only in Hall
-  item Bow
-  room Hall
-    chest Urn
-    chest Vase
-    chest Jar needs Rod
-  room Crypt
-    chest Tomb
-  door Crypt to Hall needs 2 Gem or Rod and Bow
-  start Hall
-  goal Crypt needs Bow and (Rod or Gem)
-
-  """
-
-test "a world from Windows gets a guide that names one way to meet each need" with scenarios {
-  expected = """
-    Seed 8
-
-    Placement
-      Hall
-        Urn   Rod
-        Vase  Gem
-        Jar   Gem
-      Crypt
-        Tomb  Bow
-
-    Spoiler guide
-      Wave 1
-        Take Rod from Urn in Hall
-        Take Gem from Vase in Hall
-      Wave 2
-        Take Gem from Jar in Hall, using Rod
-      Wave 3
-        Go from Hall to Crypt, using 2 Gem
-        Take Bow from Tomb in Crypt
-      Wave 4
-        You can now win in Crypt, using Bow and Rod
-
-    """
-  with_tool(() => {
-    expect run_command("- -s 8", input: tomb.replace("\n", "\r\n"))
-      == CommandResult { stdout: expected }
-  })
-}
-
-// Runs the tool on a file that has this world.
-fn run_on_file(world: Str, options: Str) -> CommandResult {
-  scenarios.write_file("a.world", world)
-  run_command("a.world {options}")
-}
-
-test "an item too many, one behind itself or a door the wrong way exits with 1" with scenarios {
-  with_tool(() => {
-    expect run_on_file(tomb + "item Boots\n", "--seed 1")
-      == refusal(1, "there are more items (5) than chests (4)")
-    expect run_on_file(tomb.replace("only in Urn", "only in Jar"), "--seed 1")
-      == refusal(1, "too few chests allow 'Rod' and can be reached without it")
-    expect run_on_file(tomb.replace("door", "oneway"), "--seed 1")
-      == refusal(1, "the goal can't be reached, even with every item")
-  })
-}
-
-test "a need that asks for a key exits with 2, and gives its line" with scenarios {
-  world = """
-    key Iron Key
-    room Hall
-      chest Mat
-      chest Safe needs Iron Key
-    start Hall
-    goal Hall
-    """
-  with_tool(() => {
-    expect run_on_file(world, "--seed 1")
-      == refusal(2, "line 4: 'Iron Key' is a key, so only a door's 'spends' takes it")
-  })
-}
-
 test "the filler stays out of both rooms that one key could open" with scenarios {
   world = """
     filler Gem
@@ -1072,5 +994,99 @@ test "the filler stays out of both rooms that one key could open" with scenarios
     """
   with_tool(() => {
     expect run_on_file(world, "--seed 2") == CommandResult { stdout: expected }
+  })
+}
+
+test "a filler fills the chests that can take it, and changes nothing else" with scenarios {
+  set_time_limit(120s)
+  var rng = random.new(13), with_copies = 0
+  with_tool(
+    () => for _ in 0..200 {
+      bare = samples.stingy_world(edit rng, samples.small)
+      world = samples.with_filler(edit rng, bare)
+      (without_line, with_line) = (samples.text_of(bare), samples.text_of(world))
+      options = "- --effort {rng.between(1, 500)} -s {rng.below(1000)}"
+      expect run_command("{options} --survey 3", input: with_line)
+        == run_command("{options} --survey 3", input: without_line)
+
+      before = run_command(options, input: without_line)
+      after = run_command(options, input: with_line)
+      if before.exit_code != 0 {
+        expect after == before
+        continue
+      }
+
+      (counted, contents) =
+        model.add_filler(world, printout.placement_on(before.stdout, bare), "Penny")
+      expect after.exit_code == 0 and after.stderr == ""
+      expect printout.placement_on(after.stdout, counted) == contents
+      printout.expect_to_finish_by(after.stdout, counted)
+      model.expect_good(counted, contents)
+      with_copies += Int(after.stdout.contains("Penny"))
+    }
+  )
+
+  expect with_copies > 50
+}
+
+// ---- Surveys
+
+test "a survey prints how the seeds play" with scenarios {
+  world = """
+    item Rod
+    item 2 Gem
+    room Hall
+      chest Urn
+      chest Vase needs Rod
+      chest Jar needs Gem and Rod
+    start Hall
+    goal Hall needs Gem
+    """
+  expected = """
+    Seeds shuffled: 2,000
+
+    First wave with the goal in reach
+        3  100.0%  {"#".repeat(50)}
+
+    Item  Mean wave  Chests seen in  Likeliest chest
+    Rod         1.0               1  Urn (100.0%)
+    Gem         2.5               2  Vase (100.0%)
+
+    """
+  with_tool(() => {
+    result = run_command("- --survey 2000", input: world)
+    lines = result.stdout.lines()
+    expect lines[1].starts_with("Reachability tests: ")
+    expect lines[..1] + lines[2..] == expected.lines()
+  })
+}
+
+test "a survey stops at the first seed that fails, and can't pass the last seed" with scenarios {
+  with_tool(() => {
+    result = run_command("- --survey 50 -s 9 --effort 10", input: crypt.replace("key 2", "key"))
+    expect result.exit_code == 1 and result.stderr.starts_with("treasure: seed 9: found no")
+    expect run_command("crypt --survey 1 -s 18446744073709551615").exit_code == 0
+    expect run_command("crypt --survey 2 -s 18446744073709551615")
+      == refusal(2, "the survey runs past the last seed")
+    expect run_on_file(tomb, "--seed 18446744073709551615 --survey 2")
+      == refusal(2, "the survey runs past the last seed")
+    expect run_command("crypt --survey 0").exit_code == 2
+  })
+}
+
+test "a survey leaves out the filler" with scenarios {
+  expected = """
+    Seeds shuffled: 10
+    Reachability tests: 50
+
+    First wave with the goal in reach
+        2  100.0%  ##################################################
+
+    Item  Mean wave  Chests seen in  Likeliest chest
+    Lamp        1.0               1  Well (100.0%)
+
+    """
+  with_tool(() => {
+    expect run_command("- --survey 10", input: small_change) == CommandResult { stdout: expected }
   })
 }
