@@ -40,10 +40,6 @@ None.
   already been on both sides. The guide never does.
 - A guide takes everything that it can in each wave, and goes on past the goal until it has every
   item.
-- At the default effort, seeds 1 to 100 each give a game for up to twelve dungeons in which a tool
-  that's found too early lets the player waste a key. So do a keyless castle of up to 25 levels, with
-  games that vary wherever there's a choice, and twelve optional caves with their lines in any order,
-  within a second.
 
 ### Refusals
 - A seed is also given up on once the search has gone through 128 times `--effort` chests and locks
@@ -53,9 +49,9 @@ None.
 - A refusal that tells of a stranded player lists an unlocked door only if it takes the same key as
   a door that they have no key for. Both lists are in the file's order, and after ten doors a list
   ends with ` and N more`.
-- A survey starts at `--seed`, or else 1. If any seed is refused, it reports the lowest such seed and
-  prints no figures.
+- If any seed of a survey is refused, it reports the lowest such seed and prints no figures.
 - A trap counts even if no game could have that mix of items, or keys for those locks. It's reported
   before any other reason to refuse a world, and only one is named. Its message lists the items that
   the player carries, and not the locks that are open.
-- Looking for traps takes nothing from a seed's effort, and isn't counted in a survey's tests.
+- Looking for traps takes nothing from a seed's effort, and isn't counted in a survey's tests. So an
+  accepted world has the same output with or without `warp`.

@@ -10,6 +10,7 @@ import ./world { Chest }
 
 const crypt: Str = embed "../examples/crypt.world"
 const falls: Str = embed "../examples/falls.world"
+const readme: Str = embed "../README.md"
 const crypt_seed_1: Str = embed "../test/crypt-seed-1.txt"
 
 // This world has one placement. Its Rod opens the Jar, and its two Gems then open the Crypt.
@@ -210,6 +211,22 @@ test "a game is printed as its placement and its guide" with scenarios {
   with_tool(() => {
     expect run_command("crypt --seed 1") == CommandResult { stdout: crypt_seed_1 }
   })
+}
+
+test "README.md shows the crypt, and all that its two commands print" with scenarios {
+  options = each("--seed 1", "--survey 1000")
+  expect readme.contains(as_shown(crypt))
+  expect readme.contains("tmp/treasure examples/crypt.world {options}\n")
+  with_tool(() => {
+    result = run_command("crypt {options}")
+    expect result.exit_code == 0 and readme.contains(as_shown(result.stdout))
+  })
+}
+
+// Returns the text as an indented block of Markdown.
+fn as_shown(text: Str) -> Text {
+  lines = text.lines().map(line => if line.is_empty() { "" } else { "    {line}" })
+  "\n\n{lines.join("\n")}\n\n"
 }
 
 test "the seed that's chosen gives the same game again, and another seed doesn't" with scenarios {
