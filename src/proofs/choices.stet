@@ -171,6 +171,8 @@ proof fn sure_lock_is_opened(
   if from.trails(case, game) and world.doors[lock].key is some(key) {
     stays_inside(case, from, preview, locks, game, game.size)
     game_has_more(case, player, game, world.doors[lock].need)
+
+    // Each of these keys that it spent was wasted in the rooms behind the player.
     prove rules.spent(world, game, key)
       <= range_list(0, world.doors.size).count(id => preview.could_waste(world, from, id, key))
 

@@ -197,10 +197,6 @@ proof fn less_spending_keeps_games(case: Case, before: Position, after: Position
   claim if has_paid(case.world, before.rooms, before.spent) {
     has_paid(case.world, after.rooms, after.spent)
   }
-
-  prove every game: List<Opening> {
-    if before.trails(case, game) { after.trails(case, game) }
-  }
 }
 
 proof fn free_door_keeps_games(case: Case, before: Player, after: Position, id: DoorId) {

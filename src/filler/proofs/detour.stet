@@ -151,6 +151,7 @@ proof fn stays_in_bounds(
     player_has_more(case, ahead, game[..last], world.doors[id].need)
     prove rules.has_opened_door(game, id)
     if world.doors[id].key is some(key) {
+      // The game had a key for this lock, and the player who looked ahead has found as many.
       prove from.leaves_a_key(case, game, last)
       prove found_in(case.contents, from.chests, key)
         <= found_in(case.contents, ahead.position.chests, key)
